@@ -1,0 +1,71 @@
+// Who is calling, and which tables they may change. Everyone who is signed in works for the one
+// network and may read its records, but a statement can only write a table that it got from here.
+
+import error
+import json { Json }
+import keys
+import sql { Row }
+import server/auth
+import server/http { SignedIn, Staff }
+import server/tables
+import server/verbs
+
+// ## Callers
+
+// The library knows a role by its number, and treats the last as staff. No role includes another.
+pub type Role = engineer | accountant | admin
+pub Role is Json
+pub Role is Row
+
+// The first migration adds this account, which is the admin.
+const admin_id: Str = "1"
+
+data TokenOwner is Row { id: Int, role: Role }
+
+// The admin's token is a setting. Every other is stored, as its hash.
+pub fn sign_in(request: http.SignInRequest, admin_token: keys.Key) -> auth.SignIn<Text> {
+  proof = auth.verify_key("ADMIN_TOKEN", request.bearer(), admin_token) catch e {
+    return auth.key_unavailable(e)
+  }
+
+  if proof is not none {
+    return auth.by_proof_lookup(proof, _ => :found(copy admin_id, Int(Role.admin)))
+  }
+
+  auth.by_hash(request.bearer(), hash => {
+    owner = Accounts.whole().find_by_token<TokenOwner>("token_hash", hash) else return :unknown
+    :found("{owner.id}", Int(owner.role))
+  })
+}
+
+pub check Engineer { pub id: Int }
+
+pub Engineer is verbs.Caller<Text> {
+  checks = ["engineer"]
+  fn admit(take by: SignedIn<Text>, _given: (), edit _tx: verbs.NoDatabase) -> Engineer {
+    Engineer { id: account_with_role(by, :engineer) }
+  }
+}
+
+fn account_with_role(caller: SignedIn<Text>, role: Role) -> Int {
+  if caller.role != Int(role) { fail error.forbidden("your role may not do that") }
+  caller.id.to_int() else panic("sign_in gives every caller their account's number")
+}
+
+// ## Tables
+
+pub type Accounts {}
+
+Accounts is tables.OfMember {
+  name = "account"
+  member_column = "id"
+}
+
+pub fn accounts_for_admin(admin: Staff<Text>) -> sql.Writable<Accounts, sql.Everyone> {
+  Accounts.whole().for_staff(admin)
+}
+
+pub type Usage {}
+Usage is tables.Shared { name = "usage" }
+
+pub fn usage_for_engineer(_: Engineer) -> sql.Writable<Usage, sql.Everyone> { Usage.rows() }
