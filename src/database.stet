@@ -30,6 +30,7 @@ pub Migrations is db.Schema {
           supplier text not null,
           region text not null,
           day date not null,
+          quarter text not null,
           gigabytes numeric(12, 3) not null check (gigabytes between 0 and 100000000),
           entered_by bigint not null references account,
           primary key (supplier, region, day))

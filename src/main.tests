@@ -59,7 +59,7 @@ test "a day's second total replaces its first" {
     eve = hire("eve", :engineer)
     expect enter_usage(eve, "eu", "2027-01-05", "10").status() == 204
     expect enter_usage(eve, "eu", "2027-01-05", "12.5").status() == 204
-    expect test_db.rows("select gigabytes from usage") == [["12.500"]]
+    expect test_db.rows("select quarter, gigabytes from usage") == [["2027-Q1", "12.500"]]
   })
 }
 

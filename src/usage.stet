@@ -6,6 +6,7 @@ import server/db { Tx }
 import server/http
 import server/verbs { Verbs }
 import ./access { Engineer }
+import ./quarter { Quarter }
 import ./units { Code, DailyGigabytes }
 
 pub fn add_routes(edit router: http.Router<Text>) {
@@ -23,11 +24,12 @@ fn set_usage(
   day: Date,
   total: DailyTotal,
 ) {
-  error.check(day.year >= 1000, "the year must have four digits")
+  quarter = Quarter.containing(day) else fail error.bad_request("that day is too long ago")
   error.check(day <= time.date(Clock.now()), "that day hasn't begun", code: "future_day")
   tx.execute("""
-    insert into {access.usage_for_engineer(engineer)} (supplier, region, day, gigabytes, entered_by)
-    values ({supplier}, {region}, {day}, {total.gigabytes}, {engineer.id})
+    insert into {access.usage_for_engineer(engineer)}
+      (supplier, region, day, quarter, gigabytes, entered_by)
+    values ({supplier}, {region}, {day}, {quarter}, {total.gigabytes}, {engineer.id})
     on conflict (supplier, region, day)
     do update set gigabytes = excluded.gigabytes, entered_by = excluded.entered_by
     """)
