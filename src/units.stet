@@ -13,3 +13,6 @@ pub type Volume = Decimal(3)
 
 // One region's traffic in a day.
 pub type DailyGigabytes = Volume where 0 <= it <= 100_000_000
+
+// One region's traffic in a quarter, or a part of it. It has room for 92 of the largest days.
+pub type Gigabytes = Volume where 0 <= it <= 10_000_000_000
