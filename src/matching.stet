@@ -23,12 +23,13 @@ pub data Balance {
   shiftable: Gigabytes,
 } where shiftable <= left
 
-fn Balance.available_to(self, region: Str) -> Gigabytes {
-  if region == @region { @left } else { @shiftable }
+// Whether any of this balance could cover a region's traffic in a quarter.
+pub spec fn Balance.is_eligible(self, region: Str, quarter: Quarter) -> Bool {
+  quarter.index <= @expires.index and @left > 0 and (region == @region or @shiftable > 0)
 }
 
 // Traffic that a balance covered. Each of the two is given by its position in a Matching.
-pub data Draw { traffic: Size, balance: Size, gigabytes: Gigabytes }
+pub data Draw { traffic: Size, balance: Size, gigabytes: Gigabytes, is_shift: Bool }
 
 // `overage` has an item for each of `traffic`, and `closing` has one for each of `opening`.
 pub type Matching {
@@ -39,9 +40,110 @@ pub type Matching {
   pub readonly overage: List<Gigabytes>,
   pub readonly closing: List<Balance>,
 }
+  claim @overage.size == @traffic.size and @closing.size == @opening.size
+  claim every draw in @draws {
+    draw.traffic < @traffic.size and draw.balance < @opening.size
+  }
+
+  // The minimum is met before a balance is used, and an expired balance is never used.
+  claim every draw in @draws {
+    @traffic[draw.traffic].used > @traffic[draw.traffic].minimum
+      and @quarter.index <= @opening[draw.balance].expires.index
+  }
+
+  // Each gigabyte counts once: toward the minimum, against one balance, or as overage.
+  claim every at, each in @traffic {
+    each.used.units
+      == min(each.used.units, each.minimum.units) + covered(@draws, at) + @overage[at].units
+  }
+
+  // A balance falls by just what it covered, and keeps its region and its dates.
+  claim every at, before in @opening {
+    @closing[at].left.units == before.left.units - drawn(@draws, at)
+      and @closing[at].region == before.region
+      and @closing[at].from == before.from
+      and @closing[at].expires == before.expires
+  }
+
+  // Other regions never get more than the shiftable part, and the rest of it stays theirs to use.
+  claim every at, before in @opening {
+    @closing[at].shiftable.units
+      == min(before.shiftable.units - shifted(@draws, at), @closing[at].left.units)
+  }
+  claim every draw in @draws {
+    draw.is_shift == (@traffic[draw.traffic].region != @opening[draw.balance].region)
+  }
+
+  // A region never passes over a balance that expires sooner than one that it used.
+  claim every draw in @draws {
+    every other in @closing {
+      if other.expires.index < @opening[draw.balance].expires.index {
+        not other.is_eligible(@traffic[draw.traffic].region, @quarter)
+      }
+    }
+  }
+
+spec fn covered(draws: [Draw], traffic: Int) -> Int {
+  draws.sum(draw => if draw.traffic == traffic { draw.gigabytes.units } else { 0 })
+}
+
+spec fn drawn(draws: [Draw], balance: Int) -> Int {
+  draws.sum(draw => if draw.balance == balance { draw.gigabytes.units } else { 0 })
+}
+
+spec fn shifted(draws: [Draw], balance: Int) -> Int {
+  draws.sum(draw => if draw.balance == balance and draw.is_shift {
+    draw.gigabytes.units
+  } else {
+    0
+  })
+}
+
+// Whether this balance can do nothing more for this traffic.
+spec fn Matching.is_spent_for(self, traffic: Int, balance: Int) -> Bool {
+  @overage[traffic] == 0 or not @closing[balance].is_eligible(@traffic[traffic].region, @quarter)
+}
+
+spec fn Matching.is_spent(self, balance: Int) -> Bool {
+  every traffic in 0..@traffic.size { @is_spent_for(traffic, balance) }
+}
+
+spec fn Matching.is_spent_before(self, expiry: Int) -> Bool {
+  every at, balance in @opening {
+    if balance.expires.index < expiry { @is_spent(at) }
+  }
+}
+
+// Whether this balance hasn't expired, and all that expire sooner are spent.
+spec fn Matching.is_next(self, balance: Int) -> Bool {
+  0 <= balance < @opening.size
+    and @quarter.index <= @opening[balance].expires.index
+    and @is_spent_before(@opening[balance].expires.index)
+}
+
+// Whether this has the same inputs as `earlier`, and nothing in it has grown.
+spec fn Matching.follows(self, earlier: Matching) -> Bool {
+  @quarter == earlier.quarter
+    and @traffic == earlier.traffic
+    and @opening == earlier.opening
+    and (every at, overage in @overage { overage <= earlier.overage[at] })
+    and every at, balance in @closing {
+      balance.left <= earlier.closing[at].left
+        and balance.shiftable <= earlier.closing[at].shiftable
+    }
+}
 
 // Covers as much as it can of the traffic that's above its minimum, and leaves the rest as overage.
 pub fn match_traffic(quarter: Quarter, traffic: [Traffic], balances: [Balance]) -> Matching {
+  claim result.quarter == quarter and result.traffic == traffic and result.opening == balances
+
+  // No region has overage while a balance that it could use remains.
+  claim every at, each in traffic {
+    every balance in result.closing {
+      if result.overage[at] > 0 { not balance.is_eligible(each.region, quarter) }
+    }
+  }
+
   var matching = Matching {
     quarter,
     traffic,
@@ -53,6 +155,9 @@ pub fn match_traffic(quarter: Quarter, traffic: [Traffic], balances: [Balance]) 
 
   last = balances.map(balance => balance.expires.index).max() else return matching
   for expiry in quarter.index..last + 1 {
+    invariant matching.quarter == quarter and matching.traffic == traffic
+    invariant matching.opening == balances and matching.is_spent_before(expiry)
+
     // Regions use their own balances first, which saves the shiftable parts for those with none.
     matching.offer_expiring(expiry, may_shift: false)
     matching.offer_expiring(expiry, may_shift: true)
@@ -62,30 +167,45 @@ pub fn match_traffic(quarter: Quarter, traffic: [Traffic], balances: [Balance]) 
 }
 
 fn Matching.offer_expiring(edit self, expiry: Int, may_shift: Bool) {
-  for balance in 0..@closing.size {
-    if @closing[balance].expires.index == expiry { @offer(balance, may_shift) }
+  proved require @quarter.index <= expiry and @is_spent_before(expiry)
+  claim @follows(old self) and @is_spent_before(if may_shift { expiry + 1 } else { expiry })
+
+  for balance in 0..@opening.size {
+    invariant @follows(old self) and @is_spent_before(expiry)
+    invariant every done in 0..balance {
+      if may_shift and @opening[done].expires.index == expiry { @is_spent(done) }
+    }
+
+    if @opening[balance].expires.index == expiry { @offer(balance, may_shift) }
   }
 }
 
 fn Matching.offer(edit self, balance: Size, may_shift: Bool) {
+  proved require @is_next(balance)
+  claim @follows(old self) and (not may_shift or @is_spent(balance))
+
   for traffic in 0..@traffic.size {
-    if may_shift or @traffic[traffic].region == @closing[balance].region { @draw(traffic, balance) }
+    invariant @follows(old self) and @is_next(balance)
+    invariant every done in 0..traffic { not may_shift or @is_spent_for(done, balance) }
+
+    if may_shift or @traffic[traffic].region == @opening[balance].region { @draw(traffic, balance) }
   }
 }
 
 fn Matching.draw(edit self, traffic: Size, balance: Size) {
-  gigabytes = min(@overage[traffic], @closing[balance].available_to(@traffic[traffic].region))
+  proved require traffic < @traffic.size and @is_next(balance)
+  claim @follows(old self) and @is_spent_for(traffic, balance)
+
+  if @overage[traffic] == 0 { return }
+
+  edit source = @closing[balance]
+  is_shift = @traffic[traffic].region != source.region
+  gigabytes = min(@overage[traffic], if is_shift { source.shiftable } else { source.left })
   if gigabytes == 0 { return }
 
+  left = source.left - gigabytes
+  shiftable = if is_shift { source.shiftable - gigabytes } else { min(source.shiftable, left) }
+  source = Balance { ..source, left, shiftable }
   @overage[traffic] -= gigabytes
-  @closing[balance] = @closing[balance].after_use(@traffic[traffic].region, gigabytes)
-  @draws.push(Draw { traffic, balance, gigabytes })
-}
-
-fn Balance.after_use(self, region: Str, gigabytes: Gigabytes) -> Balance {
-  require gigabytes <= @available_to(region)
-
-  left = @left - gigabytes
-  shiftable = if region == @region { min(@shiftable, left) } else { @shiftable - gigabytes }
-  Balance { ..self, left, shiftable }
+  @draws.push(Draw { traffic, balance, gigabytes, is_shift })
 }
