@@ -16,3 +16,21 @@ pub type DailyGigabytes = Volume where 0 <= it <= 100_000_000
 
 // One region's traffic in a quarter, or a part of it. It has room for 92 of the largest days.
 pub type Gigabytes = Volume where 0 <= it <= 10_000_000_000
+
+// Amounts and prices are in the contract's currency.
+pub type Money = Decimal(2)
+pub type Amount = Money where 0 <= it <= 100_000_000_000_000
+
+pub type Rate = Decimal(6)
+pub type Price = Rate where 0 <= it <= 10_000
+
+// Rounds to the nearest cent, and a half upward.
+pub fn cost(gigabytes: Gigabytes, price: Price) -> Amount {
+  claim -5_000_000 < result.units * 10_000_000 - gigabytes.units * price.units <= 5_000_000
+
+  cents = gigabytes.units.mul_div(price.units, 10_000_000, :half_up)
+  Money.units(cents else panic("the largest volume at the largest price fits"))
+}
+
+expect cost(1, 0.005) == 0.01 and cost(1, 0.004999) == 0 and cost(1234.5, 0.02) == 24.69
+expect cost(10_000_000_000, 10_000) == 100_000_000_000_000
