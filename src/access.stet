@@ -7,6 +7,7 @@ import keys
 import sql { Row }
 import server/auth
 import server/http { SignedIn, Staff }
+import server/row_ids
 import server/tables
 import server/verbs
 
@@ -47,6 +48,15 @@ pub Engineer is verbs.Caller<Text> {
   }
 }
 
+pub check Accountant { pub id: Int }
+
+pub Accountant is verbs.Caller<Text> {
+  checks = ["accountant"]
+  fn admit(take by: SignedIn<Text>, _given: (), edit _tx: verbs.NoDatabase) -> Accountant {
+    Accountant { id: account_with_role(by, :accountant) }
+  }
+}
+
 fn account_with_role(caller: SignedIn<Text>, role: Role) -> Int {
   if caller.role != Int(role) { fail error.forbidden("your role may not do that") }
   caller.id.to_int() else panic("sign_in gives every caller their account's number")
@@ -69,3 +79,26 @@ pub type Usage {}
 Usage is tables.Shared { name = "usage" }
 
 pub fn usage_for_engineer(_: Engineer) -> sql.Writable<Usage, sql.Everyone> { Usage.rows() }
+
+pub type Contracts {}
+Contracts is tables.Shared { name = "contract" }
+
+pub Contracts is row_ids.Table {
+  Key = Int
+  fn column() -> row_ids.Column { Contracts.whole().ids_in("id") }
+}
+
+pub fn contracts() -> sql.Rows<Contracts> { Contracts.rows().read_only() }
+
+pub fn contracts_for_accountant(_: Accountant) -> sql.Writable<Contracts, sql.Everyone> {
+  Contracts.rows()
+}
+
+pub type Commitments {}
+Commitments is tables.Shared { name = "commitment" }
+
+pub fn commitments() -> sql.Rows<Commitments> { Commitments.rows().read_only() }
+
+pub fn commitments_for_accountant(_: Accountant) -> sql.Writable<Commitments, sql.Everyone> {
+  Commitments.rows()
+}

@@ -1,5 +1,6 @@
 // The tables, and the rules that the database itself keeps.
 import server/db
+import server/db_rules
 import server/idempotency_sql
 
 pub type Migrations {}
@@ -36,5 +37,45 @@ pub Migrations is db.Schema {
           primary key (supplier, region, day))
         """,
     ),
+    db.step(
+      "create_contract",
+      """
+        create table contract (
+          id bigserial primary key,
+          supplier text not null,
+          reference text not null,
+          first_quarter text not null,
+          last_quarter text not null check (last_quarter >= first_quarter),
+          makeup_quarters integer not null,
+          shift_percent integer not null,
+          entered_by bigint not null references account);
+        create index contract_by_supplier on contract (supplier);
+        create table commitment (
+          contract_id bigint not null references contract on delete cascade,
+          position integer not null,
+          region text not null,
+          minimum_gb numeric(14, 3) not null,
+          price_per_gb numeric(11, 6) not null,
+          overage_price_per_gb numeric(11, 6) not null,
+          primary key (contract_id, region),
+          unique (contract_id, position))
+        """,
+    ),
+    db_rules.on_insert(
+      "one_commitment_at_a_time",
+      "commitment",
+      """
+        not exists (
+          select 1 from contract mine
+          join contract other on other.supplier = mine.supplier
+          join commitment rival on rival.contract_id = other.id
+          where mine.id = new.contract_id and other.id <> mine.id and rival.region = new.region
+            and other.first_quarter <= mine.last_quarter
+            and mine.first_quarter <= other.last_quarter)
+        """,
+      message: "Another contract with that supplier covers one of these regions at the same time.",
+    ),
+    db_rules.on_update("contract_is_final", "contract", "false"),
+    db_rules.on_update("commitment_is_final", "commitment", "false"),
   ]
 }

@@ -2,6 +2,7 @@
 // Each scene begins on 2027-03-01.
 import json
 import keys { FakeKeys }
+import tasks
 import server/db { Schema }
 import server/scenarios { Reply, TestClient, anonymous, as_user }
 import server/test_db
@@ -75,5 +76,86 @@ test "usage that can't be right is refused" {
     expect enter_usage(eve, "eu", "0000-01-01", "1").status() == 400
     expect enter_usage(eve, "eu", "2027-02-30", "1").status() == 404
     expect enter_usage(eve, "EU", "2027-01-05", "1").status() == 404
+  })
+}
+
+// ## Contracts
+
+// Each region promises 100 GB a quarter at 0.02, and pays 0.05 for overage.
+fn contract_body(
+  regions: [Str] = ["eu", "us"],
+  first: Str = "2026-Q1",
+  last: Str = "2027-Q4",
+  supplier: Str = "acme",
+) -> Text {
+  prices = `"minimum_gb":100,"price_per_gb":0.02,"overage_price_per_gb":0.05`
+  commitments = regions.map(region => "\{\"region\":\"{region}\",{prices}}").join(",")
+  """
+    \{"supplier":"{supplier}","reference":"A-1","first_quarter":"{first}","last_quarter":"{last}",
+    "makeup_quarters":2,"shift_percent":25,"commitments":[{commitments}]}
+    """
+}
+
+test "an accountant enters a contract, which anyone who's signed in can read" {
+  with_server(() => {
+    (ann, eve) = (hire("ann", :accountant), hire("eve", :engineer))
+    expect eve.post("/contracts", contract_body()).status() == 403
+    id = ann.post("/contracts", contract_body(["us", "eu"])).int_at("id")
+
+    shown = eve.get("/contracts/{id}")
+    expect shown.text_at("last_quarter") == "2027-Q4" and shown.int_at("shift_percent") == 25
+    expect shown.json_at("commitments.0")
+      == `{"region":"us","minimum_gb":100.000,"price_per_gb":0.020000,"overage_price_per_gb":0.050000}`
+    expect eve.get("/contracts").text_at("items.0.reference") == "A-1"
+    expect anonymous().get("/contracts/{id}").status() == 401
+
+    expect eve.delete("/contracts/{id}").status() == 403
+    expect ann.delete("/contracts/{id}").status() == 204
+    expect eve.get("/contracts/{id}").status() == 404
+  })
+}
+
+test "a contract that can't be right is refused" {
+  with_server(() => {
+    ann = hire("ann", :accountant)
+    too_many = List.filled_by(51, n => "r{n}")
+    for body in [
+      contract_body([]),
+      contract_body(["eu", "eu"]),
+      contract_body(["EU"]),
+      contract_body(too_many.map(region => region[..])),
+      contract_body(last: "2025-Q4"),
+      contract_body(last: "2036-Q1"),
+      contract_body(first: "2026-Q5"),
+      contract_body().replace(":25", ":101"),
+      contract_body().replace("0.02", "-0.02"),
+    ] {
+      expect ann.post("/contracts", body).status() == 400
+    }
+  })
+}
+
+test "a supplier's region has one commitment in any quarter" {
+  with_server(() => {
+    ann = hire("ann", :accountant)
+    for (body, status) in [
+      (contract_body(), 201),
+      (contract_body(["asia", "eu"], first: "2027-Q4", last: "2028-Q4"), 409),
+      (contract_body(["us"], first: "2025-Q1", last: "2026-Q1"), 409),
+      (contract_body(["us"], first: "2025-Q1", last: "2029-Q1"), 409),
+      (contract_body(first: "2028-Q1", last: "2028-Q4"), 201),
+      (contract_body(["asia"]), 201),
+      (contract_body(supplier: "other"), 201),
+    ] {
+      expect ann.post("/contracts", body).status() == status
+    }
+  })
+}
+
+test "of two overlapping contracts that are entered at once, one is refused" {
+  with_server(() => {
+    accountants = [hire("ann", :accountant), hire("bo", :accountant)]
+    statuses = tasks.map_index(2, i => accountants[i].post("/contracts", contract_body()).status())
+    expect statuses.sorted() == [201, 409]
   })
 }

@@ -1,10 +1,12 @@
 // What a contract promises, and what it lets the network do with a shortfall.
+import json { Json }
+import sql { Row }
 import ./matching { Balance, Traffic }
 import ./quarter { Quarter }
 import ./units { Code, Gigabytes, Price, Volume }
 
 // A region's minimum for each quarter. A shortfall is charged at `price_per_gb`.
-pub data Commitment {
+pub data Commitment is Json, Row {
   region: Code,
   minimum_gb: Gigabytes,
   price_per_gb: Price,

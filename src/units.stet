@@ -9,6 +9,10 @@ fn is_code(text: Str) -> Bool {
   1 <= text.size <= 64 and text.bytes.all(byte => code_characters.has(byte))
 }
 
+// What people call a contract or a bill.
+pub type Label = Text
+  where not it.is_blank() and it.char_count() <= 200, "must be 1 to 200 characters"
+
 pub type Volume = Decimal(3)
 
 // One region's traffic in a day.

@@ -1,0 +1,98 @@
+// Accountants enter contracts, each with a commitment for one or more regions.
+import error
+import format
+import json { Json }
+import sql { Row }
+import server/db { Page, Tx }
+import server/http { Created, SignedIn }
+import server/owned
+import server/row
+import server/row_ids { Id }
+import server/verbs { Verbs }
+import ./access { Accountant, Contracts }
+import ./quarter { Quarter }
+import ./terms { Commitment, MakeupQuarters, Percent, Terms }
+import ./units { Code, Label }
+
+pub fn add_routes(edit router: http.Router<Text>) {
+  router.change("POST /contracts", add_contract)
+  router.read("GET /contracts", list_contracts)
+  router.query("GET /contracts/:id", show_contract)
+  router.change("DELETE /contracts/:id", delete_contract)
+}
+
+// A contract without its commitments.
+pub data Summary is Json, Row {
+  id: Id<Contracts>,
+  supplier: Code,
+  reference: Label,
+  first_quarter: Quarter,
+  last_quarter: Quarter,
+  makeup_quarters: MakeupQuarters,
+  shift_percent: Percent,
+}
+
+pub data Contract is Json { summary: format.Flat<Summary>, commitments: List<Commitment> }
+
+pub fn find(edit tx: Tx, id: Id<Contracts>) -> Contract {
+  summary = error.found(tx.find<Summary>(access.contracts(), id))
+  commitments = tx.all<Commitment>(
+    "select * from {access.commitments()} where contract_id = {id} order by position"
+  )
+
+  Contract { summary: format.Flat(summary), commitments }
+}
+
+data NewContract is Json {
+  supplier: Code,
+  reference: Label,
+  first_quarter: Quarter,
+  last_quarter: Quarter,
+  makeup_quarters: MakeupQuarters = 0,
+  shift_percent: Percent = 0,
+  commitments: List<Commitment>,
+}
+
+fn NewContract.check_shape(self) {
+  quarters = @last_quarter.index - @first_quarter.index + 1
+  error.check(quarters >= 1, "last_quarter is before first_quarter")
+  error.check(quarters <= terms.max_quarters, "a contract runs for at most 40 quarters")
+  error.check(1 <= @commitments.size <= terms.max_regions, "a contract has 1 to 50 commitments")
+
+  regions = Set.of(@commitments.map(commitment => commitment.region))
+  error.check(regions.size == @commitments.size, "a region is listed twice")
+}
+
+data CommitmentRow is Row { contract_id: Id<Contracts>, position: Int, commitment: Commitment }
+data Added is Json, Row { id: Id<Contracts> }
+
+// The database refuses a commitment that overlaps another contract's, with 409.
+fn add_contract(accountant: Accountant, edit tx: Tx, new: NewContract) -> Created<Added> {
+  new.check_shape()
+  added = row.required(tx.execute_one<Added>("""
+    insert into {access.contracts_for_accountant(accountant)}
+      (supplier, reference, first_quarter, last_quarter, makeup_quarters, shift_percent, entered_by)
+    values ({new.supplier}, {new.reference}, {new.first_quarter}, {new.last_quarter},
+      {new.makeup_quarters}, {new.shift_percent}, {accountant.id})
+    returning id
+    """))
+
+  rows = List.filled_by(new.commitments.size, position => {
+    CommitmentRow { contract_id: added.id, position, commitment: new.commitments[position] }
+  })
+
+  _ = tx.insert_all(access.commitments_for_accountant(accountant), rows)
+  Created(added)
+}
+
+fn list_contracts(_: SignedIn<Text>, paging: owned.Wanted<100>) -> Page<Summary> {
+  db.page<Summary>(access.contracts(), "id", paging.page())
+}
+
+fn show_contract(_: SignedIn<Text>, edit tx: Tx, id: Id<Contracts>) -> Contract {
+  find(edit tx, id)
+}
+
+fn delete_contract(accountant: Accountant, edit tx: Tx, id: Id<Contracts>) {
+  tx.must_change("delete from {access.contracts_for_accountant(accountant)} where id = {id}")
+}
