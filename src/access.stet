@@ -78,6 +78,8 @@ pub fn accounts_for_admin(admin: Staff<Text>) -> sql.Writable<Accounts, sql.Ever
 pub type Usage {}
 Usage is tables.Shared { name = "usage" }
 
+pub fn usage() -> sql.Rows<Usage> { Usage.rows().read_only() }
+
 pub fn usage_for_engineer(_: Engineer) -> sql.Writable<Usage, sql.Everyone> { Usage.rows() }
 
 pub type Contracts {}

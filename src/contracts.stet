@@ -11,8 +11,9 @@ import server/row_ids { Id }
 import server/verbs { Verbs }
 import ./access { Accountant, Contracts }
 import ./quarter { Quarter }
+import ./statement { Statement }
 import ./terms { Commitment, MakeupQuarters, Percent, Terms }
-import ./units { Code, Label }
+import ./units { Code, Gigabytes, Label }
 
 pub fn add_routes(edit router: http.Router<Text>) {
   router.change("POST /contracts", add_contract)
@@ -41,6 +42,34 @@ pub fn find(edit tx: Tx, id: Id<Contracts>) -> Contract {
   )
 
   Contract { summary: format.Flat(summary), commitments }
+}
+
+pub fn Contract.terms(self) -> Terms {
+  summary = @summary.value
+  Terms {
+    first_quarter: summary.first_quarter,
+    last_quarter: summary.last_quarter,
+    makeup_quarters: summary.makeup_quarters,
+    shift_percent: summary.shift_percent,
+    commitments: @commitments,
+  }
+}
+
+data QuarterTotal is Row { quarter: Quarter, region: Code, gigabytes: Gigabytes }
+
+pub fn Contract.statement(self, edit tx: Tx, quarter: Quarter) -> Statement {
+  require @terms().covers(quarter)
+
+  regions = @commitments.map(commitment => commitment.region)
+  rows = tx.all<QuarterTotal>("""
+    select quarter, region, sum(gigabytes) as gigabytes from {access.usage()}
+    where supplier = {@summary.value.supplier} and region = any({regions})
+      and quarter between {@summary.value.first_quarter} and {quarter}
+    group by quarter, region
+    """)
+
+  totals = Map.of(rows, total => ((total.quarter, total.region), total.gigabytes))
+  statement.for_quarter(@terms(), totals, quarter)
 }
 
 data NewContract is Json {

@@ -12,12 +12,14 @@ import ./access { Role }
 import ./accounts
 import ./contracts
 import ./database
+import ./reports
 import ./usage
 
 fn add_routes(edit router: http.Router<Text>) {
   accounts.add_routes(edit router)
   usage.add_routes(edit router)
   contracts.add_routes(edit router)
+  reports.add_routes(edit router)
   router.health("/healthz", () => true)
 }
 

@@ -159,3 +159,79 @@ test "of two overlapping contracts that are entered at once, one is refused" {
     expect statuses.sorted() == [201, 409]
   })
 }
+
+// ## Statements
+
+data Office { accountant: TestClient, engineer: TestClient }
+
+// Contract 1 has these gigabytes, against minimums of 100:
+//        2026-Q1  Q2   Q3   Q4
+//   eu   60       110  100  150
+//   us   100      115  80   100
+fn office_with_a_year() -> Office {
+  office = Office { accountant: hire("ann", :accountant), engineer: hire("eve", :engineer) }
+  expect office.accountant.post("/contracts", contract_body()).int_at("id") == 1
+  for (region, on_day, gigabytes) in [
+    ("eu", "2026-01-01", "59.5"),
+    ("eu", "2026-03-31", "0.5"),
+    ("eu", "2026-04-01", "110"),
+    ("eu", "2026-08-01", "100"),
+    ("eu", "2026-12-31", "150"),
+    ("us", "2026-02-01", "100"),
+    ("us", "2026-05-01", "115"),
+    ("us", "2026-08-01", "80"),
+    ("us", "2026-11-01", "100"),
+  ] {
+    expect enter_usage(office.engineer, region, on_day, gigabytes).status() == 204
+  }
+
+  office
+}
+
+test "a statement shows where each gigabyte counted" {
+  with_server(() => {
+    eve = office_with_a_year().engineer
+    first = eve.get("/contracts/1/quarters/2026-Q1")
+    expect first.json_at("regions.0.toward_minimum_gb") == "60.000"
+    expect first.json_at("regions.0.shortfall_gb") == "40.000"
+    expect first.json_at("regions.0.shortfall_amount") == "0.80"
+
+    second = eve.get("/contracts/1/quarters/2026-Q2")
+    expect second.json_at("regions.1")
+      == `{"region":"us","minimum_gb":100.000,"used_gb":115.000,`
+        + `"toward_minimum_gb":100.000,"from_prepaid_gb":10.000,"overage_gb":5.000,`
+        + `"overage_amount":0.25,"shortfall_gb":0.000,"shortfall_amount":0.00}`
+    expect second.json_at("prepaid_used.1")
+      == `{"region":"us","gigabytes":10.000,"from_region":"eu","from_quarter":"2026-Q1"}`
+    expect second.json_at("carried_forward")
+      == `[{"region":"eu","from_quarter":"2026-Q1",`
+        + `"expires_on":"2026-09-30","left_gb":20.000,"shiftable_gb":0.000}]`
+    expect second.int_at("expiring.size") == 0
+
+    third = eve.get("/contracts/1/quarters/2026-Q3")
+    expect third.json_at("expiring") == second.json_at("carried_forward")
+    expect eve.get("/contracts/1/quarters/2026-Q4").json_at("regions.0.overage_gb") == "45.000"
+    expect eve.get("/contracts/1/quarters/2025-Q4").status() == 404
+    expect eve.get("/contracts/1/quarters/2028-Q1").status() == 404
+  })
+}
+
+test "traffic that no commitment covers is listed, and counts against none" {
+  with_server(() => {
+    eve = office_with_a_year().engineer
+    before = eve.get("/contracts/1/quarters/2026-Q1").body
+    for path in ["acme/asia/2026-01-05", "acme/eu/2025-12-31", "other/eu/2026-01-05"] {
+      expect eve.put("/usage/{path}", `{"gigabytes":500}`).status() == 204
+    }
+
+    expect eve.get("/contracts/1/quarters/2026-Q1").body == before
+    expect eve.get("/usage?unmatched=true").int_at("items.size") == 3
+    expect eve.get("/usage?unmatched=true").json_at("items.0.contract_id") == "null"
+
+    page = eve.get("/usage?supplier=acme&region=eu&quarter=2026-Q1&limit=1")
+    expect page.json_at("items")
+      == `[{"supplier":"acme","region":"eu","day":"2026-01-01","gigabytes":59.500,"contract_id":1}]`
+    rest = eve.get("/usage?supplier=acme&region=eu&quarter=2026-Q1&after={page.text_at("next")}")
+    expect rest.int_at("items.size") == 1 and rest.text_at("items.0.day") == "2026-03-31"
+  })
+}

@@ -53,8 +53,13 @@ fn settle(terms: Terms, totals: Totals, quarter: Quarter, carried: [Balance]) ->
   }
 }
 
-fn Statement.carried_forward(self) -> List<Balance> {
+pub fn Statement.carried_forward(self) -> List<Balance> {
   @matching.closing.filter(balance => balance.left > 0 and balance.expires > @matching.quarter)
+}
+
+// The balances that are lost when the quarter ends.
+pub fn Statement.expiring(self) -> List<Balance> {
+  @matching.closing.filter(balance => balance.left > 0 and balance.expires == @matching.quarter)
 }
 
 // ## Charges

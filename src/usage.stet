@@ -1,9 +1,11 @@
 // Engineers enter how much was downloaded from a supplier, for each region and day.
 import error
 import json { Json }
+import sql { Row }
 import time { Date }
-import server/db { Tx }
-import server/http
+import server/db { Page, Tx }
+import server/http { SignedIn }
+import server/owned
 import server/verbs { Verbs }
 import ./access { Engineer }
 import ./quarter { Quarter }
@@ -11,6 +13,7 @@ import ./units { Code, DailyGigabytes }
 
 pub fn add_routes(edit router: http.Router<Text>) {
   router.change("PUT /usage/:supplier/:region/:day", set_usage)
+  router.read("GET /usage", list_usage)
 }
 
 data DailyTotal is Json { gigabytes: DailyGigabytes }
@@ -33,4 +36,36 @@ fn set_usage(
     on conflict (supplier, region, day)
     do update set gigabytes = excluded.gigabytes, entered_by = excluded.entered_by
     """)
+}
+
+// `contract_id` names the contract that this traffic counts against, if there is one.
+data Entry { supplier: Code, region: Code, day: Date, gigabytes: DailyGigabytes, contract_id: Int? }
+Entry is Json { writes_null = true }
+Entry is Row
+
+data Filter is http.Query {
+  supplier: Code? = none,
+  region: Code? = none,
+  quarter: Quarter? = none,
+  unmatched: Bool = false,
+}
+
+fn list_usage(_: SignedIn<Text>, filter: Filter, paging: owned.Wanted<1000>) -> Page<Entry> {
+  var days = access.usage()
+  if filter.supplier is some(supplier) { days = days.where("supplier = {supplier}") }
+  if filter.region is some(region) { days = days.where("region = {region}") }
+  if filter.quarter is some(quarter) { days = days.where("quarter = {quarter}") }
+
+  var entries: sql.Rows<Entry> = """
+    select usage.supplier, usage.region, usage.day, usage.gigabytes, commitment.contract_id
+    from {days}
+    left join ({access.contracts()} join {access.commitments()} on commitment.contract_id = contract.id)
+      on contract.supplier = usage.supplier and commitment.region = usage.region
+        and usage.quarter between contract.first_quarter and contract.last_quarter
+    """
+  if filter.unmatched {
+    entries = entries.where("contract_id is null and gigabytes > 0")
+  }
+
+  db.page<Entry>(entries, "supplier, region, day", paging.page())
 }
