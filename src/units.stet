@@ -28,9 +28,13 @@ pub type Amount = Money where 0 <= it <= 100_000_000_000_000
 pub type Rate = Decimal(6)
 pub type Price = Rate where 0 <= it <= 10_000
 
-// Rounds to the nearest cent, and a half upward.
+// Whether the amount is the exact product, rounded to the nearest cent, and a half upward.
+pub spec fn is_cost(amount: Amount, gigabytes: Gigabytes, price: Price) -> Bool {
+  -5_000_000 < amount.units * 10_000_000 - gigabytes.units * price.units <= 5_000_000
+}
+
 pub fn cost(gigabytes: Gigabytes, price: Price) -> Amount {
-  claim -5_000_000 < result.units * 10_000_000 - gigabytes.units * price.units <= 5_000_000
+  claim is_cost(result, gigabytes, price)
 
   cents = gigabytes.units.mul_div(price.units, 10_000_000, :half_up)
   Money.units(cents else panic("the largest volume at the largest price fits"))

@@ -1,0 +1,159 @@
+// Compares a bill with its quarter's statement, and decides whether it may be approved.
+import json { Json }
+import time { Date }
+import ./statement { Charge, ChargeKind, Statement }
+import ./units { Amount, Code, Gigabytes }
+
+pub type Reason =
+  | no_commitment  // The contract doesn't have that region.
+  | billed_twice
+  | prepaid_applies  // Too much overage is billed, where a prepaid balance covers traffic.
+  | wrong_gigabytes
+  | wrong_amount
+  | not_billed
+
+pub data Difference is Json {
+  region: Code,
+  kind: ChargeKind,
+  reason: Reason,
+  billed_gb: Gigabytes = 0,
+  billed_amount: Amount = 0,
+  expected_gb: Gigabytes = 0,
+  expected_amount: Amount = 0,
+}
+
+// Whether the supplier may charge this for the commitment at `at`.
+spec fn is_owed(settled: Statement, at: Int, line: Charge) -> Bool {
+  commitment = settled.commitments[at]
+  match line.kind {
+    :shortfall => line.gigabytes.units == shortfall_units(settled, at)
+      and units.is_cost(line.amount, line.gigabytes, commitment.price_per_gb)
+    :overage => line.gigabytes == settled.matching.overage[at]
+      and units.is_cost(line.amount, line.gigabytes, commitment.overage_price_per_gb)
+  }
+}
+
+spec fn shortfall_units(settled: Statement, at: Int) -> Int {
+  max(settled.commitments[at].minimum_gb.units - settled.matching.traffic[at].used.units, 0)
+}
+
+spec fn times_billed(billed: [Charge], region: Str, kind: ChargeKind) -> Int {
+  billed.count(line => line.region == region and line.kind == kind)
+}
+
+spec fn is_right(settled: Statement, billed: [Charge], line: Charge) -> Bool {
+  settled.commitments.find_where(each => each.region == line.region) is some(at)
+    and is_owed(settled, at, line)
+    and times_billed(billed, line.region, line.kind) <= 1
+}
+
+spec fn is_fully_billed(settled: Statement, billed: [Charge], at: Int) -> Bool {
+  region = settled.commitments[at].region
+  (shortfall_units(settled, at) == 0 or times_billed(billed, region, :shortfall) > 0)
+    and (settled.matching.overage[at] == 0 or times_billed(billed, region, :overage) > 0)
+}
+
+// Whether a bill has each charge that's owed, once, and no other.
+spec fn is_exact(settled: Statement, billed: [Charge]) -> Bool {
+  (every line in billed { is_right(settled, billed, line) })
+    and every at in 0..settled.commitments.size { is_fully_billed(settled, billed, at) }
+}
+
+pub fn differences(settled: Statement, billed: [Charge]) -> List<Difference> {
+  claim result.is_empty() == is_exact(settled, billed)
+
+  var found = List<Difference>()
+  for at, line in billed {
+    invariant found.is_empty() == every done in billed[..at] { is_right(settled, billed, done) }
+
+    if line_difference(settled, billed, line) is some(difference) { found.push(difference) }
+  }
+
+  spec are_lines_right = found.is_empty()
+  for at in 0..settled.commitments.size {
+    invariant found.is_empty()
+      == (are_lines_right and every done in 0..at { is_fully_billed(settled, billed, done) })
+
+    if omission(settled.charge(at, :shortfall), billed) is some(difference) {
+      found.push(difference)
+    }
+
+    if omission(settled.charge(at, :overage), billed) is some(difference) { found.push(difference) }
+  }
+
+  found
+}
+
+fn line_difference(settled: Statement, billed: [Charge], line: Charge) -> Difference? {
+  claim (result is none) == is_right(settled, billed, line)
+
+  unknown = Difference {
+    region: line.region,
+    kind: line.kind,
+    reason: :no_commitment,
+    billed_gb: line.gigabytes,
+    billed_amount: line.amount,
+  }
+
+  at = settled.commitments.find_where(each => each.region == line.region) else return unknown
+  owed = settled.charge(at, line.kind)
+  is_partly_prepaid = settled.matching.overage[at] < settled.matching.traffic[at].excess()
+  reason: Reason = if lines_like(line, billed) > 1 {
+    :billed_twice
+  } else if line.kind == :overage and line.gigabytes > owed.gigabytes and is_partly_prepaid {
+    :prepaid_applies
+  } else if line.gigabytes != owed.gigabytes {
+    :wrong_gigabytes
+  } else if line.amount != owed.amount {
+    :wrong_amount
+  } else {
+    return none
+  }
+
+  Difference { ..unknown, reason, expected_gb: owed.gigabytes, expected_amount: owed.amount }
+}
+
+fn omission(owed: Charge, billed: [Charge]) -> Difference? {
+  if owed.gigabytes == 0 or lines_like(owed, billed) > 0 { return none }
+  Difference {
+    region: owed.region,
+    kind: owed.kind,
+    reason: :not_billed,
+    expected_gb: owed.gigabytes,
+    expected_amount: owed.amount,
+  }
+}
+
+fn lines_like(charge: Charge, billed: [Charge]) -> Int {
+  billed.count(line => line.region == charge.region and line.kind == charge.kind)
+}
+
+pub type Refusal = quarter_not_ended | earlier_quarter_open | charges_differ
+
+// Returns none if the bill may be approved. Quarters are approved in order, because until the one
+// before is approved, its usage may change the balances that this one begins with.
+pub fn refusal(
+  settled: Statement,
+  billed: [Charge],
+  is_earlier_open: Bool,
+  today: Date,
+) -> Refusal? {
+  claim (result is none)
+    == (settled.matching.quarter.has_ended(today)
+      and not is_earlier_open
+      and is_exact(settled, billed))
+
+  // Nothing is approved as overage while a balance that could cover that region remains.
+  claim every line in billed {
+    if result is none and line.kind == :overage and (line.gigabytes > 0 or line.amount > 0) {
+      every balance in settled.matching.closing {
+        not balance.is_eligible(line.region, settled.matching.quarter)
+      }
+    }
+  }
+
+  if not settled.matching.quarter.has_ended(today) { return :quarter_not_ended }
+  if is_earlier_open { return :earlier_quarter_open }
+  if not differences(settled, billed).is_empty() { return :charges_differ }
+  none
+}
