@@ -104,3 +104,23 @@ pub fn commitments() -> sql.Rows<Commitments> { Commitments.rows().read_only() }
 pub fn commitments_for_accountant(_: Accountant) -> sql.Writable<Commitments, sql.Everyone> {
   Commitments.rows()
 }
+
+pub type Bills {}
+Bills is tables.Shared { name = "bill" }
+
+pub Bills is row_ids.Table {
+  Key = Int
+  fn column() -> row_ids.Column { Bills.whole().ids_in("id") }
+}
+
+pub fn bills() -> sql.Rows<Bills> { Bills.rows().read_only() }
+pub fn bills_for_accountant(_: Accountant) -> sql.Writable<Bills, sql.Everyone> { Bills.rows() }
+
+pub type Charges {}
+Charges is tables.Shared { name = "charge" }
+
+pub fn charges() -> sql.Rows<Charges> { Charges.rows().read_only() }
+
+pub fn charges_for_accountant(_: Accountant) -> sql.Writable<Charges, sql.Everyone> {
+  Charges.rows()
+}

@@ -77,5 +77,30 @@ pub Migrations is db.Schema {
     ),
     db_rules.on_update("contract_is_final", "contract", "false"),
     db_rules.on_update("commitment_is_final", "commitment", "false"),
+    db.step(
+      "create_bill",
+      """
+        create table bill (
+          id bigserial primary key,
+          contract_id bigint not null references contract on delete cascade,
+          quarter text not null,
+          reference text not null,
+          status text not null default 'pending',
+          entered_by bigint not null references account,
+          decided_by bigint references account,
+          decided_at timestamptz);
+        create index bill_by_contract on bill (contract_id, id);
+        create unique index billed_once on bill (contract_id, quarter) where status <> 'rejected';
+        create table charge (
+          bill_id bigint not null references bill on delete cascade,
+          position integer not null,
+          region text not null,
+          kind text not null,
+          gigabytes numeric(14, 3) not null,
+          amount numeric(17, 2) not null,
+          primary key (bill_id, position))
+        """,
+    ),
+    db_rules.on_update("charge_is_final", "charge", "false"),
   ]
 }

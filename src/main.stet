@@ -10,6 +10,7 @@ import server/db { Db, Tx }
 import server/http
 import ./access { Role }
 import ./accounts
+import ./bills
 import ./contracts
 import ./database
 import ./reports
@@ -20,6 +21,7 @@ fn add_routes(edit router: http.Router<Text>) {
   usage.add_routes(edit router)
   contracts.add_routes(edit router)
   reports.add_routes(edit router)
+  bills.add_routes(edit router)
   router.health("/healthz", () => true)
 }
 

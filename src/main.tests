@@ -235,3 +235,55 @@ test "traffic that no commitment covers is listed, and counts against none" {
     expect rest.int_at("items.size") == 1 and rest.text_at("items.0.day") == "2026-03-31"
   })
 }
+
+// ## Bills
+
+fn charge(region: Str, kind: Str, gigabytes: Str, amount: Str) -> Text {
+  "\{\"region\":\"{region}\",\"kind\":\"{kind}\",\"gigabytes\":{gigabytes},\"amount\":{amount}}"
+}
+
+fn enter_bill(client: TestClient, quarter: Str, charges: [Text], contract_id: Int = 1) -> Reply {
+  client.post(
+    "/bills",
+    """
+      \{"contract_id":{contract_id},"quarter":"{quarter}","reference":"INV-7",
+      "charges":[{charges.join(",")}]}
+      """,
+  )
+}
+
+// What `office_with_a_year` owes for its first quarter.
+fn first_charges() -> List<Text> { [charge("eu", "shortfall", "40", "0.80")] }
+
+test "a bill shows how it differs from the usage as that is now" {
+  with_server(() => {
+    Office { accountant, engineer } = office_with_a_year()
+    id = enter_bill(accountant, "2026-Q2", [charge("us", "overage", "15", "0.75")]).int_at("id")
+    shown = engineer.get("/bills/{id}")
+    expect shown.text_at("status") == "pending" and shown.json_at("charges.0.amount") == "0.75"
+    expect shown.json_at("differences")
+      == `[{"region":"us","kind":"overage",`
+        + `"reason":"prepaid_applies","billed_gb":15.000,"billed_amount":0.75,`
+        + `"expected_gb":5.000,"expected_amount":0.25}]`
+    expect shown.text_at("blocked_by") == "earlier_quarter_open"
+
+    expect enter_usage(engineer, "us", "2026-05-02", "10").status() == 204
+    expect engineer.get("/bills/{id}").int_at("differences.size") == 0
+    expect engineer.get("/bills?contract_id=1&status=pending").int_at("items.0.id") == id
+    expect engineer.get("/bills?status=approved").int_at("items.size") == 0
+    expect engineer.get("/bills?contract_id=2").int_at("items.size") == 0
+  })
+}
+
+test "only an accountant enters a bill, and only one for each of a contract's quarters" {
+  with_server(() => {
+    Office { accountant, engineer } = office_with_a_year()
+    expect enter_bill(engineer, "2026-Q1", []).status() == 403
+    expect enter_bill(accountant, "2026-Q1", [], contract_id: 2).status() == 404
+    expect enter_bill(accountant, "2025-Q4", []).status() == 400
+    expect enter_bill(accountant, "2026-Q1", [charge("eu", "overage", "1", "-1")]).status() == 400
+    expect enter_bill(accountant, "2026-Q1", List.filled(201, first_charges()[0])).status() == 400
+    expect enter_bill(accountant, "2026-Q1", []).status() == 201
+    expect enter_bill(accountant, "2026-Q1", first_charges()).status() == 409
+  })
+}

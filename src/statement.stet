@@ -1,5 +1,7 @@
 // Works out a contract's quarters in order, carrying balances from each to the next. Statements and
 // balances are never stored, since they follow from the terms and the usage.
+import json { Json }
+import sql { Row }
 import ./matching { Balance, Matching, Traffic }
 import ./quarter { Quarter }
 import ./terms { Commitment, Terms }
@@ -65,7 +67,14 @@ pub fn Statement.expiring(self) -> List<Balance> {
 // ## Charges
 
 pub type ChargeKind = shortfall | overage
-pub data Charge { region: Code, kind: ChargeKind, gigabytes: Gigabytes, amount: Amount }
+pub ChargeKind is Row
+
+pub data Charge is Json, Row {
+  region: Code,
+  kind: ChargeKind,
+  gigabytes: Gigabytes,
+  amount: Amount,
+}
 
 // What the supplier may charge for the commitment at this position.
 pub fn Statement.charge(self, at: Size, kind: ChargeKind) -> Charge {

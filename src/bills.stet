@@ -1,0 +1,117 @@
+// Accountants enter a supplier's bill for one quarter of a contract, and see how it compares.
+import error
+import format
+import json { Json }
+import sql { Row }
+import time
+import server/db { Page, Tx }
+import server/http { Created, SignedIn }
+import server/owned
+import server/row
+import server/row_ids { Id }
+import server/verbs { Verbs }
+import ./access { Accountant, Bills, Contracts }
+import ./contracts
+import ./quarter { Quarter }
+import ./review { Difference, Refusal }
+import ./statement { Charge }
+import ./units { Label }
+
+pub fn add_routes(edit router: http.Router<Text>) {
+  router.change("POST /bills", add_bill)
+  router.read("GET /bills", list_bills)
+  router.query("GET /bills/:id", show_bill)
+}
+
+type Status = pending | approved | rejected
+Status is Json
+Status is Row
+
+// A bill without its charges.
+data Summary is Json, Row {
+  id: Id<Bills>,
+  contract_id: Id<Contracts>,
+  quarter: Quarter,
+  reference: Label,
+  status: Status,
+  entered_by: Int,
+  decided_by: Int?,
+  decided_at: Moment?,
+}
+
+data NewBill is Json {
+  contract_id: Id<Contracts>,
+  quarter: Quarter,
+  reference: Label,
+  charges: List<Charge>,
+}
+
+const max_charges = 200
+
+data ChargeRow is Row { bill_id: Id<Bills>, position: Int, charge: Charge }
+data Added is Json, Row { id: Id<Bills> }
+
+// A bill is saved as the supplier wrote it, however wrong its charges are.
+fn add_bill(accountant: Accountant, edit tx: Tx, new: NewBill) -> Created<Added> {
+  error.check(new.charges.size <= max_charges, "a bill has at most 200 charges")
+  contract = contracts.find(edit tx, new.contract_id)
+  error.check(contract.terms().covers(new.quarter), "the contract has no such quarter")
+
+  added = tx.execute_one<Added>("""
+    insert into {access.bills_for_accountant(accountant)}
+      (contract_id, quarter, reference, entered_by)
+    values ({new.contract_id}, {new.quarter}, {new.reference}, {accountant.id})
+    on conflict do nothing returning id
+    """)
+    else fail error.conflict("that quarter has a bill already", code: "already_billed")
+
+  rows = List.filled_by(new.charges.size, position => {
+    ChargeRow { bill_id: added.id, position, charge: new.charges[position] }
+  })
+
+  _ = tx.insert_all(access.charges_for_accountant(accountant), rows)
+  Created(added)
+}
+
+data Filter is http.Query { contract_id: Int? = none, status: Status? = none }
+
+fn list_bills(_: SignedIn<Text>, filter: Filter, paging: owned.Wanted<100>) -> Page<Summary> {
+  var rows = access.bills()
+  if filter.contract_id is some(id) { rows = rows.where("contract_id = {id}") }
+  if filter.status is some(status) { rows = rows.where("status = {status}") }
+  db.page<Summary>(rows, "id", paging.page())
+}
+
+// `blocked_by` says why a pending bill can't be approved now.
+data CheckedBill is Json {
+  summary: format.Flat<Summary>,
+  charges: List<Charge>,
+  differences: List<Difference>,
+  blocked_by: Refusal?,
+}
+
+fn show_bill(_: SignedIn<Text>, edit tx: Tx, id: Id<Bills>) -> CheckedBill {
+  check_bill(edit tx, error.found(tx.find<Summary>(access.bills(), id)))
+}
+
+fn check_bill(edit tx: Tx, bill: Summary) -> CheckedBill {
+  charges =
+    tx.all<Charge>("select * from {access.charges()} where bill_id = {bill.id} order by position")
+
+  contract = contracts.find(edit tx, bill.contract_id)
+  settled = contract.statement(edit tx, bill.quarter)
+  earlier_quarters = bill.quarter.index - contract.terms().first_quarter.index
+  earlier_approvals = row.required(tx.one<Int>("""
+    select count(*) from {access.bills()}
+    where contract_id = {bill.contract_id} and status = 'approved' and quarter < {bill.quarter}
+    """))
+
+  today = time.date(Clock.now())
+  refusal = review.refusal(settled, charges, earlier_approvals < earlier_quarters, today)
+  CheckedBill {
+    summary: format.Flat(bill),
+    charges,
+    differences: review.differences(settled, charges),
+    blocked_by: if bill.status == :pending { refusal } else { none },
+  }
+}
