@@ -1,4 +1,4 @@
-// Accountants enter a supplier's bill for one quarter of a contract, and see how it compares.
+// Accountants enter a supplier's bill for one quarter of a contract, and approve or reject it.
 import error
 import format
 import json { Json }
@@ -21,6 +21,8 @@ pub fn add_routes(edit router: http.Router<Text>) {
   router.change("POST /bills", add_bill)
   router.read("GET /bills", list_bills)
   router.query("GET /bills/:id", show_bill)
+  router.change("POST /bills/:id/approve", approve)
+  router.change("POST /bills/:id/reject", reject)
 }
 
 type Status = pending | approved | rejected
@@ -114,4 +116,45 @@ fn check_bill(edit tx: Tx, bill: Summary) -> CheckedBill {
     differences: review.differences(settled, charges),
     blocked_by: if bill.status == :pending { refusal } else { none },
   }
+}
+
+// The check and the decision are one serializable transaction, so no usage can change between them.
+// Once it has committed, the database refuses that quarter's usage.
+fn approve(accountant: Accountant, edit tx: Tx, id: Id<Bills>) -> Summary {
+  if check_bill(edit tx, find_pending(edit tx, id)).blocked_by is some(refusal) {
+    fail refused(refusal)
+  }
+
+  decide(accountant, edit tx, id, :approved)
+}
+
+fn refused(refusal: Refusal) -> error.Error {
+  match refusal {
+    :quarter_not_ended => error.conflict("the quarter hasn't ended", code: "quarter_not_ended")
+    :earlier_quarter_open =>
+      error.conflict("an earlier quarter has no approved bill", code: "earlier_quarter_open")
+    :charges_differ => error.conflict("the charges aren't what is owed", code: "charges_differ")
+  }
+}
+
+// A rejected bill is kept, and makes room for a corrected one.
+fn reject(accountant: Accountant, edit tx: Tx, id: Id<Bills>) -> Summary {
+  decide(accountant, edit tx, find_pending(edit tx, id).id, :rejected)
+}
+
+fn find_pending(edit tx: Tx, id: Id<Bills>) -> Summary {
+  bill = error.found(tx.find<Summary>(access.bills(), id))
+  if bill.status != :pending {
+    fail error.conflict("that bill has been decided", code: "already_decided")
+  }
+
+  bill
+}
+
+fn decide(accountant: Accountant, edit tx: Tx, id: Id<Bills>, status: Status) -> Summary {
+  row.required(tx.execute_one<Summary>("""
+    update {access.bills_for_accountant(accountant)}
+    set status = {status}, decided_by = {accountant.id}, decided_at = now()
+    where id = {id} returning *
+    """))
 }

@@ -122,6 +122,7 @@ fn show_contract(_: SignedIn<Text>, edit tx: Tx, id: Id<Contracts>) -> Contract 
   find(edit tx, id)
 }
 
+// This deletes its bills too, so the database refuses it once one of them is approved.
 fn delete_contract(accountant: Accountant, edit tx: Tx, id: Id<Contracts>) {
   tx.must_change("delete from {access.contracts_for_accountant(accountant)} where id = {id}")
 }

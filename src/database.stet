@@ -5,6 +5,16 @@ import server/idempotency_sql
 
 pub type Migrations {}
 
+// Whether no approved bill depends on the usage row `new`. Two steps use this, so don't edit it.
+const is_unbilled: Literal = """
+  not exists (
+    select 1 from contract
+    join commitment on commitment.contract_id = contract.id
+    join bill on bill.contract_id = contract.id
+    where contract.supplier = new.supplier and commitment.region = new.region
+      and bill.quarter = new.quarter and bill.status = 'approved')
+  """
+
 // At startup the server runs any of these that it hasn't run before. To change a table, add a step
 // at the end, and never edit one that has run.
 pub Migrations is db.Schema {
@@ -102,5 +112,24 @@ pub Migrations is db.Schema {
         """,
     ),
     db_rules.on_update("charge_is_final", "charge", "false"),
+    db_rules.on_update("decision_is_final", "bill", "old.status = 'pending'"),
+    db_rules.on_delete(
+      "approved_bill_is_kept",
+      "bill",
+      "old.status <> 'approved'",
+      message: "That contract has an approved bill.",
+    ),
+    db_rules.on_insert(
+      "no_usage_added_after_approval",
+      "usage",
+      is_unbilled,
+      message: "That quarter's bill has been approved.",
+    ),
+    db_rules.on_update(
+      "no_usage_changed_after_approval",
+      "usage",
+      is_unbilled,
+      message: "That quarter's bill has been approved.",
+    ),
   ]
 }

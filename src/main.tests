@@ -4,7 +4,7 @@ import json
 import keys { FakeKeys }
 import tasks
 import server/db { Schema }
-import server/scenarios { Reply, TestClient, anonymous, as_user }
+import server/scenarios { Reply, TestClient, anonymous, as_user, day, kill, start, wait }
 import server/test_db
 
 with scenarios
@@ -285,5 +285,131 @@ test "only an accountant enters a bill, and only one for each of a contract's qu
     expect enter_bill(accountant, "2026-Q1", List.filled(201, first_charges()[0])).status() == 400
     expect enter_bill(accountant, "2026-Q1", []).status() == 201
     expect enter_bill(accountant, "2026-Q1", first_charges()).status() == 409
+  })
+}
+
+// ## Approval
+
+fn approve(client: TestClient, id: Int) -> Reply { client.post("/bills/{id}/approve", "") }
+
+fn enter_and_approve(client: TestClient, quarter: Str, charges: [Text]) -> Reply {
+  approve(client, enter_bill(client, quarter, charges).int_at("id"))
+}
+
+test "overage that a prepaid balance covers isn't approved, but the corrected bill is" {
+  with_server(() => {
+    Office { accountant, engineer } = office_with_a_year()
+    first = enter_bill(accountant, "2026-Q1", first_charges()).int_at("id")
+    wrong = enter_bill(accountant, "2026-Q2", [charge("us", "overage", "15", "0.75")]).int_at("id")
+    expect approve(accountant, wrong).text_at("code") == "earlier_quarter_open"
+    expect approve(engineer, first).status() == 403
+    expect approve(accountant, first).int_at("decided_by") == 2
+    expect approve(accountant, wrong).text_at("code") == "charges_differ"
+
+    expect engineer.post("/bills/{wrong}/reject", "").status() == 403
+    expect accountant.post("/bills/{wrong}/reject", "").text_at("status") == "rejected"
+    expect approve(accountant, wrong).text_at("code") == "already_decided"
+
+    // A rejected bill doesn't settle its quarter.
+    third =
+      enter_bill(accountant, "2026-Q3", [charge("us", "shortfall", "20", "0.40")]).int_at("id")
+    expect approve(accountant, third).text_at("code") == "earlier_quarter_open"
+
+    corrected = enter_and_approve(accountant, "2026-Q2", [charge("us", "overage", "5", "0.25")])
+    expect corrected.text_at("status") == "approved"
+    expect approve(accountant, third).text_at("status") == "approved"
+  })
+}
+
+test "a bill waits for its quarter to end" {
+  with_server(() => {
+    ann = hire("ann", :accountant)
+    _ = ann.post("/contracts", contract_body(["eu"], first: "2027-Q1"))
+    id = enter_bill(ann, "2027-Q1", [charge("eu", "shortfall", "100", "2")]).int_at("id")
+    pass_days(30)
+    expect approve(ann, id).text_at("code") == "quarter_not_ended"
+    pass_days(1)
+    expect approve(ann, id).status() == 200
+  })
+}
+
+// Time passes quickest while the server is off.
+fn pass_days(days: Int) {
+  kill()
+  wait(day * days)
+  start([])
+}
+
+test "nothing changes an approved quarter" {
+  with_server(() => {
+    Office { accountant, engineer } = office_with_a_year()
+    id = enter_and_approve(accountant, "2026-Q1", first_charges()).int_at("id")
+    before = engineer.get("/contracts/1/quarters/2026-Q1").body
+
+    for on_day in ["2026-01-01", "2026-01-02"] {
+      refused = enter_usage(engineer, "eu", on_day, "1")
+      expect refused.status() == 409 and refused.contains("bill has been approved")
+    }
+
+    expect approve(accountant, id).status() == 409
+    expect accountant.post("/bills/{id}/reject", "").status() == 409
+    expect enter_bill(accountant, "2026-Q1", first_charges()).status() == 409
+    expect accountant.delete("/contracts/1").status() == 409
+
+    // Other quarters, regions and suppliers stay open.
+    for path in ["acme/eu/2026-04-01", "acme/asia/2026-01-01", "other/eu/2026-01-01"] {
+      expect engineer.put("/usage/{path}", `{"gigabytes":500}`).status() == 204
+    }
+
+    expect engineer.get("/contracts/1/quarters/2026-Q1").body == before
+  })
+}
+
+test "when usage arrives as its bill is approved, only one of the two succeeds" {
+  (on_day, delay) = (each("2026-01-01", "2026-01-02"), each(0ms, 1ms, 5ms, 1s))
+  with_server(() => {
+    Office { accountant, engineer } = office_with_a_year()
+    id = enter_bill(accountant, "2026-Q1", first_charges()).int_at("id")
+    statuses = tasks.map_index(2, i => {
+      if i == 0 { return approve(accountant, id).status() }
+      wait(delay)
+      enter_usage(engineer, "eu", on_day, "1").status()
+    })
+
+    expect statuses == [200, 409] or statuses == [409, 204]
+  })
+}
+
+test "when one accountant approves as another rejects, only one of them decides" {
+  with_server(() => {
+    accountants = [office_with_a_year().accountant, hire("bo", :accountant)]
+    id = enter_bill(accountants[0], "2026-Q1", first_charges()).int_at("id")
+    actions = ["approve", "reject"]
+    statuses = tasks.map_index(2, i => accountants[i].post("/bills/{id}/{actions[i]}", "").status())
+    expect statuses.sorted() == [200, 409]
+  })
+}
+
+test "an approval that's sent again after a lost reply gets the first answer" {
+  with_server(() => {
+    ann = hire("ann", :accountant)
+    _ = ann.post("/contracts", contract_body(["eu"]))
+    id = enter_bill(ann, "2026-Q1", [charge("eu", "shortfall", "100", "2")]).int_at("id")
+    retrying = ann.with_header("idempotency-key", "k")
+    _ = simulate(only: [:lost_reply], () => approve(retrying, id))
+    expect approve(retrying, id).text_at("status") == "approved"
+  })
+}
+
+test "the database refuses a change to what an approval rests on, whoever sends it" {
+  with_server(() => {
+    _ = enter_and_approve(office_with_a_year().accountant, "2026-Q1", first_charges())
+    with db.Pool = db.new_pool(), db.Db = test_db.of_scene() {
+      expect db.transaction(tx => tx.execute("update bill set status = 'pending'")) fails _
+      expect db.transaction(tx => tx.execute("update charge set amount = 0")) fails _
+      expect db.transaction(tx => tx.execute("update contract set shift_percent = 0")) fails _
+      expect db.transaction(tx => tx.execute("update commitment set minimum_gb = 0")) fails _
+      db.transaction(tx => tx.execute("update account set name = 'anyone'"))
+    }
   })
 }

@@ -19,6 +19,7 @@ pub fn add_routes(edit router: http.Router<Text>) {
 data DailyTotal is Json { gigabytes: DailyGigabytes }
 
 // A day has one total, which this replaces, so entering it twice can't count its traffic twice.
+// The database refuses it, with 409, if that quarter's bill has been approved.
 fn set_usage(
   engineer: Engineer,
   edit tx: Tx,
