@@ -103,10 +103,8 @@ fn check_bill(edit tx: Tx, bill: Summary) -> CheckedBill {
   contract = contracts.find(edit tx, bill.contract_id)
   settled = contract.statement(edit tx, bill.quarter)
   earlier_quarters = bill.quarter.index - contract.terms().first_quarter.index
-  earlier_approvals = row.required(tx.one<Int>("""
-    select count(*) from {access.bills()}
-    where contract_id = {bill.contract_id} and status = 'approved' and quarter < {bill.quarter}
-    """))
+  earlier_approvals =
+    approved_quarters(edit tx, bill.contract_id).count(each => each < bill.quarter)
 
   today = time.date(Clock.now())
   refusal = review.refusal(settled, charges, earlier_approvals < earlier_quarters, today)
@@ -116,6 +114,12 @@ fn check_bill(edit tx: Tx, bill: Summary) -> CheckedBill {
     differences: review.differences(settled, charges),
     blocked_by: if bill.status == :pending { refusal } else { none },
   }
+}
+
+pub fn approved_quarters(edit tx: Tx, contract_id: Id<Contracts>) -> List<Quarter> {
+  tx.all<Quarter>(
+    "select quarter from {access.bills()} where contract_id = {contract_id} and status = 'approved'"
+  )
 }
 
 // The check and the decision are one serializable transaction, so no usage can change between them.

@@ -44,6 +44,12 @@ pub fn find(edit tx: Tx, id: Id<Contracts>) -> Contract {
   Contract { summary: format.Flat(summary), commitments }
 }
 
+pub fn running_in(edit tx: Tx, quarter: Quarter, supplier: Code?) -> List<Id<Contracts>> {
+  var rows = access.contracts().where("{quarter} between first_quarter and last_quarter")
+  if supplier is some(code) { rows = rows.where("supplier = {code}") }
+  tx.all<Id<Contracts>>("select id from {rows} order by id")
+}
+
 pub fn Contract.terms(self) -> Terms {
   summary = @summary.value
   Terms {

@@ -413,3 +413,68 @@ test "the database refuses a change to what an approval rests on, whoever sends 
     }
   })
 }
+
+// ## Prepaid balances
+
+// In 2026-Q3 eu falls 40 short, and in Q4 us falls 30 short.
+fn office_with_balances() -> Office {
+  office = Office { accountant: hire("ann", :accountant), engineer: hire("eve", :engineer) }
+  expect office.accountant.post("/contracts", contract_body(first: "2026-Q3")).int_at("id") == 1
+  for (region, on_day, gigabytes) in [
+    ("eu", "2026-08-01", "60"),
+    ("us", "2026-08-01", "100"),
+    ("eu", "2026-11-01", "100"),
+    ("us", "2026-11-01", "70"),
+  ] {
+    expect enter_usage(office.engineer, region, on_day, gigabytes).status() == 204
+  }
+
+  office
+}
+
+test "prepaid balances are listed soonest first, less what this quarter has used" {
+  with_server(() => {
+    Office { accountant, engineer } = office_with_balances()
+    expect enter_and_approve(accountant, "2026-Q3", first_charges()).status() == 200
+    _ = enter_usage(engineer, "eu", "2027-02-01", "135")
+    _ = enter_usage(engineer, "us", "2027-02-01", "45")
+
+    all_balances = engineer.get("/prepaid")
+    expect all_balances.int_at("items.size") == 2
+    expect all_balances.json_at("items.0")
+      == `{"contract_id":1,"supplier":"acme","region":"eu",`
+        + `"from_quarter":"2026-Q3","expires_on":"2027-03-31","left_gb":5.000,"shiftable_gb":5.000,`
+        + `"days_left":30,"is_paid":true,"to_minimum_gb":0.000}`
+    expect all_balances.json_at("items.1")
+      == `{"contract_id":1,"supplier":"acme","region":"us",`
+        + `"from_quarter":"2026-Q4","expires_on":"2027-06-30","left_gb":30.000,"shiftable_gb":7.500,`
+        + `"days_left":121,"is_paid":false,"to_minimum_gb":55.000}`
+
+    expect engineer.get("/prepaid?expiring_within_days=30").int_at("items.size") == 1
+    expect engineer.get("/prepaid?expiring_within_days=29").int_at("items.size") == 0
+    expect engineer.get("/prepaid?expiring_within_days=-1").status() == 400
+    expect engineer.get("/prepaid?supplier=acme").int_at("items.size") == 2
+    expect engineer.get("/prepaid?supplier=other").int_at("items.size") == 0
+  })
+}
+
+test "a later contract's balance is listed first if it expires sooner" {
+  with_server(() => {
+    ann = office_with_balances().accountant
+    _ = ann.post("/contracts", contract_body(["asia"], first: "2026-Q4", last: "2027-Q1"))
+    _ = ann.post("/contracts", contract_body(["africa"], first: "2026-Q4", last: "2026-Q4"))
+    listed = ann.get("/prepaid")
+    expect listed.int_at("items.size") == 3
+    expect [0, 1, 2].map(at => listed.text_at("items.{at}.region")) == ["eu", "asia", "us"]
+  })
+}
+
+test "a balance is listed on its last day, and not after" {
+  with_server(() => {
+    eve = office_with_balances().engineer
+    pass_days(30)
+    expect eve.get("/prepaid?expiring_within_days=0").text_at("items.0.from_quarter") == "2026-Q3"
+    pass_days(1)
+    expect eve.get("/prepaid").text_at("items.0.from_quarter") == "2026-Q4"
+  })
+}

@@ -1,6 +1,7 @@
-// Shows how a contract's traffic was matched. Each report is worked out from the usage as it is
-// now.
+// Shows how traffic was matched, and what's still prepaid. Each report is worked out from the usage
+// as it is now.
 import error
+import format
 import json { Json }
 import time
 import server/db { Tx }
@@ -8,7 +9,8 @@ import server/http { SignedIn }
 import server/row_ids { Id }
 import server/verbs { Verbs }
 import ./access { Contracts }
-import ./contracts
+import ./bills
+import ./contracts { Contract }
 import ./matching { Balance }
 import ./quarter { Quarter }
 import ./statement { Statement }
@@ -16,7 +18,10 @@ import ./units { Amount, Code, Gigabytes }
 
 pub fn add_routes(edit router: http.Router<Text>) {
   router.query("GET /contracts/:id/quarters/:quarter", show_statement)
+  router.query("GET /prepaid", list_prepaid)
 }
+
+// ## Statements
 
 data RegionView {
   region: Code,
@@ -101,4 +106,61 @@ fn balance_view(balance: Balance) -> BalanceView {
     left_gb: balance.left,
     shiftable_gb: balance.shiftable,
   }
+}
+
+// ## Prepaid balances
+
+// `is_paid` is false until the bill for the shortfall has been approved. `to_minimum_gb` is how
+// much more traffic the region needs this quarter before it can use a balance itself.
+data PrepaidView {
+  contract_id: Id<Contracts>,
+  supplier: Code,
+  balance: format.Flat<BalanceView>,
+  days_left: Int,
+  is_paid: Bool,
+  to_minimum_gb: Gigabytes,
+}
+
+data Prepaid is Json { as_of: time.Date, items: List<PrepaidView> }
+
+type Days = Int where it >= 0
+data Filter is http.Query { supplier: Code? = none, expiring_within_days: Days? = none }
+
+fn list_prepaid(_: SignedIn<Text>, edit tx: Tx, filter: Filter) -> Prepaid {
+  today = time.date(Clock.now())
+  quarter = Quarter.containing(today) else panic("the clock is past the year 1000")
+
+  var items = List<PrepaidView>()
+  for id in contracts.running_in(edit tx, quarter, filter.supplier) {
+    items.append(prepaid_under(edit tx, contracts.find(edit tx, id), quarter, today))
+  }
+
+  if filter.expiring_within_days is some(days) { items.retain(item => item.days_left <= days) }
+  items.sort_by(item => item.days_left)
+  Prepaid { as_of: today, items }
+}
+
+// Counts the traffic so far in this quarter. Its own shortfalls are left out, since they may yet
+// be met, and nobody has paid for them.
+fn prepaid_under(
+  edit tx: Tx,
+  contract: Contract,
+  quarter: Quarter,
+  today: time.Date,
+) -> List<PrepaidView> {
+  summary = contract.summary.value
+  matched = contract.statement(edit tx, quarter).matching
+  paid_quarters = bills.approved_quarters(edit tx, summary.id)
+  matched.closing.filter(balance => balance.left > 0 and balance.from < quarter).map(balance => {
+    traffic = matched.traffic.first_where(each => each.region == balance.region)
+      else panic("a balance comes from one of the contract's regions")
+    PrepaidView {
+      contract_id: summary.id,
+      supplier: summary.supplier,
+      balance: format.Flat(balance_view(balance)),
+      days_left: time.days_between(today, balance.expires.last_day()),
+      is_paid: paid_quarters.has(balance.from),
+      to_minimum_gb: traffic.shortfall(),
+    }
+  })
 }
