@@ -3,7 +3,9 @@
 import json
 import keys { FakeKeys }
 import tasks
+import server/access_test { Customer }
 import server/db { Schema }
+import server/request_search
 import server/scenarios { Reply, TestClient, anonymous, as_user, day, kill, start, wait }
 import server/test_db
 
@@ -477,4 +479,40 @@ test "a balance is listed on its last day, and not after" {
     pass_days(1)
     expect eve.get("/prepaid").text_at("items.0.from_quarter") == "2026-Q4"
   })
+}
+
+// ## Every route
+// These find the routes by themselves, so they also cover any that are added later.
+
+fn set_up_office(name: Str) -> Customer {
+  (accountant, engineer) = (hire("{name} accountant", :accountant), hire(name, :engineer))
+  supplier = name.lower_ascii()
+  id = accountant.post("/contracts", contract_body(supplier: supplier)).int_at("id")
+  _ = engineer.put("/usage/{supplier}/eu/2026-01-05", `{"gigabytes":100}`)
+  charges = [charge("us", "shortfall", "100", "2")]
+  _ = accountant.post("/bills/{enter_bill(accountant, "2026-Q1", [], id).int_at("id")}/reject", "")
+  _ = approve(accountant, enter_bill(accountant, "2026-Q1", charges, id).int_at("id"))
+  _ = enter_bill(accountant, "2026-Q2", charges + [charge("eu", "shortfall", "100", "2")], id)
+  _ = engineer.get("/contracts/{id}/quarters/2026-Q1")
+
+  Customer {
+    people: [accountant, engineer],
+    staff: [admin()],
+    staff_only: ["/accounts/*"],
+    refused: [
+      (engineer, "POST PUT PATCH DELETE /* except /usage/*"),
+      (accountant, "POST PUT PATCH DELETE /usage/*"),
+      (admin(), "POST PUT PATCH DELETE /* except /accounts/*"),
+    ],
+  }
+}
+
+test "each role writes only through its own routes" {
+  set_time_limit(5m)
+  access_test.run(with_server, set_up_office, [:shared("/*")])
+}
+
+test "no sequence of requests breaks a rule or gets a 500" (seed: request_search.Seed) {
+  set_time_limit(5m)
+  request_search.run(with_server, seed, set_up_office, requests: 300)
 }
