@@ -1,0 +1,140 @@
+#!/usr/bin/env python3
+"""Runs two copies of the built server on one database. It races them, and then takes the largest
+contract that the limits allow through every route."""
+import datetime
+import http.client
+import json
+import os
+import secrets
+import subprocess
+import time
+from concurrent.futures import ThreadPoolExecutor
+from decimal import Decimal
+
+PORTS = [int(os.environ["PORT"]), int(os.environ["PORT"]) + 1]
+ADMIN = secrets.token_hex(16)
+TODAY = datetime.datetime.now(datetime.timezone.utc).date()
+NOW = TODAY.year * 4 + (TODAY.month - 1) // 3
+
+
+def call(token, method, path, body=None, copy=0):
+    connection = http.client.HTTPConnection("127.0.0.1", PORTS[copy], timeout=60)
+    headers = {"Authorization": f"Bearer {token}", "Content-Type": "application/json"}
+    try:
+        connection.request(method, path, None if body is None else json.dumps(body), headers)
+        reply = connection.getresponse()
+        text = reply.read()
+    finally:
+        connection.close()
+    return reply.status, json.loads(text, parse_float=Decimal) if text[:1] == b"{" else None
+
+
+def ok(token, method, path, body=None):
+    status, reply = call(token, method, path, body)
+    assert status < 300, (method, path, status, reply)
+    return reply
+
+
+def wait_until_up(copy):
+    for _ in range(300):
+        try:
+            if call(ADMIN, "GET", "/healthz", copy=copy)[0] == 200:
+                return
+        except OSError:
+            pass
+        time.sleep(0.1)
+    raise AssertionError("the server didn't start")
+
+
+def hire(role):
+    account = ok(ADMIN, "POST", "/accounts", {"name": role, "role": role})
+    return ok(ADMIN, "POST", f"/accounts/{account['id']}/token")["token"]
+
+
+def quarter(index):
+    return f"{index // 4}-Q{index % 4 + 1}"
+
+
+def day_in(index, offset=0):
+    return datetime.date(index // 4, index % 4 * 3 + 1, 1) + datetime.timedelta(offset)
+
+
+def add_contract(accountant, supplier, first, last, regions, minimum, price):
+    commitment = {"minimum_gb": minimum, "price_per_gb": price, "overage_price_per_gb": price}
+    return ok(accountant, "POST", "/contracts", {
+        "supplier": supplier, "reference": "R" * 200, "makeup_quarters": 40, "shift_percent": 100,
+        "first_quarter": quarter(first), "last_quarter": quarter(last),
+        "commitments": [{"region": region, **commitment} for region in regions],
+    })["id"]
+
+
+def add_bill(accountant, contract, index, charges):
+    body = {"contract_id": contract, "quarter": quarter(index), "reference": "B", "charges": charges}
+    return ok(accountant, "POST", "/bills", body)["id"]
+
+
+def race_usage_with_approval(accountant, engineer):
+    for turn in range(40):
+        supplier = f"race-{turn}"
+        contract = add_contract(accountant, supplier, NOW - 1, NOW - 1, ["eu"], 100, 1)
+        charge = {"region": "eu", "kind": "shortfall", "gigabytes": 100, "amount": 100}
+        bill = add_bill(accountant, contract, NOW - 1, [charge])
+        with ThreadPoolExecutor(2) as pool:
+            approval = pool.submit(call, accountant, "POST", f"/bills/{bill}/approve")
+            time.sleep(turn / 10_000)
+            path = f"/usage/{supplier}/eu/{day_in(NOW - 1)}"
+            usage = pool.submit(call, engineer, "PUT", path, {"gigabytes": 1}, copy=1)
+        statuses = (approval.result()[0], usage.result()[0])
+        assert statuses in [(200, 409), (409, 204)], statuses
+
+
+def settle_largest_contract(accountant, engineer):
+    regions = [f"{n:064}" for n in range(50)]
+    first, most, price = NOW - 39, 10**10, 10**4
+    contract = add_contract(accountant, "big", first, NOW, regions, most, price)
+
+    # Every region falls short in every quarter, so all 1,950 balances are carried to the end.
+    charges = [
+        {"region": region, "kind": "shortfall", "gigabytes": most, "amount": most * price}
+        for region in regions
+    ]
+    for index in range(first, NOW - 1):
+        ok(accountant, "POST", f"/bills/{add_bill(accountant, contract, index, charges)}/approve")
+
+    for offset in range(90):
+        path = f"/usage/big/{regions[0]}/{day_in(NOW - 1, offset)}"
+        ok(engineer, "PUT", path, {"gigabytes": 10**8})
+
+    bill = add_bill(accountant, contract, NOW - 1, charges * 4)
+    assert len(ok(engineer, "GET", f"/bills/{bill}")["differences"]) == 200
+    assert call(accountant, "POST", f"/bills/{bill}/approve")[0] == 409
+
+    statement = ok(engineer, "GET", f"/contracts/{contract}/quarters/{quarter(NOW)}")
+    assert len(statement["expiring"]) == 2000
+    prepaid = ok(engineer, "GET", "/prepaid")["items"]
+    assert sum(item["left_gb"] for item in prepaid) == 1950 * most - 90 * 10**8
+    assert sum(item["is_paid"] for item in prepaid) == 1900
+    assert len(ok(engineer, "GET", "/usage?supplier=big&limit=1000")["items"]) == 90
+
+
+def main():
+    servers = [
+        subprocess.Popen(
+            [os.environ["PROGRAM"]], env={**os.environ, "PORT": str(port), "ADMIN_TOKEN": ADMIN}
+        )
+        for port in PORTS
+    ]
+    try:
+        wait_until_up(0)
+        wait_until_up(1)
+        accountant, engineer = hire("accountant"), hire("engineer")
+        race_usage_with_approval(accountant, engineer)
+        settle_largest_contract(accountant, engineer)
+    finally:
+        for server in servers:
+            server.terminate()
+        for server in servers:
+            server.wait()
+
+
+main()
