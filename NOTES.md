@@ -27,3 +27,24 @@ SPEC.md leaves these open. Each says what the service does until the owner decid
    than the agreed share.
 6. A quarter is approved once, for exactly what we owe, and its figures never change afterward.
 7. Only engineers enter usage, and only accountants enter contracts and bills or decide on them.
+
+## Other rules
+- Quarters are calendar quarters, and days are in UTC. A balance lasts through its last day.
+- Usage may be entered before its contract, but not for a day that hasn't begun. A day with no entry
+  had no traffic.
+- Only a bill's shortfall and overage are checked, and not its ordinary charge for the traffic within
+  the minimum. A shortfall costs `price_per_gb`, and making it up costs nothing more.
+- Every quarter needs an approved bill, in order, even if that has no charges.
+- Each charge is rounded to the cent by itself, a half upward. The currency isn't recorded, so a bill
+  has to be entered in its contract's.
+- Among balances that expire together, a region uses its own first, and then the oldest.
+- The shiftable share is for a balance's whole life, and is rounded down to 0.001 GB.
+- A statement for a quarter that hasn't ended assumes no more traffic. `/prepaid` leaves out the
+  current quarter's shortfalls, and takes off what its traffic has used so far.
+- The admin manages accounts, and can't enter or approve anything. An accountant may approve a bill
+  that they entered. To shut someone out, issue their account a new token and discard it.
+- Suppliers and regions are named by up to 64 lower-case letters, digits or hyphens, and references
+  have up to 200 characters.
+- Gigabytes have up to 3 decimal places, prices 6 and amounts 2. A day has at most 100 million GB, a
+  minimum at most 10 billion, and a price is at most 10,000. A contract has at most 40 quarters and
+  50 regions, and a bill at most 200 charges.

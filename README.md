@@ -1,4 +1,84 @@
 # Committed Download Traffic
 
-An HTTP service on Postgres that checks a podcast network's hosting bills against its minimum
-purchase commitments. SPEC.md describes it, and NOTES.md has its rules.
+An HTTP service on Postgres for a podcast network that promises its hosting suppliers a minimum of
+download traffic each quarter, by region. It matches traffic to those commitments, checks the
+shortfall and overage charges on each bill, and shows which prepaid gigabytes are about to expire.
+NOTES.md has the rules, and the open questions about them.
+
+A region that falls short pays for the difference, which becomes a prepaid balance. The contract's
+`makeup_quarters` says for how many more quarters that can be used, and its `shift_percent` says how
+much of it the other regions may use. Both are 0 if they're left out. Traffic above a region's minimum
+draws on those balances, soonest to expire first, and the rest is overage.
+
+## Running it
+Build it with `stet build`, which writes tmp/main. It needs Postgres 14 or later, named by
+`DATABASE_URL`, and an `ADMIN_TOKEN` of at least 16 bytes. `HOST` and `PORT` default to
+127.0.0.1:8080, and `HOSTS` lists the names that it answers to. This runs it on a development database:
+
+    export ADMIN_TOKEN=$(openssl rand -hex 16)
+    kit/bin/with-database tmp/main &
+
+Once it says that it's ready, add an accountant and an engineer:
+
+    api() { curl -s "127.0.0.1:8080$2" -H "Authorization: Bearer $1" "${@:3}"; echo; }
+    api $ADMIN_TOKEN /accounts --json '{"name": "Ann", "role": "accountant"}'
+    api $ADMIN_TOKEN /accounts --json '{"name": "Eve", "role": "engineer"}'
+    ANN=$(api $ADMIN_TOKEN /accounts/2/token -X POST | cut -d'"' -f4)
+    EVE=$(api $ADMIN_TOKEN /accounts/3/token -X POST | cut -d'"' -f4)
+
+Then enter a contract, a quarter that falls 400 GB short, and its bill:
+
+    api $ANN /contracts --json '{"supplier": "acme", "reference": "MSA-12",
+      "first_quarter": "2026-Q4", "last_quarter": "2027-Q4", "makeup_quarters": 2,
+      "commitments": [{"region": "eu", "minimum_gb": 1000,
+        "price_per_gb": 0.02, "overage_price_per_gb": 0.05}]}'
+    api $EVE /usage/acme/eu/2026-11-05 -X PUT --json '{"gigabytes": 600}'
+    api $ANN /bills --json '{"contract_id": 1, "quarter": "2026-Q4", "reference": "INV-7",
+      "charges": [{"region": "eu", "kind": "shortfall", "gigabytes": 400, "amount": 8.00}]}'
+    api $ANN /bills/1
+    api $ANN /bills/1/approve -X POST
+    api $ANN '/prepaid?expiring_within_days=180'
+
+## Routes
+Anyone with a token may read. A write may carry an `Idempotency-Key`, which makes a retry safe.
+
+| Route | Who | What it does |
+|-|-|-|
+| `POST /accounts` | admin | Adds an `engineer`, an `accountant` or an `admin` |
+| `POST /accounts/:id/token` | admin | Issues a token, and ends the last one. A retry issues another |
+| `PUT /usage/:supplier/:region/:day` | engineer | Sets or corrects that day's total |
+| `GET /usage` | | Lists days, each with the contract that it counts against. Filters: `supplier`, `region`, `quarter`, `unmatched=true` |
+| `POST /contracts`, `DELETE /contracts/:id` | accountant | Adds a contract, or deletes one with its bills if none is approved |
+| `GET /contracts`, `GET /contracts/:id` | | Shows contracts |
+| `GET /contracts/:id/quarters/:quarter` | | Shows where each gigabyte counted, what's owed, and which balances carry forward or expire |
+| `POST /bills` | accountant | Enters a quarter's `shortfall` and `overage` charges, which may be none |
+| `GET /bills` | | Lists bills. Filters: `contract_id`, `status` |
+| `GET /bills/:id` | | Shows a bill, its `differences` from what's owed, and in `blocked_by` why it can't be approved yet |
+| `POST /bills/:id/approve` | accountant | Approves it and closes its quarter, or gives 409 with `quarter_not_ended`, `earlier_quarter_open` or `charges_differ` |
+| `POST /bills/:id/reject` | accountant | Makes room for a corrected bill |
+| `GET /prepaid` | | Lists balances, soonest to expire first. Filters: `supplier`, `expiring_within_days` |
+| `GET /healthz` | anyone | Says whether it's up |
+
+The lists of usage, contracts and bills come in pages, so pass a reply's `next` as `after`. A
+difference's `reason` is `prepaid_applies`, `wrong_gigabytes`, `wrong_amount`, `not_billed`,
+`billed_twice` or `no_commitment`. In `/prepaid`, `is_paid` says whether the shortfall's bill has been
+approved, and `to_minimum_gb` is the traffic that the region still needs this quarter before it can
+use the balance itself.
+
+## What's proved, and what's tested
+**Proved,** for any traffic and any balances that a quarter begins with:
+- A region uses no balance until it's above its minimum, and never one that has expired.
+- It never passes over a balance that it could use for one that expires later.
+- Each gigabyte counts once: toward the minimum, against one balance, or as overage. A balance falls
+  by exactly what it covered, and other regions never get more than its shiftable part.
+- A new balance is exactly the shortfall, with the contract's expiry and shiftable share.
+- The check passes a bill only if it has each charge that's owed, once and to the cent, and no other.
+  It never passes overage for a region while a balance that the region could use remains.
+
+**Kept by the database,** and tested, with races between requests: a supplier's region has one
+commitment at a time, a quarter has one bill that isn't rejected, a decision is final, and an approved
+quarter's usage can't be added to or altered.
+
+**Only tested:** adding up the days' usage, carrying balances from one quarter to the next (against
+a plain model), dates and whether a quarter has ended, approving in order, that the route approves
+only what the check passed, which reason a difference is given, the reports, and who may do what.
