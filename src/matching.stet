@@ -155,8 +155,8 @@ pub fn match_traffic(quarter: Quarter, traffic: [Traffic], balances: [Balance]) 
 
   last = balances.map(balance => balance.expires.index).max() else return matching
   for expiry in quarter.index..last + 1 {
-    invariant matching.quarter == quarter and matching.traffic == traffic
-    invariant matching.opening == balances and matching.is_spent_before(expiry)
+    // Every balance that expires sooner has covered all that it can.
+    invariant matching.is_spent_before(expiry)
 
     // Regions use their own balances first, which saves the shiftable parts for those with none.
     matching.offer_expiring(expiry, may_shift: false)
@@ -172,9 +172,6 @@ fn Matching.offer_expiring(edit self, expiry: Int, may_shift: Bool) {
 
   for balance in 0..@opening.size {
     invariant @follows(old self) and @is_spent_before(expiry)
-    invariant every done in 0..balance {
-      if may_shift and @opening[done].expires.index == expiry { @is_spent(done) }
-    }
 
     if @opening[balance].expires.index == expiry { @offer(balance, may_shift) }
   }
