@@ -52,48 +52,79 @@ test "a balance expires with its contract" {
 }
 
 // ## A plain model
-// It keeps a voucher for each half gigabyte that was paid for and not used, and spends them singly.
+// It keeps a voucher for each megabyte that was paid for and not used, and spends them singly. A
+// megabyte is the smallest volume, so most shares have to be rounded.
 
-data Voucher {
-  expires: Int,
-  from: Int,
-  owner: Int,
-  is_spent: Bool = false,
-  is_shifted: Bool = false,
+type Minimum = Int where 0 <= it <= 30
+type Used = Int where 0 <= it <= 40
+type Makeup = Int where 0 <= it <= 6
+
+// A contract for six quarters and three regions, with its traffic. Volumes are in megabytes.
+data Case { minimums: [Minimum; 3], used: [[Used; 3]; 6], makeup: Makeup, percent: Percent }
+
+data Voucher { expires: Int, from: Int, owner: Int, spent_by: Int? = none }
+
+// A megabyte of `user`'s traffic, which the shortfall that `owner` had in `from` covered.
+data Use { user: Code, owner: Code, from: Quarter }
+
+// All that happened in a quarter. Shortfalls and overage are in megabytes, by region.
+data Outcome {
+  shortfalls: List<Int>,
+  overage: List<Int>,
+  uses: List<Use>,
+  carried: List<Balance>,
+  expiring: List<Balance>,
 }
 
-// Returns each quarter's overage by region, in half gigabytes. `halves` of every two may be
-// shifted.
-fn model_overage(rows: [[Int; 3]], makeup: Int, halves: Int) -> List<[Int; 3]> {
-  var vouchers = List<Voucher>(), overage = List<[Int; 3]>()
-  for now, row in rows {
-    var above = [0; 3]
+fn Case.modeled(self) -> List<Outcome> {
+  var vouchers = List<Voucher>(), outcomes = List<Outcome>()
+  for now, row in @used {
     for owner in 0..3 {
-      for _ in row[owner] * 2..20 {
-        vouchers.push(Voucher { expires: min(now + makeup, 5), from: now, owner })
+      for _ in row[owner]..@minimums[owner] {
+        vouchers.push(Voucher { expires: min(now + @makeup, 5), from: now, owner })
       }
-
-      above[owner] = max(row[owner] * 2 - 20, 0)
     }
 
-    while next_use(vouchers, above, now, halves) is some((at, user)) {
-      vouchers[at].is_spent = true
-      vouchers[at].is_shifted = user != vouchers[at].owner
+    var above = List.filled_by(3, at => max(row[at] - @minimums[at], 0)), uses = List<Use>()
+    while @next_use(vouchers, above, now) is some((at, user)) {
+      edit voucher = vouchers[at]
+      voucher.spent_by = user
       above[user] -= 1
+      uses.push(Use {
+        user: regions[user],
+        owner: regions[voucher.owner],
+        from: nth_quarter(voucher.from),
+      })
     }
 
-    overage.push(above)
+    outcomes.push(Outcome {
+      shortfalls: List.filled_by(3, owner => batch(vouchers, now, owner).size),
+      overage: above,
+      uses,
+      carried: @balances(vouchers.filter(voucher => voucher.expires > now)),
+      expiring: @balances(vouchers.filter(voucher => voucher.expires == now)),
+    })
   }
 
-  overage
+  outcomes
 }
 
-fn next_use(vouchers: [Voucher], above: [Int; 3], now: Int, halves: Int) -> (Int, Int)? {
+// The vouchers that came from one shortfall.
+fn batch(vouchers: [Voucher], from: Int, owner: Int) -> List<Voucher> {
+  vouchers.filter(voucher => voucher.from == from and voucher.owner == owner)
+}
+
+// Whether other regions would still be within their share, if they spent `more` of this batch.
+fn Case.may_shift(self, siblings: [Voucher], more: Int) -> Bool {
+  shifted = siblings.count(voucher => voucher.spent_by is some(user) and user != voucher.owner)
+  (shifted + more) * 100 <= siblings.size * @percent
+}
+
+fn Case.next_use(self, vouchers: [Voucher], above: [Int], now: Int) -> (Int, Int)? {
   var uses = List<(Int, Bool, Int, Int)>()
   for at, voucher in vouchers {
-    if voucher.is_spent or voucher.expires < now { continue }
-    siblings = vouchers.filter(other => other.from == voucher.from and other.owner == voucher.owner)
-    may_shift = siblings.count(other => other.is_shifted) < siblings.size * halves / 2
+    if voucher.spent_by is not none or voucher.expires < now { continue }
+    may_shift = @may_shift(batch(vouchers, voucher.from, voucher.owner), 1)
     for user in 0..3 {
       if above[user] > 0 and (user == voucher.owner or may_shift) {
         uses.push((voucher.expires, user != voucher.owner, at, user))
@@ -105,16 +136,64 @@ fn next_use(vouchers: [Voucher], above: [Int; 3], now: Int, halves: Int) -> (Int
   (at, user)
 }
 
-type Used = Int where 0 <= it <= 20
-type Makeup = Int where 0 <= it <= 6
-type Halves = Int where 0 <= it <= 2
+fn Case.balances(self, vouchers: [Voucher]) -> List<Balance> {
+  var balances = List<Balance>()
+  for siblings in vouchers.chunks_by(voucher => (voucher.from, voucher.owner)) {
+    left = siblings.count(voucher => voucher.spent_by is none)
+    if left == 0 { continue }
 
-test "every quarter's overage is the model's" (used: [Used; 18], makeup: Makeup, halves: Halves) {
-  rows = List.filled_by(6, n => [Int(used[n * 3]), Int(used[n * 3 + 1]), Int(used[n * 3 + 2])])
-  for n, expected in model_overage(rows, makeup, halves) {
-    statement = for_quarter(terms_with(makeup, halves * 50), totals_of(rows), nth_quarter(n))
-    for at in 0..3 {
-      expect statement.matching.overage[at].units == expected[at] * 500
+    var shiftable = 0
+    while shiftable < left and @may_shift(siblings, shiftable + 1) { shiftable += 1 }
+    balances.push(Balance {
+      region: regions[siblings[0].owner],
+      from: nth_quarter(siblings[0].from),
+      expires: nth_quarter(siblings[0].expires),
+      left: megabytes(left),
+      shiftable: megabytes(shiftable),
+    })
+  }
+
+  balances
+}
+
+fn megabytes(count: Int) -> Gigabytes { units.Volume.units(count) }
+
+// What the real code makes of the case's nth quarter.
+fn Case.settled(self, n: Int) -> Outcome {
+  var terms = terms_with(@makeup, @percent), totals: Totals = Map()
+  for at, region in regions {
+    terms.commitments[at].minimum_gb = megabytes(@minimums[at])
+    for now, row in @used {
+      if row[at] > 0 { totals[(nth_quarter(now), region)] = megabytes(row[at]) }
     }
   }
+
+  statement = for_quarter(terms, totals, nth_quarter(n))
+  Outcome {
+    shortfalls: List.filled_by(3, at => statement.charge(at, :shortfall).gigabytes.units),
+    overage: List.filled_by(3, at => statement.charge(at, :overage).gigabytes.units),
+    uses: statement.matching.draws.flat_map(draw => {
+      source = statement.matching.opening[draw.balance]
+      use = Use { user: regions[draw.traffic], owner: source.region, from: source.from }
+      List.filled(draw.gigabytes.units, use)
+    }),
+    carried: statement.carried_forward(),
+    expiring: statement.expiring(),
+  }
+}
+
+test "every quarter's charges, draws and balances are the model's" (case: Case) {
+  for n, expected in case.modeled() { expect case.settled(n) == expected }
+}
+
+// Generated numbers lean toward the ends of their ranges, where little is shifted or rounded.
+test "a busy contract agrees with the model at every share" {
+  case = Case {
+    minimums: [30, 17, 8],
+    used: [[3, 19, 1], [19, 22, 11], [33, 4, 15], [30, 25, 14], [40, 10, 9], [36, 18, 5]],
+    makeup: 2,
+    percent: each(0..=100),
+  }
+
+  for n, expected in case.modeled() { expect case.settled(n) == expected }
 }
