@@ -26,12 +26,56 @@ pub type Statement { pub readonly commitments: List<Commitment>, pub readonly ma
     }
   }
 
+// ## From one quarter to the next
+
+spec fn traffic_in(terms: Terms, totals: Totals, quarter: Quarter) -> [Traffic] {
+  terms.commitments.map(commitment => Traffic {
+    region: commitment.region,
+    minimum: commitment.minimum_gb,
+    used: totals.get((quarter, commitment.region)) else 0,
+  })
+}
+
+// One balance for each region that falls short.
+spec fn new_in(terms: Terms, totals: Totals, quarter: Quarter) -> [Balance] {
+  traffic_in(terms, totals, quarter)
+    .filter(each => each.used < each.minimum)
+    .map(each => terms.balance_from(quarter, each))
+}
+
+// Just what the quarter before left unused and unexpired. The first quarter gets nothing.
+spec fn carried_into(terms: Terms, totals: Totals, index: Int) -> [Balance]? {
+  decreases (max(index, 0), 0)
+
+  if index <= terms.first_quarter.index { return [] }
+  before = try matching_in(terms, totals, index - 1)
+  before.closing.filter(balance => balance.left > 0 and balance.expires.index >= index)
+}
+
+// How the quarter with this index is matched. It's none if the contract has no such quarter, or if
+// matching it or an earlier one wouldn't return, as when memory runs out.
+spec fn matching_in(terms: Terms, totals: Totals, index: Int) -> Matching? {
+  decreases (max(index, 0), 1)
+
+  if not (terms.first_quarter.index <= index <= terms.last_quarter.index) { return none }
+  quarter = Quarter { index }
+  traffic = traffic_in(terms, totals, quarter)
+  opening = (try carried_into(terms, totals, index)) + new_in(terms, totals, quarter)
+  if opening.size > Size.max_items() { return none }
+  if not (matching.match_traffic(quarter, traffic, opening) returns _) { return none }
+  matching.match_traffic(quarter, traffic, opening)
+}
+
 pub fn for_quarter(terms: Terms, totals: Totals, quarter: Quarter) -> Statement {
   require terms.covers(quarter)
   claim result.matching.quarter == quarter and result.commitments == terms.commitments
+  claim result.matching.traffic == traffic_in(terms, totals, quarter)
+  claim matching_in(terms, totals, quarter.index) == result.matching
 
   var carried = List<Balance>()
   for index in terms.first_quarter.index..quarter.index {
+    invariant carried_into(terms, totals, index) == carried
+
     carried = settle(terms, totals, Quarter { index }, carried).carried_forward()
   }
 
@@ -39,7 +83,11 @@ pub fn for_quarter(terms: Terms, totals: Totals, quarter: Quarter) -> Statement 
 }
 
 fn settle(terms: Terms, totals: Totals, quarter: Quarter, carried: [Balance]) -> Statement {
+  proved require terms.covers(quarter) and carried_into(terms, totals, quarter.index) == carried
   claim result.matching.quarter == quarter and result.commitments == terms.commitments
+  claim result.matching.traffic == traffic_in(terms, totals, quarter)
+  claim result.matching.opening == carried + new_in(terms, totals, quarter)
+  claim matching_in(terms, totals, quarter.index) == result.matching
 
   traffic = terms.commitments.map(commitment => Traffic {
     region: commitment.region,
@@ -56,11 +104,25 @@ fn settle(terms: Terms, totals: Totals, quarter: Quarter, carried: [Balance]) ->
 }
 
 pub fn Statement.carried_forward(self) -> List<Balance> {
+  // Each balance that can still be used is carried once, as it stands, and no other is.
+  claim every balance: Balance {
+    is_usable_later = balance.left > 0 and balance.expires.index > @matching.quarter.index
+    result.count_of(balance)
+      == if is_usable_later { @matching.closing.count_of(balance) } else { 0 }
+  }
+
   @matching.closing.filter(balance => balance.left > 0 and balance.expires > @matching.quarter)
 }
 
 // The balances that are lost when the quarter ends.
 pub fn Statement.expiring(self) -> List<Balance> {
+  // What's left of each unexpired balance is either carried forward or listed here, but not both.
+  claim every balance: Balance {
+    is_usable = balance.left > 0 and balance.expires.index >= @matching.quarter.index
+    result.count_of(balance) + @carried_forward().count_of(balance)
+      == if is_usable { @matching.closing.count_of(balance) } else { 0 }
+  }
+
   @matching.closing.filter(balance => balance.left > 0 and balance.expires == @matching.quarter)
 }
 
