@@ -87,11 +87,11 @@ spec fn covered(draws: [Draw], traffic: Int) -> Int {
   draws.sum(draw => if draw.traffic == traffic { draw.gigabytes.units } else { 0 })
 }
 
-spec fn drawn(draws: [Draw], balance: Int) -> Int {
+pub spec fn drawn(draws: [Draw], balance: Int) -> Int {
   draws.sum(draw => if draw.balance == balance { draw.gigabytes.units } else { 0 })
 }
 
-spec fn shifted(draws: [Draw], balance: Int) -> Int {
+pub spec fn shifted(draws: [Draw], balance: Int) -> Int {
   draws.sum(draw => if draw.balance == balance and draw.is_shift {
     draw.gigabytes.units
   } else {

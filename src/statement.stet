@@ -1,5 +1,7 @@
 // Works out a contract's quarters in order, carrying balances from each to the next. Statements and
 // balances are never stored, since they follow from the terms and the usage.
+part lifetime
+
 import json { Json }
 import sql { Row }
 import ./matching { Balance, Matching, Traffic }

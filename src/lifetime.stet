@@ -1,0 +1,270 @@
+// What's proved about a contract's whole life. It follows one shortfall through every quarter's
+// draws, so it doesn't depend on how balances are recorded or carried. None of this runs.
+part of statement
+
+// A region's shortfall in the quarter `from`. It's zero if the region met its minimum.
+spec data Shortfall { terms: Terms, totals: Totals, commitment: Commitment, from: Quarter }
+
+// Whether it's one of the contract's, and the contract lists no region twice.
+spec fn Shortfall.is_real(self) -> Bool {
+  @terms.covers(@from)
+    and @terms.commitments.has(@commitment)
+    and @terms.commitments.count(each => each.region == @commitment.region) == 1
+}
+
+// Volumes here are in thousandths of a gigabyte.
+spec fn Shortfall.paid(self) -> Int {
+  used: Gigabytes = @totals.get((@from, @commitment.region)) else 0
+  max(@commitment.minimum_gb.units - used.units, 0)
+}
+
+spec fn Shortfall.share(self) -> Int { @paid() * @terms.shift_percent / 100 }
+
+spec fn Shortfall.last_index(self) -> Int {
+  min(@from.index + @terms.makeup_quarters, @terms.last_quarter.index)
+}
+
+spec fn Shortfall.is_open_in(self, index: Int) -> Bool { @from.index <= index <= @last_index() }
+
+spec fn Shortfall.is_source_of(self, balance: Balance) -> Bool {
+  balance.region == @commitment.region and balance.from == @from
+}
+
+spec fn Shortfall.used_in(self, matched: Matching) -> Int {
+  matched.draws.sum(draw => {
+    is_mine = matched.opening.get(draw.balance) is some(source) and @is_source_of(source)
+    if is_mine { draw.gigabytes.units } else { 0 }
+  })
+}
+
+spec fn Shortfall.shifted_in(self, matched: Matching) -> Int {
+  matched.draws.sum(draw => {
+    is_mine = matched.opening.get(draw.balance) is some(source) and @is_source_of(source)
+    if is_mine and draw.is_shift { draw.gigabytes.units } else { 0 }
+  })
+}
+
+spec fn Shortfall.left_in(self, balances: [Balance]) -> Int {
+  balances.sum(balance => if @is_source_of(balance) { balance.left.units } else { 0 })
+}
+
+// How much traffic it has covered, in all the quarters up to and including this one.
+spec fn Shortfall.used_through(self, index: Int) -> Int {
+  if index < @terms.first_quarter.index { return 0 }
+  matched = matching_in(@terms, @totals, index) else return 0
+  @used_through(index - 1) + @used_in(matched)
+}
+
+// How much of that was other regions'.
+spec fn Shortfall.shifted_through(self, index: Int) -> Int {
+  if index < @terms.first_quarter.index { return 0 }
+  matched = matching_in(@terms, @totals, index) else return 0
+  @shifted_through(index - 1) + @shifted_in(matched)
+}
+
+// ## The rules
+// `for_quarter` claims that every statement has its quarter's `matching_in`.
+
+pub proof fn no_shortfall_is_overdrawn(short: Shortfall, index: Int, matched: Matching) {
+  require short.is_real(), matching_in(short.terms, short.totals, index) == matched
+
+  // A prepaid gigabyte is used only once, and other regions get no more than the agreed share.
+  claim short.used_through(index) <= short.paid()
+  claim short.shifted_through(index) * 100 <= short.paid() * short.terms.shift_percent
+
+  // None of it is used before its own quarter, or after the time to make it up.
+  claim if not short.is_open_in(index) { short.used_in(matched) == 0 }
+
+  is_accounted_for(short, index, matched)
+}
+
+pub proof fn no_shortfall_is_lost(short: Shortfall, index: Int, matched: Matching) {
+  require short.is_real(), matching_in(short.terms, short.totals, index) == matched
+  require short.is_open_in(index)
+
+  // Until it expires, every gigabyte of it has either covered traffic or is still in a balance.
+  claim short.used_through(index) + short.left_in(matched.closing) == short.paid()
+  claim every balance in matched.closing {
+    if short.is_source_of(balance) { balance.expires.index == short.last_index() }
+  }
+
+  // A region only has overage once it's all used, or, for another region, all of its share is.
+  claim every at, traffic in matched.traffic {
+    if matched.overage[at] > 0 {
+      short.used_through(index) == short.paid()
+        or (traffic.region != short.commitment.region
+          and short.shifted_through(index) == short.share())
+    }
+  }
+
+  is_accounted_for(short, index, matched)
+  if matched.closing.find_where(balance => short.is_source_of(balance)) is some(at) {
+    prove short.is_absent(matched.closing.without(at))
+    prove short.left_in(matched.closing.without(at)) == 0
+    prove short.left_in(matched.closing) == matched.closing[at].left.units
+  }
+}
+
+// Every balance comes from one of the contract's shortfalls, so the rules above cover every draw.
+pub proof fn no_balance_is_made_up(terms: Terms, totals: Totals, index: Int, matched: Matching) {
+  require matching_in(terms, totals, index) == matched
+  claim every balance in matched.opening {
+    terms.covers(balance.from) and terms.commitments.any(each => each.region == balance.region)
+  }
+
+  decreases index
+
+  if matching_in(terms, totals, index - 1) is some(before) {
+    no_balance_is_made_up(terms, totals, index - 1, before)
+  }
+}
+
+// A quarter depends only on the contract's own regions, from its first quarter through that one.
+// That's the usage that the database closes to changes once the quarter is approved.
+pub proof fn other_usage_is_ignored(terms: Terms, totals: Totals, changed: Totals, index: Int) {
+  require every quarter: Quarter {
+    every commitment in terms.commitments {
+      if terms.first_quarter.index <= quarter.index <= index {
+        totals.get((quarter, commitment.region)) == changed.get((quarter, commitment.region))
+      }
+    }
+  }
+
+  claim matching_in(terms, totals, index) == matching_in(terms, changed, index)
+  decreases max(index, 0)
+
+  if terms.first_quarter.index <= index <= terms.last_quarter.index {
+    other_usage_is_ignored(terms, totals, changed, index - 1)
+    prove traffic_in(terms, totals, Quarter { index })
+      == traffic_in(terms, changed, Quarter { index })
+    prove new_in(terms, totals, Quarter { index }) == new_in(terms, changed, Quarter { index })
+    prove carried_into(terms, totals, index) == carried_into(terms, changed, index)
+  }
+}
+
+// ## Steps of the proof
+
+// Whether these balances hold just what's left of it, once this much has been used and shifted.
+spec fn Shortfall.is_held(self, balances: [Balance], used: Int, shifted: Int) -> Bool {
+  0 <= used <= @paid()
+    and 0 <= shifted <= @share()
+    and balances.count(balance => @is_source_of(balance)) <= 1
+    and (used == @paid() or balances.count(balance => @is_source_of(balance)) == 1)
+    and every balance in balances {
+      if @is_source_of(balance) {
+        balance.left.units == @paid() - used
+          and balance.shiftable.units == min(@share() - shifted, @paid() - used)
+          and balance.expires.index == @last_index()
+      }
+    }
+}
+
+spec fn Shortfall.is_absent(self, balances: [Balance]) -> Bool {
+  every balance in balances { not @is_source_of(balance) }
+}
+
+proof fn starts_whole(short: Shortfall, quarter: Quarter) {
+  require short.is_real()
+  claim if quarter == short.from {
+    short.is_held(new_in(short.terms, short.totals, quarter), 0, 0)
+  }
+
+  claim if quarter != short.from { short.is_absent(new_in(short.terms, short.totals, quarter)) }
+
+  region = short.commitment.region
+  traffic = traffic_in(short.terms, short.totals, quarter)
+  below = traffic.filter(each => each.used < each.minimum)
+  prove every each in short.terms.commitments {
+    if each.region == region { each == short.commitment }
+  }
+
+  prove every each in traffic {
+    if quarter == short.from and each.region == region { each.shortfall().units == short.paid() }
+  }
+
+  prove traffic.count(each => each.region == region) == 1
+  prove below.count(each => each.region == region) <= 1
+  prove new_in(short.terms, short.totals, quarter).count(balance => short.is_source_of(balance))
+    <= below.count(each => each.region == region)
+}
+
+proof fn is_carried(
+  short: Shortfall,
+  closing: [Balance],
+  new: [Balance],
+  index: Int,
+  used: Int,
+  shifted: Int,
+) {
+  require short.is_held(closing, used, shifted), short.is_absent(new), index <= short.last_index()
+  claim short.is_held(
+    closing.filter(balance => balance.left > 0 and balance.expires.index >= index) + new,
+    used,
+    shifted,
+  )
+}
+
+proof fn is_added(short: Shortfall, carried: [Balance], new: [Balance]) {
+  require short.is_absent(carried), short.is_held(new, 0, 0)
+  claim short.is_held(carried + new, 0, 0)
+}
+
+proof fn stays_absent(short: Shortfall, matched: Matching) {
+  require short.is_absent(matched.opening)
+  claim short.is_absent(matched.closing)
+  claim short.used_in(matched) == 0 and short.shifted_in(matched) == 0
+}
+
+proof fn stays_held(short: Shortfall, matched: Matching, used: Int, shifted: Int) {
+  require short.is_held(matched.opening, used, shifted)
+  claim short.is_held(
+    matched.closing,
+    used + short.used_in(matched),
+    shifted + short.shifted_in(matched),
+  )
+
+  if matched.opening.find_where(balance => short.is_source_of(balance)) is some(at) {
+    prove every other, balance in matched.opening { short.is_source_of(balance) == (other == at) }
+    prove every other, balance in matched.closing { short.is_source_of(balance) == (other == at) }
+    prove short.used_in(matched) == matching.drawn(matched.draws, at)
+    prove short.shifted_in(matched) == matching.shifted(matched.draws, at)
+  } else {
+    stays_absent(short, matched)
+  }
+}
+
+proof fn is_accounted_for(short: Shortfall, index: Int, matched: Matching) {
+  require short.is_real(), matching_in(short.terms, short.totals, index) == matched
+  claim short.used_through(index) <= short.paid() and short.shifted_through(index) <= short.share()
+  claim if index < short.from.index {
+    short.used_through(index) == 0 and short.shifted_through(index) == 0
+  }
+
+  claim if short.is_open_in(index) {
+    short.is_held(matched.closing, short.used_through(index), short.shifted_through(index))
+  } else {
+    short.is_absent(matched.closing) and short.used_in(matched) == 0
+  }
+
+  decreases index
+
+  new = new_in(short.terms, short.totals, matched.quarter)
+  (used, shifted) = (short.used_through(index - 1), short.shifted_through(index - 1))
+  starts_whole(short, matched.quarter)
+  if matching_in(short.terms, short.totals, index - 1) is some(before) {
+    is_accounted_for(short, index - 1, before)
+    if short.from.index < index <= short.last_index() {
+      is_carried(short, before.closing, new, index, used, shifted)
+    }
+  }
+
+  if index == short.from.index and carried_into(short.terms, short.totals, index) is some(carried) {
+    is_added(short, carried, new)
+  }
+
+  if short.is_open_in(index) {
+    stays_held(short, matched, used, shifted)
+  } else {
+    stays_absent(short, matched)
+  }
+}
