@@ -25,14 +25,27 @@ pub Quarter is FromText {
   }
 }
 
+// Counts months from the start of year 0, so that each quarter has three, from `index * 3` on.
+spec fn month_index(day: Date) -> Int { day.year * 12 + day.month - 1 }
+
 // Returns none if the day's year has fewer than four digits.
 pub fn Quarter.containing(day: Date) -> Quarter? {
+  claim (result is none) == not (1000 <= day.year <= 9999)
+  claim if result is some(quarter) { 0 <= month_index(day) - quarter.index * 3 <= 2 }
+
   Quarter { index: try QuarterIndex.of(Int(day.year) * 4 + (Int(day.month) - 1) / 3) }
 }
 
 pub fn Quarter.last_day(self) -> Date {
+  claim month_index(result) == @index * 3 + 2
+  claim result.day == if result.month is 6 | 9 { 30 } else { 31 }
+
   time.YearMonth { year: @index / 4, month: @index % 4 * 3 + 3 }.last_day()
 }
 
 // A quarter has ended once all of its last day has passed.
-pub fn Quarter.has_ended(self, today: Date) -> Bool { @last_day() < today }
+pub fn Quarter.has_ended(self, today: Date) -> Bool {
+  claim result == (@index * 3 + 2 < month_index(today))
+
+  @last_day() < today
+}
