@@ -131,5 +131,58 @@ pub Migrations is db.Schema {
       is_unbilled,
       message: "That quarter's bill has been approved.",
     ),
+    db_rules.on_delete(
+      "no_usage_deleted_after_approval",
+      "usage",
+      """
+        not exists (
+          select 1 from contract
+          join commitment on commitment.contract_id = contract.id
+          join bill on bill.contract_id = contract.id
+          where contract.supplier = old.supplier and commitment.region = old.region
+            and bill.quarter = old.quarter and bill.status = 'approved')
+        """,
+      message: "That quarter's bill has been approved.",
+    ),
+    db_rules.on_update(
+      "usage_is_never_moved",
+      "usage",
+      "new.supplier = old.supplier and new.region = old.region and new.day = old.day",
+    ),
+    db.step(
+      "add_usage_in_its_quarter",
+      """
+        alter table usage add constraint usage_in_its_quarter
+        check (quarter = extract(year from day)::text || '-Q' || extract(quarter from day)::text)
+        not valid
+        """,
+    ),
+    db.step(
+      "validate_usage_in_its_quarter",
+      "alter table usage validate constraint usage_in_its_quarter",
+    ),
+    db_rules.on_insert(
+      "no_charge_added_after_decision",
+      "charge",
+      "not exists (select 1 from bill where bill.id = new.bill_id and bill.status <> 'pending')",
+    ),
+    db_rules.on_delete(
+      "charge_goes_with_its_bill",
+      "charge",
+      "not exists (select 1 from bill where bill.id = old.bill_id)",
+    ),
+    db_rules.on_insert(
+      "no_commitment_added_after_approval",
+      "commitment",
+      """
+        not exists (
+          select 1 from bill where bill.contract_id = new.contract_id and bill.status = 'approved')
+        """,
+    ),
+    db_rules.on_delete(
+      "commitment_goes_with_its_contract",
+      "commitment",
+      "not exists (select 1 from contract where contract.id = old.contract_id)",
+    ),
   ]
 }

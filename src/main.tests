@@ -2,6 +2,7 @@
 // Each scene begins on 2027-03-01.
 import json
 import keys { FakeKeys }
+import sql
 import tasks
 import server/access_test { Customer }
 import server/db { Schema }
@@ -403,15 +404,92 @@ test "an approval that's sent again after a lost reply gets the first answer" {
   })
 }
 
+// ## The database's own rules
+// These send plain statements, as a later route or another program might.
+
+// Sends the statements in one transaction, and returns "saved" or why it was refused.
+fn outcome_of(statements: [sql.Statement]) -> Text {
+  with db.Pool = db.new_pool(), db.Db = test_db.of_scene() {
+    db.transaction(tx => for statement in statements { tx.execute(statement) }) catch e {
+      return "{e.detail()}"
+    }
+  }
+
+  "saved"
+}
+
+fn broke(rule: Str) -> Text { "it broke the rule {rule}" }
+fn violates(constraint: Str) -> Text { "a value is invalid (violates {constraint})" }
+
 test "the database refuses a change to what an approval rests on, whoever sends it" {
+  closed: Text = "That quarter's bill has been approved."
+  kept: Text = "That contract has an approved bill."
+  changes: List<(sql.Statement, Text)> = [
+    ("update bill set status = 'pending'", broke("decision_is_final")),
+    ("delete from bill", kept),
+    (
+      "insert into charge values (1, 1, 'us', 'overage', 1, 0.05)",
+      broke("no_charge_added_after_decision"),
+    ),
+    ("update charge set amount = 0", broke("charge_is_final")),
+    ("delete from charge", broke("charge_goes_with_its_bill")),
+    ("update contract set shift_percent = 0", broke("contract_is_final")),
+    ("delete from contract", kept),
+    (
+      "insert into commitment values (1, 2, 'asia', 1, 1, 1)",
+      broke("no_commitment_added_after_approval"),
+    ),
+    ("update commitment set minimum_gb = 0", broke("commitment_is_final")),
+    ("delete from commitment where region = 'us'", broke("commitment_goes_with_its_contract")),
+    ("insert into usage values ('acme', 'eu', '2026-01-02', '2026-Q1', 1, 3)", closed),
+    ("update usage set gigabytes = 1 where day = '2026-03-31'", closed),
+    ("delete from usage where day = '2026-03-31'", closed),
+    ("update usage set day = '2026-01-02', quarter = '2026-Q1' where day = '2026-04-01'", closed),
+    (
+      "update usage set day = '2026-04-02', quarter = '2026-Q2' where day = '2026-03-31'",
+      broke("usage_is_never_moved"),
+    ),
+    ("update usage set region = 'asia' where day = '2026-03-31'", broke("usage_is_never_moved")),
+    ("update usage set supplier = 'other' where day = '2026-03-31'", broke("usage_is_never_moved")),
+    (
+      "update usage set quarter = '2026-Q2' where day = '2026-03-31'",
+      violates("usage_in_its_quarter"),
+    ),
+    (
+      "insert into usage values ('acme', 'eu', '2026-01-02', '2026-Q2', 1, 3)",
+      violates("usage_in_its_quarter"),
+    ),
+  ]
+
   with_server(() => {
     _ = enter_and_approve(office_with_a_year().accountant, "2026-Q1", first_charges())
-    with db.Pool = db.new_pool(), db.Db = test_db.of_scene() {
-      expect db.transaction(tx => tx.execute("update bill set status = 'pending'")) fails _
-      expect db.transaction(tx => tx.execute("update charge set amount = 0")) fails _
-      expect db.transaction(tx => tx.execute("update contract set shift_percent = 0")) fails _
-      expect db.transaction(tx => tx.execute("update commitment set minimum_gb = 0")) fails _
-      db.transaction(tx => tx.execute("update account set name = 'anyone'"))
+    for (statement, refusal) in changes { expect outcome_of([statement]) == refusal }
+
+    expect outcome_of(["update account set name = 'anyone'"]) == "saved"
+    expect outcome_of(["delete from usage where quarter = '2026-Q2'"]) == "saved"
+  })
+}
+
+test "a contract with no approved bill is deleted with its bills, and leaves its usage" {
+  with_server(() => {
+    ann = office_with_a_year().accountant
+    rejected = enter_bill(ann, "2026-Q1", first_charges()).int_at("id")
+    expect ann.post("/bills/{rejected}/reject", "").status() == 200
+    expect enter_bill(ann, "2026-Q1", first_charges()).status() == 201
+
+    expect ann.delete("/contracts/1").status() == 204
+    expect test_db.rows("select region from charge union select region from commitment").is_empty()
+    expect ann.get("/usage?unmatched=true").int_at("items.size") == 9
+  })
+}
+
+test "the database and the server agree on each day's quarter" {
+  with_server(() => {
+    eve = hire("eve", :engineer)
+    for year in [1000, 2024] {
+      for date in ["01-01", "03-31", "04-01", "06-30", "07-01", "09-30", "10-01", "12-31"] {
+        expect enter_usage(eve, "eu", "{year}-{date}", "1").status() == 204
+      }
     }
   })
 }
