@@ -184,5 +184,86 @@ pub Migrations is db.Schema {
       "commitment",
       "not exists (select 1 from contract where contract.id = old.contract_id)",
     ),
+    // A bill can then only be approved by an update, which the rules after these two check.
+    db_rules.on_insert(
+      "bill_starts_pending_in_its_contract",
+      "bill",
+      """
+        new.status = 'pending' and new.quarter ~ '^[0-9][0-9][0-9][0-9]-Q[1-4]$' and exists (
+          select 1 from contract where contract.id = new.contract_id
+            and new.quarter between contract.first_quarter and contract.last_quarter)
+        """,
+    ),
+    db_rules.on_update(
+      "bill_is_never_moved",
+      "bill",
+      "new.contract_id = old.contract_id and new.quarter = old.quarter",
+    ),
+    // It has a message because an honest request can break it, if the server's clock is ahead.
+    db_rules.on_update(
+      "approved_after_its_quarter",
+      "bill",
+      `new.status <> 'approved' or new.quarter < to_char(now() at time zone 'UTC', 'YYYY-"Q"Q')`,
+      message: "That quarter hasn't ended.",
+    ),
+    db_rules.on_update(
+      "approved_in_order",
+      "bill",
+      """
+        new.status <> 'approved' or (
+          select count(*) from bill earlier
+          where earlier.contract_id = new.contract_id and earlier.quarter < new.quarter
+            and earlier.status = 'approved'
+        ) = (
+          select (left(new.quarter, 4)::int - left(first_quarter, 4)::int) * 4
+            + right(new.quarter, 1)::int - right(first_quarter, 1)::int
+          from contract where contract.id = new.contract_id)
+        """,
+    ),
+    db_rules.on_update(
+      "approved_at_the_contracts_prices",
+      "bill",
+      """
+        new.status <> 'approved' or not exists (
+          select 1 from charge where charge.bill_id = new.id and not exists (
+            select 1 from commitment
+            where commitment.contract_id = new.contract_id and commitment.region = charge.region
+              and charge.amount = round(charge.gigabytes * case charge.kind
+                when 'shortfall' then price_per_gb when 'overage' then overage_price_per_gb end, 2)))
+        """,
+    ),
+    db_rules.on_update(
+      "approved_with_each_charge_once",
+      "bill",
+      """
+        new.status <> 'approved' or not exists (
+          select 1 from charge where charge.bill_id = new.id
+          group by region, kind having count(*) > 1)
+        """,
+    ),
+    // Balances aren't stored, so overage only has a ceiling here.
+    db_rules.on_update(
+      "approved_for_its_usage",
+      "bill",
+      """
+        new.status <> 'approved' or not exists (
+          select 1 from commitment,
+            lateral (
+              select make_date(left(new.quarter, 4)::int, right(new.quarter, 1)::int * 3 - 2, 1)
+                as first_day) dates,
+            lateral (
+              select coalesce(sum(gigabytes), 0) - commitment.minimum_gb as above from usage
+              where supplier = (select supplier from contract where contract.id = new.contract_id)
+                and region = commitment.region
+                and day >= dates.first_day and day < dates.first_day + interval '3 months') used,
+            lateral (
+              select coalesce(sum(gigabytes) filter (where kind = 'shortfall'), 0) as shortfall,
+                coalesce(sum(gigabytes) filter (where kind = 'overage'), 0) as overage
+              from charge where bill_id = new.id and region = commitment.region) billed
+          where commitment.contract_id = new.contract_id
+            and (billed.shortfall <> greatest(-used.above, 0)
+              or billed.overage > greatest(used.above, 0)))
+        """,
+    ),
   ]
 }

@@ -470,6 +470,79 @@ test "the database refuses a change to what an approval rests on, whoever sends 
   })
 }
 
+// Enters a bill, and tries to approve it without the server's check. If that fails, it's rejected.
+fn force_approval(client: TestClient, quarter: Str, charges: [Text], contract_id: Int = 1) -> Text {
+  id = enter_bill(client, quarter, charges, contract_id).int_at("id")
+  outcome = outcome_of(["update bill set status = 'approved' where id = {id}"])
+  if outcome != "saved" { expect client.post("/bills/{id}/reject", "").status() == 200 }
+  outcome
+}
+
+test "the database refuses to approve a wrong shortfall, a wrong price or impossible overage" {
+  with_server(() => {
+    ann = office_with_a_year().accountant
+    short = first_charges()[0]
+    wrong_bills: List<(List<Text>, Text)> = [
+      ([], "approved_for_its_usage"),
+      ([charge("eu", "shortfall", "40.001", "0.80")], "approved_for_its_usage"),
+      ([charge("eu", "shortfall", "39.999", "0.80")], "approved_for_its_usage"),
+      ([short, charge("us", "overage", "0.001", "0")], "approved_for_its_usage"),
+      ([charge("eu", "shortfall", "40", "0.81")], "approved_at_the_contracts_prices"),
+      ([short, charge("us", "overage", "0", "0.01")], "approved_at_the_contracts_prices"),
+      ([short, charge("asia", "overage", "0", "0")], "approved_at_the_contracts_prices"),
+      (List.filled(2, charge("eu", "shortfall", "20", "0.40")), "approved_with_each_charge_once"),
+    ]
+
+    for (charges, rule) in wrong_bills {
+      expect force_approval(ann, "2026-Q1", charges) == broke(rule)
+    }
+
+    expect force_approval(ann, "2026-Q1", [short]) == "saved"
+  })
+}
+
+test "the database refuses to approve a quarter out of order, or before it has ended" {
+  with_server(() => {
+    ann = hire("ann", :accountant)
+    _ = ann.post("/contracts", contract_body(["eu"], first: "2026-Q4"))
+    _ = ann.post("/contracts", contract_body(["eu"], first: "2026-Q3", supplier: "other"))
+    owed = [charge("eu", "shortfall", "100", "2")]
+    expect force_approval(ann, "2026-Q4", owed, contract_id: 2) == broke("approved_in_order")
+    expect force_approval(ann, "2026-Q3", owed, contract_id: 2) == "saved"
+    expect force_approval(ann, "2026-Q4", owed) == "saved"
+
+    pass_days(30)
+    expect force_approval(ann, "2027-Q1", owed) == "That quarter hasn't ended."
+    pass_days(1)
+    expect force_approval(ann, "2027-Q1", owed) == "saved"
+
+    // Neither a rejected bill nor another contract's stands in for the quarter before.
+    expect force_approval(ann, "2027-Q1", owed, contract_id: 2) == broke("approved_in_order")
+  })
+}
+
+test "a bill can't get round those rules by how it's added, or by moving" {
+  with_server(() => {
+    _ = enter_bill(office_with_a_year().accountant, "2026-Q2", [])
+    for (quarter, status) in [
+      ("2026-Q1", "approved"),
+      ("2025-Q4", "pending"),
+      ("2028-Q1", "pending"),
+      ("2026-Q5", "pending"),
+    ] {
+      added = outcome_of([
+        """
+          insert into bill (contract_id, quarter, reference, status, entered_by)
+          values (1, {quarter}, 'INV-7', {status}, 2)
+          """,
+      ])
+      expect added == broke("bill_starts_pending_in_its_contract")
+    }
+
+    expect outcome_of(["update bill set quarter = '2026-Q1'"]) == broke("bill_is_never_moved")
+  })
+}
+
 test "a contract with no approved bill is deleted with its bills, and leaves its usage" {
   with_server(() => {
     ann = office_with_a_year().accountant
