@@ -7,7 +7,7 @@ import keys
 import sql { Row }
 import server/auth
 import server/http { SignedIn, Staff }
-import server/row_ids
+import server/row_ids { Id }
 import server/tables
 import server/verbs
 
@@ -114,7 +114,15 @@ pub Bills is row_ids.Table {
 }
 
 pub fn bills() -> sql.Rows<Bills> { Bills.rows().read_only() }
-pub fn bills_for_accountant(_: Accountant) -> sql.Writable<Bills, sql.Everyone> { Bills.rows() }
+
+pub fn bills_for_accountant(_: Accountant) -> sql.Writable<Bills, sql.Everyone> {
+  Bills.rows().restrict_to("status <> 'approved'")
+}
+
+// This is the only way to approve a bill. A claim in main.stet says when it may be called.
+pub fn bill_to_approve(_: Accountant, id: Id<Bills>) -> sql.Writable<Bills, sql.Everyone> {
+  Bills.rows().where("id = {id}")
+}
 
 pub type Charges {}
 Charges is tables.Shared { name = "charge" }

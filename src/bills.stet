@@ -11,7 +11,7 @@ import server/row
 import server/row_ids { Id }
 import server/verbs { Verbs }
 import ./access { Accountant, Bills, Contracts }
-import ./contracts
+import ./contracts { Contract }
 import ./quarter { Quarter }
 import ./review { Difference, Refusal }
 import ./statement { Charge }
@@ -96,10 +96,40 @@ fn show_bill(_: SignedIn<Text>, edit tx: Tx, id: Id<Bills>) -> CheckedBill {
   check_bill(edit tx, error.found(tx.find<Summary>(access.bills(), id)))
 }
 
-fn check_bill(edit tx: Tx, bill: Summary) -> CheckedBill {
-  charges =
-    tx.all<Charge>("select * from {access.charges()} where bill_id = {bill.id} order by position")
+spec fn is_passed(bill: Summary, checked: CheckedBill) -> Bool {
+  bill.status == :pending and checked.blocked_by is none
+}
 
+// Whether the charges that were read for this bill are just what its quarter's statement owes.
+spec fn was_found_exact(bill: Summary, contract: Contract) -> Bool {
+  any Contract.statement(asked, _, quarter) returned settled {
+    asked == contract and quarter == bill.quarter and any charges_of(_, id) returned charges {
+      id == bill.id and review.is_exact(settled, charges)
+    }
+  }
+}
+
+// Whether an approval was read for each of the contract's quarters before this bill's.
+spec fn was_found_next(bill: Summary, contract: Contract) -> Bool {
+  any approved_quarters(_, contract_id) returned approved {
+    contract_id == bill.contract_id
+      and approved.count(each => each.index < bill.quarter.index)
+        >= bill.quarter.index - contract.summary.value.first_quarter.index
+  }
+}
+
+fn check_bill(edit tx: Tx, bill: Summary) -> CheckedBill {
+  claim if succeeds and is_passed(bill, result) {
+    any Clock.now() returned now { bill.quarter.has_ended(time.date(now)) }
+  }
+
+  claim if succeeds and is_passed(bill, result) {
+    any contracts.find(_, id) returned contract {
+      id == bill.contract_id and was_found_exact(bill, contract) and was_found_next(bill, contract)
+    }
+  }
+
+  charges = charges_of(edit tx, bill.id)
   contract = contracts.find(edit tx, bill.contract_id)
   settled = contract.statement(edit tx, bill.quarter)
   earlier_quarters = bill.quarter.index - contract.terms().first_quarter.index
@@ -116,20 +146,31 @@ fn check_bill(edit tx: Tx, bill: Summary) -> CheckedBill {
   }
 }
 
+fn charges_of(edit tx: Tx, id: Id<Bills>) -> List<Charge> {
+  tx.all<Charge>("select * from {access.charges()} where bill_id = {id} order by position")
+}
+
 pub fn approved_quarters(edit tx: Tx, contract_id: Id<Contracts>) -> List<Quarter> {
   tx.all<Quarter>(
     "select quarter from {access.bills()} where contract_id = {contract_id} and status = 'approved'"
   )
 }
 
+// Whether this bill has been read, was pending, and passed its check.
+pub spec fn has_passed_check(id: Id<Bills>) -> Bool {
+  any check_bill(_, bill) returned checked {
+    bill.id == id
+      and is_passed(bill, checked)
+      and any find_pending(_, _) returned found { found == bill }
+  }
+}
+
 // The check and the decision are one serializable transaction, so no usage can change between them.
 // Once it has committed, the database refuses that quarter's usage.
 fn approve(accountant: Accountant, edit tx: Tx, id: Id<Bills>) -> Summary {
-  if check_bill(edit tx, find_pending(edit tx, id)).blocked_by is some(refusal) {
-    fail refused(refusal)
-  }
-
-  decide(accountant, edit tx, id, :approved)
+  bill = find_pending(edit tx, id)
+  if check_bill(edit tx, bill).blocked_by is some(refusal) { fail refused(refusal) }
+  decide(accountant, edit tx, access.bill_to_approve(accountant, bill.id), :approved)
 }
 
 fn refused(refusal: Refusal) -> error.Error {
@@ -143,7 +184,13 @@ fn refused(refusal: Refusal) -> error.Error {
 
 // A rejected bill is kept, and makes room for a corrected one.
 fn reject(accountant: Accountant, edit tx: Tx, id: Id<Bills>) -> Summary {
-  decide(accountant, edit tx, find_pending(edit tx, id).id, :rejected)
+  bill = find_pending(edit tx, id)
+  decide(
+    accountant,
+    edit tx,
+    access.bills_for_accountant(accountant).where("id = {bill.id}"),
+    :rejected,
+  )
 }
 
 fn find_pending(edit tx: Tx, id: Id<Bills>) -> Summary {
@@ -155,10 +202,14 @@ fn find_pending(edit tx: Tx, id: Id<Bills>) -> Summary {
   bill
 }
 
-fn decide(accountant: Accountant, edit tx: Tx, id: Id<Bills>, status: Status) -> Summary {
+fn decide(
+  accountant: Accountant,
+  edit tx: Tx,
+  bill: sql.Writable<Bills, sql.Everyone>,
+  status: Status,
+) -> Summary {
   row.required(tx.execute_one<Summary>("""
-    update {access.bills_for_accountant(accountant)}
-    set status = {status}, decided_by = {accountant.id}, decided_at = now()
-    where id = {id} returning *
+    update {bill} set status = {status}, decided_by = {accountant.id}, decided_at = now()
+    returning *
     """))
 }

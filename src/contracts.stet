@@ -66,6 +66,13 @@ data QuarterTotal is Row { quarter: Quarter, region: Code, gigabytes: Gigabytes 
 pub fn Contract.statement(self, edit tx: Tx, quarter: Quarter) -> Statement {
   require @terms().covers(quarter)
 
+  // What's proved of `for_quarter` holds here, for this contract's terms.
+  claim if succeeds {
+    any statement.for_quarter(given, _, asked) returned settled {
+      given == @terms() and asked == quarter and settled == result
+    }
+  }
+
   regions = @commitments.map(commitment => commitment.region)
   rows = tx.all<QuarterTotal>("""
     select quarter, region, sum(gigabytes) as gigabytes from {access.usage()}

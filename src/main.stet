@@ -16,6 +16,9 @@ import ./database
 import ./reports
 import ./usage
 
+// No route approves a bill unless that bill has passed its check in the same transaction.
+claim before access.bill_to_approve(_, id) inside db.change { bills.has_passed_check(id) }
+
 fn add_routes(edit router: http.Router<Text>) {
   accounts.add_routes(edit router)
   usage.add_routes(edit router)

@@ -54,7 +54,7 @@ spec fn is_fully_billed(settled: Statement, billed: [Charge], at: Int) -> Bool {
 }
 
 // Whether a bill has each charge that's owed, once, and no other.
-spec fn is_exact(settled: Statement, billed: [Charge]) -> Bool {
+pub spec fn is_exact(settled: Statement, billed: [Charge]) -> Bool {
   (every line in billed { is_right(settled, billed, line) })
     and every at in 0..settled.commitments.size { is_fully_billed(settled, billed, at) }
 }
