@@ -4,11 +4,16 @@ import json
 import keys { FakeKeys }
 import sql
 import tasks
+import time
 import server/access_test { Customer }
 import server/db { Schema }
 import server/request_search
 import server/scenarios { Reply, TestClient, anonymous, as_user, day, kill, start, wait }
 import server/test_db
+import ./quarter { Quarter }
+import ./statement { Charge, ChargeKind }
+import ./terms { Commitment, MakeupQuarters, Percent, Terms }
+import ./units { Price }
 
 with scenarios
 
@@ -629,6 +634,110 @@ test "a balance is listed on its last day, and not after" {
     expect eve.get("/prepaid?expiring_within_days=0").text_at("items.0.from_quarter") == "2026-Q3"
     pass_days(1)
     expect eve.get("/prepaid").text_at("items.0.from_quarter") == "2026-Q4"
+  })
+}
+
+// ## Against plain books
+// The proofs begin with terms and totals. This keeps those itself, to test the SQL that supplies
+// them, and that the database's rules never refuse a right bill.
+
+type Small = units.Volume where 0 <= it <= 50
+type Region = eu | us
+type Month = Int where 0 <= it < 12
+
+data Promise { minimum: Small, price: Price, overage_price: Price }
+data Deal { promises: [Promise; 2], makeup_quarters: MakeupQuarters, shift_percent: Percent }
+
+// A total for the first or the last day of one of the contract's months.
+data DayEntry { region: Region, month: Month, is_last_day: Bool, gigabytes: Small }
+type DayEntries = List<DayEntry> where it.size <= 8
+
+// The contract runs for four quarters, from July 2025.
+fn nth_quarter(n: Int) -> Quarter { Quarter { index: 2025 * 4 + 2 + n } }
+
+fn DayEntry.day(self) -> time.Date {
+  month = time.YearMonth { year: 2025 + (@month + 6) / 12, month: (@month + 6) % 12 + 1 }
+  if @is_last_day { month.last_day() } else { month.first_day() }
+}
+
+fn Deal.terms(self) -> Terms {
+  Terms {
+    first_quarter: nth_quarter(0),
+    last_quarter: nth_quarter(3),
+    makeup_quarters: @makeup_quarters,
+    shift_percent: @shift_percent,
+    commitments: [Region.us, :eu].map(region => Commitment {
+      region: region.name,
+      minimum_gb: @promises[Int(region)].minimum,
+      price_per_gb: @promises[Int(region)].price,
+      overage_price_per_gb: @promises[Int(region)].overage_price,
+    }),
+  }
+}
+
+fn Deal.body(self) -> Text {
+  json.object()
+    .put("supplier", "acme")
+    .put("reference", "A-1")
+    .put("first_quarter", "{nth_quarter(0)}")
+    .put("last_quarter", "{nth_quarter(3)}")
+    .put("makeup_quarters", @makeup_quarters)
+    .put("shift_percent", @shift_percent)
+    .put("commitments", @terms().commitments)
+    .finish()
+}
+
+fn Deal.owed(self, saved: [DayEntry], quarter: Quarter) -> List<Charge> {
+  var totals: statement.Totals = Map()
+  for entry in saved {
+    totals.get_or_insert((nth_quarter(entry.month / 3), entry.region.name), 0) += entry.gigabytes
+  }
+
+  settled = statement.for_quarter(@terms(), totals, quarter)
+  [0, 1].flat_map(at => ChargeKind.all.map(kind => settled.charge(at, kind)))
+}
+
+// Enters a round of usage before each quarter is billed.
+fn Deal.settle_with(self, rounds: [DayEntries; 4]) {
+  (ann, eve) = (hire("ann", :accountant), hire("eve", :engineer))
+  expect ann.post("/contracts", @body()).status() == 201
+
+  var saved = Map<(Region, time.Date), DayEntry>()
+  for n, entries in rounds {
+    for entry in entries {
+      is_open = entry.month / 3 >= n
+      reply = enter_usage(eve, entry.region.name, "{entry.day()}", "{entry.gigabytes}")
+      expect reply.status() == if is_open { 204 } else { 409 }
+      if is_open { saved[(entry.region, entry.day())] = entry }
+    }
+
+    quarter = nth_quarter(n)
+    owed = @owed(saved.values(), quarter)
+    var padded = copy owed
+    padded[n].amount += 0.01
+    wrong = enter_bill(ann, "{quarter}", padded.map(line => json.encode(line))).int_at("id")
+    expect approve(ann, wrong).text_at("code") == "charges_differ"
+    expect ann.post("/bills/{wrong}/reject", "").status() == 200
+    expect enter_and_approve(ann, "{quarter}", owed.map(line => json.encode(line))).status() == 200
+  }
+}
+
+test "a right bill is always approved, and not one that's a cent over" (
+  deal: Deal,
+  rounds: [DayEntries; 4],
+) {
+  set_time_limit(2m)
+  with_server(() => deal.settle_with(rounds))
+}
+
+test "the database rounds half a cent as the server does" {
+  with_server(() => {
+    (ann, eve) = (hire("ann", :accountant), hire("eve", :engineer))
+    _ = ann.post("/contracts", contract_body())
+    _ = enter_usage(eve, "eu", "2026-01-01", "98.75")
+    _ = enter_usage(eve, "us", "2026-01-01", "98.751")
+    owed = [charge("eu", "shortfall", "1.25", "0.03"), charge("us", "shortfall", "1.249", "0.02")]
+    expect enter_and_approve(ann, "2026-Q1", owed).status() == 200
   })
 }
 
