@@ -772,7 +772,32 @@ test "each role writes only through its own routes" {
   access_test.run(with_server, set_up_office, [:shared("/*")])
 }
 
+// Also leaves a bill for overage that a prepaid balance covers, which is the kind of mistake that
+// the database's rules can't see.
+fn set_up_with_wrong_overage(name: Str) -> Customer {
+  office = set_up_office(name)
+  (accountant, engineer, supplier) = (office.people[0], office.people[1], name.lower_ascii())
+  id = accountant.post("/contracts", contract_body(["asia", "africa"], supplier: supplier))
+    .int_at("id")
+  _ = engineer.put("/usage/{supplier}/asia/2026-01-05", `{"gigabytes":120}`)
+  charges = [charge("africa", "shortfall", "100", "2"), charge("asia", "overage", "20", "1")]
+  expect approve(accountant, enter_bill(accountant, "2026-Q1", charges, id).int_at("id")).status()
+    == 409
+  office
+}
+
+// Whatever the scene does, each bill that's approved at its end has to be exact.
+fn with_audited_server(scene: fn()) {
+  with_server(() => {
+    scene()
+    for row in test_db.rows("select id from bill where status = 'approved'") {
+      id = row[0] else panic("a bill has an id")
+      expect admin().get("/bills/{id}").json_at("differences") == "[]"
+    }
+  })
+}
+
 test "no sequence of requests breaks a rule or gets a 500" (seed: request_search.Seed) {
   set_time_limit(5m)
-  request_search.run(with_server, seed, set_up_office, requests: 300)
+  request_search.run(with_audited_server, seed, set_up_with_wrong_overage)
 }
