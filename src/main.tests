@@ -398,6 +398,30 @@ test "when one accountant approves as another rejects, only one of them decides"
   })
 }
 
+test "when a contract is deleted as its bill is approved, only one of the two succeeds" {
+  delay = each(0ms, 1ms, 5ms, 1s)
+  with_server(() => {
+    (ann, bo) = (office_with_a_year().accountant, hire("bo", :accountant))
+    id = enter_bill(ann, "2026-Q1", first_charges()).int_at("id")
+    statuses = tasks.map_index(2, i => {
+      if i == 0 { return approve(ann, id).status() }
+      wait(delay)
+      bo.delete("/contracts/1").status()
+    })
+
+    expect statuses == [200, 409] or statuses == [404, 204]
+  })
+}
+
+test "of two bills for a quarter that are entered at once, one is refused" {
+  with_server(() => {
+    accountants = [office_with_a_year().accountant, hire("bo", :accountant)]
+    statuses =
+      tasks.map_index(2, i => enter_bill(accountants[i], "2026-Q1", first_charges()).status())
+    expect statuses.sorted() == [201, 409]
+  })
+}
+
 test "an approval that's sent again after a lost reply gets the first answer" {
   with_server(() => {
     ann = hire("ann", :accountant)
@@ -572,6 +596,24 @@ test "the database and the server agree on each day's quarter" {
   })
 }
 
+test "a database from the first release gets the later rules, and keeps its approvals" {
+  test_db.run(
+    main,
+    database.Migrations.steps[..14],
+    inserts: [
+      "insert into usage values ('acme', 'eu', '2026-03-31', '2026-Q1', 60, 1)",
+      "insert into contract values (1, 'acme', 'A-1', '2026-Q1', '2026-Q4', 2, 25, 1)",
+      "insert into commitment values (1, 0, 'eu', 100, 0.02, 0.05)",
+      "insert into bill values (1, 1, '2026-Q1', 'INV-7', 'approved', 1, 1, now())",
+      "insert into charge values (1, 0, 'eu', 'shortfall', 40, 0.80)",
+    ],
+    () => {
+      expect admin().get("/bills/1").json_at("differences") == "[]"
+      expect outcome_of(["delete from charge"]) == broke("charge_goes_with_its_bill")
+    },
+  )
+}
+
 // ## Prepaid balances
 
 // In 2026-Q3 eu falls 40 short, and in Q4 us falls 30 short.
@@ -613,6 +655,27 @@ test "prepaid balances are listed soonest first, less what this quarter has used
     expect engineer.get("/prepaid?expiring_within_days=-1").status() == 400
     expect engineer.get("/prepaid?supplier=acme").int_at("items.size") == 2
     expect engineer.get("/prepaid?supplier=other").int_at("items.size") == 0
+  })
+}
+
+test "a balance that's used up isn't listed" {
+  with_server(() => {
+    eve = office_with_balances().engineer
+    _ = enter_usage(eve, "eu", "2027-02-01", "140")
+    listed = eve.get("/prepaid")
+    expect listed.int_at("items.size") == 1 and listed.text_at("items.0.region") == "us"
+  })
+}
+
+test "an approval neither pays for another contract's shortfall nor settles its quarter" {
+  with_server(() => {
+    ann = office_with_balances().accountant
+    expect enter_and_approve(ann, "2026-Q3", first_charges()).status() == 200
+    _ = ann.post("/contracts", contract_body(["eu"], first: "2026-Q3", supplier: "other"))
+    expect ann.get("/prepaid?supplier=other").json_at("items.0.is_paid") == "false"
+
+    bill = enter_bill(ann, "2026-Q4", [charge("eu", "shortfall", "100", "2")], contract_id: 2)
+    expect approve(ann, bill.int_at("id")).text_at("code") == "earlier_quarter_open"
   })
 }
 
