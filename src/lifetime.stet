@@ -137,7 +137,6 @@ pub proof fn other_usage_is_ignored(terms: Terms, totals: Totals, changed: Total
     other_usage_is_ignored(terms, totals, changed, index - 1)
     prove traffic_in(terms, totals, Quarter { index })
       == traffic_in(terms, changed, Quarter { index })
-    prove new_in(terms, totals, Quarter { index }) == new_in(terms, changed, Quarter { index })
     prove carried_into(terms, totals, index) == carried_into(terms, changed, index)
   }
 }
