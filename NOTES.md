@@ -35,6 +35,7 @@ SPEC.md leaves these open. Each says what the service does until the owner decid
 - Only a bill's shortfall and overage are checked, and not its ordinary charge for the traffic within
   the minimum. A shortfall costs `price_per_gb`, and making it up costs nothing more.
 - Every quarter needs an approved bill, in order, even if that has no charges.
+- A bill can be approved once its quarter has ended by both the server's clock and the database's.
 - Each charge is rounded to the cent by itself, a half upward. The currency isn't recorded, so a bill
   has to be entered in its contract's.
 - Among balances that expire together, a region uses its own first, and then the oldest.

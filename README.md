@@ -75,10 +75,41 @@ use the balance itself.
 - The check passes a bill only if it has each charge that's owed, once and to the cent, and no other.
   It never passes overage for a region while a balance that the region could use remains.
 
-**Kept by the database,** and tested, with races between requests: a supplier's region has one
-commitment at a time, a quarter has one bill that isn't rejected, a decision is final, and an approved
-quarter's usage can't be added to or altered.
+**Proved over a contract's whole life,** for any quarterly totals of usage, and any terms that list
+each region once (src/statement.stet and src/lifetime.stet):
+- A quarter's traffic is its totals. It opens with just the last quarter's unused, unexpired balances,
+  and one new balance for each shortfall. What's left of each is either carried forward or expires.
+- Across all quarters, a shortfall covers no more traffic than its size, no more than the agreed share
+  in other regions, and none before its own quarter or after it expires. Nothing else covers any.
+- Until a shortfall expires, each of its gigabytes has either covered traffic or is still in a balance.
+- A region has overage only once its own unexpired shortfalls are used up, and each other region's is
+  used up or has given its whole share.
+- Usage in later quarters, or in regions outside the contract, never changes a quarter's figures.
 
-**Only tested:** adding up the days' usage, carrying balances from one quarter to the next (against
-a plain model), dates and whether a quarter has ended, approving in order, that the route approves
-only what the check passed, which reason a difference is given, the reports, and who may do what.
+**Proved of dates:** which quarter a day is in, its last day, and that it has ended only after that.
+
+**Proved for every route,** including later ones: a route gets the right to approve a bill only after
+that bill has passed its check in the same transaction. Going by the rows that were read, it's then
+pending and exact, its quarter has ended, and the earlier approvals are at least as many as the
+contract's earlier quarters.
+
+**Where the proofs stop.** They're about calls that return, and can't see what SQL does. So it's only
+tested that the queries fetch the right terms, charges and approvals, that they add up the days' usage,
+and that src/access.stet gives a route no other way to approve a bill.
+
+**Checked by the database** as each change is saved, whoever sends it. These are tested, and not proved:
+- A supplier's region has one commitment at a time, and a quarter has one bill that isn't rejected.
+- A day's usage is filed under its own quarter.
+- A bill is approved only after its quarter has ended and the earlier ones are approved. It has to
+  have exactly the shortfalls, the contract's prices, no charge twice, and no more overage than the
+  traffic above the minimum.
+- A decision is final. An approved bill's usage, charges, contract and commitments can't be added to,
+  altered, moved or deleted.
+
+The database doesn't know the balances, so another program could approve too much or too little
+overage within that limit. Any other program that writes has to use serializable transactions, as
+this one does, or its usage could slip in during an approval.
+
+**Only tested:** that a right bill is approved, the order among balances that expire together (against
+a plain model), which reason a difference is given, what the reports show, races between requests, and
+who may do what. A search through generated requests also checks that every approved bill is exact.
