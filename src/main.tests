@@ -49,6 +49,35 @@ test "only the admin hands out tokens, and a new token ends the last one" {
   })
 }
 
+fn is_signed_in(token: Str) -> Bool {
+  status = with_token("someone", token).get("/bills").status()
+  expect status is 200 | 401
+  status == 200
+}
+
+test "the first admin isn't issued a token, since that couldn't end ADMIN_TOKEN" {
+  with_server(() => {
+    refused = admin().post("/accounts/1/token", "")
+    expect refused.status() == 409 and refused.contains("ADMIN_TOKEN")
+    expect is_signed_in(admin_token)
+  })
+}
+
+test "an upgrade ends a token that the first admin was issued, and no other" {
+  test_db.run(
+    main,
+    database.Migrations.steps[..14],
+    inserts: [
+      "update account set token_hash = sha256('the token of the first admin')",
+      "insert into account values (2, 'bo', 'admin', sha256('the token of another admin'))",
+    ],
+    () => {
+      expect is_signed_in(admin_token) and is_signed_in("the token of another admin")
+      expect not is_signed_in("the token of the first admin")
+    },
+  )
+}
+
 // ## Usage
 
 fn enter_usage(client: TestClient, region: Str, on_day: Str, gigabytes: Str) -> Reply {
