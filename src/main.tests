@@ -78,6 +78,47 @@ test "an upgrade ends a token that the first admin was issued, and no other" {
   )
 }
 
+// `issue` picks one of the accounts so far, and `change_setting` restarts with a new ADMIN_TOKEN.
+type TokenStep = add_account(Role) | issue(u8) | change_setting
+type TokenSteps = List<TokenStep> where it.size <= 8
+
+test "each account is reached by its newest token, and by none that came before" (
+  steps: TokenSteps,
+) {
+  with_server(() => {
+    var setting: Text = admin_token
+
+    // Every token that each account has had, oldest first. Account 1 comes first.
+    var tokens: List<List<Text>> = [[setting]]
+    for n, step in steps {
+      operator = with_token("admin", setting)
+      match step {
+        :add_account(role) => {
+          body = json.object().text("name", "ann").text("role", role.name).finish()
+          expect operator.post("/accounts", body).int_at("id") == tokens.size + 1
+          tokens.push([])
+        }
+        :issue(choice) => {
+          at = Int(choice) % tokens.size
+          reply = operator.post("/accounts/{at + 1}/token", "")
+          if at == 0 and reply.status() == 409 { continue }
+          tokens[at].push(reply.text_at("token"))
+        }
+        :change_setting => {
+          setting = "{admin_token}, changed in step {n}"
+          Keys.put("ADMIN_TOKEN", setting.bytes)
+          start([])
+          tokens[0].push(setting)
+        }
+      }
+    }
+
+    for history in tokens {
+      for at, token in history { expect is_signed_in(token) == (at == history.size - 1) }
+    }
+  })
+}
+
 // ## Usage
 
 fn enter_usage(client: TestClient, region: Str, on_day: Str, gigabytes: Str) -> Reply {
