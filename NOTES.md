@@ -27,6 +27,7 @@ SPEC.md leaves these open. Each says what the service does until the owner decid
    than the agreed share.
 6. A quarter is approved once, for exactly what we owe, and its figures never change afterward.
 7. Only engineers enter usage, and only accountants enter contracts and bills or decide on them.
+8. A token that has been replaced no longer works.
 
 ## Other rules
 - Quarters are calendar quarters, and days are in UTC. A balance lasts through its last day.
@@ -43,7 +44,8 @@ SPEC.md leaves these open. Each says what the service does until the owner decid
 - A statement for a quarter that hasn't ended assumes no more traffic. `/prepaid` leaves out the
   current quarter's shortfalls, and takes off what its traffic has used so far.
 - The admin manages accounts, and can't enter or approve anything. An accountant may approve a bill
-  that they entered. To shut someone out, issue their account a new token and discard it.
+  that they entered. To shut someone out, issue their account a new token and discard it. For
+  account 1, change `ADMIN_TOKEN` and restart every copy of the server.
 - Suppliers and regions are named by up to 64 lower-case letters, digits or hyphens, and references
   have up to 200 characters.
 - Gigabytes have up to 3 decimal places, prices 6 and amounts 2. A day has at most 100 million GB, a

@@ -45,7 +45,7 @@ Anyone with a token may read. A write may carry an `Idempotency-Key`, which make
 | Route | Who | What it does |
 |-|-|-|
 | `POST /accounts` | admin | Adds an `engineer`, an `accountant` or an `admin` |
-| `POST /accounts/:id/token` | admin | Issues a token, and ends the last one. A retry issues another |
+| `POST /accounts/:id/token` | admin | Issues a token, and ends the last one. A retry issues another. Account 1 gets 409, since its token is `ADMIN_TOKEN` |
 | `PUT /usage/:supplier/:region/:day` | engineer | Sets or corrects that day's total |
 | `GET /usage` | | Lists days, each with the contract that it counts against. Filters: `supplier`, `region`, `quarter`, `unmatched=true` |
 | `POST /contracts`, `DELETE /contracts/:id` | accountant | Adds a contract, or deletes one with its bills if none is approved |
@@ -100,6 +100,7 @@ and that src/access.stet gives a route no other way to approve a bill.
 **Checked by the database** as each change is saved, whoever sends it. These are tested, and not proved:
 - A supplier's region has one commitment at a time, and a quarter has one bill that isn't rejected.
 - A day's usage is filed under its own quarter.
+- Account 1 can't be given a token beside `ADMIN_TOKEN`.
 - A bill is approved only after its quarter has ended and the earlier ones are approved. It has to
   have exactly the shortfalls, the contract's prices, no charge twice, and no more overage than the
   traffic above the minimum.

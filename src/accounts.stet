@@ -27,7 +27,8 @@ fn add_account(admin: Staff<Text>, edit tx: Tx, new: NewAccount) -> Created<Adde
     """)))
 }
 
-// The account's last token stops working. `must_change` fails with 404 if no row matches.
+// The account's last token stops working. `must_change` fails with 404 if no row matches, and the
+// database refuses the first admin's account, with 409.
 fn replace_token(admin: Staff<Text>, edit tx: Tx, id: Int) -> http.Response {
   token = auth.new_token()
   tx.must_change(

@@ -265,5 +265,14 @@ pub Migrations is db.Schema {
               or billed.overage > greatest(used.above, 0)))
         """,
     ),
+    // ADMIN_TOKEN signs in as account 1. If that had a stored token too, neither would end the
+    // other.
+    db_rules.on_update(
+      "first_admin_has_no_stored_token",
+      "account",
+      "new.id <> 1 or new.token_hash is null",
+      message: "That account's token is ADMIN_TOKEN. To replace it, change that setting.",
+    ),
+    db.step("end_first_admins_stored_token", "update account set token_hash = null where id = 1"),
   ]
 }
