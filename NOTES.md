@@ -3,13 +3,23 @@
 ## Open questions
 SPEC.md leaves these open. Each says what the service does until the owner decides.
 
+- **Should balances be assigned so as to pay the least overage?** They aren't. A balance goes to its
+  own region first, and then to the others in the order that the contract lists them, whatever their
+  prices. Say that eu has two balances of 100 GB, each 25% shiftable, and in the contract's last
+  quarter eu is 100 GB above its minimum and us is 50. Then eu empties the older balance, us gets 25
+  from the other and pays for 25 GB of overage, and 75 GB expire. If us took 25 from each, there
+  would be no overage, but a bill that says so is refused. Statements aren't stored, so a new order
+  could apply only to new contracts, or it would change quarters that are already approved.
+- **Should a quarter with missing usage be approvable?** It is, without a warning, since a day with
+  no entry had no traffic. If usage was never entered, or went under a misspelled region, a bill for
+  the whole minimum passes, and the usage can't be entered afterward. The alternative is for an
+  engineer to mark each quarter as complete first.
 - **Whose minimum has to be met first?** The region's own. A region that is above its minimum may
-  use a prepaid balance while another region of the contract falls short.
+  use a prepaid balance while another region of the contract falls short, even the one whose balance
+  it is. The alternative is to wait for that region too, or for the contract's total.
 - **What does shifting move?** A percentage of each shortfall, gigabyte for gigabyte, whatever the
   regions' prices. The shortfall is still paid in full, and the shifted part covers another region's
   traffic above its minimum, in the same quarter or until the balance expires.
-- **Which region gets a balance that several could use?** Its own region, and then the others in
-  the order that the contract lists them. The service doesn't search for the cheapest assignment.
 - **Does a balance outlive its contract?** No. It expires with the contract at the latest, and a
   renewal doesn't inherit it.
 - **May a bill be a little off?** No. Gigabytes and amounts have to match exactly, even where the
@@ -17,6 +27,9 @@ SPEC.md leaves these open. Each says what the service does until the owner decid
   nobody paid for.
 - **Can an approval be undone, or a contract amended?** No. A contract's minimums and prices are the
   same in each of its quarters, and it can only be deleted until its first bill is approved.
+- **Is the admin trusted with everything?** In effect. An admin can issue a token for anyone's
+  account, and what's done with it is recorded under that account. No route lists accounts, so after
+  an admin's token has leaked, look in the database for any that were added with it.
 
 ## Rules that must always hold
 1. We meet this quarter's minimum before we use an earlier shortfall.
@@ -43,9 +56,10 @@ SPEC.md leaves these open. Each says what the service does until the owner decid
 - The shiftable share is for a balance's whole life, and is rounded down to 0.001 GB.
 - A statement for a quarter that hasn't ended assumes no more traffic. `/prepaid` leaves out the
   current quarter's shortfalls, and takes off what its traffic has used so far.
-- The admin manages accounts, and can't enter or approve anything. An accountant may approve a bill
-  that they entered. To shut someone out, issue their account a new token and discard it. For
-  account 1, change `ADMIN_TOKEN` and restart every copy of the server.
+- The admin manages accounts, and an admin's token can't enter or approve anything. An accountant
+  may approve a bill that they entered. To shut someone out, issue their account a new token and
+  discard it. For account 1, change `ADMIN_TOKEN` and restart every copy of the server. A request
+  that has already begun may still finish.
 - Suppliers and regions are named by up to 64 lower-case letters, digits or hyphens, and references
   have up to 200 characters.
 - Gigabytes have up to 3 decimal places, prices 6 and amounts 2. A day has at most 100 million GB, a

@@ -158,7 +158,7 @@ pub fn match_traffic(quarter: Quarter, traffic: [Traffic], balances: [Balance]) 
     // Every balance that expires sooner has covered all that it can.
     invariant matching.is_spent_before(expiry)
 
-    // Regions use their own balances first, which saves the shiftable parts for those with none.
+    // Regions use their own balances first, even if that uses up a share that another one needs.
     matching.offer_expiring(expiry, may_shift: false)
     matching.offer_expiring(expiry, may_shift: true)
   }

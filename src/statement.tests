@@ -51,6 +51,16 @@ test "a balance expires with its contract" {
   expect statement.matching.closing.size == 18 and statement.carried_forward().is_empty()
 }
 
+// NOTES.md asks the owner about this. If eu and us had each taken 5 GB from both shortfalls, there
+// would be no overage.
+test "a region can use up a share that another needed, while its own later balance expires" {
+  totals = totals_of([[0, 10, 10], [0, 10, 10], [20, 20, 10]])
+  terms = Terms { ..terms_with(2, 50), last_quarter: nth_quarter(2) }
+  statement = for_quarter(terms, totals, nth_quarter(2))
+  expect statement.matching.overage == [0, 5, 0]
+  expect statement.expiring().map(balance => (balance.left, balance.shiftable)) == [(5, 0)]
+}
+
 // ## A plain model
 // It keeps a voucher for each megabyte that was paid for and not used, and spends them singly. A
 // megabyte is the smallest volume, so most shares have to be rounded.
