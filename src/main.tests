@@ -294,6 +294,20 @@ test "a statement shows where each gigabyte counted" {
   })
 }
 
+test "every day of a quarter counts, even if they all have the same traffic" {
+  with_server(() => {
+    (ann, eve) = (hire("ann", :accountant), hire("eve", :engineer))
+    _ = ann.post("/contracts", contract_body(["eu"]))
+    for (month, days) in [(7, 31), (8, 31), (9, 30)] {
+      for n in 1..=days {
+        _ = enter_usage(eve, "eu", "2026-0{month}-{n.zero_pad(2)}", "1.001")
+      }
+    }
+
+    expect eve.get("/contracts/1/quarters/2026-Q3").json_at("regions.0.used_gb") == "92.092"
+  })
+}
+
 test "traffic that no commitment covers is listed, and counts against none" {
   with_server(() => {
     eve = office_with_a_year().engineer
