@@ -57,7 +57,7 @@ Anyone with a token may read. A write may carry an `Idempotency-Key`, which make
 | `POST /bills/:id/approve` | accountant | Approves it and closes its quarter, or gives 409 with `quarter_not_ended`, `earlier_quarter_open` or `charges_differ` |
 | `POST /bills/:id/reject` | accountant | Makes room for a corrected bill |
 | `GET /prepaid` | | Lists balances, soonest to expire first. Filters: `supplier`, `expiring_within_days` |
-| `GET /healthz` | anyone | Says whether it's up |
+| `GET /healthz` | anyone | Says whether the server is up, without asking the database |
 
 The lists of usage, contracts and bills come in pages, so pass a reply's `next` as `after`. A
 difference's `reason` is `prepaid_applies`, `wrong_gigabytes`, `wrong_amount`, `not_billed`,
@@ -68,7 +68,7 @@ use the balance itself.
 ## What's proved, and what's tested
 **Proved,** for any traffic and any balances that a quarter begins with:
 - A region uses no balance until it's above its minimum, and never one that has expired.
-- It never passes over a balance that it could use for one that expires later.
+- If it uses a balance, nothing that it could have used is left in one that expires sooner.
 - Each gigabyte counts once: toward the minimum, against one balance, or as overage. A balance falls
   by exactly what it covered, and other regions never get more than its shiftable part.
 - A new balance is exactly the shortfall, with the contract's expiry and shiftable share.
@@ -93,8 +93,10 @@ that bill has passed its check in the same transaction. Going by the rows that w
 pending and exact, its quarter has ended, and the earlier approvals are at least as many as the
 contract's earlier quarters.
 
-**Where the proofs stop.** They're about calls that return, and can't see what SQL does. So it's only
-tested that the queries fetch the right terms, charges and approvals, that they add up the days' usage,
+**Where the proofs stop.** They don't say that overage is as low as it could be, and sometimes it isn't:
+a region can use up a share that another one needed (see NOTES.md's first question). They're about
+calls that return, and begin with the terms, totals, charges and approvals that they're handed. So
+it's only tested that those are read correctly from the database, that the days' usage is added up,
 and that src/access.stet gives a route no other way to approve a bill.
 
 **Checked by the database** as each change is saved, whoever sends it. These are tested, and not proved:
@@ -112,5 +114,6 @@ overage within that limit. Any other program that writes has to use serializable
 this one does, or its usage could slip in during an approval.
 
 **Only tested:** that a right bill is approved, the order among balances that expire together (against
-a plain model), which reason a difference is given, what the reports show, races between requests, and
-who may do what. A search through generated requests also checks that every approved bill is exact.
+a plain model), which reason a difference is given, what the reports show, races between requests, who
+may do what, and that a replaced token stops working. A search through generated requests also checks
+that every approved bill is exact.
