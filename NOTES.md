@@ -14,22 +14,6 @@ SPEC.md leaves these open. Each says what the service does until the owner decid
   no entry had no traffic. If usage was never entered, or went under a misspelled region, a bill for
   the whole minimum passes, and the usage can't be entered afterward. The alternative is for an
   engineer to mark each quarter as complete first.
-- **Whose minimum has to be met first?** The region's own. A region that is above its minimum may
-  use a prepaid balance while another region of the contract falls short, even the one whose balance
-  it is. The alternative is to wait for that region too, or for the contract's total.
-- **What does shifting move?** A percentage of each shortfall, gigabyte for gigabyte, whatever the
-  regions' prices. The shortfall is still paid in full, and the shifted part covers another region's
-  traffic above its minimum, in the same quarter or until the balance expires.
-- **Does a balance outlive its contract?** No. It expires with the contract at the latest, and a
-  renewal doesn't inherit it.
-- **May a bill be a little off?** No. Gigabytes and amounts have to match exactly, even where the
-  difference is in the network's favor, since an unbilled shortfall would become a balance that
-  nobody paid for.
-- **Can an approval be undone, or a contract amended?** No. A contract's minimums and prices are the
-  same in each of its quarters, and it can only be deleted until its first bill is approved.
-- **Is the admin trusted with everything?** In effect. An admin can issue a token for anyone's
-  account, and what's done with it is recorded under that account. No route lists accounts, so after
-  an admin's token has leaked, look in the database for any that were added with it.
 
 ## Rules that must always hold
 1. We meet this quarter's minimum before we use an earlier shortfall.
@@ -46,6 +30,15 @@ SPEC.md leaves these open. Each says what the service does until the owner decid
 - Quarters are calendar quarters, and days are in UTC. A balance lasts through its last day.
 - Usage may be entered before its contract, but not for a day that hasn't begun. A day with no entry
   had no traffic.
+- The minimum to meet first is that of the region that uses the balance. Another region may be
+  falling short, even the one whose balance it is.
+- Shifting moves a share of a shortfall, gigabyte for gigabyte, whatever the regions' prices. The
+  shortfall is still paid in full, and the share covers other regions' traffic above their minimums,
+  in the same quarter or until the balance expires.
+- A balance ends with its contract at the latest, and a renewal doesn't inherit it.
+- A bill's gigabytes and amounts must match exactly, even where the difference is in our favor.
+- An approval is final, and a contract isn't amended. Its minimums and prices are the same in each
+  quarter, and it can only be deleted until its first bill is approved.
 - Only a bill's shortfall and overage are checked, and not its ordinary charge for the traffic within
   the minimum. A shortfall costs `price_per_gb`, and making it up costs nothing more.
 - Every quarter needs an approved bill, in order, even if that has no charges.
@@ -56,6 +49,9 @@ SPEC.md leaves these open. Each says what the service does until the owner decid
 - The shiftable share is for a balance's whole life, and is rounded down to 0.001 GB.
 - A statement for a quarter that hasn't ended assumes no more traffic. `/prepaid` leaves out the
   current quarter's shortfalls, and takes off what its traffic has used so far.
+- The admin is trusted. An admin can issue a token for anyone's account, and what's done with it is
+  recorded under that account. No route lists accounts, so after an admin's token has leaked, look in
+  the database for any that were added with it.
 - The admin manages accounts, and an admin's token can't enter or approve anything. An accountant
   may approve a bill that they entered. To shut someone out, issue their account a new token and
   discard it. For account 1, change `ADMIN_TOKEN` and restart every copy of the server. A request
