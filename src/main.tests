@@ -242,12 +242,16 @@ test "of two overlapping contracts that are entered at once, one is refused" {
 
 data Office { accountant: TestClient, engineer: TestClient }
 
+fn new_office() -> Office {
+  Office { accountant: hire("ann", :accountant), engineer: hire("eve", :engineer) }
+}
+
 // Contract 1 has these gigabytes, against minimums of 100:
 //        2026-Q1  Q2   Q3   Q4
 //   eu   60       110  100  150
 //   us   100      115  80   100
 fn office_with_a_year() -> Office {
-  office = Office { accountant: hire("ann", :accountant), engineer: hire("eve", :engineer) }
+  office = new_office()
   expect office.accountant.post("/contracts", contract_body()).int_at("id") == 1
   for (region, on_day, gigabytes) in [
     ("eu", "2026-01-01", "59.5"),
@@ -325,6 +329,132 @@ test "traffic that no commitment covers is listed, and counts against none" {
       == `[{"supplier":"acme","region":"eu","day":"2026-01-01","gigabytes":59.500,"contract_id":1}]`
     rest = eve.get("/usage?supplier=acme&region=eu&quarter=2026-Q1&after={page.text_at("next")}")
     expect rest.int_at("items.size") == 1 and rest.text_at("items.0.day") == "2026-03-31"
+  })
+}
+
+// ## The order of draws
+
+// Adds a contract that begins in 2026-Q1, and returns its id. Each region promises 1,000 GB a
+// quarter at 0.02, and is listed with its price for overage.
+fn Office.add_contract(
+  self,
+  regions: [(Str, Price)],
+  last: Str = "2026-Q1",
+  makeup_quarters: Int = 0,
+  shift_percent: Int = 0,
+) -> Int {
+  commitments = regions.map(((region, overage_price_per_gb)) => {
+    Commitment { region, minimum_gb: 1000, price_per_gb: 0.02, overage_price_per_gb }
+  })
+
+  body = json.object()
+    .put("supplier", "acme")
+    .put("reference", "A-1")
+    .put("first_quarter", "2026-Q1")
+    .put("last_quarter", last)
+    .put("makeup_quarters", makeup_quarters)
+    .put("shift_percent", shift_percent)
+    .put("commitments", commitments)
+    .finish()
+  @accountant.post("/contracts", body).int_at("id")
+}
+
+// Enters a region's usage for the quarters of 2026, each on its first day.
+fn Office.enter_quarters(self, region: Str, totals: [Int]) {
+  for n, gigabytes in totals {
+    first_day = "2026-{(n * 3 + 1).zero_pad(2)}-01"
+    expect enter_usage(@engineer, region, first_day, "{gigabytes}").status() == 204
+  }
+}
+
+fn Office.statement(self, quarter: Str) -> Reply {
+  @engineer.get("/contracts/1/quarters/{quarter}")
+}
+
+// Has a line for each item of a list in the reply, with these fields of it.
+fn lines_of(reply: Reply, list: Str, fields: [Str]) -> List<Text> {
+  List.filled_by(reply.int_at("{list}.size"), at => {
+    fields
+      .map(field => reply.json_at("{list}.{at}.{field}").replace(`"`, "").replace(".000", ""))
+      .join(" ")
+  })
+}
+
+fn overage_in(shown: Reply) -> List<Text> {
+  lines_of(shown, "regions", ["region", "overage_gb", "overage_amount"])
+}
+
+fn draws_in(shown: Reply) -> List<Text> {
+  lines_of(shown, "prepaid_used", ["region", "gigabytes", "from_region", "from_quarter"])
+}
+
+fn balances_in(shown: Reply, list: Str) -> List<Text> {
+  lines_of(shown, list, ["region", "from_quarter", "left_gb", "shiftable_gb"])
+}
+
+test "a share goes to the dearest overage, and then by name, however the regions are listed" {
+  order = each([0, 1, 2], [0, 2, 1], [1, 0, 2], [1, 2, 0], [2, 0, 1], [2, 1, 0])
+  is_tied = each(false, true)
+  regions: List<(Str, Price)> = if is_tied {
+    [("eu", 0.05), ("us", 0.05), ("ap", 0.05)]
+  } else {
+    [("eu", 0.05), ("us", 0.03), ("ap", 0.12)]
+  }
+
+  with_server(() => {
+    office = new_office()
+    _ = office.add_contract(order.map(at => regions[at]), shift_percent: 50)
+    for (region, used) in [("eu", 600), ("us", 1200), ("ap", 1200)] {
+      office.enter_quarters(region, [used])
+    }
+
+    shown = office.statement("2026-Q1")
+    expect draws_in(shown) == ["ap 200 eu 2026-Q1"]
+    expect overage_in(shown).sorted()
+      == ["ap 0 0.00", "eu 0 0.00", if is_tied { "us 200 10.00" } else { "us 200 6.00" }]
+    expect lines_of(shown, "regions", ["region", "shortfall_gb", "shortfall_amount"])
+      .has("eu 400 8.00")
+    expect lines_of(shown, "regions", ["region"]) == order.map(at => "{regions[at].0}")
+  })
+}
+
+test "a region uses what can't be shifted before it uses a share that another could" {
+  with_server(() => {
+    office = new_office()
+    _ = office.add_contract(
+      [("eu", 0.05), ("us", 0.05)],
+      "2026-Q3",
+      makeup_quarters: 2,
+      shift_percent: 25,
+    )
+    office.enter_quarters("eu", [900, 900, 1100])
+    office.enter_quarters("us", [1000, 1000, 1050])
+    shown = office.statement("2026-Q3")
+    expect overage_in(shown) == ["eu 0 0.00", "us 0 0.00"]
+    expect draws_in(shown)
+      == ["eu 75 eu 2026-Q1", "eu 25 eu 2026-Q2", "us 25 eu 2026-Q1", "us 25 eu 2026-Q2"]
+    expect balances_in(shown, "expiring") == ["eu 2026-Q2 50 0"]
+
+    office.enter_quarters("eu", [900, 900, 1160])
+    busier = office.statement("2026-Q3")
+    expect overage_in(busier) == ["eu 0 0.00", "us 10 0.50"]
+    expect draws_in(busier)
+      == ["eu 85 eu 2026-Q1", "eu 75 eu 2026-Q2", "us 15 eu 2026-Q1", "us 25 eu 2026-Q2"]
+  })
+}
+
+test "shares of the same age are used by name, and balances are still listed as entered" {
+  with_server(() => {
+    office = new_office()
+    regions: List<(Str, Price)> = [("us", 0.05), ("eu", 0.05), ("ap", 0.05)]
+    _ = office.add_contract(regions, "2026-Q2", makeup_quarters: 1, shift_percent: 50)
+    for (region, used) in [("us", 800), ("eu", 800), ("ap", 1100)] {
+      office.enter_quarters(region, [used])
+    }
+
+    shown = office.statement("2026-Q1")
+    expect draws_in(shown) == ["ap 100 eu 2026-Q1"]
+    expect balances_in(shown, "carried_forward") == ["us 2026-Q1 200 100", "eu 2026-Q1 100 0"]
   })
 }
 
@@ -702,7 +832,7 @@ test "a database from the first release gets the later rules, and keeps its appr
 
 // In 2026-Q3 eu falls 40 short, and in Q4 us falls 30 short.
 fn office_with_balances() -> Office {
-  office = Office { accountant: hire("ann", :accountant), engineer: hire("eve", :engineer) }
+  office = new_office()
   expect office.accountant.post("/contracts", contract_body(first: "2026-Q3")).int_at("id") == 1
   for (region, on_day, gigabytes) in [
     ("eu", "2026-08-01", "60"),
