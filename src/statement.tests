@@ -1,3 +1,4 @@
+import random
 import ./terms { Percent }
 
 const regions: List<Code> = ["eu", "us", "asia"]
@@ -51,14 +52,11 @@ test "a balance expires with its contract" {
   expect statement.matching.closing.size == 18 and statement.carried_forward().is_empty()
 }
 
-// NOTES.md asks the owner about this. If eu and us had each taken 5 GB from both shortfalls, there
-// would be no overage.
-test "a region can use up a share that another needed, while its own later balance expires" {
+test "a region leaves the shares to others while it has gigabytes that can't be shifted" {
   totals = totals_of([[0, 10, 10], [0, 10, 10], [20, 20, 10]])
   terms = Terms { ..terms_with(2, 50), last_quarter: nth_quarter(2) }
   statement = for_quarter(terms, totals, nth_quarter(2))
-  expect statement.matching.overage == [0, 5, 0]
-  expect statement.expiring().map(balance => (balance.left, balance.shiftable)) == [(5, 0)]
+  expect statement.matching.overage == [0, 0, 0] and statement.expiring().is_empty()
 }
 
 // ## A plain model
@@ -68,20 +66,48 @@ test "a region can use up a share that another needed, while its own later balan
 type Minimum = Int where 0 <= it <= 30
 type Used = Int where 0 <= it <= 40
 type Makeup = Int where 0 <= it <= 6
+type PriceLevel = Int where 0 <= it <= 2
 
 // A contract for six quarters and three regions, with its traffic. Volumes are in megabytes.
-data Case { minimums: [Minimum; 3], used: [[Used; 3]; 6], makeup: Makeup, percent: Percent }
+data Case {
+  minimums: [Minimum; 3],
+  overage_prices: [PriceLevel; 3],
+  used: [[Used; 3]; 6],
+  makeup: Makeup,
+  percent: Percent,
+}
+
+// Generated numbers lean toward the ends of their ranges, where little is shifted or rounded. These
+// are spread evenly, so regions often compete for a share.
+fn busy_case(seed: u64) -> Case {
+  var rng = random.new(seed)
+  var case = Case {
+    minimums: [20; 3],
+    overage_prices: [0; 3],
+    used: [[0; 3]; 6],
+    makeup: rng.below(7),
+    percent: rng.below(101),
+  }
+
+  for at in 0..3 {
+    case.overage_prices[at] = rng.below(3)
+    for now in 0..6 { case.used[now][at] = rng.below(41) }
+  }
+
+  case
+}
 
 data Voucher { expires: Int, from: Int, owner: Int, spent_by: Int? = none }
 
-// A megabyte of `user`'s traffic, which the shortfall that `owner` had in `from` covered.
+// Traffic of `user`'s, which the shortfall that `owner` had in `from` covered.
 data Use { user: Code, owner: Code, from: Quarter }
 
-// All that happened in a quarter. Shortfalls and overage are in megabytes, by region.
+// All that happened in a quarter. Volumes are in megabytes, and shortfalls and overage are by
+// region.
 data Outcome {
   shortfalls: List<Int>,
   overage: List<Int>,
-  uses: List<Use>,
+  uses: List<(Use, Int)>,
   carried: List<Balance>,
   expiring: List<Balance>,
 }
@@ -95,12 +121,12 @@ fn Case.modeled(self) -> List<Outcome> {
       }
     }
 
-    var above = List.filled_by(3, at => max(row[at] - @minimums[at], 0)), uses = List<Use>()
+    var above = List.filled_by(3, at => max(row[at] - @minimums[at], 0)), uses = Map<Use, Int>()
     while @next_use(vouchers, above, now) is some((at, user)) {
       edit voucher = vouchers[at]
       voucher.spent_by = user
       above[user] -= 1
-      uses.push(Use {
+      uses.increment(Use {
         user: regions[user],
         owner: regions[voucher.owner],
         from: nth_quarter(voucher.from),
@@ -110,7 +136,7 @@ fn Case.modeled(self) -> List<Outcome> {
     outcomes.push(Outcome {
       shortfalls: List.filled_by(3, owner => batch(vouchers, now, owner).size),
       overage: above,
-      uses,
+      uses: uses.map((use, count) => (use, count)),
       carried: @balances(vouchers.filter(voucher => voucher.expires > now)),
       expiring: @balances(vouchers.filter(voucher => voucher.expires == now)),
     })
@@ -130,20 +156,46 @@ fn Case.may_shift(self, siblings: [Voucher], more: Int) -> Bool {
   (shifted + more) * 100 <= siblings.size * @percent
 }
 
+// Returns the position of the voucher that's spent next, and the region that spends it.
 fn Case.next_use(self, vouchers: [Voucher], above: [Int], now: Int) -> (Int, Int)? {
-  var uses = List<(Int, Bool, Int, Int)>()
+  var uses = List<(Rank, Int, Int)>()
   for at, voucher in vouchers {
     if voucher.spent_by is not none or voucher.expires < now { continue }
-    may_shift = @may_shift(batch(vouchers, voucher.from, voucher.owner), 1)
+    siblings = batch(vouchers, voucher.from, voucher.owner)
     for user in 0..3 {
-      if above[user] > 0 and (user == voucher.owner or may_shift) {
-        uses.push((voucher.expires, user != voucher.owner, at, user))
+      if above[user] > 0 and (user == voucher.owner or @may_shift(siblings, 1)) {
+        uses.push((@rank(voucher, siblings, user), at, user))
       }
     }
   }
 
-  (_, _, at, user) = try uses.min()
+  (_, at, user) = try uses.min()
   (at, user)
+}
+
+// The lowest goes first, comparing these fields in turn.
+data Rank is Ordered {
+  expires: Int,
+  is_shift: Bool,
+  is_shiftable: Bool = false,
+  from: Int,
+  owner: Text = "",
+  cheapness: Int = 0,
+  user: Text = "",
+}
+
+fn Case.rank(self, voucher: Voucher, siblings: [Voucher], user: Int) -> Rank {
+  rank = Rank { expires: voucher.expires, is_shift: user != voucher.owner, from: voucher.from }
+  if rank.is_shift {
+    return Rank {
+      ..rank,
+      owner: regions[voucher.owner],
+      cheapness: -@overage_prices[user],
+      user: regions[user],
+    }
+  }
+
+  Rank { ..rank, is_shiftable: @may_shift(siblings, siblings.count(each => each.spent_by is none)) }
 }
 
 fn Case.balances(self, vouchers: [Voucher]) -> List<Balance> {
@@ -168,24 +220,31 @@ fn Case.balances(self, vouchers: [Voucher]) -> List<Balance> {
 
 fn megabytes(count: Int) -> Gigabytes { units.Volume.units(count) }
 
-// What the real code makes of the case's nth quarter.
-fn Case.settled(self, n: Int) -> Outcome {
+// The case's nth statement, if its contract lists the regions at these positions, in this order.
+fn Case.statement(self, n: Int, order: [Int; 3] = [0, 1, 2]) -> Statement {
   var terms = terms_with(@makeup, @percent), totals: Totals = Map()
   for at, region in regions {
     terms.commitments[at].minimum_gb = megabytes(@minimums[at])
+    terms.commitments[at].overage_price_per_gb = units.Rate(@overage_prices[at] * 1000)
     for now, row in @used {
       if row[at] > 0 { totals[(nth_quarter(now), region)] = megabytes(row[at]) }
     }
   }
 
-  statement = for_quarter(terms, totals, nth_quarter(n))
+  terms.commitments = order.map(at => terms.commitments[at])
+  for_quarter(terms, totals, nth_quarter(n))
+}
+
+// What the real code makes of the case's nth quarter.
+fn Case.settled(self, n: Int) -> Outcome {
+  statement = @statement(n)
   Outcome {
     shortfalls: List.filled_by(3, at => statement.charge(at, :shortfall).gigabytes.units),
     overage: List.filled_by(3, at => statement.charge(at, :overage).gigabytes.units),
-    uses: statement.matching.draws.flat_map(draw => {
+    uses: statement.matching.draws.map(draw => {
       source = statement.matching.opening[draw.balance]
       use = Use { user: regions[draw.traffic], owner: source.region, from: source.from }
-      List.filled(draw.gigabytes.units, use)
+      (use, draw.gigabytes.units)
     }),
     carried: statement.carried_forward(),
     expiring: statement.expiring(),
@@ -196,14 +255,46 @@ test "every quarter's charges, draws and balances are the model's" (case: Case) 
   for n, expected in case.modeled() { expect case.settled(n) == expected }
 }
 
-// Generated numbers lean toward the ends of their ranges, where little is shifted or rounded.
+test "busy contracts agree with the model" {
+  case = busy_case(u64(each(0..300)))
+  for n, expected in case.modeled() { expect case.settled(n) == expected }
+}
+
 test "a busy contract agrees with the model at every share" {
   case = Case {
     minimums: [30, 17, 8],
+    overage_prices: [1, 2, 1],
     used: [[3, 19, 1], [19, 22, 11], [33, 4, 15], [30, 25, 14], [40, 10, 9], [36, 18, 5]],
     makeup: 2,
     percent: each(0..=100),
   }
 
   for n, expected in case.modeled() { expect case.settled(n) == expected }
+}
+
+// ## The order in which regions were entered
+
+// What's owed and what's left of each balance, by the regions' names.
+fn Statement.by_name(self) -> (List<Charge>, List<Balance>) {
+  charges = [0, 1, 2].flat_map(at => ChargeKind.all.map(kind => @charge(at, kind)))
+  (
+    charges.sorted_by(charge => charge.region),
+    @matching.closing.sorted_by(balance => (balance.region[..], balance.from.index)),
+  )
+}
+
+fn Case.expect_same_in_any_order(self) {
+  for order in [[0, 2, 1], [1, 0, 2], [1, 2, 0], [2, 0, 1], [2, 1, 0]] {
+    for n in 0..6 {
+      expect @statement(n, order).by_name() == @statement(n).by_name()
+    }
+  }
+}
+
+test "what's owed and what remains don't depend on the order of the regions" (
+  case: Case,
+  seed: u64,
+) {
+  case.expect_same_in_any_order()
+  busy_case(seed).expect_same_in_any_order()
 }
