@@ -3,13 +3,6 @@
 ## Open questions
 SPEC.md leaves these open. Each says what the service does until the owner decides.
 
-- **Should balances be assigned so as to pay the least overage?** They aren't. A balance goes to its
-  own region first, and then to the others in the order that the contract lists them, whatever their
-  prices. Say that eu has two balances of 100 GB, each 25% shiftable, and in the contract's last
-  quarter eu is 100 GB above its minimum and us is 50. Then eu empties the older balance, us gets 25
-  from the other and pays for 25 GB of overage, and 75 GB expire. If us took 25 from each, there
-  would be no overage, but a bill that says so is refused. Statements aren't stored, so a new order
-  could apply only to new contracts, or it would change quarters that are already approved.
 - **Should a quarter with missing usage be approvable?** It is, without a warning, since a day with
   no entry had no traffic. If usage was never entered, or went under a misspelled region, a bill for
   the whole minimum passes, and the usage can't be entered afterward. The alternative is for an
@@ -22,9 +15,12 @@ SPEC.md leaves these open. Each says what the service does until the owner decid
 4. We never approve overage while we have a prepaid balance that could cover it.
 5. We use only what the contract allows: nothing after it expires, and no more in other regions
    than the agreed share.
-6. A quarter is approved once, for exactly what we owe, and its figures never change afterward.
+6. A quarter is approved once, for exactly what we owe, and its figures never change afterward, not
+   even by an upgrade.
 7. Only engineers enter usage, and only accountants enter contracts and bills or decide on them.
 8. A token that has been replaced no longer works.
+9. What we owe, and which balances remain, never depends on the order in which a contract's regions
+   were entered, except through quarters that were approved under the earlier order of draws.
 
 ## Other rules
 - Quarters are calendar quarters, and days are in UTC. A balance lasts through its last day.
@@ -45,7 +41,7 @@ SPEC.md leaves these open. Each says what the service does until the owner decid
 - A bill can be approved once its quarter has ended by both the server's clock and the database's.
 - Each charge is rounded to the cent by itself, a half upward. The currency isn't recorded, so a bill
   has to be entered in its contract's.
-- Among balances that expire together, a region uses its own first, and then the oldest.
+- `prepaid_used` lists its lines in the order that each was first drawn on.
 - The shiftable share is for a balance's whole life, and is rounded down to 0.001 GB.
 - A statement for a quarter that hasn't ended assumes no more traffic. `/prepaid` leaves out the
   current quarter's shortfalls, and takes off what its traffic has used so far.

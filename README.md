@@ -10,6 +10,18 @@ A region that falls short pays for the difference, which becomes a prepaid balan
 much of it the other regions may use. Both are 0 if they're left out. Traffic above a region's minimum
 draws on those balances, soonest to expire first, and the rest is overage.
 
+Among balances that expire together:
+1. Each region uses its own: first the parts that can't be shifted (`left_gb` less `shiftable_gb`),
+   oldest balance first, and then the rest, oldest first.
+2. The remaining shares are offered, oldest balance first, with ties by the name of the balance's
+   region. Each goes first to the region with the highest overage price, with ties by name.
+
+Names are in ASCII order. This order isn't always the cheapest: a region can use up its own balance
+while another, whose overage costs more, could have had a share of it.
+
+A quarter that was approved under the earlier order of draws keeps it. There each region used its own
+balances whole, oldest first, and the shares went, oldest first, by the order of the contract's regions.
+
 ## Running it
 Build it with `stet build`, which writes tmp/main. It needs Postgres 14 or later, named by
 `DATABASE_URL`, and an `ADMIN_TOKEN` of at least 16 bytes. `HOST` and `PORT` default to
@@ -93,9 +105,8 @@ that bill has passed its check in the same transaction. Going by the rows that w
 pending and exact, its quarter has ended, and the earlier approvals are at least as many as the
 contract's earlier quarters.
 
-**Where the proofs stop.** They don't say that overage is as low as it could be, and sometimes it isn't:
-a region can use up a share that another one needed (see NOTES.md's first question). They're about
-calls that return, and begin with the terms, totals, charges and approvals that they're handed. So
+**Where the proofs stop.** They don't say that overage is as low as it could be, and sometimes it isn't.
+They're about calls that return, and begin with the terms, totals, charges and approvals that they're handed. So
 it's only tested that those are read correctly from the database, that the days' usage is added up,
 and that src/access.stet gives a route no other way to approve a bill.
 
@@ -114,6 +125,7 @@ overage within that limit. Any other program that writes has to use serializable
 this one does, or its usage could slip in during an approval.
 
 **Only tested:** that a right bill is approved, the order among balances that expire together (against
-a plain model), which reason a difference is given, what the reports show, races between requests, who
+a plain model), that the order of a contract's regions doesn't matter, that an upgrade leaves approved
+quarters as they were, which reason a difference is given, what the reports show, races between requests, who
 may do what, and that a replaced token stops working. A search through generated requests also checks
 that every approved bill is exact.

@@ -20,7 +20,7 @@ fn add_bill() -> Id<Bills> {
 }
 
 fn approve_all(rows: sql.Writable<Bills, sql.Everyone>) {
-  db.transaction(tx => tx.execute("update {rows} set status = 'approved'"))
+  db.transaction(tx => tx.execute("update {rows} set status = 'approved', draw_order = 'by_price'"))
 }
 
 test "a route can approve only the bill that it names to bill_to_approve" {

@@ -57,7 +57,7 @@ data Added is Json, Row { id: Id<Bills> }
 fn add_bill(accountant: Accountant, edit tx: Tx, new: NewBill) -> Created<Added> {
   error.check(new.charges.size <= max_charges, "a bill has at most 200 charges")
   contract = contracts.find(edit tx, new.contract_id)
-  error.check(contract.terms().covers(new.quarter), "the contract has no such quarter")
+  error.check(contract.covers(new.quarter), "the contract has no such quarter")
 
   added = tx.execute_one<Added>("""
     insert into {access.bills_for_accountant(accountant)}
@@ -132,7 +132,7 @@ fn check_bill(edit tx: Tx, bill: Summary) -> CheckedBill {
   charges = charges_of(edit tx, bill.id)
   contract = contracts.find(edit tx, bill.contract_id)
   settled = contract.statement(edit tx, bill.quarter)
-  earlier_quarters = bill.quarter.index - contract.terms().first_quarter.index
+  earlier_quarters = bill.quarter.index - contract.summary.value.first_quarter.index
   earlier_approvals =
     approved_quarters(edit tx, bill.contract_id).count(each => each < bill.quarter)
 
@@ -209,7 +209,8 @@ fn decide(
   status: Status,
 ) -> Summary {
   row.required(tx.execute_one<Summary>("""
-    update {bill} set status = {status}, decided_by = {accountant.id}, decided_at = now()
+    update {bill} set status = {status}, decided_by = {accountant.id}, decided_at = now(),
+      draw_order = 'by_price'
     returning *
     """))
 }

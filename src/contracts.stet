@@ -50,7 +50,11 @@ pub fn running_in(edit tx: Tx, quarter: Quarter, supplier: Code?) -> List<Id<Con
   tx.all<Id<Contracts>>("select id from {rows} order by id")
 }
 
-pub fn Contract.terms(self) -> Terms {
+pub fn Contract.covers(self, quarter: Quarter) -> Bool {
+  @summary.value.first_quarter.index <= quarter.index <= @summary.value.last_quarter.index
+}
+
+fn Contract.terms(self, approved_as_listed: [Quarter]) -> Terms {
   summary = @summary.value
   Terms {
     first_quarter: summary.first_quarter,
@@ -58,18 +62,30 @@ pub fn Contract.terms(self) -> Terms {
     makeup_quarters: summary.makeup_quarters,
     shift_percent: summary.shift_percent,
     commitments: @commitments,
+    approved_as_listed,
   }
+}
+
+fn quarters_approved_as_listed(edit tx: Tx, id: Id<Contracts>) -> List<Quarter> {
+  tx.all<Quarter>("""
+    select quarter from {access.bills()}
+    where contract_id = {id} and status = 'approved' and draw_order is null
+    """)
 }
 
 data QuarterTotal is Row { quarter: Quarter, region: Code, gigabytes: Gigabytes }
 
 pub fn Contract.statement(self, edit tx: Tx, quarter: Quarter) -> Statement {
-  require @terms().covers(quarter)
+  require @covers(quarter)
 
   // What's proved of `for_quarter` holds here, for this contract's terms.
   claim if succeeds {
     any statement.for_quarter(given, _, asked) returned settled {
-      given == @terms() and asked == quarter and settled == result
+      asked == quarter
+        and settled == result
+        and any quarters_approved_as_listed(_, id) returned listed {
+          id == @summary.value.id and given == @terms(listed)
+        }
     }
   }
 
@@ -82,7 +98,11 @@ pub fn Contract.statement(self, edit tx: Tx, quarter: Quarter) -> Statement {
     """)
 
   totals = Map.of(rows, total => ((total.quarter, total.region), total.gigabytes))
-  statement.for_quarter(@terms(), totals, quarter)
+  statement.for_quarter(
+    @terms(quarters_approved_as_listed(edit tx, @summary.value.id)),
+    totals,
+    quarter,
+  )
 }
 
 data NewContract is Json {

@@ -274,5 +274,14 @@ pub Migrations is db.Schema {
       message: "That account's token is ADMIN_TOKEN. To replace it, change that setting.",
     ),
     db.step("end_first_admins_stored_token", "update account set token_hash = null where id = 1"),
+    // A decision records the order of draws that the bill was checked by. Earlier approvals have
+    // none, and keep `as_listed`. An older build would show later ones with the wrong figures.
+    db.step("add_bill_draw_order", "alter table bill add column draw_order text").block_rollback(),
+    // So an older build that's still serving can't approve by its own order.
+    db_rules.on_update(
+      "approved_with_its_draw_order",
+      "bill",
+      "new.status <> 'approved' or new.draw_order = 'by_price'",
+    ),
   ]
 }

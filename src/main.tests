@@ -716,7 +716,8 @@ test "the database refuses a change to what an approval rests on, whoever sends 
 // Enters a bill, and tries to approve it without the server's check. If that fails, it's rejected.
 fn force_approval(client: TestClient, quarter: Str, charges: [Text], contract_id: Int = 1) -> Text {
   id = enter_bill(client, quarter, charges, contract_id).int_at("id")
-  outcome = outcome_of(["update bill set status = 'approved' where id = {id}"])
+  outcome =
+    outcome_of(["update bill set status = 'approved', draw_order = 'by_price' where id = {id}"])
   if outcome != "saved" { expect client.post("/bills/{id}/reject", "").status() == 200 }
   outcome
 }
@@ -826,6 +827,57 @@ test "a database from the first release gets the later rules, and keeps its appr
       expect outcome_of(["delete from charge"]) == broke("charge_goes_with_its_bill")
     },
   )
+}
+
+// The last release had 31 migrations, and approved Q1 with ap drawing on us, which is listed first.
+fn with_upgraded_server(scene: fn()) {
+  test_db.run(
+    main,
+    database.Migrations.steps[..31],
+    inserts: [
+      """
+        insert into contract values (default, 'acme', 'A-1', '2026-Q1', '2026-Q2', 1, 50, 1);
+        insert into commitment values (1, 0, 'us', 1000, 0.02, 0.05), (1, 1, 'eu', 1000, 0.02, 0.05),
+          (1, 2, 'ap', 1000, 0.02, 0.12);
+        insert into usage values ('acme', 'us', '2026-01-01', '2026-Q1', 800, 1),
+          ('acme', 'eu', '2026-01-01', '2026-Q1', 800, 1),
+          ('acme', 'ap', '2026-01-01', '2026-Q1', 1100, 1);
+        insert into bill values (default, 1, '2026-Q1', 'INV-7', 'pending', 1);
+        insert into charge values (1, 0, 'us', 'shortfall', 200, 4), (1, 1, 'eu', 'shortfall', 200, 4);
+        insert into bill values (default, 1, '2026-Q2', 'INV-8', 'pending', 1);
+        insert into charge values (2, 0, 'us', 'overage', 100, 5);
+        set constraints all immediate;
+        update bill set status = 'approved' where id = 1
+        """,
+    ],
+    scene,
+  )
+}
+
+test "a quarter that was approved under the earlier order keeps it, and the next takes the new" {
+  with_upgraded_server(() => {
+    office = new_office()
+    first = office.statement("2026-Q1")
+    expect draws_in(first) == ["ap 100 us 2026-Q1"]
+    expect balances_in(first, "carried_forward") == ["us 2026-Q1 100 0", "eu 2026-Q1 200 100"]
+    expect office.engineer.get("/bills/1").json_at("differences") == "[]"
+
+    for (region, used) in [("us", "1200"), ("eu", "1000"), ("ap", "1100")] {
+      expect enter_usage(office.engineer, region, "2026-04-01", used).status() == 204
+    }
+
+    second = office.statement("2026-Q2")
+    expect draws_in(second) == ["us 100 us 2026-Q1", "ap 100 eu 2026-Q1"]
+    expect overage_in(second) == ["us 100 5.00", "eu 0 0.00", "ap 0 0.00"]
+
+    // This is how the last release approves, which may still be serving.
+    expect outcome_of(["update bill set status = 'approved' where id = 2"])
+      == broke("approved_with_its_draw_order")
+
+    expect approve(office.accountant, 2).status() == 200
+    expect office.statement("2026-Q1").body == first.body
+    expect office.statement("2026-Q2").body == second.body
+  })
 }
 
 // ## Prepaid balances

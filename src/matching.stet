@@ -1,9 +1,9 @@
 // Matches one quarter's traffic to its minimums and to the prepaid balances.
 import ./quarter { Quarter }
-import ./units { Code, Gigabytes, Volume }
+import ./units { Code, Gigabytes, Price, Volume }
 
 // One region's traffic in the quarter.
-pub data Traffic { region: Code, minimum: Gigabytes, used: Gigabytes }
+pub data Traffic { region: Code, minimum: Gigabytes, used: Gigabytes, overage_price: Price }
 
 pub fn Traffic.shortfall(self) -> Gigabytes {
   if @used < @minimum { @minimum - @used } else { 0 }
@@ -28,7 +28,8 @@ pub spec fn Balance.is_eligible(self, region: Str, quarter: Quarter) -> Bool {
   quarter.index <= @expires.index and @left > 0 and (region == @region or @shiftable > 0)
 }
 
-// Traffic that a balance covered. Each of the two is given by its position in a Matching.
+// All the traffic that a balance covered for a region. Each of the two is given by its position in
+// a Matching.
 pub data Draw { traffic: Size, balance: Size, gigabytes: Gigabytes, is_shift: Bool }
 
 // `overage` has an item for each of `traffic`, and `closing` has one for each of `opening`.
@@ -133,8 +134,19 @@ spec fn Matching.follows(self, earlier: Matching) -> Bool {
     }
 }
 
+// The order of draws among balances that expire together. README.md describes both. `as_listed` is
+// only for the quarters that were approved under it. Statements aren't stored, so a change to
+// either order would change approved quarters. Add another instead.
+pub type DrawOrder = as_listed | by_price
+
 // Covers as much as it can of the traffic that's above its minimum, and leaves the rest as overage.
-pub fn match_traffic(quarter: Quarter, traffic: [Traffic], balances: [Balance]) -> Matching {
+// `balances` has the oldest first.
+pub fn match_traffic(
+  quarter: Quarter,
+  traffic: [Traffic],
+  balances: [Balance],
+  order: DrawOrder = :by_price,
+) -> Matching {
   claim result.quarter == quarter and result.traffic == traffic and result.opening == balances
 
   // No region has overage while a balance that it could use remains.
@@ -153,56 +165,99 @@ pub fn match_traffic(quarter: Quarter, traffic: [Traffic], balances: [Balance]) 
     closing: balances,
   }
 
+  is_by_price = order == :by_price
+  var shares = positions(balances.size), takers = positions(traffic.size)
+  if is_by_price {
+    shares.sort_by(at => (balances[at].from.index, balances[at].region[..]))
+    takers.sort_by(at => (-traffic[at].overage_price.units, traffic[at].region[..]))
+  }
+
   last = balances.map(balance => balance.expires.index).max() else return matching
   for expiry in quarter.index..last + 1 {
     // Every balance that expires sooner has covered all that it can.
     invariant matching.is_spent_before(expiry)
 
-    // Regions use their own balances first, even if that uses up a share that another one needs.
-    matching.offer_expiring(expiry, may_shift: false)
-    matching.offer_expiring(expiry, may_shift: true)
+    if is_by_price { matching.offer_to_owners(expiry, spares_share: true) }
+    matching.offer_to_owners(expiry, spares_share: false)
+    matching.offer_shares(expiry, shares, takers)
   }
 
   matching
 }
 
-fn Matching.offer_expiring(edit self, expiry: Int, may_shift: Bool) {
+// Whether these are the positions in a list of this size, in some order.
+spec fn are_positions(order: [Size], size: Int) -> Bool {
+  (every at in order { at < size }) and every at in 0..size { order.has(at) }
+}
+
+fn positions(size: Size) -> List<Size> {
+  claim are_positions(result, size)
+
+  List.filled_by(size, at => at)
+}
+
+// Each region draws on its own balances. With `spares_share`, it leaves their shiftable parts.
+fn Matching.offer_to_owners(edit self, expiry: Int, spares_share: Bool) {
   proved require @quarter.index <= expiry and @is_spent_before(expiry)
-  claim @follows(old self) and @is_spent_before(if may_shift { expiry + 1 } else { expiry })
+  claim @follows(old self) and @is_spent_before(expiry)
 
   for balance in 0..@opening.size {
     invariant @follows(old self) and @is_spent_before(expiry)
 
-    if @opening[balance].expires.index == expiry { @offer(balance, may_shift) }
+    if @opening[balance].expires.index != expiry { continue }
+    if @traffic.find_where(each => each.region == @opening[balance].region) is some(owner) {
+      @draw(owner, balance, spares_share)
+    }
   }
 }
 
-fn Matching.offer(edit self, balance: Size, may_shift: Bool) {
-  proved require @is_next(balance)
-  claim @follows(old self) and (not may_shift or @is_spent(balance))
+// Offers each balance to each region. `shares` has the balances' order, and `takers` the regions'.
+fn Matching.offer_shares(edit self, expiry: Int, shares: [Size], takers: [Size]) {
+  proved require @quarter.index <= expiry and @is_spent_before(expiry)
+  proved require are_positions(shares, @opening.size) and are_positions(takers, @traffic.size)
+  claim @follows(old self) and @is_spent_before(expiry + 1)
 
-  for traffic in 0..@traffic.size {
+  for turn, balance in shares {
+    invariant @follows(old self) and @is_spent_before(expiry)
+    invariant every done in shares[..turn] {
+      @opening[done].expires.index != expiry or @is_spent(done)
+    }
+
+    if @opening[balance].expires.index == expiry { @offer(balance, takers) }
+  }
+}
+
+fn Matching.offer(edit self, balance: Size, takers: [Size]) {
+  proved require @is_next(balance) and are_positions(takers, @traffic.size)
+  claim @follows(old self) and @is_spent(balance)
+
+  for turn, traffic in takers {
     invariant @follows(old self) and @is_next(balance)
-    invariant every done in 0..traffic { not may_shift or @is_spent_for(done, balance) }
+    invariant every done in takers[..turn] { @is_spent_for(done, balance) }
 
-    if may_shift or @traffic[traffic].region == @opening[balance].region { @draw(traffic, balance) }
+    @draw(traffic, balance, spares_share: false)
   }
 }
 
-fn Matching.draw(edit self, traffic: Size, balance: Size) {
+fn Matching.draw(edit self, traffic: Size, balance: Size, spares_share: Bool) {
   proved require traffic < @traffic.size and @is_next(balance)
-  claim @follows(old self) and @is_spent_for(traffic, balance)
+  claim @follows(old self) and (spares_share or @is_spent_for(traffic, balance))
 
   if @overage[traffic] == 0 { return }
 
   edit source = @closing[balance]
   is_shift = @traffic[traffic].region != source.region
-  gigabytes = min(@overage[traffic], if is_shift { source.shiftable } else { source.left })
+  usable = if is_shift { source.shiftable } else { source.left }
+  gigabytes = min(@overage[traffic], if spares_share { usable - source.shiftable } else { usable })
   if gigabytes == 0 { return }
 
   left = source.left - gigabytes
   shiftable = if is_shift { source.shiftable - gigabytes } else { min(source.shiftable, left) }
   source = Balance { ..source, left, shiftable }
   @overage[traffic] -= gigabytes
-  @draws.push(Draw { traffic, balance, gigabytes, is_shift })
+  if @draws.find_where(draw => draw.traffic == traffic and draw.balance == balance) is some(at) {
+    @draws[at].gigabytes += gigabytes
+  } else {
+    @draws.push(Draw { traffic, balance, gigabytes, is_shift })
+  }
 }

@@ -1,7 +1,7 @@
 const now = Quarter { index: 2027 * 4 }
 
-fn used(region: Code, gigabytes: Gigabytes) -> Traffic {
-  Traffic { region, minimum: 100, used: gigabytes }
+fn used(region: Code, gigabytes: Gigabytes, overage_price: Price = 1) -> Traffic {
+  Traffic { region, minimum: 100, used: gigabytes, overage_price }
 }
 
 fn prepaid(region: Code, left: Gigabytes, expires_in: Int, shiftable: Gigabytes = 0) -> Balance {
@@ -31,10 +31,31 @@ test "an expired balance covers nothing" {
   expect matching.left() == [50] and matching.overage == [60]
 }
 
-test "other regions share the shiftable part, in the order that they're listed" {
-  traffic = [used("us", 115), used("asia", 115)]
+test "other regions share the shiftable part, dearest first and then by name" {
+  traffic = [used("us", 115), used("asia", 115), used("oceania", 115, overage_price: 1.000001)]
   matching = match_traffic(now, traffic, [prepaid("eu", 50, 0, shiftable: 20)])
+  expect matching.left() == [30] and matching.overage == [15, 10, 0]
+}
+
+test "names are in ASCII order" {
+  (first, second) = each(("a-z", "a0"), ("a10", "a9"), ("a9", "aa"), ("a", "a-"))
+  traffic = [used(second, 110), used(first, 110)]
+  expect match_traffic(now, traffic, [prepaid("eu", 10, 0, shiftable: 10)]).overage == [10, 0]
+
+  balances = [prepaid(second, 10, 0, shiftable: 10), prepaid(first, 10, 0, shiftable: 10)]
+  expect match_traffic(now, [used("eu", 110)], balances).left() == [10, 0]
+}
+
+test "under the earlier order, regions share it in the order that they're listed" {
+  traffic = [used("us", 115), used("asia", 115)]
+  matching = match_traffic(now, traffic, [prepaid("eu", 50, 0, shiftable: 20)], :as_listed)
   expect matching.left() == [30] and matching.overage == [0, 10]
+}
+
+// README.md gives this as the reason that the order isn't always the cheapest.
+test "a region uses up its own balance, even if another's overage is dearer" {
+  traffic = [used("eu", 150), used("us", 120, overage_price: 9)]
+  expect match_traffic(now, traffic, [prepaid("eu", 50, 0, shiftable: 20)]).overage == [0, 20]
 }
 
 test "another region's balance goes before a region's own, if it expires sooner" {

@@ -61,9 +61,7 @@ fn show_statement(
   quarter: Quarter,
 ) -> StatementView {
   contract = contracts.find(edit tx, id)
-  if not contract.terms().covers(quarter) {
-    fail error.not_found("the contract has no such quarter")
-  }
+  if not contract.covers(quarter) { fail error.not_found("the contract has no such quarter") }
 
   settled = contract.statement(edit tx, quarter)
   matched = settled.matching

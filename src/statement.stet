@@ -35,6 +35,7 @@ spec fn traffic_in(terms: Terms, totals: Totals, quarter: Quarter) -> [Traffic] 
     region: commitment.region,
     minimum: commitment.minimum_gb,
     used: totals.get((quarter, commitment.region)) else 0,
+    overage_price: commitment.overage_price_per_gb,
   })
 }
 
@@ -63,9 +64,10 @@ spec fn matching_in(terms: Terms, totals: Totals, index: Int) -> Matching? {
   quarter = Quarter { index }
   traffic = traffic_in(terms, totals, quarter)
   opening = (try carried_into(terms, totals, index)) + new_in(terms, totals, quarter)
+  order = terms.draw_order(quarter)
   if opening.size > Size.max_items() { return none }
-  if not (matching.match_traffic(quarter, traffic, opening) returns _) { return none }
-  matching.match_traffic(quarter, traffic, opening)
+  if not (matching.match_traffic(quarter, traffic, opening, order) returns _) { return none }
+  matching.match_traffic(quarter, traffic, opening, order)
 }
 
 pub fn for_quarter(terms: Terms, totals: Totals, quarter: Quarter) -> Statement {
@@ -95,13 +97,14 @@ fn settle(terms: Terms, totals: Totals, quarter: Quarter, carried: [Balance]) ->
     region: commitment.region,
     minimum: commitment.minimum_gb,
     used: totals.get((quarter, commitment.region)) else 0,
+    overage_price: commitment.overage_price_per_gb,
   })
 
   // This quarter's shortfalls count at once, since other regions may use their shiftable parts.
   new = traffic.filter(each => each.shortfall() > 0).map(each => terms.balance_from(quarter, each))
   Statement {
     commitments: terms.commitments,
-    matching: matching.match_traffic(quarter, traffic, carried + new),
+    matching: matching.match_traffic(quarter, traffic, carried + new, terms.draw_order(quarter)),
   }
 }
 

@@ -65,16 +65,18 @@ test "a region leaves the shares to others while it has gigabytes that can't be 
 
 type Minimum = Int where 0 <= it <= 30
 type Used = Int where 0 <= it <= 40
-type Makeup = Int where 0 <= it <= 6
+type QuarterCount = Int where 0 <= it <= 6
 type PriceLevel = Int where 0 <= it <= 2
 
-// A contract for six quarters and three regions, with its traffic. Volumes are in megabytes.
+// A contract for six quarters and three regions, with its traffic. Volumes are in megabytes. Its
+// first `quarters_as_listed` were approved under the earlier order of draws.
 data Case {
   minimums: [Minimum; 3],
   overage_prices: [PriceLevel; 3],
   used: [[Used; 3]; 6],
-  makeup: Makeup,
+  makeup: QuarterCount,
   percent: Percent,
+  quarters_as_listed: QuarterCount = 0,
 }
 
 // Generated numbers lean toward the ends of their ranges, where little is shifted or rounded. These
@@ -164,7 +166,7 @@ fn Case.next_use(self, vouchers: [Voucher], above: [Int], now: Int) -> (Int, Int
     siblings = batch(vouchers, voucher.from, voucher.owner)
     for user in 0..3 {
       if above[user] > 0 and (user == voucher.owner or @may_shift(siblings, 1)) {
-        uses.push((@rank(voucher, siblings, user), at, user))
+        uses.push((@rank(voucher, siblings, user, now), at, user))
       }
     }
   }
@@ -184,8 +186,9 @@ data Rank is Ordered {
   user: Text = "",
 }
 
-fn Case.rank(self, voucher: Voucher, siblings: [Voucher], user: Int) -> Rank {
+fn Case.rank(self, voucher: Voucher, siblings: [Voucher], user: Int, now: Int) -> Rank {
   rank = Rank { expires: voucher.expires, is_shift: user != voucher.owner, from: voucher.from }
+  if now < @quarters_as_listed { return rank }
   if rank.is_shift {
     return Rank {
       ..rank,
@@ -231,6 +234,7 @@ fn Case.statement(self, n: Int, order: [Int; 3] = [0, 1, 2]) -> Statement {
     }
   }
 
+  terms.approved_as_listed = List.filled_by(@quarters_as_listed, now => nth_quarter(now))
   terms.commitments = order.map(at => terms.commitments[at])
   for_quarter(terms, totals, nth_quarter(n))
 }
@@ -256,7 +260,7 @@ test "every quarter's charges, draws and balances are the model's" (case: Case) 
 }
 
 test "busy contracts agree with the model" {
-  case = busy_case(u64(each(0..300)))
+  case = Case { ..busy_case(u64(each(0..150))), quarters_as_listed: each(0, 3) }
   for n, expected in case.modeled() { expect case.settled(n) == expected }
 }
 
@@ -291,10 +295,8 @@ fn Case.expect_same_in_any_order(self) {
   }
 }
 
-test "what's owed and what remains don't depend on the order of the regions" (
-  case: Case,
-  seed: u64,
-) {
-  case.expect_same_in_any_order()
-  busy_case(seed).expect_same_in_any_order()
+test "what's owed and what remains don't depend on the order of the regions" (case: Case) {
+  Case { ..case, quarters_as_listed: 0 }.expect_same_in_any_order()
 }
+
+test "nor do they in busy contracts" { busy_case(u64(each(0..150))).expect_same_in_any_order() }

@@ -1,7 +1,7 @@
 // What a contract promises, and what it lets the network do with a shortfall.
 import json { Json }
 import sql { Row }
-import ./matching { Balance, Traffic }
+import ./matching { Balance, DrawOrder, Traffic }
 import ./quarter { Quarter }
 import ./units { Code, Gigabytes, Price, Volume }
 
@@ -20,17 +20,23 @@ pub type MakeupQuarters = Int where 0 <= it <= max_quarters
 pub type Percent = Int where 0 <= it <= 100
 
 // A shortfall can be used for `makeup_quarters` after its own, and `shift_percent` of it can be
-// used by the contract's other regions.
+// used by the contract's other regions. The quarters in `approved_as_listed` keep the order of
+// draws that they were approved under.
 pub data Terms {
   first_quarter: Quarter,
   last_quarter: Quarter,
   makeup_quarters: MakeupQuarters,
   shift_percent: Percent,
   commitments: List<Commitment>,
+  approved_as_listed: List<Quarter> = [],
 }
 
 pub fn Terms.covers(self, quarter: Quarter) -> Bool {
   @first_quarter.index <= quarter.index <= @last_quarter.index
+}
+
+pub fn Terms.draw_order(self, quarter: Quarter) -> DrawOrder {
+  if @approved_as_listed.has(quarter) { :as_listed } else { :by_price }
 }
 
 // The balance that the network gets by paying for this traffic's shortfall.
