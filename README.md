@@ -83,6 +83,8 @@ use the balance itself.
 - If it uses a balance, nothing that it could have used is left in one that expires sooner.
 - Each gigabyte counts once: toward the minimum, against one balance, or as overage. A balance falls
   by exactly what it covered, and other regions never get more than its shiftable part.
+- No region has overage in a quarter where a share went to one whose overage is cheaper, except under
+  the earlier order of draws.
 - A new balance is exactly the shortfall, with the contract's expiry and shiftable share.
 - The check passes a bill only if it has each charge that's owed, once and to the cent, and no other.
   It never passes overage for a region while a balance that the region could use remains.

@@ -46,6 +46,13 @@ pub type Matching {
     draw.traffic < @traffic.size and draw.balance < @opening.size
   }
 
+  // There's one draw for each region and balance.
+  claim every at, draw in @draws {
+    every other in 0..at {
+      @draws[other].traffic != draw.traffic or @draws[other].balance != draw.balance
+    }
+  }
+
   // The minimum is met before a balance is used, and an expired balance is never used.
   claim every draw in @draws {
     @traffic[draw.traffic].used > @traffic[draw.traffic].minimum
@@ -122,6 +129,26 @@ spec fn Matching.is_next(self, balance: Int) -> Bool {
     and @is_spent_before(@opening[balance].expires.index)
 }
 
+// Whether no region has overage at a higher price than that of one that was given a share.
+spec fn Matching.serves_dearest_first(self) -> Bool {
+  every draw in @draws {
+    every at, each in @traffic {
+      if draw.is_shift and each.overage_price > @traffic[draw.traffic].overage_price {
+        @overage[at] == 0
+      }
+    }
+  }
+}
+
+// Whether these positions in `traffic` go from the highest overage price to the lowest.
+spec fn Matching.is_dearest_first(self, takers: [Size]) -> Bool {
+  every turn, at in takers {
+    every earlier in 0..turn {
+      @traffic[takers[earlier]].overage_price >= @traffic[at].overage_price
+    }
+  }
+}
+
 // Whether this has the same inputs as `earlier`, and nothing in it has grown.
 spec fn Matching.follows(self, earlier: Matching) -> Bool {
   @quarter == earlier.quarter
@@ -156,6 +183,9 @@ pub fn match_traffic(
     }
   }
 
+  // We never pay for overage while a share has gone to a region where overage is cheaper.
+  claim if order == :by_price { result.serves_dearest_first() }
+
   var matching = Matching {
     quarter,
     traffic,
@@ -176,6 +206,7 @@ pub fn match_traffic(
   for expiry in quarter.index..last + 1 {
     // Every balance that expires sooner has covered all that it can.
     invariant matching.is_spent_before(expiry)
+    invariant if is_by_price { matching.serves_dearest_first() }
 
     if is_by_price { matching.offer_to_owners(expiry, spares_share: true) }
     matching.offer_to_owners(expiry, spares_share: false)
@@ -200,6 +231,7 @@ fn positions(size: Size) -> List<Size> {
 fn Matching.offer_to_owners(edit self, expiry: Int, spares_share: Bool) {
   proved require @quarter.index <= expiry and @is_spent_before(expiry)
   claim @follows(old self) and @is_spent_before(expiry)
+  claim if (old self).serves_dearest_first() { @serves_dearest_first() }
 
   for balance in 0..@opening.size {
     invariant @follows(old self) and @is_spent_before(expiry)
@@ -216,6 +248,9 @@ fn Matching.offer_shares(edit self, expiry: Int, shares: [Size], takers: [Size])
   proved require @quarter.index <= expiry and @is_spent_before(expiry)
   proved require are_positions(shares, @opening.size) and are_positions(takers, @traffic.size)
   claim @follows(old self) and @is_spent_before(expiry + 1)
+  claim if (old self).serves_dearest_first() and @is_dearest_first(takers) {
+    @serves_dearest_first()
+  }
 
   for turn, balance in shares {
     invariant @follows(old self) and @is_spent_before(expiry)
@@ -230,6 +265,9 @@ fn Matching.offer_shares(edit self, expiry: Int, shares: [Size], takers: [Size])
 fn Matching.offer(edit self, balance: Size, takers: [Size]) {
   proved require @is_next(balance) and are_positions(takers, @traffic.size)
   claim @follows(old self) and @is_spent(balance)
+  claim if (old self).serves_dearest_first() and @is_dearest_first(takers) {
+    @serves_dearest_first()
+  }
 
   for turn, traffic in takers {
     invariant @follows(old self) and @is_next(balance)
