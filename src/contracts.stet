@@ -105,6 +105,21 @@ pub fn Contract.statement(self, edit tx: Tx, quarter: Quarter) -> Statement {
   )
 }
 
+data DayCount is Row { region: Code, days: Int }
+
+// How many of the quarter's days have an entry, for each commitment in turn.
+pub fn Contract.days_entered(self, edit tx: Tx, quarter: Quarter) -> List<Int> {
+  regions = @commitments.map(commitment => commitment.region)
+  rows = tx.all<DayCount>("""
+    select region, count(*) as days from {access.usage()}
+    where supplier = {@summary.value.supplier} and region = any({regions})
+      and day between {quarter.first_day()} and {quarter.last_day()}
+    group by region
+    """)
+
+  regions.map(region => rows.first_where(count => count.region == region)?.days else 0)
+}
+
 data NewContract is Json {
   supplier: Code,
   reference: Label,

@@ -282,7 +282,7 @@ test "a statement shows where each gigabyte counted" {
     expect second.json_at("regions.1")
       == `{"region":"us","minimum_gb":100.000,"used_gb":115.000,`
         + `"toward_minimum_gb":100.000,"from_prepaid_gb":10.000,"overage_gb":5.000,`
-        + `"overage_amount":0.25,"shortfall_gb":0.000,"shortfall_amount":0.00}`
+        + `"overage_amount":0.25,"shortfall_gb":0.000,"shortfall_amount":0.00,"days_entered":1}`
     expect second.json_at("prepaid_used.1")
       == `{"region":"us","gigabytes":10.000,"from_region":"eu","from_quarter":"2026-Q1"}`
     expect second.json_at("carried_forward")
@@ -308,7 +308,19 @@ test "every day of a quarter counts, even if they all have the same traffic" {
       }
     }
 
-    expect eve.get("/contracts/1/quarters/2026-Q3").json_at("regions.0.used_gb") == "92.092"
+    shown = eve.get("/contracts/1/quarters/2026-Q3")
+    expect shown.json_at("regions.0.used_gb") == "92.092"
+    expect shown.int_at("regions.0.days_entered") == 92 and shown.int_at("days_in_quarter") == 92
+  })
+}
+
+test "a statement counts the days that each region has entered, including days of 0 GB" {
+  with_server(() => {
+    office = office_with_a_year()
+    expect enter_usage(office.engineer, "us", "2027-01-01", "0").status() == 204
+    fields = ["region", "days_entered"]
+    expect lines_of(office.statement("2026-Q1"), "regions", fields) == ["eu 2", "us 1"]
+    expect lines_of(office.statement("2027-Q1"), "regions", fields) == ["eu 0", "us 1"]
   })
 }
 

@@ -36,12 +36,20 @@ pub fn Quarter.containing(day: Date) -> Quarter? {
   Quarter { index: try QuarterIndex.of(Int(day.year) * 4 + (Int(day.month) - 1) / 3) }
 }
 
+pub fn Quarter.first_day(self) -> Date {
+  claim month_index(result) == @index * 3 and result.day == 1
+
+  time.YearMonth { year: @index / 4, month: @index % 4 * 3 + 1 }.first_day()
+}
+
 pub fn Quarter.last_day(self) -> Date {
   claim month_index(result) == @index * 3 + 2
   claim result.day == if result.month is 6 | 9 { 30 } else { 31 }
 
   time.YearMonth { year: @index / 4, month: @index % 4 * 3 + 3 }.last_day()
 }
+
+pub fn Quarter.days(self) -> Int { time.days_between(@first_day(), @last_day()) + 1 }
 
 // A quarter has ended once all of its last day has passed.
 pub fn Quarter.has_ended(self, today: Date) -> Bool {

@@ -25,6 +25,10 @@ test "a day belongs to its calendar quarter" {
   expect quarter(expected).last_day() == day(last_day)
 }
 
+expect ["2026-Q1", "2026-Q2", "2026-Q3", "2026-Q4"].map(text => quarter(text).days())
+  == [90, 91, 92, 92]
+
+expect quarter("2028-Q1").days() == 91 and quarter("2100-Q1").days() == 90
 expect Quarter.containing(day("0999-12-31")) is none
 expect not quarter("2027-Q1").has_ended(day("2027-03-31"))
 expect quarter("2027-Q1").has_ended(day("2027-04-01"))

@@ -33,6 +33,7 @@ data RegionView {
   overage_amount: Amount,
   shortfall_gb: Gigabytes,
   shortfall_amount: Amount,
+  days_entered: Int,
 }
 
 data DrawView { region: Code, gigabytes: Gigabytes, from_region: Code, from_quarter: Quarter }
@@ -48,6 +49,7 @@ data BalanceView {
 data StatementView is Json {
   contract_id: Id<Contracts>,
   quarter: Quarter,
+  days_in_quarter: Int,
   regions: List<RegionView>,
   prepaid_used: List<DrawView>,
   carried_forward: List<BalanceView>,
@@ -65,10 +67,12 @@ fn show_statement(
 
   settled = contract.statement(edit tx, quarter)
   matched = settled.matching
+  days_entered = contract.days_entered(edit tx, quarter)
   StatementView {
     contract_id: id,
     quarter,
-    regions: List.filled_by(matched.traffic.size, at => region_view(settled, at)),
+    days_in_quarter: quarter.days(),
+    regions: List.filled_by(matched.traffic.size, at => region_view(settled, at, days_entered[at])),
     prepaid_used: matched.draws.map(draw => DrawView {
       region: matched.traffic[draw.traffic].region,
       gigabytes: draw.gigabytes,
@@ -80,7 +84,7 @@ fn show_statement(
   }
 }
 
-fn region_view(settled: Statement, at: Size) -> RegionView {
+fn region_view(settled: Statement, at: Size, days_entered: Int) -> RegionView {
   traffic = settled.matching.traffic[at]
   (overage, shortfall) = (settled.charge(at, :overage), settled.charge(at, :shortfall))
   RegionView {
@@ -93,6 +97,7 @@ fn region_view(settled: Statement, at: Size) -> RegionView {
     overage_amount: overage.amount,
     shortfall_gb: shortfall.gigabytes,
     shortfall_amount: shortfall.amount,
+    days_entered,
   }
 }
 
