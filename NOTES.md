@@ -17,7 +17,8 @@ SPEC.md leaves these open. Each says what the service does until the owner decid
    than the agreed share.
 6. A quarter is approved once, for exactly what we owe, and its figures never change afterward, not
    even by an upgrade.
-7. Only engineers enter usage, and only accountants enter contracts and bills or decide on them.
+7. Only engineers enter or confirm usage, and only accountants enter contracts and bills or decide
+   on them.
 8. A token that has been replaced no longer works.
 9. What we owe, and which balances remain, never depends on the order in which a contract's regions
    were entered, except through quarters that were approved under the earlier order of draws.
@@ -37,6 +38,12 @@ SPEC.md leaves these open. Each says what the service does until the owner decid
   quarter, and it can only be deleted until its first bill is approved.
 - Only a bill's shortfall and overage are checked, and not its ordinary charge for the traffic within
   the minimum. A shortfall costs `price_per_gb`, and making it up costs nothing more.
+- Adding a day or changing its total, for a contract's supplier and one of its regions, withdraws that
+  quarter's confirmation, even if the change is later reversed. Sending the same total again doesn't.
+- Quarters may be confirmed in any order, and missing days are the engineer's to judge. A confirmation
+  is deleted with its contract. A retry with the same `Idempotency-Key` gets the first reply, and
+  doesn't confirm usage that has changed since.
+- An approved quarter counts as confirmed. Confirming it still gives `no_usage` if a region has no entry.
 - Every quarter needs an approved bill, in order, even if that has no charges.
 - A bill can be approved once its quarter has ended by both the server's clock and the database's.
 - Each charge is rounded to the cent by itself, a half upward. The currency isn't recorded, so a bill

@@ -62,7 +62,8 @@ Anyone with a token may read. A write may carry an `Idempotency-Key`, which make
 | `GET /usage` | | Lists days, each with the contract that it counts against. Filters: `supplier`, `region`, `quarter`, `unmatched=true` |
 | `POST /contracts`, `DELETE /contracts/:id` | accountant | Adds a contract, or deletes one with its bills if none is approved |
 | `GET /contracts`, `GET /contracts/:id` | | Shows contracts |
-| `GET /contracts/:id/quarters/:quarter` | | Shows where each gigabyte counted, what's owed, and which balances carry forward or expire |
+| `GET /contracts/:id/quarters/:quarter` | | Shows where each gigabyte counted, what's owed, and which balances carry forward or expire. It also has `usage_confirmed`, `days_in_quarter` and each region's `days_entered` |
+| `POST /contracts/:id/quarters/:quarter/confirm` | engineer | Says that the quarter's usage is complete, and shows its statement. It gives 409 with `quarter_not_ended`, or with `no_usage` if a region has no entry, not even of 0 GB |
 | `POST /bills` | accountant | Enters a quarter's `shortfall` and `overage` charges, which may be none |
 | `GET /bills` | | Lists bills. Filters: `contract_id`, `status` |
 | `GET /bills/:id` | | Shows a bill, its `differences` from what's owed, and in `blocked_by` why it can't be approved yet |

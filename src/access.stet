@@ -105,6 +105,15 @@ pub fn commitments_for_accountant(_: Accountant) -> sql.Writable<Commitments, sq
   Commitments.rows()
 }
 
+pub type Confirmations {}
+Confirmations is tables.Shared { name = "confirmation" }
+
+pub fn confirmations() -> sql.Rows<Confirmations> { Confirmations.rows().read_only() }
+
+pub fn confirmations_for_engineer(_: Engineer) -> sql.Writable<Confirmations, sql.Everyone> {
+  Confirmations.rows()
+}
+
 pub type Bills {}
 Bills is tables.Shared { name = "bill" }
 

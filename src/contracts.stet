@@ -44,6 +44,12 @@ pub fn find(edit tx: Tx, id: Id<Contracts>) -> Contract {
   Contract { summary: format.Flat(summary), commitments }
 }
 
+pub fn find_covering(edit tx: Tx, id: Id<Contracts>, quarter: Quarter) -> Contract {
+  contract = find(edit tx, id)
+  if not contract.covers(quarter) { fail error.not_found("the contract has no such quarter") }
+  contract
+}
+
 pub fn running_in(edit tx: Tx, quarter: Quarter, supplier: Code?) -> List<Id<Contracts>> {
   var rows = access.contracts().where("{quarter} between first_quarter and last_quarter")
   if supplier is some(code) { rows = rows.where("supplier = {code}") }
@@ -118,6 +124,17 @@ pub fn Contract.days_entered(self, edit tx: Tx, quarter: Quarter) -> List<Int> {
     """)
 
   regions.map(region => rows.first_where(count => count.region == region)?.days else 0)
+}
+
+// A quarter that was approved before there were confirmations counts as confirmed.
+pub fn is_confirmed(edit tx: Tx, id: Id<Contracts>, quarter: Quarter) -> Bool {
+  row.required(tx.one<Bool>("""
+    select exists (
+      select 1 from {access.confirmations()} where contract_id = {id} and quarter = {quarter}
+    ) or exists (
+      select 1 from {access.bills()}
+      where contract_id = {id} and quarter = {quarter} and status = 'approved')
+    """))
 }
 
 data NewContract is Json {

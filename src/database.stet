@@ -283,5 +283,35 @@ pub Migrations is db.Schema {
       "bill",
       "new.status <> 'approved' or new.draw_order = 'by_price'",
     ),
+    db.step(
+      "create_confirmation",
+      """
+        create table confirmation (
+          contract_id bigint not null references contract on delete cascade,
+          quarter text not null,
+          confirmed_by bigint not null references account,
+          confirmed_at timestamptz not null default now(),
+          primary key (contract_id, quarter))
+        """,
+    ),
+    // This is a trigger so that it covers every write, even an older build's during an upgrade.
+    db.step(
+      "changed_usage_withdraws_confirmation",
+      """
+        create function withdraw_confirmation() returns trigger language plpgsql as $$
+        declare
+          entry usage := coalesce(new, old);
+        begin
+          if new.gigabytes is distinct from old.gigabytes then
+            delete from confirmation where quarter = entry.quarter and contract_id in (
+              select contract.id from contract join commitment on commitment.contract_id = contract.id
+              where contract.supplier = entry.supplier and commitment.region = entry.region);
+          end if;
+          return null;
+        end $$;
+        create trigger withdraw_confirmation after insert or update or delete on usage
+          for each row execute function withdraw_confirmation()
+        """,
+    ),
   ]
 }

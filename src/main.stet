@@ -11,6 +11,7 @@ import server/http
 import ./access { Role }
 import ./accounts
 import ./bills
+import ./confirmations
 import ./contracts
 import ./database
 import ./reports
@@ -24,6 +25,7 @@ fn add_routes(edit router: http.Router<Text>) {
   usage.add_routes(edit router)
   contracts.add_routes(edit router)
   reports.add_routes(edit router)
+  confirmations.add_routes(edit router)
   bills.add_routes(edit router)
   router.health("/healthz", () => true)
 }

@@ -470,6 +470,104 @@ test "shares of the same age are used by name, and balances are still listed as 
   })
 }
 
+// ## Confirming usage
+
+fn confirm(client: TestClient, quarter: Str, contract_id: Int = 1) -> Reply {
+  client.post("/contracts/{contract_id}/quarters/{quarter}/confirm", "")
+}
+
+// The code of a 409.
+fn conflict_in(reply: Reply) -> Text {
+  expect reply.status() == 409
+  reply.text_at("code")
+}
+
+fn Office.is_confirmed(self, quarter: Str) -> Bool {
+  @statement(quarter).json_at("usage_confirmed") == "true"
+}
+
+test "only an engineer confirms a quarter, and doing it again changes nothing" {
+  with_server(() => {
+    office = office_with_a_year()
+    expect confirm(anonymous(), "2026-Q1").status() == 401
+    for client in [office.accountant, admin()] { expect confirm(client, "2026-Q1").status() == 403 }
+    expect not office.is_confirmed("2026-Q1")
+
+    first = confirm(office.engineer, "2026-Q1")
+    expect first.status() == 200 and first.body == office.statement("2026-Q1").body
+    expect office.is_confirmed("2026-Q1") and not office.is_confirmed("2026-Q2")
+
+    expect confirm(hire("ed", :engineer), "2026-Q1").body == first.body
+    expect test_db.rows("select confirmed_by from confirmation") == [["3"]]
+  })
+}
+
+test "a quarter of the contract is confirmed once it has ended and every region has an entry" {
+  with_server(() => {
+    office = new_office()
+    eve = office.engineer
+    _ = office.add_contract([("eu", 0.05), ("us", 0.05)], "2035-Q4")
+    expect confirm(eve, "2026-Q1", contract_id: 2).status() == 404
+    for outside in ["2025-Q4", "2036-Q1"] { expect confirm(eve, outside).status() == 404 }
+    for later in ["2027-Q1", "2035-Q4"] {
+      expect conflict_in(confirm(eve, later)) == "quarter_not_ended"
+    }
+
+    for path in [
+      "acme/eu/2026-04-01", "acme/us/2026-03-31", "acme/us/2026-07-01", "other/us/2026-04-01",
+    ] {
+      expect eve.put("/usage/{path}", `{"gigabytes":5}`).status() == 204
+      expect conflict_in(confirm(eve, "2026-Q2")) == "no_usage"
+    }
+
+    // Q1 needn't be confirmed first, and a confirmation doesn't keep a contract.
+    expect enter_usage(eve, "us", "2026-06-30", "0").status() == 204
+    expect confirm(eve, "2026-Q2").status() == 200
+    expect office.accountant.delete("/contracts/1").status() == 204
+
+    again = office.add_contract([("eu", 0.05), ("us", 0.05)], "2035-Q4")
+    expect eve.get("/contracts/{again}/quarters/2026-Q2").json_at("usage_confirmed") == "false"
+  })
+}
+
+test "a change withdraws a confirmation, and neither undoing it nor a late retry restores that" {
+  with_server(() => {
+    office = office_with_a_year()
+    retrying = office.engineer.with_header("idempotency-key", "k")
+    first = confirm(retrying, "2026-Q2")
+    expect enter_usage(office.engineer, "eu", "2026-04-01", "110.000").status() == 204
+    expect office.is_confirmed("2026-Q2")
+
+    for gigabytes in ["110.001", "110"] {
+      expect enter_usage(office.engineer, "eu", "2026-04-01", gigabytes).status() == 204
+      expect confirm(retrying, "2026-Q2").body == first.body
+      expect not office.is_confirmed("2026-Q2")
+    }
+
+    // No route deletes usage yet.
+    expect confirm(office.engineer, "2026-Q1").status() == 200
+    expect outcome_of(["delete from usage where day = '2026-03-31'"]) == "saved"
+    expect not office.is_confirmed("2026-Q1")
+  })
+}
+
+test "usage that arrives during a confirmation is either in its reply or withdraws it" {
+  (on_day, is_repeat) = (each("2026-01-01", "2026-01-02"), each(false, true))
+  delays = each([0ms, 0ms], [0ms, 1s], [1s, 0ms])
+  with_server(() => {
+    (office, ed) = (office_with_a_year(), hire("ed", :engineer))
+    if is_repeat { expect confirm(ed, "2026-Q1").status() == 200 }
+    replies = tasks.map_index(2, i => {
+      wait(delays[i])
+      if i == 0 { confirm(ed, "2026-Q1") } else { enter_usage(office.engineer, "eu", on_day, "1") }
+    })
+
+    expect replies.map(reply => reply.status()) == [200, 204]
+    is_current = replies[0].json_at("regions") == office.statement("2026-Q1").json_at("regions")
+    expect office.is_confirmed("2026-Q1") == is_current
+  })
+}
+
 // ## Bills
 
 fn charge(region: Str, kind: Str, gigabytes: Str, amount: Str) -> Text {
@@ -873,12 +971,13 @@ test "a quarter that was approved under the earlier order keeps it, and the next
     expect draws_in(first) == ["ap 100 us 2026-Q1"]
     expect balances_in(first, "carried_forward") == ["us 2026-Q1 100 0", "eu 2026-Q1 200 100"]
     expect office.engineer.get("/bills/1").json_at("differences") == "[]"
+    expect office.is_confirmed("2026-Q1") and not office.is_confirmed("2026-Q2")
 
     for (region, used) in [("us", "1200"), ("eu", "1000"), ("ap", "1100")] {
       expect enter_usage(office.engineer, region, "2026-04-01", used).status() == 204
     }
 
-    second = office.statement("2026-Q2")
+    second = confirm(office.engineer, "2026-Q2")
     expect draws_in(second) == ["us 100 us 2026-Q1", "ap 100 eu 2026-Q1"]
     expect overage_in(second) == ["us 100 5.00", "eu 0 0.00", "ap 0 0.00"]
 
@@ -1090,6 +1189,11 @@ fn set_up_office(name: Str) -> Customer {
   supplier = name.lower_ascii()
   id = accountant.post("/contracts", contract_body(supplier: supplier)).int_at("id")
   _ = engineer.put("/usage/{supplier}/eu/2026-01-05", `{"gigabytes":100}`)
+  for path in ["us/2026-01-05", "eu/2026-04-05", "us/2026-04-05"] {
+    _ = engineer.put("/usage/{supplier}/{path}", `{"gigabytes":0}`)
+  }
+
+  for quarter in ["2026-Q1", "2026-Q2"] { expect confirm(engineer, quarter, id).status() == 200 }
   charges = [charge("us", "shortfall", "100", "2")]
   _ = accountant.post("/bills/{enter_bill(accountant, "2026-Q1", [], id).int_at("id")}/reject", "")
   _ = approve(accountant, enter_bill(accountant, "2026-Q1", charges, id).int_at("id"))
@@ -1101,8 +1205,12 @@ fn set_up_office(name: Str) -> Customer {
     staff: [admin()],
     staff_only: ["/accounts/*"],
     refused: [
-      (engineer, "POST PUT PATCH DELETE /* except /usage/*"),
+      (
+        engineer,
+        "POST PUT PATCH DELETE /* except /usage/* /contracts/:id/quarters/:quarter/confirm",
+      ),
       (accountant, "POST PUT PATCH DELETE /usage/*"),
+      (accountant, "POST /contracts/:id/quarters/:quarter/confirm"),
       (admin(), "POST PUT PATCH DELETE /* except /accounts/*"),
     ],
   }

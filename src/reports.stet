@@ -1,6 +1,5 @@
 // Shows how traffic was matched, and what's still prepaid. Each report is worked out from the usage
 // as it is now.
-import error
 import format
 import json { Json }
 import time
@@ -46,14 +45,23 @@ data BalanceView {
   shiftable_gb: Gigabytes,
 }
 
-data StatementView is Json {
+pub data StatementView is Json {
   contract_id: Id<Contracts>,
   quarter: Quarter,
+  usage_confirmed: Bool,
   days_in_quarter: Int,
   regions: List<RegionView>,
   prepaid_used: List<DrawView>,
   carried_forward: List<BalanceView>,
   expiring: List<BalanceView>,
+}
+
+// These lists have no text but the contract's, which `contract_id` stands for.
+pub StatementView is row_ids.Searchable {
+  skip regions
+  skip prepaid_used
+  skip carried_forward
+  skip expiring
 }
 
 fn show_statement(
@@ -62,15 +70,18 @@ fn show_statement(
   id: Id<Contracts>,
   quarter: Quarter,
 ) -> StatementView {
-  contract = contracts.find(edit tx, id)
-  if not contract.covers(quarter) { fail error.not_found("the contract has no such quarter") }
+  statement_view(edit tx, contracts.find_covering(edit tx, id, quarter), quarter)
+}
 
+pub fn statement_view(edit tx: Tx, contract: Contract, quarter: Quarter) -> StatementView {
+  id = contract.summary.value.id
   settled = contract.statement(edit tx, quarter)
   matched = settled.matching
   days_entered = contract.days_entered(edit tx, quarter)
   StatementView {
     contract_id: id,
     quarter,
+    usage_confirmed: contracts.is_confirmed(edit tx, id, quarter),
     days_in_quarter: quarter.days(),
     regions: List.filled_by(matched.traffic.size, at => region_view(settled, at, days_entered[at])),
     prepaid_used: matched.draws.map(draw => DrawView {

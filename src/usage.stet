@@ -19,7 +19,8 @@ pub fn add_routes(edit router: http.Router<Text>) {
 data DailyTotal is Json { gigabytes: DailyGigabytes }
 
 // A day has one total, which this replaces, so entering it twice can't count its traffic twice.
-// The database refuses it, with 409, if that quarter's bill has been approved.
+// The database refuses it, with 409, if that quarter's bill has been approved. Otherwise a new day
+// or a new total withdraws the quarter's confirmation, by a trigger.
 fn set_usage(
   engineer: Engineer,
   edit tx: Tx,

@@ -1,0 +1,34 @@
+// Engineers confirm that a quarter's usage is complete. The database withdraws a confirmation when
+// that usage changes.
+import error
+import time
+import server/db { Tx }
+import server/http
+import server/row_ids { Id }
+import server/verbs { Verbs }
+import ./access { Contracts, Engineer }
+import ./contracts
+import ./quarter { Quarter }
+import ./reports { StatementView }
+
+pub fn add_routes(edit router: http.Router<Text>) {
+  router.change("POST /contracts/:id/quarters/:quarter/confirm", confirm)
+}
+
+// The reply is read in the same transaction, so it shows the very usage that was confirmed.
+fn confirm(engineer: Engineer, edit tx: Tx, id: Id<Contracts>, quarter: Quarter) -> StatementView {
+  contract = contracts.find_covering(edit tx, id, quarter)
+  if not quarter.has_ended(time.date(Clock.now())) {
+    fail error.conflict("the quarter hasn't ended", code: "quarter_not_ended")
+  }
+
+  if contract.days_entered(edit tx, quarter).has(0) {
+    fail error.conflict("a region has no usage entered for that quarter", code: "no_usage")
+  }
+
+  tx.execute("""
+    insert into {access.confirmations_for_engineer(engineer)} (contract_id, quarter, confirmed_by)
+    values ({id}, {quarter}, {engineer.id}) on conflict do nothing
+    """)
+  reports.statement_view(edit tx, contract, quarter)
+}
