@@ -653,6 +653,42 @@ test "overage that a prepaid balance covers isn't approved, but the corrected bi
   })
 }
 
+fn Office.expect_blocked(self, id: Int, refusal: Str) {
+  expect conflict_in(approve(@accountant, id)) == refusal
+  expect @engineer.get("/bills/{id}").text_at("blocked_by") == refusal
+}
+
+test "a bill isn't approved on missing usage, or until that usage is confirmed as it stands" {
+  with_server(() => {
+    office = new_office()
+    (ann, eve) = (office.accountant, office.engineer)
+    _ = office.add_contract([("eu", 0.05)], "2026-Q2")
+    office.enter_quarters("europe", [600])
+    whole = enter_bill(ann, "2026-Q1", [charge("eu", "shortfall", "1000", "20")]).int_at("id")
+    office.expect_blocked(whole, "usage_not_confirmed")
+    expect conflict_in(confirm(eve, "2026-Q1")) == "no_usage"
+    shown = office.statement("2026-Q1")
+    expect shown.json_at("usage_confirmed") == "false" and shown.int_at("days_in_quarter") == 90
+    expect shown.int_at("regions.0.days_entered") == 0
+
+    office.enter_quarters("eu", [600])
+    office.expect_blocked(whole, "usage_not_confirmed")
+    expect confirm(eve, "2026-Q1").int_at("regions.0.days_entered") == 1
+    office.expect_blocked(whole, "charges_differ")
+
+    expect ann.post("/bills/{whole}/reject", "").status() == 200
+    right = enter_bill(ann, "2026-Q1", [charge("eu", "shortfall", "400", "8")]).int_at("id")
+    office.enter_quarters("eu", [600, 50])
+    office.enter_quarters("europe", [0])
+    expect office.is_confirmed("2026-Q1")
+
+    expect enter_usage(eve, "eu", "2026-01-02", "0").status() == 204
+    office.expect_blocked(right, "usage_not_confirmed")
+    expect confirm(eve, "2026-Q1").status() == 200
+    expect approve(ann, right).text_at("status") == "approved"
+  })
+}
+
 test "a bill waits for its quarter to end" {
   with_server(() => {
     ann = hire("ann", :accountant)
