@@ -129,6 +129,10 @@ fn check_bill(edit tx: Tx, bill: Summary) -> CheckedBill {
     }
   }
 
+  claim if succeeds and is_passed(bill, result) {
+    contracts.is_confirmed(_, bill.contract_id, bill.quarter) returned true
+  }
+
   charges = charges_of(edit tx, bill.id)
   contract = contracts.find(edit tx, bill.contract_id)
   settled = contract.statement(edit tx, bill.quarter)

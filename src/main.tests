@@ -1217,6 +1217,87 @@ test "the database rounds half a cent as the server does" {
   })
 }
 
+// Two contracts with acme each cover one region for 2026-Q1 and Q2, and a third with another
+// supplier covers eu. A `Period` is one quarter of one of them.
+table Site | supplier: Str | region: Str {
+  acme_eu  | "acme"        | "eu"
+  acme_us  | "acme"        | "us"
+  other_eu | "other"       | "eu"
+}
+
+data Period { site: Site, is_second: Bool }
+
+fn Period.quarter(self) -> Str {
+  if @is_second { "2026-Q2" } else { "2026-Q1" }
+}
+
+fn Period.contract_id(self) -> Int { Int(@site) + 1 }
+
+type UsageStep = enter(period: Period, is_last_day: Bool, is_zero: Bool) | confirm(Period)
+type UsageSteps = List<UsageStep> where it.size <= 8
+
+fn expect_approval_only_when_confirmed(steps: [UsageStep]) {
+  Office { accountant, engineer } = new_office()
+  for site in Site.all {
+    expect accountant.post("/contracts", contract_body([site.region], supplier: site.supplier))
+        .status()
+      == 201
+  }
+
+  var entered = Map<(Period, Bool), Int>(), confirmed = Set<Period>()
+  for step in steps {
+    match step {
+      :enter(period, is_last_day, is_zero) => {
+        days = if period.is_second { ["04-01", "06-30"] } else { ["01-01", "03-31"] }
+        path = "/usage/{period.site.supplier}/{period.site.region}/2026-{days[Int(is_last_day)]}"
+        gigabytes = if is_zero { 0 } else { 1 }
+        expect engineer.put(path, "\{\"gigabytes\":{gigabytes}}").status() == 204
+        if entered.get((period, is_last_day)) != gigabytes { _ = confirmed.swap_remove(period) }
+        entered[(period, is_last_day)] = gigabytes
+      }
+      :confirm(period) => {
+        has_usage = entered.has((period, false)) or entered.has((period, true))
+        reply = confirm(engineer, period.quarter(), period.contract_id())
+        expect reply.status() == if has_usage { 200 } else { 409 }
+        if has_usage { confirmed.add(period) }
+      }
+    }
+  }
+
+  for period in all_periods() {
+    short = 100 - [false, true].sum(is_last_day => entered.get((period, is_last_day)) else 0)
+    owed = [charge(period.site.region, "shortfall", "{short}", "{units.Money.units(short * 2)}")]
+    reply = approve(
+      accountant,
+      enter_bill(accountant, period.quarter(), owed, period.contract_id()).int_at("id"),
+    )
+    if period.is_second and not confirmed.has(Period { ..period, is_second: false }) {
+      expect conflict_in(reply) == "earlier_quarter_open"
+    } else if confirmed.has(period) {
+      expect reply.status() == 200
+    } else {
+      expect conflict_in(reply) == "usage_not_confirmed"
+    }
+  }
+}
+
+fn all_periods() -> List<Period> {
+  Site.all.flat_map(site => [false, true].map(is_second => Period { site, is_second }))
+}
+
+test "a right bill is approved just when its usage hasn't changed since it was confirmed" (
+  begins_confirmed: Bool,
+  steps: UsageSteps,
+) {
+  set_time_limit(2m)
+  var opening = List<UsageStep>()
+  for period in all_periods() {
+    if begins_confirmed { opening += [:enter(period, false, false), :confirm(period)] }
+  }
+
+  with_server(() => expect_approval_only_when_confirmed(opening + steps))
+}
+
 // ## Every route
 // These find the routes by themselves, so they also cover any that are added later.
 
