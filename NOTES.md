@@ -1,12 +1,7 @@
 # Notes
 
 ## Open questions
-SPEC.md leaves these open. Each says what the service does until the owner decides.
-
-- **Should a quarter with missing usage be approvable?** It is, without a warning, since a day with
-  no entry had no traffic. If usage was never entered, or went under a misspelled region, a bill for
-  the whole minimum passes, and the usage can't be entered afterward. The alternative is for an
-  engineer to mark each quarter as complete first.
+None.
 
 ## Rules that must always hold
 1. We meet this quarter's minimum before we use an earlier shortfall.
@@ -22,6 +17,8 @@ SPEC.md leaves these open. Each says what the service does until the owner decid
 8. A token that has been replaced no longer works.
 9. What we owe, and which balances remain, never depends on the order in which a contract's regions
    were entered, except through quarters that were approved under the earlier order of draws.
+10. We approve a bill only on the very usage that an engineer confirmed, even when requests arrive
+    together.
 
 ## Other rules
 - Quarters are calendar quarters, and days are in UTC. A balance lasts through its last day.

@@ -3,7 +3,7 @@
 An HTTP service on Postgres for a podcast network that promises its hosting suppliers a minimum of
 download traffic each quarter, by region. It matches traffic to those commitments, checks the
 shortfall and overage charges on each bill, and shows which prepaid gigabytes are about to expire.
-NOTES.md has the rules, and the open questions about them.
+NOTES.md has the rules.
 
 A region that falls short pays for the difference, which becomes a prepaid balance. The contract's
 `makeup_quarters` says for how many more quarters that can be used, and its `shift_percent` says how
@@ -38,13 +38,14 @@ Once it says that it's ready, add an accountant and an engineer:
     ANN=$(api $ADMIN_TOKEN /accounts/2/token -X POST | cut -d'"' -f4)
     EVE=$(api $ADMIN_TOKEN /accounts/3/token -X POST | cut -d'"' -f4)
 
-Then enter a contract, a quarter that falls 400 GB short, and its bill:
+Then enter a contract and a quarter that falls 400 GB short, confirm that usage, and enter its bill:
 
     api $ANN /contracts --json '{"supplier": "acme", "reference": "MSA-12",
       "first_quarter": "2026-Q4", "last_quarter": "2027-Q4", "makeup_quarters": 2,
       "commitments": [{"region": "eu", "minimum_gb": 1000,
         "price_per_gb": 0.02, "overage_price_per_gb": 0.05}]}'
     api $EVE /usage/acme/eu/2026-11-05 -X PUT --json '{"gigabytes": 600}'
+    api $EVE /contracts/1/quarters/2026-Q4/confirm -X POST
     api $ANN /bills --json '{"contract_id": 1, "quarter": "2026-Q4", "reference": "INV-7",
       "charges": [{"region": "eu", "kind": "shortfall", "gigabytes": 400, "amount": 8.00}]}'
     api $ANN /bills/1
@@ -67,7 +68,7 @@ Anyone with a token may read. A write may carry an `Idempotency-Key`, which make
 | `POST /bills` | accountant | Enters a quarter's `shortfall` and `overage` charges, which may be none |
 | `GET /bills` | | Lists bills. Filters: `contract_id`, `status` |
 | `GET /bills/:id` | | Shows a bill, its `differences` from what's owed, and in `blocked_by` why it can't be approved yet |
-| `POST /bills/:id/approve` | accountant | Approves it and closes its quarter, or gives 409 with `quarter_not_ended`, `earlier_quarter_open` or `charges_differ` |
+| `POST /bills/:id/approve` | accountant | Approves it and closes its quarter, or gives 409 with `quarter_not_ended`, `earlier_quarter_open`, `usage_not_confirmed` or `charges_differ`, whichever comes first |
 | `POST /bills/:id/reject` | accountant | Makes room for a corrected bill |
 | `GET /prepaid` | | Lists balances, soonest to expire first. Filters: `supplier`, `expiring_within_days` |
 | `GET /healthz` | anyone | Says whether the server is up, without asking the database |
@@ -105,30 +106,34 @@ each region once (src/statement.stet and src/lifetime.stet):
 
 **Proved for every route,** including later ones: a route gets the right to approve a bill only after
 that bill has passed its check in the same transaction. Going by the rows that were read, it's then
-pending and exact, its quarter has ended, and the earlier approvals are at least as many as the
-contract's earlier quarters.
+pending and exact, its quarter has ended and is confirmed, and the earlier approvals are at least as
+many as the contract's earlier quarters.
 
 **Where the proofs stop.** They don't say that overage is as low as it could be, and sometimes it isn't.
-They're about calls that return, and begin with the terms, totals, charges and approvals that they're handed. So
-it's only tested that those are read correctly from the database, that the days' usage is added up,
-and that src/access.stet gives a route no other way to approve a bill.
+They're about calls that return, and begin with the terms, totals, charges, confirmations and approvals
+that they're handed. So it's only tested that those are read correctly from the database, that the
+days' usage is added up, and that src/access.stet gives a route no other way to approve a bill.
 
 **Checked by the database** as each change is saved, whoever sends it. These are tested, and not proved:
 - A supplier's region has one commitment at a time, and a quarter has one bill that isn't rejected.
 - A day's usage is filed under its own quarter.
 - Account 1 can't be given a token beside `ADMIN_TOKEN`.
-- A bill is approved only after its quarter has ended and the earlier ones are approved. It has to
-  have exactly the shortfalls, the contract's prices, no charge twice, and no more overage than the
-  traffic above the minimum.
+- A change to a quarter's usage withdraws its confirmation.
+- A bill is approved only after its quarter has ended, its usage is confirmed and the earlier quarters
+  are approved. It has to have exactly the shortfalls, the contract's prices, no charge twice, and no
+  more overage than the traffic above the minimum.
+- A release that has only the earlier order of draws can't approve a bill. Nor can it start again,
+  once the database has been upgraded.
 - A decision is final. An approved bill's usage, charges, contract and commitments can't be added to,
   altered, moved or deleted.
 
-The database doesn't know the balances, so another program could approve too much or too little
-overage within that limit. Any other program that writes has to use serializable transactions, as
-this one does, or its usage could slip in during an approval.
+**No other program is to write to the database.** It doesn't know the balances, so another program
+could approve too much or too little overage within that limit. Another program's usage could also slip
+in during a confirmation or an approval, which rely on every writer being serializable.
 
-**Only tested:** that a right bill is approved, the order among balances that expire together (against
-a plain model), that the order of a contract's regions doesn't matter, that an upgrade leaves approved
-quarters as they were, which reason a difference is given, what the reports show, races between requests, who
-may do what, and that a replaced token stops working. A search through generated requests also checks
-that every approved bill is exact.
+**Only tested:** that a right bill is approved, the rest of the order among balances that expire
+together (against a plain model), that the order of a contract's regions doesn't change what's owed or
+what remains, that an upgrade leaves approved quarters as they were, when a quarter may be confirmed,
+which reason a difference or a refusal is given, what the reports show, races between requests, who may
+do what, and that a replaced token stops working. A search through generated requests also checks that
+every approved bill is exact.

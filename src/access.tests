@@ -12,7 +12,8 @@ with fake_net.Network = test_db.network(),
 fn add_bill() -> Id<Bills> {
   added = db.transaction(tx => tx.execute_one<Id<Bills>>("""
     with added as (
-      insert into contract values (default, 'acme', 'A-1', '2026-Q1', '2026-Q1', 0, 0, 1) returning id)
+      insert into contract values (default, 'acme', 'A-1', '2026-Q1', '2026-Q1', 0, 0, 1) returning id),
+    confirmed as (insert into confirmation select id, '2026-Q1', 1 from added)
     insert into bill (contract_id, quarter, reference, entered_by)
     select id, '2026-Q1', 'INV-7', 1 from added returning id
     """))

@@ -140,8 +140,10 @@ fn check_bill(edit tx: Tx, bill: Summary) -> CheckedBill {
   earlier_approvals =
     approved_quarters(edit tx, bill.contract_id).count(each => each < bill.quarter)
 
+  is_confirmed = contracts.is_confirmed(edit tx, bill.contract_id, bill.quarter)
   today = time.date(Clock.now())
-  refusal = review.refusal(settled, charges, earlier_approvals < earlier_quarters, today)
+  refusal =
+    review.refusal(settled, charges, earlier_approvals < earlier_quarters, is_confirmed, today)
   CheckedBill {
     summary: format.Flat(bill),
     charges,
@@ -182,6 +184,8 @@ fn refused(refusal: Refusal) -> error.Error {
     :quarter_not_ended => error.conflict("the quarter hasn't ended", code: "quarter_not_ended")
     :earlier_quarter_open =>
       error.conflict("an earlier quarter has no approved bill", code: "earlier_quarter_open")
+    :usage_not_confirmed =>
+      error.conflict("no engineer has confirmed the quarter's usage", code: "usage_not_confirmed")
     :charges_differ => error.conflict("the charges aren't what is owed", code: "charges_differ")
   }
 }

@@ -313,5 +313,14 @@ pub Migrations is db.Schema {
           for each row execute function withdraw_confirmation()
         """,
     ),
+    db_rules.on_update(
+      "approved_with_its_usage_confirmed",
+      "bill",
+      """
+        new.status <> 'approved' or exists (
+          select 1 from confirmation
+          where confirmation.contract_id = new.contract_id and confirmation.quarter = new.quarter)
+        """,
+    ),
   ]
 }

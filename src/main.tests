@@ -628,9 +628,29 @@ fn enter_and_approve(client: TestClient, quarter: Str, charges: [Text]) -> Reply
   approve(client, enter_bill(client, quarter, charges).int_at("id"))
 }
 
+fn office_with_a_confirmed_year() -> Office {
+  office = office_with_a_year()
+  for n in 1..=4 { expect confirm(office.engineer, "2026-Q{n}").status() == 200 }
+  office
+}
+
+// Confirms a quarter, after entering 0 GB for each region that has no entry.
+fn confirm_as_it_is(engineer: TestClient, quarter: Str, contract_id: Int = 1) {
+  supplier = engineer.get("/contracts/{contract_id}").text_at("supplier")
+  last_day = (Quarter.read(quarter) else panic("that's a quarter")).last_day()
+  shown = engineer.get("/contracts/{contract_id}/quarters/{quarter}")
+  for at in 0..shown.int_at("regions.size") {
+    if shown.int_at("regions.{at}.days_entered") > 0 { continue }
+    path = "/usage/{supplier}/{shown.text_at("regions.{at}.region")}/{last_day}"
+    expect engineer.put(path, `{"gigabytes":0}`).status() == 204
+  }
+
+  expect confirm(engineer, quarter, contract_id).status() == 200
+}
+
 test "overage that a prepaid balance covers isn't approved, but the corrected bill is" {
   with_server(() => {
-    Office { accountant, engineer } = office_with_a_year()
+    Office { accountant, engineer } = office_with_a_confirmed_year()
     first = enter_bill(accountant, "2026-Q1", first_charges()).int_at("id")
     wrong = enter_bill(accountant, "2026-Q2", [charge("us", "overage", "15", "0.75")]).int_at("id")
     expect approve(accountant, wrong).text_at("code") == "earlier_quarter_open"
@@ -691,12 +711,14 @@ test "a bill isn't approved on missing usage, or until that usage is confirmed a
 
 test "a bill waits for its quarter to end" {
   with_server(() => {
-    ann = hire("ann", :accountant)
+    (ann, eve) = (hire("ann", :accountant), hire("eve", :engineer))
     _ = ann.post("/contracts", contract_body(["eu"], first: "2027-Q1"))
     id = enter_bill(ann, "2027-Q1", [charge("eu", "shortfall", "100", "2")]).int_at("id")
     pass_days(30)
+    expect conflict_in(confirm(eve, "2027-Q1")) == "quarter_not_ended"
     expect approve(ann, id).text_at("code") == "quarter_not_ended"
     pass_days(1)
+    confirm_as_it_is(eve, "2027-Q1")
     expect approve(ann, id).status() == 200
   })
 }
@@ -710,7 +732,7 @@ fn pass_days(days: Int) {
 
 test "nothing changes an approved quarter" {
   with_server(() => {
-    Office { accountant, engineer } = office_with_a_year()
+    Office { accountant, engineer } = office_with_a_confirmed_year()
     id = enter_and_approve(accountant, "2026-Q1", first_charges()).int_at("id")
     before = engineer.get("/contracts/1/quarters/2026-Q1").body
 
@@ -736,7 +758,7 @@ test "nothing changes an approved quarter" {
 test "when usage arrives as its bill is approved, only one of the two succeeds" {
   (on_day, delay) = (each("2026-01-01", "2026-01-02"), each(0ms, 1ms, 5ms, 1s))
   with_server(() => {
-    Office { accountant, engineer } = office_with_a_year()
+    Office { accountant, engineer } = office_with_a_confirmed_year()
     id = enter_bill(accountant, "2026-Q1", first_charges()).int_at("id")
     statuses = tasks.map_index(2, i => {
       if i == 0 { return approve(accountant, id).status() }
@@ -748,9 +770,26 @@ test "when usage arrives as its bill is approved, only one of the two succeeds" 
   })
 }
 
+// A day of 0 GB leaves the charges right, so only the confirmation stands in the way.
+test "when a confirmation is withdrawn as its bill is approved, only one of the two succeeds" {
+  delays = each([0ms, 0ms], [0ms, 1s], [1s, 0ms])
+  with_server(() => {
+    office = office_with_a_confirmed_year()
+    id = enter_bill(office.accountant, "2026-Q1", first_charges()).int_at("id")
+    statuses = tasks.map_index(2, i => {
+      wait(delays[i])
+      if i == 0 { return approve(office.accountant, id).status() }
+      enter_usage(office.engineer, "eu", "2026-01-02", "0").status()
+    })
+
+    expect statuses == [200, 409] or statuses == [409, 204]
+    expect office.is_confirmed("2026-Q1") == (statuses[0] == 200)
+  })
+}
+
 test "when one accountant approves as another rejects, only one of them decides" {
   with_server(() => {
-    accountants = [office_with_a_year().accountant, hire("bo", :accountant)]
+    accountants = [office_with_a_confirmed_year().accountant, hire("bo", :accountant)]
     id = enter_bill(accountants[0], "2026-Q1", first_charges()).int_at("id")
     actions = ["approve", "reject"]
     statuses = tasks.map_index(2, i => accountants[i].post("/bills/{id}/{actions[i]}", "").status())
@@ -761,7 +800,7 @@ test "when one accountant approves as another rejects, only one of them decides"
 test "when a contract is deleted as its bill is approved, only one of the two succeeds" {
   delay = each(0ms, 1ms, 5ms, 1s)
   with_server(() => {
-    (ann, bo) = (office_with_a_year().accountant, hire("bo", :accountant))
+    (ann, bo) = (office_with_a_confirmed_year().accountant, hire("bo", :accountant))
     id = enter_bill(ann, "2026-Q1", first_charges()).int_at("id")
     statuses = tasks.map_index(2, i => {
       if i == 0 { return approve(ann, id).status() }
@@ -786,6 +825,7 @@ test "an approval that's sent again after a lost reply gets the first answer" {
   with_server(() => {
     ann = hire("ann", :accountant)
     _ = ann.post("/contracts", contract_body(["eu"]))
+    confirm_as_it_is(hire("eve", :engineer), "2026-Q1")
     id = enter_bill(ann, "2026-Q1", [charge("eu", "shortfall", "100", "2")]).int_at("id")
     retrying = ann.with_header("idempotency-key", "k")
     _ = simulate(only: [:lost_reply], () => approve(retrying, id))
@@ -851,7 +891,7 @@ test "the database refuses a change to what an approval rests on, whoever sends 
   ]
 
   with_server(() => {
-    _ = enter_and_approve(office_with_a_year().accountant, "2026-Q1", first_charges())
+    _ = enter_and_approve(office_with_a_confirmed_year().accountant, "2026-Q1", first_charges())
     for (statement, refusal) in changes { expect outcome_of([statement]) == refusal }
 
     expect outcome_of(["update account set name = 'anyone'"]) == "saved"
@@ -870,7 +910,7 @@ fn force_approval(client: TestClient, quarter: Str, charges: [Text], contract_id
 
 test "the database refuses to approve a wrong shortfall, a wrong price or impossible overage" {
   with_server(() => {
-    ann = office_with_a_year().accountant
+    ann = office_with_a_confirmed_year().accountant
     short = first_charges()[0]
     wrong_bills: List<(List<Text>, Text)> = [
       ([], "approved_for_its_usage"),
@@ -893,9 +933,13 @@ test "the database refuses to approve a wrong shortfall, a wrong price or imposs
 
 test "the database refuses to approve a quarter out of order, or before it has ended" {
   with_server(() => {
-    ann = hire("ann", :accountant)
+    (ann, eve) = (hire("ann", :accountant), hire("eve", :engineer))
     _ = ann.post("/contracts", contract_body(["eu"], first: "2026-Q4"))
     _ = ann.post("/contracts", contract_body(["eu"], first: "2026-Q3", supplier: "other"))
+    for (quarter, id) in [("2026-Q4", 1), ("2026-Q3", 2), ("2026-Q4", 2)] {
+      confirm_as_it_is(eve, quarter, id)
+    }
+
     owed = [charge("eu", "shortfall", "100", "2")]
     expect force_approval(ann, "2026-Q4", owed, contract_id: 2) == broke("approved_in_order")
     expect force_approval(ann, "2026-Q3", owed, contract_id: 2) == "saved"
@@ -904,10 +948,25 @@ test "the database refuses to approve a quarter out of order, or before it has e
     pass_days(30)
     expect force_approval(ann, "2027-Q1", owed) == "That quarter hasn't ended."
     pass_days(1)
+    for id in [1, 2] { confirm_as_it_is(eve, "2027-Q1", id) }
     expect force_approval(ann, "2027-Q1", owed) == "saved"
 
     // Neither a rejected bill nor another contract's stands in for the quarter before.
     expect force_approval(ann, "2027-Q1", owed, contract_id: 2) == broke("approved_in_order")
+  })
+}
+
+test "the database refuses to approve a quarter that isn't confirmed" {
+  with_server(() => {
+    Office { accountant, engineer } = office_with_a_year()
+    _ = accountant.post("/contracts", contract_body(supplier: "other"))
+    for (quarter, id) in [("2026-Q2", 1), ("2026-Q1", 2), ("2026-Q1", 1)] {
+      expect force_approval(accountant, "2026-Q1", first_charges())
+        == broke("approved_with_its_usage_confirmed")
+      confirm_as_it_is(engineer, quarter, id)
+    }
+
+    expect force_approval(accountant, "2026-Q1", first_charges()) == "saved"
   })
 }
 
@@ -1042,6 +1101,7 @@ fn office_with_balances() -> Office {
     expect enter_usage(office.engineer, region, on_day, gigabytes).status() == 204
   }
 
+  expect confirm(office.engineer, "2026-Q3").status() == 200
   office
 }
 
@@ -1188,6 +1248,7 @@ fn Deal.settle_with(self, rounds: [DayEntries; 4]) {
     }
 
     quarter = nth_quarter(n)
+    confirm_as_it_is(eve, "{quarter}")
     owed = @owed(saved.values(), quarter)
     var padded = copy owed
     padded[n].amount += 0.01
@@ -1212,6 +1273,7 @@ test "the database rounds half a cent as the server does" {
     _ = ann.post("/contracts", contract_body())
     _ = enter_usage(eve, "eu", "2026-01-01", "98.75")
     _ = enter_usage(eve, "us", "2026-01-01", "98.751")
+    expect confirm(eve, "2026-Q1").status() == 200
     owed = [charge("eu", "shortfall", "1.25", "0.03"), charge("us", "shortfall", "1.249", "0.02")]
     expect enter_and_approve(ann, "2026-Q1", owed).status() == 200
   })
@@ -1346,9 +1408,10 @@ fn set_up_with_wrong_overage(name: Str) -> Customer {
   id = accountant.post("/contracts", contract_body(["asia", "africa"], supplier: supplier))
     .int_at("id")
   _ = engineer.put("/usage/{supplier}/asia/2026-01-05", `{"gigabytes":120}`)
+  confirm_as_it_is(engineer, "2026-Q1", id)
   charges = [charge("africa", "shortfall", "100", "2"), charge("asia", "overage", "20", "1")]
-  expect approve(accountant, enter_bill(accountant, "2026-Q1", charges, id).int_at("id")).status()
-    == 409
+  wrong = enter_bill(accountant, "2026-Q1", charges, id).int_at("id")
+  expect conflict_in(approve(accountant, wrong)) == "charges_differ"
   office
 }
 

@@ -128,7 +128,7 @@ fn lines_like(charge: Charge, billed: [Charge]) -> Int {
   billed.count(line => line.region == charge.region and line.kind == charge.kind)
 }
 
-pub type Refusal = quarter_not_ended | earlier_quarter_open | charges_differ
+pub type Refusal = quarter_not_ended | earlier_quarter_open | usage_not_confirmed | charges_differ
 
 // Returns none if the bill may be approved. Quarters are approved in order, because until the one
 // before is approved, its usage may change the balances that this one begins with.
@@ -136,11 +136,13 @@ pub fn refusal(
   settled: Statement,
   billed: [Charge],
   is_earlier_open: Bool,
+  is_confirmed: Bool,
   today: Date,
 ) -> Refusal? {
   claim (result is none)
     == (settled.matching.quarter.has_ended(today)
       and not is_earlier_open
+      and is_confirmed
       and is_exact(settled, billed))
 
   // Nothing is approved as overage while a balance that could cover that region remains.
@@ -154,6 +156,7 @@ pub fn refusal(
 
   if not settled.matching.quarter.has_ended(today) { return :quarter_not_ended }
   if is_earlier_open { return :earlier_quarter_open }
+  if not is_confirmed { return :usage_not_confirmed }
   if not differences(settled, billed).is_empty() { return :charges_differ }
   none
 }

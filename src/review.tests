@@ -57,9 +57,17 @@ test "each kind of mistake is named" {
   expect reasons(right_bill() + [overage("eu", 0, 3)]) == [:wrong_amount]
 }
 
-test "only a right bill for the next quarter that has ended may be approved" {
-  expect refusal(settled(), right_bill(), is_earlier_open: false, day_after) is none
-  expect refusal(settled(), right_bill(), is_earlier_open: false, last_day) == :quarter_not_ended
-  expect refusal(settled(), right_bill(), is_earlier_open: true, day_after) == :earlier_quarter_open
-  expect refusal(settled(), [], is_earlier_open: false, day_after) == :charges_differ
+test "only a right bill for the next quarter, once that has ended and is confirmed, may be approved" {
+  billed = each(right_bill(), [])
+  expect refusal(settled(), right_bill(), is_earlier_open: false, is_confirmed: true, day_after)
+    is none
+  expect refusal(settled(), [], is_earlier_open: false, is_confirmed: true, day_after)
+    == :charges_differ
+  expect refusal(settled(), billed, is_earlier_open: false, is_confirmed: false, day_after)
+    == :usage_not_confirmed
+
+  (is_earlier_open, is_confirmed) = (each(false, true), each(false, true))
+  expect refusal(settled(), billed, is_earlier_open: true, is_confirmed, day_after)
+    == :earlier_quarter_open
+  expect refusal(settled(), billed, is_earlier_open, is_confirmed, last_day) == :quarter_not_ended
 }

@@ -73,17 +73,40 @@ def add_bill(accountant, contract, index, charges):
     return ok(accountant, "POST", "/bills", body)["id"]
 
 
+def confirm(engineer, contract, index):
+    return ok(engineer, "POST", f"/contracts/{contract}/quarters/{quarter(index)}/confirm")
+
+
+def race_usage_with_confirmation(accountant, engineer):
+    contract = add_contract(accountant, "race", NOW - 1, NOW - 1, ["eu"], 100, 1)
+    ok(engineer, "PUT", f"/usage/race/eu/{day_in(NOW - 1)}", {"gigabytes": 0})
+    for turn in range(80):
+        if turn % 2:
+            confirm(engineer, contract, NOW - 1)
+        with ThreadPoolExecutor(2) as pool:
+            confirmed = pool.submit(confirm, engineer, contract, NOW - 1)
+            time.sleep(turn / 20_000)
+            path = f"/usage/race/eu/{day_in(NOW - 1, turn // 3)}"
+            usage = pool.submit(call, engineer, "PUT", path, {"gigabytes": turn + 1}, copy=1)
+        assert usage.result()[0] == 204
+        shown = ok(engineer, "GET", f"/contracts/{contract}/quarters/{quarter(NOW - 1)}")
+        assert shown["usage_confirmed"] == (shown["regions"] == confirmed.result()["regions"])
+
+
 def race_usage_with_approval(accountant, engineer):
-    for turn in range(40):
+    for turn in range(80):
         supplier = f"race-{turn}"
         contract = add_contract(accountant, supplier, NOW - 1, NOW - 1, ["eu"], 100, 1)
         charge = {"region": "eu", "kind": "shortfall", "gigabytes": 100, "amount": 100}
         bill = add_bill(accountant, contract, NOW - 1, [charge])
+        ok(engineer, "PUT", f"/usage/{supplier}/eu/{day_in(NOW - 1, 1)}", {"gigabytes": 0})
+        confirm(engineer, contract, NOW - 1)
         with ThreadPoolExecutor(2) as pool:
             approval = pool.submit(call, accountant, "POST", f"/bills/{bill}/approve")
-            time.sleep(turn / 10_000)
+            time.sleep(turn / 20_000)
             path = f"/usage/{supplier}/eu/{day_in(NOW - 1)}"
-            usage = pool.submit(call, engineer, "PUT", path, {"gigabytes": 1}, copy=1)
+            # A day of 0 GB leaves the charges right, and only withdraws the confirmation.
+            usage = pool.submit(call, engineer, "PUT", path, {"gigabytes": turn % 2}, copy=1)
         statuses = (approval.result()[0], usage.result()[0])
         assert statuses in [(200, 409), (409, 204)], statuses
 
@@ -98,13 +121,19 @@ def settle_largest_contract(accountant, engineer):
         {"region": region, "kind": "shortfall", "gigabytes": most, "amount": most * price}
         for region in regions
     ]
+    for index in range(first, NOW):
+        for region in regions:
+            ok(engineer, "PUT", f"/usage/big/{region}/{day_in(index)}", {"gigabytes": 0})
+
     for index in range(first, NOW - 1):
+        confirm(engineer, contract, index)
         ok(accountant, "POST", f"/bills/{add_bill(accountant, contract, index, charges)}/approve")
 
     for offset in range(90):
         path = f"/usage/big/{regions[0]}/{day_in(NOW - 1, offset)}"
         ok(engineer, "PUT", path, {"gigabytes": 10**8})
 
+    assert len(confirm(engineer, contract, NOW - 1)["carried_forward"]) == 1950
     bill = add_bill(accountant, contract, NOW - 1, charges * 4)
     assert len(ok(engineer, "GET", f"/bills/{bill}")["differences"]) == 200
     assert call(accountant, "POST", f"/bills/{bill}/approve")[0] == 409
@@ -114,7 +143,11 @@ def settle_largest_contract(accountant, engineer):
     prepaid = ok(engineer, "GET", "/prepaid")["items"]
     assert sum(item["left_gb"] for item in prepaid) == 1950 * most - 90 * 10**8
     assert sum(item["is_paid"] for item in prepaid) == 1900
-    assert len(ok(engineer, "GET", "/usage?supplier=big&limit=1000")["items"]) == 90
+    path = "/usage?supplier=big&limit=1000"
+    pages = [ok(engineer, "GET", path)]
+    while pages[-1].get("next"):
+        pages.append(ok(engineer, "GET", f"{path}&after={pages[-1]['next']}"))
+    assert sum(len(page["items"]) for page in pages) == 1950 + 89
 
 
 def main():
@@ -128,6 +161,7 @@ def main():
         wait_until_up(0)
         wait_until_up(1)
         accountant, engineer = hire("accountant"), hire("engineer")
+        race_usage_with_confirmation(accountant, engineer)
         race_usage_with_approval(accountant, engineer)
         settle_largest_contract(accountant, engineer)
     finally:
