@@ -1,7 +1,9 @@
 # Notes
 
 ## Open questions
-None.
+- **What should confirming answer for a quarter that was approved with no usage in a region?** That
+  was possible before there were confirmations. It gives 409 `no_usage`, as for any quarter, though its
+  statement shows `usage_confirmed` as true. The alternative is 200.
 
 ## Rules that must always hold
 1. We meet this quarter's minimum before we use an earlier shortfall.
@@ -40,7 +42,8 @@ None.
 - Quarters may be confirmed in any order, and missing days are the engineer's to judge. A confirmation
   is deleted with its contract. A retry with the same `Idempotency-Key` gets the first reply, and
   doesn't confirm usage that has changed since.
-- An approved quarter counts as confirmed. Confirming it still gives `no_usage` if a region has no entry.
+- A confirmation covers the usage as it is then, which its reply shows. An approved quarter counts as
+  confirmed. A bill can be entered, compared and rejected without a confirmation.
 - Every quarter needs an approved bill, in order, even if that has no charges.
 - A bill can be approved once its quarter has ended by both the server's clock and the database's.
 - Each charge is rounded to the cent by itself, a half upward. The currency isn't recorded, so a bill

@@ -1086,6 +1086,25 @@ test "a quarter that was approved under the earlier order keeps it, and the next
   })
 }
 
+test "a quarter that was approved with no usage counts as confirmed, and stays closed" {
+  test_db.run(
+    main,
+    database.Migrations.steps[..14],
+    inserts: [
+      "insert into contract values (1, 'acme', 'A-1', '2026-Q1', '2026-Q4', 2, 25, 1)",
+      "insert into commitment values (1, 0, 'eu', 100, 0.02, 0.05)",
+      "insert into bill values (1, 1, '2026-Q1', 'INV-7', 'approved', 1, 1, now())",
+      "insert into charge values (1, 0, 'eu', 'shortfall', 100, 2)",
+    ],
+    () => {
+      office = new_office()
+      expect conflict_in(confirm(office.engineer, "2026-Q1")) == "no_usage"
+      expect enter_usage(office.engineer, "eu", "2026-01-01", "60").status() == 409
+      expect office.is_confirmed("2026-Q1")
+    },
+  )
+}
+
 // ## Prepaid balances
 
 // In 2026-Q3 eu falls 40 short, and in Q4 us falls 30 short.
