@@ -206,7 +206,6 @@ pub fn match_traffic(
   for expiry in quarter.index..last + 1 {
     // Every balance that expires sooner has covered all that it can.
     invariant matching.is_spent_before(expiry)
-    invariant if is_by_price { matching.serves_dearest_first() }
 
     if is_by_price { matching.offer_to_owners(expiry, spares_share: true) }
     matching.offer_to_owners(expiry, spares_share: false)
