@@ -1,9 +1,9 @@
 # Notes
 
 ## Open questions
-- **What should confirming answer for a quarter that was approved with no usage in a region?** That
-  was possible before there were confirmations. It gives 409 `no_usage`, as for any quarter, though its
-  statement shows `usage_confirmed` as true. The alternative is 200.
+- **Does a region count toward the 50 in a contract's life if it never applies in any quarter?** That
+  happens when an amendment from the same quarter replaces the list that has it. It doesn't count. The
+  alternative is to count every region that was ever listed.
 
 ## Rules that must always hold
 1. We meet this quarter's minimum before we use an earlier shortfall.
@@ -14,13 +14,18 @@
    than the agreed share.
 6. A quarter is approved once, for exactly what we owe, and its figures never change afterward, not
    even by an upgrade.
-7. Only engineers enter or confirm usage, and only accountants enter contracts and bills or decide
-   on them.
+7. Only engineers enter or confirm usage, and only accountants enter or amend contracts, and enter or
+   decide on bills.
 8. A token that has been replaced no longer works.
 9. What we owe, and which balances remain, never depends on the order in which a contract's regions
    were entered, except through quarters that were approved under the earlier order of draws.
 10. We approve a bill only on the very usage that an engineer confirmed, even when requests arrive
     together.
+11. Adding or deleting an amendment never changes the statement of a quarter before its
+    `from_quarter`, or of an approved one, even when requests arrive together.
+12. Through any amendments, a prepaid gigabyte is used once at most, is never lost before it expires,
+    and never comes back after.
+13. No supplier's region is ever under two contracts in one quarter.
 
 ## Other rules
 - Quarters are calendar quarters, and days are in UTC. A balance lasts through its last day.
@@ -31,19 +36,37 @@
 - Shifting moves a share of a shortfall, gigabyte for gigabyte, whatever the regions' prices. The
   shortfall is still paid in full, and the share covers other regions' traffic above their minimums,
   in the same quarter or until the balance expires.
-- A balance ends with its contract at the latest, and a renewal doesn't inherit it.
+- A balance keeps the makeup quarters and the share that applied in its own quarter, so a newer one may
+  expire first.
+- A balance ends with its contract at the latest, and a new contract doesn't inherit it. An extension
+  gives back the makeup time that the old end cut off, and no more. An early end cuts it short.
+- A statement takes expiry, for its draws and its dates, from the end that applied in its quarter.
+  `/prepaid` shows and filters by the real expiry, under all amendments, including future ones.
+- A dropped region's balances stay. Other regions, including new ones, can use their shares, and it can
+  use them itself if it returns. Meanwhile their `to_minimum_gb` is 0.
 - A bill's gigabytes and amounts must match exactly, even where the difference is in our favor.
-- An approval is final, and a contract isn't amended. Its minimums and prices are the same in each
-  quarter, and it can only be deleted until its first bill is approved.
+- An approval is final. A contract can only be deleted until its first bill is approved, and its
+  amendments go with it.
+- Each quarter goes by its own terms: in charges, in overlaps, in which contract usage counts against,
+  in which usage must be entered before confirming or withdraws a confirmation, and in which usage an
+  approval closes.
+- An amendment gets 404 for an unknown contract before its body is read. A term that's null gets 400,
+  as in a contract. One that only repeats the present terms is accepted.
+- Adding or deleting an amendment withdraws the confirmation of just those quarters that gain or lose a
+  region, or leave the contract.
+- Pending bills are compared with the new terms. A rejected bill whose quarter has left the contract
+  can still be read, with no differences.
 - Only a bill's shortfall and overage are checked, and not its ordinary charge for the traffic within
   the minimum. A shortfall costs `price_per_gb`, and making it up costs nothing more.
-- Adding a day or changing its total, for a contract's supplier and one of its regions, withdraws that
-  quarter's confirmation, even if the change is later reversed. Sending the same total again doesn't.
+- Adding a day or changing its total, for a contract's supplier and one of that quarter's regions,
+  withdraws the quarter's confirmation, even if the change is later reversed. Sending the same total
+  again doesn't.
 - Quarters may be confirmed in any order, and missing days are the engineer's to judge. A confirmation
   is deleted with its contract. A retry with the same `Idempotency-Key` gets the first reply, and
   doesn't confirm usage that has changed since.
 - A confirmation covers the usage as it is then, which its reply shows. An approved quarter counts as
-  confirmed. A bill can be entered, compared and rejected without a confirmation.
+  confirmed, and confirming it answers 200 and changes nothing, even if it has no usage. A bill can be
+  entered, compared and rejected without a confirmation.
 - Every quarter needs an approved bill, in order, even if that has no charges.
 - A bill can be approved once its quarter has ended by both the server's clock and the database's.
 - Each charge is rounded to the cent by itself, a half upward. The currency isn't recorded, so a bill
@@ -62,5 +85,5 @@
 - Suppliers and regions are named by up to 64 lower-case letters, digits or hyphens, and references
   have up to 200 characters.
 - Gigabytes have up to 3 decimal places, prices 6 and amounts 2. A day has at most 100 million GB, a
-  minimum at most 10 billion, and a price is at most 10,000. A contract has at most 40 quarters and
-  50 regions, and a bill at most 200 charges.
+  minimum at most 10 billion, and a price is at most 10,000. A contract has at most 40 quarters, 50
+  different regions in its life and 100 amendments, and a bill at most 200 charges.
