@@ -7,6 +7,7 @@ import server/http
 import server/row_ids { Id }
 import server/verbs { Verbs }
 import ./access { Contracts, Engineer }
+import ./bills
 import ./contracts
 import ./quarter { Quarter }
 import ./reports { StatementView }
@@ -15,9 +16,14 @@ pub fn add_routes(edit router: http.Router<Text>) {
   router.change("POST /contracts/:id/quarters/:quarter/confirm", confirm)
 }
 
-// The reply is read in the same transaction, so it shows the very usage that was confirmed.
+// The reply is read in the same transaction, so it shows the very usage that was confirmed. An
+// approved quarter counts as confirmed already, so nothing is saved for it.
 fn confirm(engineer: Engineer, edit tx: Tx, id: Id<Contracts>, quarter: Quarter) -> StatementView {
   contract = contracts.find_covering(edit tx, id, quarter)
+  if bills.approved_quarters(edit tx, id).has(quarter) {
+    return reports.statement_view(edit tx, contract, quarter)
+  }
+
   if not quarter.has_ended(time.date(Clock.now())) {
     fail error.conflict("the quarter hasn't ended", code: "quarter_not_ended")
   }

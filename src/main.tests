@@ -1098,7 +1098,10 @@ test "a quarter that was approved with no usage counts as confirmed, and stays c
     ],
     () => {
       office = new_office()
-      expect conflict_in(confirm(office.engineer, "2026-Q1")) == "no_usage"
+      confirmed = confirm(office.engineer, "2026-Q1")
+      expect confirmed.status() == 200 and confirmed.body == office.statement("2026-Q1").body
+      expect test_db.rows("select quarter from confirmation").is_empty()
+      expect conflict_in(confirm(office.engineer, "2026-Q2")) == "no_usage"
       expect enter_usage(office.engineer, "eu", "2026-01-01", "60").status() == 409
       expect office.is_confirmed("2026-Q1")
     },
