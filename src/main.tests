@@ -280,7 +280,8 @@ test "a statement shows where each gigabyte counted" {
 
     second = eve.get("/contracts/1/quarters/2026-Q2")
     expect second.json_at("regions.1")
-      == `{"region":"us","minimum_gb":100.000,"used_gb":115.000,`
+      == `{"region":"us","minimum_gb":100.000,`
+        + `"price_per_gb":0.020000,"overage_price_per_gb":0.050000,"used_gb":115.000,`
         + `"toward_minimum_gb":100.000,"from_prepaid_gb":10.000,"overage_gb":5.000,`
         + `"overage_amount":0.25,"shortfall_gb":0.000,"shortfall_amount":0.00,"days_entered":1}`
     expect second.json_at("prepaid_used.1")

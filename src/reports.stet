@@ -13,7 +13,7 @@ import ./contracts { Contract }
 import ./matching { Balance }
 import ./quarter { Quarter }
 import ./statement { Statement }
-import ./units { Amount, Code, Gigabytes }
+import ./units { Amount, Code, Gigabytes, Price }
 
 pub fn add_routes(edit router: http.Router<Text>) {
   router.query("GET /contracts/:id/quarters/:quarter", show_statement)
@@ -25,6 +25,8 @@ pub fn add_routes(edit router: http.Router<Text>) {
 data RegionView {
   region: Code,
   minimum_gb: Gigabytes,
+  price_per_gb: Price,
+  overage_price_per_gb: Price,
   used_gb: Gigabytes,
   toward_minimum_gb: Gigabytes,
   from_prepaid_gb: Gigabytes,
@@ -101,6 +103,8 @@ fn region_view(settled: Statement, at: Size, days_entered: Int) -> RegionView {
   RegionView {
     region: traffic.region,
     minimum_gb: traffic.minimum,
+    price_per_gb: settled.commitments[at].price_per_gb,
+    overage_price_per_gb: settled.commitments[at].overage_price_per_gb,
     used_gb: traffic.used,
     toward_minimum_gb: min(traffic.used, traffic.minimum),
     from_prepaid_gb: traffic.excess() - overage.gigabytes,
