@@ -5,11 +5,11 @@ part of statement
 // A region's shortfall in the quarter `from`. It's zero if the region met its minimum.
 spec data Shortfall { terms: Terms, totals: Totals, commitment: Commitment, from: Quarter }
 
-// Whether it's one of the contract's, and the contract lists no region twice.
+// Whether it's one of the contract's, and its quarter lists its region once.
 spec fn Shortfall.is_real(self) -> Bool {
   @terms.covers(@from)
-    and @terms.commitments.has(@commitment)
-    and @terms.commitments.count(each => each.region == @commitment.region) == 1
+    and @terms.commitments_in(@from).has(@commitment)
+    and @terms.commitments_in(@from).count(each => each.region == @commitment.region) == 1
 }
 
 // Volumes here are in thousandths of a gigabyte.
@@ -18,13 +18,17 @@ spec fn Shortfall.paid(self) -> Int {
   max(@commitment.minimum_gb.units - used.units, 0)
 }
 
-spec fn Shortfall.share(self) -> Int { @paid() * @terms.shift_percent / 100 }
+spec fn Shortfall.share(self) -> Int { @paid() * @terms.shift_in(@from) / 100 }
 
-spec fn Shortfall.last_index(self) -> Int {
-  min(@from.index + @terms.makeup_quarters, @terms.last_quarter.index)
+// Its last quarter, if the contract ends in `end`.
+spec fn Shortfall.last_index(self, end: Quarter) -> Int {
+  min(@from.index + @terms.makeup_in(@from), end.index)
 }
 
-spec fn Shortfall.is_open_in(self, index: Int) -> Bool { @from.index <= index <= @last_index() }
+// This goes by the contract's real end, under all of its amendments.
+spec fn Shortfall.is_open_in(self, index: Int) -> Bool {
+  @from.index <= index <= @last_index(@terms.end())
+}
 
 spec fn Shortfall.is_source_of(self, balance: Balance) -> Bool {
   balance.region == @commitment.region and balance.from == @from
@@ -70,7 +74,7 @@ pub proof fn no_shortfall_is_overdrawn(short: Shortfall, index: Int, matched: Ma
 
   // A prepaid gigabyte is used only once, and other regions get no more than the agreed share.
   claim short.used_through(index) <= short.paid()
-  claim short.shifted_through(index) * 100 <= short.paid() * short.terms.shift_percent
+  claim short.shifted_through(index) * 100 <= short.paid() * short.terms.shift_in(short.from)
 
   // None of it is used before its own quarter, or after the time to make it up.
   claim if not short.is_open_in(index) { short.used_in(matched) == 0 }
@@ -85,7 +89,9 @@ pub proof fn no_shortfall_is_lost(short: Shortfall, index: Int, matched: Matchin
   // Until it expires, every gigabyte of it has either covered traffic or is still in a balance.
   claim short.used_through(index) + short.left_in(matched.closing) == short.paid()
   claim every balance in matched.closing {
-    if short.is_source_of(balance) { balance.expires.index == short.last_index() }
+    if short.is_source_of(balance) {
+      balance.expires.index == short.last_index(short.terms.end_in(matched.quarter))
+    }
   }
 
   // A region only has overage once it's all used, or, for another region, all of its share is.
@@ -109,7 +115,8 @@ pub proof fn no_shortfall_is_lost(short: Shortfall, index: Int, matched: Matchin
 pub proof fn no_balance_is_made_up(terms: Terms, totals: Totals, index: Int, matched: Matching) {
   require matching_in(terms, totals, index) == matched
   claim every balance in matched.opening {
-    terms.covers(balance.from) and terms.commitments.any(each => each.region == balance.region)
+    terms.covers(balance.from)
+      and terms.commitments_in(balance.from).any(each => each.region == balance.region)
   }
 
   decreases index
@@ -119,11 +126,11 @@ pub proof fn no_balance_is_made_up(terms: Terms, totals: Totals, index: Int, mat
   }
 }
 
-// A quarter depends only on the contract's own regions, from its first quarter through that one.
+// A quarter depends only on each quarter's own regions, from the first quarter through that one.
 // That's the usage that the database closes to changes once the quarter is approved.
 pub proof fn other_usage_is_ignored(terms: Terms, totals: Totals, changed: Totals, index: Int) {
   require every quarter: Quarter {
-    every commitment in terms.commitments {
+    every commitment in terms.commitments_in(quarter) {
       if terms.first_quarter.index <= quarter.index <= index {
         totals.get((quarter, commitment.region)) == changed.get((quarter, commitment.region))
       }
@@ -133,7 +140,7 @@ pub proof fn other_usage_is_ignored(terms: Terms, totals: Totals, changed: Total
   claim matching_in(terms, totals, index) == matching_in(terms, changed, index)
   decreases max(index, 0)
 
-  if terms.first_quarter.index <= index <= terms.last_quarter.index {
+  if terms.first_quarter.index <= index <= terms.end().index {
     other_usage_is_ignored(terms, totals, changed, index - 1)
     prove traffic_in(terms, totals, Quarter { index })
       == traffic_in(terms, changed, Quarter { index })
@@ -143,8 +150,15 @@ pub proof fn other_usage_is_ignored(terms: Terms, totals: Totals, changed: Total
 
 // ## Steps of the proof
 
-// Whether these balances hold just what's left of it, once this much has been used and shifted.
-spec fn Shortfall.is_held(self, balances: [Balance], used: Int, shifted: Int) -> Bool {
+// Whether these balances hold just what's left of it, once this much has been used and shifted,
+// in a quarter when the contract was to end in `end`.
+spec fn Shortfall.is_held(
+  self,
+  balances: [Balance],
+  used: Int,
+  shifted: Int,
+  end: Quarter,
+) -> Bool {
   0 <= used <= @paid()
     and 0 <= shifted <= @share()
     and balances.count(balance => @is_source_of(balance)) <= 1
@@ -153,7 +167,7 @@ spec fn Shortfall.is_held(self, balances: [Balance], used: Int, shifted: Int) ->
       if @is_source_of(balance) {
         balance.left.units == @paid() - used
           and balance.shiftable.units == min(@share() - shifted, @paid() - used)
-          and balance.expires.index == @last_index()
+          and balance.expires.index == @last_index(end)
       }
     }
 }
@@ -165,7 +179,7 @@ spec fn Shortfall.is_absent(self, balances: [Balance]) -> Bool {
 proof fn starts_whole(short: Shortfall, quarter: Quarter) {
   require short.is_real()
   claim if quarter == short.from {
-    short.is_held(new_in(short.terms, short.totals, quarter), 0, 0)
+    short.is_held(new_in(short.terms, short.totals, quarter), 0, 0, short.terms.end_in(quarter))
   }
 
   claim if quarter != short.from { short.is_absent(new_in(short.terms, short.totals, quarter)) }
@@ -173,7 +187,7 @@ proof fn starts_whole(short: Shortfall, quarter: Quarter) {
   region = short.commitment.region
   traffic = traffic_in(short.terms, short.totals, quarter)
   below = traffic.filter(each => each.used < each.minimum)
-  prove every each in short.terms.commitments {
+  prove every each in short.terms.commitments_in(short.from) {
     if each.region == region { each == short.commitment }
   }
 
@@ -190,22 +204,29 @@ proof fn starts_whole(short: Shortfall, quarter: Quarter) {
 proof fn is_carried(
   short: Shortfall,
   closing: [Balance],
-  new: [Balance],
-  index: Int,
+  quarter: Quarter,
   used: Int,
   shifted: Int,
+  old_end: Quarter,
 ) {
-  require short.is_held(closing, used, shifted), short.is_absent(new), index <= short.last_index()
+  spec carried =
+    closing.filter(balance => balance.left > 0 and balance.expires.index >= quarter.index)
+
+  require short.is_held(closing, used, shifted, old_end), quarter.index <= short.last_index(old_end)
+  require short.is_absent(new_in(short.terms, short.totals, quarter))
+
   claim short.is_held(
-    closing.filter(balance => balance.left > 0 and balance.expires.index >= index) + new,
+    opening_in(short.terms, short.totals, quarter, carried),
     used,
     shifted,
+    short.terms.end_in(quarter),
   )
 }
 
-proof fn is_added(short: Shortfall, carried: [Balance], new: [Balance]) {
-  require short.is_absent(carried), short.is_held(new, 0, 0)
-  claim short.is_held(carried + new, 0, 0)
+proof fn is_added(short: Shortfall, carried: [Balance], end: Quarter) {
+  require short.is_absent(carried),
+    short.is_held(new_in(short.terms, short.totals, short.from), 0, 0, end)
+  claim short.is_held(opening_in(short.terms, short.totals, short.from, carried), 0, 0, end)
 }
 
 proof fn stays_absent(short: Shortfall, matched: Matching) {
@@ -214,12 +235,13 @@ proof fn stays_absent(short: Shortfall, matched: Matching) {
   claim short.used_in(matched) == 0 and short.shifted_in(matched) == 0
 }
 
-proof fn stays_held(short: Shortfall, matched: Matching, used: Int, shifted: Int) {
-  require short.is_held(matched.opening, used, shifted)
+proof fn stays_held(short: Shortfall, matched: Matching, used: Int, shifted: Int, end: Quarter) {
+  require short.is_held(matched.opening, used, shifted, end)
   claim short.is_held(
     matched.closing,
     used + short.used_in(matched),
     shifted + short.shifted_in(matched),
+    end,
   )
 
   if matched.opening.find_where(balance => short.is_source_of(balance)) is some(at) {
@@ -240,29 +262,41 @@ proof fn is_accounted_for(short: Shortfall, index: Int, matched: Matching) {
   }
 
   claim if short.is_open_in(index) {
-    short.is_held(matched.closing, short.used_through(index), short.shifted_through(index))
+    short.is_held(
+      matched.closing,
+      short.used_through(index),
+      short.shifted_through(index),
+      short.terms.end_in(matched.quarter),
+    )
   } else {
     short.is_absent(matched.closing) and short.used_in(matched) == 0
   }
 
   decreases index
 
-  new = new_in(short.terms, short.totals, matched.quarter)
+  end = short.terms.end_in(matched.quarter)
   (used, shifted) = (short.used_through(index - 1), short.shifted_through(index - 1))
   starts_whole(short, matched.quarter)
   if matching_in(short.terms, short.totals, index - 1) is some(before) {
     is_accounted_for(short, index - 1, before)
-    if short.from.index < index <= short.last_index() {
-      is_carried(short, before.closing, new, index, used, shifted)
+    if short.from.index < index and short.is_open_in(index) {
+      is_carried(
+        short,
+        before.closing,
+        matched.quarter,
+        used,
+        shifted,
+        short.terms.end_in(before.quarter),
+      )
     }
   }
 
   if index == short.from.index and carried_into(short.terms, short.totals, index) is some(carried) {
-    is_added(short, carried, new)
+    is_added(short, carried, end)
   }
 
   if short.is_open_in(index) {
-    stays_held(short, matched, used, shifted)
+    stays_held(short, matched, used, shifted, end)
   } else {
     stays_absent(short, matched)
   }

@@ -31,7 +31,7 @@ pub type Statement { pub readonly commitments: List<Commitment>, pub readonly ma
 // ## From one quarter to the next
 
 spec fn traffic_in(terms: Terms, totals: Totals, quarter: Quarter) -> [Traffic] {
-  terms.commitments.map(commitment => Traffic {
+  terms.commitments_in(quarter).map(commitment => Traffic {
     region: commitment.region,
     minimum: commitment.minimum_gb,
     used: totals.get((quarter, commitment.region)) else 0,
@@ -55,15 +55,26 @@ spec fn carried_into(terms: Terms, totals: Totals, index: Int) -> [Balance]? {
   before.closing.filter(balance => balance.left > 0 and balance.expires.index >= index)
 }
 
+// Those balances, with the expiry that this quarter's end of the contract gives them, and the new.
+spec fn opening_in(
+  terms: Terms,
+  totals: Totals,
+  quarter: Quarter,
+  carried: [Balance],
+) -> [Balance] {
+  carried.map(balance => terms.redated(balance, terms.end_in(quarter)))
+    + new_in(terms, totals, quarter)
+}
+
 // How the quarter with this index is matched. It's none if the contract has no such quarter, or if
 // matching it or an earlier one wouldn't return, as when memory runs out.
 spec fn matching_in(terms: Terms, totals: Totals, index: Int) -> Matching? {
   decreases (max(index, 0), 1)
 
-  if not (terms.first_quarter.index <= index <= terms.last_quarter.index) { return none }
+  if not (terms.first_quarter.index <= index <= terms.end().index) { return none }
   quarter = Quarter { index }
   traffic = traffic_in(terms, totals, quarter)
-  opening = (try carried_into(terms, totals, index)) + new_in(terms, totals, quarter)
+  opening = opening_in(terms, totals, quarter, try carried_into(terms, totals, index))
   order = terms.draw_order(quarter)
   if opening.size > Size.max_items() { return none }
   if not (matching.match_traffic(quarter, traffic, opening, order) returns _) { return none }
@@ -72,7 +83,7 @@ spec fn matching_in(terms: Terms, totals: Totals, index: Int) -> Matching? {
 
 pub fn for_quarter(terms: Terms, totals: Totals, quarter: Quarter) -> Statement {
   require terms.covers(quarter)
-  claim result.matching.quarter == quarter and result.commitments == terms.commitments
+  claim result.matching.quarter == quarter and result.commitments == terms.commitments_in(quarter)
   claim result.matching.traffic == traffic_in(terms, totals, quarter)
   claim matching_in(terms, totals, quarter.index) == result.matching
 
@@ -88,23 +99,28 @@ pub fn for_quarter(terms: Terms, totals: Totals, quarter: Quarter) -> Statement 
 
 fn settle(terms: Terms, totals: Totals, quarter: Quarter, carried: [Balance]) -> Statement {
   proved require terms.covers(quarter) and carried_into(terms, totals, quarter.index) == carried
-  claim result.matching.quarter == quarter and result.commitments == terms.commitments
+  claim result.matching.quarter == quarter and result.commitments == terms.commitments_in(quarter)
   claim result.matching.traffic == traffic_in(terms, totals, quarter)
-  claim result.matching.opening == carried + new_in(terms, totals, quarter)
+  claim result.matching.opening == opening_in(terms, totals, quarter, carried)
   claim matching_in(terms, totals, quarter.index) == result.matching
 
-  traffic = terms.commitments.map(commitment => Traffic {
+  commitments = terms.commitments_in(quarter)
+  traffic = commitments.map(commitment => Traffic {
     region: commitment.region,
     minimum: commitment.minimum_gb,
     used: totals.get((quarter, commitment.region)) else 0,
     overage_price: commitment.overage_price_per_gb,
   })
 
+  // An amendment may have moved the contract's end since the last quarter.
+  end = terms.end_in(quarter)
+  earlier = carried.map(balance => terms.redated(balance, end))
+
   // This quarter's shortfalls count at once, since other regions may use their shiftable parts.
   new = traffic.filter(each => each.shortfall() > 0).map(each => terms.balance_from(quarter, each))
   Statement {
-    commitments: terms.commitments,
-    matching: matching.match_traffic(quarter, traffic, carried + new, terms.draw_order(quarter)),
+    commitments,
+    matching: matching.match_traffic(quarter, traffic, earlier + new, terms.draw_order(quarter)),
   }
 }
 

@@ -1,5 +1,6 @@
+import arrays
 import random
-import ./terms { Percent }
+import ./terms { Amendment, Percent }
 
 const regions: List<Code> = ["eu", "us", "asia"]
 
@@ -59,6 +60,29 @@ test "a region leaves the shares to others while it has gigabytes that can't be 
   expect statement.matching.overage == [0, 0, 0] and statement.expiring().is_empty()
 }
 
+test "an extension gives back the makeup time that the old end cut off, and no more" {
+  extension = Amendment { from_quarter: nth_quarter(1), last_quarter: nth_quarter(5) }
+  terms = Terms { ..terms_with(2, 0), last_quarter: nth_quarter(1), amendments: [extension] }
+  totals = totals_of([[4, 10, 10], [10, 10, 10], [12, 10, 10], [12, 10, 10]])
+  statements = List.filled_by(4, n => for_quarter(terms, totals, nth_quarter(n)))
+  expect statements.map(each => each.matching.closing.map(balance => balance.expires))
+    == [[nth_quarter(1)], [nth_quarter(2)], [nth_quarter(2)], []]
+  expect statements.map(each => each.charge(0, :overage).gigabytes) == [0, 0, 0, 2]
+}
+
+test "a balance can be carried into the last quarter that there is" {
+  (from, last) = (Quarter { index: 39_998 }, Quarter { index: 39_999 })
+  extension = Amendment { from_quarter: from, last_quarter: last }
+  terms = Terms {
+    ..terms_with(40, 0),
+    first_quarter: from,
+    last_quarter: from,
+    amendments: [extension],
+  }
+
+  expect for_quarter(terms, totals_of([]), last).expiring().size == 6
+}
+
 // ## A plain model
 // It keeps a voucher for each megabyte that was paid for and not used, and spends them singly. A
 // megabyte is the smallest volume, so most shares have to be rounded.
@@ -67,9 +91,24 @@ type Minimum = Int where 0 <= it <= 30
 type Used = Int where 0 <= it <= 40
 type QuarterCount = Int where 0 <= it <= 6
 type PriceLevel = Int where 0 <= it <= 2
+type Nth = Int where 0 <= it <= 5
 
-// A contract for six quarters and three regions, with its traffic. Volumes are in megabytes. Its
-// first `quarters_as_listed` were approved under the earlier order of draws.
+// A region's minimum and its price for overage.
+data Promise { minimum: Minimum, overage_price: PriceLevel }
+
+// An amendment. A region that has no promise is dropped.
+data Change {
+  from: Nth,
+  promises: [Promise?; 3]?,
+  makeup: QuarterCount?,
+  percent: Percent?,
+  last: Nth?,
+}
+
+type Changes = List<Change> where it.size <= 5
+
+// A contract for up to six quarters and three regions, with its traffic. Volumes are in megabytes.
+// Its first `quarters_as_listed` were approved under the earlier order of draws.
 data Case {
   minimums: [Minimum; 3],
   overage_prices: [PriceLevel; 3],
@@ -77,6 +116,29 @@ data Case {
   makeup: QuarterCount,
   percent: Percent,
   quarters_as_listed: QuarterCount = 0,
+  last: Nth = 5,
+  changes: Changes = [],
+}
+
+fn Case.unamended(self) -> Case { Case { ..self, last: 5, changes: [] } }
+
+fn Case.promises(self) -> [Promise?; 3] {
+  arrays.map([0, 1, 2], at => some(Promise {
+    minimum: @minimums[at],
+    overage_price: @overage_prices[at],
+  }))
+}
+
+// The changes that could have been entered, in order.
+fn Case.accepted(self) -> List<Change> {
+  var accepted = List<Change>(), last = @last
+  for change in @changes.sorted_by(change => change.from) {
+    if change.from > last or (change.last else last) < change.from { continue }
+    accepted.push(change)
+    last = change.last else last
+  }
+
+  accepted
 }
 
 // Generated numbers lean toward the ends of their ranges, where little is shifted or rounded. These
@@ -99,7 +161,37 @@ fn busy_case(seed: u64) -> Case {
   case
 }
 
-data Voucher { expires: Int, from: Int, owner: Int, spent_by: Int? = none }
+fn amended_case(seed: u64) -> Case {
+  var rng = random.new(seed + 1000), case = busy_case(seed)
+  case.last = 1 + rng.below(5)
+  for _ in 0..4 {
+    from = rng.below(6)
+    var change = Change { from, promises: none, makeup: none, percent: none, last: none }
+    if rng.below(2) == 0 {
+      change.promises = arrays.map([0, 1, 2], _ => {
+        promise = Promise { minimum: 15 + rng.below(11), overage_price: rng.below(3) }
+        if rng.below(3) == 0 { none } else { some(promise) }
+      })
+    }
+
+    if rng.below(2) == 0 { change.makeup = rng.below(7) }
+    if rng.below(2) == 0 { change.percent = rng.below(101) }
+    if rng.below(2) == 0 { change.last = from + rng.below(6 - from) }
+    case.changes.push(change)
+  }
+
+  case
+}
+
+// `expires` is worked out afresh in each quarter, from the other fields and the contract's end.
+data Voucher {
+  from: Int,
+  owner: Int,
+  makeup: Int,
+  percent: Int,
+  expires: Int = 0,
+  spent_by: Int? = none,
+}
 
 // Traffic of `user`'s, which the shortfall that `owner` had in `from` covered.
 data Use { user: Code, owner: Code, from: Quarter }
@@ -116,15 +208,27 @@ data Outcome {
 
 fn Case.modeled(self) -> List<Outcome> {
   var vouchers = List<Voucher>(), outcomes = List<Outcome>()
+  var promises = @promises(), makeup = @makeup, percent = @percent, last = @last
   for now, row in @used {
+    if now > last { break }
+    for change in @accepted().filter(change => change.from == now) {
+      promises = change.promises else promises
+      makeup = change.makeup else makeup
+      percent = change.percent else percent
+      last = change.last else last
+    }
+
+    var above = List.filled(3, 0), uses = Map<Use, Int>()
     for owner in 0..3 {
-      for _ in row[owner]..@minimums[owner] {
-        vouchers.push(Voucher { expires: min(now + @makeup, 5), from: now, owner })
+      promise = promises[owner] else continue
+      above[owner] = max(row[owner] - promise.minimum, 0)
+      for _ in row[owner]..promise.minimum {
+        vouchers.push(Voucher { from: now, owner, makeup, percent })
       }
     }
 
-    var above = List.filled_by(3, at => max(row[at] - @minimums[at], 0)), uses = Map<Use, Int>()
-    while @next_use(vouchers, above, now) is some((at, user)) {
+    for edit voucher in vouchers { voucher.expires = min(voucher.from + voucher.makeup, last) }
+    while @next_use(vouchers, above, promises, now) is some((at, user)) {
       edit voucher = vouchers[at]
       voucher.spent_by = user
       above[user] -= 1
@@ -135,13 +239,16 @@ fn Case.modeled(self) -> List<Outcome> {
       })
     }
 
+    listed = [0, 1, 2].filter(at => promises[at] is not none)
     outcomes.push(Outcome {
-      shortfalls: List.filled_by(3, owner => batch(vouchers, now, owner).size),
-      overage: above,
+      shortfalls: listed.map(owner => batch(vouchers, now, owner).size),
+      overage: listed.map(at => above[at]),
       uses: uses.map((use, count) => (use, count)),
-      carried: @balances(vouchers.filter(voucher => voucher.expires > now)),
-      expiring: @balances(vouchers.filter(voucher => voucher.expires == now)),
+      carried: balances_of(vouchers.filter(voucher => voucher.expires > now)),
+      expiring: balances_of(vouchers.filter(voucher => voucher.expires == now)),
     })
+
+    vouchers.retain(voucher => voucher.expires > now)
   }
 
   outcomes
@@ -153,20 +260,27 @@ fn batch(vouchers: [Voucher], from: Int, owner: Int) -> List<Voucher> {
 }
 
 // Whether other regions would still be within their share, if they spent `more` of this batch.
-fn Case.may_shift(self, siblings: [Voucher], more: Int) -> Bool {
+fn may_shift(siblings: [Voucher], more: Int) -> Bool {
   shifted = siblings.count(voucher => voucher.spent_by is some(user) and user != voucher.owner)
-  (shifted + more) * 100 <= siblings.size * @percent
+  (shifted + more) * 100 <= siblings.size * siblings[0].percent
 }
 
 // Returns the position of the voucher that's spent next, and the region that spends it.
-fn Case.next_use(self, vouchers: [Voucher], above: [Int], now: Int) -> (Int, Int)? {
+fn Case.next_use(
+  self,
+  vouchers: [Voucher],
+  above: [Int],
+  promises: [Promise?],
+  now: Int,
+) -> (Int, Int)? {
   var uses = List<(Rank, Int, Int)>()
   for at, voucher in vouchers {
-    if voucher.spent_by is not none or voucher.expires < now { continue }
+    if voucher.spent_by is not none { continue }
     siblings = batch(vouchers, voucher.from, voucher.owner)
     for user in 0..3 {
-      if above[user] > 0 and (user == voucher.owner or @may_shift(siblings, 1)) {
-        uses.push((@rank(voucher, siblings, user, now), at, user))
+      promise = promises[user] else continue
+      if above[user] > 0 and (user == voucher.owner or may_shift(siblings, 1)) {
+        uses.push((@rank(voucher, siblings, user, promise, now), at, user))
       }
     }
   }
@@ -186,29 +300,36 @@ data Rank is Ordered {
   user: Text = "",
 }
 
-fn Case.rank(self, voucher: Voucher, siblings: [Voucher], user: Int, now: Int) -> Rank {
+fn Case.rank(
+  self,
+  voucher: Voucher,
+  siblings: [Voucher],
+  user: Int,
+  promise: Promise,
+  now: Int,
+) -> Rank {
   rank = Rank { expires: voucher.expires, is_shift: user != voucher.owner, from: voucher.from }
   if now < @quarters_as_listed { return rank }
   if rank.is_shift {
     return Rank {
       ..rank,
       owner: regions[voucher.owner],
-      cheapness: -@overage_prices[user],
+      cheapness: -promise.overage_price,
       user: regions[user],
     }
   }
 
-  Rank { ..rank, is_shiftable: @may_shift(siblings, siblings.count(each => each.spent_by is none)) }
+  Rank { ..rank, is_shiftable: may_shift(siblings, siblings.count(each => each.spent_by is none)) }
 }
 
-fn Case.balances(self, vouchers: [Voucher]) -> List<Balance> {
+fn balances_of(vouchers: [Voucher]) -> List<Balance> {
   var balances = List<Balance>()
   for siblings in vouchers.chunks_by(voucher => (voucher.from, voucher.owner)) {
     left = siblings.count(voucher => voucher.spent_by is none)
     if left == 0 { continue }
 
     var shiftable = 0
-    while shiftable < left and @may_shift(siblings, shiftable + 1) { shiftable += 1 }
+    while shiftable < left and may_shift(siblings, shiftable + 1) { shiftable += 1 }
     balances.push(Balance {
       region: regions[siblings[0].owner],
       from: nth_quarter(siblings[0].from),
@@ -223,31 +344,51 @@ fn Case.balances(self, vouchers: [Voucher]) -> List<Balance> {
 
 fn megabytes(count: Int) -> Gigabytes { units.Volume.units(count) }
 
+fn commitments_of(promises: [Promise?], order: [Int]) -> List<Commitment> {
+  order.filter_map(at => promises[at].map(promise => Commitment {
+    region: regions[at],
+    minimum_gb: megabytes(promise.minimum),
+    price_per_gb: 2,
+    overage_price_per_gb: units.Rate(promise.overage_price * 1000),
+  }))
+}
+
 // The case's nth statement, if its contract lists the regions at these positions, in this order.
 fn Case.statement(self, n: Int, order: [Int; 3] = [0, 1, 2]) -> Statement {
-  var terms = terms_with(@makeup, @percent), totals: Totals = Map()
+  var totals: Totals = Map()
   for at, region in regions {
-    terms.commitments[at].minimum_gb = megabytes(@minimums[at])
-    terms.commitments[at].overage_price_per_gb = units.Rate(@overage_prices[at] * 1000)
     for now, row in @used {
       if row[at] > 0 { totals[(nth_quarter(now), region)] = megabytes(row[at]) }
     }
   }
 
-  terms.approved_as_listed = List.filled_by(@quarters_as_listed, now => nth_quarter(now))
-  terms.commitments = order.map(at => terms.commitments[at])
+  terms = Terms {
+    ..terms_with(@makeup, @percent),
+    last_quarter: nth_quarter(@last),
+    commitments: commitments_of(@promises(), order),
+    amendments: @accepted().map(change => Amendment {
+      from_quarter: nth_quarter(change.from),
+      commitments: change.promises.map(promises => commitments_of(promises, order)),
+      makeup_quarters: change.makeup,
+      shift_percent: change.percent,
+      last_quarter: change.last.map(last => nth_quarter(last)),
+    }),
+    approved_as_listed: List.filled_by(@quarters_as_listed, now => nth_quarter(now)),
+  }
+
   for_quarter(terms, totals, nth_quarter(n))
 }
 
 // What the real code makes of the case's nth quarter.
 fn Case.settled(self, n: Int) -> Outcome {
   statement = @statement(n)
+  listed = statement.commitments
   Outcome {
-    shortfalls: List.filled_by(3, at => statement.charge(at, :shortfall).gigabytes.units),
-    overage: List.filled_by(3, at => statement.charge(at, :overage).gigabytes.units),
+    shortfalls: List.filled_by(listed.size, at => statement.charge(at, :shortfall).gigabytes.units),
+    overage: List.filled_by(listed.size, at => statement.charge(at, :overage).gigabytes.units),
     uses: statement.matching.draws.map(draw => {
       source = statement.matching.opening[draw.balance]
-      use = Use { user: regions[draw.traffic], owner: source.region, from: source.from }
+      use = Use { user: listed[draw.traffic].region, owner: source.region, from: source.from }
       (use, draw.gigabytes.units)
     }),
     carried: statement.carried_forward(),
@@ -255,12 +396,19 @@ fn Case.settled(self, n: Int) -> Outcome {
   }
 }
 
-test "every quarter's charges, draws and balances are the model's" (case: Case) {
-  for n, expected in case.modeled() { expect case.settled(n) == expected }
+test "every quarter's charges, draws and balances are the model's" (drawn: Case) {
+  for case in [drawn.unamended(), drawn] {
+    for n, expected in case.modeled() { expect case.settled(n) == expected }
+  }
 }
 
 test "busy contracts agree with the model" {
   case = Case { ..busy_case(u64(each(0..150))), quarters_as_listed: each(0, 3) }
+  for n, expected in case.modeled() { expect case.settled(n) == expected }
+}
+
+test "busy contracts agree with the model through their amendments" {
+  case = amended_case(u64(each(0..400)))
   for n, expected in case.modeled() { expect case.settled(n) == expected }
 }
 
@@ -280,7 +428,8 @@ test "a busy contract agrees with the model at every share" {
 
 // What's owed and what's left of each balance, by the regions' names.
 fn Statement.by_name(self) -> (List<Charge>, List<Balance>) {
-  charges = [0, 1, 2].flat_map(at => ChargeKind.all.map(kind => @charge(at, kind)))
+  positions = List.filled_by(@commitments.size, at => at)
+  charges = positions.flat_map(at => ChargeKind.all.map(kind => @charge(at, kind)))
   (
     charges.sorted_by(charge => charge.region),
     @matching.closing.sorted_by(balance => (balance.region[..], balance.from.index)),
@@ -288,15 +437,19 @@ fn Statement.by_name(self) -> (List<Charge>, List<Balance>) {
 }
 
 fn Case.expect_same_in_any_order(self) {
+  last = @accepted().filter_map(change => change.last).last() else @last
   for order in [[0, 2, 1], [1, 0, 2], [1, 2, 0], [2, 0, 1], [2, 1, 0]] {
-    for n in 0..6 {
+    for n in 0..=last {
       expect @statement(n, order).by_name() == @statement(n).by_name()
     }
   }
 }
 
 test "what's owed and what remains don't depend on the order of the regions" (case: Case) {
+  Case { ..case.unamended(), quarters_as_listed: 0 }.expect_same_in_any_order()
   Case { ..case, quarters_as_listed: 0 }.expect_same_in_any_order()
 }
 
 test "nor do they in busy contracts" { busy_case(u64(each(0..150))).expect_same_in_any_order() }
+
+test "nor through their amendments" { amended_case(u64(each(0..150))).expect_same_in_any_order() }

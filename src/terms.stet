@@ -19,41 +19,96 @@ pub const max_regions = 50
 pub type MakeupQuarters = Int where 0 <= it <= max_quarters
 pub type Percent = Int where 0 <= it <= 100
 
-// A shortfall can be used for `makeup_quarters` after its own, and `shift_percent` of it can be
-// used by the contract's other regions. The quarters in `approved_as_listed` keep the order of
-// draws that they were approved under.
+// New terms for `from_quarter` and the quarters after it. Whatever it leaves out stays.
+pub data Amendment {
+  from_quarter: Quarter,
+  commitments: List<Commitment>? = none,
+  makeup_quarters: MakeupQuarters? = none,
+  shift_percent: Percent? = none,
+  last_quarter: Quarter? = none,
+}
+
+// A contract as it was first entered, and its amendments, oldest first. A shortfall can be used for
+// `makeup_quarters` after its own, and `shift_percent` of it can be used by other regions. The
+// quarters in `approved_as_listed` keep the order of draws that they were approved under.
 pub data Terms {
   first_quarter: Quarter,
   last_quarter: Quarter,
   makeup_quarters: MakeupQuarters,
   shift_percent: Percent,
   commitments: List<Commitment>,
+  amendments: List<Amendment> = [],
   approved_as_listed: List<Quarter> = [],
 }
 
+// ## Each quarter's own terms
+
+// The latest amendment that applies in this quarter, of those that set some term.
+fn Terms.latest(self, quarter: Quarter, sets_it: fn(Amendment) -> Bool) -> read Amendment? {
+  @amendments.last_where(each => each.from_quarter.index <= quarter.index and sets_it(each))
+}
+
+pub fn Terms.commitments_in(self, quarter: Quarter) -> List<Commitment> {
+  @latest(quarter, each => each.commitments is not none)?.commitments else @commitments
+}
+
+pub fn Terms.makeup_in(self, quarter: Quarter) -> MakeupQuarters {
+  @latest(quarter, each => each.makeup_quarters is not none)?.makeup_quarters else @makeup_quarters
+}
+
+pub fn Terms.shift_in(self, quarter: Quarter) -> Percent {
+  @latest(quarter, each => each.shift_percent is not none)?.shift_percent else @shift_percent
+}
+
+// When the contract was to end, as of this quarter.
+pub fn Terms.end_in(self, quarter: Quarter) -> Quarter {
+  @latest(quarter, each => each.last_quarter is not none)?.last_quarter else @last_quarter
+}
+
+// When it really ends, under all of its amendments.
+pub fn Terms.end(self) -> Quarter {
+  @amendments.last_where(each => each.last_quarter is not none)?.last_quarter else @last_quarter
+}
+
 pub fn Terms.covers(self, quarter: Quarter) -> Bool {
-  @first_quarter.index <= quarter.index <= @last_quarter.index
+  @first_quarter.index <= quarter.index <= @end().index
 }
 
 pub fn Terms.draw_order(self, quarter: Quarter) -> DrawOrder {
   if @approved_as_listed.has(quarter) { :as_listed } else { :by_price }
 }
 
+// ## Balances
+
+// When a shortfall in the quarter `from` expires, if the contract ends in `end`.
+fn Terms.expiry(self, from: Quarter, end: Quarter) -> Quarter {
+  Quarter { index: min(from.index + @makeup_in(from), end.index) }
+}
+
+// The balance with the expiry that it has if the contract ends in `end`.
+pub fn Terms.redated(self, take balance: Balance, end: Quarter) -> Balance {
+  claim result == Balance { ..old balance, expires: result.expires }
+  claim result.expires.index == min(result.from.index + @makeup_in(result.from), end.index)
+
+  expires = @expiry(balance.from, end)
+  Balance { ..balance, expires }
+}
+
 // The balance that the network gets by paying for this traffic's shortfall.
 pub fn Terms.balance_from(self, quarter: Quarter, traffic: Traffic) -> Balance {
   claim result.region == traffic.region and result.from == quarter
   claim result.left.units == max(traffic.minimum.units - traffic.used.units, 0)
-  claim result.expires.index == min(quarter.index + @makeup_quarters, @last_quarter.index)
+  claim result.expires.index == min(quarter.index + @makeup_in(quarter), @end_in(quarter).index)
 
   // The shiftable part is the agreed share, rounded down.
-  claim 0 <= result.left.units * @shift_percent - result.shiftable.units * 100 < 100
+  claim 0 <= result.left.units * @shift_in(quarter) - result.shiftable.units * 100 < 100
 
   left = traffic.shortfall()
   Balance {
     region: traffic.region,
     from: quarter,
-    expires: Quarter { index: min(quarter.index + @makeup_quarters, @last_quarter.index) },
+    expires: @expiry(quarter, @end_in(quarter)),
     left,
-    shiftable: Volume.units(left.units * @shift_percent / 100),
+    shiftable: Volume.units(left.units * @shift_in(quarter) / 100),
   }
 }
