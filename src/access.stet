@@ -105,6 +105,12 @@ pub fn commitments_for_accountant(_: Accountant) -> sql.Writable<Commitments, sq
   Commitments.rows()
 }
 
+// The database works these out from the commitments and the amendments.
+pub type Spans {}
+Spans is tables.Shared { name = "commitment_span" }
+
+pub fn spans() -> sql.Rows<Spans> { Spans.rows().read_only() }
+
 pub type Confirmations {}
 Confirmations is tables.Shared { name = "confirmation" }
 

@@ -15,6 +15,15 @@ const is_unbilled: Literal = """
       and bill.quarter = new.quarter and bill.status = 'approved')
   """
 
+// The same, going by each quarter's own regions. Two steps use this too.
+const is_open: Literal = """
+  not exists (
+    select 1 from commitment_span span join bill on bill.contract_id = span.contract_id
+    where span.supplier = new.supplier and span.region = new.region
+      and new.quarter between span.first_quarter and span.last_quarter
+      and bill.quarter = new.quarter and bill.status = 'approved')
+  """
+
 // At startup the server runs any of these that it hasn't run before. To change a table, add a step
 // at the end, and never edit one that has run.
 pub Migrations is db.Schema {
@@ -322,5 +331,241 @@ pub Migrations is db.Schema {
           where confirmation.contract_id = new.contract_id and confirmation.quarter = new.quarter)
         """,
     ),
+    // A term that an amendment leaves out is null. An older build would ignore amendments.
+    db.step(
+      "create_amendment",
+      """
+        create table amendment (
+          id bigserial primary key,
+          contract_id bigint not null references contract on delete cascade,
+          reference text not null,
+          from_quarter text not null,
+          commitments jsonb,
+          makeup_quarters integer,
+          shift_percent integer,
+          last_quarter text check (last_quarter >= from_quarter),
+          entered_by bigint not null references account);
+        create index amendment_by_contract on amendment (contract_id, id)
+        """,
+    ).block_rollback(),
+    db_rules.on_update("amendment_is_final", "amendment", "false"),
+    db_rules.on_insert(
+      "no_amendment_added_after_approval",
+      "amendment",
+      """
+        not exists (
+          select 1 from bill where bill.contract_id = new.contract_id
+            and bill.quarter >= new.from_quarter and bill.status = 'approved')
+        """,
+    ),
+    db_rules.on_delete(
+      "no_amendment_deleted_after_approval",
+      "amendment",
+      """
+        not exists (
+          select 1 from bill where bill.contract_id = old.contract_id
+            and bill.quarter >= old.from_quarter and bill.status = 'approved')
+        """,
+    ),
+    // A span is a commitment with the quarters that it applies in, under all amendments. It would
+    // be a view, but a rule can't read one. So triggers keep it, and nothing else may write it.
+    db.step(
+      "create_commitment_span",
+      """
+        create table commitment_span (
+          contract_id bigint not null references contract on delete cascade,
+          supplier text not null,
+          region text not null,
+          first_quarter text not null,
+          last_quarter text not null,
+          minimum_gb numeric(14, 3) not null,
+          price_per_gb numeric(11, 6) not null,
+          overage_price_per_gb numeric(11, 6) not null,
+          primary key (contract_id, region, first_quarter));
+        create index commitment_span_by_region on commitment_span (supplier, region);
+
+        create function spans_of(contract_id bigint) returns setof commitment_span
+        language sql stable as $$
+          with list as (
+            select 0 as id, first_quarter, null::jsonb as commitments from contract where id = $1
+            union all
+            select id, from_quarter, commitments from amendment
+            where contract_id = $1 and commitments is not null)
+          select contract.id, contract.supplier, listed.region, list.first_quarter,
+            least(replaced.last_quarter, coalesce(amended.last_quarter, contract.last_quarter)),
+            listed.minimum_gb, listed.price_per_gb, listed.overage_price_per_gb
+          from contract
+          left join (
+            select last_quarter from amendment where contract_id = $1 and last_quarter is not null
+            order by id desc limit 1) amended on true,
+          list,
+          lateral (
+            select to_char(
+              make_date(left(min(first_quarter), 4)::int, right(min(first_quarter), 1)::int * 3 - 2, 1) - 1,
+              'YYYY-"Q"Q') as last_quarter
+            from list later where later.id > list.id) replaced,
+          lateral (
+            select * from commitment where contract_id = $1 and list.id = 0
+            union all
+            select * from jsonb_populate_recordset(null::commitment, list.commitments)) listed
+          where contract.id = $1 and coalesce(replaced.last_quarter >= list.first_quarter, true)
+        $$;
+
+        create function renew_spans(contract_id bigint) returns void language sql as $$
+          delete from commitment_span where contract_id = $1;
+          insert into commitment_span select * from spans_of($1)
+        $$;
+
+        create function apply_commitments() returns trigger language plpgsql as $$
+        begin
+          perform renew_spans(contract_id) from added group by contract_id;
+          return null;
+        end $$;
+        create trigger apply_commitments after insert on commitment referencing new table as added
+          for each statement execute function apply_commitments();
+        insert into commitment_span select span.* from contract, spans_of(contract.id) span;
+
+        create function refuse_write() returns trigger language plpgsql as $$
+        begin
+          raise check_violation using constraint = 'only_triggers_write_spans';
+        end $$;
+        create trigger only_triggers_write_spans before insert or update or delete on commitment_span
+          for each statement when (pg_trigger_depth() = 0) execute function refuse_write()
+        """,
+    ),
+    // A quarter that leaves the contract loses its regions, and so its confirmation.
+    db.step(
+      "amendment_renews_spans",
+      """
+        create function apply_amendment() returns trigger language plpgsql as $$
+        declare
+          amended bigint := coalesce(new.contract_id, old.contract_id);
+        begin
+          with renewed as materialized (select * from spans_of(amended))
+          delete from confirmation where contract_id = amended
+            and array(
+              select region from renewed
+              where quarter between first_quarter and last_quarter order by region
+            ) <> array(
+              select region from commitment_span
+              where contract_id = amended and quarter between first_quarter and last_quarter
+              order by region);
+          perform renew_spans(amended);
+          return null;
+        end $$;
+        create trigger apply_amendment after insert or delete on amendment
+          for each row execute function apply_amendment()
+        """,
+    ),
+    // The rules that read a contract's commitments now read its spans. Each is added before the one
+    // that it replaces is dropped, since the last release may be serving in between.
+    db_rules.on_insert(
+      "one_contract_at_a_time",
+      "commitment_span",
+      """
+        not exists (
+          select 1 from commitment_span rival
+          where rival.supplier = new.supplier and rival.region = new.region
+            and rival.contract_id <> new.contract_id
+            and rival.first_quarter <= new.last_quarter and new.first_quarter <= rival.last_quarter)
+        """,
+      message: "Another contract with that supplier covers one of these regions at the same time.",
+    ),
+    db_rules.drop("one_commitment_at_a_time"),
+    db_rules.on_insert(
+      "no_usage_added_once_closed",
+      "usage",
+      is_open,
+      message: "That quarter's bill has been approved.",
+    ),
+    db_rules.drop("no_usage_added_after_approval"),
+    db_rules.on_update(
+      "no_usage_changed_once_closed",
+      "usage",
+      is_open,
+      message: "That quarter's bill has been approved.",
+    ),
+    db_rules.drop("no_usage_changed_after_approval"),
+    db_rules.on_delete(
+      "no_usage_deleted_once_closed",
+      "usage",
+      """
+        not exists (
+          select 1 from commitment_span span join bill on bill.contract_id = span.contract_id
+          where span.supplier = old.supplier and span.region = old.region
+            and old.quarter between span.first_quarter and span.last_quarter
+            and bill.quarter = old.quarter and bill.status = 'approved')
+        """,
+      message: "That quarter's bill has been approved.",
+    ),
+    db_rules.drop("no_usage_deleted_after_approval"),
+    db.step(
+      "withdraw_confirmation_by_span",
+      """
+        create or replace function withdraw_confirmation() returns trigger language plpgsql as $$
+        declare
+          entry usage := coalesce(new, old);
+        begin
+          if new.gigabytes is distinct from old.gigabytes then
+            delete from confirmation where quarter = entry.quarter and contract_id in (
+              select contract_id from commitment_span
+              where supplier = entry.supplier and region = entry.region
+                and entry.quarter between first_quarter and last_quarter);
+          end if;
+          return null;
+        end $$
+        """,
+    ),
+    db_rules.on_insert(
+      "bill_starts_pending_before_the_end",
+      "bill",
+      """
+        new.status = 'pending' and new.quarter ~ '^[0-9][0-9][0-9][0-9]-Q[1-4]$' and exists (
+          select 1 from contract where contract.id = new.contract_id
+            and new.quarter between contract.first_quarter and coalesce((
+              select last_quarter from amendment
+              where amendment.contract_id = new.contract_id and last_quarter is not null
+              order by id desc limit 1), contract.last_quarter))
+        """,
+    ),
+    db_rules.drop("bill_starts_pending_in_its_contract"),
+    db_rules.on_update(
+      "approved_at_its_quarters_prices",
+      "bill",
+      """
+        new.status <> 'approved' or not exists (
+          select 1 from charge where charge.bill_id = new.id and not exists (
+            select 1 from commitment_span span
+            where span.contract_id = new.contract_id and span.region = charge.region
+              and new.quarter between span.first_quarter and span.last_quarter
+              and charge.amount = round(charge.gigabytes * case charge.kind
+                when 'shortfall' then price_per_gb when 'overage' then overage_price_per_gb end, 2)))
+        """,
+    ),
+    db_rules.drop("approved_at_the_contracts_prices"),
+    db_rules.on_update(
+      "approved_for_its_quarters_usage",
+      "bill",
+      """
+        new.status <> 'approved' or not exists (
+          select 1 from commitment_span span,
+            lateral (
+              select make_date(left(new.quarter, 4)::int, right(new.quarter, 1)::int * 3 - 2, 1)
+                as first_day) dates,
+            lateral (
+              select coalesce(sum(gigabytes), 0) - span.minimum_gb as above from usage
+              where supplier = span.supplier and region = span.region
+                and day >= dates.first_day and day < dates.first_day + interval '3 months') used,
+            lateral (
+              select coalesce(sum(gigabytes) filter (where kind = 'shortfall'), 0) as shortfall,
+                coalesce(sum(gigabytes) filter (where kind = 'overage'), 0) as overage
+              from charge where bill_id = new.id and region = span.region) billed
+          where span.contract_id = new.contract_id
+            and new.quarter between span.first_quarter and span.last_quarter
+            and (billed.shortfall <> greatest(-used.above, 0)
+              or billed.overage > greatest(used.above, 0)))
+        """,
+    ),
+    db_rules.drop("approved_for_its_usage"),
   ]
 }

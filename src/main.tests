@@ -871,10 +871,19 @@ test "the database refuses a change to what an approval rests on, whoever sends 
     ),
     ("update commitment set minimum_gb = 0", broke("commitment_is_final")),
     ("delete from commitment where region = 'us'", broke("commitment_goes_with_its_contract")),
+    ("delete from commitment_span", violates("only_triggers_write_spans")),
+    ("update commitment_span set minimum_gb = 0", violates("only_triggers_write_spans")),
+    (
+      "insert into amendment values (1, 1, 'B', '2026-Q1', null, 0, null, null, 2)",
+      broke("no_amendment_added_after_approval"),
+    ),
     ("insert into usage values ('acme', 'eu', '2026-01-02', '2026-Q1', 1, 3)", closed),
     ("update usage set gigabytes = 1 where day = '2026-03-31'", closed),
     ("delete from usage where day = '2026-03-31'", closed),
-    ("update usage set day = '2026-01-02', quarter = '2026-Q1' where day = '2026-04-01'", closed),
+    (
+      "update usage set day = '2026-01-02', quarter = '2026-Q1' where day = '2026-04-01'",
+      broke("usage_is_never_moved"),
+    ),
     (
       "update usage set day = '2026-04-02', quarter = '2026-Q2' where day = '2026-03-31'",
       broke("usage_is_never_moved"),
@@ -914,13 +923,13 @@ test "the database refuses to approve a wrong shortfall, a wrong price or imposs
     ann = office_with_a_confirmed_year().accountant
     short = first_charges()[0]
     wrong_bills: List<(List<Text>, Text)> = [
-      ([], "approved_for_its_usage"),
-      ([charge("eu", "shortfall", "40.001", "0.80")], "approved_for_its_usage"),
-      ([charge("eu", "shortfall", "39.999", "0.80")], "approved_for_its_usage"),
-      ([short, charge("us", "overage", "0.001", "0")], "approved_for_its_usage"),
-      ([charge("eu", "shortfall", "40", "0.81")], "approved_at_the_contracts_prices"),
-      ([short, charge("us", "overage", "0", "0.01")], "approved_at_the_contracts_prices"),
-      ([short, charge("asia", "overage", "0", "0")], "approved_at_the_contracts_prices"),
+      ([], "approved_for_its_quarters_usage"),
+      ([charge("eu", "shortfall", "40.001", "0.80")], "approved_for_its_quarters_usage"),
+      ([charge("eu", "shortfall", "39.999", "0.80")], "approved_for_its_quarters_usage"),
+      ([short, charge("us", "overage", "0.001", "0")], "approved_for_its_quarters_usage"),
+      ([charge("eu", "shortfall", "40", "0.81")], "approved_at_its_quarters_prices"),
+      ([short, charge("us", "overage", "0", "0.01")], "approved_at_its_quarters_prices"),
+      ([short, charge("asia", "overage", "0", "0")], "approved_at_its_quarters_prices"),
       (List.filled(2, charge("eu", "shortfall", "20", "0.40")), "approved_with_each_charge_once"),
     ]
 
@@ -971,6 +980,39 @@ test "the database refuses to approve a quarter that isn't confirmed" {
   })
 }
 
+test "the database's rules go by each quarter's own regions, minimums and prices" {
+  with_server(() => {
+    Office { accountant, engineer } = office_with_a_confirmed_year()
+    listed = json.encode([
+      Commitment { region: "us", minimum_gb: 120, price_per_gb: 0.1, overage_price_per_gb: 0.2 },
+    ])
+
+    expect outcome_of([
+      "insert into amendment values (1, 1, 'B', '2026-Q2', {listed}::text::jsonb, null, null, '2026-Q3', 2)",
+    ]) == "saved"
+    expect test_db.rows("select quarter from confirmation") == [["2026-Q1"]]
+    expect lines_of(engineer.get("/usage?unmatched=true"), "items", ["region", "day"])
+      == ["eu 2026-04-01", "eu 2026-08-01", "eu 2026-12-31", "us 2026-11-01"]
+
+    expect force_approval(accountant, "2026-Q1", first_charges()) == "saved"
+    expect confirm(engineer, "2026-Q2").status() == 200
+    expect enter_usage(engineer, "eu", "2026-04-01", "1").status() == 204
+    expect force_approval(accountant, "2026-Q2", []) == broke("approved_for_its_quarters_usage")
+    expect force_approval(accountant, "2026-Q2", [charge("us", "shortfall", "5", "0.10")])
+      == broke("approved_at_its_quarters_prices")
+    expect force_approval(accountant, "2026-Q2", [charge("us", "shortfall", "5", "0.50")])
+      == "saved"
+
+    expect outcome_of(["delete from amendment"]) == broke("no_amendment_deleted_after_approval")
+    expect outcome_of(["update amendment set shift_percent = 0"]) == broke("amendment_is_final")
+    expect outcome_of(["delete from usage where day = '2026-04-01'"]) == "saved"
+    expect outcome_of(["delete from usage where day = '2026-05-01'"])
+      == "That quarter's bill has been approved."
+    expect outcome_of(["insert into bill values (default, 1, '2026-Q4', 'INV-7', 'pending', 2)"])
+      == broke("bill_starts_pending_before_the_end")
+  })
+}
+
 test "a bill can't get round those rules by how it's added, or by moving" {
   with_server(() => {
     _ = enter_bill(office_with_a_year().accountant, "2026-Q2", [])
@@ -986,7 +1028,7 @@ test "a bill can't get round those rules by how it's added, or by moving" {
           values (1, {quarter}, 'INV-7', {status}, 2)
           """,
       ])
-      expect added == broke("bill_starts_pending_in_its_contract")
+      expect added == broke("bill_starts_pending_before_the_end")
     }
 
     expect outcome_of(["update bill set quarter = '2026-Q1'"]) == broke("bill_is_never_moved")

@@ -59,11 +59,10 @@ fn list_usage(_: SignedIn<Text>, filter: Filter, paging: owned.Wanted<1000>) -> 
   if filter.quarter is some(quarter) { days = days.where("quarter = {quarter}") }
 
   var entries: sql.Rows<Entry> = """
-    select usage.supplier, usage.region, usage.day, usage.gigabytes, commitment.contract_id
+    select usage.supplier, usage.region, usage.day, usage.gigabytes, span.contract_id
     from {days}
-    left join ({access.contracts()} join {access.commitments()} on commitment.contract_id = contract.id)
-      on contract.supplier = usage.supplier and commitment.region = usage.region
-        and usage.quarter between contract.first_quarter and contract.last_quarter
+    left join {access.spans()} span on span.supplier = usage.supplier and span.region = usage.region
+      and usage.quarter between span.first_quarter and span.last_quarter
     """
   if filter.unmatched {
     entries = entries.where("contract_id is null and gigabytes > 0")
