@@ -105,6 +105,20 @@ pub fn commitments_for_accountant(_: Accountant) -> sql.Writable<Commitments, sq
   Commitments.rows()
 }
 
+pub type Amendments {}
+Amendments is tables.Shared { name = "amendment" }
+
+pub Amendments is row_ids.Table {
+  Key = Int
+  fn column() -> row_ids.Column { Amendments.whole().ids_in("id") }
+}
+
+pub fn amendments() -> sql.Rows<Amendments> { Amendments.rows().read_only() }
+
+pub fn amendments_for_accountant(_: Accountant) -> sql.Writable<Amendments, sql.Everyone> {
+  Amendments.rows()
+}
+
 // The database works these out from the commitments and the amendments.
 pub type Spans {}
 Spans is tables.Shared { name = "commitment_span" }

@@ -135,6 +135,11 @@ fn check_bill(edit tx: Tx, bill: Summary) -> CheckedBill {
 
   charges = charges_of(edit tx, bill.id)
   contract = contracts.find(edit tx, bill.contract_id)
+  if bill.status == :rejected and not contract.covers(bill.quarter) {
+    // An amendment has since ended the contract sooner, so there's nothing to compare it with.
+    return CheckedBill { summary: format.Flat(bill), charges, differences: [], blocked_by: none }
+  }
+
   settled = contract.statement(edit tx, bill.quarter)
   earlier_quarters = bill.quarter.index - contract.summary.value.first_quarter.index
   earlier_approvals =
@@ -160,6 +165,14 @@ pub fn approved_quarters(edit tx: Tx, contract_id: Id<Contracts>) -> List<Quarte
   tx.all<Quarter>(
     "select quarter from {access.bills()} where contract_id = {contract_id} and status = 'approved'"
   )
+}
+
+pub fn is_pending_after(edit tx: Tx, contract_id: Id<Contracts>, quarter: Quarter) -> Bool {
+  row.required(tx.one<Bool>("""
+    select exists (
+      select 1 from {access.bills()}
+      where contract_id = {contract_id} and quarter > {quarter} and status = 'pending')
+    """))
 }
 
 // Whether this bill has been read, was pending, and passed its check.

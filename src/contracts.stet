@@ -9,10 +9,10 @@ import server/owned
 import server/row
 import server/row_ids { Id }
 import server/verbs { Verbs }
-import ./access { Accountant, Contracts }
+import ./access { Accountant, Amendments, Contracts }
 import ./quarter { Quarter }
 import ./statement { Statement }
-import ./terms { Commitment, MakeupQuarters, Percent, Terms }
+import ./terms { Amendment, Commitment, MakeupQuarters, Percent, Terms }
 import ./units { Code, Gigabytes, Label }
 
 pub fn add_routes(edit router: http.Router<Text>) {
@@ -22,7 +22,7 @@ pub fn add_routes(edit router: http.Router<Text>) {
   router.change("DELETE /contracts/:id", delete_contract)
 }
 
-// A contract without its commitments.
+// A contract without its commitments and amendments.
 pub data Summary is Json, Row {
   id: Id<Contracts>,
   supplier: Code,
@@ -33,7 +33,18 @@ pub data Summary is Json, Row {
   shift_percent: Percent,
 }
 
-pub data Contract is Json { summary: format.Flat<Summary>, commitments: List<Commitment> }
+pub data SavedAmendment is Json {
+  id: Id<Amendments>,
+  reference: Label,
+  amendment: format.Flat<Amendment>,
+}
+
+// `summary` and `commitments` are as first entered. Ask `terms` what applies in a quarter.
+pub data Contract is Json {
+  summary: format.Flat<Summary>,
+  commitments: List<Commitment>,
+  amendments: List<SavedAmendment>,
+}
 
 pub fn find(edit tx: Tx, id: Id<Contracts>) -> Contract {
   summary = error.found(tx.find<Summary>(access.contracts(), id))
@@ -41,7 +52,44 @@ pub fn find(edit tx: Tx, id: Id<Contracts>) -> Contract {
     "select * from {access.commitments()} where contract_id = {id} order by position"
   )
 
-  Contract { summary: format.Flat(summary), commitments }
+  Contract { summary: format.Flat(summary), commitments, amendments: amendments_of(edit tx, id) }
+}
+
+data AmendmentRow is Row {
+  id: Id<Amendments>,
+  reference: Label,
+  from_quarter: Quarter,
+  commitments: json.AsText<List<Commitment>>?,
+  makeup_quarters: MakeupQuarters?,
+  shift_percent: Percent?,
+  last_quarter: Quarter?,
+}
+
+fn amendments_of(edit tx: Tx, id: Id<Contracts>) -> List<SavedAmendment> {
+  rows =
+    tx.all<AmendmentRow>("select * from {access.amendments()} where contract_id = {id} order by id")
+  rows.map(saved => SavedAmendment {
+    id: saved.id,
+    reference: saved.reference,
+    amendment: format.Flat(Amendment {
+      from_quarter: saved.from_quarter,
+      commitments: saved.commitments?.value,
+      makeup_quarters: saved.makeup_quarters,
+      shift_percent: saved.shift_percent,
+      last_quarter: saved.last_quarter,
+    }),
+  })
+}
+
+// Every contract, with its present end as its `last_quarter`.
+fn summaries() -> sql.Rows<Summary> {
+  """
+    select id, supplier, reference, first_quarter, makeup_quarters, shift_percent, coalesce((
+      select amendment.last_quarter from {access.amendments()}
+      where amendment.contract_id = contract.id and amendment.last_quarter is not null
+      order by amendment.id desc limit 1), contract.last_quarter) as last_quarter
+    from {access.contracts()}
+    """
 }
 
 pub fn find_covering(edit tx: Tx, id: Id<Contracts>, quarter: Quarter) -> Contract {
@@ -51,16 +99,14 @@ pub fn find_covering(edit tx: Tx, id: Id<Contracts>, quarter: Quarter) -> Contra
 }
 
 pub fn running_in(edit tx: Tx, quarter: Quarter, supplier: Code?) -> List<Id<Contracts>> {
-  var rows = access.contracts().where("{quarter} between first_quarter and last_quarter")
+  var rows = summaries().where("{quarter} between first_quarter and last_quarter")
   if supplier is some(code) { rows = rows.where("supplier = {code}") }
   tx.all<Id<Contracts>>("select id from {rows} order by id")
 }
 
-pub fn Contract.covers(self, quarter: Quarter) -> Bool {
-  @summary.value.first_quarter.index <= quarter.index <= @summary.value.last_quarter.index
-}
+pub fn Contract.covers(self, quarter: Quarter) -> Bool { @terms().covers(quarter) }
 
-fn Contract.terms(self, approved_as_listed: [Quarter]) -> Terms {
+pub fn Contract.terms(self, approved_as_listed: [Quarter] = []) -> Terms {
   summary = @summary.value
   Terms {
     first_quarter: summary.first_quarter,
@@ -68,6 +114,7 @@ fn Contract.terms(self, approved_as_listed: [Quarter]) -> Terms {
     makeup_quarters: summary.makeup_quarters,
     shift_percent: summary.shift_percent,
     commitments: @commitments,
+    amendments: @amendments.map(saved => saved.amendment.value),
     approved_as_listed,
   }
 }
@@ -95,7 +142,7 @@ pub fn Contract.statement(self, edit tx: Tx, quarter: Quarter) -> Statement {
     }
   }
 
-  regions = @commitments.map(commitment => commitment.region)
+  regions = @terms().regions()
   rows = tx.all<QuarterTotal>("""
     select quarter, region, sum(gigabytes) as gigabytes from {access.usage()}
     where supplier = {@summary.value.supplier} and region = any({regions})
@@ -113,9 +160,9 @@ pub fn Contract.statement(self, edit tx: Tx, quarter: Quarter) -> Statement {
 
 data DayCount is Row { region: Code, days: Int }
 
-// How many of the quarter's days have an entry, for each commitment in turn.
+// How many of the quarter's days have an entry, for each of its commitments in turn.
 pub fn Contract.days_entered(self, edit tx: Tx, quarter: Quarter) -> List<Int> {
-  regions = @commitments.map(commitment => commitment.region)
+  regions = @terms().commitments_in(quarter).map(commitment => commitment.region)
   rows = tx.all<DayCount>("""
     select region, count(*) as days from {access.usage()}
     where supplier = {@summary.value.supplier} and region = any({regions})
@@ -147,14 +194,17 @@ data NewContract is Json {
   commitments: List<Commitment>,
 }
 
-fn NewContract.check_shape(self) {
-  quarters = @last_quarter.index - @first_quarter.index + 1
+pub fn check_length(first: Quarter, last: Quarter) {
+  quarters = last.index - first.index + 1
   error.check(quarters >= 1, "last_quarter is before first_quarter")
   error.check(quarters <= terms.max_quarters, "a contract runs for at most 40 quarters")
-  error.check(1 <= @commitments.size <= terms.max_regions, "a contract has 1 to 50 commitments")
+}
 
-  regions = Set.of(@commitments.map(commitment => commitment.region))
-  error.check(regions.size == @commitments.size, "a region is listed twice")
+pub fn check_commitments(commitments: [Commitment]) {
+  error.check(1 <= commitments.size <= terms.max_regions, "a contract has 1 to 50 commitments")
+
+  regions = Set.of(commitments.map(commitment => commitment.region))
+  error.check(regions.size == commitments.size, "a region is listed twice")
 }
 
 data CommitmentRow is Row { contract_id: Id<Contracts>, position: Int, commitment: Commitment }
@@ -162,7 +212,8 @@ data Added is Json, Row { id: Id<Contracts> }
 
 // The database refuses a commitment that overlaps another contract's, with 409.
 fn add_contract(accountant: Accountant, edit tx: Tx, new: NewContract) -> Created<Added> {
-  new.check_shape()
+  check_length(new.first_quarter, new.last_quarter)
+  check_commitments(new.commitments)
   added = row.required(tx.execute_one<Added>("""
     insert into {access.contracts_for_accountant(accountant)}
       (supplier, reference, first_quarter, last_quarter, makeup_quarters, shift_percent, entered_by)
@@ -180,14 +231,16 @@ fn add_contract(accountant: Accountant, edit tx: Tx, new: NewContract) -> Create
 }
 
 fn list_contracts(_: SignedIn<Text>, paging: owned.Wanted<100>) -> Page<Summary> {
-  db.page<Summary>(access.contracts(), "id", paging.page())
+  db.page<Summary>(summaries(), "id", paging.page())
 }
 
 fn show_contract(_: SignedIn<Text>, edit tx: Tx, id: Id<Contracts>) -> Contract {
-  find(edit tx, id)
+  var shown = find(edit tx, id)
+  shown.summary.value.last_quarter = shown.terms().end()
+  shown
 }
 
-// This deletes its bills too, so the database refuses it once one of them is approved.
+// This deletes its amendments and bills too, so the database refuses it once a bill is approved.
 fn delete_contract(accountant: Accountant, edit tx: Tx, id: Id<Contracts>) {
   tx.must_change("delete from {access.contracts_for_accountant(accountant)} where id = {id}")
 }

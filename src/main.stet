@@ -10,6 +10,7 @@ import server/db { Db, Tx }
 import server/http
 import ./access { Role }
 import ./accounts
+import ./amendments
 import ./bills
 import ./confirmations
 import ./contracts
@@ -24,6 +25,7 @@ fn add_routes(edit router: http.Router<Text>) {
   accounts.add_routes(edit router)
   usage.add_routes(edit router)
   contracts.add_routes(edit router)
+  amendments.add_routes(edit router)
   reports.add_routes(edit router)
   confirmations.add_routes(edit router)
   bills.add_routes(edit router)

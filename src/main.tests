@@ -13,7 +13,7 @@ import server/test_db
 import ./quarter { Quarter }
 import ./statement { Charge, ChargeKind }
 import ./terms { Commitment, MakeupQuarters, Percent, Terms }
-import ./units { Price }
+import ./units { Code, Price }
 
 with scenarios
 
@@ -1235,6 +1235,239 @@ test "a balance is listed on its last day, and not after" {
     expect eve.get("/prepaid?expiring_within_days=0").text_at("items.0.from_quarter") == "2026-Q3"
     pass_days(1)
     expect eve.get("/prepaid").text_at("items.0.from_quarter") == "2026-Q4"
+  })
+}
+
+// ## Amendments
+
+// Contract 1 begins in 2026-Q1, with half of a shortfall shiftable. eu and us each promise and use
+// 1,000 GB a quarter, except that eu uses 600 in Q1, which is approved.
+fn office_to_amend(last: Str = "2026-Q4", makeup_quarters: Int = 2) -> Office {
+  office = new_office()
+  _ = office.add_contract([("eu", 0.05), ("us", 0.05)], last, makeup_quarters, shift_percent: 50)
+  office.enter_quarters("eu", [600, 1000, 1000, 1000])
+  office.enter_quarters("us", [1000, 1000, 1000, 1000])
+  office.settle("2026-Q1", [charge("eu", "shortfall", "400", "8.00")])
+  office
+}
+
+fn Office.settle(self, quarter: Str, charges: [Text]) {
+  expect confirm(@engineer, quarter).status() == 200
+  expect enter_and_approve(@accountant, quarter, charges).status() == 200
+}
+
+// Sets a region's usage for a quarter, on its first day.
+fn Office.set_usage(self, region: Str, quarter: Str, gigabytes: Int) -> Int {
+  first_day = (Quarter.read(quarter) else panic("that's a quarter")).first_day()
+  enter_usage(@engineer, region, "{first_day}", "{gigabytes}").status()
+}
+
+// `fields` has the amendment's terms, as members of a JSON object.
+fn amend(client: TestClient, from: Str, fields: Str, contract_id: Int = 1) -> Reply {
+  body = "\{\"reference\":\"B\",\"from_quarter\":\"{from}\",{fields}}"
+  client.post("/contracts/{contract_id}/amendments", body)
+}
+
+fn usual(region: Code) -> Commitment {
+  Commitment { region, minimum_gb: 1000, price_per_gb: 0.02, overage_price_per_gb: 0.05 }
+}
+
+fn committing(commitments: [Commitment]) -> Text { "\"commitments\":{json.encode(commitments)}" }
+fn listing(regions: [Str]) -> Text { committing(regions.map(region => usual(region))) }
+fn ending(quarter: Str) -> Text { "\"last_quarter\":\"{quarter}\"" }
+
+fn dated_in(shown: Reply, list: Str) -> List<Text> {
+  lines_of(shown, list, ["region", "left_gb", "shiftable_gb", "expires_on"])
+}
+
+test "new prices apply from their quarter on, and a pending bill is compared with them" {
+  with_server(() => {
+    office = office_to_amend()
+    (ann, eve) = (office.accountant, office.engineer)
+    first = office.statement("2026-Q1")
+    expect office.set_usage("eu", "2026-Q2", 1300) == 204
+      and confirm(eve, "2026-Q2").status() == 200
+    stale = enter_bill(ann, "2026-Q2", []).int_at("id")
+    expect not eve.get("/bills/{stale}").contains("blocked_by")
+
+    cheaper = Commitment {
+      region: "eu",
+      minimum_gb: 800,
+      price_per_gb: 0.03,
+      overage_price_per_gb: 0.06,
+    }
+
+    fields = committing([cheaper, usual("us")])
+    expect amend(ann, "2026-Q2", fields).status() == 201
+    second = office.statement("2026-Q2")
+    expect draws_in(second) == ["eu 400 eu 2026-Q1"]
+      and overage_in(second) == ["eu 100 6.00", "us 0 0.00"]
+    prices = ["minimum_gb", "price_per_gb", "overage_price_per_gb", "shortfall_amount"]
+    expect lines_of(second, "regions", prices)[0] == "800 0.030000 0.060000 0.00"
+    office.expect_blocked(stale, "charges_differ")
+
+    expect ann.post("/bills/{stale}/reject", "").status() == 200
+    expect enter_and_approve(ann, "2026-Q2", [charge("eu", "overage", "100", "6")]).status() == 200
+    expect office.statement("2026-Q1").body == first.body
+    expect lines_of(first, "regions", prices)[0] == "1000 0.020000 0.050000 8.00"
+    expect conflict_in(amend(ann, "2026-Q1", fields)) == "quarter_approved"
+    expect amend(eve, "2026-Q1", fields).status() == 403
+  })
+}
+
+test "a newer balance that expires first is used first" {
+  with_server(() => {
+    office = office_to_amend()
+    expect amend(office.accountant, "2026-Q2", `"makeup_quarters":0,"shift_percent":100`).status()
+      == 201
+    expect office.set_usage("eu", "2026-Q2", 1100) == 204
+      and office.set_usage("us", "2026-Q2", 850) == 204
+    shown = office.statement("2026-Q2")
+    expect draws_in(shown) == ["eu 100 us 2026-Q2"]
+    expect shown.json_at("regions.1.shortfall_amount") == "3.00"
+    expect dated_in(shown, "expiring") == ["us 50 50 2026-06-30"]
+    expect dated_in(shown, "carried_forward") == ["eu 400 200 2026-09-30"]
+  })
+}
+
+test "an extension keeps a balance, and leaves the dates of earlier statements" {
+  with_server(() => {
+    office = office_to_amend(last: "2026-Q2")
+    expect amend(office.accountant, "2026-Q2", ending("2026-Q4")).status() == 201
+    expect dated_in(office.statement("2026-Q1"), "carried_forward") == ["eu 400 200 2026-06-30"]
+    expect dated_in(office.statement("2026-Q2"), "carried_forward") == ["eu 400 200 2026-09-30"]
+
+    expect office.set_usage("eu", "2026-Q3", 1300) == 204
+    third = office.statement("2026-Q3")
+    expect overage_in(third) == ["eu 0 0.00", "us 0 0.00"]
+    expect dated_in(third, "expiring") == ["eu 100 100 2026-09-30"]
+    for quarter in ["2026-Q2", "2026-Q3", "2026-Q4"] { office.settle(quarter, []) }
+  })
+}
+
+test "a contract can't be extended once its last quarter is approved" {
+  with_server(() => {
+    office = office_to_amend(last: "2026-Q2")
+    office.settle("2026-Q2", [])
+    expect conflict_in(amend(office.accountant, "2026-Q2", ending("2026-Q4"))) == "quarter_approved"
+    expect amend(office.accountant, "2026-Q3", ending("2026-Q4")).status() == 400
+  })
+}
+
+test "a dropped region's balance stays, and each quarter closes its own regions' usage" {
+  with_server(() => {
+    office = office_to_amend()
+    (ann, eve) = (office.accountant, office.engineer)
+    expect office.set_usage("eu", "2026-Q2", 1500) == 204
+      and office.set_usage("ap", "2026-Q2", 1300) == 204
+    expect confirm(eve, "2026-Q2").status() == 200
+    expect amend(ann, "2026-Q2", listing(["us", "ap"])).status() == 201
+    expect not office.is_confirmed("2026-Q2")
+
+    second = office.statement("2026-Q2")
+    expect draws_in(second) == ["ap 200 eu 2026-Q1"]
+      and overage_in(second) == ["us 0 0.00", "ap 100 5.00"]
+    expect dated_in(second, "carried_forward") == ["eu 200 0 2026-09-30"]
+    expect lines_of(eve.get("/usage?unmatched=true&quarter=2026-Q2"), "items", ["region"]) == ["eu"]
+    expect conflict_in(confirm(eve, "2026-Q3")) == "no_usage"
+
+    office.settle("2026-Q2", [charge("ap", "overage", "100", "5")])
+    expect office.set_usage("eu", "2026-Q2", 1) == 204
+      and office.set_usage("ap", "2026-Q1", 1) == 204
+    expect office.set_usage("ap", "2026-Q2", 1) == 409
+      and office.set_usage("eu", "2026-Q1", 1) == 409
+
+    expect amend(ann, "2026-Q3", listing(["us", "ap", "eu"])).status() == 201
+    expect office.set_usage("eu", "2026-Q3", 1250) == 204
+      and office.set_usage("ap", "2026-Q3", 1000) == 204
+    third = office.statement("2026-Q3")
+    expect draws_in(third) == ["eu 200 eu 2026-Q1"]
+    expect overage_in(third) == ["us 0 0.00", "ap 0 0.00", "eu 50 2.50"]
+  })
+}
+
+test "/prepaid follows a contract past its first end, and lists a dropped region's balance" {
+  with_server(() => {
+    office = office_to_amend(makeup_quarters: 6)
+    expect amend(office.accountant, "2026-Q4", listing(["us"]) + "," + ending("2027-Q2")).status()
+      == 201
+    fields = ["region", "left_gb", "expires_on", "to_minimum_gb"]
+    expect lines_of(office.engineer.get("/prepaid"), "items", fields) == ["eu 400 2027-06-30 0"]
+
+    expect amend(office.accountant, "2027-Q2", ending("2028-Q4")).status() == 201
+    expect lines_of(office.engineer.get("/prepaid"), "items", fields) == ["eu 400 2027-09-30 0"]
+    expect office.engineer.get("/prepaid?expiring_within_days=212").int_at("items.size") == 0
+  })
+}
+
+test "a contract shows its first terms, its present end and each amendment as it was given" {
+  with_server(() => {
+    ann = office_to_amend().accountant
+    entered = ann.get("/contracts/1")
+    expect entered.json_at("amendments") == "[]"
+    expect amend(ann, "2026-Q2", listing(["ap"]) + "," + ending("2027-Q2")).body == `{"id":1}`
+    expect amend(ann, "2027-Q1", `"shift_percent":0`).body == `{"id":2}`
+
+    amendments = `[{"id":1,"reference":"B","from_quarter":"2026-Q2",`
+      + listing(["ap"])
+      + `,"last_quarter":"2027-Q2"},{"id":2,"reference":"B","from_quarter":"2027-Q1","shift_percent":0}]`
+    expect ann.get("/contracts/1").body
+      == entered.body.replace("2026-Q4", "2027-Q2").replace("[]", amendments)
+    expect ann.get("/contracts").text_at("items.0.last_quarter") == "2027-Q2"
+  })
+}
+
+test "an amendment that can't be right gets 400, before any other refusal" {
+  with_server(() => {
+    ann = office_to_amend().accountant
+    for body in [
+      `{"reference":"B","from_quarter":"2026-Q2"}`,
+      `{"from_quarter":"2026-Q2","shift_percent":0}`,
+    ] {
+      expect ann.post("/contracts/1/amendments", body).status() == 400
+      expect ann.post("/contracts/2/amendments", body).status() == 404
+    }
+
+    for from in ["2025-Q4", "2027-Q1", "2026-Q5"] {
+      expect amend(ann, from, ending("2027-Q4")).status() == 400
+    }
+
+    wrong_fields: List<Text> = [
+      `"shift_percent":101`,
+      `"makeup_quarters":41`,
+      `"makeup_quarters":null,"shift_percent":0`,
+      `"supplier":"other","shift_percent":0`,
+      listing([]),
+      listing(["eu", "eu"]),
+      listing(["eu"]).replace("eu", "EU"),
+      ending("2025-Q4"),
+      ending("2036-Q1"),
+    ]
+
+    for fields in wrong_fields {
+      for from in ["2026-Q1", "2026-Q2"] { expect amend(ann, from, fields).status() == 400 }
+    }
+
+    expect amend(ann, "2026-Q3", ending("2026-Q2")).status() == 400
+    expect amend(ann, "2026-Q3", ending("2035-Q4")).status() == 201
+  })
+}
+
+test "a contract has at most 50 regions in its life, and 100 amendments" {
+  with_server(() => {
+    ann = office_to_amend().accountant
+    others = List.filled_by(49, n => usual("r{n}"))
+    expect amend(ann, "2026-Q2", committing(others)).status() == 400
+    expect amend(ann, "2026-Q2", committing(others[..48])).status() == 201
+    expect amend(ann, "2026-Q3", listing(["eu", "r48"])).status() == 400
+
+    // The list that this replaces no longer applies in any quarter.
+    expect amend(ann, "2026-Q2", listing(["eu", "r48"])).status() == 201
+    for _ in 2..100 {
+      expect amend(ann, "2026-Q3", `"shift_percent":0`).status() == 201
+    }
+
+    expect amend(ann, "2026-Q3", `"shift_percent":0`).status() == 400
   })
 }
 

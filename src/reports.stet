@@ -58,7 +58,7 @@ pub data StatementView is Json {
   expiring: List<BalanceView>,
 }
 
-// These lists have no text but the contract's, which `contract_id` stands for.
+// These lists have no text but the contract's regions, which `contract_id` stands for.
 pub StatementView is row_ids.Searchable {
   skip regions
   skip prepaid_used
@@ -129,7 +129,8 @@ fn balance_view(balance: Balance) -> BalanceView {
 // ## Prepaid balances
 
 // `is_paid` is false until the bill for the shortfall has been approved. `to_minimum_gb` is how
-// much more traffic the region needs this quarter before it can use a balance itself.
+// much more traffic the region needs this quarter before it can use a balance itself, and is 0 if
+// the region has been dropped.
 data PrepaidView {
   contract_id: Id<Contracts>,
   supplier: Code,
@@ -159,7 +160,7 @@ fn list_prepaid(_: SignedIn<Text>, edit tx: Tx, filter: Filter) -> Prepaid {
 }
 
 // Counts the traffic so far in this quarter. Its own shortfalls are left out, since they may yet
-// be met, and nobody has paid for them.
+// be met, and nobody has paid for them. Unlike a statement, this dates them by the real end.
 fn prepaid_under(
   edit tx: Tx,
   contract: Contract,
@@ -169,16 +170,17 @@ fn prepaid_under(
   summary = contract.summary.value
   matched = contract.statement(edit tx, quarter).matching
   paid_quarters = bills.approved_quarters(edit tx, summary.id)
-  matched.closing.filter(balance => balance.left > 0 and balance.from < quarter).map(balance => {
+  amended = contract.terms()
+  matched.closing.filter(balance => balance.left > 0 and balance.from < quarter).map(held => {
+    balance = amended.redated(held, amended.end())
     traffic = matched.traffic.first_where(each => each.region == balance.region)
-      else panic("a balance comes from one of the contract's regions")
     PrepaidView {
       contract_id: summary.id,
       supplier: summary.supplier,
       balance: format.Flat(balance_view(balance)),
       days_left: time.days_between(today, balance.expires.last_day()),
       is_paid: paid_quarters.has(balance.from),
-      to_minimum_gb: traffic.shortfall(),
+      to_minimum_gb: traffic.map(each => each.shortfall()) else 0,
     }
   })
 }

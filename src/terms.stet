@@ -15,6 +15,7 @@ pub data Commitment is Json, Row {
 
 pub const max_quarters = 40
 pub const max_regions = 50
+pub const max_amendments = 100
 
 pub type MakeupQuarters = Int where 0 <= it <= max_quarters
 pub type Percent = Int where 0 <= it <= 100
@@ -28,6 +29,8 @@ pub data Amendment {
   last_quarter: Quarter? = none,
 }
 
+pub Amendment is Json { null_is_none = false }
+
 // A contract as it was first entered, and its amendments, oldest first. A shortfall can be used for
 // `makeup_quarters` after its own, and `shift_percent` of it can be used by other regions. The
 // quarters in `approved_as_listed` keep the order of draws that they were approved under.
@@ -39,6 +42,10 @@ pub data Terms {
   commitments: List<Commitment>,
   amendments: List<Amendment> = [],
   approved_as_listed: List<Quarter> = [],
+}
+
+pub fn Terms.amended(self, amendment: Amendment) -> Terms {
+  Terms { ..self, amendments: @amendments + [amendment] }
 }
 
 // ## Each quarter's own terms
@@ -72,6 +79,16 @@ pub fn Terms.end(self) -> Quarter {
 
 pub fn Terms.covers(self, quarter: Quarter) -> Bool {
   @first_quarter.index <= quarter.index <= @end().index
+}
+
+// The regions that it has in any of its quarters.
+pub fn Terms.regions(self) -> List<Code> {
+  var regions = Set<Code>()
+  for index in @first_quarter.index..=@end().index {
+    for commitment in @commitments_in(Quarter { index }) { regions.add(commitment.region) }
+  }
+
+  regions.keys()
 }
 
 pub fn Terms.draw_order(self, quarter: Quarter) -> DrawOrder {
