@@ -1,4 +1,4 @@
-// Accountants amend, extend or end a contract, from some quarter on.
+// Accountants amend, extend or end a contract, from some quarter on, and take a mistake back.
 import error
 import format
 import json { Json }
@@ -17,6 +17,7 @@ import ./units { Label }
 
 pub fn add_routes(edit router: http.Router<Text>) {
   router.change("POST /contracts/:id/amendments", add_amendment)
+  router.change("DELETE /contracts/:id/amendments/:amendment_id", delete_amendment)
 }
 
 data NewAmendment is Json { reference: Label, amendment: format.Flat<Amendment> }
@@ -66,6 +67,22 @@ fn checked_terms(before: Terms, amendment: Amendment) -> Terms {
     "a contract has at most 50 regions in its life",
   )
   after
+}
+
+fn delete_amendment(
+  accountant: Accountant,
+  edit tx: Tx,
+  id: Id<Contracts>,
+  amendment_id: Id<Amendments>,
+) {
+  var contract = contracts.find(edit tx, id)
+  at = error.found(contract.amendments.find_where(saved => saved.id == amendment_id))
+  from = contract.amendments.remove(at).amendment.value.from_quarter
+  has_later = at < contract.amendments.size
+  check_change(edit tx, id, from, has_later, contract.terms().end())
+  tx.must_change(
+    "delete from {access.amendments_for_accountant(accountant)} where id = {amendment_id}"
+  )
 }
 
 // Refuses to change the terms from the quarter `from` on, so that the contract ends in `end`. The

@@ -8,7 +8,9 @@ import time
 import server/access_test { Customer }
 import server/db { Schema }
 import server/request_search
-import server/scenarios { Reply, TestClient, anonymous, as_user, day, kill, start, wait }
+import server/scenarios {
+  Reply, TestClient, anonymous, as_user, day, kill, move_clock, start, wait,
+}
 import server/test_db
 import ./quarter { Quarter }
 import ./statement { Charge, ChargeKind }
@@ -1147,6 +1149,10 @@ test "a quarter that was approved with no usage counts as confirmed, and stays c
       expect conflict_in(confirm(office.engineer, "2026-Q2")) == "no_usage"
       expect enter_usage(office.engineer, "eu", "2026-01-01", "60").status() == 409
       expect office.is_confirmed("2026-Q1")
+
+      expect office.engineer.get("/contracts/1").json_at("amendments") == "[]"
+      expect amend(office.accountant, "2026-Q2", listing(["us"])).status() == 201
+      expect office.statement("2026-Q1").body == confirmed.body
     },
   )
 }
@@ -1397,6 +1403,129 @@ test "/prepaid follows a contract past its first end, and lists a dropped region
     expect amend(office.accountant, "2027-Q2", ending("2028-Q4")).status() == 201
     expect lines_of(office.engineer.get("/prepaid"), "items", fields) == ["eu 400 2027-09-30 0"]
     expect office.engineer.get("/prepaid?expiring_within_days=212").int_at("items.size") == 0
+  })
+}
+
+test "an early end cuts a balance short, and makes room for another contract" {
+  with_server(() => {
+    office = office_to_amend(makeup_quarters: 3)
+    (ann, eve) = (office.accountant, office.engineer)
+    move_clock(day * -290)
+    expect amend(ann, "2026-Q3", ending("2026-Q3")).status() == 201
+    prepaid = eve.get("/prepaid?expiring_within_days=138")
+    expect prepaid.text_at("as_of") == "2026-05-15"
+    expect lines_of(prepaid, "items", ["left_gb", "expires_on", "days_left"])
+      == ["400 2026-09-30 138"]
+    for quarter in ["2026-Q1", "2026-Q2"] {
+      expect dated_in(office.statement(quarter), "carried_forward") == ["eu 400 200 2026-12-31"]
+    }
+
+    expect dated_in(office.statement("2026-Q3"), "expiring") == ["eu 400 200 2026-09-30"]
+    expect office.statement("2026-Q4").status() == 404
+
+    renewal = contract_body(["eu"], first: "2026-Q4")
+    expect ann.post("/contracts", renewal).status() == 201
+    overlap = ann.post("/contracts", renewal)
+    for refused in [
+      ann.delete("/contracts/1/amendments/1"),
+      amend(ann, "2026-Q3", ending("2026-Q4")),
+    ] {
+      expect refused.status() == 409 and refused.body == overlap.body
+    }
+
+    move_clock(day * 139)
+    expect eve.get("/prepaid").int_at("items.size") == 0
+  })
+}
+
+test "a quarter leaves the contract only once its bill is rejected, and comes back unconfirmed" {
+  with_server(() => {
+    office = office_to_amend()
+    (ann, eve) = (office.accountant, office.engineer)
+    for quarter in ["2026-Q3", "2026-Q4"] { expect confirm(eve, quarter).status() == 200 }
+    expect enter_bill(ann, "2026-Q3", []).status() == 201
+    id = enter_bill(ann, "2026-Q4", [charge("eu", "overage", "1", "0.05")]).int_at("id")
+    expect conflict_in(amend(ann, "2026-Q3", ending("2026-Q3"))) == "bill_pending"
+
+    expect ann.post("/bills/{id}/reject", "").status() == 200
+    expect amend(ann, "2026-Q3", ending("2026-Q3")).status() == 201
+    expect eve.get("/bills/{id}").json_at("differences") == "[]"
+    expect enter_bill(ann, "2026-Q4", []).status() == 400
+      and confirm(eve, "2026-Q4").status() == 404
+
+    expect ann.delete("/contracts/1/amendments/1").status() == 204
+    expect office.is_confirmed("2026-Q3") and not office.is_confirmed("2026-Q4")
+    expect eve.get("/bills/{id}").int_at("differences.size") == 1
+  })
+}
+
+test "amendments apply on top of each other, and are deleted newest first" {
+  with_server(() => {
+    office = office_to_amend()
+    ann = office.accountant
+    expect office.set_usage("us", "2026-Q3", 900) == 204
+    expect amend(ann, "2026-Q3", `"shift_percent":0`).status() == 201
+    expect amend(ann, "2026-Q3", `"makeup_quarters":0`).status() == 201
+    expect dated_in(office.statement("2026-Q3"), "expiring")
+      == ["eu 400 200 2026-09-30", "us 100 0 2026-09-30"]
+    expect conflict_in(amend(ann, "2026-Q2", `"shift_percent":0`)) == "later_amendment"
+    expect conflict_in(ann.delete("/contracts/1/amendments/1")) == "later_amendment"
+
+    for id in [2, 1] {
+      expect ann.delete("/contracts/1/amendments/{id}").status() == 204
+    }
+
+    expect dated_in(office.statement("2026-Q3"), "carried_forward") == ["us 100 50 2026-12-31"]
+  })
+}
+
+fn try_both(client: TestClient, fields: Str) -> [Reply; 2] {
+  [amend(client, "2026-Q3", fields), client.delete("/contracts/1/amendments/2")]
+}
+
+test "a change to the amendments gets the first refusal that applies" {
+  with_server(() => {
+    office = office_to_amend(last: "2026-Q3")
+    ann = office.accountant
+    expect amend(ann, "2026-Q2", `"shift_percent":0`).status() == 201
+    expect amend(ann, "2026-Q3", listing(["eu"]) + "," + ending("2026-Q4")).status() == 201
+    expect amend(ann, "2026-Q4", `"shift_percent":1`).status() == 201
+    office.settle("2026-Q2", [])
+    id = enter_bill(ann, "2026-Q4", []).int_at("id")
+    expect ann.post("/contracts", contract_body(["us"], first: "2026-Q3")).status() == 201
+
+    // Like deleting the second amendment, this would bring back us and end the contract in Q3.
+    fields = listing(["us"]) + "," + ending("2026-Q3")
+    for refused in [amend(ann, "2026-Q2", fields), ann.delete("/contracts/1/amendments/1")] {
+      expect conflict_in(refused) == "quarter_approved"
+    }
+
+    for refused in try_both(ann, fields) { expect conflict_in(refused) == "later_amendment" }
+    expect ann.delete("/contracts/1/amendments/3").status() == 204
+    for refused in try_both(ann, fields) { expect conflict_in(refused) == "bill_pending" }
+    expect ann.post("/bills/{id}/reject", "").status() == 200
+    for refused in try_both(ann, fields) {
+      expect refused.status() == 409 and refused.contains("Another contract")
+    }
+  })
+}
+
+test "only an accountant deletes an amendment, through its own contract or with it" {
+  with_server(() => {
+    Office { accountant, engineer } = office_with_a_confirmed_year()
+    expect accountant.post("/contracts", contract_body(["asia"])).status() == 201
+    for from in ["2026-Q1", "2026-Q2"] {
+      expect amend(accountant, from, listing(["eu"])).status() == 201
+    }
+
+    expect engineer.delete("/contracts/1/amendments/2").status() == 403
+    for path in ["1/amendments/3", "2/amendments/2", "3/amendments/2"] {
+      expect accountant.delete("/contracts/{path}").status() == 404
+    }
+
+    expect accountant.delete("/contracts/1").status() == 204
+    expect test_db.rows("select id from amendment").is_empty()
+    expect accountant.post("/contracts", contract_body()).status() == 201
   })
 }
 
@@ -1671,11 +1800,15 @@ fn set_up_office(name: Str) -> Customer {
   }
 
   for quarter in ["2026-Q1", "2026-Q2"] { expect confirm(engineer, quarter, id).status() == 200 }
-  charges = [charge("us", "shortfall", "100", "2")]
+  charges = [charge("us", "shortfall", "100", "2"), charge("us", "overage", "0", "0")]
   _ = accountant.post("/bills/{enter_bill(accountant, "2026-Q1", [], id).int_at("id")}/reject", "")
   _ = approve(accountant, enter_bill(accountant, "2026-Q1", charges, id).int_at("id"))
   _ = enter_bill(accountant, "2026-Q2", charges + [charge("eu", "shortfall", "100", "2")], id)
   _ = engineer.get("/contracts/{id}/quarters/2026-Q1")
+  expect amend(accountant, "2026-Q2", `"makeup_quarters":1`, id).status() == 201
+  mistake =
+    amend(accountant, "2026-Q2", listing(["eu", "us"]) + "," + ending("2026-Q3"), id).int_at("id")
+  expect accountant.delete("/contracts/{id}/amendments/{mistake}").status() == 204
 
   Customer {
     people: [accountant, engineer],
