@@ -231,7 +231,7 @@ fn decide(
 ) -> Summary {
   row.required(tx.execute_one<Summary>("""
     update {bill} set status = {status}, decided_by = {accountant.id}, decided_at = now(),
-      draw_order = 'by_price'
+      draw_order = 'by_price', saw_amendments = true
     returning *
     """))
 }

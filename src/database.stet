@@ -567,5 +567,19 @@ pub Migrations is db.Schema {
         """,
     ),
     db_rules.drop("approved_for_its_usage"),
+    // So an older build that's still serving can't approve an amended quarter by the first terms.
+    db.step(
+      "add_bill_saw_amendments",
+      "alter table bill add column saw_amendments boolean not null default false",
+    ),
+    db_rules.on_update(
+      "approved_with_its_amendments",
+      "bill",
+      """
+        new.status <> 'approved' or new.saw_amendments or not exists (
+          select 1 from amendment
+          where amendment.contract_id = new.contract_id and amendment.from_quarter <= new.quarter)
+        """,
+    ),
   ]
 }

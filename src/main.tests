@@ -914,8 +914,9 @@ test "the database refuses a change to what an approval rests on, whoever sends 
 // Enters a bill, and tries to approve it without the server's check. If that fails, it's rejected.
 fn force_approval(client: TestClient, quarter: Str, charges: [Text], contract_id: Int = 1) -> Text {
   id = enter_bill(client, quarter, charges, contract_id).int_at("id")
-  outcome =
-    outcome_of(["update bill set status = 'approved', draw_order = 'by_price' where id = {id}"])
+  outcome = outcome_of([
+    "update bill set status = 'approved', draw_order = 'by_price', saw_amendments = true where id = {id}",
+  ])
   if outcome != "saved" { expect client.post("/bills/{id}/reject", "").status() == 200 }
   outcome
 }
@@ -1597,6 +1598,27 @@ test "a contract has at most 50 regions in its life, and 100 amendments" {
     }
 
     expect amend(ann, "2026-Q3", `"shift_percent":0`).status() == 400
+  })
+}
+
+test "the last release can't approve an amended quarter, whose overage it would get wrong" {
+  with_server(() => {
+    office = office_to_amend()
+    ann = office.accountant
+    expect amend(ann, "2026-Q2", `"shift_percent":100`).status() == 201
+    expect office.set_usage("eu", "2026-Q2", 600) == 204
+      and office.set_usage("us", "2026-Q2", 1500) == 204
+    expect confirm(office.engineer, "2026-Q2").status() == 200
+    unamended = [charge("eu", "shortfall", "400", "8"), charge("us", "overage", "100", "5")]
+    id = enter_bill(ann, "2026-Q2", unamended).int_at("id")
+    office.expect_blocked(id, "charges_differ")
+
+    // This is how it approves, and it may still be serving.
+    approval: sql.Statement =
+      "update bill set status = 'approved', draw_order = 'by_price' where id = {id}"
+    expect outcome_of([approval]) == broke("approved_with_its_amendments")
+    expect ann.delete("/contracts/1/amendments/1").status() == 204
+    expect outcome_of([approval]) == "saved"
   })
 }
 
