@@ -1832,6 +1832,10 @@ fn set_up_office(name: Str) -> Customer {
     amend(accountant, "2026-Q2", listing(["eu", "us"]) + "," + ending("2026-Q3"), id).int_at("id")
   expect accountant.delete("/contracts/{id}/amendments/{mistake}").status() == 204
 
+  // The search goes on until each route has saved something, so leave a bill that can be sent
+  // again.
+  _ = accountant.post("/bills/{enter_bill(accountant, "2026-Q3", [], id).int_at("id")}/reject", "")
+
   Customer {
     people: [accountant, engineer],
     staff: [admin()],
@@ -1865,6 +1869,15 @@ fn set_up_with_wrong_overage(name: Str) -> Customer {
   charges = [charge("africa", "shortfall", "100", "2"), charge("asia", "overage", "20", "1")]
   wrong = enter_bill(accountant, "2026-Q1", charges, id).int_at("id")
   expect conflict_in(approve(accountant, wrong)) == "charges_differ"
+
+  // These are easy to approve or delete, for the same reason.
+  for region in ["north", "south"] {
+    spare = accountant.post("/contracts", contract_body([region], supplier: supplier)).int_at("id")
+    _ = engineer.put("/usage/{supplier}/{region}/2026-01-05", `{"gigabytes":100}`)
+    expect confirm(engineer, "2026-Q1", spare).status() == 200
+    expect enter_bill(accountant, "2026-Q1", [], spare).status() == 201
+  }
+
   office
 }
 
