@@ -2,6 +2,7 @@
 // Each scene begins on 2027-03-01.
 import json
 import keys { FakeKeys }
+import random
 import sql
 import tasks
 import time
@@ -1622,6 +1623,96 @@ test "the last release can't approve an amended quarter, whose overage it would 
   })
 }
 
+// Sends two requests at the same moment, or with either one first.
+fn race(delays: [Duration; 2], send: concurrent fn(Int) -> Reply) -> List<Int> {
+  tasks.map_index(2, i => {
+    wait(delays[i])
+    send(i).status()
+  })
+}
+
+const race_delays = [[0ms, 0ms], [0ms, 1s], [1s, 0ms]]
+
+// The database's rules can't see a change of share, so this rests on the check and the transaction.
+test "when an amendment is added or deleted as its quarter is approved, only one of the two succeeds" {
+  (is_deleted, delays) = (each(false, true), each(race_delays))
+  with_server(() => {
+    (office, bo) = (office_to_amend(), hire("bo", :accountant))
+    expect office.set_usage("eu", "2026-Q2", 600) == 204
+      and office.set_usage("us", "2026-Q2", 1400) == 204
+    expect amend(bo, "2026-Q2", `"shift_percent":0`).status() == 201
+    before = confirm(office.engineer, "2026-Q2").body
+    owed = [charge("eu", "shortfall", "400", "8"), charge("us", "overage", "200", "10")]
+    id = enter_bill(bo, "2026-Q2", owed).int_at("id")
+    statuses = race(delays, i => {
+      if i == 0 { return approve(office.accountant, id) }
+      if is_deleted {
+        bo.delete("/contracts/1/amendments/1")
+      } else {
+        amend(bo, "2026-Q2", `"shift_percent":50`)
+      }
+    })
+
+    expect statuses == [200, 409] or statuses == [409, if is_deleted { 204 } else { 201 }]
+    expect (office.statement("2026-Q2").body == before) == (statuses[0] == 200)
+  })
+}
+
+type Rival = new_contract | amendment | deletion
+
+test "when two contracts reach for a region at once, only one of them gets it" {
+  (rival, delays) = (each(Rival.all), each(race_delays))
+  with_server(() => {
+    (ann, bo) = (hire("ann", :accountant), hire("bo", :accountant))
+    for region in ["eu", "us"] {
+      expect ann.post("/contracts", contract_body([region])).status() == 201
+    }
+
+    expect amend(bo, "2026-Q1", listing(["asia"]), contract_id: 2).status() == 201
+    statuses = race(delays, i => {
+      if i == 0 { return amend(ann, "2026-Q3", listing(["us"])) }
+      match rival {
+        :new_contract => bo.post("/contracts", contract_body(["us"]))
+        :amendment => amend(bo, "2027-Q4", listing(["us"]), contract_id: 2)
+        :deletion => bo.delete("/contracts/2/amendments/1")
+      }
+    })
+
+    expect statuses == [201, 409] or statuses == [409, if rival == :deletion { 204 } else { 201 }]
+  })
+}
+
+test "when a contract is ended as something is entered past that end, only one of the two succeeds" {
+  (is_bill, delays) = (each(false, true), each(race_delays))
+  with_server(() => {
+    (ann, bo) = (office_to_amend().accountant, hire("bo", :accountant))
+    statuses = race(delays, i => {
+      if i == 0 { return amend(ann, "2026-Q2", ending("2026-Q3")) }
+      if is_bill {
+        enter_bill(bo, "2026-Q4", [])
+      } else {
+        amend(bo, "2026-Q4", `"shift_percent":0`)
+      }
+    })
+
+    expect statuses == [201, 400] or statuses == [409, 201]
+  })
+}
+
+test "a confirmation doesn't come to cover a region that's added as it arrives" {
+  delays = each(race_delays)
+  with_server(() => {
+    office = office_to_amend()
+    statuses = race(delays, i => {
+      if i == 0 { return confirm(office.engineer, "2026-Q2") }
+      amend(office.accountant, "2026-Q2", listing(["eu", "us", "ap"]))
+    })
+
+    expect statuses == [200, 201] or statuses == [409, 201]
+    expect not office.is_confirmed("2026-Q2")
+  })
+}
+
 // ## Against plain books
 // The proofs begin with terms and totals. This keeps those itself, to test the SQL that supplies
 // them, and that the database's rules never refuse a right bill.
@@ -1807,6 +1898,196 @@ test "a right bill is approved just when its usage hasn't changed since it was c
   }
 
   with_server(() => expect_approval_only_when_confirmed(opening + steps))
+}
+
+// ## Amendments against plain books
+// Two contracts with acme compete for three regions in the four quarters of 2026. The books keep
+// each quarter's regions outright, and a copy from before each amendment.
+
+const all_regions: List<Code> = ["eu", "us", "ap"]
+
+fn in_2026(n: Int) -> Text { "2026-Q{n + 1}" }
+
+// A quarter outside the contract has no regions.
+data Version { id: Int, from: Int, regions: List<List<Code>> }
+
+// `next` is the first quarter that isn't approved, and `pending` has the id of a quarter's bill.
+data Book {
+  id: Int,
+  versions: List<Version>,
+  next: Int,
+  confirmed: Set<Int> = Set(),
+  pending: Map<Int, Int> = Map(),
+}
+
+fn Book.regions(self) -> List<List<Code>> { @versions[@versions.size - 1].regions }
+fn Book.covers(self, n: Int) -> Bool { n < 4 and not @regions()[n].is_empty() }
+
+fn Book.refusal(self, rival: Book, from: Int, has_later: Bool, after: [List<Code>]) -> Str? {
+  if from < @next { return "quarter_approved" }
+  if has_later { return "later_amendment" }
+  if @pending.any((n, _) => after[n].is_empty()) { return "bill_pending" }
+  overlaps = [0, 1, 2, 3].any(n => after[n].any(region => rival.regions()[n].has(region)))
+  if overlaps { "Another contract" } else { none }
+}
+
+fn Book.statements(self, office: Office) -> List<Text> {
+  List.filled_by(4, n => office.engineer.get("/contracts/{@id}/quarters/{in_2026(n)}").body)
+}
+
+// Adds an amendment, or else deletes the latest.
+fn Book.change(
+  edit self,
+  office: Office,
+  rival: Book,
+  from: Int,
+  after: List<List<Code>>,
+  fields: Str?,
+) {
+  (shown, latest) = (@statements(office), @versions[@versions.size - 1])
+  reply = if fields is some(given) {
+    amend(office.accountant, in_2026(from), given, @id)
+  } else {
+    office.accountant.delete("/contracts/{@id}/amendments/{latest.id}")
+  }
+
+  kept = max(from, @next)
+  expect @statements(office)[..kept] == shown[..kept]
+  if @refusal(rival, from, latest.from > from, after) is some(refusal) {
+    expect reply.status() == 409 and reply.contains(refusal) and @statements(office) == shown
+    return
+  }
+
+  @confirmed.retain(n => after[n].sorted() == latest.regions[n].sorted())
+  if fields is none {
+    expect reply.status() == 204 and @versions.pop() is not none
+  } else {
+    @versions.push(Version { id: reply.int_at("id"), from, regions: after })
+  }
+}
+
+// Approves the next quarter's bill, for what its statement says.
+fn Book.settle(edit self, office: Office) {
+  if @pending.swap_remove(@next) is some(id) {
+    expect office.accountant.post("/bills/{id}/reject", "").status() == 200
+  }
+
+  shown = confirm(office.engineer, in_2026(@next), @id)
+  var owed = List<Text>()
+  for at, region in @regions()[@next] {
+    for kind in ["shortfall", "overage"] {
+      field = "regions.{at}.{kind}"
+      owed.push(charge(region, kind, shown.json_at("{field}_gb"), shown.json_at("{field}_amount")))
+    }
+  }
+
+  id = enter_bill(office.accountant, in_2026(@next), owed, @id).int_at("id")
+  expect approve(office.accountant, id).status() == 200
+  @confirmed.add(@next)
+  @next += 1
+}
+
+fn Book.amend_at_random(edit self, office: Office, rival: Book, edit rng: random.Rng) {
+  from = rng.below(4)
+  if not @covers(from) { return }
+
+  var after = @regions(), listed = after[from], fields = "\"shift_percent\":{rng.below(101)}"
+  var last = [0, 1, 2, 3].last_where(n => @covers(n)) else from
+  if rng.below(2) == 0 {
+    listed = all_regions
+    rng.shuffle(edit listed)
+    listed.truncate(1 + rng.below(2))
+    price = units.Rate(1 + rng.below(3))
+    fields += ","
+      + committing(listed.map(region => Commitment { ..usual(region), price_per_gb: price }))
+  }
+
+  if rng.below(2) == 0 {
+    last = from + rng.below(4 - from)
+    fields += "," + ending(in_2026(last))
+  }
+
+  for n in from..4 {
+    after[n] = if n <= last { listed } else { [] }
+  }
+
+  @change(office, rival, from, after, fields)
+}
+
+fn Book.expect_shown(self, office: Office) {
+  for n, regions in @regions() {
+    shown = office.engineer.get("/contracts/{@id}/quarters/{in_2026(n)}")
+    expect shown.status() == if @covers(n) { 200 } else { 404 }
+    if not @covers(n) { continue }
+    expect lines_of(shown, "regions", ["region"]) == regions.map(region => "{region}")
+    expect shown.json_at("usage_confirmed") == "{@confirmed.has(n)}"
+  }
+}
+
+fn expect_books_kept(seed: u64) {
+  office = new_office()
+  for region in all_regions { office.enter_quarters(region, [900, 1100, 950, 1200]) }
+  expect office.accountant.post("/contracts", contract_body(["eu"], last: "2026-Q3")).status()
+    == 201
+  expect office.accountant.post("/contracts", contract_body(["us"], "2026-Q2", "2026-Q4")).status()
+    == 201
+  var rng = random.new(seed)
+  var books = [
+    Book {
+      id: 1,
+      versions: [Version { id: 0, from: 0, regions: [["eu"], ["eu"], ["eu"], []] }],
+      next: 0,
+    },
+    Book {
+      id: 2,
+      versions: [Version { id: 0, from: 0, regions: [[], ["us"], ["us"], ["us"]] }],
+      next: 1,
+    },
+  ]
+
+  for step in 0..40 {
+    (at, n, region) = (rng.below(2), rng.below(4), all_regions[rng.below(3)])
+    rival = copy books[1 - at]
+    edit book = books[at]
+    match rng.below(16) {
+      0..=4 => book.amend_at_random(office, rival, edit rng)
+      5..=7 => if book.versions is [.., before, latest] {
+        book.change(office, rival, latest.from, before.regions, none)
+      }
+      8 => if book.covers(book.next) { book.settle(office) }
+      9 => if book.covers(n) and n >= book.next and not book.pending.has(n) {
+        book.pending[n] = enter_bill(office.accountant, in_2026(n), [], book.id).int_at("id")
+      }
+      10..=13 => if book.covers(n) {
+        expect confirm(office.engineer, in_2026(n), book.id).status() == 200
+        book.confirmed.add(n)
+      }
+      else => {
+        is_closed = books.any(each => n < each.next and each.regions()[n].has(region))
+        expect office.set_usage(region, in_2026(n), 1000 + step)
+          == if is_closed { 409 } else { 204 }
+        for edit each in books {
+          if not is_closed and each.regions()[n].has(region) { _ = each.confirmed.swap_remove(n) }
+        }
+      }
+    }
+
+    if step % 8 == 7 { expect_books_shown(office, books) }
+  }
+}
+
+fn expect_books_shown(office: Office, books: [Book]) {
+  for book in books { book.expect_shown(office) }
+  expect lines_of(office.engineer.get("/usage"), "items", ["contract_id"])
+    == all_regions.sorted().flat_map(region => List.filled_by(4, n => {
+      books.first_where(book => book.regions()[n].has(region)).map(book => "{book.id}") else "null"
+    }))
+}
+
+test "amendments are refused, withdraw confirmations and close usage just as the books say" {
+  set_time_limit(2m)
+  seed = u64(each(0..30))
+  with_server(() => expect_books_kept(seed))
 }
 
 // ## Every route
