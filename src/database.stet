@@ -369,6 +369,7 @@ pub Migrations is db.Schema {
     ),
     // A span is a commitment with the quarters that it applies in, under all amendments. It would
     // be a view, but a rule can't read one. So triggers keep it, and nothing else may write it.
+    // They leave the spans that haven't changed, since each new one is checked for overlaps.
     db.step(
       "create_commitment_span",
       """
@@ -412,8 +413,10 @@ pub Migrations is db.Schema {
         $$;
 
         create function renew_spans(contract_id bigint) returns void language sql as $$
-          delete from commitment_span where contract_id = $1;
-          insert into commitment_span select * from spans_of($1)
+          delete from commitment_span span
+          where contract_id = $1 and row(span.*) not in (select * from spans_of($1));
+          insert into commitment_span
+          select * from spans_of($1) except select * from commitment_span where contract_id = $1
         $$;
 
         create function apply_commitments() returns trigger language plpgsql as $$
