@@ -59,13 +59,22 @@ def day_in(index, offset=0):
     return datetime.date(index // 4, index % 4 * 3 + 1, 1) + datetime.timedelta(offset)
 
 
-def add_contract(accountant, supplier, first, last, regions, minimum, price):
+def commitments(regions, minimum, price):
     commitment = {"minimum_gb": minimum, "price_per_gb": price, "overage_price_per_gb": price}
+    return [{"region": region, **commitment} for region in regions]
+
+
+def add_contract(accountant, supplier, first, last, regions, minimum, price):
     return ok(accountant, "POST", "/contracts", {
         "supplier": supplier, "reference": "R" * 200, "makeup_quarters": 40, "shift_percent": 100,
         "first_quarter": quarter(first), "last_quarter": quarter(last),
-        "commitments": [{"region": region, **commitment} for region in regions],
+        "commitments": commitments(regions, minimum, price),
     })["id"]
+
+
+def amend(accountant, contract, index, copy=0, **terms):
+    body = {"reference": "R" * 200, "from_quarter": quarter(index), **terms}
+    return call(accountant, "POST", f"/contracts/{contract}/amendments", body, copy)
 
 
 def add_bill(accountant, contract, index, charges):
@@ -111,10 +120,52 @@ def race_usage_with_approval(accountant, engineer):
         assert statuses in [(200, 409), (409, 204)], statuses
 
 
+def race_amendment_with_approval(accountant, engineer):
+    for turn in range(80):
+        supplier = f"amended-{turn}"
+        contract = add_contract(accountant, supplier, NOW - 1, NOW, ["eu"], 100, 1)
+        charge = {"region": "eu", "kind": "shortfall", "gigabytes": 100, "amount": 100}
+        bill = add_bill(accountant, contract, NOW - 1, [charge])
+        ok(engineer, "PUT", f"/usage/{supplier}/eu/{day_in(NOW - 1)}", {"gigabytes": 0})
+        confirm(engineer, contract, NOW - 1)
+        with ThreadPoolExecutor(2) as pool:
+            approval = pool.submit(call, accountant, "POST", f"/bills/{bill}/approve")
+            time.sleep(turn / 10_000)
+            dearer = commitments(["eu"], 100, 2)
+            amended = pool.submit(amend, accountant, contract, NOW - 1, 1, commitments=dearer)
+        statuses = (approval.result()[0], amended.result()[0])
+        assert statuses in [(200, 409), (409, 201)], statuses
+
+
+def race_two_amendments_for_a_region(accountant):
+    for turn in range(80):
+        rivals = [add_contract(accountant, f"rival-{turn}", NOW, NOW, [r], 1, 1) for r in "ab"]
+        wanted = commitments(["eu"], 1, 1)
+        with ThreadPoolExecutor(2) as pool:
+            replies = pool.map(lambda n: amend(accountant, rivals[n], NOW, n, commitments=wanted), [0, 1])
+        statuses = sorted(status for status, _ in replies)
+        assert statuses == [201, 409], statuses
+
+
+def amend_to_the_limit(accountant, contract, first, regions, most, price):
+    """Lists every region afresh in each of 40 quarters, by 100 amendments. Returns the last id."""
+    for n in range(100):
+        listed = commitments(regions[n % 50:] + regions[:n % 50], most, price)
+        status, added = amend(
+            accountant, contract, first + n * 40 // 100, commitments=listed, makeup_quarters=40,
+            shift_percent=100, last_quarter=quarter(first + 39),
+        )
+        assert status == 201, (status, added)
+    assert amend(accountant, contract, first + 39, shift_percent=0)[0] == 400
+    assert len(ok(accountant, "GET", f"/contracts/{contract}")["amendments"]) == 100
+    return added["id"]
+
+
 def settle_largest_contract(accountant, engineer):
     regions = [f"{n:064}" for n in range(50)]
     first, most, price = NOW - 39, 10**10, 10**4
     contract = add_contract(accountant, "big", first, NOW, regions, most, price)
+    last_amendment = amend_to_the_limit(accountant, contract, first, regions, most, price)
 
     # Every region falls short in every quarter, so all 1,950 balances are carried to the end.
     charges = [
@@ -148,6 +199,12 @@ def settle_largest_contract(accountant, engineer):
     while pages[-1].get("next"):
         pages.append(ok(engineer, "GET", f"{path}&after={pages[-1]['next']}"))
     assert sum(len(page["items"]) for page in pages) == 1950 + 89
+    assert all(item["contract_id"] == contract for page in pages for item in page["items"])
+    ok(accountant, "DELETE", f"/contracts/{contract}/amendments/{last_amendment}")
+
+    earlier = add_contract(accountant, "big", first - 40, first - 1, regions, most, price)
+    amend_to_the_limit(accountant, earlier, first - 40, regions, most, price)
+    ok(accountant, "DELETE", f"/contracts/{earlier}")
 
 
 def main():
@@ -164,6 +221,8 @@ def main():
         race_usage_with_confirmation(accountant, engineer)
         race_usage_with_approval(accountant, engineer)
         settle_largest_contract(accountant, engineer)
+        race_amendment_with_approval(accountant, engineer)
+        race_two_amendments_for_a_region(accountant)
     finally:
         for server in servers:
             server.terminate()
