@@ -77,8 +77,9 @@ fn delete_amendment(
 ) {
   var contract = contracts.find(edit tx, id)
   at = error.found(contract.amendments.find_where(saved => saved.id == amendment_id))
-  from = contract.amendments.remove(at).amendment.value.from_quarter
-  has_later = at < contract.amendments.size
+  from = contract.amendments[at].amendment.value.from_quarter
+  has_later = at < contract.amendments.size - 1
+  contract.amendments.truncate(at)
   check_change(edit tx, id, from, has_later, contract.terms().end())
   tx.must_change(
     "delete from {access.amendments_for_accountant(accountant)} where id = {amendment_id}"

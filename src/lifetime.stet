@@ -79,6 +79,9 @@ pub proof fn no_shortfall_is_overdrawn(short: Shortfall, index: Int, matched: Ma
   // None of it is used before its own quarter, or after the time to make it up.
   claim if not short.is_open_in(index) { short.used_in(matched) == 0 }
 
+  // Nor is any of it in a balance then, so no amendment brings it back.
+  claim if not short.is_open_in(index) { short.is_absent(matched.closing) }
+
   is_accounted_for(short, index, matched)
 }
 
@@ -104,6 +107,7 @@ pub proof fn no_shortfall_is_lost(short: Shortfall, index: Int, matched: Matchin
   }
 
   is_accounted_for(short, index, matched)
+  ends_once(short.terms, matched.quarter)
   if matched.closing.find_where(balance => short.is_source_of(balance)) is some(at) {
     prove short.is_absent(matched.closing.without(at))
     prove short.left_in(matched.closing.without(at)) == 0
@@ -111,18 +115,32 @@ pub proof fn no_shortfall_is_lost(short: Shortfall, index: Int, matched: Matchin
   }
 }
 
+spec fn is_from_a_commitment(terms: Terms, balance: Balance) -> Bool {
+  terms.covers(balance.from)
+    and terms.commitments_in(balance.from).any(each => each.region == balance.region)
+}
+
 // Every balance comes from one of the contract's shortfalls, so the rules above cover every draw.
 pub proof fn no_balance_is_made_up(terms: Terms, totals: Totals, index: Int, matched: Matching) {
   require matching_in(terms, totals, index) == matched
-  claim every balance in matched.opening {
-    terms.covers(balance.from)
-      and terms.commitments_in(balance.from).any(each => each.region == balance.region)
-  }
+  claim every balance in matched.opening { is_from_a_commitment(terms, balance) }
 
   decreases index
 
+  new = new_in(terms, totals, matched.quarter)
+  prove every balance in new { is_from_a_commitment(terms, balance) }
   if matching_in(terms, totals, index - 1) is some(before) {
     no_balance_is_made_up(terms, totals, index - 1, before)
+    prove every balance in before.closing { is_from_a_commitment(terms, balance) }
+  }
+
+  if carried_into(terms, totals, index) is some(carried) {
+    prove every balance in carried { is_from_a_commitment(terms, balance) }
+    prove every balance in carried.map(
+      balance => terms.redated(balance, terms.end_in(matched.quarter))
+    ) {
+      is_from_a_commitment(terms, balance)
+    }
   }
 }
 
@@ -145,6 +163,43 @@ pub proof fn other_usage_is_ignored(terms: Terms, totals: Totals, changed: Total
     prove traffic_in(terms, totals, Quarter { index })
       == traffic_in(terms, changed, Quarter { index })
     prove carried_into(terms, totals, index) == carried_into(terms, changed, index)
+  }
+}
+
+// Adding an amendment, or deleting the latest, changes nothing in a quarter before its own.
+pub proof fn earlier_quarters_are_kept(
+  before: Terms,
+  amendment: Amendment,
+  after: Terms,
+  totals: Totals,
+  quarter: Quarter,
+) {
+  require before.covers(amendment.from_quarter), after == before.amended(amendment)
+  require after.covers(amendment.from_quarter), quarter.index < amendment.from_quarter.index
+  claim after.commitments_in(quarter) == before.commitments_in(quarter)
+  claim matching_in(after, totals, quarter.index) == matching_in(before, totals, quarter.index)
+  decreases quarter.index
+
+  if quarter.index > before.first_quarter.index {
+    earlier_quarters_are_kept(before, amendment, after, totals, Quarter {
+      index: quarter.index - 1,
+    })
+  }
+
+  prove after.end_in(quarter) == before.end_in(quarter)
+  prove after.makeup_in(quarter) == before.makeup_in(quarter)
+  prove after.shift_in(quarter) == before.shift_in(quarter)
+  prove traffic_in(after, totals, quarter) == traffic_in(before, totals, quarter)
+  prove new_in(after, totals, quarter) == new_in(before, totals, quarter)
+  prove carried_into(after, totals, quarter.index) == carried_into(before, totals, quarter.index)
+  if carried_into(before, totals, quarter.index) is some(carried) {
+    are_older(before, totals, quarter.index, carried)
+    prove every balance in carried {
+      after.makeup_in(balance.from) == before.makeup_in(balance.from)
+    }
+
+    prove opening_in(after, totals, quarter, carried)
+      == opening_in(before, totals, quarter, carried)
   }
 }
 
@@ -176,6 +231,18 @@ spec fn Shortfall.is_absent(self, balances: [Balance]) -> Bool {
   every balance in balances { not @is_source_of(balance) }
 }
 
+proof fn are_older(terms: Terms, totals: Totals, index: Int, carried: [Balance]) {
+  require carried_into(terms, totals, index) == carried
+  claim every balance in carried { balance.from.index < index }
+  decreases index
+
+  if matching_in(terms, totals, index - 1) is some(before)
+      and carried_into(terms, totals, index - 1) is some(earlier) {
+    are_older(terms, totals, index - 1, earlier)
+    prove every balance in before.opening { balance.from.index < index }
+  }
+}
+
 proof fn starts_whole(short: Shortfall, quarter: Quarter) {
   require short.is_real()
   claim if quarter == short.from {
@@ -183,6 +250,8 @@ proof fn starts_whole(short: Shortfall, quarter: Quarter) {
   }
 
   claim if quarter != short.from { short.is_absent(new_in(short.terms, short.totals, quarter)) }
+
+  if quarter != short.from { return }
 
   region = short.commitment.region
   traffic = traffic_in(short.terms, short.totals, quarter)
@@ -192,7 +261,7 @@ proof fn starts_whole(short: Shortfall, quarter: Quarter) {
   }
 
   prove every each in traffic {
-    if quarter == short.from and each.region == region { each.shortfall().units == short.paid() }
+    if each.region == region { each.shortfall().units == short.paid() }
   }
 
   prove traffic.count(each => each.region == region) == 1
@@ -221,6 +290,13 @@ proof fn is_carried(
     shifted,
     short.terms.end_in(quarter),
   )
+
+  end = short.terms.end_in(quarter)
+  earlier = carried.map(balance => short.terms.redated(balance, end))
+  prove short.is_held(carried, used, shifted, old_end)
+  prove earlier.count(balance => short.is_source_of(balance))
+    == carried.count(balance => short.is_source_of(balance))
+  prove short.is_held(earlier, used, shifted, end)
 }
 
 proof fn is_added(short: Shortfall, carried: [Balance], end: Quarter) {
@@ -275,10 +351,12 @@ proof fn is_accounted_for(short: Shortfall, index: Int, matched: Matching) {
   decreases index
 
   end = short.terms.end_in(matched.quarter)
+  ends_once(short.terms, matched.quarter)
   (used, shifted) = (short.used_through(index - 1), short.shifted_through(index - 1))
   starts_whole(short, matched.quarter)
   if matching_in(short.terms, short.totals, index - 1) is some(before) {
     is_accounted_for(short, index - 1, before)
+    ends_once(short.terms, before.quarter)
     if short.from.index < index and short.is_open_in(index) {
       is_carried(
         short,

@@ -6,7 +6,7 @@ import json { Json }
 import sql { Row }
 import ./matching { Balance, Matching, Traffic }
 import ./quarter { Quarter }
-import ./terms { Commitment, Terms }
+import ./terms { ends_once, Amendment, Commitment, Terms }
 import ./units { Amount, Code, Gigabytes }
 
 // A supplier's traffic. A quarter and region that aren't listed had none.

@@ -42,9 +42,38 @@ pub data Terms {
   commitments: List<Commitment>,
   amendments: List<Amendment> = [],
   approved_as_listed: List<Quarter> = [],
+} where begin_in_time(last_quarter, amendments)
+
+fn end_after(last_quarter: Quarter, amendments: [Amendment]) -> Quarter {
+  amendments.last_where(each => each.last_quarter is not none)?.last_quarter else last_quarter
+}
+
+// Whether each amendment begins no later than the end that the earlier ones left.
+fn begin_in_time(last_quarter: Quarter, amendments: [Amendment]) -> Bool {
+  every at, each in amendments {
+    each.from_quarter.index <= end_after(last_quarter, amendments[..at]).index
+  }
 }
 
 pub fn Terms.amended(self, amendment: Amendment) -> Terms {
+  require @covers(amendment.from_quarter)
+  claim result == Terms { ..self, amendments: result.amendments }
+  claim result.end() == (amendment.last_quarter else @end())
+
+  // Its terms apply from its quarter on, and whatever it leaves out stays.
+  claim every quarter: Quarter {
+    given = if quarter.index >= amendment.from_quarter.index {
+      amendment
+    } else {
+      Amendment { from_quarter: quarter }
+    }
+
+    result.commitments_in(quarter) == (given.commitments else @commitments_in(quarter))
+      and result.makeup_in(quarter) == (given.makeup_quarters else @makeup_in(quarter))
+      and result.shift_in(quarter) == (given.shift_percent else @shift_in(quarter))
+      and result.end_in(quarter) == (given.last_quarter else @end_in(quarter))
+  }
+
   Terms { ..self, amendments: @amendments + [amendment] }
 }
 
@@ -73,8 +102,27 @@ pub fn Terms.end_in(self, quarter: Quarter) -> Quarter {
 }
 
 // When it really ends, under all of its amendments.
-pub fn Terms.end(self) -> Quarter {
-  @amendments.last_where(each => each.last_quarter is not none)?.last_quarter else @last_quarter
+pub fn Terms.end(self) -> Quarter { end_after(@last_quarter, @amendments) }
+
+// Until it's amended, a contract goes by the terms that were first entered.
+pub proof fn starts_as_entered(terms: Terms, quarter: Quarter) {
+  require terms.amendments.is_empty()
+  claim terms.commitments_in(quarter) == terms.commitments
+  claim terms.makeup_in(quarter) == terms.makeup_quarters
+    and terms.shift_in(quarter) == terms.shift_percent
+  claim terms.end_in(quarter) == terms.last_quarter and terms.end() == terms.last_quarter
+}
+
+// A quarter is the last by its own terms only if it really is. So an extension never reaches back
+// to a balance that has already expired.
+pub proof fn ends_once(terms: Terms, quarter: Quarter) {
+  claim if quarter.index < terms.end().index { quarter.index < terms.end_in(quarter).index }
+  claim if quarter.index == terms.end().index { quarter.index <= terms.end_in(quarter).index }
+  decreases terms.amendments.size
+
+  if terms.amendments.size > 0 {
+    ends_once(Terms { ..terms, amendments: terms.amendments[..terms.amendments.size - 1] }, quarter)
+  }
 }
 
 pub fn Terms.covers(self, quarter: Quarter) -> Bool {
