@@ -135,7 +135,6 @@ pub proof fn no_balance_is_made_up(terms: Terms, totals: Totals, index: Int, mat
   }
 
   if carried_into(terms, totals, index) is some(carried) {
-    prove every balance in carried { is_from_a_commitment(terms, balance) }
     prove every balance in carried.map(
       balance => terms.redated(balance, terms.end_in(matched.quarter))
     ) {
@@ -160,9 +159,6 @@ pub proof fn other_usage_is_ignored(terms: Terms, totals: Totals, changed: Total
 
   if terms.first_quarter.index <= index <= terms.end().index {
     other_usage_is_ignored(terms, totals, changed, index - 1)
-    prove traffic_in(terms, totals, Quarter { index })
-      == traffic_in(terms, changed, Quarter { index })
-    prove carried_into(terms, totals, index) == carried_into(terms, changed, index)
   }
 }
 
@@ -186,17 +182,10 @@ pub proof fn earlier_quarters_are_kept(
     })
   }
 
-  prove after.end_in(quarter) == before.end_in(quarter)
-  prove after.makeup_in(quarter) == before.makeup_in(quarter)
-  prove after.shift_in(quarter) == before.shift_in(quarter)
   prove traffic_in(after, totals, quarter) == traffic_in(before, totals, quarter)
-  prove new_in(after, totals, quarter) == new_in(before, totals, quarter)
   prove carried_into(after, totals, quarter.index) == carried_into(before, totals, quarter.index)
   if carried_into(before, totals, quarter.index) is some(carried) {
     are_older(before, totals, quarter.index, carried)
-    prove every balance in carried {
-      after.makeup_in(balance.from) == before.makeup_in(balance.from)
-    }
 
     prove opening_in(after, totals, quarter, carried)
       == opening_in(before, totals, quarter, carried)
