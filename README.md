@@ -22,6 +22,11 @@ while another, whose overage costs more, could have had a share of it.
 A quarter that was approved under the earlier order of draws keeps it. There each region used its own
 balances whole, oldest first, and the shares went, oldest first, by the order of the contract's regions.
 
+An amendment changes a contract from its `from_quarter` on, on top of earlier amendments. It has a
+`reference`, and at least one of `commitments`, `makeup_quarters`, `shift_percent` and `last_quarter`.
+Whatever it leaves out stays, and `commitments` replaces the whole list. To keep prepaid traffic through
+a renewal, extend the contract before its last quarter's bill is approved.
+
 ## Running it
 Build it with `stet build`, which writes tmp/main. It needs Postgres 14 or later, named by
 `DATABASE_URL`, and an `ADMIN_TOKEN` of at least 16 bytes. `HOST` and `PORT` default to
@@ -52,6 +57,11 @@ Then enter a contract and a quarter that falls 400 GB short, confirm that usage,
     api $ANN /bills/1/approve -X POST
     api $ANN '/prepaid?expiring_within_days=180'
 
+This extends the contract by a year:
+
+    api $ANN /contracts/1/amendments --json '{"reference": "MSA-12-A",
+      "from_quarter": "2027-Q4", "last_quarter": "2028-Q4"}'
+
 ## Routes
 Anyone with a token may read. A write may carry an `Idempotency-Key`, which makes a retry safe.
 
@@ -61,10 +71,12 @@ Anyone with a token may read. A write may carry an `Idempotency-Key`, which make
 | `POST /accounts/:id/token` | admin | Issues a token, and ends the last one. A retry issues another. Account 1 gets 409, since its token is `ADMIN_TOKEN` |
 | `PUT /usage/:supplier/:region/:day` | engineer | Sets or corrects that day's total |
 | `GET /usage` | | Lists days, each with the contract that it counts against. Filters: `supplier`, `region`, `quarter`, `unmatched=true` |
-| `POST /contracts`, `DELETE /contracts/:id` | accountant | Adds a contract, or deletes one with its bills if none is approved |
-| `GET /contracts`, `GET /contracts/:id` | | Shows contracts |
-| `GET /contracts/:id/quarters/:quarter` | | Shows where each gigabyte counted, what's owed, and which balances carry forward or expire. It also has `usage_confirmed`, `days_in_quarter` and each region's `days_entered` |
-| `POST /contracts/:id/quarters/:quarter/confirm` | engineer | Says that the quarter's usage is complete, and shows its statement. It gives 409 with `quarter_not_ended`, or with `no_usage` if a region has no entry, not even of 0 GB |
+| `POST /contracts`, `DELETE /contracts/:id` | accountant | Adds a contract, or deletes one with its amendments and bills if no bill is approved |
+| `GET /contracts`, `GET /contracts/:id` | | Shows contracts as first entered, but with the present end as `last_quarter`. The second also has the `amendments`, oldest first |
+| `POST /contracts/:id/amendments` | accountant | Amends, extends or ends a contract. It gives 409 with `quarter_approved`, `later_amendment` or `bill_pending`, or for an overlap with another contract, whichever comes first |
+| `DELETE /contracts/:id/amendments/:amendment_id` | accountant | Takes the latest amendment back, with the same refusals |
+| `GET /contracts/:id/quarters/:quarter` | | Shows where each gigabyte counted, what's owed, and which balances carry forward or expire. It also has `usage_confirmed`, `days_in_quarter` and each region's prices and `days_entered` |
+| `POST /contracts/:id/quarters/:quarter/confirm` | engineer | Says that the quarter's usage is complete, and shows its statement. Unless the quarter is approved, it gives 409 with `quarter_not_ended`, or with `no_usage` if a region has no entry, not even of 0 GB |
 | `POST /bills` | accountant | Enters a quarter's `shortfall` and `overage` charges, which may be none |
 | `GET /bills` | | Lists bills. Filters: `contract_id`, `status` |
 | `GET /bills/:id` | | Shows a bill, its `differences` from what's owed, and in `blocked_by` why it can't be approved yet |
@@ -87,20 +99,24 @@ use the balance itself.
   by exactly what it covered, and other regions never get more than its shiftable part.
 - No region has overage in a quarter where a share went to one whose overage is cheaper, except under
   the earlier order of draws.
-- A new balance is exactly the shortfall, with the contract's expiry and shiftable share.
+- A new balance is exactly the shortfall, with the expiry and the share that its quarter's terms give.
 - The check passes a bill only if it has each charge that's owed, once and to the cent, and no other.
   It never passes overage for a region while a balance that the region could use remains.
 
-**Proved over a contract's whole life,** for any quarterly totals of usage, and any terms that list
-each region once (src/statement.stet and src/lifetime.stet):
-- A quarter's traffic is its totals. It opens with just the last quarter's unused, unexpired balances,
-  and one new balance for each shortfall. What's left of each is either carried forward or expires.
-- Across all quarters, a shortfall covers no more traffic than its size, no more than the agreed share
-  in other regions, and none before its own quarter or after it expires. Nothing else covers any.
-- Until a shortfall expires, each of its gigabytes has either covered traffic or is still in a balance.
+**Proved over a contract's whole life,** for any quarterly totals of usage, and any terms and
+amendments that list a region at most once (src/terms.stet, src/statement.stet and src/lifetime.stet):
+- An amendment's terms apply from its quarter on, and whatever it leaves out stays.
+- Adding an amendment, or deleting the latest, changes no earlier quarter's terms, draws or balances.
+- A quarter's traffic is its own regions' totals. It opens with just the last quarter's unused,
+  unexpired balances, and one new balance for each shortfall, all dated by the end that applies in that
+  quarter. What's left of each is either carried forward or expires.
+- Across all quarters, a shortfall covers no more traffic than its size, no more than its own quarter's
+  share in other regions, and none before that quarter or after it expires. Nothing else covers any.
+- Until its real expiry, under all amendments, each of a shortfall's gigabytes has either covered traffic
+  or is still in a balance. After that, none is in any balance.
 - A region has overage only once its own unexpired shortfalls are used up, and each other region's is
   used up or has given its whole share.
-- Usage in later quarters, or in regions outside the contract, never changes a quarter's figures.
+- Usage in later quarters, or in a region that its quarter doesn't list, never changes a quarter's figures.
 
 **Proved of dates:** which quarter a day is in, its last day, and that it has ended only after that.
 
@@ -112,28 +128,33 @@ many as the contract's earlier quarters.
 **Where the proofs stop.** They don't say that overage is as low as it could be, and sometimes it isn't.
 They're about calls that return, and begin with the terms, totals, charges, confirmations and approvals
 that they're handed. So it's only tested that those are read correctly from the database, that the
-days' usage is added up, and that src/access.stet gives a route no other way to approve a bill.
+days' usage is added up, and that src/access.stet gives a route no other way to approve a bill. That each
+amendment begins within the contract as it then stood is checked whenever a contract's terms are used.
 
 **Checked by the database** as each change is saved, whoever sends it. These are tested, and not proved:
-- A supplier's region has one commitment at a time, and a quarter has one bill that isn't rejected.
+- A supplier's region is under one contract in any quarter, and a quarter has one bill that isn't
+  rejected.
 - A day's usage is filed under its own quarter.
 - Account 1 can't be given a token beside `ADMIN_TOKEN`.
-- A change to a quarter's usage withdraws its confirmation.
+- A change to a quarter's usage or to its set of regions withdraws its confirmation.
 - A bill is approved only after its quarter has ended, its usage is confirmed and the earlier quarters
-  are approved. It has to have exactly the shortfalls, the contract's prices, no charge twice, and no
+  are approved. It has to have exactly the shortfalls, its quarter's prices, no charge twice, and no
   more overage than the traffic above the minimum.
-- A release that has only the earlier order of draws can't approve a bill. Nor can it start again,
-  once the database has been upgraded.
+- A release that has only the earlier order of draws can't approve a bill, and one from before
+  amendments can't approve an amended quarter's. Nor can either start again, once the database has been
+  upgraded.
 - A decision is final. An approved bill's usage, charges, contract and commitments can't be added to,
-  altered, moved or deleted.
+  altered, moved or deleted, and no amendment that applies to its quarter can be added, altered or deleted.
 
 **No other program is to write to the database.** It doesn't know the balances, so another program
 could approve too much or too little overage within that limit. Another program's usage could also slip
-in during a confirmation or an approval, which rely on every writer being serializable.
+in during a confirmation or an approval, which rely on every writer being serializable. The order of
+amendments, their limits and `bill_pending` are checked only by the server.
 
 **Only tested:** that a right bill is approved, the rest of the order among balances that expire
 together (against a plain model), that the order of a contract's regions doesn't change what's owed or
 what remains, that an upgrade leaves approved quarters as they were, when a quarter may be confirmed,
+when an amendment may be added or deleted and which confirmations that withdraws (against plain books),
 which reason a difference or a refusal is given, what the reports show, races between requests, who may
 do what, and that a replaced token stops working. A search through generated requests also checks that
 every approved bill is exact.
