@@ -1,4 +1,3 @@
-import arrays
 import random
 import ./terms { Amendment, Percent }
 
@@ -123,10 +122,12 @@ data Case {
 fn Case.unamended(self) -> Case { Case { ..self, last: 5, changes: [] } }
 
 fn Case.promises(self) -> [Promise?; 3] {
-  arrays.map([0, 1, 2], at => some(Promise {
-    minimum: @minimums[at],
-    overage_price: @overage_prices[at],
-  }))
+  var promises: [Promise?; 3] = [none, none, none]
+  for at in 0..3 {
+    promises[at] = Promise { minimum: @minimums[at], overage_price: @overage_prices[at] }
+  }
+
+  promises
 }
 
 // The changes that could have been entered, in order.
@@ -161,6 +162,11 @@ fn busy_case(seed: u64) -> Case {
   case
 }
 
+fn some_promise(edit rng: random.Rng) -> Promise? {
+  promise = Promise { minimum: 15 + rng.below(11), overage_price: rng.below(3) }
+  if rng.below(3) == 0 { none } else { promise }
+}
+
 fn amended_case(seed: u64) -> Case {
   var rng = random.new(seed + 1000), case = busy_case(seed)
   case.last = 1 + rng.below(5)
@@ -168,10 +174,7 @@ fn amended_case(seed: u64) -> Case {
     from = rng.below(6)
     var change = Change { from, promises: none, makeup: none, percent: none, last: none }
     if rng.below(2) == 0 {
-      change.promises = arrays.map([0, 1, 2], _ => {
-        promise = Promise { minimum: 15 + rng.below(11), overage_price: rng.below(3) }
-        if rng.below(3) == 0 { none } else { some(promise) }
-      })
+      change.promises = [some_promise(edit rng), some_promise(edit rng), some_promise(edit rng)]
     }
 
     if rng.below(2) == 0 { change.makeup = rng.below(7) }
