@@ -1,19 +1,23 @@
 # Notes
 
 ## Open questions
-- **Does a region count toward the 50 in a contract's life if it never applies in any quarter?** That
-  happens when an amendment from the same quarter replaces the list that has it. It doesn't count. The
-  alternative is to count every region that was ever listed.
+- **Should a tolerance let overage through while a prepaid balance that could cover it remains?** Say
+  that we owe no overage and have 100 GB left, and are billed for 0.5 GB with a tolerance of 1. Rule 4
+  forbids that, so it's a difference, with the reason that it would have with no tolerance. That holds
+  for any balance that the region could use, even a tiny one, or its own shortfall in that quarter. The
+  alternative is to make an exception to rule 4, and to SPEC.md.
 
 ## Rules that must always hold
 1. We meet this quarter's minimum before we use an earlier shortfall.
 2. The prepaid gigabytes that expire soonest are used first.
 3. Each gigabyte counts against one commitment, and a prepaid gigabyte is used only once.
-4. We never approve overage while we have a prepaid balance that could cover it.
+4. We never approve overage while we have a prepaid balance that could cover it, whatever the bill's
+   tolerance.
 5. We use only what the contract allows: nothing after it expires, and no more in other regions
    than the agreed share.
-6. A quarter is approved once, for exactly what we owe, and its figures never change afterward, not
-   even by an upgrade.
+6. A quarter is approved once, and its figures never change afterward, not even by an upgrade. An
+   approved charge is never further from what we owe than its bill's tolerance, and its amount is always
+   its gigabytes at its quarter's price.
 7. Only engineers enter or confirm usage, and only accountants enter or amend contracts, and enter or
    decide on bills.
 8. A token that has been replaced no longer works.
@@ -26,6 +30,8 @@
 12. Through any amendments, a prepaid gigabyte is used once at most, is never lost before it expires,
     and never comes back after.
 13. No supplier's region is ever under two contracts in one quarter.
+14. A tolerance never changes a statement or a balance.
+15. A bill with no tolerance has to be exactly what we owe, even where the difference is in our favor.
 
 ## Other rules
 - Quarters are calendar quarters, and days are in UTC. A balance lasts through its last day.
@@ -44,7 +50,13 @@
   `/prepaid` shows and filters by the real expiry, under all amendments, including future ones.
 - A dropped region's balances stay. Other regions, including new ones, can use their shares, and it can
   use them itself if it returns. Meanwhile their `to_minimum_gb` is 0.
-- A bill's gigabytes and amounts must match exactly, even where the difference is in our favor.
+- A tolerance applies to each charge by itself, in either direction. One that isn't billed, or isn't
+  owed, counts as 0 GB on that side. It never excuses a charge that's billed twice, or one for a region
+  that the quarter doesn't list.
+- A bill's tolerance is fixed when it's entered, and only `GET /bills/:id` shows it. To change it, reject
+  the bill and enter it again.
+- A shortfall's balance is our own figure, and counts as paid once its quarter's bill is approved, even if
+  that billed a little less, or left it out.
 - An approval is final. A contract can only be deleted until its first bill is approved, and its
   amendments go with it.
 - Each quarter goes by its own terms: in charges, in overlaps, in which contract usage counts against,
@@ -55,7 +67,7 @@
 - Adding or deleting an amendment withdraws the confirmation of just those quarters that gain or lose a
   region, or leave the contract.
 - Pending bills are compared with the new terms. A rejected bill whose quarter has left the contract
-  can still be read, with no differences.
+  can still be read, with no differences and nothing tolerated.
 - Only a bill's shortfall and overage are checked, and not its ordinary charge for the traffic within
   the minimum. A shortfall costs `price_per_gb`, and making it up costs nothing more.
 - Adding a day or changing its total, for a contract's supplier and one of that quarter's regions,
@@ -86,4 +98,5 @@
   have up to 200 characters.
 - Gigabytes have up to 3 decimal places, prices 6 and amounts 2. A day has at most 100 million GB, a
   minimum at most 10 billion, and a price is at most 10,000. A contract has at most 40 quarters, 50
-  different regions in its life and 100 amendments, and a bill at most 200 charges.
+  different regions in its life and 100 amendments, and a bill at most 200 charges. A region that never
+  applies in any quarter doesn't count toward the 50.
