@@ -15,7 +15,7 @@ import ./contracts { Contract }
 import ./quarter { Quarter }
 import ./review { Difference, Refusal }
 import ./statement { Charge }
-import ./units { Label }
+import ./units { Label, Tolerance }
 
 pub fn add_routes(edit router: http.Router<Text>) {
   router.change("POST /bills", add_bill)
@@ -30,7 +30,7 @@ Status is Json
 Status is Row
 
 // A bill without its charges.
-data Summary is Json, Row {
+data Summary is Row {
   id: Id<Bills>,
   contract_id: Id<Contracts>,
   quarter: Quarter,
@@ -39,12 +39,18 @@ data Summary is Json, Row {
   entered_by: Int,
   decided_by: Int?,
   decided_at: Moment?,
+  tolerance_gb: Tolerance = 0,
 }
+
+// The tolerance is only shown beside the charges.
+Summary is Json { skip tolerance_gb }
+Summary is row_ids.Searchable
 
 data NewBill is Json {
   contract_id: Id<Contracts>,
   quarter: Quarter,
   reference: Label,
+  tolerance_gb: Tolerance = 0,
   charges: List<Charge>,
 }
 
@@ -61,8 +67,8 @@ fn add_bill(accountant: Accountant, edit tx: Tx, new: NewBill) -> Created<Added>
 
   added = tx.execute_one<Added>("""
     insert into {access.bills_for_accountant(accountant)}
-      (contract_id, quarter, reference, entered_by)
-    values ({new.contract_id}, {new.quarter}, {new.reference}, {accountant.id})
+      (contract_id, quarter, reference, tolerance_gb, entered_by)
+    values ({new.contract_id}, {new.quarter}, {new.reference}, {new.tolerance_gb}, {accountant.id})
     on conflict do nothing returning id
     """)
     else fail error.conflict("that quarter has a bill already", code: "already_billed")
@@ -87,6 +93,7 @@ fn list_bills(_: SignedIn<Text>, filter: Filter, paging: owned.Wanted<100>) -> P
 // `blocked_by` says why a pending bill can't be approved now.
 data CheckedBill is Json {
   summary: format.Flat<Summary>,
+  tolerance_gb: Tolerance,
   charges: List<Charge>,
   differences: List<Difference>,
   blocked_by: Refusal?,
@@ -137,7 +144,13 @@ fn check_bill(edit tx: Tx, bill: Summary) -> CheckedBill {
   contract = contracts.find(edit tx, bill.contract_id)
   if bill.status == :rejected and not contract.covers(bill.quarter) {
     // An amendment has since ended the contract sooner, so there's nothing to compare it with.
-    return CheckedBill { summary: format.Flat(bill), charges, differences: [], blocked_by: none }
+    return CheckedBill {
+      summary: format.Flat(bill),
+      tolerance_gb: bill.tolerance_gb,
+      charges,
+      differences: [],
+      blocked_by: none,
+    }
   }
 
   settled = contract.statement(edit tx, bill.quarter)
@@ -151,6 +164,7 @@ fn check_bill(edit tx: Tx, bill: Summary) -> CheckedBill {
     review.refusal(settled, charges, earlier_approvals < earlier_quarters, is_confirmed, today)
   CheckedBill {
     summary: format.Flat(bill),
+    tolerance_gb: bill.tolerance_gb,
     charges,
     differences: review.differences(settled, charges),
     blocked_by: if bill.status == :pending { refusal } else { none },

@@ -584,5 +584,13 @@ pub Migrations is db.Schema {
           where amendment.contract_id = new.contract_id and amendment.from_quarter <= new.quarter)
         """,
     ),
+    db.step(
+      "add_bill_tolerance",
+      """
+        alter table bill add column tolerance_gb numeric(5, 3) not null default 0
+          constraint tolerance_in_range check (tolerance_gb between 0 and 10)
+        """,
+    ),
+    db_rules.on_update("tolerance_is_final", "bill", "new.tolerance_gb = old.tolerance_gb"),
   ]
 }

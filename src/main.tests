@@ -578,11 +578,18 @@ fn charge(region: Str, kind: Str, gigabytes: Str, amount: Str) -> Text {
   "\{\"region\":\"{region}\",\"kind\":\"{kind}\",\"gigabytes\":{gigabytes},\"amount\":{amount}}"
 }
 
-fn enter_bill(client: TestClient, quarter: Str, charges: [Text], contract_id: Int = 1) -> Reply {
+fn enter_bill(
+  client: TestClient,
+  quarter: Str,
+  charges: [Text],
+  contract_id: Int = 1,
+  tolerance: Str? = none,
+) -> Reply {
+  field = if tolerance is some(given) { "\"tolerance_gb\":{given}," } else { "" }
   client.post(
     "/bills",
     """
-      \{"contract_id":{contract_id},"quarter":"{quarter}","reference":"INV-7",
+      \{"contract_id":{contract_id},"quarter":"{quarter}","reference":"INV-7",{field}
       "charges":[{charges.join(",")}]}
       """,
   )
@@ -1710,6 +1717,72 @@ test "a confirmation doesn't come to cover a region that's added as it arrives" 
 
     expect statuses == [200, 201] or statuses == [409, 201]
     expect not office.is_confirmed("2026-Q2")
+  })
+}
+
+// ## Tolerance
+
+// Contract 1 runs through 2026, with two makeup quarters. eu promises 1,000 GB a quarter, and has
+// used this much in Q1, which is confirmed.
+fn office_that_used(gigabytes: Str) -> Office {
+  office = new_office()
+  _ = office.add_contract([("eu", 0.05)], "2026-Q4", makeup_quarters: 2)
+  office.confirm_usage("2026-Q1", gigabytes)
+  office
+}
+
+fn Office.confirm_usage(self, quarter: Str, gigabytes: Str) {
+  first_day = (Quarter.read(quarter) else panic("that's a quarter")).first_day()
+  expect enter_usage(@engineer, "eu", "{first_day}", gigabytes).status() == 204
+  expect confirm(@engineer, quarter).status() == 200
+}
+
+test "a tolerance is from 0 to 10 GB, is 0 if it's left out, and is only shown with the charges" {
+  with_server(() => {
+    ann = office_that_used("600").accountant
+    for wrong in ["-1", "10.001", "0.0005", "null", `"11"`, `"one"`, "true"] {
+      expect enter_bill(ann, "2026-Q1", [], tolerance: wrong).status() == 400
+    }
+
+    cases: List<(Str?, Str)> = [
+      (none, "0.000"),
+      ("0", "0.000"),
+      ("0.001", "0.001"),
+      ("10", "10.000"),
+    ]
+    for (tolerance, shown) in cases {
+      id = enter_bill(ann, "2026-Q1", [], tolerance: tolerance).int_at("id")
+      expect ann.get("/bills/{id}").json_at("tolerance_gb") == shown
+      rejected = ann.post("/bills/{id}/reject", "")
+      expect rejected.status() == 200 and not rejected.contains("tolerance_gb")
+    }
+
+    expect not ann.get("/bills").contains("tolerance_gb")
+  })
+}
+
+test "a bill from before there were tolerances has none" {
+  with_upgraded_server(() => {
+    approved = admin().get("/bills/1")
+    expect approved.text_at("status") == "approved" and approved.json_at("tolerance_gb") == "0.000"
+    expect admin().get("/bills/2").json_at("tolerance_gb") == "0.000"
+  })
+}
+
+test "the database keeps a tolerance within its limits, and as it was entered" {
+  with_server(() => {
+    expect enter_bill(office_that_used("600").accountant, "2026-Q1", []).status() == 201
+    expect outcome_of(["update bill set tolerance_gb = 1"]) == broke("tolerance_is_final")
+    wrong: List<units.Volume> = [-0.001, 10.001]
+    for tolerance in wrong {
+      added = outcome_of([
+        """
+          insert into bill (contract_id, quarter, reference, tolerance_gb, entered_by)
+          values (1, '2026-Q2', 'INV-7', {tolerance}, 2)
+          """,
+      ])
+      expect added == violates("tolerance_in_range")
+    }
   })
 }
 

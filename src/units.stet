@@ -21,6 +21,9 @@ pub type DailyGigabytes = Volume where 0 <= it <= 100_000_000
 // One region's traffic in a quarter, or a part of it. It has room for 92 of the largest days.
 pub type Gigabytes = Volume where 0 <= it <= 10_000_000_000
 
+// How far each of a bill's charges may be from our own figure, for a supplier that rounds.
+pub type Tolerance = Volume where 0 <= it <= 10
+
 // Amounts and prices are in the contract's currency.
 pub type Money = Decimal(2)
 pub type Amount = Money where 0 <= it <= 100_000_000_000_000
