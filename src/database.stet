@@ -592,5 +592,30 @@ pub Migrations is db.Schema {
         """,
     ),
     db_rules.on_update("tolerance_is_final", "bill", "new.tolerance_gb = old.tolerance_gb"),
+    // Balances still aren't stored, so only the server can refuse overage that one could cover.
+    db_rules.on_update(
+      "approved_within_its_tolerance",
+      "bill",
+      """
+        new.status <> 'approved' or not exists (
+          select 1 from commitment_span span,
+            lateral (
+              select make_date(left(new.quarter, 4)::int, right(new.quarter, 1)::int * 3 - 2, 1)
+                as first_day) dates,
+            lateral (
+              select coalesce(sum(gigabytes), 0) - span.minimum_gb as above from usage
+              where supplier = span.supplier and region = span.region
+                and day >= dates.first_day and day < dates.first_day + interval '3 months') used,
+            lateral (
+              select coalesce(sum(gigabytes) filter (where kind = 'shortfall'), 0) as shortfall,
+                coalesce(sum(gigabytes) filter (where kind = 'overage'), 0) as overage
+              from charge where bill_id = new.id and region = span.region) billed
+          where span.contract_id = new.contract_id
+            and new.quarter between span.first_quarter and span.last_quarter
+            and (abs(billed.shortfall - greatest(-used.above, 0)) > new.tolerance_gb
+              or billed.overage > greatest(used.above, 0) + new.tolerance_gb))
+        """,
+    ),
+    db_rules.drop("approved_for_its_quarters_usage"),
   ]
 }

@@ -920,8 +920,14 @@ test "the database refuses a change to what an approval rests on, whoever sends 
 }
 
 // Enters a bill, and tries to approve it without the server's check. If that fails, it's rejected.
-fn force_approval(client: TestClient, quarter: Str, charges: [Text], contract_id: Int = 1) -> Text {
-  id = enter_bill(client, quarter, charges, contract_id).int_at("id")
+fn force_approval(
+  client: TestClient,
+  quarter: Str,
+  charges: [Text],
+  contract_id: Int = 1,
+  tolerance: Str? = none,
+) -> Text {
+  id = enter_bill(client, quarter, charges, contract_id, tolerance).int_at("id")
   outcome = outcome_of([
     "update bill set status = 'approved', draw_order = 'by_price', saw_amendments = true where id = {id}",
   ])
@@ -934,10 +940,10 @@ test "the database refuses to approve a wrong shortfall, a wrong price or imposs
     ann = office_with_a_confirmed_year().accountant
     short = first_charges()[0]
     wrong_bills: List<(List<Text>, Text)> = [
-      ([], "approved_for_its_quarters_usage"),
-      ([charge("eu", "shortfall", "40.001", "0.80")], "approved_for_its_quarters_usage"),
-      ([charge("eu", "shortfall", "39.999", "0.80")], "approved_for_its_quarters_usage"),
-      ([short, charge("us", "overage", "0.001", "0")], "approved_for_its_quarters_usage"),
+      ([], "approved_within_its_tolerance"),
+      ([charge("eu", "shortfall", "40.001", "0.80")], "approved_within_its_tolerance"),
+      ([charge("eu", "shortfall", "39.999", "0.80")], "approved_within_its_tolerance"),
+      ([short, charge("us", "overage", "0.001", "0")], "approved_within_its_tolerance"),
       ([charge("eu", "shortfall", "40", "0.81")], "approved_at_its_quarters_prices"),
       ([short, charge("us", "overage", "0", "0.01")], "approved_at_its_quarters_prices"),
       ([short, charge("asia", "overage", "0", "0")], "approved_at_its_quarters_prices"),
@@ -1008,7 +1014,7 @@ test "the database's rules go by each quarter's own regions, minimums and prices
     expect force_approval(accountant, "2026-Q1", first_charges()) == "saved"
     expect confirm(engineer, "2026-Q2").status() == 200
     expect enter_usage(engineer, "eu", "2026-04-01", "1").status() == 204
-    expect force_approval(accountant, "2026-Q2", []) == broke("approved_for_its_quarters_usage")
+    expect force_approval(accountant, "2026-Q2", []) == broke("approved_within_its_tolerance")
     expect force_approval(accountant, "2026-Q2", [charge("us", "shortfall", "5", "0.10")])
       == broke("approved_at_its_quarters_prices")
     expect force_approval(accountant, "2026-Q2", [charge("us", "shortfall", "5", "0.50")])
@@ -1737,6 +1743,9 @@ fn Office.confirm_usage(self, quarter: Str, gigabytes: Str) {
   expect confirm(@engineer, quarter).status() == 200
 }
 
+fn shortfall(gigabytes: Str, amount: Str) -> Text { charge("eu", "shortfall", gigabytes, amount) }
+fn overage(gigabytes: Str, amount: Str) -> Text { charge("eu", "overage", gigabytes, amount) }
+
 test "a tolerance is from 0 to 10 GB, is 0 if it's left out, and is only shown with the charges" {
   with_server(() => {
     ann = office_that_used("600").accountant
@@ -1783,6 +1792,34 @@ test "the database keeps a tolerance within its limits, and as it was entered" {
       ])
       expect added == violates("tolerance_in_range")
     }
+  })
+}
+
+test "the database allows each charge its bill's tolerance, and no more" {
+  edge = each(shortfall("399", "7.98"), shortfall("401", "8.02"))
+  with_server(() => {
+    office = office_that_used("600")
+    ann = office.accountant
+    wrong_bills: List<(List<Text>, Text)> = [
+      ([], "approved_within_its_tolerance"),
+      ([shortfall("401.001", "8.02")], "approved_within_its_tolerance"),
+      ([shortfall("398.999", "7.98")], "approved_within_its_tolerance"),
+      ([edge, overage("1.001", "0.05")], "approved_within_its_tolerance"),
+      ([shortfall("401", "8.00")], "approved_at_its_quarters_prices"),
+      ([edge, charge("us", "shortfall", "0.5", "0.01")], "approved_at_its_quarters_prices"),
+      ([shortfall("400", "8.00"), shortfall("0.5", "0.01")], "approved_with_each_charge_once"),
+    ]
+
+    for (charges, rule) in wrong_bills {
+      expect force_approval(ann, "2026-Q1", charges, tolerance: "1") == broke(rule)
+    }
+
+    expect force_approval(ann, "2026-Q1", [edge], tolerance: "1") == "saved"
+
+    office.confirm_usage("2026-Q2", "1500")
+    expect force_approval(ann, "2026-Q2", [overage("501.001", "25.05")], tolerance: "1")
+      == broke("approved_within_its_tolerance")
+    expect force_approval(ann, "2026-Q2", [overage("501", "25.05")], tolerance: "1") == "saved"
   })
 }
 
