@@ -13,7 +13,7 @@ import server/verbs { Verbs }
 import ./access { Accountant, Bills, Contracts }
 import ./contracts { Contract }
 import ./quarter { Quarter }
-import ./review { Difference, Refusal }
+import ./review { Difference, Refusal, Tolerated }
 import ./statement { Charge }
 import ./units { Label, Tolerance }
 
@@ -96,6 +96,7 @@ data CheckedBill is Json {
   tolerance_gb: Tolerance,
   charges: List<Charge>,
   differences: List<Difference>,
+  tolerated: List<Tolerated>,
   blocked_by: Refusal?,
 }
 
@@ -107,11 +108,12 @@ spec fn is_passed(bill: Summary, checked: CheckedBill) -> Bool {
   bill.status == :pending and checked.blocked_by is none
 }
 
-// Whether the charges that were read for this bill are just what its quarter's statement owes.
-spec fn was_found_exact(bill: Summary, contract: Contract) -> Bool {
+// Whether the charges that were read for this bill are within its tolerance of what its quarter's
+// statement owes.
+spec fn was_found_within(bill: Summary, contract: Contract) -> Bool {
   any Contract.statement(asked, _, quarter) returned settled {
     asked == contract and quarter == bill.quarter and any charges_of(_, id) returned charges {
-      id == bill.id and review.is_exact(settled, charges)
+      id == bill.id and review.is_within(settled, charges, bill.tolerance_gb)
     }
   }
 }
@@ -132,7 +134,7 @@ fn check_bill(edit tx: Tx, bill: Summary) -> CheckedBill {
 
   claim if succeeds and is_passed(bill, result) {
     any contracts.find(_, id) returned contract {
-      id == bill.contract_id and was_found_exact(bill, contract) and was_found_next(bill, contract)
+      id == bill.contract_id and was_found_within(bill, contract) and was_found_next(bill, contract)
     }
   }
 
@@ -149,6 +151,7 @@ fn check_bill(edit tx: Tx, bill: Summary) -> CheckedBill {
       tolerance_gb: bill.tolerance_gb,
       charges,
       differences: [],
+      tolerated: [],
       blocked_by: none,
     }
   }
@@ -160,13 +163,16 @@ fn check_bill(edit tx: Tx, bill: Summary) -> CheckedBill {
 
   is_confirmed = contracts.is_confirmed(edit tx, bill.contract_id, bill.quarter)
   today = time.date(Clock.now())
+  is_earlier_open = earlier_approvals < earlier_quarters
   refusal =
-    review.refusal(settled, charges, earlier_approvals < earlier_quarters, is_confirmed, today)
+    review.refusal(settled, charges, bill.tolerance_gb, is_earlier_open, is_confirmed, today)
+  compared = review.compare(settled, charges, bill.tolerance_gb)
   CheckedBill {
     summary: format.Flat(bill),
     tolerance_gb: bill.tolerance_gb,
     charges,
-    differences: review.differences(settled, charges),
+    differences: compared.differences,
+    tolerated: compared.tolerated,
     blocked_by: if bill.status == :pending { refusal } else { none },
   }
 }

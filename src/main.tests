@@ -1465,6 +1465,7 @@ test "a quarter leaves the contract only once its bill is rejected, and comes ba
     expect ann.post("/bills/{id}/reject", "").status() == 200
     expect amend(ann, "2026-Q3", ending("2026-Q3")).status() == 201
     expect eve.get("/bills/{id}").json_at("differences") == "[]"
+    expect eve.get("/bills/{id}").json_at("tolerated") == "[]"
     expect enter_bill(ann, "2026-Q4", []).status() == 400
       and confirm(eve, "2026-Q4").status() == 404
 
@@ -1746,6 +1747,146 @@ fn Office.confirm_usage(self, quarter: Str, gigabytes: Str) {
 fn shortfall(gigabytes: Str, amount: Str) -> Text { charge("eu", "shortfall", gigabytes, amount) }
 fn overage(gigabytes: Str, amount: Str) -> Text { charge("eu", "overage", gigabytes, amount) }
 
+// Enters a bill with a tolerance of 1 GB, and returns its id.
+fn Office.enter_rounded(self, charges: [Text], quarter: Str = "2026-Q1") -> Int {
+  enter_bill(@accountant, quarter, charges, tolerance: "1").int_at("id")
+}
+
+fn Office.expect_refused(self, id: Int, reasons: [Str]) {
+  shown = @engineer.get("/bills/{id}")
+  expect lines_of(shown, "differences", ["reason"]) == reasons.map(reason => "{reason}")
+  expect shown.json_at("tolerated") == "[]"
+  @expect_blocked(id, "charges_differ")
+  expect @accountant.post("/bills/{id}/reject", "").status() == 200
+}
+
+// The bill has to show the same before and after it's approved, and to leave our own figures alone.
+fn Office.expect_approved(self, id: Int, tolerated: [Str]) {
+  before = @engineer.get("/bills/{id}")
+  fields = ["kind", "billed_gb", "billed_amount", "expected_gb", "expected_amount"]
+  expect lines_of(before, "tolerated", fields) == tolerated.map(line => "{line}")
+  expect before.json_at("differences") == "[]" and not before.contains("blocked_by")
+
+  statements = List.filled_by(4, n => @statement(in_2026(n)).body)
+  expect approve(@accountant, id).text_at("status") == "approved"
+  expect List.filled_by(4, n => @statement(in_2026(n)).body) == statements
+
+  after = @engineer.get("/bills/{id}")
+  expect after.json_at("tolerated") == before.json_at("tolerated")
+  expect after.json_at("differences") == "[]"
+}
+
+test "a shortfall that's rounded down is approved, and we still go by our own figure" {
+  with_server(() => {
+    office = office_that_used("599.6")
+    rounded = [shortfall("400", "8.00")]
+    strict = enter_bill(office.accountant, "2026-Q1", rounded).int_at("id")
+    office.expect_refused(strict, ["wrong_gigabytes"])
+
+    id = office.enter_rounded(rounded)
+    office.expect_approved(id, ["shortfall 400 8.00 400.400 8.01"])
+    expect office.engineer.get("/bills/{id}").json_at("tolerated")
+      == `[{"region":"eu","kind":"shortfall","billed_gb":400.000,"billed_amount":8.00,`
+        + `"expected_gb":400.400,"expected_amount":8.01}]`
+
+    shown = office.statement("2026-Q1")
+    expect shown.json_at("regions.0.shortfall_amount") == "8.01"
+    expect balances_in(shown, "carried_forward") == ["eu 2026-Q1 400.400 0"]
+
+    move_clock(day * -290)
+    expect lines_of(office.engineer.get("/prepaid"), "items", ["left_gb", "is_paid"])
+      == ["400.400 true"]
+  })
+}
+
+test "a charge may be off by the whole tolerance in either direction, and an exact one isn't listed" {
+  (gigabytes, amount) = each(("401", "8.02"), ("399", "7.98"), ("400", "8.00"))
+  with_server(() => {
+    office = office_that_used("600")
+    for beyond in [shortfall("401.001", "8.02"), shortfall("398.999", "7.98")] {
+      office.expect_refused(office.enter_rounded([beyond]), ["wrong_gigabytes"])
+    }
+
+    id = office.enter_rounded([shortfall(gigabytes, amount)])
+    if gigabytes == "400" { return office.expect_approved(id, []) }
+    office.expect_approved(id, ["shortfall {gigabytes} {amount} 400 8.00"])
+  })
+}
+
+test "a tolerated charge's amount has to be its own gigabytes at the price" {
+  with_server(() => {
+    office = office_that_used("599.6")
+    for amount in ["9.00", "8.01"] {
+      office.expect_refused(office.enter_rounded([shortfall("400", amount)]), ["wrong_gigabytes"])
+    }
+
+    office.expect_refused(office.enter_rounded([shortfall("400.4", "8.02")]), ["wrong_amount"])
+  })
+}
+
+test "a charge that isn't billed counts as 0 GB" {
+  with_server(() => {
+    office = office_that_used("1001.5")
+    office.expect_refused(office.enter_rounded([]), ["not_billed"])
+    office.confirm_usage("2026-Q1", "1000.4")
+    office.expect_approved(office.enter_rounded([]), ["overage 0 0.00 0.400 0.02"])
+  })
+}
+
+test "a charge that isn't owed counts as 0 GB" {
+  with_server(() => {
+    office = office_that_used("1000")
+    id = office.enter_rounded([shortfall("1", "0.02")])
+    office.expect_approved(id, ["shortfall 1 0.02 0 0.00"])
+    expect office.statement("2026-Q1").json_at("carried_forward") == "[]"
+  })
+}
+
+test "overage that's rounded up is approved once the balance is used up" {
+  with_server(() => {
+    office = office_that_used("600")
+    office.expect_approved(office.enter_rounded([shortfall("400", "8.00")]), [])
+    office.confirm_usage("2026-Q2", "1500.6")
+    id = office.enter_rounded([overage("101", "5.05")], "2026-Q2")
+    office.expect_approved(id, ["overage 101 5.05 100.600 5.03"])
+  })
+}
+
+test "no tolerance lets overage through while a balance that could cover it remains" {
+  with_server(() => {
+    office = office_that_used("600")
+    (owed, extra) = (shortfall("400", "8.00"), overage("1", "0.05"))
+    office.expect_refused(office.enter_rounded([owed, extra]), ["wrong_gigabytes"])
+    office.expect_approved(office.enter_rounded([owed]), [])
+
+    for (used, reason) in [
+      ("1000", "wrong_gigabytes"),
+      ("1000.6", "prepaid_applies"),
+      ("1399.999", "prepaid_applies"),
+    ] {
+      office.confirm_usage("2026-Q2", used)
+      office.expect_refused(office.enter_rounded([extra], "2026-Q2"), [reason])
+    }
+
+    office.confirm_usage("2026-Q2", "1400")
+    office.expect_approved(office.enter_rounded([extra], "2026-Q2"), ["overage 1 0.05 0 0.00"])
+  })
+}
+
+test "a tolerance excuses no other ground for refusing a bill" {
+  with_server(() => {
+    office = office_that_used("600")
+    right = shortfall("400", "8.00")
+    twice = office.enter_rounded([right, shortfall("0.5", "0.01")])
+    office.expect_refused(twice, ["billed_twice", "billed_twice"])
+    stranger = office.enter_rounded([right, charge("us", "shortfall", "0.5", "0.01")])
+    office.expect_refused(stranger, ["no_commitment"])
+
+    expect enter_usage(office.engineer, "eu", "2026-01-02", "0").status() == 204
+    office.expect_blocked(office.enter_rounded([shortfall("401", "8.02")]), "usage_not_confirmed")
+  })
+}
+
 test "a tolerance is from 0 to 10 GB, is 0 if it's left out, and is only shown with the charges" {
   with_server(() => {
     ann = office_that_used("600").accountant
@@ -1774,6 +1915,7 @@ test "a bill from before there were tolerances has none" {
   with_upgraded_server(() => {
     approved = admin().get("/bills/1")
     expect approved.text_at("status") == "approved" and approved.json_at("tolerance_gb") == "0.000"
+    expect approved.json_at("tolerated") == "[]"
     expect admin().get("/bills/2").json_at("tolerance_gb") == "0.000"
   })
 }

@@ -2,7 +2,7 @@
 import json { Json }
 import time { Date }
 import ./statement { Charge, ChargeKind, Statement }
-import ./units { Amount, Code, Gigabytes }
+import ./units { Amount, Code, Gigabytes, Tolerance }
 
 pub type Reason =
   | no_commitment  // The contract doesn't have that region.
@@ -59,7 +59,8 @@ pub spec fn is_exact(settled: Statement, billed: [Charge]) -> Bool {
     and every at in 0..settled.commitments.size { is_fully_billed(settled, billed, at) }
 }
 
-pub fn differences(settled: Statement, billed: [Charge]) -> List<Difference> {
+// Every way in which a bill isn't exact, however small.
+fn differences(settled: Statement, billed: [Charge]) -> List<Difference> {
   claim result.is_empty() == is_exact(settled, billed)
 
   var found = List<Difference>()
@@ -128,6 +129,116 @@ fn lines_like(charge: Charge, billed: [Charge]) -> Int {
   billed.count(line => line.region == charge.region and line.kind == charge.kind)
 }
 
+// ## Allowing for rounding
+
+// A charge that isn't exact, but that its bill's tolerance lets through.
+pub data Tolerated is Json {
+  region: Code,
+  kind: ChargeKind,
+  billed_gb: Gigabytes,
+  billed_amount: Amount,
+  expected_gb: Gigabytes,
+  expected_amount: Amount,
+}
+
+// An exact charge is in neither list.
+pub data Comparison { differences: List<Difference>, tolerated: List<Tolerated> }
+
+spec fn owed_units(settled: Statement, at: Int, kind: ChargeKind) -> Int {
+  match kind {
+    :shortfall => shortfall_units(settled, at)
+    :overage => settled.matching.overage[at].units
+  }
+}
+
+spec fn is_priced(settled: Statement, at: Int, line: Charge) -> Bool {
+  commitment = settled.commitments[at]
+  match line.kind {
+    :shortfall => units.is_cost(line.amount, line.gigabytes, commitment.price_per_gb)
+    :overage => units.is_cost(line.amount, line.gigabytes, commitment.overage_price_per_gb)
+  }
+}
+
+// Whether this is overage, and a balance that could cover its region remains.
+spec fn passes_over_prepaid(settled: Statement, line: Charge) -> Bool {
+  line.kind == :overage and line.gigabytes > 0 and any balance in settled.matching.closing {
+    balance.is_eligible(line.region, settled.matching.quarter)
+  }
+}
+
+spec fn is_near(settled: Statement, billed: [Charge], tolerance: Tolerance, line: Charge) -> Bool {
+  settled.commitments.find_where(each => each.region == line.region) is some(at)
+    and -tolerance.units
+      <= line.gigabytes.units - owed_units(settled, at, line.kind)
+      <= tolerance.units
+    and is_priced(settled, at, line)
+    and times_billed(billed, line.region, line.kind) <= 1
+    and not passes_over_prepaid(settled, line)
+}
+
+spec fn is_nearly_billed(
+  settled: Statement,
+  billed: [Charge],
+  tolerance: Tolerance,
+  at: Int,
+) -> Bool {
+  region = settled.commitments[at].region
+  (owed_units(settled, at, :shortfall) <= tolerance.units
+      or times_billed(billed, region, :shortfall) > 0)
+    and (owed_units(settled, at, :overage) <= tolerance.units
+      or times_billed(billed, region, :overage) > 0)
+}
+
+// Whether each charge is billed once at most, at its price, and within the tolerance of what's
+// owed.
+pub spec fn is_within(settled: Statement, billed: [Charge], tolerance: Tolerance) -> Bool {
+  (every line in billed { is_near(settled, billed, tolerance, line) })
+    and every at in 0..settled.commitments.size { is_nearly_billed(settled, billed, tolerance, at) }
+}
+
+pub fn compare(settled: Statement, billed: [Charge], tolerance: Tolerance) -> Comparison {
+  claim result.differences.is_empty() == is_within(settled, billed, tolerance)
+
+  found = differences(settled, billed)
+  Comparison {
+    differences: found.filter(each => not is_tolerated(settled, each, tolerance)),
+    tolerated: found.filter(each => is_tolerated(settled, each, tolerance)).map(without_reason),
+  }
+}
+
+fn is_tolerated(settled: Statement, found: Difference, tolerance: Tolerance) -> Bool {
+  if found.reason == :billed_twice { return false }
+  at = settled.commitments.find_where(each => each.region == found.region) else return false
+
+  // Overage is never approved while a balance could cover it, however little is billed.
+  if found.kind == :overage and found.billed_gb > 0 and has_prepaid(settled, found.region) {
+    return false
+  }
+
+  (found.billed_gb - found.expected_gb).abs() <= tolerance
+    and found.billed_amount == units.cost(found.billed_gb, settled.price(at, found.kind))
+}
+
+fn has_prepaid(settled: Statement, region: Str) -> Bool {
+  settled.matching.closing.any(balance => {
+    usable = if balance.region == region { balance.left } else { balance.shiftable }
+    usable > 0 and balance.expires >= settled.matching.quarter
+  })
+}
+
+fn without_reason(found: Difference) -> Tolerated {
+  Tolerated {
+    region: found.region,
+    kind: found.kind,
+    billed_gb: found.billed_gb,
+    billed_amount: found.billed_amount,
+    expected_gb: found.expected_gb,
+    expected_amount: found.expected_amount,
+  }
+}
+
+// ## Approval
+
 pub type Refusal = quarter_not_ended | earlier_quarter_open | usage_not_confirmed | charges_differ
 
 // Returns none if the bill may be approved. Quarters are approved in order, because until the one
@@ -135,6 +246,7 @@ pub type Refusal = quarter_not_ended | earlier_quarter_open | usage_not_confirme
 pub fn refusal(
   settled: Statement,
   billed: [Charge],
+  tolerance: Tolerance,
   is_earlier_open: Bool,
   is_confirmed: Bool,
   today: Date,
@@ -143,7 +255,7 @@ pub fn refusal(
     == (settled.matching.quarter.has_ended(today)
       and not is_earlier_open
       and is_confirmed
-      and is_exact(settled, billed))
+      and is_within(settled, billed, tolerance))
 
   // Nothing is approved as overage while a balance that could cover that region remains.
   claim every line in billed {
@@ -157,6 +269,6 @@ pub fn refusal(
   if not settled.matching.quarter.has_ended(today) { return :quarter_not_ended }
   if is_earlier_open { return :earlier_quarter_open }
   if not is_confirmed { return :usage_not_confirmed }
-  if not differences(settled, billed).is_empty() { return :charges_differ }
+  if not compare(settled, billed, tolerance).differences.is_empty() { return :charges_differ }
   none
 }

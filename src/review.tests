@@ -37,7 +37,7 @@ fn overage(region: Code, gigabytes: Gigabytes, amount: Amount) -> Charge {
 fn right_bill() -> List<Charge> { [shortfall("eu", 40, 80), overage("us", 5, 15)] }
 
 fn reasons(billed: [Charge]) -> List<Reason> {
-  differences(settled(), billed).map(each => each.reason)
+  compare(settled(), billed, tolerance: 0).differences.map(each => each.reason)
 }
 
 test "a right bill has no differences, in any order, and with or without lines of zero" {
@@ -59,15 +59,37 @@ test "each kind of mistake is named" {
 
 test "only a right bill for the next quarter, once that has ended and is confirmed, may be approved" {
   billed = each(right_bill(), [])
-  expect refusal(settled(), right_bill(), is_earlier_open: false, is_confirmed: true, day_after)
-    is none
-  expect refusal(settled(), [], is_earlier_open: false, is_confirmed: true, day_after)
+  expect refusal(
+    settled(),
+    right_bill(),
+    tolerance: 0,
+    is_earlier_open: false,
+    is_confirmed: true,
+    day_after,
+  ) is none
+  expect refusal(settled(), [], tolerance: 0, is_earlier_open: false, is_confirmed: true, day_after)
     == :charges_differ
-  expect refusal(settled(), billed, is_earlier_open: false, is_confirmed: false, day_after)
-    == :usage_not_confirmed
+  expect refusal(
+    settled(),
+    billed,
+    tolerance: 0,
+    is_earlier_open: false,
+    is_confirmed: false,
+    day_after,
+  ) == :usage_not_confirmed
 
   (is_earlier_open, is_confirmed) = (each(false, true), each(false, true))
-  expect refusal(settled(), billed, is_earlier_open: true, is_confirmed, day_after)
+  expect refusal(settled(), billed, tolerance: 0, is_earlier_open: true, is_confirmed, day_after)
     == :earlier_quarter_open
-  expect refusal(settled(), billed, is_earlier_open, is_confirmed, last_day) == :quarter_not_ended
+  expect refusal(settled(), billed, tolerance: 0, is_earlier_open, is_confirmed, last_day)
+    == :quarter_not_ended
+}
+
+test "each charge has the whole tolerance to itself, and is listed apart from the others" {
+  both = compare(settled(), [shortfall("eu", 39, 78), overage("us", 6, 18)], tolerance: 1)
+  expect both.differences.is_empty() and both.tolerated.map(each => each.billed_gb) == [39, 6]
+
+  mixed = compare(settled(), [shortfall("eu", 39, 78), overage("us", 7, 21)], tolerance: 1)
+  expect mixed.differences.map(each => each.reason) == [:prepaid_applies]
+  expect mixed.tolerated.map(each => each.billed_gb) == [39]
 }

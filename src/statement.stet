@@ -7,7 +7,7 @@ import sql { Row }
 import ./matching { Balance, Matching, Traffic }
 import ./quarter { Quarter }
 import ./terms { ends_once, Amendment, Commitment, Terms }
-import ./units { Amount, Code, Gigabytes }
+import ./units { Amount, Code, Gigabytes, Price }
 
 // A supplier's traffic. A quarter and region that aren't listed had none.
 pub type Totals = Map<(Quarter, Code), Gigabytes>
@@ -163,11 +163,20 @@ pub data Charge is Json, Row {
 pub fn Statement.charge(self, at: Size, kind: ChargeKind) -> Charge {
   require at < @commitments.size
 
-  commitment = @commitments[at]
-  (gigabytes, price) = match kind {
-    :shortfall => (@matching.traffic[at].shortfall(), commitment.price_per_gb)
-    :overage => (@matching.overage[at], commitment.overage_price_per_gb)
+  gigabytes = match kind {
+    :shortfall => @matching.traffic[at].shortfall()
+    :overage => @matching.overage[at]
   }
 
-  Charge { region: commitment.region, kind, gigabytes, amount: units.cost(gigabytes, price) }
+  amount = units.cost(gigabytes, @price(at, kind))
+  Charge { region: @commitments[at].region, kind, gigabytes, amount }
+}
+
+pub fn Statement.price(self, at: Size, kind: ChargeKind) -> Price {
+  require at < @commitments.size
+
+  match kind {
+    :shortfall => @commitments[at].price_per_gb
+    :overage => @commitments[at].overage_price_per_gb
+  }
 }
