@@ -16,7 +16,7 @@ import server/test_db
 import ./quarter { Quarter }
 import ./statement { Charge, ChargeKind }
 import ./terms { Commitment, MakeupQuarters, Percent, Terms }
-import ./units { Code, Price }
+import ./units { Code, Price, Tolerance }
 
 with scenarios
 
@@ -2015,13 +2015,17 @@ fn Deal.body(self) -> Text {
     .finish()
 }
 
-fn Deal.owed(self, saved: [DayEntry], quarter: Quarter) -> List<Charge> {
+fn Deal.statement(self, saved: [DayEntry], quarter: Quarter) -> statement.Statement {
   var totals: statement.Totals = Map()
   for entry in saved {
     totals.get_or_insert((nth_quarter(entry.month / 3), entry.region.name), 0) += entry.gigabytes
   }
 
-  settled = statement.for_quarter(@terms(), totals, quarter)
+  statement.for_quarter(@terms(), totals, quarter)
+}
+
+fn Deal.owed(self, saved: [DayEntry], quarter: Quarter) -> List<Charge> {
+  settled = @statement(saved, quarter)
   [0, 1].flat_map(at => ChargeKind.all.map(kind => settled.charge(at, kind)))
 }
 
@@ -2057,6 +2061,118 @@ test "a right bill is always approved, and not one that's a cent over" (
 ) {
   set_time_limit(2m)
   with_server(() => deal.settle_with(rounds))
+}
+
+// How a supplier gets one charge wrong. `past` is 0.001 GB beyond the tolerance.
+type Slip = left_out | rounded | edge(is_up: Bool) | past(is_up: Bool) | cent_over
+
+// A charge as we have it and as it's billed, and whether the ticket's words let it through.
+data Slipped { owed: Charge, billed: Charge, is_left_out: Bool, is_allowed: Bool }
+
+fn Deal.slipped(
+  self,
+  owed: Charge,
+  slip: Slip,
+  tolerance: Tolerance,
+  has_prepaid: Bool,
+) -> Slipped {
+  ours = owed.gigabytes.units
+  wanted = match slip {
+    :left_out => 0
+    :rounded => (ours + 500) / 1000 * 1000
+    :edge(is_up) => if is_up { ours + tolerance.units } else { ours - tolerance.units }
+    :past(is_up) => if is_up { ours + tolerance.units + 1 } else { ours - tolerance.units - 1 }
+    :cent_over => ours
+  }
+
+  theirs = max(wanted, 0)
+  promise = @promises[Int(Region.from_name(owed.region) else panic("that's a region"))]
+  price = if owed.kind == :overage { promise.overage_price } else { promise.price }
+  cents = (theirs * price.units + 5_000_000) / 10_000_000 + if slip == :cent_over { 1 } else { 0 }
+  Slipped {
+    owed,
+    billed: Charge {
+      ..owed,
+      gigabytes: units.Volume.units(theirs),
+      amount: units.Money.units(cents),
+    },
+    is_left_out: slip == :left_out,
+    is_allowed: (theirs - ours).abs() <= tolerance.units
+      and slip != :cent_over
+      and not (owed.kind == :overage and theirs > 0 and has_prepaid),
+  }
+}
+
+fn Slipped.lines(self) -> List<Text> {
+  if @is_left_out { [] } else { [json.encode(@billed)] }
+}
+
+fn expect_listed(shown: Reply, list: Str, charges: [Slipped]) {
+  expect lines_of(shown, list, ["region", "kind"]).sorted()
+    == charges.map(each => "{each.owed.region} {each.owed.kind.name}").sorted()
+}
+
+// Bills each quarter with all of its slips. If that's refused, it keeps just those that are
+// allowed.
+fn Deal.settle_with_slips(self, entries: [DayEntry], tolerance: Tolerance, slips: [[Slip; 4]; 4]) {
+  Office { accountant, engineer } = new_office()
+  expect accountant.post("/contracts", @body()).status() == 201
+  saved = Map.of(entries, entry => ((entry.region, entry.day()), entry)).values()
+  for entry in saved {
+    expect enter_usage(engineer, entry.region.name, "{entry.day()}", "{entry.gigabytes}").status()
+      == 204
+  }
+
+  quarters = List.filled_by(4, n => "{nth_quarter(n)}")
+  for quarter in quarters { confirm_as_it_is(engineer, quarter) }
+  before = quarters.map(quarter => engineer.get("/contracts/1/quarters/{quarter}").body)
+
+  for n, quarter in quarters {
+    settled = @statement(saved, nth_quarter(n))
+    (owed, balances) =
+      (@owed(saved, nth_quarter(n)), settled.carried_forward() + settled.expiring())
+    charges = List.filled_by(4, at => {
+      has_prepaid = balances.any(each => each.region == owed[at].region or each.shiftable > 0)
+      @slipped(owed[at], slips[n][at], tolerance, has_prepaid)
+    })
+
+    lines = charges.flat_map(each => each.lines())
+    id = enter_bill(accountant, quarter, lines, tolerance: "{tolerance}").int_at("id")
+    shown = engineer.get("/bills/{id}")
+    expect_listed(shown, "differences", charges.filter(each => not each.is_allowed))
+    expect_listed(
+      shown,
+      "tolerated",
+      charges.filter(each => each.is_allowed and each.billed != each.owed),
+    )
+    if charges.all(each => each.is_allowed) {
+      expect approve(accountant, id).status() == 200
+      continue
+    }
+
+    expect conflict_in(approve(accountant, id)) == "charges_differ"
+    expect accountant.post("/bills/{id}/reject", "").status() == 200
+    mended = charges.flat_map(each => if each.is_allowed {
+      each.lines()
+    } else {
+      [json.encode(each.owed)]
+    })
+
+    again = enter_bill(accountant, quarter, mended, tolerance: "{tolerance}").int_at("id")
+    expect approve(accountant, again).status() == 200
+  }
+
+  expect quarters.map(quarter => engineer.get("/contracts/1/quarters/{quarter}").body) == before
+}
+
+test "a bill is approved just when its tolerance allows each charge, and no statement changes" (
+  deal: Deal,
+  entries: DayEntries,
+  tolerance: Tolerance,
+  slips: [[Slip; 4]; 4],
+) {
+  set_time_limit(2m)
+  with_server(() => deal.settle_with_slips(entries, tolerance, slips))
 }
 
 test "the database rounds half a cent as the server does" {
@@ -2358,7 +2474,7 @@ fn set_up_office(name: Str) -> Customer {
   charges = [charge("us", "shortfall", "100", "2"), charge("us", "overage", "0", "0")]
   _ = accountant.post("/bills/{enter_bill(accountant, "2026-Q1", [], id).int_at("id")}/reject", "")
   _ = approve(accountant, enter_bill(accountant, "2026-Q1", charges, id).int_at("id"))
-  _ = enter_bill(accountant, "2026-Q2", charges + [charge("eu", "shortfall", "100", "2")], id)
+  _ = enter_bill(accountant, "2026-Q2", charges + [shortfall("99.5", "1.99")], id, tolerance: "1")
   _ = engineer.get("/contracts/{id}/quarters/2026-Q1")
   expect amend(accountant, "2026-Q2", `"makeup_quarters":1`, id).status() == 201
   mistake =
@@ -2414,7 +2530,7 @@ fn set_up_with_wrong_overage(name: Str) -> Customer {
   office
 }
 
-// Whatever the scene does, each bill that's approved at its end has to be exact.
+// Whatever the scene does, each bill that's approved at its end has to be within its tolerance.
 fn with_audited_server(scene: fn()) {
   with_server(() => {
     scene()

@@ -77,9 +77,9 @@ def amend(accountant, contract, index, copy=0, **terms):
     return call(accountant, "POST", f"/contracts/{contract}/amendments", body, copy)
 
 
-def add_bill(accountant, contract, index, charges):
+def add_bill(accountant, contract, index, charges, **fields):
     body = {"contract_id": contract, "quarter": quarter(index), "reference": "B", "charges": charges}
-    return ok(accountant, "POST", "/bills", body)["id"]
+    return ok(accountant, "POST", "/bills", {**body, **fields})["id"]
 
 
 def confirm(engineer, contract, index):
@@ -188,12 +188,31 @@ def settle_largest_contract(accountant, engineer):
     bill = add_bill(accountant, contract, NOW - 1, charges * 4)
     assert len(ok(engineer, "GET", f"/bills/{bill}")["differences"]) == 200
     assert call(accountant, "POST", f"/bills/{bill}/approve")[0] == 409
+    ok(accountant, "POST", f"/bills/{bill}/reject")
+
+    # Each shortfall is off by the largest tolerance. So is each overage, but balances remain.
+    owed = [most - 90 * 10**8] + [most] * 49
+    rounded = [
+        {"region": region, "kind": "shortfall", "gigabytes": gb - 10, "amount": (gb - 10) * price}
+        for region, gb in zip(regions, owed)
+    ]
+    overage = [{**line, "kind": "overage", "gigabytes": 10, "amount": 10 * price} for line in rounded]
+    bill = add_bill(accountant, contract, NOW - 1, rounded + overage, tolerance_gb=10)
+    shown = ok(engineer, "GET", f"/bills/{bill}")
+    assert [line["kind"] for line in shown["tolerated"]] == ["shortfall"] * 50
+    assert [line["kind"] for line in shown["differences"]] == ["overage"] * 50
+    assert call(accountant, "POST", f"/bills/{bill}/approve")[0] == 409
+    ok(accountant, "POST", f"/bills/{bill}/reject")
+    bill = add_bill(accountant, contract, NOW - 1, rounded, tolerance_gb=10)
 
     statement = ok(engineer, "GET", f"/contracts/{contract}/quarters/{quarter(NOW)}")
     assert len(statement["expiring"]) == 2000
     prepaid = ok(engineer, "GET", "/prepaid")["items"]
     assert sum(item["left_gb"] for item in prepaid) == 1950 * most - 90 * 10**8
     assert sum(item["is_paid"] for item in prepaid) == 1900
+    ok(accountant, "POST", f"/bills/{bill}/approve")
+    assert ok(engineer, "GET", f"/contracts/{contract}/quarters/{quarter(NOW)}") == statement
+    assert ok(engineer, "GET", "/prepaid")["items"] == [{**item, "is_paid": True} for item in prepaid]
     path = "/usage?supplier=big&limit=1000"
     pages = [ok(engineer, "GET", path)]
     while pages[-1].get("next"):
