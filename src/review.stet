@@ -62,18 +62,32 @@ pub spec fn is_exact(settled: Statement, billed: [Charge]) -> Bool {
 // Every way in which a bill isn't exact, however small.
 fn differences(settled: Statement, billed: [Charge]) -> List<Difference> {
   claim result.is_empty() == is_exact(settled, billed)
+  claim not result.any(each => is_tolerated(settled, each, 0))
+  claim every tolerance: Tolerance {
+    are_tolerated(settled, result, tolerance) == is_within(settled, billed, tolerance)
+  }
 
   var found = List<Difference>()
   for at, line in billed {
     invariant found.is_empty() == every done in billed[..at] { is_right(settled, billed, done) }
+    invariant every tolerance: Tolerance {
+      are_tolerated(settled, found, tolerance)
+        == every done in billed[..at] { is_near(settled, billed, tolerance, done) }
+    }
 
     if line_difference(settled, billed, line) is some(difference) { found.push(difference) }
   }
 
   spec are_lines_right = found.is_empty()
+  spec of_lines = found
   for at in 0..settled.commitments.size {
     invariant found.is_empty()
       == (are_lines_right and every done in 0..at { is_fully_billed(settled, billed, done) })
+    invariant every tolerance: Tolerance {
+      are_tolerated(settled, found, tolerance)
+        == (are_tolerated(settled, of_lines, tolerance)
+          and every done in 0..at { is_nearly_billed(settled, billed, tolerance, done) })
+    }
 
     if omission(settled.charge(at, :shortfall), billed) is some(difference) {
       found.push(difference)
@@ -87,6 +101,10 @@ fn differences(settled: Statement, billed: [Charge]) -> List<Difference> {
 
 fn line_difference(settled: Statement, billed: [Charge], line: Charge) -> Difference? {
   claim (result is none) == is_right(settled, billed, line)
+  claim every tolerance: Tolerance {
+    is_near(settled, billed, tolerance, line)
+      == if result is some(found) { is_tolerated(settled, found, tolerance) } else { true }
+  }
 
   unknown = Difference {
     region: line.region,
@@ -196,8 +214,20 @@ pub spec fn is_within(settled: Statement, billed: [Charge], tolerance: Tolerance
     and every at in 0..settled.commitments.size { is_nearly_billed(settled, billed, tolerance, at) }
 }
 
+spec fn are_tolerated(settled: Statement, found: [Difference], tolerance: Tolerance) -> Bool {
+  every each in found { is_tolerated(settled, each, tolerance) }
+}
+
 pub fn compare(settled: Statement, billed: [Charge], tolerance: Tolerance) -> Comparison {
   claim result.differences.is_empty() == is_within(settled, billed, tolerance)
+
+  // Only an exact bill has nothing in either list.
+  claim (result.differences.is_empty() and result.tolerated.is_empty()) == is_exact(settled, billed)
+
+  // With no tolerance, every difference stands.
+  claim if tolerance == 0 {
+    result.differences == differences(settled, billed) and result.tolerated.is_empty()
+  }
 
   found = differences(settled, billed)
   Comparison {
@@ -256,6 +286,19 @@ pub fn refusal(
       and not is_earlier_open
       and is_confirmed
       and is_within(settled, billed, tolerance))
+
+  // With no tolerance, only an exact bill is approved.
+  claim if result is none and tolerance == 0 { is_exact(settled, billed) }
+
+  // No charge costs us more than what we owe, plus the price of the tolerance and a cent.
+  claim every line in billed {
+    if result is none {
+      settled.commitments.find_where(each => each.region == line.region) is some(at)
+        and (line.amount.units - 1) * 10_000_000
+          < (owed_units(settled, at, line.kind) + tolerance.units)
+            * settled.price(at, line.kind).units
+    }
+  }
 
   // Nothing is approved as overage while a balance that could cover that region remains.
   claim every line in billed {
