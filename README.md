@@ -27,6 +27,13 @@ An amendment changes a contract from its `from_quarter` on, on top of earlier am
 Whatever it leaves out stays, and `commitments` replaces the whole list. To keep prepaid traffic through
 a renewal, extend the contract before its last quarter's bill is approved.
 
+For a supplier that rounds, a bill may have a `tolerance_gb` from 0 to 10, which is 0 if it's left out.
+Each charge's gigabytes may be off from ours by that much, in either direction, as long as its amount is
+those gigabytes at the quarter's price. Such a charge is listed in `tolerated`, and not in `differences`.
+Statements and balances still go by our own figures. No tolerance lets overage through while a balance
+that its region could use remains. A release from before tolerances still starts, but judges every bill
+as if it had none.
+
 ## Running it
 Build it with `stet build`, which writes tmp/main. It needs Postgres 14 or later, named by
 `DATABASE_URL`, and an `ADMIN_TOKEN` of at least 16 bytes. `HOST` and `PORT` default to
@@ -77,9 +84,9 @@ Anyone with a token may read. A write may carry an `Idempotency-Key`, which make
 | `DELETE /contracts/:id/amendments/:amendment_id` | accountant | Takes the latest amendment back, with the same refusals |
 | `GET /contracts/:id/quarters/:quarter` | | Shows where each gigabyte counted, what's owed, and which balances carry forward or expire. It also has `usage_confirmed`, `days_in_quarter` and each region's prices and `days_entered` |
 | `POST /contracts/:id/quarters/:quarter/confirm` | engineer | Says that the quarter's usage is complete, and shows its statement. Unless the quarter is approved, it gives 409 with `quarter_not_ended`, or with `no_usage` if a region has no entry, not even of 0 GB |
-| `POST /bills` | accountant | Enters a quarter's `shortfall` and `overage` charges, which may be none |
+| `POST /bills` | accountant | Enters a quarter's `shortfall` and `overage` charges, which may be none, and any `tolerance_gb` |
 | `GET /bills` | | Lists bills. Filters: `contract_id`, `status` |
-| `GET /bills/:id` | | Shows a bill, its `differences` from what's owed, and in `blocked_by` why it can't be approved yet |
+| `GET /bills/:id` | | Shows a bill with its `tolerance_gb`, its `differences` from what's owed, the charges that are `tolerated`, and in `blocked_by` why it can't be approved yet |
 | `POST /bills/:id/approve` | accountant | Approves it and closes its quarter, or gives 409 with `quarter_not_ended`, `earlier_quarter_open`, `usage_not_confirmed` or `charges_differ`, whichever comes first |
 | `POST /bills/:id/reject` | accountant | Makes room for a corrected bill |
 | `GET /prepaid` | | Lists balances, soonest to expire first. Filters: `supplier`, `expiring_within_days` |
@@ -100,8 +107,13 @@ use the balance itself.
 - No region has overage in a quarter where a share went to one whose overage is cheaper, except under
   the earlier order of draws.
 - A new balance is exactly the shortfall, with the expiry and the share that its quarter's terms give.
-- The check passes a bill only if it has each charge that's owed, once and to the cent, and no other.
-  It never passes overage for a region while a balance that the region could use remains.
+- The check passes a bill's charges just when each is for one of the quarter's regions, is billed once at
+  most, is within the tolerance of what's owed, and costs its own gigabytes at its price, to the cent. One
+  that's left out counts as 0 GB. The exception is overage for a region while a balance that the region
+  could use remains, which it never passes, whatever the tolerance.
+- No charge that it passes costs more than what's owed, plus the price of the tolerance and a cent.
+- With no tolerance, it passes only an exact bill, and tolerates nothing. With a tolerance, a bill that it
+  passes has nothing tolerated just when it's exact.
 
 **Proved over a contract's whole life,** for any quarterly totals of usage, and any terms and
 amendments that list a region at most once (src/terms.stet, src/statement.stet and src/lifetime.stet):
@@ -122,14 +134,15 @@ amendments that list a region at most once (src/terms.stet, src/statement.stet a
 
 **Proved for every route,** including later ones: a route gets the right to approve a bill only after
 that bill has passed its check in the same transaction. Going by the rows that were read, it's then
-pending and exact, its quarter has ended and is confirmed, and the earlier approvals are at least as
-many as the contract's earlier quarters.
+pending and within its own tolerance, its quarter has ended and is confirmed, and the earlier approvals
+are at least as many as the contract's earlier quarters.
 
 **Where the proofs stop.** They don't say that overage is as low as it could be, and sometimes it isn't.
-They're about calls that return, and begin with the terms, totals, charges, confirmations and approvals
-that they're handed. So it's only tested that those are read correctly from the database, that the
-days' usage is added up, and that src/access.stet gives a route no other way to approve a bill. That each
-amendment begins within the contract as it then stood is checked whenever a contract's terms are used.
+They're about calls that return, and begin with the terms, totals, charges, tolerances, confirmations and
+approvals that they're handed. So it's only tested that those are read correctly from the database, that
+the days' usage is added up, and that src/access.stet gives a route no other way to approve a bill. That
+each amendment begins within the contract as it then stood is checked whenever a contract's terms are
+used.
 
 **Checked by the database** as each change is saved, whoever sends it. These are tested, and not proved:
 - A supplier's region is under one contract in any quarter, and a quarter has one bill that isn't
@@ -138,8 +151,9 @@ amendment begins within the contract as it then stood is checked whenever a cont
 - Account 1 can't be given a token beside `ADMIN_TOKEN`.
 - A change to a quarter's usage or to its set of regions withdraws its confirmation.
 - A bill is approved only after its quarter has ended, its usage is confirmed and the earlier quarters
-  are approved. It has to have exactly the shortfalls, its quarter's prices, no charge twice, and no
-  more overage than the traffic above the minimum.
+  are approved. It has to have its quarter's prices and no charge twice. To within its tolerance, it has
+  to have the shortfalls, and no more overage than the traffic above the minimum.
+- A bill's tolerance is from 0 to 10 GB, and never changes.
 - A release that has only the earlier order of draws can't approve a bill, and one from before
   amendments can't approve an amended quarter's. Nor can either start again, once the database has been
   upgraded.
@@ -151,10 +165,11 @@ could approve too much or too little overage within that limit. Another program'
 in during a confirmation or an approval, which rely on every writer being serializable. The order of
 amendments, their limits and `bill_pending` are checked only by the server.
 
-**Only tested:** that a right bill is approved, the rest of the order among balances that expire
-together (against a plain model), that the order of a contract's regions doesn't change what's owed or
-what remains, that an upgrade leaves approved quarters as they were, when a quarter may be confirmed,
-when an amendment may be added or deleted and which confirmations that withdraws (against plain books),
-which reason a difference or a refusal is given, what the reports show, races between requests, who may
-do what, and that a replaced token stops working. A search through generated requests also checks that
-every approved bill is exact.
+**Only tested:** that a right bill is approved, the rest of the order among balances that expire together
+(against a plain model), that the order of a contract's regions doesn't change what's owed or what
+remains, that an upgrade leaves approved quarters as they were, when a quarter may be confirmed, when an
+amendment may be added or deleted and which confirmations that withdraws (against plain books), that a
+tolerance changes no statement or balance, which charges each of a bill's two lists has, which reason a
+difference or a refusal is given, what the reports show, races between requests, who may do what, and
+that a replaced token stops working. A search through generated requests also checks that every approved
+bill has no differences.
