@@ -101,19 +101,28 @@ use the balance itself.
 ## What's proved, and what's tested
 **Proved,** for any traffic and any balances that a quarter begins with:
 - A region uses no balance until it's above its minimum, and never one that has expired.
-- If it uses a balance, nothing that it could have used is left in one that expires sooner.
+- If it uses a balance, nothing that it could have used is left in one that expires sooner. That goes by
+  the contract's end as it stood in that quarter. An extension from a later quarter doesn't count, even
+  if it has already been entered.
 - Each gigabyte counts once: toward the minimum, against one balance, or as overage. A balance falls
   by exactly what it covered, and other regions never get more than its shiftable part.
 - No region has overage in a quarter where a share went to one whose overage is cheaper, except under
   the earlier order of draws.
-- A new balance is exactly the shortfall, with the expiry and the share that its quarter's terms give.
-- The check passes a bill's charges just when each is for one of the quarter's regions, is billed once at
-  most, is within the tolerance of what's owed, and costs its own gigabytes at its price, to the cent. One
-  that's left out counts as 0 GB. The exception is overage for a region while a balance that the region
-  could use remains, which it never passes, whatever the tolerance.
-- No charge that it passes costs more than what's owed, plus the price of the tolerance and a cent.
-- With no tolerance, it passes only an exact bill, and tolerates nothing. With a tolerance, a bill that it
-  passes has nothing tolerated just when it's exact.
+- A new balance is exactly the shortfall, whatever was billed for it. It has the expiry and the share that
+  its quarter's terms give.
+
+**Proved of the check on a bill's charges:**
+- They pass if all of these hold, and not otherwise:
+  - Each charge is for one of the quarter's regions, and isn't billed twice.
+  - Its gigabytes are within the tolerance of what's owed. A charge that's left out counts as 0 GB.
+  - Its amount is its own gigabytes at its price, to the cent.
+  - No overage is billed for a region while it has a balance left, or a share of another region's,
+    whatever the tolerance. Its own shortfall in that quarter counts as a balance here, even if the
+    contract gives no way to use it.
+- No charge that passes costs more than what's owed, plus the price of the tolerance and a cent. That's
+  for each charge, so a whole bill can be over by that much for every charge that it has.
+- With no tolerance, only an exact bill passes, and nothing is tolerated.
+- If a bill passes and isn't exact, it has a tolerated charge. An exact bill has none.
 
 **Proved over a contract's whole life,** for any quarterly totals of usage, and any terms and
 amendments that list a region at most once (src/terms.stet, src/statement.stet and src/lifetime.stet):
@@ -133,16 +142,18 @@ amendments that list a region at most once (src/terms.stet, src/statement.stet a
 **Proved of dates:** which quarter a day is in, its last day, and that it has ended only after that.
 
 **Proved for every route,** including later ones: a route gets the right to approve a bill only after
-that bill has passed its check in the same transaction. Going by the rows that were read, it's then
-pending and within its own tolerance, its quarter has ended and is confirmed, and the earlier approvals
-are at least as many as the contract's earlier quarters.
+checking that bill in the same transaction. Going by the rows that were read:
+- The bill is pending, and its charges pass the check above, with its own tolerance.
+- Its quarter has ended, and is confirmed.
+- Its contract has at least as many earlier approvals as earlier quarters. It's the database that keeps
+  those to one for each quarter.
 
 **Where the proofs stop.** They don't say that overage is as low as it could be, and sometimes it isn't.
-They're about calls that return, and begin with the terms, totals, charges, tolerances, confirmations and
-approvals that they're handed. So it's only tested that those are read correctly from the database, that
-the days' usage is added up, and that src/access.stet gives a route no other way to approve a bill. That
-each amendment begins within the contract as it then stood is checked whenever a contract's terms are
-used.
+They don't say that a request finishes. And they trust the terms, totals, charges, tolerances,
+confirmations and approvals that they're handed. So it's only tested that those are read correctly from
+the database, that the days' usage is added up, that the right quarters keep the earlier order of draws,
+and that src/access.stet gives a route no other way to approve a bill. That each amendment begins within
+the contract as it then stood is checked whenever a contract's terms are used.
 
 **Checked by the database** as each change is saved, whoever sends it. These are tested, and not proved:
 - A supplier's region is under one contract in any quarter, and a quarter has one bill that isn't
@@ -165,11 +176,15 @@ could approve too much or too little overage within that limit. Another program'
 in during a confirmation or an approval, which rely on every writer being serializable. The order of
 amendments, their limits and `bill_pending` are checked only by the server.
 
-**Only tested:** that a right bill is approved, the rest of the order among balances that expire together
-(against a plain model), that the order of a contract's regions doesn't change what's owed or what
-remains, that an upgrade leaves approved quarters as they were, when a quarter may be confirmed, when an
-amendment may be added or deleted and which confirmations that withdraws (against plain books), that a
-tolerance changes no statement or balance, which charges each of a bill's two lists has, which reason a
-difference or a refusal is given, what the reports show, races between requests, who may do what, and
-that a replaced token stops working. A search through generated requests also checks that every approved
-bill has no differences.
+**Only tested:**
+- Draws: the rest of the order among balances that expire together (against a plain model), and that the
+  order of a contract's regions doesn't change what's owed or what remains.
+- Bills: that one which passes its check is then approved, which charges are in `differences` and which in
+  `tolerated`, and which reason a difference or a refusal is given. A search through generated requests
+  also checks that every approved bill has no differences.
+- That a tolerance changes no statement or balance, and that an upgrade leaves approved quarters as they
+  were.
+- When a quarter may be confirmed, when an amendment may be added or deleted, and which confirmations that
+  withdraws (against books that the tests keep).
+- What statements and `/prepaid` show.
+- Races between requests, who may do what, and that a replaced token stops working.
