@@ -1,5 +1,70 @@
 # Reviews
 
+## 2027-01-08, of commit f537e87
+**One small bug was found.** It changes no figure and loses no data. This review looked where the one
+below didn't.
+
+### Bug: an approval that's too early by the database's clock is refused with no code
+- **Input:** a bill for 2027-Q1 is exact, its usage is confirmed, and the earlier quarters are approved. The
+  server's clock has just passed 2027-04-01T00:00Z, and the database's is still in Q1. An accountant sends
+  `GET /bills/:id`, and then `POST /bills/:id/approve`.
+- **Right answer:** `blocked_by` is `quarter_not_ended`, and the approval gets 409 with that code. NOTES.md
+  says that the quarter has to have ended by both clocks, and README.md gives that code for the refusal.
+- **What it did:** the bill had no `blocked_by`. The approval got 409 with
+  `{"error":"That quarter hasn't ended."}` and no `code`, so a client that goes by the code can't tell that
+  it only has to wait. This lasts only as long as the clocks disagree about the quarter.
+
+### What was tried
+All of it was over HTTP, against real builds on Postgres 15.
+- Upgrades from each of four earlier releases, and through all of them in turn, with 1,152 approvals in
+  random contracts. No approved statement or bill changed, and each retry from before an upgrade got its
+  first reply. Only the release just before tolerances could start again.
+- Upgrades while each of those releases was taking writes, with new copies killed as they started, and
+  then two started at once. Each upgrade finished.
+- Two copies, with seven callers entering usage, amending, confirming and approving, while 2,597 database
+  connections were cut, some just after a commit. In about 28,000 requests, with retries under one
+  `Idempotency-Key`, no bill or amendment was lost or doubled. Each of 882 approvals was on confirmed usage,
+  and stayed as it was. Five requests got 500 and not 503 ("it can't be done now"), and their retries worked.
+- A quarter and a year ending while the server ran, in time zones on both sides of UTC, with its clock
+  behind the database's and ahead of it.
+- A token replaced on one copy and used at once on the other. It got 401.
+- A dump and restore, a collation that ignores hyphens, and a database role with another date style, time
+  zone and isolation. Every statement, bill and balance was the same, and paging missed no day.
+- 64 contracts of 50 regions and 40 quarters. `/prepaid` listed 121,836 balances in 1.9 s.
+
+Not tried: a pooler, a failover to a standby, or another version of Postgres.
+
+### For the owner to decide
+Each of these was seen, and the costliest come first. A contract lists eu, with a minimum of 1,000 GB at
+0.02, and overage at 0.05. The eight cases in the review below are still open.
+
+1. **A handover can lock an open quarter's terms for good.** A contract for 2026 has Q1 approved, and is
+   ended by an amendment from Q3. Its successor's first quarter, Q4, is approved. Then it turns out that
+   the minimum was 800 GB from Q2. That amendment gets `later_amendment`, deleting the early end is refused
+   as an overlap, and neither contract can be deleted. With 600 GB used, the right bill of 4.00 gets
+   `charges_differ`, and Q3 waits behind it. Each refusal follows README.md. Should an amendment be allowed
+   before a later one, if its quarter is still open?
+2. **A copy from before amendments can still confirm an amended quarter.** With commit adad74c still
+   serving after the upgrade, an amendment adds us, on the same terms and with no usage entered. The new
+   copy refuses to confirm, with `no_usage`, but the old one confirms, and shows only eu. The new copy then
+   approves a shortfall of 1,000 GB for us, for 20.00, and us's real usage gets 409. That goes against
+   rule 10 in NOTES.md. It isn't counted as a bug only because it takes a build that's two releases old and
+   can't be restarted. Is such a copy still running anywhere? If so, stop it before amending a contract.
+3. **Usage under a misspelled region gives no warning if the right one has entries too.** eu has 460 GB,
+   over all 92 days, and 540 GB more were entered under `europe`. Neither the confirmation nor the bill
+   mentions those, and a shortfall of 540 GB is approved for good. Only `/usage?unmatched=true` would show
+   them. Should a statement show its supplier's unmatched traffic in that quarter?
+4. **A past quarter with no usage entered shows up as prepaid traffic.** A contract from 2026-Q3, with two
+   makeup quarters, has only Q4's 1,400 GB entered. Q4's statement takes 400 GB from Q3's "shortfall", and
+   `/prepaid` lists 600 GB more, with `is_paid` false. A bill with no charges has no differences. It can't be
+   approved before Q3's, but nothing says that Q3 has no usage. Should a balance say whether its quarter is
+   confirmed?
+5. **`/prepaid` lists a balance that no region can use as if it were ready.** eu carries 400 GB with no
+   share, and an amendment replaces eu with us. It's listed with `to_minimum_gb` 0, just like a balance
+   whose region has met its minimum. Should it say that its region has been dropped?
+6. **One invoice can be approved twice.** With eu 400 GB short in two quarters, a bill with the reference
+   `INV-7` was approved for each. Should a supplier's repeated reference be pointed out?
+
 ## 2027-01-08, of commit aa9e02e
 **No bug was found.**
 
