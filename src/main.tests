@@ -1495,6 +1495,79 @@ test "amendments apply on top of each other, and are deleted newest first" {
   })
 }
 
+fn eu_minimum(minimum_gb: units.Gigabytes) -> Text {
+  committing([Commitment { ..usual("eu"), minimum_gb }])
+}
+
+// Has a line for each of these first quarters of 2026, with its regions and their minimums.
+fn Office.minimums(self, quarters: Int = 4) -> List<Text> {
+  List.filled_by(quarters, n => {
+    lines_of(@statement(in_2026(n)), "regions", ["region", "minimum_gb"]).join(", ")
+  })
+}
+
+test "an open quarter's terms can be corrected after a handover, and its right bill is approved" {
+  with_server(() => {
+    office = new_office()
+    (ann, eve) = (office.accountant, office.engineer)
+    _ = office.add_contract([("eu", 0.05)], "2026-Q4")
+    office.enter_quarters("eu", [1000, 600, 1000, 100])
+    office.settle("2026-Q1", [])
+    expect amend(ann, "2026-Q3", ending("2026-Q3")).status() == 201
+    expect ann.post("/contracts", contract_body(["eu"], first: "2026-Q4")).int_at("id") == 2
+    expect confirm(eve, "2026-Q4", contract_id: 2).status() == 200
+    expect approve(ann, enter_bill(ann, "2026-Q4", [], contract_id: 2).int_at("id")).status() == 200
+
+    expect amend(ann, "2026-Q2", eu_minimum(800)).status() == 201
+    office.settle("2026-Q2", [shortfall("200", "4.00")])
+    expect office.minimums(3) == ["eu 1000", "eu 800", "eu 800"]
+    expect eve.get("/contracts/1").text_at("last_quarter") == "2026-Q3"
+    expect office.statement("2026-Q4").status() == 404
+  })
+}
+
+test "amendments go by their quarters, whatever order they're entered or deleted in" {
+  with_server(() => {
+    office = new_office()
+    ann = office.accountant
+    _ = office.add_contract([("eu", 0.05)], "2026-Q4")
+    expect amend(ann, "2026-Q4", eu_minimum(700)).status() == 201
+    expect amend(ann, "2026-Q2", eu_minimum(800)).status() == 201
+    expect amend(ann, "2026-Q2", eu_minimum(900)).status() == 201
+    expect office.minimums() == ["eu 1000", "eu 900", "eu 900", "eu 700"]
+    expect lines_of(ann.get("/contracts/1"), "amendments", ["id"]) == ["1", "2", "3"]
+
+    expect conflict_in(amend(ann, "2026-Q3", ending("2027-Q4"))) == "later_amendment"
+    expect conflict_in(ann.delete("/contracts/1/amendments/2")) == "later_amendment"
+    expect ann.delete("/contracts/1/amendments/1").status() == 204
+    expect office.minimums() == ["eu 1000", "eu 900", "eu 900", "eu 900"]
+    expect ann.delete("/contracts/1/amendments/3").status() == 204
+    expect office.minimums() == ["eu 1000", "eu 800", "eu 800", "eu 800"]
+  })
+}
+
+test "an amendment that begins before another only reaches the quarters between" {
+  rival_begins = each("2026-Q4", "2026-Q3")
+  with_server(() => {
+    office = new_office()
+    ann = office.accountant
+    _ = office.add_contract([("eu", 0.05)], "2026-Q4")
+    expect amend(ann, "2026-Q4", eu_minimum(700)).status() == 201
+    for n in 0..4 { confirm_as_it_is(office.engineer, in_2026(n)) }
+    expect ann.post("/contracts", contract_body(["us"], first: rival_begins)).status() == 201
+
+    reply = amend(ann, "2026-Q2", listing(["eu", "us"]))
+    if rival_begins == "2026-Q3" {
+      expect reply.status() == 409 and reply.contains("Another contract")
+      return
+    }
+
+    expect reply.status() == 201
+    expect List.filled_by(4, n => office.is_confirmed(in_2026(n))) == [true, false, false, true]
+    expect office.minimums() == ["eu 1000", "eu 1000, us 1000", "eu 1000, us 1000", "eu 700"]
+  })
+}
+
 fn try_both(client: TestClient, fields: Str) -> [Reply; 2] {
   [amend(client, "2026-Q3", fields), client.delete("/contracts/1/amendments/2")]
 }
