@@ -2343,25 +2343,41 @@ test "a right bill is approved just when its usage hasn't changed since it was c
 
 // ## Amendments against plain books
 // Two contracts with acme compete for three regions in the four quarters of 2026. The books keep
-// each quarter's regions outright, and a copy from before each amendment.
+// what was entered, and work out each quarter's regions from that.
 
 const all_regions: List<Code> = ["eu", "us", "ap"]
 
 fn in_2026(n: Int) -> Text { "2026-Q{n + 1}" }
 
-// A quarter outside the contract has no regions.
-data Version { id: Int, from: Int, regions: List<List<Code>> }
+// A contract as it was first entered, or an amendment to it.
+data Paper { id: Int = 0, from: Int, listed: List<Code>? = none, last: Int? = none }
+
+// Goes through the year, and takes up each quarter's papers as they were entered. A quarter outside
+// the contract has no regions.
+fn regions_under(papers: [Paper]) -> List<List<Code>> {
+  var regions = List<List<Code>>(), listed = List<Code>(), last = 0
+  for n in 0..4 {
+    for paper in papers.filter(each => each.from == n) {
+      listed = paper.listed else listed
+      last = paper.last else last
+    }
+
+    regions.push(if n <= last { listed } else { [] })
+  }
+
+  regions
+}
 
 // `next` is the first quarter that isn't approved, and `pending` has the id of a quarter's bill.
 data Book {
   id: Int,
-  versions: List<Version>,
+  papers: List<Paper>,
   next: Int,
   confirmed: Set<Int> = Set(),
   pending: Map<Int, Int> = Map(),
 }
 
-fn Book.regions(self) -> List<List<Code>> { @versions[@versions.size - 1].regions }
+fn Book.regions(self) -> List<List<Code>> { regions_under(@papers) }
 fn Book.covers(self, n: Int) -> Bool { n < 4 and not @regions()[n].is_empty() }
 
 fn Book.refusal(self, rival: Book, from: Int, has_later: Bool, after: [List<Code>]) -> Str? {
@@ -2376,35 +2392,37 @@ fn Book.statements(self, office: Office) -> List<Text> {
   List.filled_by(4, n => office.engineer.get("/contracts/{@id}/quarters/{in_2026(n)}").body)
 }
 
-// Adds an amendment, or else deletes the latest.
+// Sends a request that would leave these papers, and returns its reply unless it has to be refused.
 fn Book.change(
   edit self,
   office: Office,
   rival: Book,
   from: Int,
-  after: List<List<Code>>,
-  fields: Str?,
-) {
-  (shown, latest) = (@statements(office), @versions[@versions.size - 1])
-  reply = if fields is some(given) {
-    amend(office.accountant, in_2026(from), given, @id)
-  } else {
-    office.accountant.delete("/contracts/{@id}/amendments/{latest.id}")
-  }
-
+  has_later: Bool,
+  papers: [Paper],
+  send: fn() -> Reply,
+) -> Reply? {
+  (shown, before, after) = (@statements(office), @regions(), regions_under(papers))
+  reply = send()
   kept = max(from, @next)
   expect @statements(office)[..kept] == shown[..kept]
-  if @refusal(rival, from, latest.from > from, after) is some(refusal) {
+  if @refusal(rival, from, has_later, after) is some(refusal) {
     expect reply.status() == 409 and reply.contains(refusal) and @statements(office) == shown
-    return
+    return none
   }
 
-  @confirmed.retain(n => after[n].sorted() == latest.regions[n].sorted())
-  if fields is none {
-    expect reply.status() == 204 and @versions.pop() is not none
-  } else {
-    @versions.push(Version { id: reply.int_at("id"), from, regions: after })
-  }
+  @confirmed.retain(n => after[n].sorted() == before[n].sorted())
+  reply
+}
+
+fn Book.delete(edit self, office: Office, rival: Book, at: Int) {
+  (paper, path) = (@papers[at], "/contracts/{@id}/amendments/{@papers[at].id}")
+  has_later = @papers[at + 1..].any(other => other.from >= paper.from)
+  rest = @papers[..at] + @papers[at + 1..]
+  reply = @change(office, rival, paper.from, has_later, rest, () => office.accountant.delete(path))
+    else return
+  expect reply.status() == 204
+  @papers = rest
 }
 
 // Approves the next quarter's bill, for what its statement says.
@@ -2432,27 +2450,30 @@ fn Book.amend_at_random(edit self, office: Office, rival: Book, edit rng: random
   from = rng.below(4)
   if not @covers(from) { return }
 
-  var after = @regions(), listed = after[from], fields = "\"shift_percent\":{rng.below(101)}"
-  var last = [0, 1, 2, 3].last_where(n => @covers(n)) else from
+  var paper = Paper { from }, fields = "\"shift_percent\":{rng.below(101)}"
   if rng.below(2) == 0 {
-    listed = all_regions
+    var listed = all_regions
     rng.shuffle(edit listed)
     listed.truncate(1 + rng.below(2))
     price = units.Rate(1 + rng.below(3))
     fields += ","
       + committing(listed.map(region => Commitment { ..usual(region), price_per_gb: price }))
+    paper.listed = listed
   }
 
   if rng.below(2) == 0 {
     last = from + rng.below(4 - from)
     fields += "," + ending(in_2026(last))
+    paper.last = last
   }
 
-  for n in from..4 {
-    after[n] = if n <= last { listed } else { [] }
-  }
+  (id, has_later) = (@id, paper.last is not none and @papers.any(other => other.from > from))
+  reply = @change(office, rival, from, has_later, @papers + [paper], () => {
+    amend(office.accountant, in_2026(from), fields, id)
+  }) else return
 
-  @change(office, rival, from, after, fields)
+  expect reply.status() == 201
+  @papers.push(Paper { ..paper, id: reply.int_at("id") })
 }
 
 fn Book.expect_shown(self, office: Office) {
@@ -2474,16 +2495,8 @@ fn expect_books_kept(seed: u64) {
     == 201
   var rng = random.new(seed)
   var books = [
-    Book {
-      id: 1,
-      versions: [Version { id: 0, from: 0, regions: [["eu"], ["eu"], ["eu"], []] }],
-      next: 0,
-    },
-    Book {
-      id: 2,
-      versions: [Version { id: 0, from: 0, regions: [[], ["us"], ["us"], ["us"]] }],
-      next: 1,
-    },
+    Book { id: 1, papers: [Paper { from: 0, listed: ["eu"], last: 2 }], next: 0 },
+    Book { id: 2, papers: [Paper { from: 1, listed: ["us"], last: 3 }], next: 1 },
   ]
 
   for step in 0..40 {
@@ -2492,8 +2505,8 @@ fn expect_books_kept(seed: u64) {
     edit book = books[at]
     match rng.below(16) {
       0..=4 => book.amend_at_random(office, rival, edit rng)
-      5..=7 => if book.versions is [.., before, latest] {
-        book.change(office, rival, latest.from, before.regions, none)
+      5..=7 => if book.papers.size > 1 {
+        book.delete(office, rival, 1 + rng.below(book.papers.size - 1))
       }
       8 => if book.covers(book.next) { book.settle(office) }
       9 => if book.covers(n) and n >= book.next and not book.pending.has(n) {

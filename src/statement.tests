@@ -95,13 +95,15 @@ type Nth = Int where 0 <= it <= 5
 // A region's minimum and its price for overage.
 data Promise { minimum: Minimum, overage_price: PriceLevel }
 
-// An amendment. A region that has no promise is dropped.
+// An amendment. A region that has no promise is dropped. Those that are late are entered after the
+// others, which are entered in the order of their quarters.
 data Change {
   from: Nth,
   promises: [Promise?; 3]?,
   makeup: QuarterCount?,
   percent: Percent?,
   last: Nth?,
+  is_late: Bool = false,
 }
 
 type Changes = List<Change> where it.size <= 5
@@ -133,8 +135,9 @@ fn Case.promises(self) -> [Promise?; 3] {
 // The changes that could have been entered, in order.
 fn Case.accepted(self) -> List<Change> {
   var accepted = List<Change>(), last = @last
-  for change in @changes.sorted_by(change => change.from) {
+  for change in @changes.sorted_by(change => if change.is_late { 6 } else { change.from }) {
     if change.from > last or (change.last else last) < change.from { continue }
+    if change.last is not none and accepted.any(other => other.from > change.from) { continue }
     accepted.push(change)
     last = change.last else last
   }
@@ -180,6 +183,7 @@ fn amended_case(seed: u64) -> Case {
     if rng.below(2) == 0 { change.makeup = rng.below(7) }
     if rng.below(2) == 0 { change.percent = rng.below(101) }
     if rng.below(2) == 0 { change.last = from + rng.below(6 - from) }
+    change.is_late = change.last is none and rng.below(2) == 0
     case.changes.push(change)
   }
 

@@ -113,6 +113,38 @@ pub proof fn starts_as_entered(terms: Terms, quarter: Quarter) {
   claim terms.end_in(quarter) == terms.last_quarter and terms.end() == terms.last_quarter
 }
 
+// Whether the amendment at `at` has the latest `from_quarter` up to this quarter, of those that
+// give some term, and was entered last of any that tie with it.
+spec fn Terms.prevails(self, at: Int, quarter: Quarter, gives: fn(Amendment) -> Bool) -> Bool {
+  0 <= at < @amendments.size
+    and @amendments[at].from_quarter.index <= quarter.index
+    and gives(@amendments[at])
+    and every other, each in @amendments {
+      if each.from_quarter.index <= quarter.index and gives(each) {
+        (each.from_quarter.index, other) <= (@amendments[at].from_quarter.index, at)
+      }
+    }
+}
+
+// Each term comes from the amendment that prevails, wherever that is in the order of entry.
+pub proof fn latest_quarter_prevails(terms: Terms, at: Int, quarter: Quarter) {
+  claim if terms.prevails(at, quarter, each => each.commitments is not none) {
+    terms.amendments[at].commitments == terms.commitments_in(quarter)
+  }
+
+  claim if terms.prevails(at, quarter, each => each.makeup_quarters is not none) {
+    terms.amendments[at].makeup_quarters == terms.makeup_in(quarter)
+  }
+
+  claim if terms.prevails(at, quarter, each => each.shift_percent is not none) {
+    terms.amendments[at].shift_percent == terms.shift_in(quarter)
+  }
+
+  claim if terms.prevails(at, quarter, each => each.last_quarter is not none) {
+    terms.amendments[at].last_quarter == terms.end_in(quarter)
+  }
+}
+
 // A quarter is the last by its own terms only if it really is. So an extension never reaches back
 // to a balance that has already expired.
 pub proof fn ends_once(terms: Terms, quarter: Quarter) {
