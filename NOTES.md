@@ -32,6 +32,7 @@
 13. No supplier's region is ever under two contracts in one quarter.
 14. A tolerance never changes a statement or a balance.
 15. A bill with no tolerance has to be exactly what we owe, even where the difference is in our favor.
+16. A quarter's terms never depend on the order in which amendments from different quarters were entered.
 
 ## Other rules
 - Quarters are calendar quarters, and days are in UTC. A balance lasts through its last day.
@@ -64,6 +65,8 @@
   approval closes.
 - An amendment gets 404 for an unknown contract before its body is read. A term that's null gets 400,
   as in a contract. One that only repeats the present terms is accepted.
+- An amendment with a `last_quarter` that begins before another gets `later_amendment`, unless it has too
+  many regions even without the later ones, which is a 400.
 - Adding or deleting an amendment withdraws the confirmation of just those quarters that gain or lose a
   region, or leave the contract.
 - Pending bills are compared with the new terms. A rejected bill whose quarter has left the contract

@@ -22,17 +22,18 @@ while another, whose overage costs more, could have had a share of it.
 A quarter that was approved under the earlier order of draws keeps it. There each region used its own
 balances whole, oldest first, and the shares went, oldest first, by the order of the contract's regions.
 
-An amendment changes a contract from its `from_quarter` on, on top of earlier amendments. It has a
-`reference`, and at least one of `commitments`, `makeup_quarters`, `shift_percent` and `last_quarter`.
-Whatever it leaves out stays, and `commitments` replaces the whole list. To keep prepaid traffic through
-a renewal, extend the contract before its last quarter's bill is approved.
+An amendment changes a contract from its `from_quarter` on. It has a `reference`, and at least one of
+`commitments`, `makeup_quarters`, `shift_percent` and `last_quarter`. Whatever it leaves out stays, and
+`commitments` replaces the whole list. In each quarter, each term comes from the amendment that gives it
+and has the latest `from_quarter` up to that quarter. In a tie, the one entered last wins. So an amendment
+may begin before others, unless it has a `last_quarter`. To keep prepaid traffic through a renewal, extend
+the contract before its last quarter's bill is approved.
 
 For a supplier that rounds, a bill may have a `tolerance_gb` from 0 to 10, which is 0 if it's left out.
 Each charge's gigabytes may be off from ours by that much, in either direction, as long as its amount is
 those gigabytes at the quarter's price. Such a charge is listed in `tolerated`, and not in `differences`.
 Statements and balances still go by our own figures. No tolerance lets overage through while a balance
-that its region could use remains. A release from before tolerances still starts, but judges every bill
-as if it had none.
+that its region could use remains.
 
 ## Running it
 Build it with `stet build`, which writes tmp/main. It needs Postgres 14 or later, named by
@@ -79,9 +80,9 @@ Anyone with a token may read. A write may carry an `Idempotency-Key`, which make
 | `PUT /usage/:supplier/:region/:day` | engineer | Sets or corrects that day's total |
 | `GET /usage` | | Lists days, each with the contract that it counts against. Filters: `supplier`, `region`, `quarter`, `unmatched=true` |
 | `POST /contracts`, `DELETE /contracts/:id` | accountant | Adds a contract, or deletes one with its amendments and bills if no bill is approved |
-| `GET /contracts`, `GET /contracts/:id` | | Shows contracts as first entered, but with the present end as `last_quarter`. The second also has the `amendments`, oldest first |
+| `GET /contracts`, `GET /contracts/:id` | | Shows contracts as first entered, but with the present end as `last_quarter`. The second also has the `amendments`, as they were entered |
 | `POST /contracts/:id/amendments` | accountant | Amends, extends or ends a contract. It gives 409 with `quarter_approved`, `later_amendment` or `bill_pending`, or for an overlap with another contract, whichever comes first |
-| `DELETE /contracts/:id/amendments/:amendment_id` | accountant | Takes the latest amendment back, with the same refusals |
+| `DELETE /contracts/:id/amendments/:amendment_id` | accountant | Takes an amendment back, with the same refusals, and then 409 if that would leave more than 50 regions. Here `later_amendment` means that another was entered after it, from the same quarter or a later one |
 | `GET /contracts/:id/quarters/:quarter` | | Shows where each gigabyte counted, what's owed, and which balances carry forward or expire. It also has `usage_confirmed`, `days_in_quarter` and each region's prices and `days_entered` |
 | `POST /contracts/:id/quarters/:quarter/confirm` | engineer | Says that the quarter's usage is complete, and shows its statement. Unless the quarter is approved, it gives 409 with `quarter_not_ended`, or with `no_usage` if a region has no entry, not even of 0 GB |
 | `POST /bills` | accountant | Enters a quarter's `shortfall` and `overage` charges, which may be none, and any `tolerance_gb` |

@@ -33,8 +33,9 @@ fn add_amendment(
   new = body.read()
   amendment = new.amendment.value
   after = checked_terms(before, amendment)
-  has_later = before.amendments.any(other => other.from_quarter > amendment.from_quarter)
-  check_change(edit tx, id, amendment.from_quarter, has_later, after.end())
+  has_later = terms.moves_end_too_soon(amendment, before.amendments)
+  check_start(edit tx, id, amendment.from_quarter, has_later)
+  check_end(edit tx, id, after.end())
 
   commitments = amendment.commitments.map(listed => json.AsText(listed))
   Created(row.required(tx.execute_one<Added>("""
@@ -57,11 +58,19 @@ fn checked_terms(before: Terms, amendment: Amendment) -> Terms {
     contracts.check_length(before.first_quarter, last)
   }
 
-  after = before.amended(amendment)
   error.check(
-    after.amendments.size <= terms.max_amendments,
+    before.amendments.size < terms.max_amendments,
     "a contract has at most 100 amendments",
   )
+
+  // One that moves the end can't stand beside later amendments, so its regions are counted without
+  // theirs. If there are any, it goes on to be refused for that.
+  after = if amendment.last_quarter is none {
+    before.amended(amendment)
+  } else {
+    before.as_of(from).amended(amendment)
+  }
+
   error.check(
     after.regions().size <= terms.max_regions,
     "a contract has at most 50 regions in its life",
@@ -75,20 +84,26 @@ fn delete_amendment(
   id: Id<Contracts>,
   amendment_id: Id<Amendments>,
 ) {
-  var contract = contracts.find(edit tx, id)
+  contract = contracts.find(edit tx, id)
   at = error.found(contract.amendments.find_where(saved => saved.id == amendment_id))
-  from = contract.amendments[at].amendment.value.from_quarter
-  has_later = at < contract.amendments.size - 1
-  contract.amendments.truncate(at)
-  check_change(edit tx, id, from, has_later, contract.terms().end())
+  before = contract.terms()
+  check_start(edit tx, id, before.amendments[at].from_quarter, before.is_built_on(at))
+  after = before.without(at)
+  check_end(edit tx, id, after.end())
   tx.must_change(
     "delete from {access.amendments_for_accountant(accountant)} where id = {amendment_id}"
   )
+
+  if after.regions().size > terms.max_regions {
+    // An overlap is refused first, so have the database check its rules now, and not at the commit.
+    _ = tx.execute_and_count("set constraints all immediate")
+    fail error.conflict("a contract has at most 50 regions in its life")
+  }
 }
 
-// Refuses to change the terms from the quarter `from` on, so that the contract ends in `end`. The
-// database then refuses an overlap, with 409, and withdraws the confirmations that no longer stand.
-fn check_change(edit tx: Tx, id: Id<Contracts>, from: Quarter, has_later: Bool, end: Quarter) {
+// Refuses to change the terms from the quarter `from` on. After this and `check_end`, the database
+// refuses an overlap, with 409, and withdraws the confirmations that no longer stand.
+fn check_start(edit tx: Tx, id: Id<Contracts>, from: Quarter, has_later: Bool) {
   if bills.approved_quarters(edit tx, id).any(quarter => quarter >= from) {
     fail error.conflict("that quarter's bill has been approved", code: "quarter_approved")
   }
@@ -96,7 +111,10 @@ fn check_change(edit tx: Tx, id: Id<Contracts>, from: Quarter, has_later: Bool, 
   if has_later {
     fail error.conflict("the contract has a later amendment", code: "later_amendment")
   }
+}
 
+// Refuses to have the contract end in `end`.
+fn check_end(edit tx: Tx, id: Id<Contracts>, end: Quarter) {
   if bills.is_pending_after(edit tx, id, end) {
     fail error.conflict(
       "a quarter that would leave the contract has a pending bill",

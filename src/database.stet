@@ -617,5 +617,40 @@ pub Migrations is db.Schema {
         """,
     ),
     db_rules.drop("approved_for_its_quarters_usage"),
+    // A list of commitments now lasts until one from a later quarter, whenever that was entered.
+    // The stored amendments are in both orders, so their spans stay as they are. An older build
+    // would go by the order of entry, and show the wrong terms.
+    db.step(
+      "spans_follow_from_quarter",
+      """
+        create or replace function spans_of(contract_id bigint) returns setof commitment_span
+        language sql stable as $$
+          with list as (
+            select 0 as id, first_quarter, null::jsonb as commitments from contract where id = $1
+            union all
+            select id, from_quarter, commitments from amendment
+            where contract_id = $1 and commitments is not null)
+          select contract.id, contract.supplier, listed.region, list.first_quarter,
+            least(replaced.last_quarter, coalesce(amended.last_quarter, contract.last_quarter)),
+            listed.minimum_gb, listed.price_per_gb, listed.overage_price_per_gb
+          from contract
+          left join (
+            select last_quarter from amendment where contract_id = $1 and last_quarter is not null
+            order by id desc limit 1) amended on true,
+          list,
+          lateral (
+            select to_char(
+              make_date(left(min(first_quarter), 4)::int, right(min(first_quarter), 1)::int * 3 - 2, 1) - 1,
+              'YYYY-"Q"Q') as last_quarter
+            from list later
+            where (later.first_quarter, later.id) > (list.first_quarter, list.id)) replaced,
+          lateral (
+            select * from commitment where contract_id = $1 and list.id = 0
+            union all
+            select * from jsonb_populate_recordset(null::commitment, list.commitments)) listed
+          where contract.id = $1 and coalesce(replaced.last_quarter >= list.first_quarter, true)
+        $$
+        """,
+    ).block_rollback(),
   ]
 }

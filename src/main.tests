@@ -1484,7 +1484,7 @@ test "amendments apply on top of each other, and are deleted newest first" {
     expect amend(ann, "2026-Q3", `"makeup_quarters":0`).status() == 201
     expect dated_in(office.statement("2026-Q3"), "expiring")
       == ["eu 400 200 2026-09-30", "us 100 0 2026-09-30"]
-    expect conflict_in(amend(ann, "2026-Q2", `"shift_percent":0`)) == "later_amendment"
+    expect conflict_in(amend(ann, "2026-Q2", ending("2026-Q4"))) == "later_amendment"
     expect conflict_in(ann.delete("/contracts/1/amendments/1")) == "later_amendment"
 
     for id in [2, 1] {
@@ -1686,6 +1686,54 @@ test "a contract has at most 50 regions in its life, and 100 amendments" {
     }
 
     expect amend(ann, "2026-Q3", `"shift_percent":0`).status() == 400
+  })
+}
+
+fn numbered(prefix: Str, count: Int) -> List<Commitment> {
+  List.filled_by(count, n => usual("{prefix}{n}"))
+}
+
+test "an amendment isn't deleted if that would give the contract more than 50 regions" {
+  with_server(() => {
+    office = office_to_amend()
+    ann = office.accountant
+
+    // The first applies in no quarter, so long as the second is there.
+    expect amend(ann, "2026-Q3", committing(numbered("a", 24))).status() == 201
+    expect amend(ann, "2026-Q3", listing(["eu"]) + "," + ending("2027-Q1")).status() == 201
+    expect amend(ann, "2026-Q2", committing(numbered("b", 49))).status() == 400
+    expect amend(ann, "2026-Q2", committing(numbered("b", 25))).status() == 201
+
+    pending = enter_bill(ann, "2027-Q1", []).int_at("id")
+    rival = ann.post("/contracts", contract_body(["a23"])).int_at("id")
+    expect conflict_in(ann.delete("/contracts/1/amendments/2")) == "bill_pending"
+    expect ann.post("/bills/{pending}/reject", "").status() == 200
+    overlap = ann.delete("/contracts/1/amendments/2")
+    expect overlap.status() == 409 and overlap.contains("Another contract")
+    expect ann.delete("/contracts/{rival}").status() == 204
+
+    shown = (ann.get("/contracts/1").body, office.minimums())
+    too_many = ann.delete("/contracts/1/amendments/2")
+    expect too_many.status() == 409 and too_many.contains("at most 50 regions")
+    expect (ann.get("/contracts/1").body, office.minimums()) == shown
+
+    expect amend(ann, "2026-Q2", committing(numbered("b", 24))).status() == 201
+    expect ann.delete("/contracts/1/amendments/2").status() == 204
+  })
+}
+
+test "a later amendment keeps an extension from being deleted, and the end from moving before it" {
+  with_server(() => {
+    ann = office_to_amend().accountant
+    expect amend(ann, "2026-Q4", ending("2027-Q4")).status() == 201
+    expect amend(ann, "2027-Q3", committing(numbered("a", 48))).status() == 201
+    expect conflict_in(ann.delete("/contracts/1/amendments/1")) == "later_amendment"
+
+    // Only too many regions of its own get it a 400 first.
+    end = "," + ending("2027-Q4")
+    expect amend(ann, "2026-Q2", committing(numbered("b", 49)) + end).status() == 400
+    expect conflict_in(amend(ann, "2026-Q2", committing(numbered("b", 48)) + end))
+      == "later_amendment"
   })
 }
 

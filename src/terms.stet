@@ -20,7 +20,8 @@ pub const max_amendments = 100
 pub type MakeupQuarters = Int where 0 <= it <= max_quarters
 pub type Percent = Int where 0 <= it <= 100
 
-// New terms for `from_quarter` and the quarters after it. Whatever it leaves out stays.
+// New terms from `from_quarter` on, each until a later quarter's amendment gives it too. Whatever
+// it leaves out stays.
 pub data Amendment {
   from_quarter: Quarter,
   commitments: List<Commitment>? = none,
@@ -31,9 +32,9 @@ pub data Amendment {
 
 pub Amendment is Json { null_is_none = false }
 
-// A contract as it was first entered, and its amendments, oldest first. A shortfall can be used for
-// `makeup_quarters` after its own, and `shift_percent` of it can be used by other regions. The
-// quarters in `approved_as_listed` keep the order of draws that they were approved under.
+// A contract as it was first entered, and its amendments in the order of entry. A shortfall can be
+// used for `makeup_quarters` after its own, and `shift_percent` of it can be used by other regions.
+// The quarters in `approved_as_listed` keep the order of draws that they were approved under.
 pub data Terms {
   first_quarter: Quarter,
   last_quarter: Quarter,
@@ -42,7 +43,7 @@ pub data Terms {
   commitments: List<Commitment>,
   amendments: List<Amendment> = [],
   approved_as_listed: List<Quarter> = [],
-} where begin_in_time(last_quarter, amendments)
+} where begin_in_time(last_quarter, amendments) and end_in_order(amendments)
 
 fn end_after(last_quarter: Quarter, amendments: [Amendment]) -> Quarter {
   amendments.last_where(each => each.last_quarter is not none)?.last_quarter else last_quarter
@@ -55,8 +56,19 @@ fn begin_in_time(last_quarter: Quarter, amendments: [Amendment]) -> Bool {
   }
 }
 
+// Whether each amendment that moves the end begins no sooner than those entered before it. So the
+// last of them to be entered says when the contract really ends.
+fn end_in_order(amendments: [Amendment]) -> Bool {
+  every at, each in amendments { not moves_end_too_soon(each, amendments[..at]) }
+}
+
+pub fn moves_end_too_soon(amendment: Amendment, earlier: [Amendment]) -> Bool {
+  amendment.last_quarter is not none
+    and earlier.any(other => other.from_quarter.index > amendment.from_quarter.index)
+}
+
 pub fn Terms.amended(self, amendment: Amendment) -> Terms {
-  require @covers(amendment.from_quarter)
+  require @covers(amendment.from_quarter), not moves_end_too_soon(amendment, @amendments)
   claim result == Terms { ..self, amendments: result.amendments }
   claim result.end() == (amendment.last_quarter else @end())
 
@@ -77,11 +89,40 @@ pub fn Terms.amended(self, amendment: Amendment) -> Terms {
   Terms { ..self, amendments: @amendments + [amendment] }
 }
 
+// Whether one that was entered after the amendment at `at` begins in the same quarter or a later
+// one. It may rest on this one, as on an extension.
+pub fn Terms.is_built_on(self, at: Size) -> Bool {
+  require at < @amendments.size
+
+  from = @amendments[at].from_quarter
+  @amendments[at + 1..].any(other => other.from_quarter.index >= from.index)
+}
+
+pub fn Terms.without(self, at: Size) -> Terms {
+  require at < @amendments.size, not @is_built_on(at)
+
+  Terms { ..self, amendments: @amendments[..at] + @amendments[at + 1..] }
+}
+
+// The terms without the amendments that begin after this quarter.
+pub fn Terms.as_of(self, quarter: Quarter) -> Terms {
+  Terms { ..self, amendments: @amendments.filter(each => each.from_quarter <= quarter) }
+}
+
 // ## Each quarter's own terms
 
-// The latest amendment that applies in this quarter, of those that set some term.
-fn Terms.latest(self, quarter: Quarter, sets_it: fn(Amendment) -> Bool) -> read Amendment? {
-  @amendments.last_where(each => each.from_quarter.index <= quarter.index and sets_it(each))
+// Of the amendments that give some term, the one that begins latest, up to this quarter. In a tie,
+// it's the one that was entered last.
+fn Terms.latest(self, quarter: Quarter, gives: fn(Amendment) -> Bool) -> read Amendment? {
+  var found: Size? = none, since = 0
+  for at, each in @amendments {
+    if since <= each.from_quarter.index <= quarter.index and gives(each) {
+      found = at
+      since = each.from_quarter.index
+    }
+  }
+
+  @amendments[try found]
 }
 
 pub fn Terms.commitments_in(self, quarter: Quarter) -> List<Commitment> {
