@@ -2086,6 +2086,56 @@ test "the database allows each charge its bill's tolerance, and no more" {
   })
 }
 
+// ## Unmatched traffic
+
+fn unmatched_in(shown: Reply) -> List<Text> {
+  lines_of(shown, "unmatched", ["region", "gigabytes"])
+}
+
+test "a confirmation and a pending bill show the supplier's traffic that's under no contract" {
+  with_server(() => {
+    office = new_office()
+    (ann, eve) = (office.accountant, office.engineer)
+    _ = office.add_contract([("eu", 0.05)], "2026-Q4")
+    expect ann.post("/contracts", contract_body(["us"])).status() == 201
+    for (region, on_day, gigabytes) in [
+      ("eu", "2026-01-01", "460"),
+      ("europe", "2026-01-01", "500"),
+      ("europe", "2026-03-31", "40"),
+      ("asia", "2026-02-01", "7"),
+      ("test", "2026-02-01", "0"),
+      ("us", "2026-02-01", "300"),
+      ("europe", "2026-04-01", "9"),
+    ] {
+      expect enter_usage(eve, region, on_day, gigabytes).status() == 204
+    }
+
+    expect eve.put("/usage/other/europe/2026-02-01", `{"gigabytes":9}`).status() == 204
+    confirmed = confirm(eve, "2026-Q1")
+    expect confirmed.status() == 200
+    expect confirmed.json_at("unmatched")
+      == `[{"region":"asia","gigabytes":7.000},{"region":"europe","gigabytes":540.000}]`
+    expect not office.statement("2026-Q1").contains("unmatched")
+
+    rejected = enter_bill(ann, "2026-Q1", []).int_at("id")
+    expect ann.post("/bills/{rejected}/reject", "").status() == 200
+    expect unmatched_in(eve.get("/bills/{rejected}")).is_empty()
+
+    id = enter_bill(ann, "2026-Q1", [shortfall("540", "10.80")]).int_at("id")
+    pending = eve.get("/bills/{id}")
+    expect unmatched_in(pending) == ["asia 7", "europe 540"] and not pending.contains("blocked_by")
+
+    for on_day in ["2026-01-01", "2026-03-31"] {
+      expect enter_usage(eve, "europe", on_day, "0").status() == 204
+    }
+
+    expect unmatched_in(eve.get("/bills/{id}")) == ["asia 7"] and office.is_confirmed("2026-Q1")
+    expect approve(ann, id).status() == 200
+    expect unmatched_in(eve.get("/bills/{id}")).is_empty()
+    expect unmatched_in(confirm(eve, "2026-Q1")).is_empty()
+  })
+}
+
 // ## Against plain books
 // The proofs begin with terms and totals. This keeps those itself, to test the SQL that supplies
 // them, and that the database's rules never refuse a right bill.
