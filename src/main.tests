@@ -2136,6 +2136,61 @@ test "a confirmation and a pending bill show the supplier's traffic that's under
   })
 }
 
+// Contract 1 has eu in 2026-Q2. Another with acme has us then, but e-u only before and ez only
+// after, and one with another supplier has e0.
+const spellings: List<Code> = ["eu", "us", "ez", "e0", "e-u", "eu-", "ea"]
+
+// The first and last are just outside 2026-Q2.
+const days_around: List<Text> = ["03-31", "04-01", "05-15", "06-30", "07-01"]
+
+type Spelling = Int where 0 <= it < 7
+type DayAround = Int where 0 <= it < 5
+
+data Stray { is_acme: Bool, spelling: Spelling, day: DayAround, gigabytes: units.DailyGigabytes }
+type Strays = List<Stray> where it.size <= 16
+
+fn expect_all_traffic_shown(strays: [Stray]) {
+  Office { accountant, engineer } = new_office()
+  for body in [
+    contract_body(["eu"]),
+    contract_body(["e-u"]),
+    contract_body(["e0"], supplier: "other"),
+  ] {
+    expect accountant.post("/contracts", body).status() == 201
+  }
+
+  for (from, region) in [("2026-Q3", "ez"), ("2026-Q2", "us")] {
+    expect amend(accountant, from, listing([region]), contract_id: 2).status() == 201
+  }
+
+  var totals = Map<Code, units.Volume>()
+  expect enter_usage(engineer, "eu", "2026-04-02", "0").status() == 204
+  for stray in Map.of(strays, each => ((each.is_acme, each.spelling, each.day), each)).values() {
+    (supplier, region) = (if stray.is_acme { "acme" } else { "other" }, spellings[stray.spelling])
+    path = "/usage/{supplier}/{region}/2026-{days_around[stray.day]}"
+    expect engineer.put(path, "\{\"gigabytes\":{stray.gigabytes}}").status() == 204
+    if stray.is_acme and 1 <= stray.day <= 3 { totals.get_or_insert(region, 0) += stray.gigabytes }
+  }
+
+  confirmed = confirm(engineer, "2026-Q2")
+  expect confirmed.json_at("regions.0.used_gb") == "{totals.get("eu") else 0}"
+  expect engineer.get("/contracts/2/quarters/2026-Q2").json_at("regions.0.used_gb")
+    == "{totals.get("us") else 0}"
+
+  totals.retain((region, total) => region != "eu" and region != "us" and total > 0)
+  expected = totals.map((region, total) => "{region} {total}".replace(".000", "")).sorted()
+  expect unmatched_in(confirmed) == expected
+  id = enter_bill(accountant, "2026-Q2", []).int_at("id")
+  expect unmatched_in(engineer.get("/bills/{id}")) == expected
+}
+
+test "all of a supplier's traffic in a quarter is either in a statement or shown as unmatched" (
+  strays: Strays,
+) {
+  set_time_limit(2m)
+  with_server(() => expect_all_traffic_shown(strays))
+}
+
 // ## Against plain books
 // The proofs begin with terms and totals. This keeps those itself, to test the SQL that supplies
 // them, and that the database's rules never refuse a right bill.
