@@ -35,6 +35,12 @@ those gigabytes at the quarter's price. Such a charge is listed in `tolerated`, 
 Statements and balances still go by our own figures. No tolerance lets overage through while a balance
 that its region could use remains.
 
+A confirmation's reply and a pending bill have `unmatched`, which shows traffic under a misspelled region.
+It lists each of the supplier's regions that has more than 0 GB in that quarter and is under no contract
+then, with its `region` and total `gigabytes`, in ASCII order. It blocks nothing, since not every region has
+a commitment, and it's empty for a decided bill or an approved quarter. **A misspelled supplier isn't
+noticed.** Only `GET /usage?unmatched=true` shows that traffic.
+
 ## Running it
 Build it with `stet build`, which writes tmp/main. It needs Postgres 14 or later, named by
 `DATABASE_URL`, and an `ADMIN_TOKEN` of at least 16 bytes. `HOST` and `PORT` default to
@@ -84,10 +90,10 @@ Anyone with a token may read. A write may carry an `Idempotency-Key`, which make
 | `POST /contracts/:id/amendments` | accountant | Amends, extends or ends a contract. It gives 409 with `quarter_approved`, `later_amendment` or `bill_pending`, or for an overlap with another contract, whichever comes first |
 | `DELETE /contracts/:id/amendments/:amendment_id` | accountant | Takes an amendment back, with the same refusals, and then 409 if that would leave more than 50 regions. Here `later_amendment` means that another was entered after it, from the same quarter or a later one |
 | `GET /contracts/:id/quarters/:quarter` | | Shows where each gigabyte counted, what's owed, and which balances carry forward or expire. It also has `usage_confirmed`, `days_in_quarter` and each region's prices and `days_entered` |
-| `POST /contracts/:id/quarters/:quarter/confirm` | engineer | Says that the quarter's usage is complete, and shows its statement. Unless the quarter is approved, it gives 409 with `quarter_not_ended`, or with `no_usage` if a region has no entry, not even of 0 GB |
+| `POST /contracts/:id/quarters/:quarter/confirm` | engineer | Says that the quarter's usage is complete, and shows its statement, with `unmatched`. Unless the quarter is approved, it gives 409 with `quarter_not_ended`, or with `no_usage` if a region has no entry, not even of 0 GB |
 | `POST /bills` | accountant | Enters a quarter's `shortfall` and `overage` charges, which may be none, and any `tolerance_gb` |
 | `GET /bills` | | Lists bills. Filters: `contract_id`, `status` |
-| `GET /bills/:id` | | Shows a bill with its `tolerance_gb`, its `differences` from what's owed, the charges that are `tolerated`, and in `blocked_by` why it can't be approved yet |
+| `GET /bills/:id` | | Shows a bill with its `tolerance_gb`, its `differences` from what's owed, the charges that are `tolerated`, any `unmatched` traffic, and in `blocked_by` why it can't be approved yet |
 | `POST /bills/:id/approve` | accountant | Approves it and closes its quarter, or gives 409 with `quarter_not_ended`, `earlier_quarter_open`, `usage_not_confirmed` or `charges_differ`, whichever comes first |
 | `POST /bills/:id/reject` | accountant | Makes room for a corrected bill |
 | `GET /prepaid` | | Lists balances, soonest to expire first. Filters: `supplier`, `expiring_within_days` |

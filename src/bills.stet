@@ -16,6 +16,7 @@ import ./quarter { Quarter }
 import ./review { Difference, Refusal, Tolerated }
 import ./statement { Charge }
 import ./units { Label, Tolerance }
+import ./usage { Unmatched }
 
 pub fn add_routes(edit router: http.Router<Text>) {
   router.change("POST /bills", add_bill)
@@ -100,8 +101,16 @@ data CheckedBill is Json {
   blocked_by: Refusal?,
 }
 
-fn show_bill(_: SignedIn<Text>, edit tx: Tx, id: Id<Bills>) -> CheckedBill {
-  check_bill(edit tx, error.found(tx.find<Summary>(access.bills(), id)))
+// `unmatched` blocks nothing, so it's no part of the check.
+data ShownBill is Json { checked: format.Flat<CheckedBill>, unmatched: List<Unmatched> }
+
+fn show_bill(_: SignedIn<Text>, edit tx: Tx, id: Id<Bills>) -> ShownBill {
+  bill = error.found(tx.find<Summary>(access.bills(), id))
+  checked = format.Flat(check_bill(edit tx, bill))
+  if bill.status != :pending { return ShownBill { checked, unmatched: [] } }
+
+  contract = error.found(tx.find<contracts.Summary>(access.contracts(), bill.contract_id))
+  ShownBill { checked, unmatched: usage.unmatched(edit tx, contract.supplier, bill.quarter) }
 }
 
 spec fn is_passed(bill: Summary, checked: CheckedBill) -> Bool {

@@ -1,6 +1,8 @@
 // Engineers confirm that a quarter's usage is complete. The database withdraws a confirmation when
 // that usage changes.
 import error
+import format
+import json { Json }
 import time
 import server/db { Tx }
 import server/http
@@ -11,17 +13,24 @@ import ./bills
 import ./contracts
 import ./quarter { Quarter }
 import ./reports { StatementView }
+import ./usage { Unmatched }
 
 pub fn add_routes(edit router: http.Router<Text>) {
   router.change("POST /contracts/:id/quarters/:quarter/confirm", confirm)
 }
 
+data Confirmed is Json { statement: format.Flat<StatementView>, unmatched: List<Unmatched> }
+
+// `unmatched` has no text but the regions of usage, which no route deletes.
+Confirmed is row_ids.Searchable { skip unmatched }
+
 // The reply is read in the same transaction, so it shows the very usage that was confirmed. An
 // approved quarter counts as confirmed already, so nothing is saved for it.
-fn confirm(engineer: Engineer, edit tx: Tx, id: Id<Contracts>, quarter: Quarter) -> StatementView {
+fn confirm(engineer: Engineer, edit tx: Tx, id: Id<Contracts>, quarter: Quarter) -> Confirmed {
   contract = contracts.find_covering(edit tx, id, quarter)
   if bills.approved_quarters(edit tx, id).has(quarter) {
-    return reports.statement_view(edit tx, contract, quarter)
+    statement = reports.statement_view(edit tx, contract, quarter)
+    return Confirmed { statement: format.Flat(statement), unmatched: [] }
   }
 
   if not quarter.has_ended(time.date(Clock.now())) {
@@ -36,5 +45,8 @@ fn confirm(engineer: Engineer, edit tx: Tx, id: Id<Contracts>, quarter: Quarter)
     insert into {access.confirmations_for_engineer(engineer)} (contract_id, quarter, confirmed_by)
     values ({id}, {quarter}, {engineer.id}) on conflict do nothing
     """)
-  reports.statement_view(edit tx, contract, quarter)
+  Confirmed {
+    statement: format.Flat(reports.statement_view(edit tx, contract, quarter)),
+    unmatched: usage.unmatched(edit tx, contract.summary.value.supplier, quarter),
+  }
 }

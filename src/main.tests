@@ -480,6 +480,12 @@ fn confirm(client: TestClient, quarter: Str, contract_id: Int = 1) -> Reply {
   client.post("/contracts/{contract_id}/quarters/{quarter}/confirm", "")
 }
 
+// The statement in a confirmation's reply, which must have no unmatched traffic.
+fn statement_in(confirmed: Reply) -> Text {
+  expect confirmed.status() == 200 and confirmed.json_at("unmatched") == "[]"
+  confirmed.body.replace(`,"unmatched":[]`, "")
+}
+
 // The code of a 409.
 fn conflict_in(reply: Reply) -> Text {
   expect reply.status() == 409
@@ -498,7 +504,7 @@ test "only an engineer confirms a quarter, and doing it again changes nothing" {
     expect not office.is_confirmed("2026-Q1")
 
     first = confirm(office.engineer, "2026-Q1")
-    expect first.status() == 200 and first.body == office.statement("2026-Q1").body
+    expect statement_in(first) == office.statement("2026-Q1").body
     expect office.is_confirmed("2026-Q1") and not office.is_confirmed("2026-Q2")
 
     expect confirm(hire("ed", :engineer), "2026-Q1").body == first.body
@@ -1142,7 +1148,7 @@ test "a quarter that was approved under the earlier order keeps it, and the next
 
     expect approve(office.accountant, 2).status() == 200
     expect office.statement("2026-Q1").body == first.body
-    expect office.statement("2026-Q2").body == second.body
+    expect office.statement("2026-Q2").body == statement_in(second)
   })
 }
 
@@ -1159,7 +1165,7 @@ test "a quarter that was approved with no usage counts as confirmed, and stays c
     () => {
       office = new_office()
       confirmed = confirm(office.engineer, "2026-Q1")
-      expect confirmed.status() == 200 and confirmed.body == office.statement("2026-Q1").body
+      expect statement_in(confirmed) == office.statement("2026-Q1").body
       expect test_db.rows("select quarter from confirmation").is_empty()
       expect conflict_in(confirm(office.engineer, "2026-Q2")) == "no_usage"
       expect enter_usage(office.engineer, "eu", "2026-01-01", "60").status() == 409
@@ -1167,7 +1173,7 @@ test "a quarter that was approved with no usage counts as confirmed, and stays c
 
       expect office.engineer.get("/contracts/1").json_at("amendments") == "[]"
       expect amend(office.accountant, "2026-Q2", listing(["us"])).status() == 201
-      expect office.statement("2026-Q1").body == confirmed.body
+      expect office.statement("2026-Q1").body == statement_in(confirmed)
     },
   )
 }
@@ -1776,7 +1782,7 @@ test "when an amendment is added or deleted as its quarter is approved, only one
     expect office.set_usage("eu", "2026-Q2", 600) == 204
       and office.set_usage("us", "2026-Q2", 1400) == 204
     expect amend(bo, "2026-Q2", `"shift_percent":0`).status() == 201
-    before = confirm(office.engineer, "2026-Q2").body
+    before = statement_in(confirm(office.engineer, "2026-Q2"))
     owed = [charge("eu", "shortfall", "400", "8"), charge("us", "overage", "200", "10")]
     id = enter_bill(bo, "2026-Q2", owed).int_at("id")
     statuses = race(delays, i => {

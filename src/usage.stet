@@ -7,9 +7,9 @@ import server/db { Page, Tx }
 import server/http { SignedIn }
 import server/owned
 import server/verbs { Verbs }
-import ./access { Engineer }
+import ./access { Engineer, Usage }
 import ./quarter { Quarter }
-import ./units { Code, DailyGigabytes }
+import ./units { Code, DailyGigabytes, Gigabytes }
 
 pub fn add_routes(edit router: http.Router<Text>) {
   router.change("PUT /usage/:supplier/:region/:day", set_usage)
@@ -45,6 +45,19 @@ data Entry { supplier: Code, region: Code, day: Date, gigabytes: DailyGigabytes,
 Entry is Json { writes_null = true }
 Entry is Row
 
+fn with_contracts(days: sql.Rows<Usage>) -> sql.Rows<Entry> {
+  """
+    select usage.supplier, usage.region, usage.day, usage.gigabytes, span.contract_id
+    from {days}
+    left join {access.spans()} span on span.supplier = usage.supplier and span.region = usage.region
+      and usage.quarter between span.first_quarter and span.last_quarter
+    """
+}
+
+fn unmatched_entries(days: sql.Rows<Usage>) -> sql.Rows<Entry> {
+  with_contracts(days).where("contract_id is null and gigabytes > 0")
+}
+
 data Filter is http.Query {
   supplier: Code? = none,
   region: Code? = none,
@@ -58,15 +71,18 @@ fn list_usage(_: SignedIn<Text>, filter: Filter, paging: owned.Wanted<1000>) -> 
   if filter.region is some(region) { days = days.where("region = {region}") }
   if filter.quarter is some(quarter) { days = days.where("quarter = {quarter}") }
 
-  var entries: sql.Rows<Entry> = """
-    select usage.supplier, usage.region, usage.day, usage.gigabytes, span.contract_id
-    from {days}
-    left join {access.spans()} span on span.supplier = usage.supplier and span.region = usage.region
-      and usage.quarter between span.first_quarter and span.last_quarter
-    """
-  if filter.unmatched {
-    entries = entries.where("contract_id is null and gigabytes > 0")
-  }
-
+  entries = if filter.unmatched { unmatched_entries(days) } else { with_contracts(days) }
   db.page<Entry>(entries, "supplier, region, day", paging.page())
+}
+
+// A region's total for a quarter in which it's under no contract, perhaps because it's misspelled.
+pub data Unmatched is Json, Row { region: Code, gigabytes: Gigabytes }
+
+// These are sorted here, since the database's collation may not be ASCII's.
+pub fn unmatched(edit tx: Tx, supplier: Code, quarter: Quarter) -> List<Unmatched> {
+  days = access.usage()
+    .where("supplier = {supplier} and day between {quarter.first_day()} and {quarter.last_day()}")
+  tx.all<Unmatched>(
+    "select region, sum(gigabytes) as gigabytes from {unmatched_entries(days)} group by region"
+  ).sorted_by(each => each.region[..])
 }
