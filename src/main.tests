@@ -2000,6 +2000,73 @@ test "no tolerance lets overage through while a balance that could cover it rema
   })
 }
 
+// Enters a bill for 2026-Q1 with a tolerance of 10 GB, and returns its id.
+fn Office.enter_rough(self, charges: [Text]) -> Int {
+  enter_bill(@accountant, "2026-Q1", charges, tolerance: "10").int_at("id")
+}
+
+test "no tolerance lets a region be charged both a shortfall and overage" {
+  (short, over) = (shortfall("10", "0.20"), overage("10", "0.50"))
+  choices: List<(List<Text>, Text)> = [
+    ([short], "shortfall 10 0.20 0 0.00"),
+    ([over], "overage 10 0.50 0 0.00"),
+    ([short, overage("0", "0.00")], "shortfall 10 0.20 0 0.00"),
+  ]
+
+  (allowed, tolerated) = each(choices)
+  with_server(() => {
+    office = office_that_used("1000")
+    office.expect_refused(office.enter_rough([short, over]), ["wrong_gigabytes", "wrong_gigabytes"])
+
+    office.confirm_usage("2026-Q1", "1005")
+    id = office.enter_rough([overage("5", "0.25"), shortfall("1", "0.02")])
+    expect lines_of(office.engineer.get("/bills/{id}"), "differences", ["kind"]) == ["shortfall"]
+    office.expect_refused(id, ["wrong_gigabytes"])
+
+    office.confirm_usage("2026-Q1", "1000")
+    office.expect_approved(office.enter_rough(allowed), [tolerated])
+  })
+}
+
+// The release that added tolerances had 63 migrations. It has approved bill 1, for 2026-Q1, with a
+// tolerance of 10. eu and us each promise 1,000 GB, and all of a shortfall can be shifted.
+fn with_rough_approval(usage_and_charges: Sql, scene: fn()) {
+  test_db.run(
+    main,
+    database.Migrations.steps[..63],
+    inserts: [
+      """
+        insert into contract values (default, 'acme', 'A-1', '2026-Q1', '2027-Q4', 4, 100, 1);
+        insert into commitment values (1, 0, 'eu', 1000, 0.02, 0.05), (1, 1, 'us', 1000, 0.02, 0.05);
+        insert into bill (contract_id, quarter, reference, tolerance_gb, entered_by)
+        values (1, '2026-Q1', 'INV-7', 10, 1)
+        """,
+      usage_and_charges,
+      """
+        insert into confirmation values (1, '2026-Q1', 1);
+        update bill set status = 'approved', draw_order = 'by_price', saw_amendments = true
+        """,
+    ],
+    scene,
+  )
+}
+
+test "a bill that was approved with both kinds for a region still shows them as tolerated" {
+  with_rough_approval(
+    """
+      insert into usage values ('acme', 'eu', '2026-01-01', '2026-Q1', 1000, 1),
+        ('acme', 'us', '2026-01-01', '2026-Q1', 1000, 1), ('acme', 'ap', '2026-01-01', '2026-Q1', 7, 1);
+      insert into charge values (1, 0, 'eu', 'shortfall', 10, 0.20), (1, 1, 'eu', 'overage', 10, 0.50)
+      """,
+    () => {
+      shown = admin().get("/bills/1")
+      expect shown.text_at("status") == "approved" and shown.json_at("differences") == "[]"
+      expect lines_of(shown, "tolerated", ["kind", "billed_gb"]) == ["shortfall 10", "overage 10"]
+      expect shown.json_at("unmatched") == "[]"
+    },
+  )
+}
+
 test "a tolerance excuses no other ground for refusing a bill" {
   with_server(() => {
     office = office_that_used("600")
