@@ -2141,6 +2141,7 @@ test "the database allows each charge its bill's tolerance, and no more" {
       ([shortfall("401.001", "8.02")], "approved_within_its_tolerance"),
       ([shortfall("398.999", "7.98")], "approved_within_its_tolerance"),
       ([edge, overage("1.001", "0.05")], "approved_within_its_tolerance"),
+      ([edge, overage("0.001", "0.00")], "approved_without_both_kinds"),
       ([shortfall("401", "8.00")], "approved_at_its_quarters_prices"),
       ([edge, charge("us", "shortfall", "0.5", "0.01")], "approved_at_its_quarters_prices"),
       ([shortfall("400", "8.00"), shortfall("0.5", "0.01")], "approved_with_each_charge_once"),
@@ -2406,12 +2407,25 @@ fn Slipped.lines(self) -> List<Text> {
   if @is_left_out { [] } else { [json.encode(@billed)] }
 }
 
+fn Slipped.mended(self) -> Slipped {
+  Slipped { owed: @owed, billed: @owed, is_left_out: false, is_allowed: true }
+}
+
+// If a region has more than 0 GB of both kinds, only an exact charge is allowed for it.
+fn on_one_bill(charges: [Slipped]) -> List<Slipped> {
+  charges.map(each => {
+    kinds =
+      charges.count(other => other.owed.region == each.owed.region and other.billed.gigabytes > 0)
+    Slipped { ..each, is_allowed: each.is_allowed and (kinds < 2 or each.billed == each.owed) }
+  })
+}
+
 fn expect_listed(shown: Reply, list: Str, charges: [Slipped]) {
   expect lines_of(shown, list, ["region", "kind"]).sorted()
     == charges.map(each => "{each.owed.region} {each.owed.kind.name}").sorted()
 }
 
-// Bills each quarter with all of its slips. If that's refused, it keeps just those that are
+// Bills each quarter with all of its slips. Each time that's refused, it mends those that aren't
 // allowed.
 fn Deal.settle_with_slips(self, entries: [DayEntry], tolerance: Tolerance, slips: [[Slip; 4]; 4]) {
   Office { accountant, engineer } = new_office()
@@ -2430,35 +2444,31 @@ fn Deal.settle_with_slips(self, entries: [DayEntry], tolerance: Tolerance, slips
     settled = @statement(saved, nth_quarter(n))
     (owed, balances) =
       (@owed(saved, nth_quarter(n)), settled.carried_forward() + settled.expiring())
-    charges = List.filled_by(4, at => {
+    var charges = List.filled_by(4, at => {
       has_prepaid = balances.any(each => each.region == owed[at].region or each.shiftable > 0)
       @slipped(owed[at], slips[n][at], tolerance, has_prepaid)
     })
 
-    lines = charges.flat_map(each => each.lines())
-    id = enter_bill(accountant, quarter, lines, tolerance: "{tolerance}").int_at("id")
-    shown = engineer.get("/bills/{id}")
-    expect_listed(shown, "differences", charges.filter(each => not each.is_allowed))
-    expect_listed(
-      shown,
-      "tolerated",
-      charges.filter(each => each.is_allowed and each.billed != each.owed),
-    )
-    if charges.all(each => each.is_allowed) {
-      expect approve(accountant, id).status() == 200
-      continue
+    loop {
+      charges = on_one_bill(charges)
+      lines = charges.flat_map(each => each.lines())
+      id = enter_bill(accountant, quarter, lines, tolerance: "{tolerance}").int_at("id")
+      shown = engineer.get("/bills/{id}")
+      expect_listed(shown, "differences", charges.filter(each => not each.is_allowed))
+      expect_listed(
+        shown,
+        "tolerated",
+        charges.filter(each => each.is_allowed and each.billed != each.owed),
+      )
+      if charges.all(each => each.is_allowed) {
+        expect approve(accountant, id).status() == 200
+        break
+      }
+
+      expect conflict_in(approve(accountant, id)) == "charges_differ"
+      expect accountant.post("/bills/{id}/reject", "").status() == 200
+      charges = charges.map(each => if each.is_allowed { each } else { each.mended() })
     }
-
-    expect conflict_in(approve(accountant, id)) == "charges_differ"
-    expect accountant.post("/bills/{id}/reject", "").status() == 200
-    mended = charges.flat_map(each => if each.is_allowed {
-      each.lines()
-    } else {
-      [json.encode(each.owed)]
-    })
-
-    again = enter_bill(accountant, quarter, mended, tolerance: "{tolerance}").int_at("id")
-    expect approve(accountant, again).status() == 200
   }
 
   expect quarters.map(quarter => engineer.get("/contracts/1/quarters/{quarter}").body) == before

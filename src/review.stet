@@ -300,6 +300,17 @@ pub fn refusal(
     }
   }
 
+  // We never pay a region for being both under its minimum and over it.
+  claim every short in billed {
+    every over in billed {
+      if result is none and short.kind == :shortfall and over.kind == :overage {
+        short.region != over.region
+          or (short.gigabytes == 0 and short.amount == 0)
+          or (over.gigabytes == 0 and over.amount == 0)
+      }
+    }
+  }
+
   // Nothing is approved as overage while a balance that could cover that region remains.
   claim every line in billed {
     if result is none and line.kind == :overage and (line.gigabytes > 0 or line.amount > 0) {
