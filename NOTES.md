@@ -33,6 +33,7 @@
 14. A tolerance never changes a statement or a balance.
 15. A bill with no tolerance has to be exactly what we owe, even where the difference is in our favor.
 16. A quarter's terms never depend on the order in which amendments from different quarters were entered.
+17. We never again approve both a shortfall and overage for one region on one bill.
 
 ## Other rules
 - Quarters are calendar quarters, and days are in UTC. A balance lasts through its last day.
@@ -54,6 +55,7 @@
 - A tolerance applies to each charge by itself, in either direction. One that isn't billed, or isn't
   owed, counts as 0 GB on that side. It never excuses a charge that's billed twice, or one for a region
   that the quarter doesn't list.
+- Bills that were approved before rule 17 keep their `differences` and `tolerated`.
 - A bill's tolerance is fixed when it's entered, and only `GET /bills/:id` shows it. To change it, reject
   the bill and enter it again.
 - A shortfall's balance is our own figure, and counts as paid once its quarter's bill is approved, even if

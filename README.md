@@ -33,7 +33,8 @@ For a supplier that rounds, a bill may have a `tolerance_gb` from 0 to 10, which
 Each charge's gigabytes may be off from ours by that much, in either direction, as long as its amount is
 those gigabytes at the quarter's price. Such a charge is listed in `tolerated`, and not in `differences`.
 Statements and balances still go by our own figures. No tolerance lets overage through while a balance
-that its region could use remains.
+that its region could use remains. If a bill has more than 0 GB of both kinds for a region, neither charge
+is tolerated. One that isn't exact is a difference, with the reason that it would have with no tolerance.
 
 A confirmation's reply and a pending bill have `unmatched`, which shows traffic under a misspelled region.
 It lists each of the supplier's regions that has more than 0 GB in that quarter and is under no contract
@@ -169,8 +170,9 @@ the contract as it then stood is checked whenever a contract's terms are used.
 - Account 1 can't be given a token beside `ADMIN_TOKEN`.
 - A change to a quarter's usage or to its set of regions withdraws its confirmation.
 - A bill is approved only after its quarter has ended, its usage is confirmed and the earlier quarters
-  are approved. It has to have its quarter's prices and no charge twice. To within its tolerance, it has
-  to have the shortfalls, and no more overage than the traffic above the minimum.
+  are approved. It has to have its quarter's prices, no charge twice, and no region with more than 0 GB of
+  both kinds. To within its tolerance, it has to have the shortfalls, and no more overage than the traffic
+  above the minimum.
 - A bill's tolerance is from 0 to 10 GB, and never changes.
 - A release that has only the earlier order of draws can't approve a bill, and one from before
   amendments can't approve an amended quarter's. Nor can either start again, once the database has been

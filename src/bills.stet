@@ -117,12 +117,12 @@ spec fn is_passed(bill: Summary, checked: CheckedBill) -> Bool {
   bill.status == :pending and checked.blocked_by is none
 }
 
-// Whether the charges that were read for this bill are within its tolerance of what its quarter's
-// statement owes.
-spec fn was_found_within(bill: Summary, contract: Contract) -> Bool {
+// Whether the charges that were read for this bill are allowed, by its tolerance and its quarter's
+// statement.
+spec fn was_found_allowed(bill: Summary, contract: Contract) -> Bool {
   any Contract.statement(asked, _, quarter) returned settled {
     asked == contract and quarter == bill.quarter and any charges_of(_, id) returned charges {
-      id == bill.id and review.is_within(settled, charges, bill.tolerance_gb)
+      id == bill.id and review.is_allowed(settled, charges, bill.tolerance_gb)
     }
   }
 }
@@ -143,7 +143,9 @@ fn check_bill(edit tx: Tx, bill: Summary) -> CheckedBill {
 
   claim if succeeds and is_passed(bill, result) {
     any contracts.find(_, id) returned contract {
-      id == bill.contract_id and was_found_within(bill, contract) and was_found_next(bill, contract)
+      id == bill.contract_id
+        and was_found_allowed(bill, contract)
+        and was_found_next(bill, contract)
     }
   }
 
@@ -175,7 +177,7 @@ fn check_bill(edit tx: Tx, bill: Summary) -> CheckedBill {
   is_earlier_open = earlier_approvals < earlier_quarters
   refusal =
     review.refusal(settled, charges, bill.tolerance_gb, is_earlier_open, is_confirmed, today)
-  compared = review.compare(settled, charges, bill.tolerance_gb)
+  compared = review.compare(settled, charges, bill.tolerance_gb, bill.status == :approved)
   CheckedBill {
     summary: format.Flat(bill),
     tolerance_gb: bill.tolerance_gb,

@@ -652,5 +652,14 @@ pub Migrations is db.Schema {
         $$
         """,
     ).block_rollback(),
+    db_rules.on_update(
+      "approved_without_both_kinds",
+      "bill",
+      """
+        new.status <> 'approved' or not exists (
+          select 1 from charge where charge.bill_id = new.id and gigabytes > 0
+          group by region having count(distinct kind) > 1)
+        """,
+    ),
   ]
 }

@@ -28,6 +28,16 @@ with Keys, KeyChecks =
 
 fn with_server(scene: fn()) { test_db.run(main, database.Migrations.steps, scene) }
 
+// Upgrades a database from the first release, which has these rows. Each migration takes 0.2 s of a
+// scene's time, so together they take longer than the 10 s that a scene waits by itself.
+fn with_first_release(inserts: [Sql], scene: fn()) {
+  test_db.run(main, database.Migrations.steps[..14], autostart: false, inserts: inserts, () => {
+    start([])
+    scenarios.wait_for(1m, () => anonymous().get("/healthz").end is :status(200))
+    scene()
+  })
+}
+
 // ## Accounts
 
 fn with_token(name: Str, token: Str) -> TestClient {
@@ -67,10 +77,8 @@ test "the first admin isn't issued a token, since that couldn't end ADMIN_TOKEN"
 }
 
 test "an upgrade ends a token that the first admin was issued, and no other" {
-  test_db.run(
-    main,
-    database.Migrations.steps[..14],
-    inserts: [
+  with_first_release(
+    [
       "update account set token_hash = sha256('the token of the first admin')",
       "insert into account values (2, 'bo', 'admin', sha256('the token of another admin'))",
     ],
@@ -1083,10 +1091,8 @@ test "the database and the server agree on each day's quarter" {
 }
 
 test "a database from the first release gets the later rules, and keeps its approvals" {
-  test_db.run(
-    main,
-    database.Migrations.steps[..14],
-    inserts: [
+  with_first_release(
+    [
       "insert into usage values ('acme', 'eu', '2026-03-31', '2026-Q1', 60, 1)",
       "insert into contract values (1, 'acme', 'A-1', '2026-Q1', '2026-Q4', 2, 25, 1)",
       "insert into commitment values (1, 0, 'eu', 100, 0.02, 0.05)",
@@ -1153,10 +1159,8 @@ test "a quarter that was approved under the earlier order keeps it, and the next
 }
 
 test "a quarter that was approved with no usage counts as confirmed, and stays closed" {
-  test_db.run(
-    main,
-    database.Migrations.steps[..14],
-    inserts: [
+  with_first_release(
+    [
       "insert into contract values (1, 'acme', 'A-1', '2026-Q1', '2026-Q4', 2, 25, 1)",
       "insert into commitment values (1, 0, 'eu', 100, 0.02, 0.05)",
       "insert into bill values (1, 1, '2026-Q1', 'INV-7', 'approved', 1, 1, now())",

@@ -209,7 +209,7 @@ spec fn is_nearly_billed(
 
 // Whether each charge is billed once at most, at its price, and within the tolerance of what's
 // owed.
-pub spec fn is_within(settled: Statement, billed: [Charge], tolerance: Tolerance) -> Bool {
+spec fn is_within(settled: Statement, billed: [Charge], tolerance: Tolerance) -> Bool {
   (every line in billed { is_near(settled, billed, tolerance, line) })
     and every at in 0..settled.commitments.size { is_nearly_billed(settled, billed, tolerance, at) }
 }
@@ -218,8 +218,29 @@ spec fn are_tolerated(settled: Statement, found: [Difference], tolerance: Tolera
   every each in found { is_tolerated(settled, each, tolerance) }
 }
 
-pub fn compare(settled: Statement, billed: [Charge], tolerance: Tolerance) -> Comparison {
-  claim result.differences.is_empty() == is_within(settled, billed, tolerance)
+// Whether no region has more than 0 GB of both kinds.
+spec fn is_one_sided(billed: [Charge]) -> Bool {
+  every line in billed { not has_both_kinds(billed, line.region) }
+}
+
+pub spec fn is_allowed(settled: Statement, billed: [Charge], tolerance: Tolerance) -> Bool {
+  is_within(settled, billed, tolerance) and is_one_sided(billed)
+}
+
+// An approved bill only has to be within its tolerance. That was once enough for an approval, and
+// what such a bill shows mustn't change.
+pub fn compare(
+  settled: Statement,
+  billed: [Charge],
+  tolerance: Tolerance,
+  is_approved: Bool = false,
+) -> Comparison {
+  claim result.differences.is_empty()
+    == if is_approved {
+      is_within(settled, billed, tolerance)
+    } else {
+      is_allowed(settled, billed, tolerance)
+    }
 
   // Only an exact bill has nothing in either list.
   claim (result.differences.is_empty() and result.tolerated.is_empty()) == is_exact(settled, billed)
@@ -229,11 +250,22 @@ pub fn compare(settled: Statement, billed: [Charge], tolerance: Tolerance) -> Co
     result.differences == differences(settled, billed) and result.tolerated.is_empty()
   }
 
-  found = differences(settled, billed)
-  Comparison {
-    differences: found.filter(each => not is_tolerated(settled, each, tolerance)),
-    tolerated: found.filter(each => is_tolerated(settled, each, tolerance)).map(without_reason),
+  var compared = Comparison { differences: [], tolerated: [] }
+  for found in differences(settled, billed) {
+    if is_tolerated(settled, found, tolerance)
+        and (is_approved or not has_both_kinds(billed, found.region)) {
+      compared.tolerated.push(without_reason(found))
+    } else {
+      compared.differences.push(found)
+    }
   }
+
+  compared
+}
+
+fn has_both_kinds(billed: [Charge], region: Str) -> Bool {
+  billed.any(line => line.region == region and line.kind == :shortfall and line.gigabytes > 0)
+    and billed.any(line => line.region == region and line.kind == :overage and line.gigabytes > 0)
 }
 
 fn is_tolerated(settled: Statement, found: Difference, tolerance: Tolerance) -> Bool {
@@ -285,7 +317,7 @@ pub fn refusal(
     == (settled.matching.quarter.has_ended(today)
       and not is_earlier_open
       and is_confirmed
-      and is_within(settled, billed, tolerance))
+      and is_allowed(settled, billed, tolerance))
 
   // With no tolerance, only an exact bill is approved.
   claim if result is none and tolerance == 0 { is_exact(settled, billed) }
