@@ -2032,6 +2032,23 @@ test "no tolerance lets a region be charged both a shortfall and overage" {
   })
 }
 
+test "no tolerance lets overage through where the region fell short, even with no balance left" {
+  with_server(() => {
+    office = new_office()
+    _ = office.add_contract([("eu", 0.05), ("us", 0.05)], "2026-Q4", shift_percent: 100)
+    office.enter_quarters("eu", [995])
+    office.enter_quarters("us", [1005])
+    expect draws_in(confirm(office.engineer, "2026-Q1")) == ["us 5 eu 2026-Q1"]
+
+    over = overage("10", "0.50")
+    id = office.enter_rough([over])
+    shown = office.engineer.get("/bills/{id}")
+    expect lines_of(shown, "differences", ["kind", "reason"]) == ["overage wrong_gigabytes"]
+    expect lines_of(shown, "tolerated", ["kind"]) == ["shortfall"]
+    office.expect_blocked(id, "charges_differ")
+  })
+}
+
 // The release that added tolerances had 63 migrations. It has approved bill 1, for 2026-Q1, with a
 // tolerance of 10. eu and us each promise 1,000 GB, and all of a shortfall can be shifted.
 fn with_rough_approval(usage_and_charges: Sql, scene: fn()) {
@@ -2067,6 +2084,21 @@ test "a bill that was approved with both kinds for a region still shows them as 
       expect shown.text_at("status") == "approved" and shown.json_at("differences") == "[]"
       expect lines_of(shown, "tolerated", ["kind", "billed_gb"]) == ["shortfall 10", "overage 10"]
       expect shown.json_at("unmatched") == "[]"
+    },
+  )
+}
+
+test "so does one that was approved with overage for a region that fell short" {
+  with_rough_approval(
+    """
+      insert into usage values ('acme', 'eu', '2026-01-01', '2026-Q1', 995, 1),
+        ('acme', 'us', '2026-01-01', '2026-Q1', 1005, 1);
+      insert into charge values (1, 0, 'eu', 'overage', 10, 0.50)
+      """,
+    () => {
+      shown = admin().get("/bills/1")
+      expect shown.text_at("status") == "approved" and shown.json_at("differences") == "[]"
+      expect lines_of(shown, "tolerated", ["kind", "billed_gb"]) == ["overage 10", "shortfall 0"]
     },
   )
 }
