@@ -2410,7 +2410,7 @@ fn Deal.slipped(
   owed: Charge,
   slip: Slip,
   tolerance: Tolerance,
-  has_prepaid: Bool,
+  bars_overage: Bool,
 ) -> Slipped {
   ours = owed.gigabytes.units
   wanted = match slip {
@@ -2435,7 +2435,7 @@ fn Deal.slipped(
     is_left_out: slip == :left_out,
     is_allowed: (theirs - ours).abs() <= tolerance.units
       and slip != :cent_over
-      and not (owed.kind == :overage and theirs > 0 and has_prepaid),
+      and not (owed.kind == :overage and theirs > 0 and bars_overage),
   }
 }
 
@@ -2482,7 +2482,11 @@ fn Deal.settle_with_slips(self, entries: [DayEntry], tolerance: Tolerance, slips
       (@owed(saved, nth_quarter(n)), settled.carried_forward() + settled.expiring())
     var charges = List.filled_by(4, at => {
       has_prepaid = balances.any(each => each.region == owed[at].region or each.shiftable > 0)
-      @slipped(owed[at], slips[n][at], tolerance, has_prepaid)
+      fell_short = owed.any(each => {
+        each.region == owed[at].region and each.kind == :shortfall and each.gigabytes > 0
+      })
+
+      @slipped(owed[at], slips[n][at], tolerance, has_prepaid or fell_short)
     })
 
     loop {

@@ -343,6 +343,14 @@ pub fn refusal(
     }
   }
 
+  // Nor do we pay overage for a region that didn't reach its minimum.
+  claim every line in billed {
+    if result is none and line.kind == :overage and (line.gigabytes > 0 or line.amount > 0) {
+      settled.commitments.find_where(each => each.region == line.region) is some(at)
+        and settled.matching.traffic[at].used >= settled.commitments[at].minimum_gb
+    }
+  }
+
   // Nothing is approved as overage while a balance that could cover that region remains.
   claim every line in billed {
     if result is none and line.kind == :overage and (line.gigabytes > 0 or line.amount > 0) {
