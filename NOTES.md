@@ -1,18 +1,14 @@
 # Notes
 
 ## Open questions
-- **Should a tolerance let overage through while a prepaid balance that could cover it remains?** Say
-  that we owe no overage and have 100 GB left, and are billed for 0.5 GB with a tolerance of 1. Rule 4
-  forbids that, so it's a difference, with the reason that it would have with no tolerance. That holds
-  for any balance that the region could use, even a tiny one, or its own shortfall in that quarter. The
-  alternative is to make an exception to rule 4, and to SPEC.md.
+None.
 
 ## Rules that must always hold
 1. We meet this quarter's minimum before we use an earlier shortfall.
 2. The prepaid gigabytes that expire soonest are used first.
 3. Each gigabyte counts against one commitment, and a prepaid gigabyte is used only once.
-4. We never approve overage while we have a prepaid balance that could cover it, whatever the bill's
-   tolerance.
+4. We never approve overage while we have a prepaid balance that could cover it, or in a quarter where
+   its region fell short, whatever the bill's tolerance.
 5. We use only what the contract allows: nothing after it expires, and no more in other regions
    than the agreed share.
 6. A quarter is approved once, and its figures never change afterward, not even by an upgrade. An
@@ -55,7 +51,10 @@
 - A tolerance applies to each charge by itself, in either direction. One that isn't billed, or isn't
   owed, counts as 0 GB on that side. It never excuses a charge that's billed twice, or one for a region
   that the quarter doesn't list.
-- Bills that were approved before rule 17 keep their `differences` and `tolerated`.
+- Overage that rule 4 bars is a difference, with the reason that it would have with no tolerance. Any
+  balance that the region could use bars it, however small. So does its own shortfall in that quarter, even
+  if other regions have used it all, or none ever could.
+- An approved bill keeps its `differences` and `tolerated`, even if rule 4 or 17 would refuse it today.
 - A bill's tolerance is fixed when it's entered, and only `GET /bills/:id` shows it. To change it, reject
   the bill and enter it again.
 - A shortfall's balance is our own figure, and counts as paid once its quarter's bill is approved, even if

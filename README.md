@@ -33,8 +33,9 @@ For a supplier that rounds, a bill may have a `tolerance_gb` from 0 to 10, which
 Each charge's gigabytes may be off from ours by that much, in either direction, as long as its amount is
 those gigabytes at the quarter's price. Such a charge is listed in `tolerated`, and not in `differences`.
 Statements and balances still go by our own figures. No tolerance lets overage through while a balance
-that its region could use remains. If a bill has more than 0 GB of both kinds for a region, neither charge
-is tolerated. One that isn't exact is a difference, with the reason that it would have with no tolerance.
+that its region could use remains, or in a quarter where the region fell short. If a bill has more than 0 GB
+of both kinds for a region, neither charge is tolerated. One that isn't exact is a difference, with the
+reason that it would have with no tolerance.
 
 A confirmation's reply and a pending bill have `unmatched`, which shows traffic under a misspelled region.
 It lists each of the supplier's regions that has more than 0 GB in that quarter and is under no contract

@@ -218,13 +218,17 @@ spec fn are_tolerated(settled: Statement, found: [Difference], tolerance: Tolera
   every each in found { is_tolerated(settled, each, tolerance) }
 }
 
-// Whether no region has more than 0 GB of both kinds.
-spec fn is_one_sided(billed: [Charge]) -> Bool {
-  every line in billed { not has_both_kinds(billed, line.region) }
+// Whether each region that's charged overage neither fell short nor is charged a shortfall.
+spec fn is_one_sided(settled: Statement, billed: [Charge]) -> Bool {
+  every line in billed {
+    if line.kind == :overage and line.gigabytes > 0 {
+      not fell_short(settled, line.region) and not is_charged(billed, line.region, :shortfall)
+    }
+  }
 }
 
 pub spec fn is_allowed(settled: Statement, billed: [Charge], tolerance: Tolerance) -> Bool {
-  is_within(settled, billed, tolerance) and is_one_sided(billed)
+  is_within(settled, billed, tolerance) and is_one_sided(settled, billed)
 }
 
 // An approved bill only has to be within its tolerance. That was once enough for an approval, and
@@ -253,7 +257,7 @@ pub fn compare(
   var compared = Comparison { differences: [], tolerated: [] }
   for found in differences(settled, billed) {
     if is_tolerated(settled, found, tolerance)
-        and (is_approved or not has_both_kinds(billed, found.region)) {
+        and (is_approved or not is_two_sided(settled, billed, found)) {
       compared.tolerated.push(without_reason(found))
     } else {
       compared.differences.push(found)
@@ -263,9 +267,19 @@ pub fn compare(
   compared
 }
 
-fn has_both_kinds(billed: [Charge], region: Str) -> Bool {
-  billed.any(line => line.region == region and line.kind == :shortfall and line.gigabytes > 0)
-    and billed.any(line => line.region == region and line.kind == :overage and line.gigabytes > 0)
+// Whether tolerating this would put its region both under its minimum and over it.
+fn is_two_sided(settled: Statement, billed: [Charge], found: Difference) -> Bool {
+  (is_charged(billed, found.region, :shortfall) and is_charged(billed, found.region, :overage))
+    or (found.kind == :overage and found.billed_gb > 0 and fell_short(settled, found.region))
+}
+
+fn is_charged(billed: [Charge], region: Str, kind: ChargeKind) -> Bool {
+  billed.any(line => line.region == region and line.kind == kind and line.gigabytes > 0)
+}
+
+fn fell_short(settled: Statement, region: Str) -> Bool {
+  settled.commitments.find_where(each => each.region == region) is some(at)
+    and settled.matching.traffic[at].shortfall() > 0
 }
 
 fn is_tolerated(settled: Statement, found: Difference, tolerance: Tolerance) -> Bool {
