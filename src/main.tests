@@ -2196,6 +2196,44 @@ test "the database allows each charge its bill's tolerance, and no more" {
   })
 }
 
+// ## Shortfalls that weren't billed
+
+test "a shortfall that its approved bill didn't charge for isn't paid" {
+  has_zero_line = each(false, true)
+  with_server(() => {
+    Office { accountant, engineer } = new_office()
+    body = contract_body(first: "2026-Q4").replace(":100,", ":1000,").replace(":25,", ":0,")
+    expect accountant.post("/contracts", body).status() == 201
+    for region in ["eu", "us"] {
+      expect enter_usage(engineer, region, "2026-10-01", "990").status() == 204
+    }
+
+    expect confirm(engineer, "2026-Q4").status() == 200
+    var charges: List<Text> = [charge("us", "shortfall", "9", "0.18")]
+    if has_zero_line { charges.push(shortfall("0", "0.00")) }
+    id = enter_bill(accountant, "2026-Q4", charges, tolerance: "10").int_at("id")
+    expect approve(accountant, id).status() == 200
+    expect lines_of(engineer.get("/prepaid"), "items", [
+      "region", "left_gb", "expires_on", "is_paid",
+    ]) == ["eu 10 2027-06-30 false", "us 10 2027-06-30 true"]
+  })
+}
+
+test "nor is it if that bill was approved by an earlier release" {
+  with_rough_approval(
+    """
+      insert into usage values ('acme', 'eu', '2026-01-01', '2026-Q1', 990, 1),
+        ('acme', 'us', '2026-01-01', '2026-Q1', 990, 1);
+      insert into charge values (1, 0, 'us', 'shortfall', 9, 0.18)
+      """,
+    () => {
+      fields = ["region", "from_quarter", "left_gb", "is_paid"]
+      expect lines_of(admin().get("/prepaid?expiring_within_days=30"), "items", fields)
+        == ["eu 2026-Q1 10 false", "us 2026-Q1 10 true"]
+    },
+  )
+}
+
 // ## Unmatched traffic
 
 fn unmatched_in(shown: Reply) -> List<Text> {
