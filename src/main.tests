@@ -2234,6 +2234,78 @@ test "nor is it if that bill was approved by an earlier release" {
   )
 }
 
+// How a bill has a shortfall of 1 GB. Each of these is within a tolerance of 1.
+table Billing | gigabytes: Str | amount: Str {
+  left_out    | "0"            | "0.00"
+  zero        | "0"            | "0.00"
+  least       | "0.001"        | "0.00"
+  exact       | "1"            | "0.02"
+}
+
+// A bill for the next quarter of one of two contracts, with a shortfall for eu and one for us.
+data Invoice { is_other: Bool, billings: [Billing; 2], is_rejected: Bool }
+type Invoices = List<Invoice> where it.size <= 5
+
+// Both regions of both contracts fall 1 GB short in 2026-Q3 and Q4.
+fn expect_paid_only_when_billed(invoices: [Invoice]) {
+  Office { accountant, engineer } = new_office()
+  var is_paid = Map<Text, Bool>()
+  for n, supplier in ["acme", "other"] {
+    expect accountant.post("/contracts", contract_body(first: "2026-Q3", supplier: supplier))
+        .status()
+      == 201
+    for (quarter, on_day) in [("2026-Q3", "2026-07-01"), ("2026-Q4", "2026-10-01")] {
+      for region in Region.all {
+        expect engineer.put("/usage/{supplier}/{region.name}/{on_day}", `{"gigabytes":99}`).status()
+          == 204
+        is_paid["{n + 1} {region.name} {quarter}"] = false
+      }
+
+      expect confirm(engineer, quarter, n + 1).status() == 200
+    }
+  }
+
+  expect_shown_as_paid(engineer, is_paid)
+  var next = [2, 2]
+  for invoice in invoices {
+    at = Int(invoice.is_other)
+    if next[at] == 4 { continue }
+    charges = Region.all.filter_map(region => {
+      billing = invoice.billings[Int(region)]
+      if billing == :left_out { return none }
+      charge(region.name, "shortfall", billing.gigabytes, billing.amount)
+    })
+
+    quarter = in_2026(next[at])
+    id = enter_bill(accountant, quarter, charges, at + 1, tolerance: "1").int_at("id")
+    expect_shown_as_paid(engineer, is_paid)
+    if invoice.is_rejected {
+      expect accountant.post("/bills/{id}/reject", "").status() == 200
+    } else {
+      expect approve(accountant, id).status() == 200
+      next[at] += 1
+      for region in Region.all {
+        is_paid["{at + 1} {region.name} {quarter}"] = invoice.billings[Int(region)].gigabytes != "0"
+      }
+    }
+
+    expect_shown_as_paid(engineer, is_paid)
+  }
+}
+
+fn expect_shown_as_paid(client: TestClient, is_paid: Map<Text, Bool>) {
+  fields = ["contract_id", "region", "from_quarter", "left_gb", "is_paid"]
+  expect lines_of(client.get("/prepaid"), "items", fields).sorted()
+    == is_paid.map((balance, paid) => "{balance} 1 {paid}").sorted()
+}
+
+test "a balance is paid just when an approved bill charged for it, and keeps its size" (
+  invoices: Invoices,
+) {
+  set_time_limit(2m)
+  with_server(() => expect_paid_only_when_billed(invoices))
+}
+
 // ## Unmatched traffic
 
 fn unmatched_in(shown: Reply) -> List<Text> {
