@@ -57,8 +57,8 @@ None.
 - An approved bill keeps its `differences` and `tolerated`, even if rule 4 or 17 would refuse it today.
 - A bill's tolerance is fixed when it's entered, and only `GET /bills/:id` shows it. To change it, reject
   the bill and enter it again.
-- A shortfall's balance is our own figure, and counts as paid once its quarter's bill is approved, even if
-  that billed a little less, or left it out.
+- A shortfall's balance is our own figure, and is drawn on whether or not it's paid. It counts as paid even
+  if its approved bill charged a little less, but not if that left it out or charged 0 GB.
 - An approval is final. A contract can only be deleted until its first bill is approved, and its
   amendments go with it.
 - Each quarter goes by its own terms: in charges, in overlaps, in which contract usage counts against,

@@ -103,9 +103,9 @@ Anyone with a token may read. A write may carry an `Idempotency-Key`, which make
 
 The lists of usage, contracts and bills come in pages, so pass a reply's `next` as `after`. A
 difference's `reason` is `prepaid_applies`, `wrong_gigabytes`, `wrong_amount`, `not_billed`,
-`billed_twice` or `no_commitment`. In `/prepaid`, `is_paid` says whether the shortfall's bill has been
-approved, and `to_minimum_gb` is the traffic that the region still needs this quarter before it can
-use the balance itself.
+`billed_twice` or `no_commitment`. In `/prepaid`, `is_paid` says whether that quarter's approved bill
+charges the region for more than 0 GB of shortfall, and `to_minimum_gb` is the traffic that the region
+still needs this quarter before it can use the balance itself.
 
 ## What's proved, and what's tested
 **Proved,** for any traffic and any balances that a quarter begins with:

@@ -15,7 +15,7 @@ import ./contracts { Contract }
 import ./quarter { Quarter }
 import ./review { Difference, Refusal, Tolerated }
 import ./statement { Charge }
-import ./units { Label, Tolerance }
+import ./units { Code, Label, Tolerance }
 import ./usage { Unmatched }
 
 pub fn add_routes(edit router: http.Router<Text>) {
@@ -196,6 +196,20 @@ pub fn approved_quarters(edit tx: Tx, contract_id: Id<Contracts>) -> List<Quarte
   tx.all<Quarter>(
     "select quarter from {access.bills()} where contract_id = {contract_id} and status = 'approved'"
   )
+}
+
+data Paid is Row { quarter: Quarter, region: Code }
+
+// The quarters and regions that an approved bill charges for more than 0 GB of shortfall.
+pub fn paid_shortfalls(edit tx: Tx, contract_id: Id<Contracts>) -> Set<(Quarter, Code)> {
+  rows = tx.all<Paid>("""
+    select bill.quarter, charge.region
+    from {access.bills()} join {access.charges()} on charge.bill_id = bill.id
+    where bill.contract_id = {contract_id} and bill.status = 'approved'
+      and charge.kind = 'shortfall' and charge.gigabytes > 0
+    """)
+
+  Set.of(rows.map(paid => (paid.quarter, paid.region)))
 }
 
 pub fn is_pending_after(edit tx: Tx, contract_id: Id<Contracts>, quarter: Quarter) -> Bool {

@@ -128,7 +128,7 @@ fn balance_view(balance: Balance) -> BalanceView {
 
 // ## Prepaid balances
 
-// `is_paid` is false until the bill for the shortfall has been approved. `to_minimum_gb` is how
+// `is_paid` is false unless an approved bill has charged for the shortfall. `to_minimum_gb` is how
 // much more traffic the region needs this quarter before it can use a balance itself, and is 0 if
 // the region has been dropped.
 data PrepaidView {
@@ -169,7 +169,7 @@ fn prepaid_under(
 ) -> List<PrepaidView> {
   summary = contract.summary.value
   matched = contract.statement(edit tx, quarter).matching
-  paid_quarters = bills.approved_quarters(edit tx, summary.id)
+  paid = bills.paid_shortfalls(edit tx, summary.id)
   amended = contract.terms()
   matched.closing.filter(balance => balance.left > 0 and balance.from < quarter).map(held => {
     balance = amended.redated(held, amended.end())
@@ -179,7 +179,7 @@ fn prepaid_under(
       supplier: summary.supplier,
       balance: format.Flat(balance_view(balance)),
       days_left: time.days_between(today, balance.expires.last_day()),
-      is_paid: paid_quarters.has(balance.from),
+      is_paid: paid.has((balance.from, balance.region)),
       to_minimum_gb: traffic.map(each => each.shortfall()) else 0,
     }
   })
