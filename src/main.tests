@@ -748,6 +748,35 @@ test "a bill waits for its quarter to end" {
   })
 }
 
+// Starts a second copy of the server, whose clock is this far from the database's, and returns the
+// office as it is when it calls that copy.
+fn Office.at_other_copy(self, ahead_by: Duration) -> Office {
+  machine = scenarios.host("other")
+  machine.move_clock(ahead_by)
+  url = test_db.url.replace("127.0.0.1", "server")
+  machine.start_service("HOST=0.0.0.0 PORT=8090 DATABASE_URL={url}")
+  Office { accountant: @accountant.with_host("other"), engineer: @engineer.with_host("other") }
+}
+
+test "a bill waits for its quarter to end by the database's clock too, and says so" {
+  with_server(() => {
+    office = new_office().at_other_copy(day * 31)
+    (ann, eve) = (office.accountant, office.engineer)
+    body = contract_body(["eu"], first: "2027-Q1").replace(":100,", ":1000,")
+    expect ann.post("/contracts", body).status() == 201
+    expect enter_usage(eve, "eu", "2027-01-05", "600").status() == 204
+    id = enter_bill(ann, "2027-Q1", [shortfall("400", "8.00")]).int_at("id")
+
+    office.expect_blocked(id, "quarter_not_ended")
+    expect confirm(eve, "2027-Q1").status() == 200
+    office.expect_blocked(id, "quarter_not_ended")
+
+    // The database has the first machine's clock.
+    move_clock(day * 31)
+    expect approve(ann, id).text_at("status") == "approved"
+  })
+}
+
 // Time passes quickest while the server is off.
 fn pass_days(days: Int) {
   kill()
