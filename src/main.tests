@@ -772,8 +772,38 @@ test "a bill waits for its quarter to end by the database's clock too, and says 
     office.expect_blocked(id, "quarter_not_ended")
 
     // The database has the first machine's clock.
-    move_clock(day * 31)
+    scenarios.main_host().move_clock(day * 31)
     expect approve(ann, id).text_at("status") == "approved"
+  })
+}
+
+test "whatever the clocks say, a bill shows the refusal that it gets, or is approved" {
+  (is_server_past, is_database_past) = (each(false, true), each(false, true))
+  (is_next, is_confirmed, is_right) = (each(false, true), each(false, true), each(false, true))
+  refusals: List<(Bool, Str)> = [
+    (is_server_past and is_database_past, "quarter_not_ended"),
+    (is_next, "earlier_quarter_open"),
+    (is_confirmed, "usage_not_confirmed"),
+    (is_right, "charges_differ"),
+  ]
+
+  with_server(() => {
+    office = new_office().at_other_copy(day * 31)
+    (ann, eve) = (office.accountant, office.engineer)
+    first = if is_next { "2027-Q1" } else { "2026-Q4" }
+    expect ann.post("/contracts", contract_body(["eu"], first)).status() == 201
+    if is_confirmed { confirm_as_it_is(eve, "2027-Q1") }
+    charges: List<Text> = if is_right { [shortfall("100", "2")] } else { [] }
+    id = enter_bill(ann, "2027-Q1", charges).int_at("id")
+
+    // Each clock ends up at 23:00 on the quarter's last day, or just past midnight.
+    scenarios.host("other").move_clock(if is_server_past { -9h } else { -10h })
+    scenarios.main_host().move_clock(day * 31 - if is_database_past { 9h } else { 10h })
+    if refusals.first_where(((is_met, _)) => not is_met) is some((_, refusal)) {
+      return office.expect_blocked(id, refusal)
+    }
+
+    expect not eve.get("/bills/{id}").contains("blocked_by") and approve(ann, id).status() == 200
   })
 }
 
