@@ -84,7 +84,8 @@ None.
   confirmed, and confirming it answers 200 and changes nothing, even if it has no usage. A bill can be
   entered, compared and rejected without a confirmation.
 - Every quarter needs an approved bill, in order, even if that has no charges.
-- A bill can be approved once its quarter has ended by both the server's clock and the database's.
+- A bill gets `quarter_not_ended` until its quarter has ended by both the server's clock and the
+  database's. Confirming goes by the server's alone.
 - Each charge is rounded to the cent by itself, a half upward. The currency isn't recorded, so a bill
   has to be entered in its contract's.
 - `prepaid_used` lists its lines in the order that each was first drawn on.

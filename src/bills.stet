@@ -142,6 +142,10 @@ fn check_bill(edit tx: Tx, bill: Summary) -> CheckedBill {
   }
 
   claim if succeeds and is_passed(bill, result) {
+    any database_now(_) returned now { bill.quarter.has_ended(time.date(now)) }
+  }
+
+  claim if succeeds and is_passed(bill, result) {
     any contracts.find(_, id) returned contract {
       id == bill.contract_id
         and was_found_allowed(bill, contract)
@@ -173,7 +177,7 @@ fn check_bill(edit tx: Tx, bill: Summary) -> CheckedBill {
     approved_quarters(edit tx, bill.contract_id).count(each => each < bill.quarter)
 
   is_confirmed = contracts.is_confirmed(edit tx, bill.contract_id, bill.quarter)
-  today = time.date(Clock.now())
+  today = min(time.date(Clock.now()), time.date(database_now(edit tx)))
   is_earlier_open = earlier_approvals < earlier_quarters
   refusal =
     review.refusal(settled, charges, bill.tolerance_gb, is_earlier_open, is_confirmed, today)
@@ -187,6 +191,9 @@ fn check_bill(edit tx: Tx, bill: Summary) -> CheckedBill {
     blocked_by: if bill.status == :pending { refusal } else { none },
   }
 }
+
+// When the transaction began, which is also the time that the database's own rules go by.
+fn database_now(edit tx: Tx) -> Moment { row.required(tx.one<Moment>("select now()")) }
 
 fn charges_of(edit tx: Tx, id: Id<Bills>) -> List<Charge> {
   tx.all<Charge>("select * from {access.charges()} where bill_id = {id} order by position")

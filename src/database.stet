@@ -208,7 +208,7 @@ pub Migrations is db.Schema {
       "bill",
       "new.contract_id = old.contract_id and new.quarter = old.quarter",
     ),
-    // It has a message because an honest request can break it, if the server's clock is ahead.
+    // The server reads the database's clock too, and refuses this first, with a code.
     db_rules.on_update(
       "approved_after_its_quarter",
       "bill",
