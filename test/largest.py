@@ -161,6 +161,25 @@ def amend_to_the_limit(accountant, contract, first, regions, most, price):
     return added["id"]
 
 
+def amend_backward(accountant, first, regions, most, price):
+    """Enters 100 amendments from the last quarter to the first, and deletes each quarter's in turn."""
+    contract = add_contract(accountant, "backward", first, first + 39, regions, most, price)
+    path, entered = f"/contracts/{contract}", []
+    for n in range(100):
+        index = first + (99 - n) * 40 // 100
+        status, added = amend(accountant, contract, index, commitments=commitments(regions, n, price))
+        assert status == 201, (status, added)
+        entered.append((index, n, added["id"]))
+
+    for index in reversed(range(first, first + 40)):
+        shown = ok(accountant, "GET", f"{path}/quarters/{quarter(index)}")
+        own = [amendment for amendment in entered if amendment[0] == index]
+        assert [region["minimum_gb"] for region in shown["regions"]] == [own[-1][1]] * 50
+        for _, _, amendment in reversed(own):
+            ok(accountant, "DELETE", f"{path}/amendments/{amendment}")
+    ok(accountant, "DELETE", path)
+
+
 def settle_largest_contract(accountant, engineer):
     regions = [f"{n:064}" for n in range(50)]
     first, most, price = NOW - 39, 10**10, 10**4
@@ -184,13 +203,20 @@ def settle_largest_contract(accountant, engineer):
         path = f"/usage/big/{regions[0]}/{day_in(NOW - 1, offset)}"
         ok(engineer, "PUT", path, {"gigabytes": 10**8})
 
-    assert len(confirm(engineer, contract, NOW - 1)["carried_forward"]) == 1950
+    # Nothing limits how many regions are under no contract.
+    strays = [f"x{n:063}" for n in range(1000)]
+    for region in reversed(strays):
+        ok(engineer, "PUT", f"/usage/big/{region}/{day_in(NOW - 1)}", {"gigabytes": 10**8})
+    unmatched = [{"region": region, "gigabytes": 10**8} for region in strays]
+
+    confirmed = confirm(engineer, contract, NOW - 1)
+    assert len(confirmed["carried_forward"]) == 1950 and confirmed["unmatched"] == unmatched
     bill = add_bill(accountant, contract, NOW - 1, charges * 4)
     assert len(ok(engineer, "GET", f"/bills/{bill}")["differences"]) == 200
     assert call(accountant, "POST", f"/bills/{bill}/approve")[0] == 409
     ok(accountant, "POST", f"/bills/{bill}/reject")
 
-    # Each shortfall is off by the largest tolerance. So is each overage, but balances remain.
+    # Each shortfall is off by the largest tolerance, which allows it only without the overage.
     owed = [most - 90 * 10**8] + [most] * 49
     rounded = [
         {"region": region, "kind": "shortfall", "gigabytes": gb - 10, "amount": (gb - 10) * price}
@@ -199,11 +225,13 @@ def settle_largest_contract(accountant, engineer):
     overage = [{**line, "kind": "overage", "gigabytes": 10, "amount": 10 * price} for line in rounded]
     bill = add_bill(accountant, contract, NOW - 1, rounded + overage, tolerance_gb=10)
     shown = ok(engineer, "GET", f"/bills/{bill}")
-    assert [line["kind"] for line in shown["tolerated"]] == ["shortfall"] * 50
-    assert [line["kind"] for line in shown["differences"]] == ["overage"] * 50
+    assert shown["tolerated"] == [] and shown["unmatched"] == unmatched
+    assert [line["kind"] for line in shown["differences"]] == ["shortfall"] * 50 + ["overage"] * 50
     assert call(accountant, "POST", f"/bills/{bill}/approve")[0] == 409
     ok(accountant, "POST", f"/bills/{bill}/reject")
     bill = add_bill(accountant, contract, NOW - 1, rounded, tolerance_gb=10)
+    shown = ok(engineer, "GET", f"/bills/{bill}")
+    assert [line["kind"] for line in shown["tolerated"]] == ["shortfall"] * 50
 
     statement = ok(engineer, "GET", f"/contracts/{contract}/quarters/{quarter(NOW)}")
     assert len(statement["expiring"]) == 2000
@@ -217,13 +245,14 @@ def settle_largest_contract(accountant, engineer):
     pages = [ok(engineer, "GET", path)]
     while pages[-1].get("next"):
         pages.append(ok(engineer, "GET", f"{path}&after={pages[-1]['next']}"))
-    assert sum(len(page["items"]) for page in pages) == 1950 + 89
-    assert all(item["contract_id"] == contract for page in pages for item in page["items"])
+    owners = [item["contract_id"] for page in pages for item in page["items"]]
+    assert owners == [contract] * (1950 + 89) + [None] * len(strays)
     ok(accountant, "DELETE", f"/contracts/{contract}/amendments/{last_amendment}")
 
     earlier = add_contract(accountant, "big", first - 40, first - 1, regions, most, price)
     amend_to_the_limit(accountant, earlier, first - 40, regions, most, price)
     ok(accountant, "DELETE", f"/contracts/{earlier}")
+    amend_backward(accountant, first, regions, most, price)
 
 
 def main():
