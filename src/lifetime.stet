@@ -162,24 +162,70 @@ pub proof fn other_usage_is_ignored(terms: Terms, totals: Totals, changed: Total
   }
 }
 
-// Adding an amendment, or deleting the latest, changes nothing in a quarter before its own.
-pub proof fn earlier_quarters_are_kept(
+// Adding an amendment changes nothing in a quarter before its own.
+pub proof fn adding_keeps_earlier_quarters(
   before: Terms,
   amendment: Amendment,
   after: Terms,
   totals: Totals,
   quarter: Quarter,
 ) {
-  require before.covers(amendment.from_quarter), after == before.amended(amendment)
+  require before.covers(amendment.from_quarter)
+  require not moves_end_too_soon(amendment, before.amendments)
+  require after == before.amended(amendment)
   require after.covers(amendment.from_quarter), quarter.index < amendment.from_quarter.index
+  claim after.commitments_in(quarter) == before.commitments_in(quarter)
+  claim matching_in(after, totals, quarter.index) == matching_in(before, totals, quarter.index)
+
+  same_amendments_give_same_quarters(before, after, totals, quarter)
+}
+
+// Nor does deleting one.
+pub proof fn deleting_keeps_earlier_quarters(
+  before: Terms,
+  at: Size,
+  after: Terms,
+  totals: Totals,
+  quarter: Quarter,
+) {
+  require at < before.amendments.size, not before.is_built_on(at), after == before.without(at)
+  require quarter.index < before.amendments[at].from_quarter.index
+  require quarter.index <= before.end().index, quarter.index <= after.end().index
+  claim after.commitments_in(quarter) == before.commitments_in(quarter)
+  claim matching_in(after, totals, quarter.index) == matching_in(before, totals, quarter.index)
+
+  entered = before.amendments
+  prove entered == entered[..at] + [entered[at]] + entered[at + 1..]
+  prove every earlier: Quarter {
+    if earlier.index <= quarter.index { before.entered_for(earlier) == after.entered_for(earlier) }
+  }
+
+  same_amendments_give_same_quarters(before, after, totals, quarter)
+}
+
+// A quarter's draws and balances depend only on the amendments up to it, and not on the order in
+// which different quarters' were entered.
+pub proof fn same_amendments_give_same_quarters(
+  before: Terms,
+  after: Terms,
+  totals: Totals,
+  quarter: Quarter,
+) {
+  require before.agrees_through(after, quarter)
+  require quarter.index <= before.end().index, quarter.index <= after.end().index
   claim after.commitments_in(quarter) == before.commitments_in(quarter)
   claim matching_in(after, totals, quarter.index) == matching_in(before, totals, quarter.index)
   decreases quarter.index
 
   if quarter.index > before.first_quarter.index {
-    earlier_quarters_are_kept(before, amendment, after, totals, Quarter {
-      index: quarter.index - 1,
-    })
+    same_amendments_give_same_quarters(before, after, totals, Quarter { index: quarter.index - 1 })
+  }
+
+  order_of_entry_is_ignored(before, after, quarter)
+  prove every earlier: Quarter {
+    if earlier.index <= quarter.index { after.makeup_in(earlier) == before.makeup_in(earlier) }
+  } by {
+    order_of_entry_is_ignored(before, after, earlier)
   }
 
   prove traffic_in(after, totals, quarter) == traffic_in(before, totals, quarter)

@@ -6,7 +6,9 @@ import json { Json }
 import sql { Row }
 import ./matching { Balance, Matching, Traffic }
 import ./quarter { Quarter }
-import ./terms { ends_once, Amendment, Commitment, Terms }
+import ./terms {
+  ends_once, moves_end_too_soon, order_of_entry_is_ignored, Amendment, Commitment, Terms,
+}
 import ./units { Amount, Code, Gigabytes, Price }
 
 // A supplier's traffic. A quarter and region that aren't listed had none.

@@ -32,6 +32,17 @@ pub data Amendment {
 
 pub Amendment is Json { null_is_none = false }
 
+type Term = commitments | makeup_quarters | shift_percent | last_quarter
+
+fn Amendment.gives(self, term: Term) -> Bool {
+  match term {
+    :commitments => @commitments is not none
+    :makeup_quarters => @makeup_quarters is not none
+    :shift_percent => @shift_percent is not none
+    :last_quarter => @last_quarter is not none
+  }
+}
+
 // A contract as it was first entered, and its amendments in the order of entry. A shortfall can be
 // used for `makeup_quarters` after its own, and `shift_percent` of it can be used by other regions.
 // The quarters in `approved_as_listed` keep the order of draws that they were approved under.
@@ -67,23 +78,32 @@ pub fn moves_end_too_soon(amendment: Amendment, earlier: [Amendment]) -> Bool {
     and earlier.any(other => other.from_quarter.index > amendment.from_quarter.index)
 }
 
+// A new amendment, if it has begun by this quarter and none since has given this term.
+spec fn Terms.in_force(self, new: Amendment, quarter: Quarter, term: Term) -> Amendment? {
+  is_replaced = any other in @amendments {
+    new.from_quarter.index < other.from_quarter.index <= quarter.index and other.gives(term)
+  }
+
+  if new.from_quarter.index <= quarter.index and not is_replaced { new } else { none }
+}
+
 pub fn Terms.amended(self, amendment: Amendment) -> Terms {
   require @covers(amendment.from_quarter), not moves_end_too_soon(amendment, @amendments)
-  claim result == Terms { ..self, amendments: result.amendments }
+  claim result == Terms { ..self, amendments: @amendments + [amendment] }
   claim result.end() == (amendment.last_quarter else @end())
 
-  // Its terms apply from its quarter on, and whatever it leaves out stays.
+  // Each of its terms applies from its quarter on, until another from a later quarter gives that
+  // term too. Whatever it leaves out stays.
   claim every quarter: Quarter {
-    given = if quarter.index >= amendment.from_quarter.index {
-      amendment
-    } else {
-      Amendment { from_quarter: quarter }
-    }
-
-    result.commitments_in(quarter) == (given.commitments else @commitments_in(quarter))
-      and result.makeup_in(quarter) == (given.makeup_quarters else @makeup_in(quarter))
-      and result.shift_in(quarter) == (given.shift_percent else @shift_in(quarter))
-      and result.end_in(quarter) == (given.last_quarter else @end_in(quarter))
+    result.commitments_in(quarter)
+        == (@in_force(amendment, quarter, :commitments)?.commitments else @commitments_in(quarter))
+      and result.makeup_in(quarter)
+        == (@in_force(amendment, quarter, :makeup_quarters)?.makeup_quarters
+          else @makeup_in(quarter))
+      and result.shift_in(quarter)
+        == (@in_force(amendment, quarter, :shift_percent)?.shift_percent else @shift_in(quarter))
+      and result.end_in(quarter)
+        == (@in_force(amendment, quarter, :last_quarter)?.last_quarter else @end_in(quarter))
   }
 
   Terms { ..self, amendments: @amendments + [amendment] }
@@ -100,6 +120,7 @@ pub fn Terms.is_built_on(self, at: Size) -> Bool {
 
 pub fn Terms.without(self, at: Size) -> Terms {
   require at < @amendments.size, not @is_built_on(at)
+  claim result == Terms { ..self, amendments: @amendments.without(at) }
 
   Terms { ..self, amendments: @amendments[..at] + @amendments[at + 1..] }
 }
@@ -113,10 +134,22 @@ pub fn Terms.as_of(self, quarter: Quarter) -> Terms {
 
 // Of the amendments that give some term, the one that begins latest, up to this quarter. In a tie,
 // it's the one that was entered last.
-fn Terms.latest(self, quarter: Quarter, gives: fn(Amendment) -> Bool) -> read Amendment? {
+fn Terms.latest(self, quarter: Quarter, term: Term) -> read Amendment? {
+  claim (result is none) == every each in @amendments { not each.applies(quarter, term) }
+  claim if result is some(found) {
+    any at, each in @amendments { each == found and prevails(@amendments, at, quarter, term) }
+  }
+
   var found: Size? = none, since = 0
   for at, each in @amendments {
-    if since <= each.from_quarter.index <= quarter.index and gives(each) {
+    invariant if found is some(best) {
+      prevails(@amendments[..at], best, quarter, term)
+        and since == @amendments[best].from_quarter.index
+    } else {
+      since == 0 and every done in @amendments[..at] { not done.applies(quarter, term) }
+    }
+
+    if since <= each.from_quarter.index <= quarter.index and each.gives(term) {
       found = at
       since = each.from_quarter.index
     }
@@ -126,20 +159,20 @@ fn Terms.latest(self, quarter: Quarter, gives: fn(Amendment) -> Bool) -> read Am
 }
 
 pub fn Terms.commitments_in(self, quarter: Quarter) -> List<Commitment> {
-  @latest(quarter, each => each.commitments is not none)?.commitments else @commitments
+  @latest(quarter, :commitments)?.commitments else @commitments
 }
 
 pub fn Terms.makeup_in(self, quarter: Quarter) -> MakeupQuarters {
-  @latest(quarter, each => each.makeup_quarters is not none)?.makeup_quarters else @makeup_quarters
+  @latest(quarter, :makeup_quarters)?.makeup_quarters else @makeup_quarters
 }
 
 pub fn Terms.shift_in(self, quarter: Quarter) -> Percent {
-  @latest(quarter, each => each.shift_percent is not none)?.shift_percent else @shift_percent
+  @latest(quarter, :shift_percent)?.shift_percent else @shift_percent
 }
 
 // When the contract was to end, as of this quarter.
 pub fn Terms.end_in(self, quarter: Quarter) -> Quarter {
-  @latest(quarter, each => each.last_quarter is not none)?.last_quarter else @last_quarter
+  @latest(quarter, :last_quarter)?.last_quarter else @last_quarter
 }
 
 // When it really ends, under all of its amendments.
@@ -154,35 +187,109 @@ pub proof fn starts_as_entered(terms: Terms, quarter: Quarter) {
   claim terms.end_in(quarter) == terms.last_quarter and terms.end() == terms.last_quarter
 }
 
+spec fn Amendment.applies(self, quarter: Quarter, term: Term) -> Bool {
+  @from_quarter.index <= quarter.index and @gives(term)
+}
+
 // Whether the amendment at `at` has the latest `from_quarter` up to this quarter, of those that
-// give some term, and was entered last of any that tie with it.
-spec fn Terms.prevails(self, at: Int, quarter: Quarter, gives: fn(Amendment) -> Bool) -> Bool {
-  0 <= at < @amendments.size
-    and @amendments[at].from_quarter.index <= quarter.index
-    and gives(@amendments[at])
-    and every other, each in @amendments {
-      if each.from_quarter.index <= quarter.index and gives(each) {
-        (each.from_quarter.index, other) <= (@amendments[at].from_quarter.index, at)
+// give the term, and was entered last of any that tie with it.
+spec fn prevails(amendments: [Amendment], at: Int, quarter: Quarter, term: Term) -> Bool {
+  0 <= at < amendments.size
+    and amendments[at].applies(quarter, term)
+    and every other, each in amendments {
+      if each.applies(quarter, term) {
+        (each.from_quarter.index, other) <= (amendments[at].from_quarter.index, at)
       }
     }
 }
 
 // Each term comes from the amendment that prevails, wherever that is in the order of entry.
 pub proof fn latest_quarter_prevails(terms: Terms, at: Int, quarter: Quarter) {
-  claim if terms.prevails(at, quarter, each => each.commitments is not none) {
+  claim if prevails(terms.amendments, at, quarter, :commitments) {
     terms.amendments[at].commitments == terms.commitments_in(quarter)
   }
 
-  claim if terms.prevails(at, quarter, each => each.makeup_quarters is not none) {
+  claim if prevails(terms.amendments, at, quarter, :makeup_quarters) {
     terms.amendments[at].makeup_quarters == terms.makeup_in(quarter)
   }
 
-  claim if terms.prevails(at, quarter, each => each.shift_percent is not none) {
+  claim if prevails(terms.amendments, at, quarter, :shift_percent) {
     terms.amendments[at].shift_percent == terms.shift_in(quarter)
   }
 
-  claim if terms.prevails(at, quarter, each => each.last_quarter is not none) {
+  claim if prevails(terms.amendments, at, quarter, :last_quarter) {
     terms.amendments[at].last_quarter == terms.end_in(quarter)
+  }
+}
+
+// The amendments from this very quarter, in the order of entry.
+pub spec fn Terms.entered_for(self, quarter: Quarter) -> [Amendment] {
+  @amendments.filter(each => each.from_quarter == quarter)
+}
+
+// Whether the two were first entered alike, and have the same amendments from each quarter up to
+// this one. They may differ in later ones, and in how different quarters' were interleaved.
+pub spec fn Terms.agrees_through(self, other: Terms, last: Quarter) -> Bool {
+  other == Terms { ..self, amendments: other.amendments } and every quarter: Quarter {
+    if quarter.index <= last.index { @entered_for(quarter) == other.entered_for(quarter) }
+  }
+}
+
+// A quarter's terms never depend on the order in which different quarters' amendments were entered,
+// or on those that begin after it.
+pub proof fn order_of_entry_is_ignored(terms: Terms, other: Terms, quarter: Quarter) {
+  require terms.agrees_through(other, quarter)
+  claim terms.commitments_in(quarter) == other.commitments_in(quarter)
+  claim terms.makeup_in(quarter) == other.makeup_in(quarter)
+  claim terms.shift_in(quarter) == other.shift_in(quarter)
+  claim terms.end_in(quarter) == other.end_in(quarter)
+
+  prove every term: Term { terms.latest(quarter, term) == other.latest(quarter, term) } by {
+    same_prevails(terms, other, quarter, term)
+  }
+}
+
+proof fn same_prevails(terms: Terms, other: Terms, quarter: Quarter, term: Term) {
+  require terms.agrees_through(other, quarter)
+  claim terms.latest(quarter, term) == other.latest(quarter, term)
+
+  if terms.latest(quarter, term) is some(mine) {
+    prove terms.entered_for(mine.from_quarter).has(mine)
+    prove other.amendments.has(mine)
+  }
+
+  if other.latest(quarter, term) is some(theirs) {
+    prove other.entered_for(theirs.from_quarter).has(theirs)
+    prove terms.amendments.has(theirs)
+  }
+
+  prove every at, each in terms.amendments {
+    if prevails(terms.amendments, at, quarter, term) {
+      terms.entered_for(each.from_quarter).last_where(tied => tied.gives(term)) == each
+    }
+  } by {
+    is_last_of_its_quarter(terms.amendments, at, quarter, term)
+  }
+
+  prove every at, each in other.amendments {
+    if prevails(other.amendments, at, quarter, term) {
+      other.entered_for(each.from_quarter).last_where(tied => tied.gives(term)) == each
+    }
+  } by {
+    is_last_of_its_quarter(other.amendments, at, quarter, term)
+  }
+}
+
+proof fn is_last_of_its_quarter(amendments: [Amendment], at: Int, quarter: Quarter, term: Term) {
+  require prevails(amendments, at, quarter, term)
+  claim amendments
+      .filter(each => each.from_quarter == amendments[at].from_quarter)
+      .last_where(tied => tied.gives(term))
+    == amendments[at]
+  decreases amendments.size
+
+  if at < amendments.size - 1 {
+    is_last_of_its_quarter(amendments[..amendments.size - 1], at, quarter, term)
   }
 }
 
