@@ -59,12 +59,26 @@ pub spec fn is_exact(settled: Statement, billed: [Charge]) -> Bool {
     and every at in 0..settled.commitments.size { is_fully_billed(settled, billed, at) }
 }
 
+spec fn is_about(found: Difference, line: Charge) -> Bool {
+  found.region == line.region and found.kind == line.kind and found.billed_gb == line.gigabytes
+}
+
+spec fn is_reported(found: [Difference], line: Charge) -> Bool {
+  any each in found { is_about(each, line) }
+}
+
 // Every way in which a bill isn't exact, however small.
 fn differences(settled: Statement, billed: [Charge]) -> List<Difference> {
   claim result.is_empty() == is_exact(settled, billed)
   claim not result.any(each => is_tolerated(settled, each, 0))
   claim every tolerance: Tolerance {
     are_tolerated(settled, result, tolerance) == is_within(settled, billed, tolerance)
+  }
+
+  // Each line that's wrong has a difference, and no other difference has any gigabytes billed.
+  claim every line in billed { is_right(settled, billed, line) or is_reported(result, line) }
+  claim every each in result {
+    each.billed_gb == 0 or any line in billed { is_about(each, line) }
   }
 
   var found = List<Difference>()
@@ -101,6 +115,7 @@ fn differences(settled: Statement, billed: [Charge]) -> List<Difference> {
 
 fn line_difference(settled: Statement, billed: [Charge], line: Charge) -> Difference? {
   claim (result is none) == is_right(settled, billed, line)
+  claim if result is some(found) { is_about(found, line) }
   claim every tolerance: Tolerance {
     is_near(settled, billed, tolerance, line)
       == if result is some(found) { is_tolerated(settled, found, tolerance) } else { true }
@@ -222,7 +237,11 @@ spec fn are_tolerated(settled: Statement, found: [Difference], tolerance: Tolera
 spec fn is_one_sided(settled: Statement, billed: [Charge]) -> Bool {
   every line in billed {
     if line.kind == :overage and line.gigabytes > 0 {
-      not fell_short(settled, line.region) and not is_charged(billed, line.region, :shortfall)
+      settled.commitments.find_where(each => each.region == line.region) is some(at)
+        and shortfall_units(settled, at) == 0
+        and every other in billed {
+          if other.region == line.region and other.kind == :shortfall { other.gigabytes == 0 }
+        }
     }
   }
 }
@@ -254,17 +273,26 @@ pub fn compare(
     result.differences == differences(settled, billed) and result.tolerated.is_empty()
   }
 
+  found = differences(settled, billed)
   var compared = Comparison { differences: [], tolerated: [] }
-  for found in differences(settled, billed) {
-    if is_tolerated(settled, found, tolerance)
-        and (is_approved or not is_two_sided(settled, billed, found)) {
-      compared.tolerated.push(without_reason(found))
+  for at, each in found {
+    invariant compared.differences.is_empty()
+      == (are_tolerated(settled, found[..at], tolerance)
+        and (is_approved or are_one_sided(settled, billed, found[..at])))
+
+    if is_tolerated(settled, each, tolerance)
+        and (is_approved or not is_two_sided(settled, billed, each)) {
+      compared.tolerated.push(without_reason(each))
     } else {
-      compared.differences.push(found)
+      compared.differences.push(each)
     }
   }
 
   compared
+}
+
+spec fn are_one_sided(settled: Statement, billed: [Charge], found: [Difference]) -> Bool {
+  every each in found { not is_two_sided(settled, billed, each) }
 }
 
 // Whether tolerating this would put its region both under its minimum and over it.
