@@ -194,12 +194,6 @@ pub proof fn deleting_keeps_earlier_quarters(
   claim after.commitments_in(quarter) == before.commitments_in(quarter)
   claim matching_in(after, totals, quarter.index) == matching_in(before, totals, quarter.index)
 
-  entered = before.amendments
-  prove entered == entered[..at] + [entered[at]] + entered[at + 1..]
-  prove every earlier: Quarter {
-    if earlier.index <= quarter.index { before.entered_for(earlier) == after.entered_for(earlier) }
-  }
-
   same_amendments_give_same_quarters(before, after, totals, quarter)
 }
 
@@ -229,7 +223,6 @@ pub proof fn same_amendments_give_same_quarters(
   }
 
   prove traffic_in(after, totals, quarter) == traffic_in(before, totals, quarter)
-  prove carried_into(after, totals, quarter.index) == carried_into(before, totals, quarter.index)
   if carried_into(before, totals, quarter.index) is some(carried) {
     are_older(before, totals, quarter.index, carried)
 
@@ -291,9 +284,6 @@ proof fn starts_whole(short: Shortfall, quarter: Quarter) {
   region = short.commitment.region
   traffic = traffic_in(short.terms, short.totals, quarter)
   below = traffic.filter(each => each.used < each.minimum)
-  prove every each in short.terms.commitments_in(short.from) {
-    if each.region == region { each == short.commitment }
-  }
 
   prove every each in traffic {
     if each.region == region { each.shortfall().units == short.paid() }

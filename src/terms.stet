@@ -258,39 +258,7 @@ proof fn same_prevails(terms: Terms, other: Terms, quarter: Quarter, term: Term)
     prove other.amendments.has(mine)
   }
 
-  if other.latest(quarter, term) is some(theirs) {
-    prove other.entered_for(theirs.from_quarter).has(theirs)
-    prove terms.amendments.has(theirs)
-  }
-
-  prove every at, each in terms.amendments {
-    if prevails(terms.amendments, at, quarter, term) {
-      terms.entered_for(each.from_quarter).last_where(tied => tied.gives(term)) == each
-    }
-  } by {
-    is_last_of_its_quarter(terms.amendments, at, quarter, term)
-  }
-
-  prove every at, each in other.amendments {
-    if prevails(other.amendments, at, quarter, term) {
-      other.entered_for(each.from_quarter).last_where(tied => tied.gives(term)) == each
-    }
-  } by {
-    is_last_of_its_quarter(other.amendments, at, quarter, term)
-  }
-}
-
-proof fn is_last_of_its_quarter(amendments: [Amendment], at: Int, quarter: Quarter, term: Term) {
-  require prevails(amendments, at, quarter, term)
-  claim amendments
-      .filter(each => each.from_quarter == amendments[at].from_quarter)
-      .last_where(tied => tied.gives(term))
-    == amendments[at]
-  decreases amendments.size
-
-  if at < amendments.size - 1 {
-    is_last_of_its_quarter(amendments[..amendments.size - 1], at, quarter, term)
-  }
+  if other.latest(quarter, term) is some(theirs) { prove terms.amendments.has(theirs) }
 }
 
 // A quarter is the last by its own terms only if it really is. So an extension never reaches back
