@@ -59,6 +59,10 @@ None.
   the bill and enter it again.
 - A shortfall's balance is our own figure, and is drawn on whether or not it's paid. It counts as paid even
   if its approved bill charged a little less, but not if that left it out or charged 0 GB.
+- Tolerances add up over a bill's charges, and the accountant who sets one may approve that bill.
+- A bill's `reference` needn't be unique, so one invoice can be approved for two quarters.
+- Once a quarter is approved, the contract can't be ended at it. Once its last quarter is, it can't be
+  extended, and its balances are lost.
 - An approval is final. A contract can only be deleted until its first bill is approved, and its
   amendments go with it.
 - Each quarter goes by its own terms: in charges, in overlaps, in which contract usage counts against,
@@ -91,7 +95,10 @@ None.
 - `prepaid_used` lists its lines in the order that each was first drawn on.
 - The shiftable share is for a balance's whole life, and is rounded down to 0.001 GB.
 - A statement for a quarter that hasn't ended assumes no more traffic. `/prepaid` leaves out the
-  current quarter's shortfalls, and takes off what its traffic has used so far.
+  current quarter's shortfalls, and takes off what its traffic has used so far. Traffic that's drawing on
+  one of those shortfalls isn't taken off, so a balance may fall when another region meets its minimum.
+- A past quarter with no usage entered is a whole shortfall. Later statements draw on it, and `/prepaid`
+  lists it as unpaid, without saying that its quarter isn't confirmed.
 - The admin is trusted. An admin can issue a token for anyone's account, and what's done with it is
   recorded under that account. No route lists accounts, so after an admin's token has leaked, look in
   the database for any that were added with it.

@@ -78,6 +78,10 @@ This extends the contract by a year:
     api $ANN /contracts/1/amendments --json '{"reference": "MSA-12-A",
       "from_quarter": "2027-Q4", "last_quarter": "2028-Q4"}'
 
+**Stop every older copy of the server before an upgrade.** One that's still running goes by its own rules,
+and could confirm or approve a quarter on the wrong terms. Once the database has been upgraded, no earlier
+release can start on it.
+
 ## Routes
 Anyone with a token may read. A write may carry an `Idempotency-Key`, which makes a retry safe.
 
@@ -176,8 +180,7 @@ the contract as it then stood is checked whenever a contract's terms are used.
   above the minimum.
 - A bill's tolerance is from 0 to 10 GB, and never changes.
 - A release that has only the earlier order of draws can't approve a bill, and one from before
-  amendments can't approve an amended quarter's. Nor can either start again, once the database has been
-  upgraded.
+  amendments can't approve an amended quarter's.
 - A decision is final. An approved bill's usage, charges, contract and commitments can't be added to,
   altered, moved or deleted, and no amendment that applies to its quarter can be added, altered or deleted.
 
