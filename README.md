@@ -130,17 +130,23 @@ still needs this quarter before it can use the balance itself.
   - Its gigabytes are within the tolerance of what's owed. A charge that's left out counts as 0 GB.
   - Its amount is its own gigabytes at its price, to the cent.
   - No overage is billed for a region while it has a balance left, or a share of another region's,
-    whatever the tolerance. Its own shortfall in that quarter counts as a balance here, even if the
-    contract gives no way to use it.
+    whatever the tolerance.
+  - No overage is billed for a region that fell short in that quarter, or that's also billed a shortfall.
+    A charge of 0 GB doesn't count.
 - No charge that passes costs more than what's owed, plus the price of the tolerance and a cent. That's
   for each charge, so a whole bill can be over by that much for every charge that it has.
 - With no tolerance, only an exact bill passes, and nothing is tolerated.
 - If a bill passes and isn't exact, it has a tolerated charge. An exact bill has none.
+- A bill that's already approved is shown with no differences just when it meets the first four of those
+  conditions, which were once all that there were.
 
 **Proved over a contract's whole life,** for any quarterly totals of usage, and any terms and
 amendments that list a region at most once (src/terms.stet, src/statement.stet and src/lifetime.stet):
-- An amendment's terms apply from its quarter on, and whatever it leaves out stays.
-- Adding an amendment, or deleting the latest, changes no earlier quarter's terms, draws or balances.
+- In each quarter, each term comes from the amendment that gives it and has the latest `from_quarter` up to
+  that quarter, or the last entered of those that tie. Whatever an amendment leaves out stays.
+- A quarter's terms, draws and balances don't depend on the order in which amendments from different
+  quarters were entered.
+- Adding or deleting an amendment changes no earlier quarter's commitments, draws or balances.
 - A quarter's traffic is its own regions' totals. It opens with just the last quarter's unused,
   unexpired balances, and one new balance for each shortfall, all dated by the end that applies in that
   quarter. What's left of each is either carried forward or expires.
@@ -157,7 +163,7 @@ amendments that list a region at most once (src/terms.stet, src/statement.stet a
 **Proved for every route,** including later ones: a route gets the right to approve a bill only after
 checking that bill in the same transaction. Going by the rows that were read:
 - The bill is pending, and its charges pass the check above, with its own tolerance.
-- Its quarter has ended, and is confirmed.
+- Its quarter has ended by both the server's clock and the database's, and is confirmed.
 - Its contract has at least as many earlier approvals as earlier quarters. It's the database that keeps
   those to one for each quarter.
 
@@ -166,7 +172,8 @@ They don't say that a request finishes. And they trust the terms, totals, charge
 confirmations and approvals that they're handed. So it's only tested that those are read correctly from
 the database, that the days' usage is added up, that the right quarters keep the earlier order of draws,
 and that src/access.stet gives a route no other way to approve a bill. That each amendment begins within
-the contract as it then stood is checked whenever a contract's terms are used.
+the contract as it then stood, and that none moves the end before one that was entered earlier, is checked
+whenever a contract's terms are used.
 
 **Checked by the database** as each change is saved, whoever sends it. These are tested, and not proved:
 - A supplier's region is under one contract in any quarter, and a quarter has one bill that isn't
@@ -195,9 +202,10 @@ amendments, their limits and `bill_pending` are checked only by the server.
 - Bills: that one which passes its check is then approved, which charges are in `differences` and which in
   `tolerated`, and which reason a difference or a refusal is given. A search through generated requests
   also checks that every approved bill has no differences.
-- That a tolerance changes no statement or balance, and that an upgrade leaves approved quarters as they
-  were.
+- That a tolerance changes no statement or balance, and that an upgrade leaves approved quarters and
+  their bills as they were.
 - When a quarter may be confirmed, when an amendment may be added or deleted, and which confirmations that
-  withdraws (against books that the tests keep).
-- What statements and `/prepaid` show.
+  withdraws, and that the database's rules go by the same terms as the server (against books that the tests
+  keep).
+- What statements, `unmatched` and `/prepaid` show, including `is_paid`.
 - Races between requests, who may do what, and that a replaced token stops working.
