@@ -48,9 +48,9 @@ None.
   `/prepaid` shows and filters by the real expiry, under all amendments, including future ones.
 - A dropped region's balances stay. Other regions, including new ones, can use their shares, and it can
   use them itself if it returns. Meanwhile their `to_minimum_gb` is 0.
-- A tolerance applies to each charge by itself, in either direction. One that isn't billed, or isn't
-  owed, counts as 0 GB on that side. It never excuses a charge that's billed twice, or one for a region
-  that the quarter doesn't list.
+- Each charge has the whole tolerance, in either direction. One that isn't billed, or isn't owed, counts
+  as 0 GB on that side. It never excuses a charge that's billed twice, or one for a region that the
+  quarter doesn't list.
 - Overage that rule 4 bars is a difference, with the reason that it would have with no tolerance. Any
   balance that the region could use bars it, however small. So does its own shortfall in that quarter, even
   if other regions have used it all, or none ever could.

@@ -137,8 +137,8 @@ still needs this quarter before it can use the balance itself.
   for each charge, so a whole bill can be over by that much for every charge that it has.
 - With no tolerance, only an exact bill passes, and nothing is tolerated.
 - If a bill passes and isn't exact, it has a tolerated charge. An exact bill has none.
-- A bill that's already approved is shown with no differences just when it meets the first four of those
-  conditions, which were once all that there were.
+- For a bill that's already approved, the check leaves out just the last of the five conditions, so an
+  approval from before that one still has no differences.
 
 **Proved over a contract's whole life,** for any quarterly totals of usage, and any terms and
 amendments that list a region at most once (src/terms.stet, src/statement.stet and src/lifetime.stet):

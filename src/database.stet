@@ -618,8 +618,8 @@ pub Migrations is db.Schema {
     ),
     db_rules.drop("approved_for_its_quarters_usage"),
     // A list of commitments now lasts until one from a later quarter, whenever that was entered.
-    // The stored amendments are in both orders, so their spans stay as they are. An older build
-    // would go by the order of entry, and show the wrong terms.
+    // The amendments so far were entered in the order of their quarters, so their spans stay as
+    // they are. An older build would go by the order of entry, and show the wrong terms.
     db.step(
       "spans_follow_from_quarter",
       """

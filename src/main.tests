@@ -1903,6 +1903,22 @@ test "when a contract is ended as something is entered past that end, only one o
   })
 }
 
+test "two amendments from different quarters give the same terms, whichever arrives first" {
+  delays = each(race_delays)
+  with_server(() => {
+    (office, bo) = (office_to_amend(), hire("bo", :accountant))
+    statuses = race(delays, i => {
+      if i == 0 { return amend(office.accountant, "2026-Q2", listing(["eu"])) }
+      amend(bo, "2026-Q4", listing(["us"]))
+    })
+
+    expect statuses == [201, 201]
+    expect office.minimums() == ["eu 1000, us 1000", "eu 1000", "eu 1000", "us 1000"]
+    expect lines_of(bo.get("/usage?unmatched=true"), "items", ["region", "day"])
+      == ["eu 2026-10-01", "us 2026-04-01", "us 2026-07-01"]
+  })
+}
+
 test "a confirmation doesn't come to cover a region that's added as it arrives" {
   delays = each(race_delays)
   with_server(() => {
