@@ -1,6 +1,6 @@
 // These tests run the real server beside an empty database, on a simulated network and clock.
 // Each scene begins on 2027-03-01.
-import json
+import json { Json }
 import keys { FakeKeys }
 import random
 import sql
@@ -16,7 +16,7 @@ import server/test_db
 import ./quarter { Quarter }
 import ./statement { Charge, ChargeKind }
 import ./terms { Commitment, MakeupQuarters, Percent, Terms }
-import ./units { Code, Price, Tolerance }
+import ./units { Code, Price, Rate, Tolerance, Volume }
 
 with scenarios
 
@@ -170,26 +170,55 @@ test "usage that can't be right is refused" {
 
 // ## Contracts
 
-// Each region promises 100 GB a quarter at 0.02, and pays 0.05 for overage.
-fn contract_body(
-  regions: [Str] = ["eu", "us"],
-  first: Str = "2026-Q1",
-  last: Str = "2027-Q4",
-  supplier: Str = "acme",
-) -> Text {
-  prices = `"minimum_gb":100,"price_per_gb":0.02,"overage_price_per_gb":0.05`
-  commitments = regions.map(region => "\{\"region\":\"{region}\",{prices}}").join(",")
-  """
-    \{"supplier":"{supplier}","reference":"A-1","first_quarter":"{first}","last_quarter":"{last}",
-    "makeup_quarters":2,"shift_percent":25,"commitments":[{commitments}]}
-    """
+// A commitment as an accountant sends it. Its fields are plain, so a test can send a wrong one.
+data Promise is Json {
+  region: Text,
+  minimum_gb: Volume = 1000,
+  price_per_gb: Rate = 0.02,
+  overage_price_per_gb: Rate = 0.05,
+}
+
+// A contract to enter. Each of its `regions` promises `minimum_gb` at the usual prices. If the
+// regions differ, give `promises` instead.
+data Draft {
+  supplier: Text = "acme",
+  first: Text = "2026-Q1",
+  last: Text = "2026-Q4",
+  makeup_quarters: Int = 0,
+  shift_percent: Int = 0,
+  regions: List<Text> = ["eu"],
+  minimum_gb: Volume = 1000,
+  promises: List<Promise>? = none,
+}
+
+// A second starting point, with small minimums, and shortfalls that can be made up and shared.
+const small = Draft {
+  last: "2027-Q4",
+  makeup_quarters: 2,
+  shift_percent: 25,
+  regions: ["eu", "us"],
+  minimum_gb: 100,
+}
+
+fn enter_contract(client: TestClient, draft: Draft) -> Reply {
+  alike = draft.regions.map(region => Promise { region, minimum_gb: draft.minimum_gb })
+  body = json.object()
+    .put("supplier", draft.supplier)
+    .put("reference", "A-1")
+    .put("first_quarter", draft.first)
+    .put("last_quarter", draft.last)
+    .put("makeup_quarters", draft.makeup_quarters)
+    .put("shift_percent", draft.shift_percent)
+    .put("commitments", draft.promises else alike)
+    .finish()
+  client.post("/contracts", body)
 }
 
 test "an accountant enters a contract, which anyone who's signed in can read" {
   with_server(() => {
     (ann, eve) = (hire("ann", :accountant), hire("eve", :engineer))
-    expect eve.post("/contracts", contract_body()).status() == 403
-    id = ann.post("/contracts", contract_body(["us", "eu"])).int_at("id")
+    expect enter_contract(eve, small).status() == 403
+    id = enter_contract(ann, Draft { ..small, regions: ["us", "eu"] }).int_at("id")
 
     shown = eve.get("/contracts/{id}")
     expect shown.text_at("last_quarter") == "2027-Q4" and shown.int_at("shift_percent") == 25
@@ -208,18 +237,18 @@ test "a contract that can't be right is refused" {
   with_server(() => {
     ann = hire("ann", :accountant)
     too_many = List.filled_by(51, n => "r{n}")
-    for body in [
-      contract_body([]),
-      contract_body(["eu", "eu"]),
-      contract_body(["EU"]),
-      contract_body(too_many.map(region => region[..])),
-      contract_body(last: "2025-Q4"),
-      contract_body(last: "2036-Q1"),
-      contract_body(first: "2026-Q5"),
-      contract_body().replace(":25", ":101"),
-      contract_body().replace("0.02", "-0.02"),
+    for draft in [
+      Draft { ..small, regions: [] },
+      Draft { ..small, regions: ["eu", "eu"] },
+      Draft { ..small, regions: ["EU"] },
+      Draft { ..small, regions: too_many },
+      Draft { ..small, last: "2025-Q4" },
+      Draft { ..small, last: "2036-Q1" },
+      Draft { ..small, first: "2026-Q5" },
+      Draft { ..small, shift_percent: 101 },
+      Draft { ..small, promises: [Promise { region: "eu", price_per_gb: -0.02 }] },
     ] {
-      expect ann.post("/contracts", body).status() == 400
+      expect enter_contract(ann, draft).status() == 400
     }
   })
 }
@@ -227,16 +256,16 @@ test "a contract that can't be right is refused" {
 test "a supplier's region has one commitment in any quarter" {
   with_server(() => {
     ann = hire("ann", :accountant)
-    for (body, status) in [
-      (contract_body(), 201),
-      (contract_body(["asia", "eu"], first: "2027-Q4", last: "2028-Q4"), 409),
-      (contract_body(["us"], first: "2025-Q1", last: "2026-Q1"), 409),
-      (contract_body(["us"], first: "2025-Q1", last: "2029-Q1"), 409),
-      (contract_body(first: "2028-Q1", last: "2028-Q4"), 201),
-      (contract_body(["asia"]), 201),
-      (contract_body(supplier: "other"), 201),
+    for (draft, status) in [
+      (small, 201),
+      (Draft { ..small, regions: ["asia", "eu"], first: "2027-Q4", last: "2028-Q4" }, 409),
+      (Draft { ..small, regions: ["us"], first: "2025-Q1", last: "2026-Q1" }, 409),
+      (Draft { ..small, regions: ["us"], first: "2025-Q1", last: "2029-Q1" }, 409),
+      (Draft { ..small, first: "2028-Q1", last: "2028-Q4" }, 201),
+      (Draft { ..small, regions: ["asia"] }, 201),
+      (Draft { ..small, supplier: "other" }, 201),
     ] {
-      expect ann.post("/contracts", body).status() == status
+      expect enter_contract(ann, draft).status() == status
     }
   })
 }
@@ -244,7 +273,7 @@ test "a supplier's region has one commitment in any quarter" {
 test "of two overlapping contracts that are entered at once, one is refused" {
   with_server(() => {
     accountants = [hire("ann", :accountant), hire("bo", :accountant)]
-    statuses = tasks.map_index(2, i => accountants[i].post("/contracts", contract_body()).status())
+    statuses = tasks.map_index(2, i => enter_contract(accountants[i], small).status())
     expect statuses.sorted() == [201, 409]
   })
 }
@@ -257,13 +286,19 @@ fn new_office() -> Office {
   Office { accountant: hire("ann", :accountant), engineer: hire("eve", :engineer) }
 }
 
+// A new office, which has entered this as contract 1.
+fn office_with(draft: Draft) -> Office {
+  office = new_office()
+  expect enter_contract(office.accountant, draft).int_at("id") == 1
+  office
+}
+
 // Contract 1 has these gigabytes, against minimums of 100:
 //        2026-Q1  Q2   Q3   Q4
 //   eu   60       110  100  150
 //   us   100      115  80   100
 fn office_with_a_year() -> Office {
-  office = new_office()
-  expect office.accountant.post("/contracts", contract_body()).int_at("id") == 1
+  office = office_with(small)
   for (region, on_day, gigabytes) in [
     ("eu", "2026-01-01", "59.5"),
     ("eu", "2026-03-31", "0.5"),
@@ -312,8 +347,7 @@ test "a statement shows where each gigabyte counted" {
 
 test "every day of a quarter counts, even if they all have the same traffic" {
   with_server(() => {
-    (ann, eve) = (hire("ann", :accountant), hire("eve", :engineer))
-    _ = ann.post("/contracts", contract_body(["eu"]))
+    Office { accountant: ann, engineer: eve } = office_with(Draft { ..small, regions: ["eu"] })
     for (month, days) in [(7, 31), (8, 31), (9, 30)] {
       for n in 1..=days {
         _ = enter_usage(eve, "eu", "2026-0{month}-{n.zero_pad(2)}", "1.001")
@@ -358,31 +392,6 @@ test "traffic that no commitment covers is listed, and counts against none" {
 
 // ## The order of draws
 
-// Adds a contract that begins in 2026-Q1, and returns its id. Each region promises 1,000 GB a
-// quarter at 0.02, and is listed with its price for overage.
-fn Office.add_contract(
-  self,
-  regions: [(Str, Price)],
-  last: Str = "2026-Q1",
-  makeup_quarters: Int = 0,
-  shift_percent: Int = 0,
-) -> Int {
-  commitments = regions.map(((region, overage_price_per_gb)) => {
-    Commitment { region, minimum_gb: 1000, price_per_gb: 0.02, overage_price_per_gb }
-  })
-
-  body = json.object()
-    .put("supplier", "acme")
-    .put("reference", "A-1")
-    .put("first_quarter", "2026-Q1")
-    .put("last_quarter", last)
-    .put("makeup_quarters", makeup_quarters)
-    .put("shift_percent", shift_percent)
-    .put("commitments", commitments)
-    .finish()
-  @accountant.post("/contracts", body).int_at("id")
-}
-
 // Enters a region's usage for the quarters of 2026, each on its first day.
 fn Office.enter_quarters(self, region: Str, totals: [Int]) {
   for n, gigabytes in totals {
@@ -419,15 +428,15 @@ fn balances_in(shown: Reply, list: Str) -> List<Text> {
 test "a share goes to the dearest overage, and then by name, however the regions are listed" {
   order = each([0, 1, 2], [0, 2, 1], [1, 0, 2], [1, 2, 0], [2, 0, 1], [2, 1, 0])
   is_tied = each(false, true)
-  regions: List<(Str, Price)> = if is_tied {
-    [("eu", 0.05), ("us", 0.05), ("ap", 0.05)]
-  } else {
-    [("eu", 0.05), ("us", 0.03), ("ap", 0.12)]
-  }
+  regions = [
+    Promise { region: "eu" },
+    Promise { region: "us", overage_price_per_gb: if is_tied { 0.05 } else { 0.03 } },
+    Promise { region: "ap", overage_price_per_gb: if is_tied { 0.05 } else { 0.12 } },
+  ]
 
+  promises = order.map(at => regions[at])
   with_server(() => {
-    office = new_office()
-    _ = office.add_contract(order.map(at => regions[at]), shift_percent: 50)
+    office = office_with(Draft { promises, last: "2026-Q1", shift_percent: 50 })
     for (region, used) in [("eu", 600), ("us", 1200), ("ap", 1200)] {
       office.enter_quarters(region, [used])
     }
@@ -438,19 +447,19 @@ test "a share goes to the dearest overage, and then by name, however the regions
       == ["ap 0 0.00", "eu 0 0.00", if is_tied { "us 200 10.00" } else { "us 200 6.00" }]
     expect lines_of(shown, "regions", ["region", "shortfall_gb", "shortfall_amount"])
       .has("eu 400 8.00")
-    expect lines_of(shown, "regions", ["region"]) == order.map(at => "{regions[at].0}")
+    expect lines_of(shown, "regions", ["region"]) == promises.map(each => each.region)
   })
 }
 
 test "a region uses what can't be shifted before it uses a share that another could" {
   with_server(() => {
-    office = new_office()
-    _ = office.add_contract(
-      [("eu", 0.05), ("us", 0.05)],
-      "2026-Q3",
+    office = office_with(Draft {
+      regions: ["eu", "us"],
+      last: "2026-Q3",
       makeup_quarters: 2,
       shift_percent: 25,
-    )
+    })
+
     office.enter_quarters("eu", [900, 900, 1100])
     office.enter_quarters("us", [1000, 1000, 1050])
     shown = office.statement("2026-Q3")
@@ -469,9 +478,13 @@ test "a region uses what can't be shifted before it uses a share that another co
 
 test "shares of the same age are used by name, and balances are still listed as entered" {
   with_server(() => {
-    office = new_office()
-    regions: List<(Str, Price)> = [("us", 0.05), ("eu", 0.05), ("ap", 0.05)]
-    _ = office.add_contract(regions, "2026-Q2", makeup_quarters: 1, shift_percent: 50)
+    office = office_with(Draft {
+      regions: ["us", "eu", "ap"],
+      last: "2026-Q2",
+      makeup_quarters: 1,
+      shift_percent: 50,
+    })
+
     for (region, used) in [("us", 800), ("eu", 800), ("ap", 1100)] {
       office.enter_quarters(region, [used])
     }
@@ -522,9 +535,9 @@ test "only an engineer confirms a quarter, and doing it again changes nothing" {
 
 test "a quarter of the contract is confirmed once it has ended and every region has an entry" {
   with_server(() => {
-    office = new_office()
+    draft = Draft { regions: ["eu", "us"], last: "2035-Q4" }
+    office = office_with(draft)
     eve = office.engineer
-    _ = office.add_contract([("eu", 0.05), ("us", 0.05)], "2035-Q4")
     expect confirm(eve, "2026-Q1", contract_id: 2).status() == 404
     for outside in ["2025-Q4", "2036-Q1"] { expect confirm(eve, outside).status() == 404 }
     for later in ["2027-Q1", "2035-Q4"] {
@@ -543,7 +556,7 @@ test "a quarter of the contract is confirmed once it has ended and every region 
     expect confirm(eve, "2026-Q2").status() == 200
     expect office.accountant.delete("/contracts/1").status() == 204
 
-    again = office.add_contract([("eu", 0.05), ("us", 0.05)], "2035-Q4")
+    again = enter_contract(office.accountant, draft).int_at("id")
     expect eve.get("/contracts/{again}/quarters/2026-Q2").json_at("usage_confirmed") == "false"
   })
 }
@@ -705,9 +718,8 @@ fn Office.expect_blocked(self, id: Int, refusal: Str) {
 
 test "a bill isn't approved on missing usage, or until that usage is confirmed as it stands" {
   with_server(() => {
-    office = new_office()
+    office = office_with(Draft { last: "2026-Q2" })
     (ann, eve) = (office.accountant, office.engineer)
-    _ = office.add_contract([("eu", 0.05)], "2026-Q2")
     office.enter_quarters("europe", [600])
     whole = enter_bill(ann, "2026-Q1", [charge("eu", "shortfall", "1000", "20")]).int_at("id")
     office.expect_blocked(whole, "usage_not_confirmed")
@@ -736,8 +748,8 @@ test "a bill isn't approved on missing usage, or until that usage is confirmed a
 
 test "a bill waits for its quarter to end" {
   with_server(() => {
-    (ann, eve) = (hire("ann", :accountant), hire("eve", :engineer))
-    _ = ann.post("/contracts", contract_body(["eu"], first: "2027-Q1"))
+    office = office_with(Draft { ..small, regions: ["eu"], first: "2027-Q1" })
+    (ann, eve) = (office.accountant, office.engineer)
     id = enter_bill(ann, "2027-Q1", [charge("eu", "shortfall", "100", "2")]).int_at("id")
     pass_days(30)
     expect conflict_in(confirm(eve, "2027-Q1")) == "quarter_not_ended"
@@ -762,8 +774,8 @@ test "a bill waits for its quarter to end by the database's clock too, and says 
   with_server(() => {
     office = new_office().at_other_copy(day * 31)
     (ann, eve) = (office.accountant, office.engineer)
-    body = contract_body(["eu"], first: "2027-Q1").replace(":100,", ":1000,")
-    expect ann.post("/contracts", body).status() == 201
+    draft = Draft { ..small, regions: ["eu"], first: "2027-Q1", minimum_gb: 1000 }
+    expect enter_contract(ann, draft).status() == 201
     expect enter_usage(eve, "eu", "2027-01-05", "600").status() == 204
     id = enter_bill(ann, "2027-Q1", [shortfall("400", "8.00")]).int_at("id")
 
@@ -791,7 +803,7 @@ test "whatever the clocks say, a bill shows the refusal that it gets, or is appr
     office = new_office().at_other_copy(day * 31)
     (ann, eve) = (office.accountant, office.engineer)
     first = if is_next { "2027-Q1" } else { "2026-Q4" }
-    expect ann.post("/contracts", contract_body(["eu"], first)).status() == 201
+    expect enter_contract(ann, Draft { ..small, regions: ["eu"], first }).status() == 201
     if is_confirmed { confirm_as_it_is(eve, "2027-Q1") }
     charges: List<Text> = if is_right { [shortfall("100", "2")] } else { [] }
     id = enter_bill(ann, "2027-Q1", charges).int_at("id")
@@ -908,7 +920,7 @@ test "of two bills for a quarter that are entered at once, one is refused" {
 test "an approval that's sent again after a lost reply gets the first answer" {
   with_server(() => {
     ann = hire("ann", :accountant)
-    _ = ann.post("/contracts", contract_body(["eu"]))
+    expect enter_contract(ann, Draft { ..small, regions: ["eu"] }).status() == 201
     confirm_as_it_is(hire("eve", :engineer), "2026-Q1")
     id = enter_bill(ann, "2026-Q1", [charge("eu", "shortfall", "100", "2")]).int_at("id")
     retrying = ann.with_header("idempotency-key", "k")
@@ -1033,9 +1045,10 @@ test "the database refuses to approve a wrong shortfall, a wrong price or imposs
 
 test "the database refuses to approve a quarter out of order, or before it has ended" {
   with_server(() => {
-    (ann, eve) = (hire("ann", :accountant), hire("eve", :engineer))
-    _ = ann.post("/contracts", contract_body(["eu"], first: "2026-Q4"))
-    _ = ann.post("/contracts", contract_body(["eu"], first: "2026-Q3", supplier: "other"))
+    office = office_with(Draft { ..small, regions: ["eu"], first: "2026-Q4" })
+    (ann, eve) = (office.accountant, office.engineer)
+    draft = Draft { ..small, regions: ["eu"], first: "2026-Q3", supplier: "other" }
+    expect enter_contract(ann, draft).status() == 201
     for (quarter, id) in [("2026-Q4", 1), ("2026-Q3", 2), ("2026-Q4", 2)] {
       confirm_as_it_is(eve, quarter, id)
     }
@@ -1059,7 +1072,7 @@ test "the database refuses to approve a quarter out of order, or before it has e
 test "the database refuses to approve a quarter that isn't confirmed" {
   with_server(() => {
     Office { accountant, engineer } = office_with_a_year()
-    _ = accountant.post("/contracts", contract_body(supplier: "other"))
+    expect enter_contract(accountant, Draft { ..small, supplier: "other" }).status() == 201
     for (quarter, id) in [("2026-Q2", 1), ("2026-Q1", 2), ("2026-Q1", 1)] {
       expect force_approval(accountant, "2026-Q1", first_charges())
         == broke("approved_with_its_usage_confirmed")
@@ -1074,7 +1087,7 @@ test "the database's rules go by each quarter's own regions, minimums and prices
   with_server(() => {
     Office { accountant, engineer } = office_with_a_confirmed_year()
     listed = json.encode([
-      Commitment { region: "us", minimum_gb: 120, price_per_gb: 0.1, overage_price_per_gb: 0.2 },
+      Promise { region: "us", minimum_gb: 120, price_per_gb: 0.1, overage_price_per_gb: 0.2 },
     ])
 
     expect outcome_of([
@@ -1245,8 +1258,7 @@ test "a quarter that was approved with no usage counts as confirmed, and stays c
 
 // In 2026-Q3 eu falls 40 short, and in Q4 us falls 30 short.
 fn office_with_balances() -> Office {
-  office = new_office()
-  expect office.accountant.post("/contracts", contract_body(first: "2026-Q3")).int_at("id") == 1
+  office = office_with(Draft { ..small, first: "2026-Q3" })
   for (region, on_day, gigabytes) in [
     ("eu", "2026-08-01", "60"),
     ("us", "2026-08-01", "100"),
@@ -1299,7 +1311,8 @@ test "an approval neither pays for another contract's shortfall nor settles its 
   with_server(() => {
     ann = office_with_balances().accountant
     expect enter_and_approve(ann, "2026-Q3", first_charges()).status() == 200
-    _ = ann.post("/contracts", contract_body(["eu"], first: "2026-Q3", supplier: "other"))
+    draft = Draft { ..small, regions: ["eu"], first: "2026-Q3", supplier: "other" }
+    expect enter_contract(ann, draft).status() == 201
     expect ann.get("/prepaid?supplier=other").json_at("items.0.is_paid") == "false"
 
     bill = enter_bill(ann, "2026-Q4", [charge("eu", "shortfall", "100", "2")], contract_id: 2)
@@ -1310,8 +1323,11 @@ test "an approval neither pays for another contract's shortfall nor settles its 
 test "a later contract's balance is listed first if it expires sooner" {
   with_server(() => {
     ann = office_with_balances().accountant
-    _ = ann.post("/contracts", contract_body(["asia"], first: "2026-Q4", last: "2027-Q1"))
-    _ = ann.post("/contracts", contract_body(["africa"], first: "2026-Q4", last: "2026-Q4"))
+    for (region, last) in [("asia", "2027-Q1"), ("africa", "2026-Q4")] {
+      draft = Draft { ..small, regions: [region], first: "2026-Q4", last }
+      expect enter_contract(ann, draft).status() == 201
+    }
+
     listed = ann.get("/prepaid")
     expect listed.int_at("items.size") == 3
     expect [0, 1, 2].map(at => listed.text_at("items.{at}.region")) == ["eu", "asia", "us"]
@@ -1333,8 +1349,7 @@ test "a balance is listed on its last day, and not after" {
 // Contract 1 begins in 2026-Q1, with half of a shortfall shiftable. eu and us each promise and use
 // 1,000 GB a quarter, except that eu uses 600 in Q1, which is approved.
 fn office_to_amend(last: Str = "2026-Q4", makeup_quarters: Int = 2) -> Office {
-  office = new_office()
-  _ = office.add_contract([("eu", 0.05), ("us", 0.05)], last, makeup_quarters, shift_percent: 50)
+  office = office_with(Draft { regions: ["eu", "us"], last, makeup_quarters, shift_percent: 50 })
   office.enter_quarters("eu", [600, 1000, 1000, 1000])
   office.enter_quarters("us", [1000, 1000, 1000, 1000])
   office.settle("2026-Q1", [charge("eu", "shortfall", "400", "8.00")])
@@ -1358,12 +1373,8 @@ fn amend(client: TestClient, from: Str, fields: Str, contract_id: Int = 1) -> Re
   client.post("/contracts/{contract_id}/amendments", body)
 }
 
-fn usual(region: Code) -> Commitment {
-  Commitment { region, minimum_gb: 1000, price_per_gb: 0.02, overage_price_per_gb: 0.05 }
-}
-
-fn committing(commitments: [Commitment]) -> Text { "\"commitments\":{json.encode(commitments)}" }
-fn listing(regions: [Str]) -> Text { committing(regions.map(region => usual(region))) }
+fn committing(promises: [Promise]) -> Text { "\"commitments\":{json.encode(promises)}" }
+fn listing(regions: [Str]) -> Text { committing(regions.map(region => Promise { region })) }
 fn ending(quarter: Str) -> Text { "\"last_quarter\":\"{quarter}\"" }
 
 fn dated_in(shown: Reply, list: Str) -> List<Text> {
@@ -1380,14 +1391,14 @@ test "new prices apply from their quarter on, and a pending bill is compared wit
     stale = enter_bill(ann, "2026-Q2", []).int_at("id")
     expect not eve.get("/bills/{stale}").contains("blocked_by")
 
-    cheaper = Commitment {
+    cheaper = Promise {
       region: "eu",
       minimum_gb: 800,
       price_per_gb: 0.03,
       overage_price_per_gb: 0.06,
     }
 
-    fields = committing([cheaper, usual("us")])
+    fields = committing([cheaper, Promise { region: "us" }])
     expect amend(ann, "2026-Q2", fields).status() == 201
     second = office.statement("2026-Q2")
     expect draws_in(second) == ["eu 400 eu 2026-Q1"]
@@ -1507,9 +1518,9 @@ test "an early end cuts a balance short, and makes room for another contract" {
     expect dated_in(office.statement("2026-Q3"), "expiring") == ["eu 400 200 2026-09-30"]
     expect office.statement("2026-Q4").status() == 404
 
-    renewal = contract_body(["eu"], first: "2026-Q4")
-    expect ann.post("/contracts", renewal).status() == 201
-    overlap = ann.post("/contracts", renewal)
+    renewal = Draft { ..small, regions: ["eu"], first: "2026-Q4" }
+    expect enter_contract(ann, renewal).status() == 201
+    overlap = enter_contract(ann, renewal)
     for refused in [
       ann.delete("/contracts/1/amendments/1"),
       amend(ann, "2026-Q3", ending("2026-Q4")),
@@ -1564,9 +1575,7 @@ test "amendments apply on top of each other, and are deleted newest first" {
   })
 }
 
-fn eu_minimum(minimum_gb: units.Gigabytes) -> Text {
-  committing([Commitment { ..usual("eu"), minimum_gb }])
-}
+fn eu_minimum(minimum_gb: Volume) -> Text { committing([Promise { region: "eu", minimum_gb }]) }
 
 // Has a line for each of these first quarters of 2026, with its regions and their minimums.
 fn Office.minimums(self, quarters: Int = 4) -> List<Text> {
@@ -1577,13 +1586,13 @@ fn Office.minimums(self, quarters: Int = 4) -> List<Text> {
 
 test "an open quarter's terms can be corrected after a handover, and its right bill is approved" {
   with_server(() => {
-    office = new_office()
+    office = office_with(Draft {})
     (ann, eve) = (office.accountant, office.engineer)
-    _ = office.add_contract([("eu", 0.05)], "2026-Q4")
     office.enter_quarters("eu", [1000, 600, 1000, 100])
     office.settle("2026-Q1", [])
     expect amend(ann, "2026-Q3", ending("2026-Q3")).status() == 201
-    expect ann.post("/contracts", contract_body(["eu"], first: "2026-Q4")).int_at("id") == 2
+    successor = Draft { ..small, regions: ["eu"], first: "2026-Q4" }
+    expect enter_contract(ann, successor).int_at("id") == 2
     expect confirm(eve, "2026-Q4", contract_id: 2).status() == 200
     expect approve(ann, enter_bill(ann, "2026-Q4", [], contract_id: 2).int_at("id")).status() == 200
 
@@ -1597,9 +1606,8 @@ test "an open quarter's terms can be corrected after a handover, and its right b
 
 test "amendments go by their quarters, whatever order they're entered or deleted in" {
   with_server(() => {
-    office = new_office()
+    office = office_with(Draft {})
     ann = office.accountant
-    _ = office.add_contract([("eu", 0.05)], "2026-Q4")
     expect amend(ann, "2026-Q4", eu_minimum(700)).status() == 201
     expect amend(ann, "2026-Q2", eu_minimum(800)).status() == 201
     expect amend(ann, "2026-Q2", eu_minimum(900)).status() == 201
@@ -1618,12 +1626,12 @@ test "amendments go by their quarters, whatever order they're entered or deleted
 test "an amendment that begins before another only reaches the quarters between" {
   rival_begins = each("2026-Q4", "2026-Q3")
   with_server(() => {
-    office = new_office()
+    office = office_with(Draft {})
     ann = office.accountant
-    _ = office.add_contract([("eu", 0.05)], "2026-Q4")
     expect amend(ann, "2026-Q4", eu_minimum(700)).status() == 201
     for n in 0..4 { confirm_as_it_is(office.engineer, in_2026(n)) }
-    expect ann.post("/contracts", contract_body(["us"], first: rival_begins)).status() == 201
+    rival = Draft { ..small, regions: ["us"], first: rival_begins }
+    expect enter_contract(ann, rival).status() == 201
 
     reply = amend(ann, "2026-Q2", listing(["eu", "us"]))
     if rival_begins == "2026-Q3" {
@@ -1650,7 +1658,7 @@ test "a change to the amendments gets the first refusal that applies" {
     expect amend(ann, "2026-Q4", `"shift_percent":1`).status() == 201
     office.settle("2026-Q2", [])
     id = enter_bill(ann, "2026-Q4", []).int_at("id")
-    expect ann.post("/contracts", contract_body(["us"], first: "2026-Q3")).status() == 201
+    expect enter_contract(ann, Draft { ..small, regions: ["us"], first: "2026-Q3" }).status() == 201
 
     // Like deleting the second amendment, this would bring back us and end the contract in Q3.
     fields = listing(["us"]) + "," + ending("2026-Q3")
@@ -1671,7 +1679,7 @@ test "a change to the amendments gets the first refusal that applies" {
 test "only an accountant deletes an amendment, through its own contract or with it" {
   with_server(() => {
     Office { accountant, engineer } = office_with_a_confirmed_year()
-    expect accountant.post("/contracts", contract_body(["asia"])).status() == 201
+    expect enter_contract(accountant, Draft { ..small, regions: ["asia"] }).status() == 201
     for from in ["2026-Q1", "2026-Q2"] {
       expect amend(accountant, from, listing(["eu"])).status() == 201
     }
@@ -1683,7 +1691,7 @@ test "only an accountant deletes an amendment, through its own contract or with 
 
     expect accountant.delete("/contracts/1").status() == 204
     expect test_db.rows("select id from amendment").is_empty()
-    expect accountant.post("/contracts", contract_body()).status() == 201
+    expect enter_contract(accountant, small).status() == 201
   })
 }
 
@@ -1726,7 +1734,7 @@ test "an amendment that can't be right gets 400, before any other refusal" {
       `"supplier":"other","shift_percent":0`,
       listing([]),
       listing(["eu", "eu"]),
-      listing(["eu"]).replace("eu", "EU"),
+      listing(["EU"]),
       ending("2025-Q4"),
       ending("2036-Q1"),
     ]
@@ -1743,7 +1751,7 @@ test "an amendment that can't be right gets 400, before any other refusal" {
 test "a contract has at most 50 regions in its life, and 100 amendments" {
   with_server(() => {
     ann = office_to_amend().accountant
-    others = List.filled_by(49, n => usual("r{n}"))
+    others = numbered("r", 49)
     expect amend(ann, "2026-Q2", committing(others)).status() == 400
     expect amend(ann, "2026-Q2", committing(others[..48])).status() == 201
     expect amend(ann, "2026-Q3", listing(["eu", "r48"])).status() == 400
@@ -1758,8 +1766,8 @@ test "a contract has at most 50 regions in its life, and 100 amendments" {
   })
 }
 
-fn numbered(prefix: Str, count: Int) -> List<Commitment> {
-  List.filled_by(count, n => usual("{prefix}{n}"))
+fn numbered(prefix: Str, count: Int) -> List<Promise> {
+  List.filled_by(count, n => Promise { region: "{prefix}{n}" })
 }
 
 test "an amendment isn't deleted if that would give the contract more than 50 regions" {
@@ -1774,7 +1782,7 @@ test "an amendment isn't deleted if that would give the contract more than 50 re
     expect amend(ann, "2026-Q2", committing(numbered("b", 25))).status() == 201
 
     pending = enter_bill(ann, "2027-Q1", []).int_at("id")
-    rival = ann.post("/contracts", contract_body(["a23"])).int_at("id")
+    rival = enter_contract(ann, Draft { ..small, regions: ["a23"] }).int_at("id")
     expect conflict_in(ann.delete("/contracts/1/amendments/2")) == "bill_pending"
     expect ann.post("/bills/{pending}/reject", "").status() == 200
     overlap = ann.delete("/contracts/1/amendments/2")
@@ -1869,14 +1877,14 @@ test "when two contracts reach for a region at once, only one of them gets it" {
   with_server(() => {
     (ann, bo) = (hire("ann", :accountant), hire("bo", :accountant))
     for region in ["eu", "us"] {
-      expect ann.post("/contracts", contract_body([region])).status() == 201
+      expect enter_contract(ann, Draft { ..small, regions: [region] }).status() == 201
     }
 
     expect amend(bo, "2026-Q1", listing(["asia"]), contract_id: 2).status() == 201
     statuses = race(delays, i => {
       if i == 0 { return amend(ann, "2026-Q3", listing(["us"])) }
       match rival {
-        :new_contract => bo.post("/contracts", contract_body(["us"]))
+        :new_contract => enter_contract(bo, Draft { ..small, regions: ["us"] })
         :amendment => amend(bo, "2027-Q4", listing(["us"]), contract_id: 2)
         :deletion => bo.delete("/contracts/2/amendments/1")
       }
@@ -1938,8 +1946,7 @@ test "a confirmation doesn't come to cover a region that's added as it arrives" 
 // Contract 1 runs through 2026, with two makeup quarters. eu promises 1,000 GB a quarter, and has
 // used this much in Q1, which is confirmed.
 fn office_that_used(gigabytes: Str) -> Office {
-  office = new_office()
-  _ = office.add_contract([("eu", 0.05)], "2026-Q4", makeup_quarters: 2)
+  office = office_with(Draft { makeup_quarters: 2 })
   office.confirm_usage("2026-Q1", gigabytes)
   office
 }
@@ -2109,8 +2116,7 @@ test "no tolerance lets a region be charged both a shortfall and overage" {
 
 test "no tolerance lets overage through where the region fell short, even with no balance left" {
   with_server(() => {
-    office = new_office()
-    _ = office.add_contract([("eu", 0.05), ("us", 0.05)], "2026-Q4", shift_percent: 100)
+    office = office_with(Draft { regions: ["eu", "us"], shift_percent: 100 })
     office.enter_quarters("eu", [995])
     office.enter_quarters("us", [1005])
     expect draws_in(confirm(office.engineer, "2026-Q1")) == ["us 5 eu 2026-Q1"]
@@ -2229,7 +2235,7 @@ test "the database keeps a tolerance within its limits, and as it was entered" {
   with_server(() => {
     expect enter_bill(office_that_used("600").accountant, "2026-Q1", []).status() == 201
     expect outcome_of(["update bill set tolerance_gb = 1"]) == broke("tolerance_is_final")
-    wrong: List<units.Volume> = [-0.001, 10.001]
+    wrong: List<Volume> = [-0.001, 10.001]
     for tolerance in wrong {
       added = outcome_of([
         """
@@ -2276,9 +2282,8 @@ test "the database allows each charge its bill's tolerance, and no more" {
 test "a shortfall that its approved bill didn't charge for isn't paid" {
   has_zero_line = each(false, true)
   with_server(() => {
-    Office { accountant, engineer } = new_office()
-    body = contract_body(first: "2026-Q4").replace(":100,", ":1000,").replace(":25,", ":0,")
-    expect accountant.post("/contracts", body).status() == 201
+    draft = Draft { regions: ["eu", "us"], first: "2026-Q4", last: "2027-Q4", makeup_quarters: 2 }
+    Office { accountant, engineer } = office_with(draft)
     for region in ["eu", "us"] {
       expect enter_usage(engineer, region, "2026-10-01", "990").status() == 204
     }
@@ -2326,9 +2331,7 @@ fn expect_paid_only_when_billed(invoices: [Invoice]) {
   Office { accountant, engineer } = new_office()
   var is_paid = Map<Text, Bool>()
   for n, supplier in ["acme", "other"] {
-    expect accountant.post("/contracts", contract_body(first: "2026-Q3", supplier: supplier))
-        .status()
-      == 201
+    expect enter_contract(accountant, Draft { ..small, first: "2026-Q3", supplier }).status() == 201
     for (quarter, on_day) in [("2026-Q3", "2026-07-01"), ("2026-Q4", "2026-10-01")] {
       for region in Region.all {
         expect engineer.put("/usage/{supplier}/{region.name}/{on_day}", `{"gigabytes":99}`).status()
@@ -2389,10 +2392,9 @@ fn unmatched_in(shown: Reply) -> List<Text> {
 
 test "a confirmation and a pending bill show the supplier's traffic that's under no contract" {
   with_server(() => {
-    office = new_office()
+    office = office_with(Draft {})
     (ann, eve) = (office.accountant, office.engineer)
-    _ = office.add_contract([("eu", 0.05)], "2026-Q4")
-    expect ann.post("/contracts", contract_body(["us"])).status() == 201
+    expect enter_contract(ann, Draft { ..small, regions: ["us"] }).status() == 201
     for (region, on_day, gigabytes) in [
       ("eu", "2026-01-01", "460"),
       ("europe", "2026-01-01", "500"),
@@ -2446,19 +2448,19 @@ type Strays = List<Stray> where it.size <= 16
 
 fn expect_all_traffic_shown(strays: [Stray]) {
   Office { accountant, engineer } = new_office()
-  for body in [
-    contract_body(["eu"]),
-    contract_body(["e-u"]),
-    contract_body(["e0"], supplier: "other"),
+  for draft in [
+    Draft { ..small, regions: ["eu"] },
+    Draft { ..small, regions: ["e-u"] },
+    Draft { ..small, regions: ["e0"], supplier: "other" },
   ] {
-    expect accountant.post("/contracts", body).status() == 201
+    expect enter_contract(accountant, draft).status() == 201
   }
 
   for (from, region) in [("2026-Q3", "ez"), ("2026-Q2", "us")] {
     expect amend(accountant, from, listing([region]), contract_id: 2).status() == 201
   }
 
-  var totals = Map<Code, units.Volume>()
+  var totals = Map<Code, Volume>()
   expect enter_usage(engineer, "eu", "2026-04-02", "0").status() == 204
   for stray in Map.of(strays, each => ((each.is_acme, each.spelling, each.day), each)).values() {
     (supplier, region) = (if stray.is_acme { "acme" } else { "other" }, spellings[stray.spelling])
@@ -2490,12 +2492,12 @@ test "all of a supplier's traffic in a quarter is either in a statement or shown
 // The proofs begin with terms and totals. This keeps those itself, to test the SQL that supplies
 // them, and that the database's rules never refuse a right bill.
 
-type Small = units.Volume where 0 <= it <= 50
+type Small = Volume where 0 <= it <= 50
 type Region = eu | us
 type Month = Int where 0 <= it < 12
 
-data Promise { minimum: Small, price: Price, overage_price: Price }
-data Deal { promises: [Promise; 2], makeup_quarters: MakeupQuarters, shift_percent: Percent }
+data Offer { minimum: Small, price: Price, overage_price: Price }
+data Deal { offers: [Offer; 2], makeup_quarters: MakeupQuarters, shift_percent: Percent }
 
 // A total for the first or the last day of one of the contract's months.
 data DayEntry { region: Region, month: Month, is_last_day: Bool, gigabytes: Small }
@@ -2517,23 +2519,26 @@ fn Deal.terms(self) -> Terms {
     shift_percent: @shift_percent,
     commitments: [Region.us, :eu].map(region => Commitment {
       region: region.name,
-      minimum_gb: @promises[Int(region)].minimum,
-      price_per_gb: @promises[Int(region)].price,
-      overage_price_per_gb: @promises[Int(region)].overage_price,
+      minimum_gb: @offers[Int(region)].minimum,
+      price_per_gb: @offers[Int(region)].price,
+      overage_price_per_gb: @offers[Int(region)].overage_price,
     }),
   }
 }
 
-fn Deal.body(self) -> Text {
-  json.object()
-    .put("supplier", "acme")
-    .put("reference", "A-1")
-    .put("first_quarter", "{nth_quarter(0)}")
-    .put("last_quarter", "{nth_quarter(3)}")
-    .put("makeup_quarters", @makeup_quarters)
-    .put("shift_percent", @shift_percent)
-    .put("commitments", @terms().commitments)
-    .finish()
+fn Deal.draft(self) -> Draft {
+  Draft {
+    first: "{nth_quarter(0)}",
+    last: "{nth_quarter(3)}",
+    makeup_quarters: @makeup_quarters,
+    shift_percent: @shift_percent,
+    promises: @terms().commitments.map(each => Promise {
+      region: each.region,
+      minimum_gb: each.minimum_gb,
+      price_per_gb: each.price_per_gb,
+      overage_price_per_gb: each.overage_price_per_gb,
+    }),
+  }
 }
 
 fn Deal.statement(self, saved: [DayEntry], quarter: Quarter) -> statement.Statement {
@@ -2552,8 +2557,7 @@ fn Deal.owed(self, saved: [DayEntry], quarter: Quarter) -> List<Charge> {
 
 // Enters a round of usage before each quarter is billed.
 fn Deal.settle_with(self, rounds: [DayEntries; 4]) {
-  (ann, eve) = (hire("ann", :accountant), hire("eve", :engineer))
-  expect ann.post("/contracts", @body()).status() == 201
+  Office { accountant: ann, engineer: eve } = office_with(@draft())
 
   var saved = Map<(Region, time.Date), DayEntry>()
   for n, entries in rounds {
@@ -2607,16 +2611,12 @@ fn Deal.slipped(
   }
 
   theirs = max(wanted, 0)
-  promise = @promises[Int(Region.from_name(owed.region) else panic("that's a region"))]
-  price = if owed.kind == :overage { promise.overage_price } else { promise.price }
+  offer = @offers[Int(Region.from_name(owed.region) else panic("that's a region"))]
+  price = if owed.kind == :overage { offer.overage_price } else { offer.price }
   cents = (theirs * price.units + 5_000_000) / 10_000_000 + if slip == :cent_over { 1 } else { 0 }
   Slipped {
     owed,
-    billed: Charge {
-      ..owed,
-      gigabytes: units.Volume.units(theirs),
-      amount: units.Money.units(cents),
-    },
+    billed: Charge { ..owed, gigabytes: Volume.units(theirs), amount: units.Money.units(cents) },
     is_left_out: slip == :left_out,
     is_allowed: (theirs - ours).abs() <= tolerance.units
       and slip != :cent_over
@@ -2649,8 +2649,7 @@ fn expect_listed(shown: Reply, list: Str, charges: [Slipped]) {
 // Bills each quarter with all of its slips. Each time that's refused, it mends those that aren't
 // allowed.
 fn Deal.settle_with_slips(self, entries: [DayEntry], tolerance: Tolerance, slips: [[Slip; 4]; 4]) {
-  Office { accountant, engineer } = new_office()
-  expect accountant.post("/contracts", @body()).status() == 201
+  Office { accountant, engineer } = office_with(@draft())
   saved = Map.of(entries, entry => ((entry.region, entry.day()), entry)).values()
   for entry in saved {
     expect enter_usage(engineer, entry.region.name, "{entry.day()}", "{entry.gigabytes}").status()
@@ -2711,8 +2710,7 @@ test "a bill is approved just when its tolerance allows each charge, and no stat
 
 test "the database rounds half a cent as the server does" {
   with_server(() => {
-    (ann, eve) = (hire("ann", :accountant), hire("eve", :engineer))
-    _ = ann.post("/contracts", contract_body())
+    Office { accountant: ann, engineer: eve } = office_with(small)
     _ = enter_usage(eve, "eu", "2026-01-01", "98.75")
     _ = enter_usage(eve, "us", "2026-01-01", "98.751")
     expect confirm(eve, "2026-Q1").status() == 200
@@ -2743,9 +2741,8 @@ type UsageSteps = List<UsageStep> where it.size <= 8
 fn expect_approval_only_when_confirmed(steps: [UsageStep]) {
   Office { accountant, engineer } = new_office()
   for site in Site.all {
-    expect accountant.post("/contracts", contract_body([site.region], supplier: site.supplier))
-        .status()
-      == 201
+    draft = Draft { ..small, regions: [site.region], supplier: site.supplier }
+    expect enter_contract(accountant, draft).status() == 201
   }
 
   var entered = Map<(Period, Bool), Int>(), confirmed = Set<Period>()
@@ -2916,9 +2913,8 @@ fn Book.amend_at_random(edit self, office: Office, rival: Book, edit rng: random
     var listed = all_regions
     rng.shuffle(edit listed)
     listed.truncate(1 + rng.below(2))
-    price = units.Rate(1 + rng.below(3))
-    fields += ","
-      + committing(listed.map(region => Commitment { ..usual(region), price_per_gb: price }))
+    price = Rate(1 + rng.below(3))
+    fields += "," + committing(listed.map(region => Promise { region, price_per_gb: price }))
     paper.listed = listed
   }
 
@@ -2950,10 +2946,11 @@ fn Book.expect_shown(self, office: Office) {
 fn expect_books_kept(seed: u64) {
   office = new_office()
   for region in all_regions { office.enter_quarters(region, [900, 1100, 950, 1200]) }
-  expect office.accountant.post("/contracts", contract_body(["eu"], last: "2026-Q3")).status()
-    == 201
-  expect office.accountant.post("/contracts", contract_body(["us"], "2026-Q2", "2026-Q4")).status()
-    == 201
+  for (region, first, last) in [("eu", "2026-Q1", "2026-Q3"), ("us", "2026-Q2", "2026-Q4")] {
+    draft = Draft { ..small, regions: [region], first, last }
+    expect enter_contract(office.accountant, draft).status() == 201
+  }
+
   var rng = random.new(seed)
   var books = [
     Book { id: 1, papers: [Paper { from: 0, listed: ["eu"], last: 2 }], next: 0 },
@@ -3011,7 +3008,7 @@ test "amendments are refused, withdraw confirmations and close usage just as the
 fn set_up_office(name: Str) -> Customer {
   (accountant, engineer) = (hire("{name} accountant", :accountant), hire(name, :engineer))
   supplier = name.lower_ascii()
-  id = accountant.post("/contracts", contract_body(supplier: supplier)).int_at("id")
+  id = enter_contract(accountant, Draft { ..small, supplier }).int_at("id")
   _ = engineer.put("/usage/{supplier}/eu/2026-01-05", `{"gigabytes":100}`)
   for path in ["us/2026-01-05", "eu/2026-04-05", "us/2026-04-05"] {
     _ = engineer.put("/usage/{supplier}/{path}", `{"gigabytes":0}`)
@@ -3058,7 +3055,7 @@ test "each role writes only through its own routes" {
 fn set_up_with_wrong_overage(name: Str) -> Customer {
   office = set_up_office(name)
   (accountant, engineer, supplier) = (office.people[0], office.people[1], name.lower_ascii())
-  id = accountant.post("/contracts", contract_body(["asia", "africa"], supplier: supplier))
+  id = enter_contract(accountant, Draft { ..small, regions: ["asia", "africa"], supplier })
     .int_at("id")
   _ = engineer.put("/usage/{supplier}/asia/2026-01-05", `{"gigabytes":120}`)
   confirm_as_it_is(engineer, "2026-Q1", id)
@@ -3068,7 +3065,7 @@ fn set_up_with_wrong_overage(name: Str) -> Customer {
 
   // These are easy to approve or delete, for the same reason.
   for region in ["north", "south"] {
-    spare = accountant.post("/contracts", contract_body([region], supplier: supplier)).int_at("id")
+    spare = enter_contract(accountant, Draft { ..small, regions: [region], supplier }).int_at("id")
     _ = engineer.put("/usage/{supplier}/{region}/2026-01-05", `{"gigabytes":100}`)
     expect confirm(engineer, "2026-Q1", spare).status() == 200
     expect enter_bill(accountant, "2026-Q1", [], spare).status() == 201
