@@ -132,8 +132,14 @@ test "each account is reached by its newest token, and by none that came before"
 
 // ## Usage
 
-fn enter_usage(client: TestClient, region: Str, on_day: Str, gigabytes: Str) -> Reply {
-  client.put("/usage/acme/{region}/{on_day}", "\{\"gigabytes\":{gigabytes}}")
+fn enter_usage(
+  client: TestClient,
+  region: Str,
+  on_day: Str,
+  gigabytes: Str,
+  supplier: Str = "acme",
+) -> Reply {
+  client.put("/usage/{supplier}/{region}/{on_day}", "\{\"gigabytes\":{gigabytes}}")
 }
 
 test "only an engineer enters usage" {
@@ -374,8 +380,12 @@ test "traffic that no commitment covers is listed, and counts against none" {
   with_server(() => {
     eve = office_with_a_year().engineer
     before = eve.get("/contracts/1/quarters/2026-Q1").body
-    for path in ["acme/asia/2026-01-05", "acme/eu/2025-12-31", "other/eu/2026-01-05"] {
-      expect eve.put("/usage/{path}", `{"gigabytes":500}`).status() == 204
+    for (supplier, region, on_day) in [
+      ("acme", "asia", "2026-01-05"),
+      ("acme", "eu", "2025-12-31"),
+      ("other", "eu", "2026-01-05"),
+    ] {
+      expect enter_usage(eve, region, on_day, "500", supplier).status() == 204
     }
 
     expect eve.get("/contracts/1/quarters/2026-Q1").body == before
@@ -392,11 +402,13 @@ test "traffic that no commitment covers is listed, and counts against none" {
 
 // ## The order of draws
 
-// Enters a region's usage for the quarters of 2026, each on its first day.
-fn Office.enter_quarters(self, region: Str, totals: [Int]) {
+fn quarter_named(name: Str) -> Quarter { Quarter.read(name) else panic("that's a quarter") }
+
+// Enters a region's total for each quarter in turn, on that quarter's first day.
+fn Office.enter_totals(self, region: Str, totals: [Volume], from: Str = "2026-Q1") {
   for n, gigabytes in totals {
-    first_day = "2026-{(n * 3 + 1).zero_pad(2)}-01"
-    expect enter_usage(@engineer, region, first_day, "{gigabytes}").status() == 204
+    first_day = Quarter { index: quarter_named(from).index + n }.first_day()
+    expect enter_usage(@engineer, region, "{first_day}", "{gigabytes}").status() == 204
   }
 }
 
@@ -438,7 +450,7 @@ test "a share goes to the dearest overage, and then by name, however the regions
   with_server(() => {
     office = office_with(Draft { promises, last: "2026-Q1", shift_percent: 50 })
     for (region, used) in [("eu", 600), ("us", 1200), ("ap", 1200)] {
-      office.enter_quarters(region, [used])
+      office.enter_totals(region, [Volume(used)])
     }
 
     shown = office.statement("2026-Q1")
@@ -460,15 +472,15 @@ test "a region uses what can't be shifted before it uses a share that another co
       shift_percent: 25,
     })
 
-    office.enter_quarters("eu", [900, 900, 1100])
-    office.enter_quarters("us", [1000, 1000, 1050])
+    office.enter_totals("eu", [900, 900, 1100])
+    office.enter_totals("us", [1000, 1000, 1050])
     shown = office.statement("2026-Q3")
     expect overage_in(shown) == ["eu 0 0.00", "us 0 0.00"]
     expect draws_in(shown)
       == ["eu 75 eu 2026-Q1", "eu 25 eu 2026-Q2", "us 25 eu 2026-Q1", "us 25 eu 2026-Q2"]
     expect balances_in(shown, "expiring") == ["eu 2026-Q2 50 0"]
 
-    office.enter_quarters("eu", [900, 900, 1160])
+    office.enter_totals("eu", [900, 900, 1160])
     busier = office.statement("2026-Q3")
     expect overage_in(busier) == ["eu 0 0.00", "us 10 0.50"]
     expect draws_in(busier)
@@ -486,7 +498,7 @@ test "shares of the same age are used by name, and balances are still listed as 
     })
 
     for (region, used) in [("us", 800), ("eu", 800), ("ap", 1100)] {
-      office.enter_quarters(region, [used])
+      office.enter_totals(region, [Volume(used)])
     }
 
     shown = office.statement("2026-Q1")
@@ -544,10 +556,13 @@ test "a quarter of the contract is confirmed once it has ended and every region 
       expect conflict_in(confirm(eve, later)) == "quarter_not_ended"
     }
 
-    for path in [
-      "acme/eu/2026-04-01", "acme/us/2026-03-31", "acme/us/2026-07-01", "other/us/2026-04-01",
+    for (supplier, region, on_day) in [
+      ("acme", "eu", "2026-04-01"),
+      ("acme", "us", "2026-03-31"),
+      ("acme", "us", "2026-07-01"),
+      ("other", "us", "2026-04-01"),
     ] {
-      expect eve.put("/usage/{path}", `{"gigabytes":5}`).status() == 204
+      expect enter_usage(eve, region, on_day, "5", supplier).status() == 204
       expect conflict_in(confirm(eve, "2026-Q2")) == "no_usage"
     }
 
@@ -675,12 +690,12 @@ fn office_with_a_confirmed_year() -> Office {
 // Confirms a quarter, after entering 0 GB for each region that has no entry.
 fn confirm_as_it_is(engineer: TestClient, quarter: Str, contract_id: Int = 1) {
   supplier = engineer.get("/contracts/{contract_id}").text_at("supplier")
-  last_day = (Quarter.read(quarter) else panic("that's a quarter")).last_day()
+  last_day = quarter_named(quarter).last_day()
   shown = engineer.get("/contracts/{contract_id}/quarters/{quarter}")
   for at in 0..shown.int_at("regions.size") {
     if shown.int_at("regions.{at}.days_entered") > 0 { continue }
-    path = "/usage/{supplier}/{shown.text_at("regions.{at}.region")}/{last_day}"
-    expect engineer.put(path, `{"gigabytes":0}`).status() == 204
+    region = shown.text_at("regions.{at}.region")
+    expect enter_usage(engineer, region, "{last_day}", "0", supplier).status() == 204
   }
 
   expect confirm(engineer, quarter, contract_id).status() == 200
@@ -720,7 +735,7 @@ test "a bill isn't approved on missing usage, or until that usage is confirmed a
   with_server(() => {
     office = office_with(Draft { last: "2026-Q2" })
     (ann, eve) = (office.accountant, office.engineer)
-    office.enter_quarters("europe", [600])
+    office.enter_totals("europe", [600])
     whole = enter_bill(ann, "2026-Q1", [charge("eu", "shortfall", "1000", "20")]).int_at("id")
     office.expect_blocked(whole, "usage_not_confirmed")
     expect conflict_in(confirm(eve, "2026-Q1")) == "no_usage"
@@ -728,15 +743,15 @@ test "a bill isn't approved on missing usage, or until that usage is confirmed a
     expect shown.json_at("usage_confirmed") == "false" and shown.int_at("days_in_quarter") == 90
     expect shown.int_at("regions.0.days_entered") == 0
 
-    office.enter_quarters("eu", [600])
+    office.enter_totals("eu", [600])
     office.expect_blocked(whole, "usage_not_confirmed")
     expect confirm(eve, "2026-Q1").int_at("regions.0.days_entered") == 1
     office.expect_blocked(whole, "charges_differ")
 
     expect ann.post("/bills/{whole}/reject", "").status() == 200
     right = enter_bill(ann, "2026-Q1", [charge("eu", "shortfall", "400", "8")]).int_at("id")
-    office.enter_quarters("eu", [600, 50])
-    office.enter_quarters("europe", [0])
+    office.enter_totals("eu", [600, 50])
+    office.enter_totals("europe", [0])
     expect office.is_confirmed("2026-Q1")
 
     expect enter_usage(eve, "eu", "2026-01-02", "0").status() == 204
@@ -843,8 +858,12 @@ test "nothing changes an approved quarter" {
     expect accountant.delete("/contracts/1").status() == 409
 
     // Other quarters, regions and suppliers stay open.
-    for path in ["acme/eu/2026-04-01", "acme/asia/2026-01-01", "other/eu/2026-01-01"] {
-      expect engineer.put("/usage/{path}", `{"gigabytes":500}`).status() == 204
+    for (supplier, region, on_day) in [
+      ("acme", "eu", "2026-04-01"),
+      ("acme", "asia", "2026-01-01"),
+      ("other", "eu", "2026-01-01"),
+    ] {
+      expect enter_usage(engineer, region, on_day, "500", supplier).status() == 204
     }
 
     expect engineer.get("/contracts/1/quarters/2026-Q1").body == before
@@ -1212,8 +1231,8 @@ test "a quarter that was approved under the earlier order keeps it, and the next
     expect office.engineer.get("/bills/1").json_at("differences") == "[]"
     expect office.is_confirmed("2026-Q1") and not office.is_confirmed("2026-Q2")
 
-    for (region, used) in [("us", "1200"), ("eu", "1000"), ("ap", "1100")] {
-      expect enter_usage(office.engineer, region, "2026-04-01", used).status() == 204
+    for (region, used) in [("us", 1200), ("eu", 1000), ("ap", 1100)] {
+      office.enter_totals(region, [Volume(used)], from: "2026-Q2")
     }
 
     second = confirm(office.engineer, "2026-Q2")
@@ -1350,8 +1369,8 @@ test "a balance is listed on its last day, and not after" {
 // 1,000 GB a quarter, except that eu uses 600 in Q1, which is approved.
 fn office_to_amend(last: Str = "2026-Q4", makeup_quarters: Int = 2) -> Office {
   office = office_with(Draft { regions: ["eu", "us"], last, makeup_quarters, shift_percent: 50 })
-  office.enter_quarters("eu", [600, 1000, 1000, 1000])
-  office.enter_quarters("us", [1000, 1000, 1000, 1000])
+  office.enter_totals("eu", [600, 1000, 1000, 1000])
+  office.enter_totals("us", [1000, 1000, 1000, 1000])
   office.settle("2026-Q1", [charge("eu", "shortfall", "400", "8.00")])
   office
 }
@@ -1359,12 +1378,6 @@ fn office_to_amend(last: Str = "2026-Q4", makeup_quarters: Int = 2) -> Office {
 fn Office.settle(self, quarter: Str, charges: [Text]) {
   expect confirm(@engineer, quarter).status() == 200
   expect enter_and_approve(@accountant, quarter, charges).status() == 200
-}
-
-// Sets a region's usage for a quarter, on its first day.
-fn Office.set_usage(self, region: Str, quarter: Str, gigabytes: Int) -> Int {
-  first_day = (Quarter.read(quarter) else panic("that's a quarter")).first_day()
-  enter_usage(@engineer, region, "{first_day}", "{gigabytes}").status()
 }
 
 // `fields` has the amendment's terms, as members of a JSON object.
@@ -1386,8 +1399,8 @@ test "new prices apply from their quarter on, and a pending bill is compared wit
     office = office_to_amend()
     (ann, eve) = (office.accountant, office.engineer)
     first = office.statement("2026-Q1")
-    expect office.set_usage("eu", "2026-Q2", 1300) == 204
-      and confirm(eve, "2026-Q2").status() == 200
+    office.enter_totals("eu", [1300], from: "2026-Q2")
+    expect confirm(eve, "2026-Q2").status() == 200
     stale = enter_bill(ann, "2026-Q2", []).int_at("id")
     expect not eve.get("/bills/{stale}").contains("blocked_by")
 
@@ -1421,8 +1434,8 @@ test "a newer balance that expires first is used first" {
     office = office_to_amend()
     expect amend(office.accountant, "2026-Q2", `"makeup_quarters":0,"shift_percent":100`).status()
       == 201
-    expect office.set_usage("eu", "2026-Q2", 1100) == 204
-      and office.set_usage("us", "2026-Q2", 850) == 204
+    office.enter_totals("eu", [1100], from: "2026-Q2")
+    office.enter_totals("us", [850], from: "2026-Q2")
     shown = office.statement("2026-Q2")
     expect draws_in(shown) == ["eu 100 us 2026-Q2"]
     expect shown.json_at("regions.1.shortfall_amount") == "3.00"
@@ -1438,7 +1451,7 @@ test "an extension keeps a balance, and leaves the dates of earlier statements" 
     expect dated_in(office.statement("2026-Q1"), "carried_forward") == ["eu 400 200 2026-06-30"]
     expect dated_in(office.statement("2026-Q2"), "carried_forward") == ["eu 400 200 2026-09-30"]
 
-    expect office.set_usage("eu", "2026-Q3", 1300) == 204
+    office.enter_totals("eu", [1300], from: "2026-Q3")
     third = office.statement("2026-Q3")
     expect overage_in(third) == ["eu 0 0.00", "us 0 0.00"]
     expect dated_in(third, "expiring") == ["eu 100 100 2026-09-30"]
@@ -1459,8 +1472,8 @@ test "a dropped region's balance stays, and each quarter closes its own regions'
   with_server(() => {
     office = office_to_amend()
     (ann, eve) = (office.accountant, office.engineer)
-    expect office.set_usage("eu", "2026-Q2", 1500) == 204
-      and office.set_usage("ap", "2026-Q2", 1300) == 204
+    office.enter_totals("eu", [1500], from: "2026-Q2")
+    office.enter_totals("ap", [1300], from: "2026-Q2")
     expect confirm(eve, "2026-Q2").status() == 200
     expect amend(ann, "2026-Q2", listing(["us", "ap"])).status() == 201
     expect not office.is_confirmed("2026-Q2")
@@ -1473,14 +1486,14 @@ test "a dropped region's balance stays, and each quarter closes its own regions'
     expect conflict_in(confirm(eve, "2026-Q3")) == "no_usage"
 
     office.settle("2026-Q2", [charge("ap", "overage", "100", "5")])
-    expect office.set_usage("eu", "2026-Q2", 1) == 204
-      and office.set_usage("ap", "2026-Q1", 1) == 204
-    expect office.set_usage("ap", "2026-Q2", 1) == 409
-      and office.set_usage("eu", "2026-Q1", 1) == 409
+    expect enter_usage(eve, "eu", "2026-04-01", "1").status() == 204
+    expect enter_usage(eve, "ap", "2026-01-01", "1").status() == 204
+    expect enter_usage(eve, "ap", "2026-04-01", "1").status() == 409
+    expect enter_usage(eve, "eu", "2026-01-01", "1").status() == 409
 
     expect amend(ann, "2026-Q3", listing(["us", "ap", "eu"])).status() == 201
-    expect office.set_usage("eu", "2026-Q3", 1250) == 204
-      and office.set_usage("ap", "2026-Q3", 1000) == 204
+    office.enter_totals("eu", [1250], from: "2026-Q3")
+    office.enter_totals("ap", [1000], from: "2026-Q3")
     third = office.statement("2026-Q3")
     expect draws_in(third) == ["eu 200 eu 2026-Q1"]
     expect overage_in(third) == ["us 0 0.00", "ap 0 0.00", "eu 50 2.50"]
@@ -1559,7 +1572,7 @@ test "amendments apply on top of each other, and are deleted newest first" {
   with_server(() => {
     office = office_to_amend()
     ann = office.accountant
-    expect office.set_usage("us", "2026-Q3", 900) == 204
+    office.enter_totals("us", [900], from: "2026-Q3")
     expect amend(ann, "2026-Q3", `"shift_percent":0`).status() == 201
     expect amend(ann, "2026-Q3", `"makeup_quarters":0`).status() == 201
     expect dated_in(office.statement("2026-Q3"), "expiring")
@@ -1588,7 +1601,7 @@ test "an open quarter's terms can be corrected after a handover, and its right b
   with_server(() => {
     office = office_with(Draft {})
     (ann, eve) = (office.accountant, office.engineer)
-    office.enter_quarters("eu", [1000, 600, 1000, 100])
+    office.enter_totals("eu", [1000, 600, 1000, 100])
     office.settle("2026-Q1", [])
     expect amend(ann, "2026-Q3", ending("2026-Q3")).status() == 201
     successor = Draft { ..small, regions: ["eu"], first: "2026-Q4" }
@@ -1819,8 +1832,8 @@ test "the last release can't approve an amended quarter, whose overage it would 
     office = office_to_amend()
     ann = office.accountant
     expect amend(ann, "2026-Q2", `"shift_percent":100`).status() == 201
-    expect office.set_usage("eu", "2026-Q2", 600) == 204
-      and office.set_usage("us", "2026-Q2", 1500) == 204
+    office.enter_totals("eu", [600], from: "2026-Q2")
+    office.enter_totals("us", [1500], from: "2026-Q2")
     expect confirm(office.engineer, "2026-Q2").status() == 200
     unamended = [charge("eu", "shortfall", "400", "8"), charge("us", "overage", "100", "5")]
     id = enter_bill(ann, "2026-Q2", unamended).int_at("id")
@@ -1850,8 +1863,8 @@ test "when an amendment is added or deleted as its quarter is approved, only one
   (is_deleted, delays) = (each(false, true), each(race_delays))
   with_server(() => {
     (office, bo) = (office_to_amend(), hire("bo", :accountant))
-    expect office.set_usage("eu", "2026-Q2", 600) == 204
-      and office.set_usage("us", "2026-Q2", 1400) == 204
+    office.enter_totals("eu", [600], from: "2026-Q2")
+    office.enter_totals("us", [1400], from: "2026-Q2")
     expect amend(bo, "2026-Q2", `"shift_percent":0`).status() == 201
     before = statement_in(confirm(office.engineer, "2026-Q2"))
     owed = [charge("eu", "shortfall", "400", "8"), charge("us", "overage", "200", "10")]
@@ -1945,16 +1958,11 @@ test "a confirmation doesn't come to cover a region that's added as it arrives" 
 
 // Contract 1 runs through 2026, with two makeup quarters. eu promises 1,000 GB a quarter, and has
 // used this much in Q1, which is confirmed.
-fn office_that_used(gigabytes: Str) -> Office {
+fn office_that_used(gigabytes: Volume) -> Office {
   office = office_with(Draft { makeup_quarters: 2 })
-  office.confirm_usage("2026-Q1", gigabytes)
+  office.enter_totals("eu", [gigabytes])
+  expect confirm(office.engineer, "2026-Q1").status() == 200
   office
-}
-
-fn Office.confirm_usage(self, quarter: Str, gigabytes: Str) {
-  first_day = (Quarter.read(quarter) else panic("that's a quarter")).first_day()
-  expect enter_usage(@engineer, "eu", "{first_day}", gigabytes).status() == 204
-  expect confirm(@engineer, quarter).status() == 200
 }
 
 fn shortfall(gigabytes: Str, amount: Str) -> Text { charge("eu", "shortfall", gigabytes, amount) }
@@ -1991,7 +1999,7 @@ fn Office.expect_approved(self, id: Int, tolerated: [Str]) {
 
 test "a shortfall that's rounded down is approved, and we still go by our own figure" {
   with_server(() => {
-    office = office_that_used("599.6")
+    office = office_that_used(599.6)
     rounded = [shortfall("400", "8.00")]
     strict = enter_bill(office.accountant, "2026-Q1", rounded).int_at("id")
     office.expect_refused(strict, ["wrong_gigabytes"])
@@ -2015,7 +2023,7 @@ test "a shortfall that's rounded down is approved, and we still go by our own fi
 test "a charge may be off by the whole tolerance in either direction, and an exact one isn't listed" {
   (gigabytes, amount) = each(("401", "8.02"), ("399", "7.98"), ("400", "8.00"))
   with_server(() => {
-    office = office_that_used("600")
+    office = office_that_used(600)
     for beyond in [shortfall("401.001", "8.02"), shortfall("398.999", "7.98")] {
       office.expect_refused(office.enter_rounded([beyond]), ["wrong_gigabytes"])
     }
@@ -2028,7 +2036,7 @@ test "a charge may be off by the whole tolerance in either direction, and an exa
 
 test "a tolerated charge's amount has to be its own gigabytes at the price" {
   with_server(() => {
-    office = office_that_used("599.6")
+    office = office_that_used(599.6)
     for amount in ["9.00", "8.01"] {
       office.expect_refused(office.enter_rounded([shortfall("400", amount)]), ["wrong_gigabytes"])
     }
@@ -2039,16 +2047,17 @@ test "a tolerated charge's amount has to be its own gigabytes at the price" {
 
 test "a charge that isn't billed counts as 0 GB" {
   with_server(() => {
-    office = office_that_used("1001.5")
+    office = office_that_used(1001.5)
     office.expect_refused(office.enter_rounded([]), ["not_billed"])
-    office.confirm_usage("2026-Q1", "1000.4")
+    office.enter_totals("eu", [1000.4])
+    expect confirm(office.engineer, "2026-Q1").status() == 200
     office.expect_approved(office.enter_rounded([]), ["overage 0 0.00 0.400 0.02"])
   })
 }
 
 test "a charge that isn't owed counts as 0 GB" {
   with_server(() => {
-    office = office_that_used("1000")
+    office = office_that_used(1000)
     id = office.enter_rounded([shortfall("1", "0.02")])
     office.expect_approved(id, ["shortfall 1 0.02 0 0.00"])
     expect office.statement("2026-Q1").json_at("carried_forward") == "[]"
@@ -2057,9 +2066,10 @@ test "a charge that isn't owed counts as 0 GB" {
 
 test "overage that's rounded up is approved once the balance is used up" {
   with_server(() => {
-    office = office_that_used("600")
+    office = office_that_used(600)
     office.expect_approved(office.enter_rounded([shortfall("400", "8.00")]), [])
-    office.confirm_usage("2026-Q2", "1500.6")
+    office.enter_totals("eu", [1500.6], from: "2026-Q2")
+    expect confirm(office.engineer, "2026-Q2").status() == 200
     id = office.enter_rounded([overage("101", "5.05")], "2026-Q2")
     office.expect_approved(id, ["overage 101 5.05 100.600 5.03"])
   })
@@ -2067,21 +2077,25 @@ test "overage that's rounded up is approved once the balance is used up" {
 
 test "no tolerance lets overage through while a balance that could cover it remains" {
   with_server(() => {
-    office = office_that_used("600")
+    office = office_that_used(600)
     (owed, extra) = (shortfall("400", "8.00"), overage("1", "0.05"))
     office.expect_refused(office.enter_rounded([owed, extra]), ["wrong_gigabytes"])
     office.expect_approved(office.enter_rounded([owed]), [])
 
-    for (used, reason) in [
-      ("1000", "wrong_gigabytes"),
-      ("1000.6", "prepaid_applies"),
-      ("1399.999", "prepaid_applies"),
-    ] {
-      office.confirm_usage("2026-Q2", used)
+    cases: List<(Volume, Str)> = [
+      (1000, "wrong_gigabytes"),
+      (1000.6, "prepaid_applies"),
+      (1399.999, "prepaid_applies"),
+    ]
+
+    for (used, reason) in cases {
+      office.enter_totals("eu", [used], from: "2026-Q2")
+      expect confirm(office.engineer, "2026-Q2").status() == 200
       office.expect_refused(office.enter_rounded([extra], "2026-Q2"), [reason])
     }
 
-    office.confirm_usage("2026-Q2", "1400")
+    office.enter_totals("eu", [1400], from: "2026-Q2")
+    expect confirm(office.engineer, "2026-Q2").status() == 200
     office.expect_approved(office.enter_rounded([extra], "2026-Q2"), ["overage 1 0.05 0 0.00"])
   })
 }
@@ -2101,15 +2115,17 @@ test "no tolerance lets a region be charged both a shortfall and overage" {
 
   (allowed, tolerated) = each(choices)
   with_server(() => {
-    office = office_that_used("1000")
+    office = office_that_used(1000)
     office.expect_refused(office.enter_rough([short, over]), ["wrong_gigabytes", "wrong_gigabytes"])
 
-    office.confirm_usage("2026-Q1", "1005")
+    office.enter_totals("eu", [1005])
+    expect confirm(office.engineer, "2026-Q1").status() == 200
     id = office.enter_rough([overage("5", "0.25"), shortfall("1", "0.02")])
     expect lines_of(office.engineer.get("/bills/{id}"), "differences", ["kind"]) == ["shortfall"]
     office.expect_refused(id, ["wrong_gigabytes"])
 
-    office.confirm_usage("2026-Q1", "1000")
+    office.enter_totals("eu", [1000])
+    expect confirm(office.engineer, "2026-Q1").status() == 200
     office.expect_approved(office.enter_rough(allowed), [tolerated])
   })
 }
@@ -2117,8 +2133,8 @@ test "no tolerance lets a region be charged both a shortfall and overage" {
 test "no tolerance lets overage through where the region fell short, even with no balance left" {
   with_server(() => {
     office = office_with(Draft { regions: ["eu", "us"], shift_percent: 100 })
-    office.enter_quarters("eu", [995])
-    office.enter_quarters("us", [1005])
+    office.enter_totals("eu", [995])
+    office.enter_totals("us", [1005])
     expect draws_in(confirm(office.engineer, "2026-Q1")) == ["us 5 eu 2026-Q1"]
 
     over = overage("10", "0.50")
@@ -2186,7 +2202,7 @@ test "so does one that was approved with overage for a region that fell short" {
 
 test "a tolerance excuses no other ground for refusing a bill" {
   with_server(() => {
-    office = office_that_used("600")
+    office = office_that_used(600)
     right = shortfall("400", "8.00")
     twice = office.enter_rounded([right, shortfall("0.5", "0.01")])
     office.expect_refused(twice, ["billed_twice", "billed_twice"])
@@ -2200,7 +2216,7 @@ test "a tolerance excuses no other ground for refusing a bill" {
 
 test "a tolerance is from 0 to 10 GB, is 0 if it's left out, and is only shown with the charges" {
   with_server(() => {
-    ann = office_that_used("600").accountant
+    ann = office_that_used(600).accountant
     for wrong in ["-1", "10.001", "0.0005", "null", `"11"`, `"one"`, "true"] {
       expect enter_bill(ann, "2026-Q1", [], tolerance: wrong).status() == 400
     }
@@ -2233,7 +2249,7 @@ test "a bill from before there were tolerances has none" {
 
 test "the database keeps a tolerance within its limits, and as it was entered" {
   with_server(() => {
-    expect enter_bill(office_that_used("600").accountant, "2026-Q1", []).status() == 201
+    expect enter_bill(office_that_used(600).accountant, "2026-Q1", []).status() == 201
     expect outcome_of(["update bill set tolerance_gb = 1"]) == broke("tolerance_is_final")
     wrong: List<Volume> = [-0.001, 10.001]
     for tolerance in wrong {
@@ -2251,7 +2267,7 @@ test "the database keeps a tolerance within its limits, and as it was entered" {
 test "the database allows each charge its bill's tolerance, and no more" {
   edge = each(shortfall("399", "7.98"), shortfall("401", "8.02"))
   with_server(() => {
-    office = office_that_used("600")
+    office = office_that_used(600)
     ann = office.accountant
     wrong_bills: List<(List<Text>, Text)> = [
       ([], "approved_within_its_tolerance"),
@@ -2270,7 +2286,8 @@ test "the database allows each charge its bill's tolerance, and no more" {
 
     expect force_approval(ann, "2026-Q1", [edge], tolerance: "1") == "saved"
 
-    office.confirm_usage("2026-Q2", "1500")
+    office.enter_totals("eu", [1500], from: "2026-Q2")
+    expect confirm(office.engineer, "2026-Q2").status() == 200
     expect force_approval(ann, "2026-Q2", [overage("501.001", "25.05")], tolerance: "1")
       == broke("approved_within_its_tolerance")
     expect force_approval(ann, "2026-Q2", [overage("501", "25.05")], tolerance: "1") == "saved"
@@ -2334,8 +2351,7 @@ fn expect_paid_only_when_billed(invoices: [Invoice]) {
     expect enter_contract(accountant, Draft { ..small, first: "2026-Q3", supplier }).status() == 201
     for (quarter, on_day) in [("2026-Q3", "2026-07-01"), ("2026-Q4", "2026-10-01")] {
       for region in Region.all {
-        expect engineer.put("/usage/{supplier}/{region.name}/{on_day}", `{"gigabytes":99}`).status()
-          == 204
+        expect enter_usage(engineer, region.name, on_day, "99", supplier).status() == 204
         is_paid["{n + 1} {region.name} {quarter}"] = false
       }
 
@@ -2407,7 +2423,7 @@ test "a confirmation and a pending bill show the supplier's traffic that's under
       expect enter_usage(eve, region, on_day, gigabytes).status() == 204
     }
 
-    expect eve.put("/usage/other/europe/2026-02-01", `{"gigabytes":9}`).status() == 204
+    expect enter_usage(eve, "europe", "2026-02-01", "9", supplier: "other").status() == 204
     confirmed = confirm(eve, "2026-Q1")
     expect confirmed.status() == 200
     expect confirmed.json_at("unmatched")
@@ -2464,8 +2480,8 @@ fn expect_all_traffic_shown(strays: [Stray]) {
   expect enter_usage(engineer, "eu", "2026-04-02", "0").status() == 204
   for stray in Map.of(strays, each => ((each.is_acme, each.spelling, each.day), each)).values() {
     (supplier, region) = (if stray.is_acme { "acme" } else { "other" }, spellings[stray.spelling])
-    path = "/usage/{supplier}/{region}/2026-{days_around[stray.day]}"
-    expect engineer.put(path, "\{\"gigabytes\":{stray.gigabytes}}").status() == 204
+    on_day = "2026-{days_around[stray.day]}"
+    expect enter_usage(engineer, region, on_day, "{stray.gigabytes}", supplier).status() == 204
     if stray.is_acme and 1 <= stray.day <= 3 { totals.get_or_insert(region, 0) += stray.gigabytes }
   }
 
@@ -2750,9 +2766,10 @@ fn expect_approval_only_when_confirmed(steps: [UsageStep]) {
     match step {
       :enter(period, is_last_day, is_zero) => {
         days = if period.is_second { ["04-01", "06-30"] } else { ["01-01", "03-31"] }
-        path = "/usage/{period.site.supplier}/{period.site.region}/2026-{days[Int(is_last_day)]}"
+        (site, on_day) = (period.site, "2026-{days[Int(is_last_day)]}")
         gigabytes = if is_zero { 0 } else { 1 }
-        expect engineer.put(path, "\{\"gigabytes\":{gigabytes}}").status() == 204
+        reply = enter_usage(engineer, site.region, on_day, "{gigabytes}", site.supplier)
+        expect reply.status() == 204
         if entered.get((period, is_last_day)) != gigabytes { _ = confirmed.swap_remove(period) }
         entered[(period, is_last_day)] = gigabytes
       }
@@ -2945,7 +2962,7 @@ fn Book.expect_shown(self, office: Office) {
 
 fn expect_books_kept(seed: u64) {
   office = new_office()
-  for region in all_regions { office.enter_quarters(region, [900, 1100, 950, 1200]) }
+  for region in all_regions { office.enter_totals(region, [900, 1100, 950, 1200]) }
   for (region, first, last) in [("eu", "2026-Q1", "2026-Q3"), ("us", "2026-Q2", "2026-Q4")] {
     draft = Draft { ..small, regions: [region], first, last }
     expect enter_contract(office.accountant, draft).status() == 201
@@ -2976,7 +2993,8 @@ fn expect_books_kept(seed: u64) {
       }
       else => {
         is_closed = books.any(each => n < each.next and each.regions()[n].has(region))
-        expect office.set_usage(region, in_2026(n), 1000 + step)
+        first_day = quarter_named(in_2026(n)).first_day()
+        expect enter_usage(office.engineer, region, "{first_day}", "{1000 + step}").status()
           == if is_closed { 409 } else { 204 }
         for edit each in books {
           if not is_closed and each.regions()[n].has(region) { _ = each.confirmed.swap_remove(n) }
@@ -3009,9 +3027,9 @@ fn set_up_office(name: Str) -> Customer {
   (accountant, engineer) = (hire("{name} accountant", :accountant), hire(name, :engineer))
   supplier = name.lower_ascii()
   id = enter_contract(accountant, Draft { ..small, supplier }).int_at("id")
-  _ = engineer.put("/usage/{supplier}/eu/2026-01-05", `{"gigabytes":100}`)
-  for path in ["us/2026-01-05", "eu/2026-04-05", "us/2026-04-05"] {
-    _ = engineer.put("/usage/{supplier}/{path}", `{"gigabytes":0}`)
+  _ = enter_usage(engineer, "eu", "2026-01-05", "100", supplier)
+  for (region, on_day) in [("us", "2026-01-05"), ("eu", "2026-04-05"), ("us", "2026-04-05")] {
+    _ = enter_usage(engineer, region, on_day, "0", supplier)
   }
 
   for quarter in ["2026-Q1", "2026-Q2"] { expect confirm(engineer, quarter, id).status() == 200 }
@@ -3057,7 +3075,7 @@ fn set_up_with_wrong_overage(name: Str) -> Customer {
   (accountant, engineer, supplier) = (office.people[0], office.people[1], name.lower_ascii())
   id = enter_contract(accountant, Draft { ..small, regions: ["asia", "africa"], supplier })
     .int_at("id")
-  _ = engineer.put("/usage/{supplier}/asia/2026-01-05", `{"gigabytes":120}`)
+  _ = enter_usage(engineer, "asia", "2026-01-05", "120", supplier)
   confirm_as_it_is(engineer, "2026-Q1", id)
   charges = [charge("africa", "shortfall", "100", "2"), charge("asia", "overage", "20", "1")]
   wrong = enter_bill(accountant, "2026-Q1", charges, id).int_at("id")
@@ -3066,7 +3084,7 @@ fn set_up_with_wrong_overage(name: Str) -> Customer {
   // These are easy to approve or delete, for the same reason.
   for region in ["north", "south"] {
     spare = enter_contract(accountant, Draft { ..small, regions: [region], supplier }).int_at("id")
-    _ = engineer.put("/usage/{supplier}/{region}/2026-01-05", `{"gigabytes":100}`)
+    _ = enter_usage(engineer, region, "2026-01-05", "100", supplier)
     expect confirm(engineer, "2026-Q1", spare).status() == 200
     expect enter_bill(accountant, "2026-Q1", [], spare).status() == 201
   }
