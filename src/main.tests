@@ -46,9 +46,12 @@ fn with_token(name: Str, token: Str) -> TestClient {
 
 fn admin() -> TestClient { with_token("admin", admin_token) }
 
+fn add_account(client: TestClient, name: Str, role: Str) -> Reply {
+  client.post("/accounts", json.object().text("name", name).text("role", role).finish())
+}
+
 fn hire(name: Str, role: Role) -> TestClient {
-  body = json.object().text("name", name).text("role", role.name).finish()
-  id = admin().post("/accounts", body).int_at("id")
+  id = add_account(admin(), name, role.name).int_at("id")
   with_token(name, admin().post("/accounts/{id}/token", "").text_at("token"))
 }
 
@@ -105,8 +108,7 @@ test "each account is reached by its newest token, and by none that came before"
       operator = with_token("admin", setting)
       match step {
         :add_account(role) => {
-          body = json.object().text("name", "ann").text("role", role.name).finish()
-          expect operator.post("/accounts", body).int_at("id") == tokens.size + 1
+          expect add_account(operator, "ann", role.name).int_at("id") == tokens.size + 1
           tokens.push([])
         }
         :issue(choice) => {
@@ -620,6 +622,14 @@ fn charge(region: Str, kind: Str, gigabytes: Str, amount: Str) -> Text {
   "\{\"region\":\"{region}\",\"kind\":\"{kind}\",\"gigabytes\":{gigabytes},\"amount\":{amount}}"
 }
 
+fn shortfall(region: Str, gigabytes: Str, amount: Str) -> Text {
+  charge(region, "shortfall", gigabytes, amount)
+}
+
+fn overage(region: Str, gigabytes: Str, amount: Str) -> Text {
+  charge(region, "overage", gigabytes, amount)
+}
+
 fn enter_bill(
   client: TestClient,
   quarter: Str,
@@ -638,12 +648,12 @@ fn enter_bill(
 }
 
 // What `office_with_a_year` owes for its first quarter.
-fn first_charges() -> List<Text> { [charge("eu", "shortfall", "40", "0.80")] }
+fn first_charges() -> List<Text> { [shortfall("eu", "40", "0.80")] }
 
 test "a bill shows how it differs from the usage as that is now" {
   with_server(() => {
     Office { accountant, engineer } = office_with_a_year()
-    id = enter_bill(accountant, "2026-Q2", [charge("us", "overage", "15", "0.75")]).int_at("id")
+    id = enter_bill(accountant, "2026-Q2", [overage("us", "15", "0.75")]).int_at("id")
     shown = engineer.get("/bills/{id}")
     expect shown.text_at("status") == "pending" and shown.json_at("charges.0.amount") == "0.75"
     expect shown.json_at("differences")
@@ -666,7 +676,7 @@ test "only an accountant enters a bill, and only one for each of a contract's qu
     expect enter_bill(engineer, "2026-Q1", []).status() == 403
     expect enter_bill(accountant, "2026-Q1", [], contract_id: 2).status() == 404
     expect enter_bill(accountant, "2025-Q4", []).status() == 400
-    expect enter_bill(accountant, "2026-Q1", [charge("eu", "overage", "1", "-1")]).status() == 400
+    expect enter_bill(accountant, "2026-Q1", [overage("eu", "1", "-1")]).status() == 400
     expect enter_bill(accountant, "2026-Q1", List.filled(201, first_charges()[0])).status() == 400
     expect enter_bill(accountant, "2026-Q1", []).status() == 201
     expect enter_bill(accountant, "2026-Q1", first_charges()).status() == 409
@@ -676,9 +686,15 @@ test "only an accountant enters a bill, and only one for each of a contract's qu
 // ## Approval
 
 fn approve(client: TestClient, id: Int) -> Reply { client.post("/bills/{id}/approve", "") }
+fn reject(client: TestClient, id: Int) -> Reply { client.post("/bills/{id}/reject", "") }
 
-fn enter_and_approve(client: TestClient, quarter: Str, charges: [Text]) -> Reply {
-  approve(client, enter_bill(client, quarter, charges).int_at("id"))
+fn enter_and_approve(
+  client: TestClient,
+  quarter: Str,
+  charges: [Text],
+  contract_id: Int = 1,
+) -> Reply {
+  approve(client, enter_bill(client, quarter, charges, contract_id).int_at("id"))
 }
 
 fn office_with_a_confirmed_year() -> Office {
@@ -705,22 +721,21 @@ test "overage that a prepaid balance covers isn't approved, but the corrected bi
   with_server(() => {
     Office { accountant, engineer } = office_with_a_confirmed_year()
     first = enter_bill(accountant, "2026-Q1", first_charges()).int_at("id")
-    wrong = enter_bill(accountant, "2026-Q2", [charge("us", "overage", "15", "0.75")]).int_at("id")
-    expect approve(accountant, wrong).text_at("code") == "earlier_quarter_open"
+    wrong = enter_bill(accountant, "2026-Q2", [overage("us", "15", "0.75")]).int_at("id")
+    expect conflict_in(approve(accountant, wrong)) == "earlier_quarter_open"
     expect approve(engineer, first).status() == 403
     expect approve(accountant, first).int_at("decided_by") == 2
-    expect approve(accountant, wrong).text_at("code") == "charges_differ"
+    expect conflict_in(approve(accountant, wrong)) == "charges_differ"
 
-    expect engineer.post("/bills/{wrong}/reject", "").status() == 403
-    expect accountant.post("/bills/{wrong}/reject", "").text_at("status") == "rejected"
-    expect approve(accountant, wrong).text_at("code") == "already_decided"
+    expect reject(engineer, wrong).status() == 403
+    expect reject(accountant, wrong).text_at("status") == "rejected"
+    expect conflict_in(approve(accountant, wrong)) == "already_decided"
 
     // A rejected bill doesn't settle its quarter.
-    third =
-      enter_bill(accountant, "2026-Q3", [charge("us", "shortfall", "20", "0.40")]).int_at("id")
-    expect approve(accountant, third).text_at("code") == "earlier_quarter_open"
+    third = enter_bill(accountant, "2026-Q3", [shortfall("us", "20", "0.40")]).int_at("id")
+    expect conflict_in(approve(accountant, third)) == "earlier_quarter_open"
 
-    corrected = enter_and_approve(accountant, "2026-Q2", [charge("us", "overage", "5", "0.25")])
+    corrected = enter_and_approve(accountant, "2026-Q2", [overage("us", "5", "0.25")])
     expect corrected.text_at("status") == "approved"
     expect approve(accountant, third).text_at("status") == "approved"
   })
@@ -736,7 +751,7 @@ test "a bill isn't approved on missing usage, or until that usage is confirmed a
     office = office_with(Draft { last: "2026-Q2" })
     (ann, eve) = (office.accountant, office.engineer)
     office.enter_totals("europe", [600])
-    whole = enter_bill(ann, "2026-Q1", [charge("eu", "shortfall", "1000", "20")]).int_at("id")
+    whole = enter_bill(ann, "2026-Q1", [shortfall("eu", "1000", "20")]).int_at("id")
     office.expect_blocked(whole, "usage_not_confirmed")
     expect conflict_in(confirm(eve, "2026-Q1")) == "no_usage"
     shown = office.statement("2026-Q1")
@@ -748,8 +763,8 @@ test "a bill isn't approved on missing usage, or until that usage is confirmed a
     expect confirm(eve, "2026-Q1").int_at("regions.0.days_entered") == 1
     office.expect_blocked(whole, "charges_differ")
 
-    expect ann.post("/bills/{whole}/reject", "").status() == 200
-    right = enter_bill(ann, "2026-Q1", [charge("eu", "shortfall", "400", "8")]).int_at("id")
+    expect reject(ann, whole).status() == 200
+    right = enter_bill(ann, "2026-Q1", [shortfall("eu", "400", "8")]).int_at("id")
     office.enter_totals("eu", [600, 50])
     office.enter_totals("europe", [0])
     expect office.is_confirmed("2026-Q1")
@@ -765,10 +780,10 @@ test "a bill waits for its quarter to end" {
   with_server(() => {
     office = office_with(Draft { ..small, regions: ["eu"], first: "2027-Q1" })
     (ann, eve) = (office.accountant, office.engineer)
-    id = enter_bill(ann, "2027-Q1", [charge("eu", "shortfall", "100", "2")]).int_at("id")
+    id = enter_bill(ann, "2027-Q1", [shortfall("eu", "100", "2")]).int_at("id")
     pass_days(30)
     expect conflict_in(confirm(eve, "2027-Q1")) == "quarter_not_ended"
-    expect approve(ann, id).text_at("code") == "quarter_not_ended"
+    expect conflict_in(approve(ann, id)) == "quarter_not_ended"
     pass_days(1)
     confirm_as_it_is(eve, "2027-Q1")
     expect approve(ann, id).status() == 200
@@ -792,7 +807,7 @@ test "a bill waits for its quarter to end by the database's clock too, and says 
     draft = Draft { ..small, regions: ["eu"], first: "2027-Q1", minimum_gb: 1000 }
     expect enter_contract(ann, draft).status() == 201
     expect enter_usage(eve, "eu", "2027-01-05", "600").status() == 204
-    id = enter_bill(ann, "2027-Q1", [shortfall("400", "8.00")]).int_at("id")
+    id = enter_bill(ann, "2027-Q1", [shortfall("eu", "400", "8.00")]).int_at("id")
 
     office.expect_blocked(id, "quarter_not_ended")
     expect confirm(eve, "2027-Q1").status() == 200
@@ -820,7 +835,7 @@ test "whatever the clocks say, a bill shows the refusal that it gets, or is appr
     first = if is_next { "2027-Q1" } else { "2026-Q4" }
     expect enter_contract(ann, Draft { ..small, regions: ["eu"], first }).status() == 201
     if is_confirmed { confirm_as_it_is(eve, "2027-Q1") }
-    charges: List<Text> = if is_right { [shortfall("100", "2")] } else { [] }
+    charges: List<Text> = if is_right { [shortfall("eu", "100", "2")] } else { [] }
     id = enter_bill(ann, "2027-Q1", charges).int_at("id")
 
     // Each clock ends up at 23:00 on the quarter's last day, or just past midnight.
@@ -853,7 +868,7 @@ test "nothing changes an approved quarter" {
     }
 
     expect approve(accountant, id).status() == 409
-    expect accountant.post("/bills/{id}/reject", "").status() == 409
+    expect reject(accountant, id).status() == 409
     expect enter_bill(accountant, "2026-Q1", first_charges()).status() == 409
     expect accountant.delete("/contracts/1").status() == 409
 
@@ -941,7 +956,7 @@ test "an approval that's sent again after a lost reply gets the first answer" {
     ann = hire("ann", :accountant)
     expect enter_contract(ann, Draft { ..small, regions: ["eu"] }).status() == 201
     confirm_as_it_is(hire("eve", :engineer), "2026-Q1")
-    id = enter_bill(ann, "2026-Q1", [charge("eu", "shortfall", "100", "2")]).int_at("id")
+    id = enter_bill(ann, "2026-Q1", [shortfall("eu", "100", "2")]).int_at("id")
     retrying = ann.with_header("idempotency-key", "k")
     _ = simulate(only: [:lost_reply], () => approve(retrying, id))
     expect approve(retrying, id).text_at("status") == "approved"
@@ -1035,7 +1050,7 @@ fn force_approval(
   outcome = outcome_of([
     "update bill set status = 'approved', draw_order = 'by_price', saw_amendments = true where id = {id}",
   ])
-  if outcome != "saved" { expect client.post("/bills/{id}/reject", "").status() == 200 }
+  if outcome != "saved" { expect reject(client, id).status() == 200 }
   outcome
 }
 
@@ -1045,13 +1060,13 @@ test "the database refuses to approve a wrong shortfall, a wrong price or imposs
     short = first_charges()[0]
     wrong_bills: List<(List<Text>, Text)> = [
       ([], "approved_within_its_tolerance"),
-      ([charge("eu", "shortfall", "40.001", "0.80")], "approved_within_its_tolerance"),
-      ([charge("eu", "shortfall", "39.999", "0.80")], "approved_within_its_tolerance"),
-      ([short, charge("us", "overage", "0.001", "0")], "approved_within_its_tolerance"),
-      ([charge("eu", "shortfall", "40", "0.81")], "approved_at_its_quarters_prices"),
-      ([short, charge("us", "overage", "0", "0.01")], "approved_at_its_quarters_prices"),
-      ([short, charge("asia", "overage", "0", "0")], "approved_at_its_quarters_prices"),
-      (List.filled(2, charge("eu", "shortfall", "20", "0.40")), "approved_with_each_charge_once"),
+      ([shortfall("eu", "40.001", "0.80")], "approved_within_its_tolerance"),
+      ([shortfall("eu", "39.999", "0.80")], "approved_within_its_tolerance"),
+      ([short, overage("us", "0.001", "0")], "approved_within_its_tolerance"),
+      ([shortfall("eu", "40", "0.81")], "approved_at_its_quarters_prices"),
+      ([short, overage("us", "0", "0.01")], "approved_at_its_quarters_prices"),
+      ([short, overage("asia", "0", "0")], "approved_at_its_quarters_prices"),
+      (List.filled(2, shortfall("eu", "20", "0.40")), "approved_with_each_charge_once"),
     ]
 
     for (charges, rule) in wrong_bills {
@@ -1072,7 +1087,7 @@ test "the database refuses to approve a quarter out of order, or before it has e
       confirm_as_it_is(eve, quarter, id)
     }
 
-    owed = [charge("eu", "shortfall", "100", "2")]
+    owed = [shortfall("eu", "100", "2")]
     expect force_approval(ann, "2026-Q4", owed, contract_id: 2) == broke("approved_in_order")
     expect force_approval(ann, "2026-Q3", owed, contract_id: 2) == "saved"
     expect force_approval(ann, "2026-Q4", owed) == "saved"
@@ -1120,10 +1135,9 @@ test "the database's rules go by each quarter's own regions, minimums and prices
     expect confirm(engineer, "2026-Q2").status() == 200
     expect enter_usage(engineer, "eu", "2026-04-01", "1").status() == 204
     expect force_approval(accountant, "2026-Q2", []) == broke("approved_within_its_tolerance")
-    expect force_approval(accountant, "2026-Q2", [charge("us", "shortfall", "5", "0.10")])
+    expect force_approval(accountant, "2026-Q2", [shortfall("us", "5", "0.10")])
       == broke("approved_at_its_quarters_prices")
-    expect force_approval(accountant, "2026-Q2", [charge("us", "shortfall", "5", "0.50")])
-      == "saved"
+    expect force_approval(accountant, "2026-Q2", [shortfall("us", "5", "0.50")]) == "saved"
 
     expect outcome_of(["delete from amendment"]) == broke("no_amendment_deleted_after_approval")
     expect outcome_of(["update amendment set shift_percent = 0"]) == broke("amendment_is_final")
@@ -1161,7 +1175,7 @@ test "a contract with no approved bill is deleted with its bills, and leaves its
   with_server(() => {
     ann = office_with_a_year().accountant
     rejected = enter_bill(ann, "2026-Q1", first_charges()).int_at("id")
-    expect ann.post("/bills/{rejected}/reject", "").status() == 200
+    expect reject(ann, rejected).status() == 200
     expect enter_bill(ann, "2026-Q1", first_charges()).status() == 201
 
     expect ann.delete("/contracts/1").status() == 204
@@ -1334,8 +1348,8 @@ test "an approval neither pays for another contract's shortfall nor settles its 
     expect enter_contract(ann, draft).status() == 201
     expect ann.get("/prepaid?supplier=other").json_at("items.0.is_paid") == "false"
 
-    bill = enter_bill(ann, "2026-Q4", [charge("eu", "shortfall", "100", "2")], contract_id: 2)
-    expect approve(ann, bill.int_at("id")).text_at("code") == "earlier_quarter_open"
+    refused = enter_and_approve(ann, "2026-Q4", [shortfall("eu", "100", "2")], contract_id: 2)
+    expect conflict_in(refused) == "earlier_quarter_open"
   })
 }
 
@@ -1371,7 +1385,7 @@ fn office_to_amend(last: Str = "2026-Q4", makeup_quarters: Int = 2) -> Office {
   office = office_with(Draft { regions: ["eu", "us"], last, makeup_quarters, shift_percent: 50 })
   office.enter_totals("eu", [600, 1000, 1000, 1000])
   office.enter_totals("us", [1000, 1000, 1000, 1000])
-  office.settle("2026-Q1", [charge("eu", "shortfall", "400", "8.00")])
+  office.settle("2026-Q1", [shortfall("eu", "400", "8.00")])
   office
 }
 
@@ -1420,8 +1434,8 @@ test "new prices apply from their quarter on, and a pending bill is compared wit
     expect lines_of(second, "regions", prices)[0] == "800 0.030000 0.060000 0.00"
     office.expect_blocked(stale, "charges_differ")
 
-    expect ann.post("/bills/{stale}/reject", "").status() == 200
-    expect enter_and_approve(ann, "2026-Q2", [charge("eu", "overage", "100", "6")]).status() == 200
+    expect reject(ann, stale).status() == 200
+    expect enter_and_approve(ann, "2026-Q2", [overage("eu", "100", "6")]).status() == 200
     expect office.statement("2026-Q1").body == first.body
     expect lines_of(first, "regions", prices)[0] == "1000 0.020000 0.050000 8.00"
     expect conflict_in(amend(ann, "2026-Q1", fields)) == "quarter_approved"
@@ -1485,7 +1499,7 @@ test "a dropped region's balance stays, and each quarter closes its own regions'
     expect lines_of(eve.get("/usage?unmatched=true&quarter=2026-Q2"), "items", ["region"]) == ["eu"]
     expect conflict_in(confirm(eve, "2026-Q3")) == "no_usage"
 
-    office.settle("2026-Q2", [charge("ap", "overage", "100", "5")])
+    office.settle("2026-Q2", [overage("ap", "100", "5")])
     expect enter_usage(eve, "eu", "2026-04-01", "1").status() == 204
     expect enter_usage(eve, "ap", "2026-01-01", "1").status() == 204
     expect enter_usage(eve, "ap", "2026-04-01", "1").status() == 409
@@ -1552,10 +1566,10 @@ test "a quarter leaves the contract only once its bill is rejected, and comes ba
     (ann, eve) = (office.accountant, office.engineer)
     for quarter in ["2026-Q3", "2026-Q4"] { expect confirm(eve, quarter).status() == 200 }
     expect enter_bill(ann, "2026-Q3", []).status() == 201
-    id = enter_bill(ann, "2026-Q4", [charge("eu", "overage", "1", "0.05")]).int_at("id")
+    id = enter_bill(ann, "2026-Q4", [overage("eu", "1", "0.05")]).int_at("id")
     expect conflict_in(amend(ann, "2026-Q3", ending("2026-Q3"))) == "bill_pending"
 
-    expect ann.post("/bills/{id}/reject", "").status() == 200
+    expect reject(ann, id).status() == 200
     expect amend(ann, "2026-Q3", ending("2026-Q3")).status() == 201
     expect eve.get("/bills/{id}").json_at("differences") == "[]"
     expect eve.get("/bills/{id}").json_at("tolerated") == "[]"
@@ -1607,10 +1621,10 @@ test "an open quarter's terms can be corrected after a handover, and its right b
     successor = Draft { ..small, regions: ["eu"], first: "2026-Q4" }
     expect enter_contract(ann, successor).int_at("id") == 2
     expect confirm(eve, "2026-Q4", contract_id: 2).status() == 200
-    expect approve(ann, enter_bill(ann, "2026-Q4", [], contract_id: 2).int_at("id")).status() == 200
+    expect enter_and_approve(ann, "2026-Q4", [], contract_id: 2).status() == 200
 
     expect amend(ann, "2026-Q2", eu_minimum(800)).status() == 201
-    office.settle("2026-Q2", [shortfall("200", "4.00")])
+    office.settle("2026-Q2", [shortfall("eu", "200", "4.00")])
     expect office.minimums(3) == ["eu 1000", "eu 800", "eu 800"]
     expect eve.get("/contracts/1").text_at("last_quarter") == "2026-Q3"
     expect office.statement("2026-Q4").status() == 404
@@ -1682,7 +1696,7 @@ test "a change to the amendments gets the first refusal that applies" {
     for refused in try_both(ann, fields) { expect conflict_in(refused) == "later_amendment" }
     expect ann.delete("/contracts/1/amendments/3").status() == 204
     for refused in try_both(ann, fields) { expect conflict_in(refused) == "bill_pending" }
-    expect ann.post("/bills/{id}/reject", "").status() == 200
+    expect reject(ann, id).status() == 200
     for refused in try_both(ann, fields) {
       expect refused.status() == 409 and refused.contains("Another contract")
     }
@@ -1797,7 +1811,7 @@ test "an amendment isn't deleted if that would give the contract more than 50 re
     pending = enter_bill(ann, "2027-Q1", []).int_at("id")
     rival = enter_contract(ann, Draft { ..small, regions: ["a23"] }).int_at("id")
     expect conflict_in(ann.delete("/contracts/1/amendments/2")) == "bill_pending"
-    expect ann.post("/bills/{pending}/reject", "").status() == 200
+    expect reject(ann, pending).status() == 200
     overlap = ann.delete("/contracts/1/amendments/2")
     expect overlap.status() == 409 and overlap.contains("Another contract")
     expect ann.delete("/contracts/{rival}").status() == 204
@@ -1835,7 +1849,7 @@ test "the last release can't approve an amended quarter, whose overage it would 
     office.enter_totals("eu", [600], from: "2026-Q2")
     office.enter_totals("us", [1500], from: "2026-Q2")
     expect confirm(office.engineer, "2026-Q2").status() == 200
-    unamended = [charge("eu", "shortfall", "400", "8"), charge("us", "overage", "100", "5")]
+    unamended = [shortfall("eu", "400", "8"), overage("us", "100", "5")]
     id = enter_bill(ann, "2026-Q2", unamended).int_at("id")
     office.expect_blocked(id, "charges_differ")
 
@@ -1867,7 +1881,7 @@ test "when an amendment is added or deleted as its quarter is approved, only one
     office.enter_totals("us", [1400], from: "2026-Q2")
     expect amend(bo, "2026-Q2", `"shift_percent":0`).status() == 201
     before = statement_in(confirm(office.engineer, "2026-Q2"))
-    owed = [charge("eu", "shortfall", "400", "8"), charge("us", "overage", "200", "10")]
+    owed = [shortfall("eu", "400", "8"), overage("us", "200", "10")]
     id = enter_bill(bo, "2026-Q2", owed).int_at("id")
     statuses = race(delays, i => {
       if i == 0 { return approve(office.accountant, id) }
@@ -1965,12 +1979,14 @@ fn office_that_used(gigabytes: Volume) -> Office {
   office
 }
 
-fn shortfall(gigabytes: Str, amount: Str) -> Text { charge("eu", "shortfall", gigabytes, amount) }
-fn overage(gigabytes: Str, amount: Str) -> Text { charge("eu", "overage", gigabytes, amount) }
-
-// Enters a bill with a tolerance of 1 GB, and returns its id.
-fn Office.enter_rounded(self, charges: [Text], quarter: Str = "2026-Q1") -> Int {
-  enter_bill(@accountant, quarter, charges, tolerance: "1").int_at("id")
+// Enters a bill from a supplier that rounds, and returns its id.
+fn Office.enter_rounded(
+  self,
+  charges: [Text],
+  quarter: Str = "2026-Q1",
+  tolerance: Str = "1",
+) -> Int {
+  enter_bill(@accountant, quarter, charges, tolerance: tolerance).int_at("id")
 }
 
 fn Office.expect_refused(self, id: Int, reasons: [Str]) {
@@ -1978,7 +1994,7 @@ fn Office.expect_refused(self, id: Int, reasons: [Str]) {
   expect lines_of(shown, "differences", ["reason"]) == reasons.map(reason => "{reason}")
   expect shown.json_at("tolerated") == "[]"
   @expect_blocked(id, "charges_differ")
-  expect @accountant.post("/bills/{id}/reject", "").status() == 200
+  expect reject(@accountant, id).status() == 200
 }
 
 // The bill has to show the same before and after it's approved, and to leave our own figures alone.
@@ -2000,7 +2016,7 @@ fn Office.expect_approved(self, id: Int, tolerated: [Str]) {
 test "a shortfall that's rounded down is approved, and we still go by our own figure" {
   with_server(() => {
     office = office_that_used(599.6)
-    rounded = [shortfall("400", "8.00")]
+    rounded = [shortfall("eu", "400", "8.00")]
     strict = enter_bill(office.accountant, "2026-Q1", rounded).int_at("id")
     office.expect_refused(strict, ["wrong_gigabytes"])
 
@@ -2024,11 +2040,11 @@ test "a charge may be off by the whole tolerance in either direction, and an exa
   (gigabytes, amount) = each(("401", "8.02"), ("399", "7.98"), ("400", "8.00"))
   with_server(() => {
     office = office_that_used(600)
-    for beyond in [shortfall("401.001", "8.02"), shortfall("398.999", "7.98")] {
+    for beyond in [shortfall("eu", "401.001", "8.02"), shortfall("eu", "398.999", "7.98")] {
       office.expect_refused(office.enter_rounded([beyond]), ["wrong_gigabytes"])
     }
 
-    id = office.enter_rounded([shortfall(gigabytes, amount)])
+    id = office.enter_rounded([shortfall("eu", gigabytes, amount)])
     if gigabytes == "400" { return office.expect_approved(id, []) }
     office.expect_approved(id, ["shortfall {gigabytes} {amount} 400 8.00"])
   })
@@ -2038,10 +2054,14 @@ test "a tolerated charge's amount has to be its own gigabytes at the price" {
   with_server(() => {
     office = office_that_used(599.6)
     for amount in ["9.00", "8.01"] {
-      office.expect_refused(office.enter_rounded([shortfall("400", amount)]), ["wrong_gigabytes"])
+      office.expect_refused(office.enter_rounded([shortfall("eu", "400", amount)]), [
+        "wrong_gigabytes",
+      ])
     }
 
-    office.expect_refused(office.enter_rounded([shortfall("400.4", "8.02")]), ["wrong_amount"])
+    office.expect_refused(office.enter_rounded([shortfall("eu", "400.4", "8.02")]), [
+      "wrong_amount",
+    ])
   })
 }
 
@@ -2058,7 +2078,7 @@ test "a charge that isn't billed counts as 0 GB" {
 test "a charge that isn't owed counts as 0 GB" {
   with_server(() => {
     office = office_that_used(1000)
-    id = office.enter_rounded([shortfall("1", "0.02")])
+    id = office.enter_rounded([shortfall("eu", "1", "0.02")])
     office.expect_approved(id, ["shortfall 1 0.02 0 0.00"])
     expect office.statement("2026-Q1").json_at("carried_forward") == "[]"
   })
@@ -2067,10 +2087,10 @@ test "a charge that isn't owed counts as 0 GB" {
 test "overage that's rounded up is approved once the balance is used up" {
   with_server(() => {
     office = office_that_used(600)
-    office.expect_approved(office.enter_rounded([shortfall("400", "8.00")]), [])
+    office.expect_approved(office.enter_rounded([shortfall("eu", "400", "8.00")]), [])
     office.enter_totals("eu", [1500.6], from: "2026-Q2")
     expect confirm(office.engineer, "2026-Q2").status() == 200
-    id = office.enter_rounded([overage("101", "5.05")], "2026-Q2")
+    id = office.enter_rounded([overage("eu", "101", "5.05")], "2026-Q2")
     office.expect_approved(id, ["overage 101 5.05 100.600 5.03"])
   })
 }
@@ -2078,7 +2098,7 @@ test "overage that's rounded up is approved once the balance is used up" {
 test "no tolerance lets overage through while a balance that could cover it remains" {
   with_server(() => {
     office = office_that_used(600)
-    (owed, extra) = (shortfall("400", "8.00"), overage("1", "0.05"))
+    (owed, extra) = (shortfall("eu", "400", "8.00"), overage("eu", "1", "0.05"))
     office.expect_refused(office.enter_rounded([owed, extra]), ["wrong_gigabytes"])
     office.expect_approved(office.enter_rounded([owed]), [])
 
@@ -2100,33 +2120,32 @@ test "no tolerance lets overage through while a balance that could cover it rema
   })
 }
 
-// Enters a bill for 2026-Q1 with a tolerance of 10 GB, and returns its id.
-fn Office.enter_rough(self, charges: [Text]) -> Int {
-  enter_bill(@accountant, "2026-Q1", charges, tolerance: "10").int_at("id")
-}
-
 test "no tolerance lets a region be charged both a shortfall and overage" {
-  (short, over) = (shortfall("10", "0.20"), overage("10", "0.50"))
+  (short, over) = (shortfall("eu", "10", "0.20"), overage("eu", "10", "0.50"))
   choices: List<(List<Text>, Text)> = [
     ([short], "shortfall 10 0.20 0 0.00"),
     ([over], "overage 10 0.50 0 0.00"),
-    ([short, overage("0", "0.00")], "shortfall 10 0.20 0 0.00"),
+    ([short, overage("eu", "0", "0.00")], "shortfall 10 0.20 0 0.00"),
   ]
 
   (allowed, tolerated) = each(choices)
   with_server(() => {
     office = office_that_used(1000)
-    office.expect_refused(office.enter_rough([short, over]), ["wrong_gigabytes", "wrong_gigabytes"])
+    both = office.enter_rounded([short, over], tolerance: "10")
+    office.expect_refused(both, ["wrong_gigabytes", "wrong_gigabytes"])
 
     office.enter_totals("eu", [1005])
     expect confirm(office.engineer, "2026-Q1").status() == 200
-    id = office.enter_rough([overage("5", "0.25"), shortfall("1", "0.02")])
+    id = office.enter_rounded(
+      [overage("eu", "5", "0.25"), shortfall("eu", "1", "0.02")],
+      tolerance: "10",
+    )
     expect lines_of(office.engineer.get("/bills/{id}"), "differences", ["kind"]) == ["shortfall"]
     office.expect_refused(id, ["wrong_gigabytes"])
 
     office.enter_totals("eu", [1000])
     expect confirm(office.engineer, "2026-Q1").status() == 200
-    office.expect_approved(office.enter_rough(allowed), [tolerated])
+    office.expect_approved(office.enter_rounded(allowed, tolerance: "10"), [tolerated])
   })
 }
 
@@ -2137,8 +2156,8 @@ test "no tolerance lets overage through where the region fell short, even with n
     office.enter_totals("us", [1005])
     expect draws_in(confirm(office.engineer, "2026-Q1")) == ["us 5 eu 2026-Q1"]
 
-    over = overage("10", "0.50")
-    id = office.enter_rough([over])
+    over = overage("eu", "10", "0.50")
+    id = office.enter_rounded([over], tolerance: "10")
     shown = office.engineer.get("/bills/{id}")
     expect lines_of(shown, "differences", ["kind", "reason"]) == ["overage wrong_gigabytes"]
     expect lines_of(shown, "tolerated", ["kind"]) == ["shortfall"]
@@ -2203,14 +2222,17 @@ test "so does one that was approved with overage for a region that fell short" {
 test "a tolerance excuses no other ground for refusing a bill" {
   with_server(() => {
     office = office_that_used(600)
-    right = shortfall("400", "8.00")
-    twice = office.enter_rounded([right, shortfall("0.5", "0.01")])
+    right = shortfall("eu", "400", "8.00")
+    twice = office.enter_rounded([right, shortfall("eu", "0.5", "0.01")])
     office.expect_refused(twice, ["billed_twice", "billed_twice"])
-    stranger = office.enter_rounded([right, charge("us", "shortfall", "0.5", "0.01")])
+    stranger = office.enter_rounded([right, shortfall("us", "0.5", "0.01")])
     office.expect_refused(stranger, ["no_commitment"])
 
     expect enter_usage(office.engineer, "eu", "2026-01-02", "0").status() == 204
-    office.expect_blocked(office.enter_rounded([shortfall("401", "8.02")]), "usage_not_confirmed")
+    office.expect_blocked(
+      office.enter_rounded([shortfall("eu", "401", "8.02")]),
+      "usage_not_confirmed",
+    )
   })
 }
 
@@ -2230,7 +2252,7 @@ test "a tolerance is from 0 to 10 GB, is 0 if it's left out, and is only shown w
     for (tolerance, shown) in cases {
       id = enter_bill(ann, "2026-Q1", [], tolerance: tolerance).int_at("id")
       expect ann.get("/bills/{id}").json_at("tolerance_gb") == shown
-      rejected = ann.post("/bills/{id}/reject", "")
+      rejected = reject(ann, id)
       expect rejected.status() == 200 and not rejected.contains("tolerance_gb")
     }
 
@@ -2265,19 +2287,22 @@ test "the database keeps a tolerance within its limits, and as it was entered" {
 }
 
 test "the database allows each charge its bill's tolerance, and no more" {
-  edge = each(shortfall("399", "7.98"), shortfall("401", "8.02"))
+  edge = each(shortfall("eu", "399", "7.98"), shortfall("eu", "401", "8.02"))
   with_server(() => {
     office = office_that_used(600)
     ann = office.accountant
     wrong_bills: List<(List<Text>, Text)> = [
       ([], "approved_within_its_tolerance"),
-      ([shortfall("401.001", "8.02")], "approved_within_its_tolerance"),
-      ([shortfall("398.999", "7.98")], "approved_within_its_tolerance"),
-      ([edge, overage("1.001", "0.05")], "approved_within_its_tolerance"),
-      ([edge, overage("0.001", "0.00")], "approved_without_both_kinds"),
-      ([shortfall("401", "8.00")], "approved_at_its_quarters_prices"),
-      ([edge, charge("us", "shortfall", "0.5", "0.01")], "approved_at_its_quarters_prices"),
-      ([shortfall("400", "8.00"), shortfall("0.5", "0.01")], "approved_with_each_charge_once"),
+      ([shortfall("eu", "401.001", "8.02")], "approved_within_its_tolerance"),
+      ([shortfall("eu", "398.999", "7.98")], "approved_within_its_tolerance"),
+      ([edge, overage("eu", "1.001", "0.05")], "approved_within_its_tolerance"),
+      ([edge, overage("eu", "0.001", "0.00")], "approved_without_both_kinds"),
+      ([shortfall("eu", "401", "8.00")], "approved_at_its_quarters_prices"),
+      ([edge, shortfall("us", "0.5", "0.01")], "approved_at_its_quarters_prices"),
+      (
+        [shortfall("eu", "400", "8.00"), shortfall("eu", "0.5", "0.01")],
+        "approved_with_each_charge_once",
+      ),
     ]
 
     for (charges, rule) in wrong_bills {
@@ -2288,9 +2313,10 @@ test "the database allows each charge its bill's tolerance, and no more" {
 
     office.enter_totals("eu", [1500], from: "2026-Q2")
     expect confirm(office.engineer, "2026-Q2").status() == 200
-    expect force_approval(ann, "2026-Q2", [overage("501.001", "25.05")], tolerance: "1")
+    expect force_approval(ann, "2026-Q2", [overage("eu", "501.001", "25.05")], tolerance: "1")
       == broke("approved_within_its_tolerance")
-    expect force_approval(ann, "2026-Q2", [overage("501", "25.05")], tolerance: "1") == "saved"
+    expect force_approval(ann, "2026-Q2", [overage("eu", "501", "25.05")], tolerance: "1")
+      == "saved"
   })
 }
 
@@ -2306,8 +2332,8 @@ test "a shortfall that its approved bill didn't charge for isn't paid" {
     }
 
     expect confirm(engineer, "2026-Q4").status() == 200
-    var charges: List<Text> = [charge("us", "shortfall", "9", "0.18")]
-    if has_zero_line { charges.push(shortfall("0", "0.00")) }
+    var charges: List<Text> = [shortfall("us", "9", "0.18")]
+    if has_zero_line { charges.push(shortfall("eu", "0", "0.00")) }
     id = enter_bill(accountant, "2026-Q4", charges, tolerance: "10").int_at("id")
     expect approve(accountant, id).status() == 200
     expect lines_of(engineer.get("/prepaid"), "items", [
@@ -2367,14 +2393,14 @@ fn expect_paid_only_when_billed(invoices: [Invoice]) {
     charges = Region.all.filter_map(region => {
       billing = invoice.billings[Int(region)]
       if billing == :left_out { return none }
-      charge(region.name, "shortfall", billing.gigabytes, billing.amount)
+      shortfall(region.name, billing.gigabytes, billing.amount)
     })
 
     quarter = in_2026(next[at])
     id = enter_bill(accountant, quarter, charges, at + 1, tolerance: "1").int_at("id")
     expect_shown_as_paid(engineer, is_paid)
     if invoice.is_rejected {
-      expect accountant.post("/bills/{id}/reject", "").status() == 200
+      expect reject(accountant, id).status() == 200
     } else {
       expect approve(accountant, id).status() == 200
       next[at] += 1
@@ -2431,10 +2457,10 @@ test "a confirmation and a pending bill show the supplier's traffic that's under
     expect not office.statement("2026-Q1").contains("unmatched")
 
     rejected = enter_bill(ann, "2026-Q1", []).int_at("id")
-    expect ann.post("/bills/{rejected}/reject", "").status() == 200
+    expect reject(ann, rejected).status() == 200
     expect unmatched_in(eve.get("/bills/{rejected}")).is_empty()
 
-    id = enter_bill(ann, "2026-Q1", [shortfall("540", "10.80")]).int_at("id")
+    id = enter_bill(ann, "2026-Q1", [shortfall("eu", "540", "10.80")]).int_at("id")
     pending = eve.get("/bills/{id}")
     expect unmatched_in(pending) == ["asia 7", "europe 540"] and not pending.contains("blocked_by")
 
@@ -2590,8 +2616,8 @@ fn Deal.settle_with(self, rounds: [DayEntries; 4]) {
     var padded = copy owed
     padded[n].amount += 0.01
     wrong = enter_bill(ann, "{quarter}", padded.map(line => json.encode(line))).int_at("id")
-    expect approve(ann, wrong).text_at("code") == "charges_differ"
-    expect ann.post("/bills/{wrong}/reject", "").status() == 200
+    expect conflict_in(approve(ann, wrong)) == "charges_differ"
+    expect reject(ann, wrong).status() == 200
     expect enter_and_approve(ann, "{quarter}", owed.map(line => json.encode(line))).status() == 200
   }
 }
@@ -2706,7 +2732,7 @@ fn Deal.settle_with_slips(self, entries: [DayEntry], tolerance: Tolerance, slips
       }
 
       expect conflict_in(approve(accountant, id)) == "charges_differ"
-      expect accountant.post("/bills/{id}/reject", "").status() == 200
+      expect reject(accountant, id).status() == 200
       charges = charges.map(each => if each.is_allowed { each } else { each.mended() })
     }
   }
@@ -2730,7 +2756,7 @@ test "the database rounds half a cent as the server does" {
     _ = enter_usage(eve, "eu", "2026-01-01", "98.75")
     _ = enter_usage(eve, "us", "2026-01-01", "98.751")
     expect confirm(eve, "2026-Q1").status() == 200
-    owed = [charge("eu", "shortfall", "1.25", "0.03"), charge("us", "shortfall", "1.249", "0.02")]
+    owed = [shortfall("eu", "1.25", "0.03"), shortfall("us", "1.249", "0.02")]
     expect enter_and_approve(ann, "2026-Q1", owed).status() == 200
   })
 }
@@ -2784,11 +2810,8 @@ fn expect_approval_only_when_confirmed(steps: [UsageStep]) {
 
   for period in all_periods() {
     short = 100 - [false, true].sum(is_last_day => entered.get((period, is_last_day)) else 0)
-    owed = [charge(period.site.region, "shortfall", "{short}", "{units.Money.units(short * 2)}")]
-    reply = approve(
-      accountant,
-      enter_bill(accountant, period.quarter(), owed, period.contract_id()).int_at("id"),
-    )
+    owed = [shortfall(period.site.region, "{short}", "{units.Money.units(short * 2)}")]
+    reply = enter_and_approve(accountant, period.quarter(), owed, period.contract_id())
     if period.is_second and not confirmed.has(Period { ..period, is_second: false }) {
       expect conflict_in(reply) == "earlier_quarter_open"
     } else if confirmed.has(period) {
@@ -2903,7 +2926,7 @@ fn Book.delete(edit self, office: Office, rival: Book, at: Int) {
 // Approves the next quarter's bill, for what its statement says.
 fn Book.settle(edit self, office: Office) {
   if @pending.swap_remove(@next) is some(id) {
-    expect office.accountant.post("/bills/{id}/reject", "").status() == 200
+    expect reject(office.accountant, id).status() == 200
   }
 
   shown = confirm(office.engineer, in_2026(@next), @id)
@@ -2915,8 +2938,7 @@ fn Book.settle(edit self, office: Office) {
     }
   }
 
-  id = enter_bill(office.accountant, in_2026(@next), owed, @id).int_at("id")
-  expect approve(office.accountant, id).status() == 200
+  expect enter_and_approve(office.accountant, in_2026(@next), owed, @id).status() == 200
   @confirmed.add(@next)
   @next += 1
 }
@@ -3033,10 +3055,16 @@ fn set_up_office(name: Str) -> Customer {
   }
 
   for quarter in ["2026-Q1", "2026-Q2"] { expect confirm(engineer, quarter, id).status() == 200 }
-  charges = [charge("us", "shortfall", "100", "2"), charge("us", "overage", "0", "0")]
-  _ = accountant.post("/bills/{enter_bill(accountant, "2026-Q1", [], id).int_at("id")}/reject", "")
-  _ = approve(accountant, enter_bill(accountant, "2026-Q1", charges, id).int_at("id"))
-  _ = enter_bill(accountant, "2026-Q2", charges + [shortfall("99.5", "1.99")], id, tolerance: "1")
+  charges = [shortfall("us", "100", "2"), overage("us", "0", "0")]
+  _ = reject(accountant, enter_bill(accountant, "2026-Q1", [], id).int_at("id"))
+  _ = enter_and_approve(accountant, "2026-Q1", charges, id)
+  _ = enter_bill(
+    accountant,
+    "2026-Q2",
+    charges + [shortfall("eu", "99.5", "1.99")],
+    id,
+    tolerance: "1",
+  )
   _ = engineer.get("/contracts/{id}/quarters/2026-Q1")
   expect amend(accountant, "2026-Q2", `"makeup_quarters":1`, id).status() == 201
   mistake =
@@ -3045,7 +3073,7 @@ fn set_up_office(name: Str) -> Customer {
 
   // The search goes on until each route has saved something, so leave a bill that can be sent
   // again.
-  _ = accountant.post("/bills/{enter_bill(accountant, "2026-Q3", [], id).int_at("id")}/reject", "")
+  _ = reject(accountant, enter_bill(accountant, "2026-Q3", [], id).int_at("id"))
 
   Customer {
     people: [accountant, engineer],
@@ -3077,7 +3105,7 @@ fn set_up_with_wrong_overage(name: Str) -> Customer {
     .int_at("id")
   _ = enter_usage(engineer, "asia", "2026-01-05", "120", supplier)
   confirm_as_it_is(engineer, "2026-Q1", id)
-  charges = [charge("africa", "shortfall", "100", "2"), charge("asia", "overage", "20", "1")]
+  charges = [shortfall("africa", "100", "2"), overage("asia", "20", "1")]
   wrong = enter_bill(accountant, "2026-Q1", charges, id).int_at("id")
   expect conflict_in(approve(accountant, wrong)) == "charges_differ"
 
