@@ -38,6 +38,26 @@ fn with_first_release(inserts: [Sql], scene: fn()) {
   })
 }
 
+// ## Races
+
+// How long each of two requests waits before it's sent.
+type Delays = [Duration; 2]
+
+const at_once: Delays = [0ms, 0ms]
+const in_any_order: List<Delays> = [at_once, [0ms, 1s], [1s, 0ms]]
+const second_trailing: List<Delays> = [at_once, [0ms, 1ms], [0ms, 5ms], [0ms, 1s]]
+
+data Race { replies: List<Reply>, statuses: List<Int> }
+
+fn race(delays: Delays, first: concurrent fn() -> Reply, second: concurrent fn() -> Reply) -> Race {
+  replies = tasks.map_index(2, at => {
+    wait(delays[at])
+    if at == 0 { first() } else { second() }
+  })
+
+  Race { statuses: replies.map(reply => reply.status()), replies }
+}
+
 // ## Accounts
 
 fn with_token(name: Str, token: Str) -> TestClient {
@@ -280,9 +300,9 @@ test "a supplier's region has one commitment in any quarter" {
 
 test "of two overlapping contracts that are entered at once, one is refused" {
   with_server(() => {
-    accountants = [hire("ann", :accountant), hire("bo", :accountant)]
-    statuses = tasks.map_index(2, i => enter_contract(accountants[i], small).status())
-    expect statuses.sorted() == [201, 409]
+    (ann, bo) = (hire("ann", :accountant), hire("bo", :accountant))
+    raced = race(at_once, () => enter_contract(ann, small), () => enter_contract(bo, small))
+    expect raced.statuses.sorted() == [201, 409]
   })
 }
 
@@ -601,16 +621,16 @@ test "a change withdraws a confirmation, and neither undoing it nor a late retry
 
 test "usage that arrives during a confirmation is either in its reply or withdraws it" {
   (on_day, is_repeat) = (each("2026-01-01", "2026-01-02"), each(false, true))
-  delays = each([0ms, 0ms], [0ms, 1s], [1s, 0ms])
+  delays = each(in_any_order)
   with_server(() => {
     (office, ed) = (office_with_a_year(), hire("ed", :engineer))
     if is_repeat { expect confirm(ed, "2026-Q1").status() == 200 }
-    replies = tasks.map_index(2, i => {
-      wait(delays[i])
-      if i == 0 { confirm(ed, "2026-Q1") } else { enter_usage(office.engineer, "eu", on_day, "1") }
-    })
-
-    expect replies.map(reply => reply.status()) == [200, 204]
+    Race { replies, statuses } = race(
+      delays,
+      () => confirm(ed, "2026-Q1"),
+      () => enter_usage(office.engineer, "eu", on_day, "1"),
+    )
+    expect statuses == [200, 204]
     is_current = replies[0].json_at("regions") == office.statement("2026-Q1").json_at("regions")
     expect office.is_confirmed("2026-Q1") == is_current
   })
@@ -886,32 +906,27 @@ test "nothing changes an approved quarter" {
 }
 
 test "when usage arrives as its bill is approved, only one of the two succeeds" {
-  (on_day, delay) = (each("2026-01-01", "2026-01-02"), each(0ms, 1ms, 5ms, 1s))
+  (on_day, delays) = (each("2026-01-01", "2026-01-02"), each(second_trailing))
   with_server(() => {
     Office { accountant, engineer } = office_with_a_confirmed_year()
     id = enter_bill(accountant, "2026-Q1", first_charges()).int_at("id")
-    statuses = tasks.map_index(2, i => {
-      if i == 0 { return approve(accountant, id).status() }
-      wait(delay)
-      enter_usage(engineer, "eu", on_day, "1").status()
-    })
-
+    Race { statuses, .. } =
+      race(delays, () => approve(accountant, id), () => enter_usage(engineer, "eu", on_day, "1"))
     expect statuses == [200, 409] or statuses == [409, 204]
   })
 }
 
 // A day of 0 GB leaves the charges right, so only the confirmation stands in the way.
 test "when a confirmation is withdrawn as its bill is approved, only one of the two succeeds" {
-  delays = each([0ms, 0ms], [0ms, 1s], [1s, 0ms])
+  delays = each(in_any_order)
   with_server(() => {
     office = office_with_a_confirmed_year()
     id = enter_bill(office.accountant, "2026-Q1", first_charges()).int_at("id")
-    statuses = tasks.map_index(2, i => {
-      wait(delays[i])
-      if i == 0 { return approve(office.accountant, id).status() }
-      enter_usage(office.engineer, "eu", "2026-01-02", "0").status()
-    })
-
+    Race { statuses, .. } = race(
+      delays,
+      () => approve(office.accountant, id),
+      () => enter_usage(office.engineer, "eu", "2026-01-02", "0"),
+    )
     expect statuses == [200, 409] or statuses == [409, 204]
     expect office.is_confirmed("2026-Q1") == (statuses[0] == 200)
   })
@@ -919,35 +934,32 @@ test "when a confirmation is withdrawn as its bill is approved, only one of the 
 
 test "when one accountant approves as another rejects, only one of them decides" {
   with_server(() => {
-    accountants = [office_with_a_confirmed_year().accountant, hire("bo", :accountant)]
-    id = enter_bill(accountants[0], "2026-Q1", first_charges()).int_at("id")
-    actions = ["approve", "reject"]
-    statuses = tasks.map_index(2, i => accountants[i].post("/bills/{id}/{actions[i]}", "").status())
-    expect statuses.sorted() == [200, 409]
+    (ann, bo) = (office_with_a_confirmed_year().accountant, hire("bo", :accountant))
+    id = enter_bill(ann, "2026-Q1", first_charges()).int_at("id")
+    raced = race(at_once, () => approve(ann, id), () => reject(bo, id))
+    expect raced.statuses.sorted() == [200, 409]
   })
 }
 
 test "when a contract is deleted as its bill is approved, only one of the two succeeds" {
-  delay = each(0ms, 1ms, 5ms, 1s)
+  delays = each(second_trailing)
   with_server(() => {
     (ann, bo) = (office_with_a_confirmed_year().accountant, hire("bo", :accountant))
     id = enter_bill(ann, "2026-Q1", first_charges()).int_at("id")
-    statuses = tasks.map_index(2, i => {
-      if i == 0 { return approve(ann, id).status() }
-      wait(delay)
-      bo.delete("/contracts/1").status()
-    })
-
+    Race { statuses, .. } = race(delays, () => approve(ann, id), () => bo.delete("/contracts/1"))
     expect statuses == [200, 409] or statuses == [404, 204]
   })
 }
 
 test "of two bills for a quarter that are entered at once, one is refused" {
   with_server(() => {
-    accountants = [office_with_a_year().accountant, hire("bo", :accountant)]
-    statuses =
-      tasks.map_index(2, i => enter_bill(accountants[i], "2026-Q1", first_charges()).status())
-    expect statuses.sorted() == [201, 409]
+    (ann, bo) = (office_with_a_year().accountant, hire("bo", :accountant))
+    raced = race(
+      at_once,
+      () => enter_bill(ann, "2026-Q1", first_charges()),
+      () => enter_bill(bo, "2026-Q1", first_charges()),
+    )
+    expect raced.statuses.sorted() == [201, 409]
   })
 }
 
@@ -1862,19 +1874,9 @@ test "the last release can't approve an amended quarter, whose overage it would 
   })
 }
 
-// Sends two requests at the same moment, or with either one first.
-fn race(delays: [Duration; 2], send: concurrent fn(Int) -> Reply) -> List<Int> {
-  tasks.map_index(2, i => {
-    wait(delays[i])
-    send(i).status()
-  })
-}
-
-const race_delays = [[0ms, 0ms], [0ms, 1s], [1s, 0ms]]
-
 // The database's rules can't see a change of share, so this rests on the check and the transaction.
 test "when an amendment is added or deleted as its quarter is approved, only one of the two succeeds" {
-  (is_deleted, delays) = (each(false, true), each(race_delays))
+  (is_deleted, delays) = (each(false, true), each(in_any_order))
   with_server(() => {
     (office, bo) = (office_to_amend(), hire("bo", :accountant))
     office.enter_totals("eu", [600], from: "2026-Q2")
@@ -1883,14 +1885,15 @@ test "when an amendment is added or deleted as its quarter is approved, only one
     before = statement_in(confirm(office.engineer, "2026-Q2"))
     owed = [shortfall("eu", "400", "8"), overage("us", "200", "10")]
     id = enter_bill(bo, "2026-Q2", owed).int_at("id")
-    statuses = race(delays, i => {
-      if i == 0 { return approve(office.accountant, id) }
-      if is_deleted {
+    Race { statuses, .. } = race(
+      delays,
+      () => approve(office.accountant, id),
+      () => if is_deleted {
         bo.delete("/contracts/1/amendments/1")
       } else {
         amend(bo, "2026-Q2", `"shift_percent":50`)
-      }
-    })
+      },
+    )
 
     expect statuses == [200, 409] or statuses == [409, if is_deleted { 204 } else { 201 }]
     expect (office.statement("2026-Q2").body == before) == (statuses[0] == 200)
@@ -1900,7 +1903,7 @@ test "when an amendment is added or deleted as its quarter is approved, only one
 type Rival = new_contract | amendment | deletion
 
 test "when two contracts reach for a region at once, only one of them gets it" {
-  (rival, delays) = (each(Rival.all), each(race_delays))
+  (rival, delays) = (each(Rival.all), each(in_any_order))
   with_server(() => {
     (ann, bo) = (hire("ann", :accountant), hire("bo", :accountant))
     for region in ["eu", "us"] {
@@ -1908,45 +1911,47 @@ test "when two contracts reach for a region at once, only one of them gets it" {
     }
 
     expect amend(bo, "2026-Q1", listing(["asia"]), contract_id: 2).status() == 201
-    statuses = race(delays, i => {
-      if i == 0 { return amend(ann, "2026-Q3", listing(["us"])) }
-      match rival {
+    Race { statuses, .. } = race(
+      delays,
+      () => amend(ann, "2026-Q3", listing(["us"])),
+      () => match rival {
         :new_contract => enter_contract(bo, Draft { ..small, regions: ["us"] })
         :amendment => amend(bo, "2027-Q4", listing(["us"]), contract_id: 2)
         :deletion => bo.delete("/contracts/2/amendments/1")
-      }
-    })
+      },
+    )
 
     expect statuses == [201, 409] or statuses == [409, if rival == :deletion { 204 } else { 201 }]
   })
 }
 
 test "when a contract is ended as something is entered past that end, only one of the two succeeds" {
-  (is_bill, delays) = (each(false, true), each(race_delays))
+  (is_bill, delays) = (each(false, true), each(in_any_order))
   with_server(() => {
     (ann, bo) = (office_to_amend().accountant, hire("bo", :accountant))
-    statuses = race(delays, i => {
-      if i == 0 { return amend(ann, "2026-Q2", ending("2026-Q3")) }
-      if is_bill {
+    Race { statuses, .. } = race(
+      delays,
+      () => amend(ann, "2026-Q2", ending("2026-Q3")),
+      () => if is_bill {
         enter_bill(bo, "2026-Q4", [])
       } else {
         amend(bo, "2026-Q4", `"shift_percent":0`)
-      }
-    })
+      },
+    )
 
     expect statuses == [201, 400] or statuses == [409, 201]
   })
 }
 
 test "two amendments from different quarters give the same terms, whichever arrives first" {
-  delays = each(race_delays)
+  delays = each(in_any_order)
   with_server(() => {
     (office, bo) = (office_to_amend(), hire("bo", :accountant))
-    statuses = race(delays, i => {
-      if i == 0 { return amend(office.accountant, "2026-Q2", listing(["eu"])) }
-      amend(bo, "2026-Q4", listing(["us"]))
-    })
-
+    Race { statuses, .. } = race(
+      delays,
+      () => amend(office.accountant, "2026-Q2", listing(["eu"])),
+      () => amend(bo, "2026-Q4", listing(["us"])),
+    )
     expect statuses == [201, 201]
     expect office.minimums() == ["eu 1000, us 1000", "eu 1000", "eu 1000", "us 1000"]
     expect lines_of(bo.get("/usage?unmatched=true"), "items", ["region", "day"])
@@ -1955,14 +1960,14 @@ test "two amendments from different quarters give the same terms, whichever arri
 }
 
 test "a confirmation doesn't come to cover a region that's added as it arrives" {
-  delays = each(race_delays)
+  delays = each(in_any_order)
   with_server(() => {
     office = office_to_amend()
-    statuses = race(delays, i => {
-      if i == 0 { return confirm(office.engineer, "2026-Q2") }
-      amend(office.accountant, "2026-Q2", listing(["eu", "us", "ap"]))
-    })
-
+    Race { statuses, .. } = race(
+      delays,
+      () => confirm(office.engineer, "2026-Q2"),
+      () => amend(office.accountant, "2026-Q2", listing(["eu", "us", "ap"])),
+    )
     expect statuses == [200, 201] or statuses == [409, 201]
     expect not office.is_confirmed("2026-Q2")
   })
