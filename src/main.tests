@@ -28,10 +28,18 @@ with Keys, KeyChecks =
 
 fn with_server(scene: fn()) { test_db.run(main, database.Migrations.steps, scene) }
 
-// Upgrades a database from the first release, which has these rows. Each migration takes 0.2 s of a
-// scene's time, so together they take longer than the 10 s that a scene waits by itself.
-fn with_first_release(inserts: [Sql], scene: fn()) {
-  test_db.run(main, database.Migrations.steps[..14], autostart: false, inserts: inserts, () => {
+// Earlier releases, and how many of the migrations each of them had.
+table Release              | migrations: Size {
+  first_release            | 14
+  before_draws_by_price    | 31
+  before_both_kinds_barred | 63
+}
+
+// Starts the server on a database that this release left, with these rows. Each migration takes
+// 0.2 s of a scene's time, so they can outlast the 10 s that a scene waits by itself.
+fn with_upgrade_from(release: Release, inserts: [Sql], scene: fn()) {
+  steps = database.Migrations.steps[..release.migrations]
+  test_db.run(main, steps, autostart: false, inserts: inserts, () => {
     start([])
     scenarios.wait_for(1m, () => anonymous().get("/healthz").end is :status(200))
     scene()
@@ -100,16 +108,15 @@ test "the first admin isn't issued a token, since that couldn't end ADMIN_TOKEN"
 }
 
 test "an upgrade ends a token that the first admin was issued, and no other" {
-  with_first_release(
-    [
-      "update account set token_hash = sha256('the token of the first admin')",
-      "insert into account values (2, 'bo', 'admin', sha256('the token of another admin'))",
-    ],
-    () => {
-      expect is_signed_in(admin_token) and is_signed_in("the token of another admin")
-      expect not is_signed_in("the token of the first admin")
-    },
-  )
+  rows: List<Sql> = [
+    "update account set token_hash = sha256('the token of the first admin')",
+    "insert into account values (2, 'bo', 'admin', sha256('the token of another admin'))",
+  ]
+
+  with_upgrade_from(:first_release, rows, () => {
+    expect is_signed_in(admin_token) and is_signed_in("the token of another admin")
+    expect not is_signed_in("the token of the first admin")
+  })
 }
 
 // `issue` picks one of the accounts so far, and `change_setting` restarts with a new ADMIN_TOKEN.
@@ -1208,48 +1215,39 @@ test "the database and the server agree on each day's quarter" {
 }
 
 test "a database from the first release gets the later rules, and keeps its approvals" {
-  with_first_release(
-    [
-      "insert into usage values ('acme', 'eu', '2026-03-31', '2026-Q1', 60, 1)",
-      "insert into contract values (1, 'acme', 'A-1', '2026-Q1', '2026-Q4', 2, 25, 1)",
-      "insert into commitment values (1, 0, 'eu', 100, 0.02, 0.05)",
-      "insert into bill values (1, 1, '2026-Q1', 'INV-7', 'approved', 1, 1, now())",
-      "insert into charge values (1, 0, 'eu', 'shortfall', 40, 0.80)",
-    ],
-    () => {
-      expect admin().get("/bills/1").json_at("differences") == "[]"
-      expect outcome_of(["delete from charge"]) == broke("charge_goes_with_its_bill")
-    },
-  )
+  rows: List<Sql> = [
+    "insert into usage values ('acme', 'eu', '2026-03-31', '2026-Q1', 60, 1)",
+    "insert into contract values (1, 'acme', 'A-1', '2026-Q1', '2026-Q4', 2, 25, 1)",
+    "insert into commitment values (1, 0, 'eu', 100, 0.02, 0.05)",
+    "insert into bill values (1, 1, '2026-Q1', 'INV-7', 'approved', 1, 1, now())",
+    "insert into charge values (1, 0, 'eu', 'shortfall', 40, 0.80)",
+  ]
+
+  with_upgrade_from(:first_release, rows, () => {
+    expect admin().get("/bills/1").json_at("differences") == "[]"
+    expect outcome_of(["delete from charge"]) == broke("charge_goes_with_its_bill")
+  })
 }
 
-// The last release had 31 migrations, and approved Q1 with ap drawing on us, which is listed first.
-fn with_upgraded_server(scene: fn()) {
-  test_db.run(
-    main,
-    database.Migrations.steps[..31],
-    inserts: [
-      """
-        insert into contract values (default, 'acme', 'A-1', '2026-Q1', '2026-Q2', 1, 50, 1);
-        insert into commitment values (1, 0, 'us', 1000, 0.02, 0.05), (1, 1, 'eu', 1000, 0.02, 0.05),
-          (1, 2, 'ap', 1000, 0.02, 0.12);
-        insert into usage values ('acme', 'us', '2026-01-01', '2026-Q1', 800, 1),
-          ('acme', 'eu', '2026-01-01', '2026-Q1', 800, 1),
-          ('acme', 'ap', '2026-01-01', '2026-Q1', 1100, 1);
-        insert into bill values (default, 1, '2026-Q1', 'INV-7', 'pending', 1);
-        insert into charge values (1, 0, 'us', 'shortfall', 200, 4), (1, 1, 'eu', 'shortfall', 200, 4);
-        insert into bill values (default, 1, '2026-Q2', 'INV-8', 'pending', 1);
-        insert into charge values (2, 0, 'us', 'overage', 100, 5);
-        set constraints all immediate;
-        update bill set status = 'approved' where id = 1
-        """,
-    ],
-    scene,
-  )
-}
+// Q1 was approved under the earlier order of draws, with ap drawing on us, which is listed first.
+// Q2's bill is pending.
+const approved_as_listed: Sql = """
+  insert into contract values (default, 'acme', 'A-1', '2026-Q1', '2026-Q2', 1, 50, 1);
+  insert into commitment values (1, 0, 'us', 1000, 0.02, 0.05), (1, 1, 'eu', 1000, 0.02, 0.05),
+    (1, 2, 'ap', 1000, 0.02, 0.12);
+  insert into usage values ('acme', 'us', '2026-01-01', '2026-Q1', 800, 1),
+    ('acme', 'eu', '2026-01-01', '2026-Q1', 800, 1),
+    ('acme', 'ap', '2026-01-01', '2026-Q1', 1100, 1);
+  insert into bill values (default, 1, '2026-Q1', 'INV-7', 'pending', 1);
+  insert into charge values (1, 0, 'us', 'shortfall', 200, 4), (1, 1, 'eu', 'shortfall', 200, 4);
+  insert into bill values (default, 1, '2026-Q2', 'INV-8', 'pending', 1);
+  insert into charge values (2, 0, 'us', 'overage', 100, 5);
+  set constraints all immediate;
+  update bill set status = 'approved' where id = 1
+  """
 
 test "a quarter that was approved under the earlier order keeps it, and the next takes the new" {
-  with_upgraded_server(() => {
+  with_upgrade_from(:before_draws_by_price, [approved_as_listed], () => {
     office = new_office()
     first = office.statement("2026-Q1")
     expect draws_in(first) == ["ap 100 us 2026-Q1"]
@@ -1276,27 +1274,26 @@ test "a quarter that was approved under the earlier order keeps it, and the next
 }
 
 test "a quarter that was approved with no usage counts as confirmed, and stays closed" {
-  with_first_release(
-    [
-      "insert into contract values (1, 'acme', 'A-1', '2026-Q1', '2026-Q4', 2, 25, 1)",
-      "insert into commitment values (1, 0, 'eu', 100, 0.02, 0.05)",
-      "insert into bill values (1, 1, '2026-Q1', 'INV-7', 'approved', 1, 1, now())",
-      "insert into charge values (1, 0, 'eu', 'shortfall', 100, 2)",
-    ],
-    () => {
-      office = new_office()
-      confirmed = confirm(office.engineer, "2026-Q1")
-      expect statement_in(confirmed) == office.statement("2026-Q1").body
-      expect test_db.rows("select quarter from confirmation").is_empty()
-      expect conflict_in(confirm(office.engineer, "2026-Q2")) == "no_usage"
-      expect enter_usage(office.engineer, "eu", "2026-01-01", "60").status() == 409
-      expect office.is_confirmed("2026-Q1")
+  rows: List<Sql> = [
+    "insert into contract values (1, 'acme', 'A-1', '2026-Q1', '2026-Q4', 2, 25, 1)",
+    "insert into commitment values (1, 0, 'eu', 100, 0.02, 0.05)",
+    "insert into bill values (1, 1, '2026-Q1', 'INV-7', 'approved', 1, 1, now())",
+    "insert into charge values (1, 0, 'eu', 'shortfall', 100, 2)",
+  ]
 
-      expect office.engineer.get("/contracts/1").json_at("amendments") == "[]"
-      expect amend(office.accountant, "2026-Q2", listing(["us"])).status() == 201
-      expect office.statement("2026-Q1").body == statement_in(confirmed)
-    },
-  )
+  with_upgrade_from(:first_release, rows, () => {
+    office = new_office()
+    confirmed = confirm(office.engineer, "2026-Q1")
+    expect statement_in(confirmed) == office.statement("2026-Q1").body
+    expect test_db.rows("select quarter from confirmation").is_empty()
+    expect conflict_in(confirm(office.engineer, "2026-Q2")) == "no_usage"
+    expect enter_usage(office.engineer, "eu", "2026-01-01", "60").status() == 409
+    expect office.is_confirmed("2026-Q1")
+
+    expect office.engineer.get("/contracts/1").json_at("amendments") == "[]"
+    expect amend(office.accountant, "2026-Q2", listing(["us"])).status() == 201
+    expect office.statement("2026-Q1").body == statement_in(confirmed)
+  })
 }
 
 // ## Prepaid balances
@@ -2170,58 +2167,51 @@ test "no tolerance lets overage through where the region fell short, even with n
   })
 }
 
-// The release that added tolerances had 63 migrations. It has approved bill 1, for 2026-Q1, with a
-// tolerance of 10. eu and us each promise 1,000 GB, and all of a shortfall can be shifted.
-fn with_rough_approval(usage_and_charges: Sql, scene: fn()) {
-  test_db.run(
-    main,
-    database.Migrations.steps[..63],
-    inserts: [
-      """
-        insert into contract values (default, 'acme', 'A-1', '2026-Q1', '2027-Q4', 4, 100, 1);
-        insert into commitment values (1, 0, 'eu', 1000, 0.02, 0.05), (1, 1, 'us', 1000, 0.02, 0.05);
-        insert into bill (contract_id, quarter, reference, tolerance_gb, entered_by)
-        values (1, '2026-Q1', 'INV-7', 10, 1)
-        """,
-      usage_and_charges,
-      """
-        insert into confirmation values (1, '2026-Q1', 1);
-        update bill set status = 'approved', draw_order = 'by_price', saw_amendments = true
-        """,
-    ],
-    scene,
-  )
+// Bill 1, for 2026-Q1, was approved with a tolerance of 10. eu and us each promise 1,000 GB, and
+// all of a shortfall can be shifted.
+fn approved_with_tolerance(usage_and_charges: Sql) -> List<Sql> {
+  [
+    """
+      insert into contract values (default, 'acme', 'A-1', '2026-Q1', '2027-Q4', 4, 100, 1);
+      insert into commitment values (1, 0, 'eu', 1000, 0.02, 0.05), (1, 1, 'us', 1000, 0.02, 0.05);
+      insert into bill (contract_id, quarter, reference, tolerance_gb, entered_by)
+      values (1, '2026-Q1', 'INV-7', 10, 1)
+      """,
+    usage_and_charges,
+    """
+      insert into confirmation values (1, '2026-Q1', 1);
+      update bill set status = 'approved', draw_order = 'by_price', saw_amendments = true
+      """,
+  ]
 }
 
 test "a bill that was approved with both kinds for a region still shows them as tolerated" {
-  with_rough_approval(
-    """
-      insert into usage values ('acme', 'eu', '2026-01-01', '2026-Q1', 1000, 1),
-        ('acme', 'us', '2026-01-01', '2026-Q1', 1000, 1), ('acme', 'ap', '2026-01-01', '2026-Q1', 7, 1);
-      insert into charge values (1, 0, 'eu', 'shortfall', 10, 0.20), (1, 1, 'eu', 'overage', 10, 0.50)
-      """,
-    () => {
-      shown = admin().get("/bills/1")
-      expect shown.text_at("status") == "approved" and shown.json_at("differences") == "[]"
-      expect lines_of(shown, "tolerated", ["kind", "billed_gb"]) == ["shortfall 10", "overage 10"]
-      expect shown.json_at("unmatched") == "[]"
-    },
-  )
+  rows = approved_with_tolerance("""
+    insert into usage values ('acme', 'eu', '2026-01-01', '2026-Q1', 1000, 1),
+      ('acme', 'us', '2026-01-01', '2026-Q1', 1000, 1), ('acme', 'ap', '2026-01-01', '2026-Q1', 7, 1);
+    insert into charge values (1, 0, 'eu', 'shortfall', 10, 0.20), (1, 1, 'eu', 'overage', 10, 0.50)
+    """)
+
+  with_upgrade_from(:before_both_kinds_barred, rows, () => {
+    shown = admin().get("/bills/1")
+    expect shown.text_at("status") == "approved" and shown.json_at("differences") == "[]"
+    expect lines_of(shown, "tolerated", ["kind", "billed_gb"]) == ["shortfall 10", "overage 10"]
+    expect shown.json_at("unmatched") == "[]"
+  })
 }
 
 test "so does one that was approved with overage for a region that fell short" {
-  with_rough_approval(
-    """
-      insert into usage values ('acme', 'eu', '2026-01-01', '2026-Q1', 995, 1),
-        ('acme', 'us', '2026-01-01', '2026-Q1', 1005, 1);
-      insert into charge values (1, 0, 'eu', 'overage', 10, 0.50)
-      """,
-    () => {
-      shown = admin().get("/bills/1")
-      expect shown.text_at("status") == "approved" and shown.json_at("differences") == "[]"
-      expect lines_of(shown, "tolerated", ["kind", "billed_gb"]) == ["overage 10", "shortfall 0"]
-    },
-  )
+  rows = approved_with_tolerance("""
+    insert into usage values ('acme', 'eu', '2026-01-01', '2026-Q1', 995, 1),
+      ('acme', 'us', '2026-01-01', '2026-Q1', 1005, 1);
+    insert into charge values (1, 0, 'eu', 'overage', 10, 0.50)
+    """)
+
+  with_upgrade_from(:before_both_kinds_barred, rows, () => {
+    shown = admin().get("/bills/1")
+    expect shown.text_at("status") == "approved" and shown.json_at("differences") == "[]"
+    expect lines_of(shown, "tolerated", ["kind", "billed_gb"]) == ["overage 10", "shortfall 0"]
+  })
 }
 
 test "a tolerance excuses no other ground for refusing a bill" {
@@ -2266,7 +2256,7 @@ test "a tolerance is from 0 to 10 GB, is 0 if it's left out, and is only shown w
 }
 
 test "a bill from before there were tolerances has none" {
-  with_upgraded_server(() => {
+  with_upgrade_from(:before_draws_by_price, [approved_as_listed], () => {
     approved = admin().get("/bills/1")
     expect approved.text_at("status") == "approved" and approved.json_at("tolerance_gb") == "0.000"
     expect approved.json_at("tolerated") == "[]"
@@ -2348,18 +2338,17 @@ test "a shortfall that its approved bill didn't charge for isn't paid" {
 }
 
 test "nor is it if that bill was approved by an earlier release" {
-  with_rough_approval(
-    """
-      insert into usage values ('acme', 'eu', '2026-01-01', '2026-Q1', 990, 1),
-        ('acme', 'us', '2026-01-01', '2026-Q1', 990, 1);
-      insert into charge values (1, 0, 'us', 'shortfall', 9, 0.18)
-      """,
-    () => {
-      fields = ["region", "from_quarter", "left_gb", "is_paid"]
-      expect lines_of(admin().get("/prepaid?expiring_within_days=30"), "items", fields)
-        == ["eu 2026-Q1 10 false", "us 2026-Q1 10 true"]
-    },
-  )
+  rows = approved_with_tolerance("""
+    insert into usage values ('acme', 'eu', '2026-01-01', '2026-Q1', 990, 1),
+      ('acme', 'us', '2026-01-01', '2026-Q1', 990, 1);
+    insert into charge values (1, 0, 'us', 'shortfall', 9, 0.18)
+    """)
+
+  with_upgrade_from(:before_both_kinds_barred, rows, () => {
+    fields = ["region", "from_quarter", "left_gb", "is_paid"]
+    expect lines_of(admin().get("/prepaid?expiring_within_days=30"), "items", fields)
+      == ["eu 2026-Q1 10 false", "us 2026-Q1 10 true"]
+  })
 }
 
 // How a bill has a shortfall of 1 GB. Each of these is within a tolerance of 1.
