@@ -605,7 +605,7 @@ test "a quarter of the contract is confirmed once it has ended and every region 
   })
 }
 
-test "a change withdraws a confirmation, and neither undoing it nor a late retry restores that" {
+test "changed usage withdraws a confirmation, and neither undoing it nor a late retry restores that" {
   with_server(() => {
     office = office_with_a_year()
     retrying = office.engineer.with_header("idempotency-key", "k")
@@ -1168,7 +1168,7 @@ test "the database's rules go by each quarter's own regions, minimums and prices
   })
 }
 
-test "a bill can't get round those rules by how it's added, or by moving" {
+test "a bill can't get round the database's rules by how it's added, or by moving" {
   with_server(() => {
     _ = enter_bill(office_with_a_year().accountant, "2026-Q2", [])
     for (quarter, status) in [
@@ -1246,7 +1246,7 @@ const approved_as_listed: Sql = """
   update bill set status = 'approved' where id = 1
   """
 
-test "a quarter that was approved under the earlier order keeps it, and the next takes the new" {
+test "a quarter that was approved under the earlier order of draws keeps it, and the next doesn't" {
   with_upgrade_from(:before_draws_by_price, [approved_as_listed], () => {
     office = new_office()
     first = office.statement("2026-Q1")
@@ -1263,7 +1263,7 @@ test "a quarter that was approved under the earlier order keeps it, and the next
     expect draws_in(second) == ["us 100 us 2026-Q1", "ap 100 eu 2026-Q1"]
     expect overage_in(second) == ["us 100 5.00", "eu 0 0.00", "ap 0 0.00"]
 
-    // This is how the last release approves, which may still be serving.
+    // This is how a release that has only the earlier order approves.
     expect outcome_of(["update bill set status = 'approved' where id = 2"])
       == broke("approved_with_its_draw_order")
 
@@ -1591,7 +1591,7 @@ test "a quarter leaves the contract only once its bill is rejected, and comes ba
   })
 }
 
-test "amendments apply on top of each other, and are deleted newest first" {
+test "amendments from one quarter apply on top of each other, and the later is deleted first" {
   with_server(() => {
     office = office_to_amend()
     ann = office.accountant
@@ -1850,7 +1850,7 @@ test "a later amendment keeps an extension from being deleted, and the end from 
   })
 }
 
-test "the last release can't approve an amended quarter, whose overage it would get wrong" {
+test "a release from before amendments can't approve an amended quarter, which it would get wrong" {
   with_server(() => {
     office = office_to_amend()
     ann = office.accountant
@@ -1862,7 +1862,7 @@ test "the last release can't approve an amended quarter, whose overage it would 
     id = enter_bill(ann, "2026-Q2", unamended).int_at("id")
     office.expect_blocked(id, "charges_differ")
 
-    // This is how it approves, and it may still be serving.
+    // This is how such a release approves.
     approval: sql.Statement =
       "update bill set status = 'approved', draw_order = 'by_price' where id = {id}"
     expect outcome_of([approval]) == broke("approved_with_its_amendments")
@@ -2200,7 +2200,7 @@ test "a bill that was approved with both kinds for a region still shows them as 
   })
 }
 
-test "so does one that was approved with overage for a region that fell short" {
+test "a bill that was approved with overage for a region that fell short still shows it as tolerated" {
   rows = approved_with_tolerance("""
     insert into usage values ('acme', 'eu', '2026-01-01', '2026-Q1', 995, 1),
       ('acme', 'us', '2026-01-01', '2026-Q1', 1005, 1);
@@ -2337,7 +2337,7 @@ test "a shortfall that its approved bill didn't charge for isn't paid" {
   })
 }
 
-test "nor is it if that bill was approved by an earlier release" {
+test "a shortfall that an earlier release approved without charging for it isn't paid" {
   rows = approved_with_tolerance("""
     insert into usage values ('acme', 'eu', '2026-01-01', '2026-Q1', 990, 1),
       ('acme', 'us', '2026-01-01', '2026-Q1', 990, 1);
@@ -2627,7 +2627,7 @@ test "a right bill is always approved, and not one that's a cent over" (
 // How a supplier gets one charge wrong. `past` is 0.001 GB beyond the tolerance.
 type Slip = left_out | rounded | edge(is_up: Bool) | past(is_up: Bool) | cent_over
 
-// A charge as we have it and as it's billed, and whether the ticket's words let it through.
+// A charge as we have it and as it's billed, and whether README.md's rules let it through.
 data Slipped { owed: Charge, billed: Charge, is_left_out: Bool, is_allowed: Bool }
 
 fn Deal.slipped(
@@ -3103,7 +3103,8 @@ fn set_up_with_wrong_overage(name: Str) -> Customer {
   wrong = enter_bill(accountant, "2026-Q1", charges, id).int_at("id")
   expect conflict_in(approve(accountant, wrong)) == "charges_differ"
 
-  // These are easy to approve or delete, for the same reason.
+  // The search goes on until each route has saved something, so these are easy to approve or
+  // delete.
   for region in ["north", "south"] {
     spare = enter_contract(accountant, Draft { ..small, regions: [region], supplier }).int_at("id")
     _ = enter_usage(engineer, region, "2026-01-05", "100", supplier)

@@ -16,7 +16,7 @@ test "a balance isn't touched until the minimum is met" {
   expect matching.left() == [50] and matching.overage == [0] and matching.draws.is_empty()
 }
 
-test "the soonest to expire goes first, wherever it's listed" {
+test "the balance that expires soonest goes first, wherever it's listed" {
   matching = match_traffic(now, [used("eu", 160)], [prepaid("eu", 50, 2), prepaid("eu", 50, 1)])
   expect matching.left() == [40, 0] and matching.overage == [0]
 }
@@ -46,7 +46,7 @@ test "names are in ASCII order" {
   expect match_traffic(now, [used("eu", 110)], balances).left() == [10, 0]
 }
 
-test "under the earlier order, regions share it in the order that they're listed" {
+test "under the earlier order of draws, regions get a share in the order that they're listed" {
   traffic = [used("us", 115), used("asia", 115)]
   matching = match_traffic(now, traffic, [prepaid("eu", 50, 0, shiftable: 20)], :as_listed)
   expect matching.left() == [30] and matching.overage == [0, 10]

@@ -457,6 +457,10 @@ test "what's owed and what remains don't depend on the order of the regions" (ca
   Case { ..case, quarters_as_listed: 0 }.expect_same_in_any_order()
 }
 
-test "nor do they in busy contracts" { busy_case(u64(each(0..150))).expect_same_in_any_order() }
+test "in busy contracts, the order of the regions changes neither what's owed nor what remains" {
+  busy_case(u64(each(0..150))).expect_same_in_any_order()
+}
 
-test "nor through their amendments" { amended_case(u64(each(0..150))).expect_same_in_any_order() }
+test "in amended contracts, the order of the regions changes neither what's owed nor what remains" {
+  amended_case(u64(each(0..150))).expect_same_in_any_order()
+}
