@@ -1,87 +1,29 @@
-// These tests run the real server beside an empty database, on a simulated network and clock.
-// Each scene begins on 2027-03-01.
-import json { Json }
-import keys { FakeKeys }
+// Scenes that call the real server. The helpers that they share are in scenes/helpers.tests.
+import json
 import random
 import sql
-import tasks
 import time
 import server/access_test { Customer }
-import server/db { Schema }
 import server/request_search
-import server/scenarios {
-  Reply, TestClient, anonymous, as_user, day, kill, move_clock, start, wait,
-}
+import server/scenarios { Reply, TestClient, anonymous, day, move_clock, start }
 import server/test_db
 import ./quarter { Quarter }
+import ./scenes/helpers {
+  Draft, Office, Promise, Race, Region, add_account, admin, amend, approve, at_once, balances_in,
+  broke, charge, committing, confirm, confirm_as_it_is, conflict_in, draws_in, ending,
+  enter_and_approve, enter_bill, enter_contract, enter_usage, first_charges, hire, in_2026,
+  in_any_order, is_signed_in, lines_of, listing, new_office, office_that_used, office_to_amend,
+  office_with, office_with_a_confirmed_year, office_with_a_year, outcome_of, overage, overage_in,
+  pass_days, quarter_named, race, reject, second_trailing, shortfall, small, statement_in, violates,
+  with_token,
+}
 import ./statement { Charge, ChargeKind }
 import ./terms { Commitment, MakeupQuarters, Percent, Terms }
 import ./units { Code, Price, Rate, Tolerance, Volume }
 
-with scenarios
-
-const admin_token: Str = "the admin's token for tests"
-
-// The test database accepts any client, so its password is empty.
-with Keys, KeyChecks =
-  FakeKeys.with_keys([("DATABASE_URL", "".bytes), ("ADMIN_TOKEN", admin_token.bytes)])
-
-fn with_server(scene: fn()) { test_db.run(main, database.Migrations.steps, scene) }
-
-// Earlier releases, and how many of the migrations each of them had.
-table Release              | migrations: Size {
-  first_release            | 14
-  before_draws_by_price    | 31
-  before_both_kinds_barred | 63
-}
-
-// Starts the server on a database that this release left, with these rows. Each migration takes
-// 0.2 s of a scene's time, so they can outlast the 10 s that a scene waits by itself.
-fn with_upgrade_from(release: Release, inserts: [Sql], scene: fn()) {
-  steps = database.Migrations.steps[..release.migrations]
-  test_db.run(main, steps, autostart: false, inserts: inserts, () => {
-    start([])
-    scenarios.wait_for(1m, () => anonymous().get("/healthz").end is :status(200))
-    scene()
-  })
-}
-
-// ## Races
-
-// How long each of two requests waits before it's sent.
-type Delays = [Duration; 2]
-
-const at_once: Delays = [0ms, 0ms]
-const in_any_order: List<Delays> = [at_once, [0ms, 1s], [1s, 0ms]]
-const second_trailing: List<Delays> = [at_once, [0ms, 1ms], [0ms, 5ms], [0ms, 1s]]
-
-data Race { replies: List<Reply>, statuses: List<Int> }
-
-fn race(delays: Delays, first: concurrent fn() -> Reply, second: concurrent fn() -> Reply) -> Race {
-  replies = tasks.map_index(2, at => {
-    wait(delays[at])
-    if at == 0 { first() } else { second() }
-  })
-
-  Race { statuses: replies.map(reply => reply.status()), replies }
-}
+with main
 
 // ## Accounts
-
-fn with_token(name: Str, token: Str) -> TestClient {
-  as_user(name).with_header("authorization", "Bearer {token}")
-}
-
-fn admin() -> TestClient { with_token("admin", admin_token) }
-
-fn add_account(client: TestClient, name: Str, role: Str) -> Reply {
-  client.post("/accounts", json.object().text("name", name).text("role", role).finish())
-}
-
-fn hire(name: Str, role: Role) -> TestClient {
-  id = add_account(admin(), name, role.name).int_at("id")
-  with_token(name, admin().post("/accounts/{id}/token", "").text_at("token"))
-}
 
 test "only the admin hands out tokens, and a new token ends the last one" {
   with_server(() => {
@@ -91,12 +33,6 @@ test "only the admin hands out tokens, and a new token ends the last one" {
     expect admin().post("/accounts/2/token", "").status() == 201
     expect enter_usage(eve, "eu", "2027-01-05", "1").status() == 401
   })
-}
-
-fn is_signed_in(token: Str) -> Bool {
-  status = with_token("someone", token).get("/bills").status()
-  expect status is 200 | 401
-  status == 200
 }
 
 test "the first admin isn't issued a token, since that couldn't end ADMIN_TOKEN" {
@@ -121,6 +57,7 @@ test "an upgrade ends a token that the first admin was issued, and no other" {
 
 // `issue` picks one of the accounts so far, and `change_setting` restarts with a new ADMIN_TOKEN.
 type TokenStep = add_account(Role) | issue(u8) | change_setting
+
 type TokenSteps = List<TokenStep> where it.size <= 8
 
 test "each account is reached by its newest token, and by none that came before" (
@@ -161,16 +98,6 @@ test "each account is reached by its newest token, and by none that came before"
 
 // ## Usage
 
-fn enter_usage(
-  client: TestClient,
-  region: Str,
-  on_day: Str,
-  gigabytes: Str,
-  supplier: Str = "acme",
-) -> Reply {
-  client.put("/usage/{supplier}/{region}/{on_day}", "\{\"gigabytes\":{gigabytes}}")
-}
-
 test "only an engineer enters usage" {
   with_server(() => {
     expect enter_usage(anonymous(), "eu", "2027-01-05", "1").status() == 401
@@ -204,50 +131,6 @@ test "usage that can't be right is refused" {
 }
 
 // ## Contracts
-
-// A commitment as an accountant sends it. Its fields are plain, so a test can send a wrong one.
-data Promise is Json {
-  region: Text,
-  minimum_gb: Volume = 1000,
-  price_per_gb: Rate = 0.02,
-  overage_price_per_gb: Rate = 0.05,
-}
-
-// A contract to enter. Each of its `regions` promises `minimum_gb` at the usual prices. If the
-// regions differ, give `promises` instead.
-data Draft {
-  supplier: Text = "acme",
-  first: Text = "2026-Q1",
-  last: Text = "2026-Q4",
-  makeup_quarters: Int = 0,
-  shift_percent: Int = 0,
-  regions: List<Text> = ["eu"],
-  minimum_gb: Volume = 1000,
-  promises: List<Promise>? = none,
-}
-
-// A second starting point, with small minimums, and shortfalls that can be made up and shared.
-const small = Draft {
-  last: "2027-Q4",
-  makeup_quarters: 2,
-  shift_percent: 25,
-  regions: ["eu", "us"],
-  minimum_gb: 100,
-}
-
-fn enter_contract(client: TestClient, draft: Draft) -> Reply {
-  alike = draft.regions.map(region => Promise { region, minimum_gb: draft.minimum_gb })
-  body = json.object()
-    .put("supplier", draft.supplier)
-    .put("reference", "A-1")
-    .put("first_quarter", draft.first)
-    .put("last_quarter", draft.last)
-    .put("makeup_quarters", draft.makeup_quarters)
-    .put("shift_percent", draft.shift_percent)
-    .put("commitments", draft.promises else alike)
-    .finish()
-  client.post("/contracts", body)
-}
 
 test "an accountant enters a contract, which anyone who's signed in can read" {
   with_server(() => {
@@ -314,42 +197,6 @@ test "of two overlapping contracts that are entered at once, one is refused" {
 }
 
 // ## Statements
-
-data Office { accountant: TestClient, engineer: TestClient }
-
-fn new_office() -> Office {
-  Office { accountant: hire("ann", :accountant), engineer: hire("eve", :engineer) }
-}
-
-// A new office, which has entered this as contract 1.
-fn office_with(draft: Draft) -> Office {
-  office = new_office()
-  expect enter_contract(office.accountant, draft).int_at("id") == 1
-  office
-}
-
-// Contract 1 has these gigabytes, against minimums of 100:
-//        2026-Q1  Q2   Q3   Q4
-//   eu   60       110  100  150
-//   us   100      115  80   100
-fn office_with_a_year() -> Office {
-  office = office_with(small)
-  for (region, on_day, gigabytes) in [
-    ("eu", "2026-01-01", "59.5"),
-    ("eu", "2026-03-31", "0.5"),
-    ("eu", "2026-04-01", "110"),
-    ("eu", "2026-08-01", "100"),
-    ("eu", "2026-12-31", "150"),
-    ("us", "2026-02-01", "100"),
-    ("us", "2026-05-01", "115"),
-    ("us", "2026-08-01", "80"),
-    ("us", "2026-11-01", "100"),
-  ] {
-    expect enter_usage(office.engineer, region, on_day, gigabytes).status() == 204
-  }
-
-  office
-}
 
 test "a statement shows where each gigabyte counted" {
   with_server(() => {
@@ -431,41 +278,6 @@ test "traffic that no commitment covers is listed, and counts against none" {
 
 // ## The order of draws
 
-fn quarter_named(name: Str) -> Quarter { Quarter.read(name) else panic("that's a quarter") }
-
-// Enters a region's total for each quarter in turn, on that quarter's first day.
-fn Office.enter_totals(self, region: Str, totals: [Volume], from: Str = "2026-Q1") {
-  for n, gigabytes in totals {
-    first_day = Quarter { index: quarter_named(from).index + n }.first_day()
-    expect enter_usage(@engineer, region, "{first_day}", "{gigabytes}").status() == 204
-  }
-}
-
-fn Office.statement(self, quarter: Str) -> Reply {
-  @engineer.get("/contracts/1/quarters/{quarter}")
-}
-
-// Has a line for each item of a list in the reply, with these fields of it.
-fn lines_of(reply: Reply, list: Str, fields: [Str]) -> List<Text> {
-  List.filled_by(reply.int_at("{list}.size"), at => {
-    fields
-      .map(field => reply.json_at("{list}.{at}.{field}").replace(`"`, "").replace(".000", ""))
-      .join(" ")
-  })
-}
-
-fn overage_in(shown: Reply) -> List<Text> {
-  lines_of(shown, "regions", ["region", "overage_gb", "overage_amount"])
-}
-
-fn draws_in(shown: Reply) -> List<Text> {
-  lines_of(shown, "prepaid_used", ["region", "gigabytes", "from_region", "from_quarter"])
-}
-
-fn balances_in(shown: Reply, list: Str) -> List<Text> {
-  lines_of(shown, list, ["region", "from_quarter", "left_gb", "shiftable_gb"])
-}
-
 test "a share goes to the dearest overage, and then by name, however the regions are listed" {
   order = each([0, 1, 2], [0, 2, 1], [1, 0, 2], [1, 2, 0], [2, 0, 1], [2, 1, 0])
   is_tied = each(false, true)
@@ -537,26 +349,6 @@ test "shares of the same age are used by name, and balances are still listed as 
 }
 
 // ## Confirming usage
-
-fn confirm(client: TestClient, quarter: Str, contract_id: Int = 1) -> Reply {
-  client.post("/contracts/{contract_id}/quarters/{quarter}/confirm", "")
-}
-
-// The statement in a confirmation's reply, which must have no unmatched traffic.
-fn statement_in(confirmed: Reply) -> Text {
-  expect confirmed.status() == 200 and confirmed.json_at("unmatched") == "[]"
-  confirmed.body.replace(`,"unmatched":[]`, "")
-}
-
-// The code of a 409.
-fn conflict_in(reply: Reply) -> Text {
-  expect reply.status() == 409
-  reply.text_at("code")
-}
-
-fn Office.is_confirmed(self, quarter: Str) -> Bool {
-  @statement(quarter).json_at("usage_confirmed") == "true"
-}
 
 test "only an engineer confirms a quarter, and doing it again changes nothing" {
   with_server(() => {
@@ -645,38 +437,6 @@ test "usage that arrives during a confirmation is either in its reply or withdra
 
 // ## Bills
 
-fn charge(region: Str, kind: Str, gigabytes: Str, amount: Str) -> Text {
-  "\{\"region\":\"{region}\",\"kind\":\"{kind}\",\"gigabytes\":{gigabytes},\"amount\":{amount}}"
-}
-
-fn shortfall(region: Str, gigabytes: Str, amount: Str) -> Text {
-  charge(region, "shortfall", gigabytes, amount)
-}
-
-fn overage(region: Str, gigabytes: Str, amount: Str) -> Text {
-  charge(region, "overage", gigabytes, amount)
-}
-
-fn enter_bill(
-  client: TestClient,
-  quarter: Str,
-  charges: [Text],
-  contract_id: Int = 1,
-  tolerance: Str? = none,
-) -> Reply {
-  field = if tolerance is some(given) { "\"tolerance_gb\":{given}," } else { "" }
-  client.post(
-    "/bills",
-    """
-      \{"contract_id":{contract_id},"quarter":"{quarter}","reference":"INV-7",{field}
-      "charges":[{charges.join(",")}]}
-      """,
-  )
-}
-
-// What `office_with_a_year` owes for its first quarter.
-fn first_charges() -> List<Text> { [shortfall("eu", "40", "0.80")] }
-
 test "a bill shows how it differs from the usage as that is now" {
   with_server(() => {
     Office { accountant, engineer } = office_with_a_year()
@@ -712,38 +472,6 @@ test "only an accountant enters a bill, and only one for each of a contract's qu
 
 // ## Approval
 
-fn approve(client: TestClient, id: Int) -> Reply { client.post("/bills/{id}/approve", "") }
-fn reject(client: TestClient, id: Int) -> Reply { client.post("/bills/{id}/reject", "") }
-
-fn enter_and_approve(
-  client: TestClient,
-  quarter: Str,
-  charges: [Text],
-  contract_id: Int = 1,
-) -> Reply {
-  approve(client, enter_bill(client, quarter, charges, contract_id).int_at("id"))
-}
-
-fn office_with_a_confirmed_year() -> Office {
-  office = office_with_a_year()
-  for n in 1..=4 { expect confirm(office.engineer, "2026-Q{n}").status() == 200 }
-  office
-}
-
-// Confirms a quarter, after entering 0 GB for each region that has no entry.
-fn confirm_as_it_is(engineer: TestClient, quarter: Str, contract_id: Int = 1) {
-  supplier = engineer.get("/contracts/{contract_id}").text_at("supplier")
-  last_day = quarter_named(quarter).last_day()
-  shown = engineer.get("/contracts/{contract_id}/quarters/{quarter}")
-  for at in 0..shown.int_at("regions.size") {
-    if shown.int_at("regions.{at}.days_entered") > 0 { continue }
-    region = shown.text_at("regions.{at}.region")
-    expect enter_usage(engineer, region, "{last_day}", "0", supplier).status() == 204
-  }
-
-  expect confirm(engineer, quarter, contract_id).status() == 200
-}
-
 test "overage that a prepaid balance covers isn't approved, but the corrected bill is" {
   with_server(() => {
     Office { accountant, engineer } = office_with_a_confirmed_year()
@@ -766,11 +494,6 @@ test "overage that a prepaid balance covers isn't approved, but the corrected bi
     expect corrected.text_at("status") == "approved"
     expect approve(accountant, third).text_at("status") == "approved"
   })
-}
-
-fn Office.expect_blocked(self, id: Int, refusal: Str) {
-  expect conflict_in(approve(@accountant, id)) == refusal
-  expect @engineer.get("/bills/{id}").text_at("blocked_by") == refusal
 }
 
 test "a bill isn't approved on missing usage, or until that usage is confirmed as it stands" {
@@ -876,13 +599,6 @@ test "whatever the clocks say, a bill shows the refusal that it gets, or is appr
   })
 }
 
-// Time passes quickest while the server is off.
-fn pass_days(days: Int) {
-  kill()
-  wait(day * days)
-  start([])
-}
-
 test "nothing changes an approved quarter" {
   with_server(() => {
     Office { accountant, engineer } = office_with_a_confirmed_year()
@@ -984,20 +700,6 @@ test "an approval that's sent again after a lost reply gets the first answer" {
 
 // ## The database's own rules
 // These send plain statements, as a later route or another program might.
-
-// Sends the statements in one transaction, and returns "saved" or why it was refused.
-fn outcome_of(statements: [sql.Statement]) -> Text {
-  with db.Pool = db.new_pool(), db.Db = test_db.of_scene() {
-    db.transaction(tx => for statement in statements { tx.execute(statement) }) catch e {
-      return "{e.detail()}"
-    }
-  }
-
-  "saved"
-}
-
-fn broke(rule: Str) -> Text { "it broke the rule {rule}" }
-fn violates(constraint: Str) -> Text { "a value is invalid (violates {constraint})" }
 
 test "the database refuses a change to what an approval rests on, whoever sends it" {
   closed: Text = "That quarter's bill has been approved."
@@ -1388,31 +1090,6 @@ test "a balance is listed on its last day, and not after" {
 
 // ## Amendments
 
-// Contract 1 begins in 2026-Q1, with half of a shortfall shiftable. eu and us each promise and use
-// 1,000 GB a quarter, except that eu uses 600 in Q1, which is approved.
-fn office_to_amend(last: Str = "2026-Q4", makeup_quarters: Int = 2) -> Office {
-  office = office_with(Draft { regions: ["eu", "us"], last, makeup_quarters, shift_percent: 50 })
-  office.enter_totals("eu", [600, 1000, 1000, 1000])
-  office.enter_totals("us", [1000, 1000, 1000, 1000])
-  office.settle("2026-Q1", [shortfall("eu", "400", "8.00")])
-  office
-}
-
-fn Office.settle(self, quarter: Str, charges: [Text]) {
-  expect confirm(@engineer, quarter).status() == 200
-  expect enter_and_approve(@accountant, quarter, charges).status() == 200
-}
-
-// `fields` has the amendment's terms, as members of a JSON object.
-fn amend(client: TestClient, from: Str, fields: Str, contract_id: Int = 1) -> Reply {
-  body = "\{\"reference\":\"B\",\"from_quarter\":\"{from}\",{fields}}"
-  client.post("/contracts/{contract_id}/amendments", body)
-}
-
-fn committing(promises: [Promise]) -> Text { "\"commitments\":{json.encode(promises)}" }
-fn listing(regions: [Str]) -> Text { committing(regions.map(region => Promise { region })) }
-fn ending(quarter: Str) -> Text { "\"last_quarter\":\"{quarter}\"" }
-
 fn dated_in(shown: Reply, list: Str) -> List<Text> {
   lines_of(shown, list, ["region", "left_gb", "shiftable_gb", "expires_on"])
 }
@@ -1612,13 +1289,6 @@ test "amendments from one quarter apply on top of each other, and the later is d
 }
 
 fn eu_minimum(minimum_gb: Volume) -> Text { committing([Promise { region: "eu", minimum_gb }]) }
-
-// Has a line for each of these first quarters of 2026, with its regions and their minimums.
-fn Office.minimums(self, quarters: Int = 4) -> List<Text> {
-  List.filled_by(quarters, n => {
-    lines_of(@statement(in_2026(n)), "regions", ["region", "minimum_gb"]).join(", ")
-  })
-}
 
 test "an open quarter's terms can be corrected after a handover, and its right bill is approved" {
   with_server(() => {
@@ -1971,15 +1641,6 @@ test "a confirmation doesn't come to cover a region that's added as it arrives" 
 }
 
 // ## Tolerance
-
-// Contract 1 runs through 2026, with two makeup quarters. eu promises 1,000 GB a quarter, and has
-// used this much in Q1, which is confirmed.
-fn office_that_used(gigabytes: Volume) -> Office {
-  office = office_with(Draft { makeup_quarters: 2 })
-  office.enter_totals("eu", [gigabytes])
-  expect confirm(office.engineer, "2026-Q1").status() == 200
-  office
-}
 
 // Enters a bill from a supplier that rounds, and returns its id.
 fn Office.enter_rounded(
@@ -2361,6 +2022,7 @@ table Billing | gigabytes: Str | amount: Str {
 
 // A bill for the next quarter of one of two contracts, with a shortfall for eu and one for us.
 data Invoice { is_other: Bool, billings: [Billing; 2], is_rejected: Bool }
+
 type Invoices = List<Invoice> where it.size <= 5
 
 // Both regions of both contracts fall 1 GB short in 2026-Q3 and Q4.
@@ -2529,7 +2191,7 @@ test "all of a supplier's traffic in a quarter is either in a statement or shown
 // them, and that the database's rules never refuse a right bill.
 
 type Small = Volume where 0 <= it <= 50
-type Region = eu | us
+
 type Month = Int where 0 <= it < 12
 
 data Offer { minimum: Small, price: Price, overage_price: Price }
@@ -2537,6 +2199,7 @@ data Deal { offers: [Offer; 2], makeup_quarters: MakeupQuarters, shift_percent: 
 
 // A total for the first or the last day of one of the contract's months.
 data DayEntry { region: Region, month: Month, is_last_day: Bool, gigabytes: Small }
+
 type DayEntries = List<DayEntry> where it.size <= 8
 
 // The contract runs for four quarters, from July 2025.
@@ -2838,8 +2501,6 @@ test "a right bill is approved just when its usage hasn't changed since it was c
 // what was entered, and work out each quarter's regions from that.
 
 const all_regions: List<Code> = ["eu", "us", "ap"]
-
-fn in_2026(n: Int) -> Text { "2026-Q{n + 1}" }
 
 // A contract as it was first entered, or an amendment to it.
 data Paper { id: Int = 0, from: Int, listed: List<Code>? = none, last: Int? = none }
