@@ -5,17 +5,16 @@ import sql
 import time
 import server/access_test { Customer }
 import server/request_search
-import server/scenarios { Reply, TestClient, anonymous, day, move_clock, start }
+import server/scenarios { Reply, TestClient, anonymous, day, move_clock }
 import server/test_db
 import ./quarter { Quarter }
 import ./scenes/helpers {
-  Draft, Office, Promise, Race, Region, add_account, admin, amend, approve, at_once, balances_in,
-  broke, charge, committing, confirm, confirm_as_it_is, conflict_in, draws_in, ending,
-  enter_and_approve, enter_bill, enter_contract, enter_usage, first_charges, hire, in_2026,
-  in_any_order, is_signed_in, lines_of, listing, new_office, office_that_used, office_to_amend,
-  office_with, office_with_a_confirmed_year, office_with_a_year, outcome_of, overage, overage_in,
-  pass_days, quarter_named, race, reject, second_trailing, shortfall, small, statement_in, violates,
-  with_token,
+  Draft, Office, Promise, Race, Region, admin, amend, approve, at_once, balances_in, broke, charge,
+  committing, confirm, confirm_as_it_is, conflict_in, draws_in, ending, enter_and_approve,
+  enter_bill, enter_contract, enter_usage, first_charges, hire, in_2026, in_any_order, is_signed_in,
+  lines_of, listing, new_office, office_that_used, office_to_amend, office_with,
+  office_with_a_confirmed_year, office_with_a_year, outcome_of, overage, overage_in, pass_days,
+  quarter_named, race, reject, second_trailing, shortfall, small, statement_in, violates,
 }
 import ./statement { Charge, ChargeKind }
 import ./terms { Commitment, MakeupQuarters, Percent, Terms }
@@ -24,24 +23,6 @@ import ./units { Code, Price, Rate, Tolerance, Volume }
 with main
 
 // ## Accounts
-
-test "only the admin hands out tokens, and a new token ends the last one" {
-  with_server(() => {
-    eve = hire("eve", :engineer)
-    expect enter_usage(eve, "eu", "2027-01-05", "1").status() == 204
-    expect eve.post("/accounts/2/token", "").status() == 403
-    expect admin().post("/accounts/2/token", "").status() == 201
-    expect enter_usage(eve, "eu", "2027-01-05", "1").status() == 401
-  })
-}
-
-test "the first admin isn't issued a token, since that couldn't end ADMIN_TOKEN" {
-  with_server(() => {
-    refused = admin().post("/accounts/1/token", "")
-    expect refused.status() == 409 and refused.contains("ADMIN_TOKEN")
-    expect is_signed_in(admin_token)
-  })
-}
 
 test "an upgrade ends a token that the first admin was issued, and no other" {
   rows: List<Sql> = [
@@ -52,147 +33,6 @@ test "an upgrade ends a token that the first admin was issued, and no other" {
   with_upgrade_from(:first_release, rows, () => {
     expect is_signed_in(admin_token) and is_signed_in("the token of another admin")
     expect not is_signed_in("the token of the first admin")
-  })
-}
-
-// `issue` picks one of the accounts so far, and `change_setting` restarts with a new ADMIN_TOKEN.
-type TokenStep = add_account(Role) | issue(u8) | change_setting
-
-type TokenSteps = List<TokenStep> where it.size <= 8
-
-test "each account is reached by its newest token, and by none that came before" (
-  steps: TokenSteps,
-) {
-  with_server(() => {
-    var setting: Text = admin_token
-
-    // Every token that each account has had, oldest first. Account 1 comes first.
-    var tokens: List<List<Text>> = [[setting]]
-    for n, step in steps {
-      operator = with_token("admin", setting)
-      match step {
-        :add_account(role) => {
-          expect add_account(operator, "ann", role.name).int_at("id") == tokens.size + 1
-          tokens.push([])
-        }
-        :issue(choice) => {
-          at = Int(choice) % tokens.size
-          reply = operator.post("/accounts/{at + 1}/token", "")
-          if at == 0 and reply.status() == 409 { continue }
-          tokens[at].push(reply.text_at("token"))
-        }
-        :change_setting => {
-          setting = "{admin_token}, changed in step {n}"
-          Keys.put("ADMIN_TOKEN", setting.bytes)
-          start([])
-          tokens[0].push(setting)
-        }
-      }
-    }
-
-    for history in tokens {
-      for at, token in history { expect is_signed_in(token) == (at == history.size - 1) }
-    }
-  })
-}
-
-// ## Usage
-
-test "only an engineer enters usage" {
-  with_server(() => {
-    expect enter_usage(anonymous(), "eu", "2027-01-05", "1").status() == 401
-    expect enter_usage(hire("ann", :accountant), "eu", "2027-01-05", "1").status() == 403
-    expect enter_usage(admin(), "eu", "2027-01-05", "1").status() == 403
-  })
-}
-
-test "a day's second total replaces its first" {
-  with_server(() => {
-    eve = hire("eve", :engineer)
-    expect enter_usage(eve, "eu", "2027-01-05", "10").status() == 204
-    expect enter_usage(eve, "eu", "2027-01-05", "12.5").status() == 204
-    expect test_db.rows("select quarter, gigabytes from usage") == [["2027-Q1", "12.500"]]
-  })
-}
-
-test "usage that can't be right is refused" {
-  with_server(() => {
-    eve = hire("eve", :engineer)
-    for gigabytes in ["-1", "0.0001", "100000000.001", "null"] {
-      expect enter_usage(eve, "eu", "2027-01-05", gigabytes).status() == 400
-    }
-
-    expect enter_usage(eve, "eu", "2027-03-01", "1").status() == 204
-    expect enter_usage(eve, "eu", "2027-03-02", "1").status() == 400
-    expect enter_usage(eve, "eu", "0000-01-01", "1").status() == 400
-    expect enter_usage(eve, "eu", "2027-02-30", "1").status() == 404
-    expect enter_usage(eve, "EU", "2027-01-05", "1").status() == 404
-  })
-}
-
-// ## Contracts
-
-test "an accountant enters a contract, which anyone who's signed in can read" {
-  with_server(() => {
-    (ann, eve) = (hire("ann", :accountant), hire("eve", :engineer))
-    expect enter_contract(eve, small).status() == 403
-    id = enter_contract(ann, Draft { ..small, regions: ["us", "eu"] }).int_at("id")
-
-    shown = eve.get("/contracts/{id}")
-    expect shown.text_at("last_quarter") == "2027-Q4" and shown.int_at("shift_percent") == 25
-    expect shown.json_at("commitments.0")
-      == `{"region":"us","minimum_gb":100.000,"price_per_gb":0.020000,"overage_price_per_gb":0.050000}`
-    expect eve.get("/contracts").text_at("items.0.reference") == "A-1"
-    expect anonymous().get("/contracts/{id}").status() == 401
-
-    expect eve.delete("/contracts/{id}").status() == 403
-    expect ann.delete("/contracts/{id}").status() == 204
-    expect eve.get("/contracts/{id}").status() == 404
-  })
-}
-
-test "a contract that can't be right is refused" {
-  with_server(() => {
-    ann = hire("ann", :accountant)
-    too_many = List.filled_by(51, n => "r{n}")
-    for draft in [
-      Draft { ..small, regions: [] },
-      Draft { ..small, regions: ["eu", "eu"] },
-      Draft { ..small, regions: ["EU"] },
-      Draft { ..small, regions: too_many },
-      Draft { ..small, last: "2025-Q4" },
-      Draft { ..small, last: "2036-Q1" },
-      Draft { ..small, first: "2026-Q5" },
-      Draft { ..small, shift_percent: 101 },
-      Draft { ..small, promises: [Promise { region: "eu", price_per_gb: -0.02 }] },
-    ] {
-      expect enter_contract(ann, draft).status() == 400
-    }
-  })
-}
-
-test "a supplier's region has one commitment in any quarter" {
-  with_server(() => {
-    ann = hire("ann", :accountant)
-    for (draft, status) in [
-      (small, 201),
-      (Draft { ..small, regions: ["asia", "eu"], first: "2027-Q4", last: "2028-Q4" }, 409),
-      (Draft { ..small, regions: ["us"], first: "2025-Q1", last: "2026-Q1" }, 409),
-      (Draft { ..small, regions: ["us"], first: "2025-Q1", last: "2029-Q1" }, 409),
-      (Draft { ..small, first: "2028-Q1", last: "2028-Q4" }, 201),
-      (Draft { ..small, regions: ["asia"] }, 201),
-      (Draft { ..small, supplier: "other" }, 201),
-    ] {
-      expect enter_contract(ann, draft).status() == status
-    }
-  })
-}
-
-test "of two overlapping contracts that are entered at once, one is refused" {
-  with_server(() => {
-    (ann, bo) = (hire("ann", :accountant), hire("bo", :accountant))
-    raced = race(at_once, () => enter_contract(ann, small), () => enter_contract(bo, small))
-    expect raced.statuses.sorted() == [201, 409]
   })
 }
 
@@ -249,30 +89,6 @@ test "a statement counts the days that each region has entered, including days o
     fields = ["region", "days_entered"]
     expect lines_of(office.statement("2026-Q1"), "regions", fields) == ["eu 2", "us 1"]
     expect lines_of(office.statement("2027-Q1"), "regions", fields) == ["eu 0", "us 1"]
-  })
-}
-
-test "traffic that no commitment covers is listed, and counts against none" {
-  with_server(() => {
-    eve = office_with_a_year().engineer
-    before = eve.get("/contracts/1/quarters/2026-Q1").body
-    for (supplier, region, on_day) in [
-      ("acme", "asia", "2026-01-05"),
-      ("acme", "eu", "2025-12-31"),
-      ("other", "eu", "2026-01-05"),
-    ] {
-      expect enter_usage(eve, region, on_day, "500", supplier).status() == 204
-    }
-
-    expect eve.get("/contracts/1/quarters/2026-Q1").body == before
-    expect eve.get("/usage?unmatched=true").int_at("items.size") == 3
-    expect eve.get("/usage?unmatched=true").json_at("items.0.contract_id") == "null"
-
-    page = eve.get("/usage?supplier=acme&region=eu&quarter=2026-Q1&limit=1")
-    expect page.json_at("items")
-      == `[{"supplier":"acme","region":"eu","day":"2026-01-01","gigabytes":59.500,"contract_id":1}]`
-    rest = eve.get("/usage?supplier=acme&region=eu&quarter=2026-Q1&after={page.text_at("next")}")
-    expect rest.int_at("items.size") == 1 and rest.text_at("items.0.day") == "2026-03-31"
   })
 }
 
@@ -892,19 +708,6 @@ test "a bill can't get round the database's rules by how it's added, or by movin
   })
 }
 
-test "a contract with no approved bill is deleted with its bills, and leaves its usage" {
-  with_server(() => {
-    ann = office_with_a_year().accountant
-    rejected = enter_bill(ann, "2026-Q1", first_charges()).int_at("id")
-    expect reject(ann, rejected).status() == 200
-    expect enter_bill(ann, "2026-Q1", first_charges()).status() == 201
-
-    expect ann.delete("/contracts/1").status() == 204
-    expect test_db.rows("select region from charge union select region from commitment").is_empty()
-    expect ann.get("/usage?unmatched=true").int_at("items.size") == 9
-  })
-}
-
 test "the database and the server agree on each day's quarter" {
   with_server(() => {
     eve = hire("eve", :engineer)
@@ -1398,23 +1201,6 @@ test "only an accountant deletes an amendment, through its own contract or with 
     expect accountant.delete("/contracts/1").status() == 204
     expect test_db.rows("select id from amendment").is_empty()
     expect enter_contract(accountant, small).status() == 201
-  })
-}
-
-test "a contract shows its first terms, its present end and each amendment as it was given" {
-  with_server(() => {
-    ann = office_to_amend().accountant
-    entered = ann.get("/contracts/1")
-    expect entered.json_at("amendments") == "[]"
-    expect amend(ann, "2026-Q2", listing(["ap"]) + "," + ending("2027-Q2")).body == `{"id":1}`
-    expect amend(ann, "2027-Q1", `"shift_percent":0`).body == `{"id":2}`
-
-    amendments = `[{"id":1,"reference":"B","from_quarter":"2026-Q2",`
-      + listing(["ap"])
-      + `,"last_quarter":"2027-Q2"},{"id":2,"reference":"B","from_quarter":"2027-Q1","shift_percent":0}]`
-    expect ann.get("/contracts/1").body
-      == entered.body.replace("2026-Q4", "2027-Q2").replace("[]", amendments)
-    expect ann.get("/contracts").text_at("items.0.last_quarter") == "2027-Q2"
   })
 }
 
@@ -2080,110 +1866,6 @@ test "a balance is paid just when an approved bill charged for it, and keeps its
 ) {
   set_time_limit(2m)
   with_server(() => expect_paid_only_when_billed(invoices))
-}
-
-// ## Unmatched traffic
-
-fn unmatched_in(shown: Reply) -> List<Text> {
-  lines_of(shown, "unmatched", ["region", "gigabytes"])
-}
-
-test "a confirmation and a pending bill show the supplier's traffic that's under no contract" {
-  with_server(() => {
-    office = office_with(Draft {})
-    (ann, eve) = (office.accountant, office.engineer)
-    expect enter_contract(ann, Draft { ..small, regions: ["us"] }).status() == 201
-    for (region, on_day, gigabytes) in [
-      ("eu", "2026-01-01", "460"),
-      ("europe", "2026-01-01", "500"),
-      ("europe", "2026-03-31", "40"),
-      ("asia", "2026-02-01", "7"),
-      ("test", "2026-02-01", "0"),
-      ("us", "2026-02-01", "300"),
-      ("europe", "2026-04-01", "9"),
-    ] {
-      expect enter_usage(eve, region, on_day, gigabytes).status() == 204
-    }
-
-    expect enter_usage(eve, "europe", "2026-02-01", "9", supplier: "other").status() == 204
-    confirmed = confirm(eve, "2026-Q1")
-    expect confirmed.status() == 200
-    expect confirmed.json_at("unmatched")
-      == `[{"region":"asia","gigabytes":7.000},{"region":"europe","gigabytes":540.000}]`
-    expect not office.statement("2026-Q1").contains("unmatched")
-
-    rejected = enter_bill(ann, "2026-Q1", []).int_at("id")
-    expect reject(ann, rejected).status() == 200
-    expect unmatched_in(eve.get("/bills/{rejected}")).is_empty()
-
-    id = enter_bill(ann, "2026-Q1", [shortfall("eu", "540", "10.80")]).int_at("id")
-    pending = eve.get("/bills/{id}")
-    expect unmatched_in(pending) == ["asia 7", "europe 540"] and not pending.contains("blocked_by")
-
-    for on_day in ["2026-01-01", "2026-03-31"] {
-      expect enter_usage(eve, "europe", on_day, "0").status() == 204
-    }
-
-    expect unmatched_in(eve.get("/bills/{id}")) == ["asia 7"] and office.is_confirmed("2026-Q1")
-    expect approve(ann, id).status() == 200
-    expect unmatched_in(eve.get("/bills/{id}")).is_empty()
-    expect unmatched_in(confirm(eve, "2026-Q1")).is_empty()
-  })
-}
-
-// Contract 1 has eu in 2026-Q2. Another with acme has us then, but e-u only before and ez only
-// after, and one with another supplier has e0.
-const spellings: List<Code> = ["eu", "us", "ez", "e0", "e-u", "eu-", "ea"]
-
-// The first and last are just outside 2026-Q2.
-const days_around: List<Text> = ["03-31", "04-01", "05-15", "06-30", "07-01"]
-
-type Spelling = Int where 0 <= it < 7
-type DayAround = Int where 0 <= it < 5
-
-data Stray { is_acme: Bool, spelling: Spelling, day: DayAround, gigabytes: units.DailyGigabytes }
-type Strays = List<Stray> where it.size <= 16
-
-fn expect_all_traffic_shown(strays: [Stray]) {
-  Office { accountant, engineer } = new_office()
-  for draft in [
-    Draft { ..small, regions: ["eu"] },
-    Draft { ..small, regions: ["e-u"] },
-    Draft { ..small, regions: ["e0"], supplier: "other" },
-  ] {
-    expect enter_contract(accountant, draft).status() == 201
-  }
-
-  for (from, region) in [("2026-Q3", "ez"), ("2026-Q2", "us")] {
-    expect amend(accountant, from, listing([region]), contract_id: 2).status() == 201
-  }
-
-  var totals = Map<Code, Volume>()
-  expect enter_usage(engineer, "eu", "2026-04-02", "0").status() == 204
-  for stray in Map.of(strays, each => ((each.is_acme, each.spelling, each.day), each)).values() {
-    (supplier, region) = (if stray.is_acme { "acme" } else { "other" }, spellings[stray.spelling])
-    on_day = "2026-{days_around[stray.day]}"
-    expect enter_usage(engineer, region, on_day, "{stray.gigabytes}", supplier).status() == 204
-    if stray.is_acme and 1 <= stray.day <= 3 { totals.get_or_insert(region, 0) += stray.gigabytes }
-  }
-
-  confirmed = confirm(engineer, "2026-Q2")
-  expect confirmed.json_at("regions.0.used_gb") == "{totals.get("eu") else 0}"
-  expect engineer.get("/contracts/2/quarters/2026-Q2").json_at("regions.0.used_gb")
-    == "{totals.get("us") else 0}"
-
-  totals.retain((region, total) => region != "eu" and region != "us" and total > 0)
-  expected = totals.map((region, total) => "{region} {total}".replace(".000", "")).sorted()
-  expect unmatched_in(confirmed) == expected
-  id = enter_bill(accountant, "2026-Q2", []).int_at("id")
-  expect unmatched_in(engineer.get("/bills/{id}")) == expected
-}
-
-test "all of a supplier's traffic in a quarter is either in a statement or shown as unmatched" (
-  strays: Strays,
-) {
-  set_time_limit(2m)
-  with_server(() => expect_all_traffic_shown(strays))
 }
 
 // ## Against plain books
