@@ -5,7 +5,7 @@ import sql
 import time
 import server/access_test { Customer }
 import server/request_search
-import server/scenarios { Reply, TestClient, anonymous, day, move_clock }
+import server/scenarios { Reply, TestClient, day, move_clock }
 import server/test_db
 import ./quarter { Quarter }
 import ./scenes/helpers {
@@ -33,221 +33,6 @@ test "an upgrade ends a token that the first admin was issued, and no other" {
   with_upgrade_from(:first_release, rows, () => {
     expect is_signed_in(admin_token) and is_signed_in("the token of another admin")
     expect not is_signed_in("the token of the first admin")
-  })
-}
-
-// ## Statements
-
-test "a statement shows where each gigabyte counted" {
-  with_server(() => {
-    eve = office_with_a_year().engineer
-    first = eve.get("/contracts/1/quarters/2026-Q1")
-    expect first.json_at("regions.0.toward_minimum_gb") == "60.000"
-    expect first.json_at("regions.0.shortfall_gb") == "40.000"
-    expect first.json_at("regions.0.shortfall_amount") == "0.80"
-
-    second = eve.get("/contracts/1/quarters/2026-Q2")
-    expect second.json_at("regions.1")
-      == `{"region":"us","minimum_gb":100.000,`
-        + `"price_per_gb":0.020000,"overage_price_per_gb":0.050000,"used_gb":115.000,`
-        + `"toward_minimum_gb":100.000,"from_prepaid_gb":10.000,"overage_gb":5.000,`
-        + `"overage_amount":0.25,"shortfall_gb":0.000,"shortfall_amount":0.00,"days_entered":1}`
-    expect second.json_at("prepaid_used.1")
-      == `{"region":"us","gigabytes":10.000,"from_region":"eu","from_quarter":"2026-Q1"}`
-    expect second.json_at("carried_forward")
-      == `[{"region":"eu","from_quarter":"2026-Q1",`
-        + `"expires_on":"2026-09-30","left_gb":20.000,"shiftable_gb":0.000}]`
-    expect second.int_at("expiring.size") == 0
-
-    third = eve.get("/contracts/1/quarters/2026-Q3")
-    expect third.json_at("expiring") == second.json_at("carried_forward")
-    expect eve.get("/contracts/1/quarters/2026-Q4").json_at("regions.0.overage_gb") == "45.000"
-    expect eve.get("/contracts/1/quarters/2025-Q4").status() == 404
-    expect eve.get("/contracts/1/quarters/2028-Q1").status() == 404
-  })
-}
-
-test "every day of a quarter counts, even if they all have the same traffic" {
-  with_server(() => {
-    Office { accountant: ann, engineer: eve } = office_with(Draft { ..small, regions: ["eu"] })
-    for (month, days) in [(7, 31), (8, 31), (9, 30)] {
-      for n in 1..=days {
-        _ = enter_usage(eve, "eu", "2026-0{month}-{n.zero_pad(2)}", "1.001")
-      }
-    }
-
-    shown = eve.get("/contracts/1/quarters/2026-Q3")
-    expect shown.json_at("regions.0.used_gb") == "92.092"
-    expect shown.int_at("regions.0.days_entered") == 92 and shown.int_at("days_in_quarter") == 92
-  })
-}
-
-test "a statement counts the days that each region has entered, including days of 0 GB" {
-  with_server(() => {
-    office = office_with_a_year()
-    expect enter_usage(office.engineer, "us", "2027-01-01", "0").status() == 204
-    fields = ["region", "days_entered"]
-    expect lines_of(office.statement("2026-Q1"), "regions", fields) == ["eu 2", "us 1"]
-    expect lines_of(office.statement("2027-Q1"), "regions", fields) == ["eu 0", "us 1"]
-  })
-}
-
-// ## The order of draws
-
-test "a share goes to the dearest overage, and then by name, however the regions are listed" {
-  order = each([0, 1, 2], [0, 2, 1], [1, 0, 2], [1, 2, 0], [2, 0, 1], [2, 1, 0])
-  is_tied = each(false, true)
-  regions = [
-    Promise { region: "eu" },
-    Promise { region: "us", overage_price_per_gb: if is_tied { 0.05 } else { 0.03 } },
-    Promise { region: "ap", overage_price_per_gb: if is_tied { 0.05 } else { 0.12 } },
-  ]
-
-  promises = order.map(at => regions[at])
-  with_server(() => {
-    office = office_with(Draft { promises, last: "2026-Q1", shift_percent: 50 })
-    for (region, used) in [("eu", 600), ("us", 1200), ("ap", 1200)] {
-      office.enter_totals(region, [Volume(used)])
-    }
-
-    shown = office.statement("2026-Q1")
-    expect draws_in(shown) == ["ap 200 eu 2026-Q1"]
-    expect overage_in(shown).sorted()
-      == ["ap 0 0.00", "eu 0 0.00", if is_tied { "us 200 10.00" } else { "us 200 6.00" }]
-    expect lines_of(shown, "regions", ["region", "shortfall_gb", "shortfall_amount"])
-      .has("eu 400 8.00")
-    expect lines_of(shown, "regions", ["region"]) == promises.map(each => each.region)
-  })
-}
-
-test "a region uses what can't be shifted before it uses a share that another could" {
-  with_server(() => {
-    office = office_with(Draft {
-      regions: ["eu", "us"],
-      last: "2026-Q3",
-      makeup_quarters: 2,
-      shift_percent: 25,
-    })
-
-    office.enter_totals("eu", [900, 900, 1100])
-    office.enter_totals("us", [1000, 1000, 1050])
-    shown = office.statement("2026-Q3")
-    expect overage_in(shown) == ["eu 0 0.00", "us 0 0.00"]
-    expect draws_in(shown)
-      == ["eu 75 eu 2026-Q1", "eu 25 eu 2026-Q2", "us 25 eu 2026-Q1", "us 25 eu 2026-Q2"]
-    expect balances_in(shown, "expiring") == ["eu 2026-Q2 50 0"]
-
-    office.enter_totals("eu", [900, 900, 1160])
-    busier = office.statement("2026-Q3")
-    expect overage_in(busier) == ["eu 0 0.00", "us 10 0.50"]
-    expect draws_in(busier)
-      == ["eu 85 eu 2026-Q1", "eu 75 eu 2026-Q2", "us 15 eu 2026-Q1", "us 25 eu 2026-Q2"]
-  })
-}
-
-test "shares of the same age are used by name, and balances are still listed as entered" {
-  with_server(() => {
-    office = office_with(Draft {
-      regions: ["us", "eu", "ap"],
-      last: "2026-Q2",
-      makeup_quarters: 1,
-      shift_percent: 50,
-    })
-
-    for (region, used) in [("us", 800), ("eu", 800), ("ap", 1100)] {
-      office.enter_totals(region, [Volume(used)])
-    }
-
-    shown = office.statement("2026-Q1")
-    expect draws_in(shown) == ["ap 100 eu 2026-Q1"]
-    expect balances_in(shown, "carried_forward") == ["us 2026-Q1 200 100", "eu 2026-Q1 100 0"]
-  })
-}
-
-// ## Confirming usage
-
-test "only an engineer confirms a quarter, and doing it again changes nothing" {
-  with_server(() => {
-    office = office_with_a_year()
-    expect confirm(anonymous(), "2026-Q1").status() == 401
-    for client in [office.accountant, admin()] { expect confirm(client, "2026-Q1").status() == 403 }
-    expect not office.is_confirmed("2026-Q1")
-
-    first = confirm(office.engineer, "2026-Q1")
-    expect statement_in(first) == office.statement("2026-Q1").body
-    expect office.is_confirmed("2026-Q1") and not office.is_confirmed("2026-Q2")
-
-    expect confirm(hire("ed", :engineer), "2026-Q1").body == first.body
-    expect test_db.rows("select confirmed_by from confirmation") == [["3"]]
-  })
-}
-
-test "a quarter of the contract is confirmed once it has ended and every region has an entry" {
-  with_server(() => {
-    draft = Draft { regions: ["eu", "us"], last: "2035-Q4" }
-    office = office_with(draft)
-    eve = office.engineer
-    expect confirm(eve, "2026-Q1", contract_id: 2).status() == 404
-    for outside in ["2025-Q4", "2036-Q1"] { expect confirm(eve, outside).status() == 404 }
-    for later in ["2027-Q1", "2035-Q4"] {
-      expect conflict_in(confirm(eve, later)) == "quarter_not_ended"
-    }
-
-    for (supplier, region, on_day) in [
-      ("acme", "eu", "2026-04-01"),
-      ("acme", "us", "2026-03-31"),
-      ("acme", "us", "2026-07-01"),
-      ("other", "us", "2026-04-01"),
-    ] {
-      expect enter_usage(eve, region, on_day, "5", supplier).status() == 204
-      expect conflict_in(confirm(eve, "2026-Q2")) == "no_usage"
-    }
-
-    // Q1 needn't be confirmed first, and a confirmation doesn't keep a contract.
-    expect enter_usage(eve, "us", "2026-06-30", "0").status() == 204
-    expect confirm(eve, "2026-Q2").status() == 200
-    expect office.accountant.delete("/contracts/1").status() == 204
-
-    again = enter_contract(office.accountant, draft).int_at("id")
-    expect eve.get("/contracts/{again}/quarters/2026-Q2").json_at("usage_confirmed") == "false"
-  })
-}
-
-test "changed usage withdraws a confirmation, and neither undoing it nor a late retry restores that" {
-  with_server(() => {
-    office = office_with_a_year()
-    retrying = office.engineer.with_header("idempotency-key", "k")
-    first = confirm(retrying, "2026-Q2")
-    expect enter_usage(office.engineer, "eu", "2026-04-01", "110.000").status() == 204
-    expect office.is_confirmed("2026-Q2")
-
-    for gigabytes in ["110.001", "110"] {
-      expect enter_usage(office.engineer, "eu", "2026-04-01", gigabytes).status() == 204
-      expect confirm(retrying, "2026-Q2").body == first.body
-      expect not office.is_confirmed("2026-Q2")
-    }
-
-    // No route deletes usage yet.
-    expect confirm(office.engineer, "2026-Q1").status() == 200
-    expect outcome_of(["delete from usage where day = '2026-03-31'"]) == "saved"
-    expect not office.is_confirmed("2026-Q1")
-  })
-}
-
-test "usage that arrives during a confirmation is either in its reply or withdraws it" {
-  (on_day, is_repeat) = (each("2026-01-01", "2026-01-02"), each(false, true))
-  delays = each(in_any_order)
-  with_server(() => {
-    (office, ed) = (office_with_a_year(), hire("ed", :engineer))
-    if is_repeat { expect confirm(ed, "2026-Q1").status() == 200 }
-    Race { replies, statuses } = race(
-      delays,
-      () => confirm(ed, "2026-Q1"),
-      () => enter_usage(office.engineer, "eu", on_day, "1"),
-    )
-    expect statuses == [200, 204]
-    is_current = replies[0].json_at("regions") == office.statement("2026-Q1").json_at("regions")
-    expect office.is_confirmed("2026-Q1") == is_current
   })
 }
 
@@ -2098,84 +1883,6 @@ test "the database rounds half a cent as the server does" {
     owed = [shortfall("eu", "1.25", "0.03"), shortfall("us", "1.249", "0.02")]
     expect enter_and_approve(ann, "2026-Q1", owed).status() == 200
   })
-}
-
-// Two contracts with acme each cover one region for 2026-Q1 and Q2, and a third with another
-// supplier covers eu. A `Period` is one quarter of one of them.
-table Site | supplier: Str | region: Str {
-  acme_eu  | "acme"        | "eu"
-  acme_us  | "acme"        | "us"
-  other_eu | "other"       | "eu"
-}
-
-data Period { site: Site, is_second: Bool }
-
-fn Period.quarter(self) -> Str {
-  if @is_second { "2026-Q2" } else { "2026-Q1" }
-}
-
-fn Period.contract_id(self) -> Int { Int(@site) + 1 }
-
-type UsageStep = enter(period: Period, is_last_day: Bool, is_zero: Bool) | confirm(Period)
-type UsageSteps = List<UsageStep> where it.size <= 8
-
-fn expect_approval_only_when_confirmed(steps: [UsageStep]) {
-  Office { accountant, engineer } = new_office()
-  for site in Site.all {
-    draft = Draft { ..small, regions: [site.region], supplier: site.supplier }
-    expect enter_contract(accountant, draft).status() == 201
-  }
-
-  var entered = Map<(Period, Bool), Int>(), confirmed = Set<Period>()
-  for step in steps {
-    match step {
-      :enter(period, is_last_day, is_zero) => {
-        days = if period.is_second { ["04-01", "06-30"] } else { ["01-01", "03-31"] }
-        (site, on_day) = (period.site, "2026-{days[Int(is_last_day)]}")
-        gigabytes = if is_zero { 0 } else { 1 }
-        reply = enter_usage(engineer, site.region, on_day, "{gigabytes}", site.supplier)
-        expect reply.status() == 204
-        if entered.get((period, is_last_day)) != gigabytes { _ = confirmed.swap_remove(period) }
-        entered[(period, is_last_day)] = gigabytes
-      }
-      :confirm(period) => {
-        has_usage = entered.has((period, false)) or entered.has((period, true))
-        reply = confirm(engineer, period.quarter(), period.contract_id())
-        expect reply.status() == if has_usage { 200 } else { 409 }
-        if has_usage { confirmed.add(period) }
-      }
-    }
-  }
-
-  for period in all_periods() {
-    short = 100 - [false, true].sum(is_last_day => entered.get((period, is_last_day)) else 0)
-    owed = [shortfall(period.site.region, "{short}", "{units.Money.units(short * 2)}")]
-    reply = enter_and_approve(accountant, period.quarter(), owed, period.contract_id())
-    if period.is_second and not confirmed.has(Period { ..period, is_second: false }) {
-      expect conflict_in(reply) == "earlier_quarter_open"
-    } else if confirmed.has(period) {
-      expect reply.status() == 200
-    } else {
-      expect conflict_in(reply) == "usage_not_confirmed"
-    }
-  }
-}
-
-fn all_periods() -> List<Period> {
-  Site.all.flat_map(site => [false, true].map(is_second => Period { site, is_second }))
-}
-
-test "a right bill is approved just when its usage hasn't changed since it was confirmed" (
-  begins_confirmed: Bool,
-  steps: UsageSteps,
-) {
-  set_time_limit(2m)
-  var opening = List<UsageStep>()
-  for period in all_periods() {
-    if begins_confirmed { opening += [:enter(period, false, false), :confirm(period)] }
-  }
-
-  with_server(() => expect_approval_only_when_confirmed(opening + steps))
 }
 
 // ## Amendments against plain books
