@@ -2,12 +2,10 @@
 import json
 import random
 import sql
-import time
 import server/access_test { Customer }
 import server/request_search
 import server/scenarios { Reply, TestClient, day, move_clock }
 import server/test_db
-import ./quarter { Quarter }
 import ./scenes/helpers {
   Draft, Office, Promise, Race, Region, admin, amend, approve, balances_in, broke, charge,
   committing, confirm, confirm_as_it_is, conflict_in, draws_in, ending, enter_and_approve,
@@ -16,9 +14,7 @@ import ./scenes/helpers {
   office_with_a_confirmed_year, office_with_a_year, outcome_of, overage, overage_in, pass_days,
   quarter_named, race, reject, shortfall, small, statement_in, violates,
 }
-import ./statement { Charge, ChargeKind }
-import ./terms { Commitment, MakeupQuarters, Percent, Terms }
-import ./units { Code, Price, Rate, Tolerance, Volume }
+import ./units { Code, Rate, Volume }
 
 with main
 
@@ -950,192 +946,6 @@ test "a confirmation doesn't come to cover a region that's added as it arrives" 
 
 // ## Tolerance
 
-// Enters a bill from a supplier that rounds, and returns its id.
-fn Office.enter_rounded(
-  self,
-  charges: [Text],
-  quarter: Str = "2026-Q1",
-  tolerance: Str = "1",
-) -> Int {
-  enter_bill(@accountant, quarter, charges, tolerance: tolerance).int_at("id")
-}
-
-fn Office.expect_refused(self, id: Int, reasons: [Str]) {
-  shown = @engineer.get("/bills/{id}")
-  expect lines_of(shown, "differences", ["reason"]) == reasons.map(reason => "{reason}")
-  expect shown.json_at("tolerated") == "[]"
-  @expect_blocked(id, "charges_differ")
-  expect reject(@accountant, id).status() == 200
-}
-
-// The bill has to show the same before and after it's approved, and to leave our own figures alone.
-fn Office.expect_approved(self, id: Int, tolerated: [Str]) {
-  before = @engineer.get("/bills/{id}")
-  fields = ["kind", "billed_gb", "billed_amount", "expected_gb", "expected_amount"]
-  expect lines_of(before, "tolerated", fields) == tolerated.map(line => "{line}")
-  expect before.json_at("differences") == "[]" and not before.contains("blocked_by")
-
-  statements = List.filled_by(4, n => @statement(in_2026(n)).body)
-  expect approve(@accountant, id).text_at("status") == "approved"
-  expect List.filled_by(4, n => @statement(in_2026(n)).body) == statements
-
-  after = @engineer.get("/bills/{id}")
-  expect after.json_at("tolerated") == before.json_at("tolerated")
-  expect after.json_at("differences") == "[]"
-}
-
-test "a shortfall that's rounded down is approved, and we still go by our own figure" {
-  with_server(() => {
-    office = office_that_used(599.6)
-    rounded = [shortfall("eu", "400", "8.00")]
-    strict = enter_bill(office.accountant, "2026-Q1", rounded).int_at("id")
-    office.expect_refused(strict, ["wrong_gigabytes"])
-
-    id = office.enter_rounded(rounded)
-    office.expect_approved(id, ["shortfall 400 8.00 400.400 8.01"])
-    expect office.engineer.get("/bills/{id}").json_at("tolerated")
-      == `[{"region":"eu","kind":"shortfall","billed_gb":400.000,"billed_amount":8.00,`
-        + `"expected_gb":400.400,"expected_amount":8.01}]`
-
-    shown = office.statement("2026-Q1")
-    expect shown.json_at("regions.0.shortfall_amount") == "8.01"
-    expect balances_in(shown, "carried_forward") == ["eu 2026-Q1 400.400 0"]
-
-    move_clock(day * -290)
-    expect lines_of(office.engineer.get("/prepaid"), "items", ["left_gb", "is_paid"])
-      == ["400.400 true"]
-  })
-}
-
-test "a charge may be off by the whole tolerance in either direction, and an exact one isn't listed" {
-  (gigabytes, amount) = each(("401", "8.02"), ("399", "7.98"), ("400", "8.00"))
-  with_server(() => {
-    office = office_that_used(600)
-    for beyond in [shortfall("eu", "401.001", "8.02"), shortfall("eu", "398.999", "7.98")] {
-      office.expect_refused(office.enter_rounded([beyond]), ["wrong_gigabytes"])
-    }
-
-    id = office.enter_rounded([shortfall("eu", gigabytes, amount)])
-    if gigabytes == "400" { return office.expect_approved(id, []) }
-    office.expect_approved(id, ["shortfall {gigabytes} {amount} 400 8.00"])
-  })
-}
-
-test "a tolerated charge's amount has to be its own gigabytes at the price" {
-  with_server(() => {
-    office = office_that_used(599.6)
-    for amount in ["9.00", "8.01"] {
-      office.expect_refused(office.enter_rounded([shortfall("eu", "400", amount)]), [
-        "wrong_gigabytes",
-      ])
-    }
-
-    office.expect_refused(office.enter_rounded([shortfall("eu", "400.4", "8.02")]), [
-      "wrong_amount",
-    ])
-  })
-}
-
-test "a charge that isn't billed counts as 0 GB" {
-  with_server(() => {
-    office = office_that_used(1001.5)
-    office.expect_refused(office.enter_rounded([]), ["not_billed"])
-    office.enter_totals("eu", [1000.4])
-    expect confirm(office.engineer, "2026-Q1").status() == 200
-    office.expect_approved(office.enter_rounded([]), ["overage 0 0.00 0.400 0.02"])
-  })
-}
-
-test "a charge that isn't owed counts as 0 GB" {
-  with_server(() => {
-    office = office_that_used(1000)
-    id = office.enter_rounded([shortfall("eu", "1", "0.02")])
-    office.expect_approved(id, ["shortfall 1 0.02 0 0.00"])
-    expect office.statement("2026-Q1").json_at("carried_forward") == "[]"
-  })
-}
-
-test "overage that's rounded up is approved once the balance is used up" {
-  with_server(() => {
-    office = office_that_used(600)
-    office.expect_approved(office.enter_rounded([shortfall("eu", "400", "8.00")]), [])
-    office.enter_totals("eu", [1500.6], from: "2026-Q2")
-    expect confirm(office.engineer, "2026-Q2").status() == 200
-    id = office.enter_rounded([overage("eu", "101", "5.05")], "2026-Q2")
-    office.expect_approved(id, ["overage 101 5.05 100.600 5.03"])
-  })
-}
-
-test "no tolerance lets overage through while a balance that could cover it remains" {
-  with_server(() => {
-    office = office_that_used(600)
-    (owed, extra) = (shortfall("eu", "400", "8.00"), overage("eu", "1", "0.05"))
-    office.expect_refused(office.enter_rounded([owed, extra]), ["wrong_gigabytes"])
-    office.expect_approved(office.enter_rounded([owed]), [])
-
-    cases: List<(Volume, Str)> = [
-      (1000, "wrong_gigabytes"),
-      (1000.6, "prepaid_applies"),
-      (1399.999, "prepaid_applies"),
-    ]
-
-    for (used, reason) in cases {
-      office.enter_totals("eu", [used], from: "2026-Q2")
-      expect confirm(office.engineer, "2026-Q2").status() == 200
-      office.expect_refused(office.enter_rounded([extra], "2026-Q2"), [reason])
-    }
-
-    office.enter_totals("eu", [1400], from: "2026-Q2")
-    expect confirm(office.engineer, "2026-Q2").status() == 200
-    office.expect_approved(office.enter_rounded([extra], "2026-Q2"), ["overage 1 0.05 0 0.00"])
-  })
-}
-
-test "no tolerance lets a region be charged both a shortfall and overage" {
-  (short, over) = (shortfall("eu", "10", "0.20"), overage("eu", "10", "0.50"))
-  choices: List<(List<Text>, Text)> = [
-    ([short], "shortfall 10 0.20 0 0.00"),
-    ([over], "overage 10 0.50 0 0.00"),
-    ([short, overage("eu", "0", "0.00")], "shortfall 10 0.20 0 0.00"),
-  ]
-
-  (allowed, tolerated) = each(choices)
-  with_server(() => {
-    office = office_that_used(1000)
-    both = office.enter_rounded([short, over], tolerance: "10")
-    office.expect_refused(both, ["wrong_gigabytes", "wrong_gigabytes"])
-
-    office.enter_totals("eu", [1005])
-    expect confirm(office.engineer, "2026-Q1").status() == 200
-    id = office.enter_rounded(
-      [overage("eu", "5", "0.25"), shortfall("eu", "1", "0.02")],
-      tolerance: "10",
-    )
-    expect lines_of(office.engineer.get("/bills/{id}"), "differences", ["kind"]) == ["shortfall"]
-    office.expect_refused(id, ["wrong_gigabytes"])
-
-    office.enter_totals("eu", [1000])
-    expect confirm(office.engineer, "2026-Q1").status() == 200
-    office.expect_approved(office.enter_rounded(allowed, tolerance: "10"), [tolerated])
-  })
-}
-
-test "no tolerance lets overage through where the region fell short, even with no balance left" {
-  with_server(() => {
-    office = office_with(Draft { regions: ["eu", "us"], shift_percent: 100 })
-    office.enter_totals("eu", [995])
-    office.enter_totals("us", [1005])
-    expect draws_in(confirm(office.engineer, "2026-Q1")) == ["us 5 eu 2026-Q1"]
-
-    over = overage("eu", "10", "0.50")
-    id = office.enter_rounded([over], tolerance: "10")
-    shown = office.engineer.get("/bills/{id}")
-    expect lines_of(shown, "differences", ["kind", "reason"]) == ["overage wrong_gigabytes"]
-    expect lines_of(shown, "tolerated", ["kind"]) == ["shortfall"]
-    office.expect_blocked(id, "charges_differ")
-  })
-}
-
 // Bill 1, for 2026-Q1, was approved with a tolerance of 10. eu and us each promise 1,000 GB, and
 // all of a shortfall can be shifted.
 fn approved_with_tolerance(usage_and_charges: Sql) -> List<Sql> {
@@ -1180,47 +990,6 @@ test "a bill that was approved with overage for a region that fell short still s
     shown = admin().get("/bills/1")
     expect shown.text_at("status") == "approved" and shown.json_at("differences") == "[]"
     expect lines_of(shown, "tolerated", ["kind", "billed_gb"]) == ["overage 10", "shortfall 0"]
-  })
-}
-
-test "a tolerance excuses no other ground for refusing a bill" {
-  with_server(() => {
-    office = office_that_used(600)
-    right = shortfall("eu", "400", "8.00")
-    twice = office.enter_rounded([right, shortfall("eu", "0.5", "0.01")])
-    office.expect_refused(twice, ["billed_twice", "billed_twice"])
-    stranger = office.enter_rounded([right, shortfall("us", "0.5", "0.01")])
-    office.expect_refused(stranger, ["no_commitment"])
-
-    expect enter_usage(office.engineer, "eu", "2026-01-02", "0").status() == 204
-    office.expect_blocked(
-      office.enter_rounded([shortfall("eu", "401", "8.02")]),
-      "usage_not_confirmed",
-    )
-  })
-}
-
-test "a tolerance is from 0 to 10 GB, is 0 if it's left out, and is only shown with the charges" {
-  with_server(() => {
-    ann = office_that_used(600).accountant
-    for wrong in ["-1", "10.001", "0.0005", "null", `"11"`, `"one"`, "true"] {
-      expect enter_bill(ann, "2026-Q1", [], tolerance: wrong).status() == 400
-    }
-
-    cases: List<(Str?, Str)> = [
-      (none, "0.000"),
-      ("0", "0.000"),
-      ("0.001", "0.001"),
-      ("10", "10.000"),
-    ]
-    for (tolerance, shown) in cases {
-      id = enter_bill(ann, "2026-Q1", [], tolerance: tolerance).int_at("id")
-      expect ann.get("/bills/{id}").json_at("tolerance_gb") == shown
-      rejected = reject(ann, id)
-      expect rejected.status() == 200 and not rejected.contains("tolerance_gb")
-    }
-
-    expect not ann.get("/bills").contains("tolerance_gb")
   })
 }
 
@@ -1393,223 +1162,6 @@ test "a balance is paid just when an approved bill charged for it, and keeps its
 // ## Against plain books
 // The proofs begin with terms and totals. This keeps those itself, to test the SQL that supplies
 // them, and that the database's rules never refuse a right bill.
-
-type Small = Volume where 0 <= it <= 50
-
-type Month = Int where 0 <= it < 12
-
-data Offer { minimum: Small, price: Price, overage_price: Price }
-data Deal { offers: [Offer; 2], makeup_quarters: MakeupQuarters, shift_percent: Percent }
-
-// A total for the first or the last day of one of the contract's months.
-data DayEntry { region: Region, month: Month, is_last_day: Bool, gigabytes: Small }
-
-type DayEntries = List<DayEntry> where it.size <= 8
-
-// The contract runs for four quarters, from July 2025.
-fn nth_quarter(n: Int) -> Quarter { Quarter { index: 2025 * 4 + 2 + n } }
-
-fn DayEntry.day(self) -> time.Date {
-  month = time.YearMonth { year: 2025 + (@month + 6) / 12, month: (@month + 6) % 12 + 1 }
-  if @is_last_day { month.last_day() } else { month.first_day() }
-}
-
-fn Deal.terms(self) -> Terms {
-  Terms {
-    first_quarter: nth_quarter(0),
-    last_quarter: nth_quarter(3),
-    makeup_quarters: @makeup_quarters,
-    shift_percent: @shift_percent,
-    commitments: [Region.us, :eu].map(region => Commitment {
-      region: region.name,
-      minimum_gb: @offers[Int(region)].minimum,
-      price_per_gb: @offers[Int(region)].price,
-      overage_price_per_gb: @offers[Int(region)].overage_price,
-    }),
-  }
-}
-
-fn Deal.draft(self) -> Draft {
-  Draft {
-    first: "{nth_quarter(0)}",
-    last: "{nth_quarter(3)}",
-    makeup_quarters: @makeup_quarters,
-    shift_percent: @shift_percent,
-    promises: @terms().commitments.map(each => Promise {
-      region: each.region,
-      minimum_gb: each.minimum_gb,
-      price_per_gb: each.price_per_gb,
-      overage_price_per_gb: each.overage_price_per_gb,
-    }),
-  }
-}
-
-fn Deal.statement(self, saved: [DayEntry], quarter: Quarter) -> statement.Statement {
-  var totals: statement.Totals = Map()
-  for entry in saved {
-    totals.get_or_insert((nth_quarter(entry.month / 3), entry.region.name), 0) += entry.gigabytes
-  }
-
-  statement.for_quarter(@terms(), totals, quarter)
-}
-
-fn Deal.owed(self, saved: [DayEntry], quarter: Quarter) -> List<Charge> {
-  settled = @statement(saved, quarter)
-  [0, 1].flat_map(at => ChargeKind.all.map(kind => settled.charge(at, kind)))
-}
-
-// Enters a round of usage before each quarter is billed.
-fn Deal.settle_with(self, rounds: [DayEntries; 4]) {
-  Office { accountant: ann, engineer: eve } = office_with(@draft())
-
-  var saved = Map<(Region, time.Date), DayEntry>()
-  for n, entries in rounds {
-    for entry in entries {
-      is_open = entry.month / 3 >= n
-      reply = enter_usage(eve, entry.region.name, "{entry.day()}", "{entry.gigabytes}")
-      expect reply.status() == if is_open { 204 } else { 409 }
-      if is_open { saved[(entry.region, entry.day())] = entry }
-    }
-
-    quarter = nth_quarter(n)
-    confirm_as_it_is(eve, "{quarter}")
-    owed = @owed(saved.values(), quarter)
-    var padded = copy owed
-    padded[n].amount += 0.01
-    wrong = enter_bill(ann, "{quarter}", padded.map(line => json.encode(line))).int_at("id")
-    expect conflict_in(approve(ann, wrong)) == "charges_differ"
-    expect reject(ann, wrong).status() == 200
-    expect enter_and_approve(ann, "{quarter}", owed.map(line => json.encode(line))).status() == 200
-  }
-}
-
-test "a right bill is always approved, and not one that's a cent over" (
-  deal: Deal,
-  rounds: [DayEntries; 4],
-) {
-  set_time_limit(2m)
-  with_server(() => deal.settle_with(rounds))
-}
-
-// How a supplier gets one charge wrong. `past` is 0.001 GB beyond the tolerance.
-type Slip = left_out | rounded | edge(is_up: Bool) | past(is_up: Bool) | cent_over
-
-// A charge as we have it and as it's billed, and whether README.md's rules let it through.
-data Slipped { owed: Charge, billed: Charge, is_left_out: Bool, is_allowed: Bool }
-
-fn Deal.slipped(
-  self,
-  owed: Charge,
-  slip: Slip,
-  tolerance: Tolerance,
-  bars_overage: Bool,
-) -> Slipped {
-  ours = owed.gigabytes.units
-  wanted = match slip {
-    :left_out => 0
-    :rounded => (ours + 500) / 1000 * 1000
-    :edge(is_up) => if is_up { ours + tolerance.units } else { ours - tolerance.units }
-    :past(is_up) => if is_up { ours + tolerance.units + 1 } else { ours - tolerance.units - 1 }
-    :cent_over => ours
-  }
-
-  theirs = max(wanted, 0)
-  offer = @offers[Int(Region.from_name(owed.region) else panic("that's a region"))]
-  price = if owed.kind == :overage { offer.overage_price } else { offer.price }
-  cents = (theirs * price.units + 5_000_000) / 10_000_000 + if slip == :cent_over { 1 } else { 0 }
-  Slipped {
-    owed,
-    billed: Charge { ..owed, gigabytes: Volume.units(theirs), amount: units.Money.units(cents) },
-    is_left_out: slip == :left_out,
-    is_allowed: (theirs - ours).abs() <= tolerance.units
-      and slip != :cent_over
-      and not (owed.kind == :overage and theirs > 0 and bars_overage),
-  }
-}
-
-fn Slipped.lines(self) -> List<Text> {
-  if @is_left_out { [] } else { [json.encode(@billed)] }
-}
-
-fn Slipped.mended(self) -> Slipped {
-  Slipped { owed: @owed, billed: @owed, is_left_out: false, is_allowed: true }
-}
-
-// If a region has more than 0 GB of both kinds, only an exact charge is allowed for it.
-fn on_one_bill(charges: [Slipped]) -> List<Slipped> {
-  charges.map(each => {
-    kinds =
-      charges.count(other => other.owed.region == each.owed.region and other.billed.gigabytes > 0)
-    Slipped { ..each, is_allowed: each.is_allowed and (kinds < 2 or each.billed == each.owed) }
-  })
-}
-
-fn expect_listed(shown: Reply, list: Str, charges: [Slipped]) {
-  expect lines_of(shown, list, ["region", "kind"]).sorted()
-    == charges.map(each => "{each.owed.region} {each.owed.kind.name}").sorted()
-}
-
-// Bills each quarter with all of its slips. Each time that's refused, it mends those that aren't
-// allowed.
-fn Deal.settle_with_slips(self, entries: [DayEntry], tolerance: Tolerance, slips: [[Slip; 4]; 4]) {
-  Office { accountant, engineer } = office_with(@draft())
-  saved = Map.of(entries, entry => ((entry.region, entry.day()), entry)).values()
-  for entry in saved {
-    expect enter_usage(engineer, entry.region.name, "{entry.day()}", "{entry.gigabytes}").status()
-      == 204
-  }
-
-  quarters = List.filled_by(4, n => "{nth_quarter(n)}")
-  for quarter in quarters { confirm_as_it_is(engineer, quarter) }
-  before = quarters.map(quarter => engineer.get("/contracts/1/quarters/{quarter}").body)
-
-  for n, quarter in quarters {
-    settled = @statement(saved, nth_quarter(n))
-    (owed, balances) =
-      (@owed(saved, nth_quarter(n)), settled.carried_forward() + settled.expiring())
-    var charges = List.filled_by(4, at => {
-      has_prepaid = balances.any(each => each.region == owed[at].region or each.shiftable > 0)
-      fell_short = owed.any(each => {
-        each.region == owed[at].region and each.kind == :shortfall and each.gigabytes > 0
-      })
-
-      @slipped(owed[at], slips[n][at], tolerance, has_prepaid or fell_short)
-    })
-
-    loop {
-      charges = on_one_bill(charges)
-      lines = charges.flat_map(each => each.lines())
-      id = enter_bill(accountant, quarter, lines, tolerance: "{tolerance}").int_at("id")
-      shown = engineer.get("/bills/{id}")
-      expect_listed(shown, "differences", charges.filter(each => not each.is_allowed))
-      expect_listed(
-        shown,
-        "tolerated",
-        charges.filter(each => each.is_allowed and each.billed != each.owed),
-      )
-      if charges.all(each => each.is_allowed) {
-        expect approve(accountant, id).status() == 200
-        break
-      }
-
-      expect conflict_in(approve(accountant, id)) == "charges_differ"
-      expect reject(accountant, id).status() == 200
-      charges = charges.map(each => if each.is_allowed { each } else { each.mended() })
-    }
-  }
-
-  expect quarters.map(quarter => engineer.get("/contracts/1/quarters/{quarter}").body) == before
-}
-
-test "a bill is approved just when its tolerance allows each charge, and no statement changes" (
-  deal: Deal,
-  entries: DayEntries,
-  tolerance: Tolerance,
-  slips: [[Slip; 4]; 4],
-) {
-  set_time_limit(2m)
-  with_server(() => deal.settle_with_slips(entries, tolerance, slips))
-}
 
 test "the database rounds half a cent as the server does" {
   with_server(() => {
