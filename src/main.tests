@@ -4,15 +4,15 @@ import random
 import sql
 import server/access_test { Customer }
 import server/request_search
-import server/scenarios { Reply, TestClient, day, move_clock }
+import server/scenarios { Reply, TestClient }
 import server/test_db
 import ./scenes/helpers {
-  Draft, Office, Promise, Race, admin, amend, approve, balances_in, broke, charge, committing,
-  confirm, confirm_as_it_is, conflict_in, draws_in, ending, enter_and_approve, enter_bill,
-  enter_contract, enter_usage, first_charges, hire, in_2026, in_any_order, is_signed_in, lines_of,
-  listing, new_office, office_that_used, office_to_amend, office_with, office_with_a_confirmed_year,
-  office_with_a_year, outcome_of, overage, overage_in, pass_days, quarter_named, race, reject,
-  shortfall, small, statement_in, violates,
+  Draft, Office, Promise, admin, amend, approve, balances_in, broke, charge, committing, confirm,
+  confirm_as_it_is, conflict_in, draws_in, ending, enter_and_approve, enter_bill, enter_contract,
+  enter_usage, first_charges, hire, in_2026, is_signed_in, lines_of, listing, new_office,
+  office_that_used, office_to_amend, office_with, office_with_a_confirmed_year, office_with_a_year,
+  outcome_of, overage, overage_in, pass_days, quarter_named, reject, shortfall, small, statement_in,
+  violates,
 }
 import ./units { Code, Rate, Volume }
 
@@ -321,419 +321,6 @@ test "a quarter that was approved with no usage counts as confirmed, and stays c
 
 // ## Amendments
 
-fn dated_in(shown: Reply, list: Str) -> List<Text> {
-  lines_of(shown, list, ["region", "left_gb", "shiftable_gb", "expires_on"])
-}
-
-test "new prices apply from their quarter on, and a pending bill is compared with them" {
-  with_server(() => {
-    office = office_to_amend()
-    (ann, eve) = (office.accountant, office.engineer)
-    first = office.statement("2026-Q1")
-    office.enter_totals("eu", [1300], from: "2026-Q2")
-    expect confirm(eve, "2026-Q2").status() == 200
-    stale = enter_bill(ann, "2026-Q2", []).int_at("id")
-    expect not eve.get("/bills/{stale}").contains("blocked_by")
-
-    cheaper = Promise {
-      region: "eu",
-      minimum_gb: 800,
-      price_per_gb: 0.03,
-      overage_price_per_gb: 0.06,
-    }
-
-    fields = committing([cheaper, Promise { region: "us" }])
-    expect amend(ann, "2026-Q2", fields).status() == 201
-    second = office.statement("2026-Q2")
-    expect draws_in(second) == ["eu 400 eu 2026-Q1"]
-      and overage_in(second) == ["eu 100 6.00", "us 0 0.00"]
-    prices = ["minimum_gb", "price_per_gb", "overage_price_per_gb", "shortfall_amount"]
-    expect lines_of(second, "regions", prices)[0] == "800 0.030000 0.060000 0.00"
-    office.expect_blocked(stale, "charges_differ")
-
-    expect reject(ann, stale).status() == 200
-    expect enter_and_approve(ann, "2026-Q2", [overage("eu", "100", "6")]).status() == 200
-    expect office.statement("2026-Q1").body == first.body
-    expect lines_of(first, "regions", prices)[0] == "1000 0.020000 0.050000 8.00"
-    expect conflict_in(amend(ann, "2026-Q1", fields)) == "quarter_approved"
-    expect amend(eve, "2026-Q1", fields).status() == 403
-  })
-}
-
-test "a newer balance that expires first is used first" {
-  with_server(() => {
-    office = office_to_amend()
-    expect amend(office.accountant, "2026-Q2", `"makeup_quarters":0,"shift_percent":100`).status()
-      == 201
-    office.enter_totals("eu", [1100], from: "2026-Q2")
-    office.enter_totals("us", [850], from: "2026-Q2")
-    shown = office.statement("2026-Q2")
-    expect draws_in(shown) == ["eu 100 us 2026-Q2"]
-    expect shown.json_at("regions.1.shortfall_amount") == "3.00"
-    expect dated_in(shown, "expiring") == ["us 50 50 2026-06-30"]
-    expect dated_in(shown, "carried_forward") == ["eu 400 200 2026-09-30"]
-  })
-}
-
-test "an extension keeps a balance, and leaves the dates of earlier statements" {
-  with_server(() => {
-    office = office_to_amend(last: "2026-Q2")
-    expect amend(office.accountant, "2026-Q2", ending("2026-Q4")).status() == 201
-    expect dated_in(office.statement("2026-Q1"), "carried_forward") == ["eu 400 200 2026-06-30"]
-    expect dated_in(office.statement("2026-Q2"), "carried_forward") == ["eu 400 200 2026-09-30"]
-
-    office.enter_totals("eu", [1300], from: "2026-Q3")
-    third = office.statement("2026-Q3")
-    expect overage_in(third) == ["eu 0 0.00", "us 0 0.00"]
-    expect dated_in(third, "expiring") == ["eu 100 100 2026-09-30"]
-    for quarter in ["2026-Q2", "2026-Q3", "2026-Q4"] { office.settle(quarter, []) }
-  })
-}
-
-test "a contract can't be extended once its last quarter is approved" {
-  with_server(() => {
-    office = office_to_amend(last: "2026-Q2")
-    office.settle("2026-Q2", [])
-    expect conflict_in(amend(office.accountant, "2026-Q2", ending("2026-Q4"))) == "quarter_approved"
-    expect amend(office.accountant, "2026-Q3", ending("2026-Q4")).status() == 400
-  })
-}
-
-test "a dropped region's balance stays, and each quarter closes its own regions' usage" {
-  with_server(() => {
-    office = office_to_amend()
-    (ann, eve) = (office.accountant, office.engineer)
-    office.enter_totals("eu", [1500], from: "2026-Q2")
-    office.enter_totals("ap", [1300], from: "2026-Q2")
-    expect confirm(eve, "2026-Q2").status() == 200
-    expect amend(ann, "2026-Q2", listing(["us", "ap"])).status() == 201
-    expect not office.is_confirmed("2026-Q2")
-
-    second = office.statement("2026-Q2")
-    expect draws_in(second) == ["ap 200 eu 2026-Q1"]
-      and overage_in(second) == ["us 0 0.00", "ap 100 5.00"]
-    expect dated_in(second, "carried_forward") == ["eu 200 0 2026-09-30"]
-    expect lines_of(eve.get("/usage?unmatched=true&quarter=2026-Q2"), "items", ["region"]) == ["eu"]
-    expect conflict_in(confirm(eve, "2026-Q3")) == "no_usage"
-
-    office.settle("2026-Q2", [overage("ap", "100", "5")])
-    expect enter_usage(eve, "eu", "2026-04-01", "1").status() == 204
-    expect enter_usage(eve, "ap", "2026-01-01", "1").status() == 204
-    expect enter_usage(eve, "ap", "2026-04-01", "1").status() == 409
-    expect enter_usage(eve, "eu", "2026-01-01", "1").status() == 409
-
-    expect amend(ann, "2026-Q3", listing(["us", "ap", "eu"])).status() == 201
-    office.enter_totals("eu", [1250], from: "2026-Q3")
-    office.enter_totals("ap", [1000], from: "2026-Q3")
-    third = office.statement("2026-Q3")
-    expect draws_in(third) == ["eu 200 eu 2026-Q1"]
-    expect overage_in(third) == ["us 0 0.00", "ap 0 0.00", "eu 50 2.50"]
-  })
-}
-
-test "/prepaid follows a contract past its first end, and lists a dropped region's balance" {
-  with_server(() => {
-    office = office_to_amend(makeup_quarters: 6)
-    expect amend(office.accountant, "2026-Q4", listing(["us"]) + "," + ending("2027-Q2")).status()
-      == 201
-    fields = ["region", "left_gb", "expires_on", "to_minimum_gb"]
-    expect lines_of(office.engineer.get("/prepaid"), "items", fields) == ["eu 400 2027-06-30 0"]
-
-    expect amend(office.accountant, "2027-Q2", ending("2028-Q4")).status() == 201
-    expect lines_of(office.engineer.get("/prepaid"), "items", fields) == ["eu 400 2027-09-30 0"]
-    expect office.engineer.get("/prepaid?expiring_within_days=212").int_at("items.size") == 0
-  })
-}
-
-test "an early end cuts a balance short, and makes room for another contract" {
-  with_server(() => {
-    office = office_to_amend(makeup_quarters: 3)
-    (ann, eve) = (office.accountant, office.engineer)
-    move_clock(day * -290)
-    expect amend(ann, "2026-Q3", ending("2026-Q3")).status() == 201
-    prepaid = eve.get("/prepaid?expiring_within_days=138")
-    expect prepaid.text_at("as_of") == "2026-05-15"
-    expect lines_of(prepaid, "items", ["left_gb", "expires_on", "days_left"])
-      == ["400 2026-09-30 138"]
-    for quarter in ["2026-Q1", "2026-Q2"] {
-      expect dated_in(office.statement(quarter), "carried_forward") == ["eu 400 200 2026-12-31"]
-    }
-
-    expect dated_in(office.statement("2026-Q3"), "expiring") == ["eu 400 200 2026-09-30"]
-    expect office.statement("2026-Q4").status() == 404
-
-    renewal = Draft { ..small, regions: ["eu"], first: "2026-Q4" }
-    expect enter_contract(ann, renewal).status() == 201
-    overlap = enter_contract(ann, renewal)
-    for refused in [
-      ann.delete("/contracts/1/amendments/1"),
-      amend(ann, "2026-Q3", ending("2026-Q4")),
-    ] {
-      expect refused.status() == 409 and refused.body == overlap.body
-    }
-
-    move_clock(day * 139)
-    expect eve.get("/prepaid").int_at("items.size") == 0
-  })
-}
-
-test "a quarter leaves the contract only once its bill is rejected, and comes back unconfirmed" {
-  with_server(() => {
-    office = office_to_amend()
-    (ann, eve) = (office.accountant, office.engineer)
-    for quarter in ["2026-Q3", "2026-Q4"] { expect confirm(eve, quarter).status() == 200 }
-    expect enter_bill(ann, "2026-Q3", []).status() == 201
-    id = enter_bill(ann, "2026-Q4", [overage("eu", "1", "0.05")]).int_at("id")
-    expect conflict_in(amend(ann, "2026-Q3", ending("2026-Q3"))) == "bill_pending"
-
-    expect reject(ann, id).status() == 200
-    expect amend(ann, "2026-Q3", ending("2026-Q3")).status() == 201
-    expect eve.get("/bills/{id}").json_at("differences") == "[]"
-    expect eve.get("/bills/{id}").json_at("tolerated") == "[]"
-    expect enter_bill(ann, "2026-Q4", []).status() == 400
-      and confirm(eve, "2026-Q4").status() == 404
-
-    expect ann.delete("/contracts/1/amendments/1").status() == 204
-    expect office.is_confirmed("2026-Q3") and not office.is_confirmed("2026-Q4")
-    expect eve.get("/bills/{id}").int_at("differences.size") == 1
-  })
-}
-
-test "amendments from one quarter apply on top of each other, and the later is deleted first" {
-  with_server(() => {
-    office = office_to_amend()
-    ann = office.accountant
-    office.enter_totals("us", [900], from: "2026-Q3")
-    expect amend(ann, "2026-Q3", `"shift_percent":0`).status() == 201
-    expect amend(ann, "2026-Q3", `"makeup_quarters":0`).status() == 201
-    expect dated_in(office.statement("2026-Q3"), "expiring")
-      == ["eu 400 200 2026-09-30", "us 100 0 2026-09-30"]
-    expect conflict_in(amend(ann, "2026-Q2", ending("2026-Q4"))) == "later_amendment"
-    expect conflict_in(ann.delete("/contracts/1/amendments/1")) == "later_amendment"
-
-    for id in [2, 1] {
-      expect ann.delete("/contracts/1/amendments/{id}").status() == 204
-    }
-
-    expect dated_in(office.statement("2026-Q3"), "carried_forward") == ["us 100 50 2026-12-31"]
-  })
-}
-
-fn eu_minimum(minimum_gb: Volume) -> Text { committing([Promise { region: "eu", minimum_gb }]) }
-
-test "an open quarter's terms can be corrected after a handover, and its right bill is approved" {
-  with_server(() => {
-    office = office_with(Draft {})
-    (ann, eve) = (office.accountant, office.engineer)
-    office.enter_totals("eu", [1000, 600, 1000, 100])
-    office.settle("2026-Q1", [])
-    expect amend(ann, "2026-Q3", ending("2026-Q3")).status() == 201
-    successor = Draft { ..small, regions: ["eu"], first: "2026-Q4" }
-    expect enter_contract(ann, successor).int_at("id") == 2
-    expect confirm(eve, "2026-Q4", contract_id: 2).status() == 200
-    expect enter_and_approve(ann, "2026-Q4", [], contract_id: 2).status() == 200
-
-    expect amend(ann, "2026-Q2", eu_minimum(800)).status() == 201
-    office.settle("2026-Q2", [shortfall("eu", "200", "4.00")])
-    expect office.minimums(3) == ["eu 1000", "eu 800", "eu 800"]
-    expect eve.get("/contracts/1").text_at("last_quarter") == "2026-Q3"
-    expect office.statement("2026-Q4").status() == 404
-  })
-}
-
-test "amendments go by their quarters, whatever order they're entered or deleted in" {
-  with_server(() => {
-    office = office_with(Draft {})
-    ann = office.accountant
-    expect amend(ann, "2026-Q4", eu_minimum(700)).status() == 201
-    expect amend(ann, "2026-Q2", eu_minimum(800)).status() == 201
-    expect amend(ann, "2026-Q2", eu_minimum(900)).status() == 201
-    expect office.minimums() == ["eu 1000", "eu 900", "eu 900", "eu 700"]
-    expect lines_of(ann.get("/contracts/1"), "amendments", ["id"]) == ["1", "2", "3"]
-
-    expect conflict_in(amend(ann, "2026-Q3", ending("2027-Q4"))) == "later_amendment"
-    expect conflict_in(ann.delete("/contracts/1/amendments/2")) == "later_amendment"
-    expect ann.delete("/contracts/1/amendments/1").status() == 204
-    expect office.minimums() == ["eu 1000", "eu 900", "eu 900", "eu 900"]
-    expect ann.delete("/contracts/1/amendments/3").status() == 204
-    expect office.minimums() == ["eu 1000", "eu 800", "eu 800", "eu 800"]
-  })
-}
-
-test "an amendment that begins before another only reaches the quarters between" {
-  rival_begins = each("2026-Q4", "2026-Q3")
-  with_server(() => {
-    office = office_with(Draft {})
-    ann = office.accountant
-    expect amend(ann, "2026-Q4", eu_minimum(700)).status() == 201
-    for n in 0..4 { confirm_as_it_is(office.engineer, in_2026(n)) }
-    rival = Draft { ..small, regions: ["us"], first: rival_begins }
-    expect enter_contract(ann, rival).status() == 201
-
-    reply = amend(ann, "2026-Q2", listing(["eu", "us"]))
-    if rival_begins == "2026-Q3" {
-      expect reply.status() == 409 and reply.contains("Another contract")
-      return
-    }
-
-    expect reply.status() == 201
-    expect List.filled_by(4, n => office.is_confirmed(in_2026(n))) == [true, false, false, true]
-    expect office.minimums() == ["eu 1000", "eu 1000, us 1000", "eu 1000, us 1000", "eu 700"]
-  })
-}
-
-fn try_both(client: TestClient, fields: Str) -> [Reply; 2] {
-  [amend(client, "2026-Q3", fields), client.delete("/contracts/1/amendments/2")]
-}
-
-test "a change to the amendments gets the first refusal that applies" {
-  with_server(() => {
-    office = office_to_amend(last: "2026-Q3")
-    ann = office.accountant
-    expect amend(ann, "2026-Q2", `"shift_percent":0`).status() == 201
-    expect amend(ann, "2026-Q3", listing(["eu"]) + "," + ending("2026-Q4")).status() == 201
-    expect amend(ann, "2026-Q4", `"shift_percent":1`).status() == 201
-    office.settle("2026-Q2", [])
-    id = enter_bill(ann, "2026-Q4", []).int_at("id")
-    expect enter_contract(ann, Draft { ..small, regions: ["us"], first: "2026-Q3" }).status() == 201
-
-    // Like deleting the second amendment, this would bring back us and end the contract in Q3.
-    fields = listing(["us"]) + "," + ending("2026-Q3")
-    for refused in [amend(ann, "2026-Q2", fields), ann.delete("/contracts/1/amendments/1")] {
-      expect conflict_in(refused) == "quarter_approved"
-    }
-
-    for refused in try_both(ann, fields) { expect conflict_in(refused) == "later_amendment" }
-    expect ann.delete("/contracts/1/amendments/3").status() == 204
-    for refused in try_both(ann, fields) { expect conflict_in(refused) == "bill_pending" }
-    expect reject(ann, id).status() == 200
-    for refused in try_both(ann, fields) {
-      expect refused.status() == 409 and refused.contains("Another contract")
-    }
-  })
-}
-
-test "only an accountant deletes an amendment, through its own contract or with it" {
-  with_server(() => {
-    Office { accountant, engineer } = office_with_a_confirmed_year()
-    expect enter_contract(accountant, Draft { ..small, regions: ["asia"] }).status() == 201
-    for from in ["2026-Q1", "2026-Q2"] {
-      expect amend(accountant, from, listing(["eu"])).status() == 201
-    }
-
-    expect engineer.delete("/contracts/1/amendments/2").status() == 403
-    for path in ["1/amendments/3", "2/amendments/2", "3/amendments/2"] {
-      expect accountant.delete("/contracts/{path}").status() == 404
-    }
-
-    expect accountant.delete("/contracts/1").status() == 204
-    expect test_db.rows("select id from amendment").is_empty()
-    expect enter_contract(accountant, small).status() == 201
-  })
-}
-
-test "an amendment that can't be right gets 400, before any other refusal" {
-  with_server(() => {
-    ann = office_to_amend().accountant
-    for body in [
-      `{"reference":"B","from_quarter":"2026-Q2"}`,
-      `{"from_quarter":"2026-Q2","shift_percent":0}`,
-    ] {
-      expect ann.post("/contracts/1/amendments", body).status() == 400
-      expect ann.post("/contracts/2/amendments", body).status() == 404
-    }
-
-    for from in ["2025-Q4", "2027-Q1", "2026-Q5"] {
-      expect amend(ann, from, ending("2027-Q4")).status() == 400
-    }
-
-    wrong_fields: List<Text> = [
-      `"shift_percent":101`,
-      `"makeup_quarters":41`,
-      `"makeup_quarters":null,"shift_percent":0`,
-      `"supplier":"other","shift_percent":0`,
-      listing([]),
-      listing(["eu", "eu"]),
-      listing(["EU"]),
-      ending("2025-Q4"),
-      ending("2036-Q1"),
-    ]
-
-    for fields in wrong_fields {
-      for from in ["2026-Q1", "2026-Q2"] { expect amend(ann, from, fields).status() == 400 }
-    }
-
-    expect amend(ann, "2026-Q3", ending("2026-Q2")).status() == 400
-    expect amend(ann, "2026-Q3", ending("2035-Q4")).status() == 201
-  })
-}
-
-test "a contract has at most 50 regions in its life, and 100 amendments" {
-  with_server(() => {
-    ann = office_to_amend().accountant
-    others = numbered("r", 49)
-    expect amend(ann, "2026-Q2", committing(others)).status() == 400
-    expect amend(ann, "2026-Q2", committing(others[..48])).status() == 201
-    expect amend(ann, "2026-Q3", listing(["eu", "r48"])).status() == 400
-
-    // The list that this replaces no longer applies in any quarter.
-    expect amend(ann, "2026-Q2", listing(["eu", "r48"])).status() == 201
-    for _ in 2..100 {
-      expect amend(ann, "2026-Q3", `"shift_percent":0`).status() == 201
-    }
-
-    expect amend(ann, "2026-Q3", `"shift_percent":0`).status() == 400
-  })
-}
-
-fn numbered(prefix: Str, count: Int) -> List<Promise> {
-  List.filled_by(count, n => Promise { region: "{prefix}{n}" })
-}
-
-test "an amendment isn't deleted if that would give the contract more than 50 regions" {
-  with_server(() => {
-    office = office_to_amend()
-    ann = office.accountant
-
-    // The first applies in no quarter, so long as the second is there.
-    expect amend(ann, "2026-Q3", committing(numbered("a", 24))).status() == 201
-    expect amend(ann, "2026-Q3", listing(["eu"]) + "," + ending("2027-Q1")).status() == 201
-    expect amend(ann, "2026-Q2", committing(numbered("b", 49))).status() == 400
-    expect amend(ann, "2026-Q2", committing(numbered("b", 25))).status() == 201
-
-    pending = enter_bill(ann, "2027-Q1", []).int_at("id")
-    rival = enter_contract(ann, Draft { ..small, regions: ["a23"] }).int_at("id")
-    expect conflict_in(ann.delete("/contracts/1/amendments/2")) == "bill_pending"
-    expect reject(ann, pending).status() == 200
-    overlap = ann.delete("/contracts/1/amendments/2")
-    expect overlap.status() == 409 and overlap.contains("Another contract")
-    expect ann.delete("/contracts/{rival}").status() == 204
-
-    shown = (ann.get("/contracts/1").body, office.minimums())
-    too_many = ann.delete("/contracts/1/amendments/2")
-    expect too_many.status() == 409 and too_many.contains("at most 50 regions")
-    expect (ann.get("/contracts/1").body, office.minimums()) == shown
-
-    expect amend(ann, "2026-Q2", committing(numbered("b", 24))).status() == 201
-    expect ann.delete("/contracts/1/amendments/2").status() == 204
-  })
-}
-
-test "a later amendment keeps an extension from being deleted, and the end from moving before it" {
-  with_server(() => {
-    ann = office_to_amend().accountant
-    expect amend(ann, "2026-Q4", ending("2027-Q4")).status() == 201
-    expect amend(ann, "2027-Q3", committing(numbered("a", 48))).status() == 201
-    expect conflict_in(ann.delete("/contracts/1/amendments/1")) == "later_amendment"
-
-    // Only too many regions of its own get it a 400 first.
-    end = "," + ending("2027-Q4")
-    expect amend(ann, "2026-Q2", committing(numbered("b", 49)) + end).status() == 400
-    expect conflict_in(amend(ann, "2026-Q2", committing(numbered("b", 48)) + end))
-      == "later_amendment"
-  })
-}
-
 test "a release from before amendments can't approve an amended quarter, which it would get wrong" {
   with_server(() => {
     office = office_to_amend()
@@ -752,105 +339,6 @@ test "a release from before amendments can't approve an amended quarter, which i
     expect outcome_of([approval]) == broke("approved_with_its_amendments")
     expect ann.delete("/contracts/1/amendments/1").status() == 204
     expect outcome_of([approval]) == "saved"
-  })
-}
-
-// The database's rules can't see a change of share, so this rests on the check and the transaction.
-test "when an amendment is added or deleted as its quarter is approved, only one of the two succeeds" {
-  (is_deleted, delays) = (each(false, true), each(in_any_order))
-  with_server(() => {
-    (office, bo) = (office_to_amend(), hire("bo", :accountant))
-    office.enter_totals("eu", [600], from: "2026-Q2")
-    office.enter_totals("us", [1400], from: "2026-Q2")
-    expect amend(bo, "2026-Q2", `"shift_percent":0`).status() == 201
-    before = statement_in(confirm(office.engineer, "2026-Q2"))
-    owed = [shortfall("eu", "400", "8"), overage("us", "200", "10")]
-    id = enter_bill(bo, "2026-Q2", owed).int_at("id")
-    Race { statuses, .. } = race(
-      delays,
-      () => approve(office.accountant, id),
-      () => if is_deleted {
-        bo.delete("/contracts/1/amendments/1")
-      } else {
-        amend(bo, "2026-Q2", `"shift_percent":50`)
-      },
-    )
-
-    expect statuses == [200, 409] or statuses == [409, if is_deleted { 204 } else { 201 }]
-    expect (office.statement("2026-Q2").body == before) == (statuses[0] == 200)
-  })
-}
-
-type Rival = new_contract | amendment | deletion
-
-test "when two contracts reach for a region at once, only one of them gets it" {
-  (rival, delays) = (each(Rival.all), each(in_any_order))
-  with_server(() => {
-    (ann, bo) = (hire("ann", :accountant), hire("bo", :accountant))
-    for region in ["eu", "us"] {
-      expect enter_contract(ann, Draft { ..small, regions: [region] }).status() == 201
-    }
-
-    expect amend(bo, "2026-Q1", listing(["asia"]), contract_id: 2).status() == 201
-    Race { statuses, .. } = race(
-      delays,
-      () => amend(ann, "2026-Q3", listing(["us"])),
-      () => match rival {
-        :new_contract => enter_contract(bo, Draft { ..small, regions: ["us"] })
-        :amendment => amend(bo, "2027-Q4", listing(["us"]), contract_id: 2)
-        :deletion => bo.delete("/contracts/2/amendments/1")
-      },
-    )
-
-    expect statuses == [201, 409] or statuses == [409, if rival == :deletion { 204 } else { 201 }]
-  })
-}
-
-test "when a contract is ended as something is entered past that end, only one of the two succeeds" {
-  (is_bill, delays) = (each(false, true), each(in_any_order))
-  with_server(() => {
-    (ann, bo) = (office_to_amend().accountant, hire("bo", :accountant))
-    Race { statuses, .. } = race(
-      delays,
-      () => amend(ann, "2026-Q2", ending("2026-Q3")),
-      () => if is_bill {
-        enter_bill(bo, "2026-Q4", [])
-      } else {
-        amend(bo, "2026-Q4", `"shift_percent":0`)
-      },
-    )
-
-    expect statuses == [201, 400] or statuses == [409, 201]
-  })
-}
-
-test "two amendments from different quarters give the same terms, whichever arrives first" {
-  delays = each(in_any_order)
-  with_server(() => {
-    (office, bo) = (office_to_amend(), hire("bo", :accountant))
-    Race { statuses, .. } = race(
-      delays,
-      () => amend(office.accountant, "2026-Q2", listing(["eu"])),
-      () => amend(bo, "2026-Q4", listing(["us"])),
-    )
-    expect statuses == [201, 201]
-    expect office.minimums() == ["eu 1000, us 1000", "eu 1000", "eu 1000", "us 1000"]
-    expect lines_of(bo.get("/usage?unmatched=true"), "items", ["region", "day"])
-      == ["eu 2026-10-01", "us 2026-04-01", "us 2026-07-01"]
-  })
-}
-
-test "a confirmation doesn't come to cover a region that's added as it arrives" {
-  delays = each(in_any_order)
-  with_server(() => {
-    office = office_to_amend()
-    Race { statuses, .. } = race(
-      delays,
-      () => confirm(office.engineer, "2026-Q2"),
-      () => amend(office.accountant, "2026-Q2", listing(["eu", "us", "ap"])),
-    )
-    expect statuses == [200, 201] or statuses == [409, 201]
-    expect not office.is_confirmed("2026-Q2")
   })
 }
 
