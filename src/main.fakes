@@ -1,6 +1,7 @@
 // Runs the real server beside a database, on a simulated network and clock. Each scene begins on
 // 2027-03-01. A file of scenes says `with main` to get these providers.
 import keys { FakeKeys }
+import sql
 import server/db { Schema }
 import server/scenarios { anonymous, start }
 import server/test_db
