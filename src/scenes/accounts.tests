@@ -1,10 +1,46 @@
 // Accounts, and the tokens that reach them.
-import server/scenarios { start }
+import server/scenarios { checkpoint, kill, start }
 import /src/access { Role }
 import /src/main { admin_token, with_server }
 import ./helpers { add_account, admin, enter_usage, hire, is_signed_in, with_token }
 
 with main
+
+test "an account has a name of 1 to 100 characters, and one of the three roles" {
+  with_server(() => {
+    for letter in ["a", "é"] {
+      expect add_account(admin(), letter.repeat(100), "engineer").status() == 201
+      expect add_account(admin(), letter.repeat(101), "engineer").status() == 400
+    }
+
+    expect add_account(admin(), "", "engineer").status() == 400
+    expect add_account(admin(), "ann", "owner").status() == 400
+  })
+}
+
+test "an account that doesn't exist gets no token" {
+  with_server(() => { expect admin().post("/accounts/2/token", "").status() == 404 })
+}
+
+test "the server doesn't start without an ADMIN_TOKEN of 16 bytes, and says so" {
+  is_set = each(false, true)
+  with_server(() => {
+    kill()
+    if is_set {
+      Keys.put("ADMIN_TOKEN", "a".repeat(15).bytes)
+    } else {
+      _ = Keys.known.swap_remove("ADMIN_TOKEN")
+    }
+
+    since = checkpoint()
+    start([])
+    expect since.exit_codes() == [2] and since.was_logged("ADMIN_TOKEN")
+
+    Keys.put("ADMIN_TOKEN", "a".repeat(16).bytes)
+    start([])
+    expect is_signed_in("a".repeat(16))
+  })
+}
 
 test "only the admin hands out tokens, and a new token ends the last one" {
   with_server(() => {

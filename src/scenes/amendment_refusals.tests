@@ -1,10 +1,10 @@
-// When an amendment may not be added or deleted.
+// When an amendment may not be added or deleted, including in a race with another request.
 import server/scenarios { Reply, TestClient }
 import server/test_db
 import /src/main { with_server }
 import ./helpers {
   Draft, Office, Promise, Race, amend, approve, committing, confirm, conflict_in, ending,
-  enter_bill, enter_contract, hire, in_any_order, lines_of, listing, office_to_amend,
+  enter_bill, enter_contract, hire, in_any_order, lines_of, listing, office_to_amend, office_with,
   office_with_a_confirmed_year, overage, race, reject, shortfall, small, statement_in,
 }
 
@@ -155,6 +155,21 @@ test "an amendment isn't deleted if that would give the contract more than 50 re
 
     expect amend(ann, "2026-Q2", committing(numbered("b", 24))).status() == 201
     expect ann.delete("/contracts/1/amendments/2").status() == 204
+  })
+}
+
+test "the limit on regions has the same words for a deletion and for an amendment, and no code" {
+  with_server(() => {
+    ann = office_with(Draft {}).accountant
+    expect amend(ann, "2026-Q4", committing(numbered("a", 25))).status() == 201
+    expect amend(ann, "2026-Q4", listing(["eu"])).status() == 201
+    expect amend(ann, "2026-Q2", committing(numbered("b", 25))).status() == 201
+
+    words = `{"error":"a contract has at most 50 regions in its life"}`
+    deletion = ann.delete("/contracts/1/amendments/2")
+    expect deletion.status() == 409 and deletion.body == words
+    addition = amend(ann, "2026-Q3", committing(numbered("a", 25)))
+    expect addition.status() == 400 and addition.body == words
   })
 }
 

@@ -3,8 +3,8 @@ import server/scenarios { Reply, day, move_clock }
 import /src/main { with_server }
 import /src/units { Volume }
 import ./helpers {
-  Draft, Promise, amend, committing, confirm, confirm_as_it_is, conflict_in, draws_in, ending,
-  enter_and_approve, enter_bill, enter_contract, enter_usage, in_2026, lines_of, listing,
+  Draft, Promise, admin, amend, committing, confirm, confirm_as_it_is, conflict_in, draws_in,
+  ending, enter_and_approve, enter_bill, enter_contract, enter_usage, in_2026, lines_of, listing,
   office_to_amend, office_with, overage, overage_in, reject, shortfall, small,
 }
 
@@ -176,6 +176,18 @@ test "a quarter leaves the contract only once its bill is rejected, and comes ba
     expect ann.delete("/contracts/1/amendments/1").status() == 204
     expect office.is_confirmed("2026-Q3") and not office.is_confirmed("2026-Q4")
     expect eve.get("/bills/{id}").int_at("differences.size") == 1
+  })
+}
+
+test "an amendment that's sent again with its key gets the same id, and is listed once" {
+  with_server(() => {
+    retrying = office_with(Draft {}).accountant.with_header("idempotency-key", "k")
+    for _ in 0..2 {
+      added = amend(retrying, "2026-Q2", `"shift_percent":50`)
+      expect added.status() == 201 and added.int_at("id") == 1
+    }
+
+    expect lines_of(admin().get("/contracts/1"), "amendments", ["id"]) == ["1"]
   })
 }
 

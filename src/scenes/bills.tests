@@ -3,10 +3,10 @@ import server/scenarios { day }
 import server/test_db
 import /src/main { with_server }
 import ./helpers {
-  Draft, Office, Race, approve, at_once, confirm, confirm_as_it_is, conflict_in, enter_and_approve,
-  enter_bill, enter_contract, enter_usage, first_charges, hire, in_any_order, new_office,
-  office_with, office_with_a_confirmed_year, office_with_a_year, overage, pass_days, race, reject,
-  second_trailing, shortfall, small,
+  Draft, Office, Race, amend, approve, at_once, confirm, confirm_as_it_is, conflict_in, ending,
+  enter_and_approve, enter_bill, enter_contract, enter_usage, first_charges, hire, ids_by_page,
+  in_2026, in_any_order, lines_of, new_office, office_with, office_with_a_confirmed_year,
+  office_with_a_year, overage, pass_days, race, reject, second_trailing, shortfall, small,
 }
 
 with main
@@ -31,6 +31,44 @@ test "a bill shows how it differs from the usage as that is now" {
   })
 }
 
+test "differences follow the bill's own order, and then what it left out follows the contract's" {
+  with_server(() => {
+    office = office_with(Draft { regions: ["us", "eu", "ap"] })
+    office.enter_totals("us", [1100])
+    office.enter_totals("eu", [900])
+    office.enter_totals("ap", [800])
+    charges = [overage("sa", "1", "0.05"), shortfall("ap", "200", "4.01")]
+    id = enter_bill(office.accountant, "2026-Q1", charges).int_at("id")
+    expect lines_of(office.engineer.get("/bills/{id}"), "differences", ["region", "kind", "reason"])
+      == [
+        "sa overage no_commitment",
+        "ap shortfall wrong_amount",
+        "us overage not_billed",
+        "eu shortfall not_billed",
+      ]
+  })
+}
+
+test "a rejected bill past its contract's end shows its charges, and is compared with nothing" {
+  with_server(() => {
+    ann = office_with(Draft {}).accountant
+    id = enter_bill(ann, "2026-Q4", [shortfall("eu", "999", "19.98")], tolerance: "1").int_at("id")
+    expect reject(ann, id).status() == 200
+    before = ann.get("/bills/{id}")
+    expect lines_of(before, "tolerated", ["kind", "billed_gb"]) == ["shortfall 999"]
+
+    expect amend(ann, "2026-Q3", ending("2026-Q3")).status() == 201
+    shown = ann.get("/bills/{id}")
+    expect lines_of(shown, "charges", ["kind", "gigabytes", "amount"]) == ["shortfall 999 19.98"]
+    expect shown.json_at("tolerance_gb") == "1.000"
+    for list in ["differences", "tolerated", "unmatched"] { expect shown.json_at(list) == "[]" }
+    expect conflict_in(approve(ann, id)) == "already_decided"
+
+    expect ann.delete("/contracts/1/amendments/1").status() == 204
+    expect ann.get("/bills/{id}").body == before.body
+  })
+}
+
 test "only an accountant enters a bill, and only one for each of a contract's quarters" {
   with_server(() => {
     Office { accountant, engineer } = office_with_a_year()
@@ -41,6 +79,29 @@ test "only an accountant enters a bill, and only one for each of a contract's qu
     expect enter_bill(accountant, "2026-Q1", List.filled(201, first_charges()[0])).status() == 400
     expect enter_bill(accountant, "2026-Q1", []).status() == 201
     expect enter_bill(accountant, "2026-Q1", first_charges()).status() == 409
+  })
+}
+
+test "bills come in pages, with or without a filter" {
+  with_server(() => {
+    ann = office_with(Draft {}).accountant
+    for n in 0..3 { expect enter_bill(ann, in_2026(n), []).int_at("id") == n + 1 }
+    expect reject(ann, 2).status() == 200
+    expect ids_by_page(ann, "/bills?limit=2") == ["1 2", "3"]
+    expect ids_by_page(ann, "/bills?status=pending&limit=1") == ["1", "3"]
+  })
+}
+
+test "a bill that's sent again with its key gets the same id, and with a new key is refused" {
+  with_server(() => {
+    ann = office_with(Draft {}).accountant
+    for _ in 0..2 {
+      added = enter_bill(ann.with_header("idempotency-key", "k"), "2026-Q1", [])
+      expect added.status() == 201 and added.int_at("id") == 1
+    }
+
+    another = enter_bill(ann.with_header("idempotency-key", "new"), "2026-Q1", [])
+    expect conflict_in(another) == "already_billed"
   })
 }
 

@@ -3,8 +3,9 @@ import server/scenarios { anonymous }
 import server/test_db
 import /src/main { with_server }
 import ./helpers {
-  Draft, Promise, amend, at_once, ending, enter_bill, enter_contract, first_charges, hire, listing,
-  office_to_amend, office_with_a_year, race, reject, small,
+  Draft, Promise, amend, at_once, ending, enter_bill, enter_contract, first_charges, hire,
+  ids_by_page, lines_of, listing, office_to_amend, office_with, office_with_a_year, race, reject,
+  small,
 }
 
 with main
@@ -87,6 +88,36 @@ test "a contract shows its first terms, its present end and each amendment as it
     expect ann.get("/contracts/1").body
       == entered.body.replace("2026-Q4", "2027-Q2").replace("[]", amendments)
     expect ann.get("/contracts").text_at("items.0.last_quarter") == "2027-Q2"
+  })
+}
+
+test "a contract's present end is an extension's, even if an earlier quarter is amended after it" {
+  with_server(() => {
+    ann = office_with(Draft {}).accountant
+    expect amend(ann, "2026-Q4", ending("2027-Q4")).status() == 201
+    expect amend(ann, "2026-Q2", `"makeup_quarters":4`).status() == 201
+    expect ann.get("/contracts").text_at("items.0.last_quarter") == "2027-Q4"
+    expect ann.get("/contracts/1").text_at("last_quarter") == "2027-Q4"
+    expect lines_of(ann.get("/prepaid"), "items", ["from_quarter", "left_gb", "expires_on"])
+      == ["2026-Q2 1000 2027-06-30", "2026-Q3 1000 2027-09-30", "2026-Q4 1000 2027-12-31"]
+
+    expect ann.delete("/contracts/1/amendments/1").status() == 204
+    expect ann.get("/contracts").text_at("items.0.last_quarter") == "2026-Q4"
+    shown = ann.get("/contracts/1")
+    expect shown.text_at("last_quarter") == "2026-Q4"
+    expect lines_of(shown, "amendments", ["from_quarter"]) == ["2026-Q2"]
+    expect ann.get("/prepaid").json_at("items") == "[]"
+  })
+}
+
+test "contracts come in pages" {
+  with_server(() => {
+    ann = hire("ann", :accountant)
+    for supplier in ["acme", "other", "third"] {
+      expect enter_contract(ann, Draft { supplier }).status() == 201
+    }
+
+    expect ids_by_page(ann, "/contracts?limit=2") == ["1 2", "3"]
   })
 }
 

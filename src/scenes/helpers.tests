@@ -186,6 +186,17 @@ pub fn balances_in(shown: Reply, list: Str) -> List<Text> {
   lines_of(shown, list, ["region", "from_quarter", "left_gb", "shiftable_gb"])
 }
 
+// Follows a list to its end, and has a line for each page, with its items' ids.
+pub fn ids_by_page(client: TestClient, path: Str) -> List<Text> {
+  var pages = List<Text>(), after = ""
+  loop {
+    page = client.get("{path}{after}")
+    pages.push(lines_of(page, "items", ["id"]).join(" "))
+    if not page.contains(`"next"`) { return pages }
+    after = "&after={page.text_at("next")}"
+  }
+}
+
 // The statement in a confirmation's reply, which must have no unmatched traffic.
 pub fn statement_in(confirmed: Reply) -> Text {
   expect confirmed.status() == 200 and confirmed.json_at("unmatched") == "[]"

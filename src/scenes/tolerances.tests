@@ -195,6 +195,26 @@ test "no tolerance lets overage through where the region fell short, even with n
   })
 }
 
+test "a rejected bill goes by today's rules and today's usage" {
+  with_server(() => {
+    office = office_with(Draft {})
+    office.enter_totals("eu", [1000])
+    both = [shortfall("eu", "10", "0.20"), overage("eu", "10", "0.50")]
+    id = office.enter_rounded(both, tolerance: "10")
+    expect reject(office.accountant, id).status() == 200
+
+    shown = office.engineer.get("/bills/{id}")
+    expect lines_of(shown, "differences", ["kind", "reason"])
+      == ["shortfall wrong_gigabytes", "overage wrong_gigabytes"]
+    expect shown.json_at("tolerated") == "[]" and not shown.contains("blocked_by")
+
+    office.enter_totals("eu", [990])
+    corrected = office.engineer.get("/bills/{id}")
+    expect lines_of(corrected, "differences", ["kind"]) == ["overage"]
+    expect corrected.json_at("tolerated") == "[]"
+  })
+}
+
 test "a tolerance excuses no other ground for refusing a bill" {
   with_server(() => {
     office = office_that_used(600)
