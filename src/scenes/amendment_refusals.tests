@@ -3,8 +3,8 @@ import server/scenarios { Reply, TestClient }
 import server/test_db
 import /src/main { with_server }
 import ./helpers {
-  Draft, Office, Promise, Race, amend, approve, committing, confirm, conflict_in, ending,
-  enter_bill, enter_contract, hire, in_any_order, lines_of, listing, office_to_amend, office_with,
+  Draft, Office, Race, amend, approve, committing, confirm, conflict_in, ending, enter_bill,
+  enter_contract, hire, in_any_order, lines_of, listing, numbered, office_to_amend, office_with,
   office_with_a_confirmed_year, overage, race, reject, shortfall, small, statement_in,
 }
 
@@ -106,10 +106,6 @@ test "an amendment that can't be right gets 400, before any other refusal" {
 }
 
 // ## Limits
-
-fn numbered(prefix: Str, count: Int) -> List<Promise> {
-  List.filled_by(count, n => Promise { region: "{prefix}{n}" })
-}
 
 test "a contract has at most 50 regions in its life, and 100 amendments" {
   with_server(() => {

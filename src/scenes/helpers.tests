@@ -74,6 +74,11 @@ pub data Promise is Json {
   overage_price_per_gb: Rate = 0.05,
 }
 
+// Promises for this many regions, whose names begin with the prefix.
+pub fn numbered(prefix: Str, count: Int) -> List<Promise> {
+  List.filled_by(count, n => Promise { region: "{prefix}{n}" })
+}
+
 // A contract to enter. Each of its `regions` promises `minimum_gb` at the usual prices. If the
 // regions differ, give `promises` instead.
 pub data Draft {
