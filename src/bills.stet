@@ -13,7 +13,7 @@ import server/verbs { Verbs }
 import ./access { Accountant, Bills, Contracts }
 import ./contracts { Contract }
 import ./quarter { Quarter }
-import ./review { Difference, Refusal, Tolerated }
+import ./review { Difference, Refusal, Rules, Tolerated }
 import ./statement { Charge }
 import ./units { Code, Label, Tolerance }
 import ./usage { Unmatched }
@@ -122,7 +122,7 @@ spec fn is_passed(bill: Summary, checked: CheckedBill) -> Bool {
 spec fn was_found_allowed(bill: Summary, contract: Contract) -> Bool {
   any Contract.statement(asked, _, quarter) returned settled {
     asked == contract and quarter == bill.quarter and any charges_of(_, id) returned charges {
-      id == bill.id and review.is_allowed(settled, charges, bill.tolerance_gb)
+      id == bill.id and review.is_allowed(settled, charges, bill.tolerance_gb, :current)
     }
   }
 }
@@ -181,7 +181,8 @@ fn check_bill(edit tx: Tx, bill: Summary) -> CheckedBill {
   is_earlier_open = earlier_approvals < earlier_quarters
   refusal =
     review.refusal(settled, charges, bill.tolerance_gb, is_earlier_open, is_confirmed, today)
-  compared = review.compare(settled, charges, bill.tolerance_gb, bill.status == :approved)
+  rules: Rules = if bill.status == :approved { :earlier } else { :current }
+  compared = review.compare(settled, charges, bill.tolerance_gb, rules)
   CheckedBill {
     summary: format.Flat(bill),
     tolerance_gb: bill.tolerance_gb,

@@ -1,4 +1,7 @@
 // Compares a bill with its quarter's statement, and decides whether it may be approved.
+// right_bill.stet says what a right bill is, and this file checks one.
+part right_bill
+
 import json { Json }
 import time { Date }
 import ./statement { Charge, ChargeKind, Statement }
@@ -22,57 +25,71 @@ pub data Difference is Json {
   expected_amount: Amount = 0,
 }
 
-// Whether the supplier may charge this for the commitment at `at`.
-spec fn is_owed(settled: Statement, at: Int, line: Charge) -> Bool {
-  commitment = settled.commitments[at]
-  match line.kind {
-    :shortfall => line.gigabytes.units == shortfall_units(settled, at)
-      and units.is_cost(line.amount, line.gigabytes, commitment.price_per_gb)
-    :overage => line.gigabytes == settled.matching.overage[at]
-      and units.is_cost(line.amount, line.gigabytes, commitment.overage_price_per_gb)
+// A charge that isn't exact, but that its bill's tolerance lets through.
+pub data Tolerated is Json {
+  region: Code,
+  kind: ChargeKind,
+  billed_gb: Gigabytes,
+  billed_amount: Amount,
+  expected_gb: Gigabytes,
+  expected_amount: Amount,
+}
+
+// An exact charge is in neither list.
+pub data Comparison { differences: List<Difference>, tolerated: List<Tolerated> }
+
+pub fn compare(
+  settled: Statement,
+  billed: [Charge],
+  tolerance: Tolerance,
+  rules: Rules,
+) -> Comparison {
+  claim result.differences.is_empty() == is_allowed(settled, billed, tolerance, rules)
+
+  // Only an exact bill has nothing in either list.
+  claim (result.differences.is_empty() and result.tolerated.is_empty()) == is_exact(settled, billed)
+
+  // With no tolerance, every difference stands.
+  claim if tolerance == 0 {
+    result.differences == differences(settled, billed) and result.tolerated.is_empty()
+  }
+
+  found = differences(settled, billed)
+  var compared = Comparison { differences: [], tolerated: [] }
+  for at, each in found {
+    invariant compared.differences.is_empty()
+      == are_tolerated(settled, billed, found[..at], tolerance, rules)
+
+    if is_tolerated(settled, billed, each, tolerance, rules) {
+      compared.tolerated.push(without_reason(each))
+    } else {
+      compared.differences.push(each)
+    }
+  }
+
+  compared
+}
+
+fn without_reason(found: Difference) -> Tolerated {
+  Tolerated {
+    region: found.region,
+    kind: found.kind,
+    billed_gb: found.billed_gb,
+    billed_amount: found.billed_amount,
+    expected_gb: found.expected_gb,
+    expected_amount: found.expected_amount,
   }
 }
 
-spec fn shortfall_units(settled: Statement, at: Int) -> Int {
-  max(settled.commitments[at].minimum_gb.units - settled.matching.traffic[at].used.units, 0)
-}
-
-spec fn times_billed(billed: [Charge], region: Str, kind: ChargeKind) -> Int {
-  billed.count(line => line.region == region and line.kind == kind)
-}
-
-spec fn is_right(settled: Statement, billed: [Charge], line: Charge) -> Bool {
-  settled.commitments.find_where(each => each.region == line.region) is some(at)
-    and is_owed(settled, at, line)
-    and times_billed(billed, line.region, line.kind) <= 1
-}
-
-spec fn is_fully_billed(settled: Statement, billed: [Charge], at: Int) -> Bool {
-  region = settled.commitments[at].region
-  (shortfall_units(settled, at) == 0 or times_billed(billed, region, :shortfall) > 0)
-    and (settled.matching.overage[at] == 0 or times_billed(billed, region, :overage) > 0)
-}
-
-// Whether a bill has each charge that's owed, once, and no other.
-pub spec fn is_exact(settled: Statement, billed: [Charge]) -> Bool {
-  (every line in billed { is_right(settled, billed, line) })
-    and every at in 0..settled.commitments.size { is_fully_billed(settled, billed, at) }
-}
-
-spec fn is_about(found: Difference, line: Charge) -> Bool {
-  found.region == line.region and found.kind == line.kind and found.billed_gb == line.gigabytes
-}
-
-spec fn is_reported(found: [Difference], line: Charge) -> Bool {
-  any each in found { is_about(each, line) }
-}
+// ## Finding the differences
 
 // Every way in which a bill isn't exact, however small.
 fn differences(settled: Statement, billed: [Charge]) -> List<Difference> {
   claim result.is_empty() == is_exact(settled, billed)
-  claim not result.any(each => is_tolerated(settled, each, 0))
+  claim not result.any(each => is_tolerated(settled, billed, each, 0, :earlier))
   claim every tolerance: Tolerance {
-    are_tolerated(settled, result, tolerance) == is_within(settled, billed, tolerance)
+    are_tolerated(settled, billed, result, tolerance, :earlier)
+      == is_allowed(settled, billed, tolerance, :earlier)
   }
 
   // Each line that's wrong has a difference, and no other difference has any gigabytes billed.
@@ -85,8 +102,8 @@ fn differences(settled: Statement, billed: [Charge]) -> List<Difference> {
   for at, line in billed {
     invariant found.is_empty() == every done in billed[..at] { is_right(settled, billed, done) }
     invariant every tolerance: Tolerance {
-      are_tolerated(settled, found, tolerance)
-        == every done in billed[..at] { is_near(settled, billed, tolerance, done) }
+      are_tolerated(settled, billed, found, tolerance, :earlier)
+        == every done in billed[..at] { was_line_allowed(settled, billed, tolerance, done) }
     }
 
     if line_difference(settled, billed, line) is some(difference) { found.push(difference) }
@@ -98,8 +115,8 @@ fn differences(settled: Statement, billed: [Charge]) -> List<Difference> {
     invariant found.is_empty()
       == (are_lines_right and every done in 0..at { is_fully_billed(settled, billed, done) })
     invariant every tolerance: Tolerance {
-      are_tolerated(settled, found, tolerance)
-        == (are_tolerated(settled, of_lines, tolerance)
+      are_tolerated(settled, billed, found, tolerance, :earlier)
+        == (are_tolerated(settled, billed, of_lines, tolerance, :earlier)
           and every done in 0..at { is_nearly_billed(settled, billed, tolerance, done) })
     }
 
@@ -117,8 +134,12 @@ fn line_difference(settled: Statement, billed: [Charge], line: Charge) -> Differ
   claim (result is none) == is_right(settled, billed, line)
   claim if result is some(found) { is_about(found, line) }
   claim every tolerance: Tolerance {
-    is_near(settled, billed, tolerance, line)
-      == if result is some(found) { is_tolerated(settled, found, tolerance) } else { true }
+    was_line_allowed(settled, billed, tolerance, line)
+      == if result is some(found) {
+        is_tolerated(settled, billed, found, tolerance, :earlier)
+      } else {
+        true
+      }
   }
 
   unknown = Difference {
@@ -164,163 +185,39 @@ fn lines_like(charge: Charge, billed: [Charge]) -> Int {
 
 // ## Allowing for rounding
 
-// A charge that isn't exact, but that its bill's tolerance lets through.
-pub data Tolerated is Json {
-  region: Code,
-  kind: ChargeKind,
-  billed_gb: Gigabytes,
-  billed_amount: Amount,
-  expected_gb: Gigabytes,
-  expected_amount: Amount,
-}
-
-// An exact charge is in neither list.
-pub data Comparison { differences: List<Difference>, tolerated: List<Tolerated> }
-
-spec fn owed_units(settled: Statement, at: Int, kind: ChargeKind) -> Int {
-  match kind {
-    :shortfall => shortfall_units(settled, at)
-    :overage => settled.matching.overage[at].units
-  }
-}
-
-spec fn is_priced(settled: Statement, at: Int, line: Charge) -> Bool {
-  commitment = settled.commitments[at]
-  match line.kind {
-    :shortfall => units.is_cost(line.amount, line.gigabytes, commitment.price_per_gb)
-    :overage => units.is_cost(line.amount, line.gigabytes, commitment.overage_price_per_gb)
-  }
-}
-
-// Whether this is overage, and a balance that could cover its region remains.
-spec fn passes_over_prepaid(settled: Statement, line: Charge) -> Bool {
-  line.kind == :overage and line.gigabytes > 0 and any balance in settled.matching.closing {
-    balance.is_eligible(line.region, settled.matching.quarter)
-  }
-}
-
-spec fn is_near(settled: Statement, billed: [Charge], tolerance: Tolerance, line: Charge) -> Bool {
-  settled.commitments.find_where(each => each.region == line.region) is some(at)
-    and -tolerance.units
-      <= line.gigabytes.units - owed_units(settled, at, line.kind)
-      <= tolerance.units
-    and is_priced(settled, at, line)
-    and times_billed(billed, line.region, line.kind) <= 1
-    and not passes_over_prepaid(settled, line)
-}
-
-spec fn is_nearly_billed(
+// Whether the bill's tolerance lets this difference through.
+fn is_tolerated(
   settled: Statement,
   billed: [Charge],
+  found: Difference,
   tolerance: Tolerance,
-  at: Int,
+  rules: Rules,
 ) -> Bool {
-  region = settled.commitments[at].region
-  (owed_units(settled, at, :shortfall) <= tolerance.units
-      or times_billed(billed, region, :shortfall) > 0)
-    and (owed_units(settled, at, :overage) <= tolerance.units
-      or times_billed(billed, region, :overage) > 0)
+  at = settled.commitments.find_where(each => each.region == found.region) else return false
+  found.reason != :billed_twice
+    and (found.billed_gb - found.expected_gb).abs() <= tolerance
+    and found.billed_amount == units.cost(found.billed_gb, settled.price(at, found.kind))
+    and not is_barred(settled, billed, found, at, rules)
 }
 
-// Whether each charge is billed once at most, at its price, and within the tolerance of what's
-// owed.
-spec fn is_within(settled: Statement, billed: [Charge], tolerance: Tolerance) -> Bool {
-  (every line in billed { is_near(settled, billed, tolerance, line) })
-    and every at in 0..settled.commitments.size { is_nearly_billed(settled, billed, tolerance, at) }
-}
-
-spec fn are_tolerated(settled: Statement, found: [Difference], tolerance: Tolerance) -> Bool {
-  every each in found { is_tolerated(settled, each, tolerance) }
-}
-
-// Whether each region that's charged overage neither fell short nor is charged a shortfall.
-spec fn is_one_sided(settled: Statement, billed: [Charge]) -> Bool {
-  every line in billed {
-    if line.kind == :overage and line.gigabytes > 0 {
-      settled.commitments.find_where(each => each.region == line.region) is some(at)
-        and shortfall_units(settled, at) == 0
-        and every other in billed {
-          if other.region == line.region and other.kind == :shortfall { other.gigabytes == 0 }
-        }
-    }
-  }
-}
-
-pub spec fn is_allowed(settled: Statement, billed: [Charge], tolerance: Tolerance) -> Bool {
-  is_within(settled, billed, tolerance) and is_one_sided(settled, billed)
-}
-
-// An approved bill only has to be within its tolerance. That was once enough for an approval, and
-// what such a bill shows mustn't change.
-pub fn compare(
+// Whether this difference stands however small it is. `at` is the position of its commitment.
+fn is_barred(
   settled: Statement,
   billed: [Charge],
-  tolerance: Tolerance,
-  is_approved: Bool = false,
-) -> Comparison {
-  claim result.differences.is_empty()
-    == if is_approved {
-      is_within(settled, billed, tolerance)
-    } else {
-      is_allowed(settled, billed, tolerance)
-    }
+  found: Difference,
+  at: Size,
+  rules: Rules,
+) -> Bool {
+  require at < settled.commitments.size
 
-  // Only an exact bill has nothing in either list.
-  claim (result.differences.is_empty() and result.tolerated.is_empty()) == is_exact(settled, billed)
-
-  // With no tolerance, every difference stands.
-  claim if tolerance == 0 {
-    result.differences == differences(settled, billed) and result.tolerated.is_empty()
+  is_overage = found.kind == :overage and found.billed_gb > 0
+  if is_overage and has_prepaid(settled, found.region) { return true }
+  match rules {
+    :earlier => false
+    :current => (is_overage and settled.matching.traffic[at].shortfall() > 0)
+      or (is_charged(billed, found.region, :shortfall)
+        and is_charged(billed, found.region, :overage))
   }
-
-  found = differences(settled, billed)
-  var compared = Comparison { differences: [], tolerated: [] }
-  for at, each in found {
-    invariant compared.differences.is_empty()
-      == (are_tolerated(settled, found[..at], tolerance)
-        and (is_approved or are_one_sided(settled, billed, found[..at])))
-
-    if is_tolerated(settled, each, tolerance)
-        and (is_approved or not is_two_sided(settled, billed, each)) {
-      compared.tolerated.push(without_reason(each))
-    } else {
-      compared.differences.push(each)
-    }
-  }
-
-  compared
-}
-
-spec fn are_one_sided(settled: Statement, billed: [Charge], found: [Difference]) -> Bool {
-  every each in found { not is_two_sided(settled, billed, each) }
-}
-
-// Whether tolerating this would put its region both under its minimum and over it.
-fn is_two_sided(settled: Statement, billed: [Charge], found: Difference) -> Bool {
-  (is_charged(billed, found.region, :shortfall) and is_charged(billed, found.region, :overage))
-    or (found.kind == :overage and found.billed_gb > 0 and fell_short(settled, found.region))
-}
-
-fn is_charged(billed: [Charge], region: Str, kind: ChargeKind) -> Bool {
-  billed.any(line => line.region == region and line.kind == kind and line.gigabytes > 0)
-}
-
-fn fell_short(settled: Statement, region: Str) -> Bool {
-  settled.commitments.find_where(each => each.region == region) is some(at)
-    and settled.matching.traffic[at].shortfall() > 0
-}
-
-fn is_tolerated(settled: Statement, found: Difference, tolerance: Tolerance) -> Bool {
-  if found.reason == :billed_twice { return false }
-  at = settled.commitments.find_where(each => each.region == found.region) else return false
-
-  // Overage is never approved while a balance could cover it, however little is billed.
-  if found.kind == :overage and found.billed_gb > 0 and has_prepaid(settled, found.region) {
-    return false
-  }
-
-  (found.billed_gb - found.expected_gb).abs() <= tolerance
-    and found.billed_amount == units.cost(found.billed_gb, settled.price(at, found.kind))
 }
 
 fn has_prepaid(settled: Statement, region: Str) -> Bool {
@@ -330,15 +227,8 @@ fn has_prepaid(settled: Statement, region: Str) -> Bool {
   })
 }
 
-fn without_reason(found: Difference) -> Tolerated {
-  Tolerated {
-    region: found.region,
-    kind: found.kind,
-    billed_gb: found.billed_gb,
-    billed_amount: found.billed_amount,
-    expected_gb: found.expected_gb,
-    expected_amount: found.expected_amount,
-  }
+fn is_charged(billed: [Charge], region: Str, kind: ChargeKind) -> Bool {
+  billed.any(line => line.region == region and line.kind == kind and line.gigabytes > 0)
 }
 
 // ## Approval
@@ -359,52 +249,45 @@ pub fn refusal(
     == (settled.matching.quarter.has_ended(today)
       and not is_earlier_open
       and is_confirmed
-      and is_allowed(settled, billed, tolerance))
-
-  // With no tolerance, only an exact bill is approved.
-  claim if result is none and tolerance == 0 { is_exact(settled, billed) }
-
-  // No charge costs us more than what we owe, plus the price of the tolerance and a cent.
-  claim every line in billed {
-    if result is none {
-      settled.commitments.find_where(each => each.region == line.region) is some(at)
-        and (line.amount.units - 1) * 10_000_000
-          < (owed_units(settled, at, line.kind) + tolerance.units)
-            * settled.price(at, line.kind).units
-    }
-  }
-
-  // We never pay a region for being both under its minimum and over it.
-  claim every short in billed {
-    every over in billed {
-      if result is none and short.kind == :shortfall and over.kind == :overage {
-        short.region != over.region
-          or (short.gigabytes == 0 and short.amount == 0)
-          or (over.gigabytes == 0 and over.amount == 0)
-      }
-    }
-  }
-
-  // Nor do we pay overage for a region that didn't reach its minimum.
-  claim every line in billed {
-    if result is none and line.kind == :overage and (line.gigabytes > 0 or line.amount > 0) {
-      settled.commitments.find_where(each => each.region == line.region) is some(at)
-        and settled.matching.traffic[at].used >= settled.commitments[at].minimum_gb
-    }
-  }
-
-  // Nothing is approved as overage while a balance that could cover that region remains.
-  claim every line in billed {
-    if result is none and line.kind == :overage and (line.gigabytes > 0 or line.amount > 0) {
-      every balance in settled.matching.closing {
-        not balance.is_eligible(line.region, settled.matching.quarter)
-      }
-    }
-  }
+      and is_allowed(settled, billed, tolerance, :current))
 
   if not settled.matching.quarter.has_ended(today) { return :quarter_not_ended }
   if is_earlier_open { return :earlier_quarter_open }
   if not is_confirmed { return :usage_not_confirmed }
-  if not compare(settled, billed, tolerance).differences.is_empty() { return :charges_differ }
+  if not compare(settled, billed, tolerance, :current).differences.is_empty() {
+    return :charges_differ
+  }
+
   none
+}
+
+// ## Steps of the proof
+
+spec fn is_about(found: Difference, line: Charge) -> Bool {
+  found.region == line.region and found.kind == line.kind and found.billed_gb == line.gigabytes
+}
+
+spec fn is_reported(found: [Difference], line: Charge) -> Bool {
+  any each in found { is_about(each, line) }
+}
+
+spec fn are_tolerated(
+  settled: Statement,
+  billed: [Charge],
+  found: [Difference],
+  tolerance: Tolerance,
+  rules: Rules,
+) -> Bool {
+  every each in found { is_tolerated(settled, billed, each, tolerance, rules) }
+}
+
+// The earlier rules judge each line by itself, so the proof begins with those.
+spec fn was_line_allowed(
+  settled: Statement,
+  billed: [Charge],
+  tolerance: Tolerance,
+  line: Charge,
+) -> Bool {
+  is_near(settled, billed, tolerance, line)
+    and not is_forbidden_overage(settled, billed, line, :earlier)
 }

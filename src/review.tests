@@ -37,7 +37,7 @@ fn overage(region: Code, gigabytes: Gigabytes, amount: Amount) -> Charge {
 fn right_bill() -> List<Charge> { [shortfall("eu", 40, 80), overage("us", 5, 15)] }
 
 fn reasons(billed: [Charge]) -> List<Reason> {
-  compare(settled(), billed, tolerance: 0).differences.map(each => each.reason)
+  compare(settled(), billed, tolerance: 0, :current).differences.map(each => each.reason)
 }
 
 test "a right bill has no differences, in any order, and with or without lines of zero" {
@@ -86,10 +86,11 @@ test "only a right bill for the next quarter, once that has ended and is confirm
 }
 
 test "each charge has the whole tolerance to itself, and is listed apart from the others" {
-  both = compare(settled(), [shortfall("eu", 39, 78), overage("us", 6, 18)], tolerance: 1)
+  both = compare(settled(), [shortfall("eu", 39, 78), overage("us", 6, 18)], tolerance: 1, :current)
   expect both.differences.is_empty() and both.tolerated.map(each => each.billed_gb) == [39, 6]
 
-  mixed = compare(settled(), [shortfall("eu", 39, 78), overage("us", 7, 21)], tolerance: 1)
+  mixed =
+    compare(settled(), [shortfall("eu", 39, 78), overage("us", 7, 21)], tolerance: 1, :current)
   expect mixed.differences.map(each => each.reason) == [:prepaid_applies]
   expect mixed.tolerated.map(each => each.billed_gb) == [39]
 }
