@@ -13,7 +13,7 @@ import server/verbs { Verbs }
 import ./access { Accountant, Bills, Contracts }
 import ./contracts { Contract }
 import ./quarter { Quarter }
-import ./review { Difference, Refusal, Rules, Tolerated }
+import ./review { Comparison, Difference, Refusal, Rules, Tolerated }
 import ./statement { Charge }
 import ./units { Code, Label, Tolerance }
 import ./usage { Unmatched }
@@ -46,6 +46,8 @@ data Summary is Row {
 // The tolerance is only shown beside the charges.
 Summary is Json { skip tolerance_gb }
 Summary is row_ids.Searchable
+
+// ## Entering and listing bills
 
 data NewBill is Json {
   contract_id: Id<Contracts>,
@@ -91,52 +93,66 @@ fn list_bills(_: SignedIn<Text>, filter: Filter, paging: owned.Wanted<100>) -> P
   db.page<Summary>(rows, "id", paging.page())
 }
 
-// `blocked_by` says why a pending bill can't be approved now.
-data CheckedBill is Json {
+// ## Showing a bill
+
+// `blocked_by` says why a pending bill can't be approved now. `unmatched` blocks nothing.
+data ShownBill is Json {
   summary: format.Flat<Summary>,
   tolerance_gb: Tolerance,
   charges: List<Charge>,
   differences: List<Difference>,
   tolerated: List<Tolerated>,
   blocked_by: Refusal?,
+  unmatched: List<Unmatched>,
 }
 
-// `unmatched` blocks nothing, so it's no part of the check.
-data ShownBill is Json { checked: format.Flat<CheckedBill>, unmatched: List<Unmatched> }
+// A bill's charges, and what was found by comparing them with what's owed.
+data Findings { charges: List<Charge>, compared: Comparison, blocked_by: Refusal? = none }
 
 fn show_bill(_: SignedIn<Text>, edit tx: Tx, id: Id<Bills>) -> ShownBill {
   bill = error.found(tx.find<Summary>(access.bills(), id))
-  checked = format.Flat(check_bill(edit tx, bill))
-  if bill.status != :pending { return ShownBill { checked, unmatched: [] } }
+  is_pending = bill.status == :pending
+  found = if is_pending { check_bill(edit tx, bill) } else { compare_decided(edit tx, bill) }
+  ShownBill {
+    summary: format.Flat(bill),
+    tolerance_gb: bill.tolerance_gb,
+    charges: found.charges,
+    differences: found.compared.differences,
+    tolerated: found.compared.tolerated,
+    blocked_by: found.blocked_by,
+    unmatched: if is_pending { unmatched_in_quarter_of(edit tx, bill) } else { [] },
+  }
+}
 
+// An approved bill has to show what it did when it was approved. A rejected one goes by the current
+// rules, like a pending one.
+fn compare_decided(edit tx: Tx, bill: Summary) -> Findings {
+  charges = charges_of(edit tx, bill.id)
+  contract = contracts.find(edit tx, bill.contract_id)
+  if bill.status == :rejected and not contract.covers(bill.quarter) {
+    // An amendment has since ended the contract sooner, so there's nothing to compare it with.
+    return Findings { charges, compared: Comparison { differences: [], tolerated: [] } }
+  }
+
+  rules: Rules = if bill.status == :approved { :earlier } else { :current }
+  settled = contract.statement(edit tx, bill.quarter)
+  compared = review.compare(settled, charges, bill.tolerance_gb, rules)
+  Findings { charges, compared }
+}
+
+fn unmatched_in_quarter_of(edit tx: Tx, bill: Summary) -> List<Unmatched> {
   contract = error.found(tx.find<contracts.Summary>(access.contracts(), bill.contract_id))
-  ShownBill { checked, unmatched: usage.unmatched(edit tx, contract.supplier, bill.quarter) }
+  usage.unmatched(edit tx, contract.supplier, bill.quarter)
 }
 
-spec fn is_passed(bill: Summary, checked: CheckedBill) -> Bool {
-  bill.status == :pending and checked.blocked_by is none
+fn charges_of(edit tx: Tx, id: Id<Bills>) -> List<Charge> {
+  tx.all<Charge>("select * from {access.charges()} where bill_id = {id} order by position")
 }
 
-// Whether the charges that were read for this bill are allowed, by its tolerance and its quarter's
-// statement.
-spec fn was_found_allowed(bill: Summary, contract: Contract) -> Bool {
-  any Contract.statement(asked, _, quarter) returned settled {
-    asked == contract and quarter == bill.quarter and any charges_of(_, id) returned charges {
-      id == bill.id and review.is_allowed(settled, charges, bill.tolerance_gb, :current)
-    }
-  }
-}
+// ## Checking a pending bill
 
-// Whether an approval was read for each of the contract's quarters before this bill's.
-spec fn was_found_next(bill: Summary, contract: Contract) -> Bool {
-  any approved_quarters(_, contract_id) returned approved {
-    contract_id == bill.contract_id
-      and approved.count(each => each.index < bill.quarter.index)
-        >= bill.quarter.index - contract.summary.value.first_quarter.index
-  }
-}
-
-fn check_bill(edit tx: Tx, bill: Summary) -> CheckedBill {
+// Compares a pending bill with what's owed, and finds whether it may be approved now.
+fn check_bill(edit tx: Tx, bill: Summary) -> Findings {
   claim if succeeds and is_passed(bill, result) {
     any Clock.now() returned now { bill.quarter.has_ended(time.date(now)) }
   }
@@ -159,46 +175,118 @@ fn check_bill(edit tx: Tx, bill: Summary) -> CheckedBill {
 
   charges = charges_of(edit tx, bill.id)
   contract = contracts.find(edit tx, bill.contract_id)
-  if bill.status == :rejected and not contract.covers(bill.quarter) {
-    // An amendment has since ended the contract sooner, so there's nothing to compare it with.
-    return CheckedBill {
-      summary: format.Flat(bill),
-      tolerance_gb: bill.tolerance_gb,
-      charges,
-      differences: [],
-      tolerated: [],
-      blocked_by: none,
-    }
-  }
-
   settled = contract.statement(edit tx, bill.quarter)
+  compared = review.compare(settled, charges, bill.tolerance_gb, :current)
+
   earlier_quarters = bill.quarter.index - contract.summary.value.first_quarter.index
   earlier_approvals =
     approved_quarters(edit tx, bill.contract_id).count(each => each < bill.quarter)
-
+  is_earlier_open = earlier_approvals < earlier_quarters
   is_confirmed = contracts.is_confirmed(edit tx, bill.contract_id, bill.quarter)
   today = min(time.date(Clock.now()), time.date(database_now(edit tx)))
-  is_earlier_open = earlier_approvals < earlier_quarters
-  refusal =
-    review.refusal(settled, charges, bill.tolerance_gb, is_earlier_open, is_confirmed, today)
-  rules: Rules = if bill.status == :approved { :earlier } else { :current }
-  compared = review.compare(settled, charges, bill.tolerance_gb, rules)
-  CheckedBill {
-    summary: format.Flat(bill),
-    tolerance_gb: bill.tolerance_gb,
-    charges,
-    differences: compared.differences,
-    tolerated: compared.tolerated,
-    blocked_by: if bill.status == :pending { refusal } else { none },
-  }
+  blocked_by = review.refusal(bill.quarter, compared, is_earlier_open, is_confirmed, today)
+  Findings { charges, compared, blocked_by }
 }
 
 // When the transaction began, which is also the time that the database's own rules go by.
 fn database_now(edit tx: Tx) -> Moment { row.required(tx.one<Moment>("select now()")) }
 
-fn charges_of(edit tx: Tx, id: Id<Bills>) -> List<Charge> {
-  tx.all<Charge>("select * from {access.charges()} where bill_id = {id} order by position")
+// Whether this bill has been read, was pending, and passed its check.
+pub spec fn has_passed_check(id: Id<Bills>) -> Bool {
+  any check_bill(_, bill) returned checked {
+    bill.id == id
+      and is_passed(bill, checked)
+      and any find_pending(_, _) returned found { found == bill }
+  }
 }
+
+spec fn is_passed(bill: Summary, checked: Findings) -> Bool {
+  bill.status == :pending and checked.blocked_by is none
+}
+
+// Whether the charges that were read for this bill are allowed, by its tolerance and its quarter's
+// statement.
+spec fn was_found_allowed(bill: Summary, contract: Contract) -> Bool {
+  any Contract.statement(asked, _, quarter) returned settled {
+    asked == contract and quarter == bill.quarter and any charges_of(_, id) returned charges {
+      id == bill.id and review.is_allowed(settled, charges, bill.tolerance_gb, :current)
+    }
+  }
+}
+
+// Whether an approval was read for each of the contract's quarters before this bill's.
+spec fn was_found_next(bill: Summary, contract: Contract) -> Bool {
+  any approved_quarters(_, contract_id) returned approved {
+    contract_id == bill.contract_id
+      and approved.count(each => each.index < bill.quarter.index)
+        >= bill.quarter.index - contract.summary.value.first_quarter.index
+  }
+}
+
+// ## Deciding
+
+// The check and the decision are one serializable transaction, so no usage can change between them.
+// Once it has committed, the database refuses that quarter's usage.
+fn approve(accountant: Accountant, edit tx: Tx, id: Id<Bills>) -> Summary {
+  bill = find_pending(edit tx, id)
+  if check_bill(edit tx, bill).blocked_by is some(refusal) { fail refused(refusal) }
+  decide(accountant, edit tx, access.bill_to_approve(accountant, bill.id), :approved)
+}
+
+fn refused(refusal: Refusal) -> error.Error {
+  match refusal {
+    :quarter_not_ended => quarter_not_ended()
+    :earlier_quarter_open =>
+      error.conflict("an earlier quarter has no approved bill", code: "earlier_quarter_open")
+    :usage_not_confirmed =>
+      error.conflict("no engineer has confirmed the quarter's usage", code: "usage_not_confirmed")
+    :charges_differ => error.conflict("the charges aren't what is owed", code: "charges_differ")
+  }
+}
+
+// A confirmation gets this too.
+pub fn quarter_not_ended() -> error.Error {
+  error.conflict("the quarter hasn't ended", code: "quarter_not_ended")
+}
+
+// A rejected bill is kept, and makes room for a corrected one.
+fn reject(accountant: Accountant, edit tx: Tx, id: Id<Bills>) -> Summary {
+  bill = find_pending(edit tx, id)
+  decide(
+    accountant,
+    edit tx,
+    access.bills_for_accountant(accountant).where("id = {bill.id}"),
+    :rejected,
+  )
+}
+
+fn find_pending(edit tx: Tx, id: Id<Bills>) -> Summary {
+  bill = error.found(tx.find<Summary>(access.bills(), id))
+  if bill.status != :pending {
+    fail error.conflict("that bill has been decided", code: "already_decided")
+  }
+
+  bill
+}
+
+// `draw_order` and `saw_amendments` tell the database that this release checked the bill by today's
+// order of draws, and under the contract's amendments. It refuses an approval from an older release
+// that doesn't say so. A quarter that was approved with no `draw_order` keeps the earlier order.
+// Nothing reads either column of a rejected bill.
+fn decide(
+  accountant: Accountant,
+  edit tx: Tx,
+  bill: sql.Writable<Bills, sql.Everyone>,
+  status: Status,
+) -> Summary {
+  row.required(tx.execute_one<Summary>("""
+    update {bill} set status = {status}, decided_by = {accountant.id}, decided_at = now(),
+      draw_order = 'by_price', saw_amendments = true
+    returning *
+    """))
+}
+
+// ## What other modules ask about a contract's bills
 
 pub fn approved_quarters(edit tx: Tx, contract_id: Id<Contracts>) -> List<Quarter> {
   tx.all<Quarter>(
@@ -225,66 +313,5 @@ pub fn is_pending_after(edit tx: Tx, contract_id: Id<Contracts>, quarter: Quarte
     select exists (
       select 1 from {access.bills()}
       where contract_id = {contract_id} and quarter > {quarter} and status = 'pending')
-    """))
-}
-
-// Whether this bill has been read, was pending, and passed its check.
-pub spec fn has_passed_check(id: Id<Bills>) -> Bool {
-  any check_bill(_, bill) returned checked {
-    bill.id == id
-      and is_passed(bill, checked)
-      and any find_pending(_, _) returned found { found == bill }
-  }
-}
-
-// The check and the decision are one serializable transaction, so no usage can change between them.
-// Once it has committed, the database refuses that quarter's usage.
-fn approve(accountant: Accountant, edit tx: Tx, id: Id<Bills>) -> Summary {
-  bill = find_pending(edit tx, id)
-  if check_bill(edit tx, bill).blocked_by is some(refusal) { fail refused(refusal) }
-  decide(accountant, edit tx, access.bill_to_approve(accountant, bill.id), :approved)
-}
-
-fn refused(refusal: Refusal) -> error.Error {
-  match refusal {
-    :quarter_not_ended => error.conflict("the quarter hasn't ended", code: "quarter_not_ended")
-    :earlier_quarter_open =>
-      error.conflict("an earlier quarter has no approved bill", code: "earlier_quarter_open")
-    :usage_not_confirmed =>
-      error.conflict("no engineer has confirmed the quarter's usage", code: "usage_not_confirmed")
-    :charges_differ => error.conflict("the charges aren't what is owed", code: "charges_differ")
-  }
-}
-
-// A rejected bill is kept, and makes room for a corrected one.
-fn reject(accountant: Accountant, edit tx: Tx, id: Id<Bills>) -> Summary {
-  bill = find_pending(edit tx, id)
-  decide(
-    accountant,
-    edit tx,
-    access.bills_for_accountant(accountant).where("id = {bill.id}"),
-    :rejected,
-  )
-}
-
-fn find_pending(edit tx: Tx, id: Id<Bills>) -> Summary {
-  bill = error.found(tx.find<Summary>(access.bills(), id))
-  if bill.status != :pending {
-    fail error.conflict("that bill has been decided", code: "already_decided")
-  }
-
-  bill
-}
-
-fn decide(
-  accountant: Accountant,
-  edit tx: Tx,
-  bill: sql.Writable<Bills, sql.Everyone>,
-  status: Status,
-) -> Summary {
-  row.required(tx.execute_one<Summary>("""
-    update {bill} set status = {status}, decided_by = {accountant.id}, decided_at = now(),
-      draw_order = 'by_price', saw_amendments = true
-    returning *
     """))
 }

@@ -33,10 +33,7 @@ fn confirm(engineer: Engineer, edit tx: Tx, id: Id<Contracts>, quarter: Quarter)
     return Confirmed { statement: format.Flat(statement), unmatched: [] }
   }
 
-  if not quarter.has_ended(time.date(Clock.now())) {
-    fail error.conflict("the quarter hasn't ended", code: "quarter_not_ended")
-  }
-
+  if not quarter.has_ended(time.date(Clock.now())) { fail bills.quarter_not_ended() }
   if contract.days_entered(edit tx, quarter).has(0) {
     fail error.conflict("a region has no usage entered for that quarter", code: "no_usage")
   }

@@ -4,6 +4,7 @@ part right_bill
 
 import json { Json }
 import time { Date }
+import ./quarter { Quarter }
 import ./statement { Charge, ChargeKind, Statement }
 import ./units { Amount, Code, Gigabytes, Tolerance }
 
@@ -238,26 +239,22 @@ pub type Refusal = quarter_not_ended | earlier_quarter_open | usage_not_confirme
 // Returns none if the bill may be approved. Quarters are approved in order, because until the one
 // before is approved, its usage may change the balances that this one begins with.
 pub fn refusal(
-  settled: Statement,
-  billed: [Charge],
-  tolerance: Tolerance,
+  quarter: Quarter,
+  compared: Comparison,
   is_earlier_open: Bool,
   is_confirmed: Bool,
   today: Date,
 ) -> Refusal? {
   claim (result is none)
-    == (settled.matching.quarter.has_ended(today)
+    == (quarter.has_ended(today)
       and not is_earlier_open
       and is_confirmed
-      and is_allowed(settled, billed, tolerance, :current))
+      and compared.differences.is_empty())
 
-  if not settled.matching.quarter.has_ended(today) { return :quarter_not_ended }
+  if not quarter.has_ended(today) { return :quarter_not_ended }
   if is_earlier_open { return :earlier_quarter_open }
   if not is_confirmed { return :usage_not_confirmed }
-  if not compare(settled, billed, tolerance, :current).differences.is_empty() {
-    return :charges_differ
-  }
-
+  if not compared.differences.is_empty() { return :charges_differ }
   none
 }
 

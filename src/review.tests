@@ -1,4 +1,3 @@
-import ./quarter { Quarter }
 import ./terms { Commitment, Terms }
 
 const first = Quarter { index: 2026 * 4 }
@@ -58,31 +57,20 @@ test "each kind of mistake is named" {
 }
 
 test "only a right bill for the next quarter, once that has ended and is confirmed, may be approved" {
-  billed = each(right_bill(), [])
-  expect refusal(
-    settled(),
-    right_bill(),
-    tolerance: 0,
-    is_earlier_open: false,
-    is_confirmed: true,
-    day_after,
-  ) is none
-  expect refusal(settled(), [], tolerance: 0, is_earlier_open: false, is_confirmed: true, day_after)
+  right = compare(settled(), right_bill(), tolerance: 0, :current)
+  wrong = compare(settled(), [], tolerance: 0, :current)
+  expect refusal(first, right, is_earlier_open: false, is_confirmed: true, day_after) is none
+  expect refusal(first, wrong, is_earlier_open: false, is_confirmed: true, day_after)
     == :charges_differ
-  expect refusal(
-    settled(),
-    billed,
-    tolerance: 0,
-    is_earlier_open: false,
-    is_confirmed: false,
-    day_after,
-  ) == :usage_not_confirmed
+
+  either = each(right, wrong)
+  expect refusal(first, either, is_earlier_open: false, is_confirmed: false, day_after)
+    == :usage_not_confirmed
 
   (is_earlier_open, is_confirmed) = (each(false, true), each(false, true))
-  expect refusal(settled(), billed, tolerance: 0, is_earlier_open: true, is_confirmed, day_after)
+  expect refusal(first, either, is_earlier_open: true, is_confirmed, day_after)
     == :earlier_quarter_open
-  expect refusal(settled(), billed, tolerance: 0, is_earlier_open, is_confirmed, last_day)
-    == :quarter_not_ended
+  expect refusal(first, either, is_earlier_open, is_confirmed, last_day) == :quarter_not_ended
 }
 
 test "each charge has the whole tolerance to itself, and is listed apart from the others" {
