@@ -1,5 +1,7 @@
 // Accountants amend, extend or end a contract, from some quarter on, and take a mistake back.
-import error
+// Each handler tries its refusals in the order that README.md gives. The database then refuses an
+// overlap, with 409, and withdraws the confirmations that no longer stand.
+import error { Sentence }
 import format
 import json { Json }
 import sql { Row }
@@ -32,10 +34,14 @@ fn add_amendment(
   before = contracts.find(edit tx, id).terms()
   new = body.read()
   amendment = new.amendment.value
-  after = checked_terms(before, amendment)
-  has_later = terms.moves_end_too_soon(amendment, before.amendments)
-  check_start(edit tx, id, amendment.from_quarter, has_later)
-  check_end(edit tx, id, after.end())
+  check_fields(before, amendment)
+  if too_many_regions(counted_with(before, amendment)) is some(reason) {
+    fail error.bad_request(reason)
+  }
+
+  check_not_approved(edit tx, id, amendment.from_quarter)
+  if terms.moves_end_too_soon(amendment, before.amendments) { fail later_amendment() }
+  check_no_bill_is_cut_off(edit tx, id, end: amendment.last_quarter else before.end())
 
   commitments = amendment.commitments.map(listed => json.AsText(listed))
   Created(row.required(tx.execute_one<Added>("""
@@ -47,8 +53,8 @@ fn add_amendment(
     """)))
 }
 
-// Returns the terms with this amendment, or fails with 400.
-fn checked_terms(before: Terms, amendment: Amendment) -> Terms {
+// Fails with 400 if the amendment can't be right for this contract.
+fn check_fields(before: Terms, amendment: Amendment) {
   from = amendment.from_quarter
   error.check(amendment != Amendment { from_quarter: from }, "an amendment needs at least one term")
   error.check(before.covers(from), "the contract has no such quarter")
@@ -60,22 +66,16 @@ fn checked_terms(before: Terms, amendment: Amendment) -> Terms {
 
   error.check(
     before.amendments.size < terms.max_amendments,
-    "a contract has at most 100 amendments",
+    "a contract has at most {terms.max_amendments} amendments",
   )
+}
 
-  // One that moves the end can't stand beside later amendments, so its regions are counted without
-  // theirs. If there are any, it goes on to be refused for that.
-  after = if amendment.last_quarter is none {
-    before.amended(amendment)
-  } else {
-    before.as_of(from).amended(amendment)
-  }
-
-  error.check(
-    after.regions().size <= terms.max_regions,
-    "a contract has at most 50 regions in its life",
-  )
-  after
+// The terms whose regions count toward the limit, if this amendment is added. One that moves the
+// end can't stand beside amendments from later quarters, so those are left out. If there are any,
+// it goes on to get `later_amendment`.
+fn counted_with(before: Terms, amendment: Amendment) -> Terms {
+  if amendment.last_quarter is none { return before.amended(amendment) }
+  before.as_of(amendment.from_quarter).amended(amendment)
 }
 
 fn delete_amendment(
@@ -87,34 +87,43 @@ fn delete_amendment(
   contract = contracts.find(edit tx, id)
   at = error.found(contract.amendments.find_where(saved => saved.id == amendment_id))
   before = contract.terms()
-  check_start(edit tx, id, before.amendments[at].from_quarter, before.is_built_on(at))
+  check_not_approved(edit tx, id, before.amendments[at].from_quarter)
+  if before.is_built_on(at) { fail later_amendment() }
+
   after = before.without(at)
-  check_end(edit tx, id, after.end())
+  check_no_bill_is_cut_off(edit tx, id, end: after.end())
   tx.must_change(
     "delete from {access.amendments_for_accountant(accountant)} where id = {amendment_id}"
   )
 
-  if after.regions().size > terms.max_regions {
+  if too_many_regions(after) is some(reason) {
     // An overlap is refused first, so have the database check its rules now, and not at the commit.
     _ = tx.execute_and_count("set constraints all immediate")
-    fail error.conflict("a contract has at most 50 regions in its life")
+    fail error.conflict(reason)
   }
 }
 
-// Refuses to change the terms from the quarter `from` on. After this and `check_end`, the database
-// refuses an overlap, with 409, and withdraws the confirmations that no longer stand.
-fn check_start(edit tx: Tx, id: Id<Contracts>, from: Quarter, has_later: Bool) {
+// ## The refusals that adding and deleting share
+
+// Returns what to tell the caller, if these terms are over the limit.
+fn too_many_regions(amended: Terms) -> Sentence? {
+  if amended.regions().size <= terms.max_regions { return none }
+  "a contract has at most {terms.max_regions} regions in its life"
+}
+
+// Refuses to change the terms from the quarter `from` on, if that reaches an approved quarter.
+fn check_not_approved(edit tx: Tx, id: Id<Contracts>, from: Quarter) {
   if bills.approved_quarters(edit tx, id).any(quarter => quarter >= from) {
     fail error.conflict("that quarter's bill has been approved", code: "quarter_approved")
   }
-
-  if has_later {
-    fail error.conflict("the contract has a later amendment", code: "later_amendment")
-  }
 }
 
-// Refuses to have the contract end in `end`.
-fn check_end(edit tx: Tx, id: Id<Contracts>, end: Quarter) {
+fn later_amendment() -> error.Error {
+  error.conflict("the contract has a later amendment", code: "later_amendment")
+}
+
+// Refuses to have the contract end in `end`, if a quarter after that has a pending bill.
+fn check_no_bill_is_cut_off(edit tx: Tx, id: Id<Contracts>, end: Quarter) {
   if bills.is_pending_after(edit tx, id, end) {
     fail error.conflict(
       "a quarter that would leave the contract has a pending bill",

@@ -64,7 +64,7 @@ data Added is Json, Row { id: Id<Bills> }
 
 // A bill is saved as the supplier wrote it, however wrong its charges are.
 fn add_bill(accountant: Accountant, edit tx: Tx, new: NewBill) -> Created<Added> {
-  error.check(new.charges.size <= max_charges, "a bill has at most 200 charges")
+  error.check(new.charges.size <= max_charges, "a bill has at most {max_charges} charges")
   contract = contracts.find(edit tx, new.contract_id)
   error.check(contract.covers(new.quarter), "the contract has no such quarter")
 

@@ -197,11 +197,17 @@ data NewContract is Json {
 pub fn check_length(first: Quarter, last: Quarter) {
   quarters = last.index - first.index + 1
   error.check(quarters >= 1, "last_quarter is before first_quarter")
-  error.check(quarters <= terms.max_quarters, "a contract runs for at most 40 quarters")
+  error.check(
+    quarters <= terms.max_quarters,
+    "a contract runs for at most {terms.max_quarters} quarters",
+  )
 }
 
 pub fn check_commitments(commitments: [Commitment]) {
-  error.check(1 <= commitments.size <= terms.max_regions, "a contract has 1 to 50 commitments")
+  error.check(
+    1 <= commitments.size <= terms.max_regions,
+    "a contract has 1 to {terms.max_regions} commitments",
+  )
 
   regions = Set.of(commitments.map(commitment => commitment.region))
   error.check(regions.size == commitments.size, "a region is listed twice")
