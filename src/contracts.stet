@@ -11,7 +11,7 @@ import server/row_ids { Id }
 import server/verbs { Verbs }
 import ./access { Accountant, Amendments, Contracts }
 import ./quarter { Quarter }
-import ./statement { Statement }
+import ./statement { History, Statement }
 import ./terms { Amendment, Commitment, MakeupQuarters, Percent, Terms }
 import ./units { Code, Gigabytes, Label }
 
@@ -106,7 +106,7 @@ pub fn running_in(edit tx: Tx, quarter: Quarter, supplier: Code?) -> List<Id<Con
 
 pub fn Contract.covers(self, quarter: Quarter) -> Bool { @terms().covers(quarter) }
 
-pub fn Contract.terms(self, approved_as_listed: [Quarter] = []) -> Terms {
+pub fn Contract.terms(self) -> Terms {
   summary = @summary.value
   Terms {
     first_quarter: summary.first_quarter,
@@ -115,7 +115,6 @@ pub fn Contract.terms(self, approved_as_listed: [Quarter] = []) -> Terms {
     shift_percent: summary.shift_percent,
     commitments: @commitments,
     amendments: @amendments.map(saved => saved.amendment.value),
-    approved_as_listed,
   }
 }
 
@@ -133,11 +132,12 @@ pub fn Contract.statement(self, edit tx: Tx, quarter: Quarter) -> Statement {
 
   // What's proved of `for_quarter` holds here, for this contract's terms.
   claim if succeeds {
-    any statement.for_quarter(given, _, asked) returned settled {
+    any statement.for_quarter(given, history, asked) returned settled {
       asked == quarter
         and settled == result
+        and given == @terms()
         and any quarters_approved_as_listed(_, id) returned listed {
-          id == @summary.value.id and given == @terms(listed)
+          id == @summary.value.id and history.approved_as_listed == listed
         }
     }
   }
@@ -151,11 +151,8 @@ pub fn Contract.statement(self, edit tx: Tx, quarter: Quarter) -> Statement {
     """)
 
   totals = Map.of(rows, total => ((total.quarter, total.region), total.gigabytes))
-  statement.for_quarter(
-    @terms(quarters_approved_as_listed(edit tx, @summary.value.id)),
-    totals,
-    quarter,
-  )
+  approved_as_listed = quarters_approved_as_listed(edit tx, @summary.value.id)
+  statement.for_quarter(@terms(), History { totals, approved_as_listed }, quarter)
 }
 
 data DayCount is Row { region: Code, days: Int }

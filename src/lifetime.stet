@@ -3,7 +3,7 @@
 part of statement
 
 // A region's shortfall in the quarter `from`. It's zero if the region met its minimum.
-spec data Shortfall { terms: Terms, totals: Totals, commitment: Commitment, from: Quarter }
+spec data Shortfall { terms: Terms, history: History, commitment: Commitment, from: Quarter }
 
 // Whether it's one of the contract's, and its quarter lists its region once.
 spec fn Shortfall.is_real(self) -> Bool {
@@ -14,7 +14,7 @@ spec fn Shortfall.is_real(self) -> Bool {
 
 // Volumes here are in thousandths of a gigabyte.
 spec fn Shortfall.paid(self) -> Int {
-  used: Gigabytes = @totals.get((@from, @commitment.region)) else 0
+  used: Gigabytes = @history.totals.get((@from, @commitment.region)) else 0
   max(@commitment.minimum_gb.units - used.units, 0)
 }
 
@@ -55,14 +55,14 @@ spec fn Shortfall.left_in(self, balances: [Balance]) -> Int {
 // How much traffic it has covered, in all the quarters up to and including this one.
 spec fn Shortfall.used_through(self, index: Int) -> Int {
   if index < @terms.first_quarter.index { return 0 }
-  matched = matching_in(@terms, @totals, index) else return 0
+  matched = matching_in(@terms, @history, index) else return 0
   @used_through(index - 1) + @used_in(matched)
 }
 
 // How much of that was other regions'.
 spec fn Shortfall.shifted_through(self, index: Int) -> Int {
   if index < @terms.first_quarter.index { return 0 }
-  matched = matching_in(@terms, @totals, index) else return 0
+  matched = matching_in(@terms, @history, index) else return 0
   @shifted_through(index - 1) + @shifted_in(matched)
 }
 
@@ -70,7 +70,7 @@ spec fn Shortfall.shifted_through(self, index: Int) -> Int {
 // `for_quarter` claims that every statement has its quarter's `matching_in`.
 
 pub proof fn no_shortfall_is_overdrawn(short: Shortfall, index: Int, matched: Matching) {
-  require short.is_real(), matching_in(short.terms, short.totals, index) == matched
+  require short.is_real(), matching_in(short.terms, short.history, index) == matched
 
   // A prepaid gigabyte is used only once, and other regions get no more than the agreed share.
   claim short.used_through(index) <= short.paid()
@@ -86,7 +86,7 @@ pub proof fn no_shortfall_is_overdrawn(short: Shortfall, index: Int, matched: Ma
 }
 
 pub proof fn no_shortfall_is_lost(short: Shortfall, index: Int, matched: Matching) {
-  require short.is_real(), matching_in(short.terms, short.totals, index) == matched
+  require short.is_real(), matching_in(short.terms, short.history, index) == matched
   require short.is_open_in(index)
 
   // Until it expires, every gigabyte of it has either covered traffic or is still in a balance.
@@ -121,20 +121,20 @@ spec fn is_from_a_commitment(terms: Terms, balance: Balance) -> Bool {
 }
 
 // Every balance comes from one of the contract's shortfalls, so the rules above cover every draw.
-pub proof fn no_balance_is_made_up(terms: Terms, totals: Totals, index: Int, matched: Matching) {
-  require matching_in(terms, totals, index) == matched
+pub proof fn no_balance_is_made_up(terms: Terms, history: History, index: Int, matched: Matching) {
+  require matching_in(terms, history, index) == matched
   claim every balance in matched.opening { is_from_a_commitment(terms, balance) }
 
   decreases index
 
-  new = new_in(terms, totals, matched.quarter)
+  new = new_in(terms, history, matched.quarter)
   prove every balance in new { is_from_a_commitment(terms, balance) }
-  if matching_in(terms, totals, index - 1) is some(before) {
-    no_balance_is_made_up(terms, totals, index - 1, before)
+  if matching_in(terms, history, index - 1) is some(before) {
+    no_balance_is_made_up(terms, history, index - 1, before)
     prove every balance in before.closing { is_from_a_commitment(terms, balance) }
   }
 
-  if carried_into(terms, totals, index) is some(carried) {
+  if carried_into(terms, history, index) is some(carried) {
     prove every balance in carried.map(
       balance => terms.redated(balance, terms.end_in(matched.quarter))
     ) {
@@ -145,20 +145,22 @@ pub proof fn no_balance_is_made_up(terms: Terms, totals: Totals, index: Int, mat
 
 // A quarter depends only on each quarter's own regions, from the first quarter through that one.
 // That's the usage that the database closes to changes once the quarter is approved.
-pub proof fn other_usage_is_ignored(terms: Terms, totals: Totals, changed: Totals, index: Int) {
+pub proof fn other_usage_is_ignored(terms: Terms, history: History, changed: History, index: Int) {
+  require changed.approved_as_listed == history.approved_as_listed
   require every quarter: Quarter {
     every commitment in terms.commitments_in(quarter) {
       if terms.first_quarter.index <= quarter.index <= index {
-        totals.get((quarter, commitment.region)) == changed.get((quarter, commitment.region))
+        history.totals.get((quarter, commitment.region))
+          == changed.totals.get((quarter, commitment.region))
       }
     }
   }
 
-  claim matching_in(terms, totals, index) == matching_in(terms, changed, index)
+  claim matching_in(terms, history, index) == matching_in(terms, changed, index)
   decreases max(index, 0)
 
   if terms.first_quarter.index <= index <= terms.end().index {
-    other_usage_is_ignored(terms, totals, changed, index - 1)
+    other_usage_is_ignored(terms, history, changed, index - 1)
   }
 }
 
@@ -167,7 +169,7 @@ pub proof fn adding_keeps_earlier_quarters(
   before: Terms,
   amendment: Amendment,
   after: Terms,
-  totals: Totals,
+  history: History,
   quarter: Quarter,
 ) {
   require before.covers(amendment.from_quarter)
@@ -175,9 +177,9 @@ pub proof fn adding_keeps_earlier_quarters(
   require after == before.amended(amendment)
   require after.covers(amendment.from_quarter), quarter.index < amendment.from_quarter.index
   claim after.commitments_in(quarter) == before.commitments_in(quarter)
-  claim matching_in(after, totals, quarter.index) == matching_in(before, totals, quarter.index)
+  claim matching_in(after, history, quarter.index) == matching_in(before, history, quarter.index)
 
-  same_amendments_give_same_quarters(before, after, totals, quarter)
+  same_amendments_give_same_quarters(before, after, history, quarter)
 }
 
 // Nor does deleting one.
@@ -185,16 +187,16 @@ pub proof fn deleting_keeps_earlier_quarters(
   before: Terms,
   at: Size,
   after: Terms,
-  totals: Totals,
+  history: History,
   quarter: Quarter,
 ) {
   require at < before.amendments.size, not before.is_built_on(at), after == before.without(at)
   require quarter.index < before.amendments[at].from_quarter.index
   require quarter.index <= before.end().index, quarter.index <= after.end().index
   claim after.commitments_in(quarter) == before.commitments_in(quarter)
-  claim matching_in(after, totals, quarter.index) == matching_in(before, totals, quarter.index)
+  claim matching_in(after, history, quarter.index) == matching_in(before, history, quarter.index)
 
-  same_amendments_give_same_quarters(before, after, totals, quarter)
+  same_amendments_give_same_quarters(before, after, history, quarter)
 }
 
 // A quarter's draws and balances depend only on the amendments up to it, and not on the order in
@@ -202,17 +204,17 @@ pub proof fn deleting_keeps_earlier_quarters(
 pub proof fn same_amendments_give_same_quarters(
   before: Terms,
   after: Terms,
-  totals: Totals,
+  history: History,
   quarter: Quarter,
 ) {
   require before.agrees_through(after, quarter)
   require quarter.index <= before.end().index, quarter.index <= after.end().index
   claim after.commitments_in(quarter) == before.commitments_in(quarter)
-  claim matching_in(after, totals, quarter.index) == matching_in(before, totals, quarter.index)
+  claim matching_in(after, history, quarter.index) == matching_in(before, history, quarter.index)
   decreases quarter.index
 
   if quarter.index > before.first_quarter.index {
-    same_amendments_give_same_quarters(before, after, totals, Quarter { index: quarter.index - 1 })
+    same_amendments_give_same_quarters(before, after, history, Quarter { index: quarter.index - 1 })
   }
 
   order_of_entry_is_ignored(before, after, quarter)
@@ -222,12 +224,12 @@ pub proof fn same_amendments_give_same_quarters(
     order_of_entry_is_ignored(before, after, earlier)
   }
 
-  prove traffic_in(after, totals, quarter) == traffic_in(before, totals, quarter)
-  if carried_into(before, totals, quarter.index) is some(carried) {
-    are_older(before, totals, quarter.index, carried)
+  prove traffic_in(after, history, quarter) == traffic_in(before, history, quarter)
+  if carried_into(before, history, quarter.index) is some(carried) {
+    are_older(before, history, quarter.index, carried)
 
-    prove opening_in(after, totals, quarter, carried)
-      == opening_in(before, totals, quarter, carried)
+    prove opening_in(after, history, quarter, carried)
+      == opening_in(before, history, quarter, carried)
   }
 }
 
@@ -259,14 +261,14 @@ spec fn Shortfall.is_absent(self, balances: [Balance]) -> Bool {
   every balance in balances { not @is_source_of(balance) }
 }
 
-proof fn are_older(terms: Terms, totals: Totals, index: Int, carried: [Balance]) {
-  require carried_into(terms, totals, index) == carried
+proof fn are_older(terms: Terms, history: History, index: Int, carried: [Balance]) {
+  require carried_into(terms, history, index) == carried
   claim every balance in carried { balance.from.index < index }
   decreases index
 
-  if matching_in(terms, totals, index - 1) is some(before)
-      and carried_into(terms, totals, index - 1) is some(earlier) {
-    are_older(terms, totals, index - 1, earlier)
+  if matching_in(terms, history, index - 1) is some(before)
+      and carried_into(terms, history, index - 1) is some(earlier) {
+    are_older(terms, history, index - 1, earlier)
     prove every balance in before.opening { balance.from.index < index }
   }
 }
@@ -274,15 +276,15 @@ proof fn are_older(terms: Terms, totals: Totals, index: Int, carried: [Balance])
 proof fn starts_whole(short: Shortfall, quarter: Quarter) {
   require short.is_real()
   claim if quarter == short.from {
-    short.is_held(new_in(short.terms, short.totals, quarter), 0, 0, short.terms.end_in(quarter))
+    short.is_held(new_in(short.terms, short.history, quarter), 0, 0, short.terms.end_in(quarter))
   }
 
-  claim if quarter != short.from { short.is_absent(new_in(short.terms, short.totals, quarter)) }
+  claim if quarter != short.from { short.is_absent(new_in(short.terms, short.history, quarter)) }
 
   if quarter != short.from { return }
 
   region = short.commitment.region
-  traffic = traffic_in(short.terms, short.totals, quarter)
+  traffic = traffic_in(short.terms, short.history, quarter)
   below = traffic.filter(each => each.used < each.minimum)
 
   prove every each in traffic {
@@ -291,7 +293,7 @@ proof fn starts_whole(short: Shortfall, quarter: Quarter) {
 
   prove traffic.count(each => each.region == region) == 1
   prove below.count(each => each.region == region) <= 1
-  prove new_in(short.terms, short.totals, quarter).count(balance => short.is_source_of(balance))
+  prove new_in(short.terms, short.history, quarter).count(balance => short.is_source_of(balance))
     <= below.count(each => each.region == region)
 }
 
@@ -307,10 +309,10 @@ proof fn is_carried(
     closing.filter(balance => balance.left > 0 and balance.expires.index >= quarter.index)
 
   require short.is_held(closing, used, shifted, old_end), quarter.index <= short.last_index(old_end)
-  require short.is_absent(new_in(short.terms, short.totals, quarter))
+  require short.is_absent(new_in(short.terms, short.history, quarter))
 
   claim short.is_held(
-    opening_in(short.terms, short.totals, quarter, carried),
+    opening_in(short.terms, short.history, quarter, carried),
     used,
     shifted,
     short.terms.end_in(quarter),
@@ -326,8 +328,8 @@ proof fn is_carried(
 
 proof fn is_added(short: Shortfall, carried: [Balance], end: Quarter) {
   require short.is_absent(carried),
-    short.is_held(new_in(short.terms, short.totals, short.from), 0, 0, end)
-  claim short.is_held(opening_in(short.terms, short.totals, short.from, carried), 0, 0, end)
+    short.is_held(new_in(short.terms, short.history, short.from), 0, 0, end)
+  claim short.is_held(opening_in(short.terms, short.history, short.from, carried), 0, 0, end)
 }
 
 proof fn stays_absent(short: Shortfall, matched: Matching) {
@@ -356,7 +358,7 @@ proof fn stays_held(short: Shortfall, matched: Matching, used: Int, shifted: Int
 }
 
 proof fn is_accounted_for(short: Shortfall, index: Int, matched: Matching) {
-  require short.is_real(), matching_in(short.terms, short.totals, index) == matched
+  require short.is_real(), matching_in(short.terms, short.history, index) == matched
   claim short.used_through(index) <= short.paid() and short.shifted_through(index) <= short.share()
   claim if index < short.from.index {
     short.used_through(index) == 0 and short.shifted_through(index) == 0
@@ -379,7 +381,7 @@ proof fn is_accounted_for(short: Shortfall, index: Int, matched: Matching) {
   ends_once(short.terms, matched.quarter)
   (used, shifted) = (short.used_through(index - 1), short.shifted_through(index - 1))
   starts_whole(short, matched.quarter)
-  if matching_in(short.terms, short.totals, index - 1) is some(before) {
+  if matching_in(short.terms, short.history, index - 1) is some(before) {
     is_accounted_for(short, index - 1, before)
     ends_once(short.terms, before.quarter)
     if short.from.index < index and short.is_open_in(index) {
@@ -394,7 +396,8 @@ proof fn is_accounted_for(short: Shortfall, index: Int, matched: Matching) {
     }
   }
 
-  if index == short.from.index and carried_into(short.terms, short.totals, index) is some(carried) {
+  if index == short.from.index
+      and carried_into(short.terms, short.history, index) is some(carried) {
     is_added(short, carried, end)
   }
 

@@ -1,3 +1,4 @@
+import ./statement { History }
 import ./terms { Commitment, Terms }
 
 const first = Quarter { index: 2026 * 4 }
@@ -22,7 +23,7 @@ fn settled() -> Statement {
   var totals: statement.Totals = Map()
   totals[(first, "eu")] = 60
   totals[(first, "us")] = 115
-  statement.for_quarter(terms, totals, first)
+  statement.for_quarter(terms, History { totals, approved_as_listed: [] }, first)
 }
 
 fn shortfall(region: Code, gigabytes: Gigabytes, amount: Amount) -> Charge {

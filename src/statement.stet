@@ -4,7 +4,7 @@ part lifetime
 
 import json { Json }
 import sql { Row }
-import ./matching { Balance, Matching, Traffic }
+import ./matching { Balance, DrawOrder, Matching, Traffic }
 import ./quarter { Quarter }
 import ./terms {
   ends_once, moves_end_too_soon, order_of_entry_is_ignored, Amendment, Commitment, Terms,
@@ -13,6 +13,14 @@ import ./units { Amount, Code, Gigabytes, Price }
 
 // A supplier's traffic. A quarter and region that aren't listed had none.
 pub type Totals = Map<(Quarter, Code), Gigabytes>
+
+// All that a statement needs besides the terms. The quarters in `approved_as_listed` keep the order
+// of draws that they were approved under, so that list has no default.
+pub data History { totals: Totals, approved_as_listed: List<Quarter> }
+
+fn History.draw_order(self, quarter: Quarter) -> DrawOrder {
+  if @approved_as_listed.has(quarter) { :as_listed } else { :by_price }
+}
 
 // `matching` has the traffic of each commitment, in the same order.
 pub type Statement { pub readonly commitments: List<Commitment>, pub readonly matching: Matching }
@@ -32,85 +40,85 @@ pub type Statement { pub readonly commitments: List<Commitment>, pub readonly ma
 
 // ## From one quarter to the next
 
-spec fn traffic_in(terms: Terms, totals: Totals, quarter: Quarter) -> [Traffic] {
+spec fn traffic_in(terms: Terms, history: History, quarter: Quarter) -> [Traffic] {
   terms.commitments_in(quarter).map(commitment => Traffic {
     region: commitment.region,
     minimum: commitment.minimum_gb,
-    used: totals.get((quarter, commitment.region)) else 0,
+    used: history.totals.get((quarter, commitment.region)) else 0,
     overage_price: commitment.overage_price_per_gb,
   })
 }
 
 // One balance for each region that falls short.
-spec fn new_in(terms: Terms, totals: Totals, quarter: Quarter) -> [Balance] {
-  traffic_in(terms, totals, quarter)
+spec fn new_in(terms: Terms, history: History, quarter: Quarter) -> [Balance] {
+  traffic_in(terms, history, quarter)
     .filter(each => each.used < each.minimum)
     .map(each => terms.balance_from(quarter, each))
 }
 
 // Just what the quarter before left unused and unexpired. The first quarter gets nothing.
-spec fn carried_into(terms: Terms, totals: Totals, index: Int) -> [Balance]? {
+spec fn carried_into(terms: Terms, history: History, index: Int) -> [Balance]? {
   decreases (max(index, 0), 0)
 
   if index <= terms.first_quarter.index { return [] }
-  before = try matching_in(terms, totals, index - 1)
+  before = try matching_in(terms, history, index - 1)
   before.closing.filter(balance => balance.left > 0 and balance.expires.index >= index)
 }
 
 // Those balances, with the expiry that this quarter's end of the contract gives them, and the new.
 spec fn opening_in(
   terms: Terms,
-  totals: Totals,
+  history: History,
   quarter: Quarter,
   carried: [Balance],
 ) -> [Balance] {
   carried.map(balance => terms.redated(balance, terms.end_in(quarter)))
-    + new_in(terms, totals, quarter)
+    + new_in(terms, history, quarter)
 }
 
 // How the quarter with this index is matched. It's none if the contract has no such quarter, or if
 // matching it or an earlier one wouldn't return, as when memory runs out.
-spec fn matching_in(terms: Terms, totals: Totals, index: Int) -> Matching? {
+spec fn matching_in(terms: Terms, history: History, index: Int) -> Matching? {
   decreases (max(index, 0), 1)
 
   if not (terms.first_quarter.index <= index <= terms.end().index) { return none }
   quarter = Quarter { index }
-  traffic = traffic_in(terms, totals, quarter)
-  opening = opening_in(terms, totals, quarter, try carried_into(terms, totals, index))
-  order = terms.draw_order(quarter)
+  traffic = traffic_in(terms, history, quarter)
+  opening = opening_in(terms, history, quarter, try carried_into(terms, history, index))
+  order = history.draw_order(quarter)
   if opening.size > Size.max_items() { return none }
   if not (matching.match_traffic(quarter, traffic, opening, order) returns _) { return none }
   matching.match_traffic(quarter, traffic, opening, order)
 }
 
-pub fn for_quarter(terms: Terms, totals: Totals, quarter: Quarter) -> Statement {
+pub fn for_quarter(terms: Terms, history: History, quarter: Quarter) -> Statement {
   require terms.covers(quarter)
   claim result.matching.quarter == quarter and result.commitments == terms.commitments_in(quarter)
-  claim result.matching.traffic == traffic_in(terms, totals, quarter)
-  claim matching_in(terms, totals, quarter.index) == result.matching
+  claim result.matching.traffic == traffic_in(terms, history, quarter)
+  claim matching_in(terms, history, quarter.index) == result.matching
 
   var carried = List<Balance>()
   for index in terms.first_quarter.index..quarter.index {
-    invariant carried_into(terms, totals, index) == carried
+    invariant carried_into(terms, history, index) == carried
 
-    carried = settle(terms, totals, Quarter { index }, carried).carried_forward()
+    carried = settle(terms, history, Quarter { index }, carried).carried_forward()
   }
 
-  settle(terms, totals, quarter, carried)
+  settle(terms, history, quarter, carried)
 }
 
-fn settle(terms: Terms, totals: Totals, quarter: Quarter, carried: [Balance]) -> Statement {
-  proved require terms.covers(quarter) and carried_into(terms, totals, quarter.index) == carried
+fn settle(terms: Terms, history: History, quarter: Quarter, carried: [Balance]) -> Statement {
+  proved require terms.covers(quarter) and carried_into(terms, history, quarter.index) == carried
   claim result.matching.quarter == quarter and result.commitments == terms.commitments_in(quarter)
-  claim result.matching.traffic == traffic_in(terms, totals, quarter)
-  claim result.matching.opening == opening_in(terms, totals, quarter, carried)
-  claim matching_in(terms, totals, quarter.index) == result.matching
+  claim result.matching.traffic == traffic_in(terms, history, quarter)
+  claim result.matching.opening == opening_in(terms, history, quarter, carried)
+  claim matching_in(terms, history, quarter.index) == result.matching
 
   commitments = terms.commitments_in(quarter)
   traffic = commitments.map(commitment => Traffic {
     region: commitment.region,
     minimum: commitment.minimum_gb,
-    used: totals.get((quarter, commitment.region)) else 0,
+    used: history.totals.get((quarter, commitment.region)) else 0,
     overage_price: commitment.overage_price_per_gb,
   })
 
@@ -122,7 +130,7 @@ fn settle(terms: Terms, totals: Totals, quarter: Quarter, carried: [Balance]) ->
   new = traffic.filter(each => each.shortfall() > 0).map(each => terms.balance_from(quarter, each))
   Statement {
     commitments,
-    matching: matching.match_traffic(quarter, traffic, earlier + new, terms.draw_order(quarter)),
+    matching: matching.match_traffic(quarter, traffic, earlier + new, history.draw_order(quarter)),
   }
 }
 

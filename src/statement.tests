@@ -19,51 +19,51 @@ fn terms_with(makeup_quarters: Int, shift_percent: Percent) -> Terms {
 }
 
 // Each row has one quarter's gigabytes, for each region.
-fn totals_of(rows: [[Int; 3]]) -> Totals {
+fn history_of(rows: [[Int; 3]]) -> History {
   var totals: Totals = Map()
   for n, row in rows {
     for at, region in regions { totals[(nth_quarter(n), region)] = units.Volume(row[at]) }
   }
 
-  totals
+  History { totals, approved_as_listed: [] }
 }
 
 test "a shortfall is charged, and can be made up until its last quarter ends" {
-  totals = totals_of([[4, 10, 10], [11, 10, 10], [12, 10, 10], [13, 10, 10]])
-  statements = List.filled_by(4, n => for_quarter(terms_with(2, 0), totals, nth_quarter(n)))
+  history = history_of([[4, 10, 10], [11, 10, 10], [12, 10, 10], [13, 10, 10]])
+  statements = List.filled_by(4, n => for_quarter(terms_with(2, 0), history, nth_quarter(n)))
   expect statements.map(each => each.charge(0, :shortfall).amount) == [12, 0, 0, 0]
   expect statements.map(each => each.charge(0, :overage).amount) == [0, 0, 0, 9]
 }
 
 test "with no make-up, a shortfall can only be shifted in its own quarter" {
-  (terms, totals) = (terms_with(0, 50), totals_of([[2, 13, 10], [15, 15, 10]]))
-  first = for_quarter(terms, totals, nth_quarter(0))
+  (terms, history) = (terms_with(0, 50), history_of([[2, 13, 10], [15, 15, 10]]))
+  first = for_quarter(terms, history, nth_quarter(0))
   expect first.matching.overage == [0, 0, 0] and first.charge(0, :shortfall).amount == 16
-  expect for_quarter(terms, totals, nth_quarter(1)).matching.overage == [5, 5, 0]
+  expect for_quarter(terms, history, nth_quarter(1)).matching.overage == [5, 5, 0]
 }
 
 test "the shiftable share is for a balance's whole life, and not for each quarter" {
-  totals = totals_of([[0, 12, 10], [10, 12, 10], [10, 12, 10]])
-  expect for_quarter(terms_with(4, 50), totals, nth_quarter(2)).matching.overage == [0, 1, 0]
+  history = history_of([[0, 12, 10], [10, 12, 10], [10, 12, 10]])
+  expect for_quarter(terms_with(4, 50), history, nth_quarter(2)).matching.overage == [0, 1, 0]
 }
 
 test "a balance expires with its contract" {
-  statement = for_quarter(terms_with(40, 0), totals_of([]), nth_quarter(5))
+  statement = for_quarter(terms_with(40, 0), history_of([]), nth_quarter(5))
   expect statement.matching.closing.size == 18 and statement.carried_forward().is_empty()
 }
 
 test "a region leaves the shares to others while it has gigabytes that can't be shifted" {
-  totals = totals_of([[0, 10, 10], [0, 10, 10], [20, 20, 10]])
+  history = history_of([[0, 10, 10], [0, 10, 10], [20, 20, 10]])
   terms = Terms { ..terms_with(2, 50), last_quarter: nth_quarter(2) }
-  statement = for_quarter(terms, totals, nth_quarter(2))
+  statement = for_quarter(terms, history, nth_quarter(2))
   expect statement.matching.overage == [0, 0, 0] and statement.expiring().is_empty()
 }
 
 test "an extension gives back the makeup time that the old end cut off, and no more" {
   extension = Amendment { from_quarter: nth_quarter(1), last_quarter: nth_quarter(5) }
   terms = Terms { ..terms_with(2, 0), last_quarter: nth_quarter(1), amendments: [extension] }
-  totals = totals_of([[4, 10, 10], [10, 10, 10], [12, 10, 10], [12, 10, 10]])
-  statements = List.filled_by(4, n => for_quarter(terms, totals, nth_quarter(n)))
+  history = history_of([[4, 10, 10], [10, 10, 10], [12, 10, 10], [12, 10, 10]])
+  statements = List.filled_by(4, n => for_quarter(terms, history, nth_quarter(n)))
   expect statements.map(each => each.matching.closing.map(balance => balance.expires))
     == [[nth_quarter(1)], [nth_quarter(2)], [nth_quarter(2)], []]
   expect statements.map(each => each.charge(0, :overage).gigabytes) == [0, 0, 0, 2]
@@ -79,7 +79,7 @@ test "a balance can be carried into the last quarter that there is" {
     amendments: [extension],
   }
 
-  expect for_quarter(terms, totals_of([]), last).expiring().size == 6
+  expect for_quarter(terms, history_of([]), last).expiring().size == 6
 }
 
 // ## A plain model
@@ -380,10 +380,10 @@ fn Case.statement(self, n: Int, order: [Int; 3] = [0, 1, 2]) -> Statement {
       shift_percent: change.percent,
       last_quarter: change.last.map(last => nth_quarter(last)),
     }),
-    approved_as_listed: List.filled_by(@quarters_as_listed, now => nth_quarter(now)),
   }
 
-  for_quarter(terms, totals, nth_quarter(n))
+  approved_as_listed = List.filled_by(@quarters_as_listed, now => nth_quarter(now))
+  for_quarter(terms, History { totals, approved_as_listed }, nth_quarter(n))
 }
 
 // What the real code makes of the case's nth quarter.

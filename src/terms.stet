@@ -1,7 +1,7 @@
 // What a contract promises, and what it lets the network do with a shortfall.
 import json { Json }
 import sql { Row }
-import ./matching { Balance, DrawOrder, Traffic }
+import ./matching { Balance, Traffic }
 import ./quarter { Quarter }
 import ./units { Code, Gigabytes, Price, Volume }
 
@@ -45,7 +45,6 @@ fn Amendment.gives(self, term: Term) -> Bool {
 
 // A contract as it was first entered, and its amendments in the order of entry. A shortfall can be
 // used for `makeup_quarters` after its own, and `shift_percent` of it can be used by other regions.
-// The quarters in `approved_as_listed` keep the order of draws that they were approved under.
 pub data Terms {
   first_quarter: Quarter,
   last_quarter: Quarter,
@@ -53,7 +52,6 @@ pub data Terms {
   shift_percent: Percent,
   commitments: List<Commitment>,
   amendments: List<Amendment> = [],
-  approved_as_listed: List<Quarter> = [],
 } where begin_in_time(last_quarter, amendments) and end_in_order(amendments)
 
 fn end_after(last_quarter: Quarter, amendments: [Amendment]) -> Quarter {
@@ -285,10 +283,6 @@ pub fn Terms.regions(self) -> List<Code> {
   }
 
   regions.keys()
-}
-
-pub fn Terms.draw_order(self, quarter: Quarter) -> DrawOrder {
-  if @approved_as_listed.has(quarter) { :as_listed } else { :by_price }
 }
 
 // ## Balances

@@ -6,7 +6,7 @@ import time
 import server/scenarios { Reply }
 import /src/main { with_server }
 import /src/quarter { Quarter }
-import /src/statement { Charge, ChargeKind }
+import /src/statement { Charge, ChargeKind, History }
 import /src/terms { Commitment, MakeupQuarters, Percent, Terms }
 import /src/units { Price, Tolerance, Volume }
 import ./helpers {
@@ -72,7 +72,7 @@ fn Deal.statement(self, saved: [DayEntry], quarter: Quarter) -> statement.Statem
     totals.get_or_insert((nth_quarter(entry.month / 3), entry.region.name), 0) += entry.gigabytes
   }
 
-  statement.for_quarter(@terms(), totals, quarter)
+  statement.for_quarter(@terms(), History { totals, approved_as_listed: [] }, quarter)
 }
 
 fn Deal.owed(self, saved: [DayEntry], quarter: Quarter) -> List<Charge> {
