@@ -31,7 +31,7 @@ fn add_amendment(
   id: Id<Contracts>,
   body: http.Later<NewAmendment>,
 ) -> Created<Added> {
-  before = contracts.find(edit tx, id).terms()
+  before = contracts.find(edit tx, id).terms
   new = body.read()
   amendment = new.amendment.value
   check_fields(before, amendment)
@@ -85,8 +85,8 @@ fn delete_amendment(
   amendment_id: Id<Amendments>,
 ) {
   contract = contracts.find(edit tx, id)
-  at = error.found(contract.amendments.find_where(saved => saved.id == amendment_id))
-  before = contract.terms()
+  at = error.found(contract.labels.find_where(label => label.id == amendment_id))
+  before = contract.terms
   check_not_approved(edit tx, id, before.amendments[at].from_quarter)
   if before.is_built_on(at) { fail later_amendment() }
 

@@ -66,7 +66,7 @@ data Added is Json, Row { id: Id<Bills> }
 fn add_bill(accountant: Accountant, edit tx: Tx, new: NewBill) -> Created<Added> {
   error.check(new.charges.size <= max_charges, "a bill has at most {max_charges} charges")
   contract = contracts.find(edit tx, new.contract_id)
-  error.check(contract.covers(new.quarter), "the contract has no such quarter")
+  error.check(contract.terms.covers(new.quarter), "the contract has no such quarter")
 
   added = tx.execute_one<Added>("""
     insert into {access.bills_for_accountant(accountant)}
@@ -129,7 +129,7 @@ fn show_bill(_: SignedIn<Text>, edit tx: Tx, id: Id<Bills>) -> ShownBill {
 fn compare_decided(edit tx: Tx, bill: Summary) -> Findings {
   charges = charges_of(edit tx, bill.id)
   contract = contracts.find(edit tx, bill.contract_id)
-  if bill.status == :rejected and not contract.covers(bill.quarter) {
+  if bill.status == :rejected and not contract.terms.covers(bill.quarter) {
     // An amendment has since ended the contract sooner, so there's nothing to compare it with.
     return Findings { charges, compared: Comparison { differences: [], tolerated: [] } }
   }
@@ -141,8 +141,8 @@ fn compare_decided(edit tx: Tx, bill: Summary) -> Findings {
 }
 
 fn unmatched_in_quarter_of(edit tx: Tx, bill: Summary) -> List<Unmatched> {
-  contract = error.found(tx.find<contracts.Summary>(access.contracts(), bill.contract_id))
-  usage.unmatched(edit tx, contract.supplier, bill.quarter)
+  supplier = contracts.supplier_of(edit tx, bill.contract_id)
+  usage.unmatched(edit tx, supplier, bill.quarter)
 }
 
 fn charges_of(edit tx: Tx, id: Id<Bills>) -> List<Charge> {
@@ -178,7 +178,7 @@ fn check_bill(edit tx: Tx, bill: Summary) -> Findings {
   settled = contract.statement(edit tx, bill.quarter)
   compared = review.compare(settled, charges, bill.tolerance_gb, :current)
 
-  earlier_quarters = bill.quarter.index - contract.summary.value.first_quarter.index
+  earlier_quarters = bill.quarter.index - contract.terms.first_quarter.index
   earlier_approvals =
     approved_quarters(edit tx, bill.contract_id).count(each => each < bill.quarter)
   is_earlier_open = earlier_approvals < earlier_quarters
@@ -219,7 +219,7 @@ spec fn was_found_next(bill: Summary, contract: Contract) -> Bool {
   any approved_quarters(_, contract_id) returned approved {
     contract_id == bill.contract_id
       and approved.count(each => each.index < bill.quarter.index)
-        >= bill.quarter.index - contract.summary.value.first_quarter.index
+        >= bill.quarter.index - contract.terms.first_quarter.index
   }
 }
 

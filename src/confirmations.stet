@@ -44,6 +44,6 @@ fn confirm(engineer: Engineer, edit tx: Tx, id: Id<Contracts>, quarter: Quarter)
     """)
   Confirmed {
     statement: format.Flat(reports.statement_view(edit tx, contract, quarter)),
-    unmatched: usage.unmatched(edit tx, contract.summary.value.supplier, quarter),
+    unmatched: usage.unmatched(edit tx, contract.supplier, quarter),
   }
 }

@@ -22,8 +22,22 @@ pub fn add_routes(edit router: http.Router<Text>) {
   router.change("DELETE /contracts/:id", delete_contract)
 }
 
-// A contract without its commitments and amendments.
-pub data Summary is Json, Row {
+// ## Reading a contract
+
+// Ask `terms` what applies in a quarter, and when the contract ends. `labels` has an item for each
+// of its amendments, in the same order.
+pub data Contract {
+  id: Id<Contracts>,
+  supplier: Code,
+  reference: Label,
+  terms: Terms,
+  labels: List<AmendmentLabel>,
+} where labels.size == terms.amendments.size
+
+pub data AmendmentLabel { id: Id<Amendments>, reference: Label }
+
+// A contract as it was first entered, without its commitments.
+data ContractRow is Row {
   id: Id<Contracts>,
   supplier: Code,
   reference: Label,
@@ -31,28 +45,6 @@ pub data Summary is Json, Row {
   last_quarter: Quarter,
   makeup_quarters: MakeupQuarters,
   shift_percent: Percent,
-}
-
-pub data SavedAmendment is Json {
-  id: Id<Amendments>,
-  reference: Label,
-  amendment: format.Flat<Amendment>,
-}
-
-// `summary` and `commitments` are as first entered. Ask `terms` what applies in a quarter.
-pub data Contract is Json {
-  summary: format.Flat<Summary>,
-  commitments: List<Commitment>,
-  amendments: List<SavedAmendment>,
-}
-
-pub fn find(edit tx: Tx, id: Id<Contracts>) -> Contract {
-  summary = error.found(tx.find<Summary>(access.contracts(), id))
-  commitments = tx.all<Commitment>(
-    "select * from {access.commitments()} where contract_id = {id} order by position"
-  )
-
-  Contract { summary: format.Flat(summary), commitments, amendments: amendments_of(edit tx, id) }
 }
 
 data AmendmentRow is Row {
@@ -65,37 +57,48 @@ data AmendmentRow is Row {
   last_quarter: Quarter?,
 }
 
-fn amendments_of(edit tx: Tx, id: Id<Contracts>) -> List<SavedAmendment> {
-  rows =
-    tx.all<AmendmentRow>("select * from {access.amendments()} where contract_id = {id} order by id")
-  rows.map(saved => SavedAmendment {
-    id: saved.id,
-    reference: saved.reference,
-    amendment: format.Flat(Amendment {
-      from_quarter: saved.from_quarter,
-      commitments: saved.commitments?.value,
-      makeup_quarters: saved.makeup_quarters,
-      shift_percent: saved.shift_percent,
-      last_quarter: saved.last_quarter,
-    }),
-  })
+fn AmendmentRow.amendment(self) -> Amendment {
+  Amendment {
+    from_quarter: @from_quarter,
+    commitments: @commitments?.value,
+    makeup_quarters: @makeup_quarters,
+    shift_percent: @shift_percent,
+    last_quarter: @last_quarter,
+  }
 }
 
-// Every contract, with its present end as its `last_quarter`.
-fn summaries() -> sql.Rows<Summary> {
-  """
-    select id, supplier, reference, first_quarter, makeup_quarters, shift_percent, coalesce((
-      select amendment.last_quarter from {access.amendments()}
-      where amendment.contract_id = contract.id and amendment.last_quarter is not null
-      order by amendment.id desc limit 1), contract.last_quarter) as last_quarter
-    from {access.contracts()}
-    """
+pub fn find(edit tx: Tx, id: Id<Contracts>) -> Contract {
+  entered = error.found(tx.find<ContractRow>(access.contracts(), id))
+  commitments = tx.all<Commitment>(
+    "select * from {access.commitments()} where contract_id = {id} order by position"
+  )
+  amendments =
+    tx.all<AmendmentRow>("select * from {access.amendments()} where contract_id = {id} order by id")
+
+  Contract {
+    id,
+    supplier: entered.supplier,
+    reference: entered.reference,
+    terms: Terms {
+      first_quarter: entered.first_quarter,
+      last_quarter: entered.last_quarter,
+      makeup_quarters: entered.makeup_quarters,
+      shift_percent: entered.shift_percent,
+      commitments,
+      amendments: amendments.map(saved => saved.amendment()),
+    },
+    labels: amendments.map(saved => AmendmentLabel { id: saved.id, reference: saved.reference }),
+  }
 }
 
 pub fn find_covering(edit tx: Tx, id: Id<Contracts>, quarter: Quarter) -> Contract {
   contract = find(edit tx, id)
-  if not contract.covers(quarter) { fail error.not_found("the contract has no such quarter") }
+  if not contract.terms.covers(quarter) { fail error.not_found("the contract has no such quarter") }
   contract
+}
+
+pub fn supplier_of(edit tx: Tx, id: Id<Contracts>) -> Code {
+  error.found(tx.find<ContractRow>(access.contracts(), id)).supplier
 }
 
 pub fn running_in(edit tx: Tx, quarter: Quarter, supplier: Code?) -> List<Id<Contracts>> {
@@ -104,18 +107,36 @@ pub fn running_in(edit tx: Tx, quarter: Quarter, supplier: Code?) -> List<Id<Con
   tx.all<Id<Contracts>>("select id from {rows} order by id")
 }
 
-pub fn Contract.covers(self, quarter: Quarter) -> Bool { @terms().covers(quarter) }
+// ## A contract's quarters
 
-pub fn Contract.terms(self) -> Terms {
-  summary = @summary.value
-  Terms {
-    first_quarter: summary.first_quarter,
-    last_quarter: summary.last_quarter,
-    makeup_quarters: summary.makeup_quarters,
-    shift_percent: summary.shift_percent,
-    commitments: @commitments,
-    amendments: @amendments.map(saved => saved.amendment.value),
+data QuarterTotal is Row { quarter: Quarter, region: Code, gigabytes: Gigabytes }
+
+pub fn Contract.statement(self, edit tx: Tx, quarter: Quarter) -> Statement {
+  require @terms.covers(quarter)
+
+  // What's proved of `for_quarter` holds here, for this contract's terms.
+  claim if succeeds {
+    any statement.for_quarter(given, history, asked) returned settled {
+      asked == quarter
+        and settled == result
+        and given == @terms
+        and any quarters_approved_as_listed(_, id) returned listed {
+          id == @id and history.approved_as_listed == listed
+        }
+    }
   }
+
+  regions = @terms.regions()
+  rows = tx.all<QuarterTotal>("""
+    select quarter, region, sum(gigabytes) as gigabytes from {access.usage()}
+    where supplier = {@supplier} and region = any({regions})
+      and quarter between {@terms.first_quarter} and {quarter}
+    group by quarter, region
+    """)
+
+  totals = Map.of(rows, total => ((total.quarter, total.region), total.gigabytes))
+  approved_as_listed = quarters_approved_as_listed(edit tx, @id)
+  statement.for_quarter(@terms, History { totals, approved_as_listed }, quarter)
 }
 
 fn quarters_approved_as_listed(edit tx: Tx, id: Id<Contracts>) -> List<Quarter> {
@@ -125,44 +146,14 @@ fn quarters_approved_as_listed(edit tx: Tx, id: Id<Contracts>) -> List<Quarter> 
     """)
 }
 
-data QuarterTotal is Row { quarter: Quarter, region: Code, gigabytes: Gigabytes }
-
-pub fn Contract.statement(self, edit tx: Tx, quarter: Quarter) -> Statement {
-  require @covers(quarter)
-
-  // What's proved of `for_quarter` holds here, for this contract's terms.
-  claim if succeeds {
-    any statement.for_quarter(given, history, asked) returned settled {
-      asked == quarter
-        and settled == result
-        and given == @terms()
-        and any quarters_approved_as_listed(_, id) returned listed {
-          id == @summary.value.id and history.approved_as_listed == listed
-        }
-    }
-  }
-
-  regions = @terms().regions()
-  rows = tx.all<QuarterTotal>("""
-    select quarter, region, sum(gigabytes) as gigabytes from {access.usage()}
-    where supplier = {@summary.value.supplier} and region = any({regions})
-      and quarter between {@summary.value.first_quarter} and {quarter}
-    group by quarter, region
-    """)
-
-  totals = Map.of(rows, total => ((total.quarter, total.region), total.gigabytes))
-  approved_as_listed = quarters_approved_as_listed(edit tx, @summary.value.id)
-  statement.for_quarter(@terms(), History { totals, approved_as_listed }, quarter)
-}
-
 data DayCount is Row { region: Code, days: Int }
 
 // How many of the quarter's days have an entry, for each of its commitments in turn.
 pub fn Contract.days_entered(self, edit tx: Tx, quarter: Quarter) -> List<Int> {
-  regions = @terms().commitments_in(quarter).map(commitment => commitment.region)
+  regions = @terms.commitments_in(quarter).map(commitment => commitment.region)
   rows = tx.all<DayCount>("""
     select region, count(*) as days from {access.usage()}
-    where supplier = {@summary.value.supplier} and region = any({regions})
+    where supplier = {@supplier} and region = any({regions})
       and day between {quarter.first_day()} and {quarter.last_day()}
     group by region
     """)
@@ -180,6 +171,8 @@ pub fn is_confirmed(edit tx: Tx, id: Id<Contracts>, quarter: Quarter) -> Bool {
       where contract_id = {id} and quarter = {quarter} and status = 'approved')
     """))
 }
+
+// ## Adding and deleting
 
 data NewContract is Json {
   supplier: Code,
@@ -211,6 +204,7 @@ pub fn check_commitments(commitments: [Commitment]) {
 }
 
 data CommitmentRow is Row { contract_id: Id<Contracts>, position: Int, commitment: Commitment }
+
 data Added is Json, Row { id: Id<Contracts> }
 
 // The database refuses a commitment that overlaps another contract's, with 409.
@@ -233,17 +227,65 @@ fn add_contract(accountant: Accountant, edit tx: Tx, new: NewContract) -> Create
   Created(added)
 }
 
+// This deletes its amendments and bills too, so the database refuses it once a bill is approved.
+fn delete_contract(accountant: Accountant, edit tx: Tx, id: Id<Contracts>) {
+  tx.must_change("delete from {access.contracts_for_accountant(accountant)} where id = {id}")
+}
+
+// ## Showing contracts
+
+// How a contract is listed. Its `last_quarter` is the present end, under all amendments, and the
+// rest is as first entered.
+data Summary is Json, Row {
+  id: Id<Contracts>,
+  supplier: Code,
+  reference: Label,
+  first_quarter: Quarter,
+  last_quarter: Quarter,
+  makeup_quarters: MakeupQuarters,
+  shift_percent: Percent,
+}
+
+fn summaries() -> sql.Rows<Summary> {
+  """
+    select id, supplier, reference, first_quarter, makeup_quarters, shift_percent, coalesce((
+      select amendment.last_quarter from {access.amendments()}
+      where amendment.contract_id = contract.id and amendment.last_quarter is not null
+      order by amendment.id desc limit 1), contract.last_quarter) as last_quarter
+    from {access.contracts()}
+    """
+}
+
 fn list_contracts(_: SignedIn<Text>, paging: owned.Wanted<100>) -> Page<Summary> {
   db.page<Summary>(summaries(), "id", paging.page())
 }
 
-fn show_contract(_: SignedIn<Text>, edit tx: Tx, id: Id<Contracts>) -> Contract {
-  var shown = find(edit tx, id)
-  shown.summary.value.last_quarter = shown.terms().end()
-  shown
+data ShownAmendment { id: Id<Amendments>, reference: Label, amendment: format.Flat<Amendment> }
+
+// `commitments` are as first entered.
+data ShownContract is Json {
+  summary: format.Flat<Summary>,
+  commitments: List<Commitment>,
+  amendments: List<ShownAmendment>,
 }
 
-// This deletes its amendments and bills too, so the database refuses it once a bill is approved.
-fn delete_contract(accountant: Accountant, edit tx: Tx, id: Id<Contracts>) {
-  tx.must_change("delete from {access.contracts_for_accountant(accountant)} where id = {id}")
+fn show_contract(_: SignedIn<Text>, edit tx: Tx, id: Id<Contracts>) -> ShownContract {
+  contract = find(edit tx, id)
+  ShownContract {
+    summary: format.Flat(Summary {
+      id,
+      supplier: contract.supplier,
+      reference: contract.reference,
+      first_quarter: contract.terms.first_quarter,
+      last_quarter: contract.terms.end(),
+      makeup_quarters: contract.terms.makeup_quarters,
+      shift_percent: contract.terms.shift_percent,
+    }),
+    commitments: contract.terms.commitments,
+    amendments: List.filled_by(contract.labels.size, at => ShownAmendment {
+      id: contract.labels[at].id,
+      reference: contract.labels[at].reference,
+      amendment: format.Flat(contract.terms.amendments[at]),
+    }),
+  }
 }

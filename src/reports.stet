@@ -76,14 +76,13 @@ fn show_statement(
 }
 
 pub fn statement_view(edit tx: Tx, contract: Contract, quarter: Quarter) -> StatementView {
-  id = contract.summary.value.id
   settled = contract.statement(edit tx, quarter)
   matched = settled.matching
   days_entered = contract.days_entered(edit tx, quarter)
   StatementView {
-    contract_id: id,
+    contract_id: contract.id,
     quarter,
-    usage_confirmed: contracts.is_confirmed(edit tx, id, quarter),
+    usage_confirmed: contracts.is_confirmed(edit tx, contract.id, quarter),
     days_in_quarter: quarter.days(),
     regions: List.filled_by(matched.traffic.size, at => region_view(settled, at, days_entered[at])),
     prepaid_used: matched.draws.map(draw => DrawView {
@@ -167,16 +166,14 @@ fn prepaid_under(
   quarter: Quarter,
   today: time.Date,
 ) -> List<PrepaidView> {
-  summary = contract.summary.value
   matched = contract.statement(edit tx, quarter).matching
-  paid = bills.paid_shortfalls(edit tx, summary.id)
-  amended = contract.terms()
+  paid = bills.paid_shortfalls(edit tx, contract.id)
   matched.closing.filter(balance => balance.left > 0 and balance.from < quarter).map(held => {
-    balance = amended.redated(held, amended.end())
+    balance = contract.terms.redated(held, contract.terms.end())
     traffic = matched.traffic.first_where(each => each.region == balance.region)
     PrepaidView {
-      contract_id: summary.id,
-      supplier: summary.supplier,
+      contract_id: contract.id,
+      supplier: contract.supplier,
       balance: format.Flat(balance_view(balance)),
       days_left: time.days_between(today, balance.expires.last_day()),
       is_paid: paid.has((balance.from, balance.region)),
