@@ -4,13 +4,12 @@
 None.
 
 ## Rules that must always hold
-These hold through any amendments, and when requests arrive together.
 
 ### Prepaid balances
 1. We meet this quarter's minimum before we use an earlier shortfall.
 2. The prepaid gigabytes that expire soonest are used first.
-3. Each gigabyte counts against one commitment. A prepaid gigabyte is used once at most, is never lost before
-   it expires, and is never used or brought back after that.
+3. Each gigabyte counts against one commitment. Through any amendments, a prepaid gigabyte is used once at most,
+   is never lost before it expires, and is never used or brought back after that.
 4. Other regions use no more of a shortfall than the agreed share.
 
 ### Bills
@@ -22,13 +21,14 @@ These hold through any amendments, and when requests arrive together.
    - It fell short in that quarter, even if other regions have used all of that shortfall, or none ever could.
    - The same bill charges it for a shortfall.
 7. A tolerance never changes a statement or a balance.
-8. We approve a bill only on the very usage that an engineer confirmed.
-9. A quarter is approved once, and its figures never change afterward, not even by an amendment or an upgrade.
-   That includes its bill's `differences` and `tolerated`, even if rule 6 would refuse that bill today.
+8. We approve a bill only on the very usage that an engineer confirmed, even when requests arrive together.
+9. A quarter is approved once, and its figures never change afterward, not even by an upgrade. That includes
+   its bill's `differences` and `tolerated`, even if rule 6 would refuse that bill today.
 
 ### Contracts and amendments
 10. No supplier's region is ever under two contracts in one quarter.
-11. Adding or deleting an amendment never changes the statement of a quarter before its `from_quarter`.
+11. Adding or deleting an amendment never changes the statement of a quarter before its `from_quarter`, or of an
+    approved one, even when requests arrive together.
 12. A quarter's terms never depend on the order in which amendments from different quarters were entered. What
     we owe, and which balances remain, never depends on the order in which a contract's regions were entered,
     except through quarters that were approved under the earlier order of draws.
