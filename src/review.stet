@@ -55,6 +55,14 @@ pub fn compare(
     result.differences == differences(settled, billed) and result.tolerated.is_empty()
   }
 
+  // A bill that passes under the current rules does no harm, and with no tolerance it's exact.
+  spec passes = rules == :current and result.differences.is_empty()
+  claim if passes and tolerance == 0 { is_exact(settled, billed) }
+  claim if passes { never_overpays(settled, billed, tolerance) }
+  claim if passes { never_pays_both_kinds(billed) }
+  claim if passes { never_pays_overage_below_minimum(settled, billed) }
+  claim if passes { never_pays_for_prepaid(settled, billed) }
+
   found = differences(settled, billed)
   var compared = Comparison { differences: [], tolerated: [] }
   for at, each in found {
@@ -104,7 +112,7 @@ fn differences(settled: Statement, billed: [Charge]) -> List<Difference> {
     invariant found.is_empty() == every done in billed[..at] { is_right(settled, billed, done) }
     invariant every tolerance: Tolerance {
       are_tolerated(settled, billed, found, tolerance, :earlier)
-        == every done in billed[..at] { was_line_allowed(settled, billed, tolerance, done) }
+        == every done in billed[..at] { passes_earlier_rules(settled, billed, tolerance, done) }
     }
 
     if line_difference(settled, billed, line) is some(difference) { found.push(difference) }
@@ -135,7 +143,7 @@ fn line_difference(settled: Statement, billed: [Charge], line: Charge) -> Differ
   claim (result is none) == is_right(settled, billed, line)
   claim if result is some(found) { is_about(found, line) }
   claim every tolerance: Tolerance {
-    was_line_allowed(settled, billed, tolerance, line)
+    passes_earlier_rules(settled, billed, tolerance, line)
       == if result is some(found) {
         is_tolerated(settled, billed, found, tolerance, :earlier)
       } else {
@@ -279,7 +287,7 @@ spec fn are_tolerated(
 }
 
 // The earlier rules judge each line by itself, so the proof begins with those.
-spec fn was_line_allowed(
+spec fn passes_earlier_rules(
   settled: Statement,
   billed: [Charge],
   tolerance: Tolerance,

@@ -119,24 +119,22 @@ spec fn times_billed(billed: [Charge], region: Str, kind: ChargeKind) -> Int {
   billed.count(line => line.region == region and line.kind == kind)
 }
 
-// ## The harm that the rule prevents
+// ## The harm that must never happen
+// These don't look at the rule. `compare` claims each of them for a bill that passes.
 
-pub proof fn allowed_bill_does_no_harm(settled: Statement, billed: [Charge], tolerance: Tolerance) {
-  require is_allowed(settled, billed, tolerance, :current)
-
-  // With no tolerance, only an exact bill is approved.
-  claim if tolerance == 0 { is_exact(settled, billed) }
-
-  // No charge costs us more than what we owe, plus the price of the tolerance and a cent.
-  claim every line in billed {
+// No charge costs us more than what we owe, plus the price of the tolerance and a cent.
+spec fn never_overpays(settled: Statement, billed: [Charge], tolerance: Tolerance) -> Bool {
+  every line in billed {
     settled.commitments.find_where(each => each.region == line.region) is some(at)
       and (line.amount.units - 1) * 10_000_000
         < (owed_units(settled, at, line.kind) + tolerance.units)
           * settled.price(at, line.kind).units
   }
+}
 
-  // We never pay a region for being both under its minimum and over it.
-  claim every short in billed {
+// We never pay a region for being both under its minimum and over it.
+spec fn never_pays_both_kinds(billed: [Charge]) -> Bool {
+  every short in billed {
     every over in billed {
       if short.kind == :shortfall and over.kind == :overage {
         short.region != over.region
@@ -145,17 +143,21 @@ pub proof fn allowed_bill_does_no_harm(settled: Statement, billed: [Charge], tol
       }
     }
   }
+}
 
-  // We never pay overage for a region that didn't reach its minimum.
-  claim every line in billed {
+// We never pay overage for a region that didn't reach its minimum.
+spec fn never_pays_overage_below_minimum(settled: Statement, billed: [Charge]) -> Bool {
+  every line in billed {
     if line.kind == :overage and (line.gigabytes > 0 or line.amount > 0) {
       settled.commitments.find_where(each => each.region == line.region) is some(at)
         and settled.matching.traffic[at].used >= settled.commitments[at].minimum_gb
     }
   }
+}
 
-  // Nothing is approved as overage while a balance that could cover that region remains.
-  claim every line in billed {
+// Nothing is approved as overage while a balance that could cover that region remains.
+spec fn never_pays_for_prepaid(settled: Statement, billed: [Charge]) -> Bool {
+  every line in billed {
     if line.kind == :overage and (line.gigabytes > 0 or line.amount > 0) {
       every balance in settled.matching.closing {
         not balance.is_eligible(line.region, settled.matching.quarter)
