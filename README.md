@@ -142,9 +142,9 @@ NOTES.md has the rules that must always hold, and the finer points that aren't h
 
 ### Prepaid balances
 A contract's `makeup_quarters` says for how many more quarters a shortfall can be used, and its
-`shift_percent` says how much of it the other regions may use. That part is called the share. Both are 0 if
-they're left out. Traffic above a region's minimum draws on the balances, starting with those that expire
-soonest.
+`shift_percent` says how much of it the other regions may use. Both are 0 if they're left out. The part that
+other regions may use is called the share. Traffic above a region's minimum draws on the balances, starting
+with those that expire soonest.
 
 Among balances that expire together, the order is this:
 1. Each region uses its own. It takes the parts that can't be shifted (`left_gb` less `shiftable_gb`),
@@ -168,7 +168,7 @@ api $ANN /contracts/1/amendments --json '{"reference": "MSA-12-A",
   "from_quarter": "2027-Q4", "last_quarter": "2028-Q4"}'
 ```
 
-It has a `reference`, and at least one of `commitments`, `makeup_quarters`, `shift_percent` and
+An amendment has a `reference`, and at least one of `commitments`, `makeup_quarters`, `shift_percent` and
 `last_quarter`. Whatever it leaves out stays, and `commitments` replaces the whole list. In each quarter, each
 term comes from the amendment that gives it and has the latest `from_quarter` up to that quarter. In a tie, the
 one entered last wins. So an amendment may begin before others, unless it has a `last_quarter`. To keep prepaid
@@ -222,9 +222,10 @@ still needs this quarter before it can use the balance itself.
 A rule that's proved has been shown by the compiler to hold for every possible input. A rule that's only
 tested has been tried on many examples.
 
-**The arithmetic is proved,** starting from a contract's terms and each quarter's total traffic. A region meets
-its minimum before it uses a prepaid balance, and the balance that expires soonest goes first. No gigabyte is
-counted twice, no balance is used after it expires, and other regions never get more than the agreed share.
+**The main rules for prepaid balances are proved,** starting from a contract's terms and each quarter's total
+traffic. A region meets its minimum before it uses a balance, and the balance that expires soonest goes first. No
+gigabyte is counted twice, no balance is used after it expires, and other regions never get more than the agreed
+share.
 
 **The check on a bill is proved too.** A bill passes only if each charge is within the bill's tolerance of what's
 owed, and is at the contract's price. It never passes with overage that a remaining balance could cover. The
